@@ -1,0 +1,41 @@
+// What a strand of twisted grass can bear. Every force in the rules is in grams.
+
+// The angle at which strands wind round their cord, in degrees.
+pub type Twist = Int where 10 <= it <= 40
+
+// How far one length of cord runs alongside the next, in marks.
+pub type Overlap = Int where 1 <= it <= 5
+
+// A strand's thickness, as a percentage of the usual.
+pub type Thickness = Int where 50 <= it <= 110
+
+pub type Force = Int where 0 <= it <= 1_000_000_000
+
+// The most that a strand bears without snapping. Twist turns its fibers away from the pull.
+pub fn strength(twist: Twist, thickness: Thickness, is_wet: Bool) -> Force {
+  claim result > 0
+
+  dry = (600 - 18 * twist * twist / 100) * thickness
+  if is_wet { dry * 9 / 10 } else { dry }
+}
+
+// The most that a strand in a join bears without slipping. Twist squeezes the two ends together.
+pub fn grip(overlap: Overlap, twist: Twist, is_wet: Bool) -> Force {
+  claim result > 0
+
+  overlap * twist * (if is_wet { 220 } else { 340 })
+}
+
+pub proof fn more_overlap_grips_better(short: Overlap, long: Overlap, twist: Twist, is_wet: Bool) {
+  claim if short < long { grip(short, twist, is_wet) < grip(long, twist, is_wet) }
+}
+
+pub proof fn more_twist_grips_better(overlap: Overlap, loose: Twist, tight: Twist, is_wet: Bool) {
+  claim if loose < tight { grip(overlap, loose, is_wet) < grip(overlap, tight, is_wet) }
+}
+
+pub proof fn more_twist_is_weaker(loose: Twist, tight: Twist, thickness: Thickness, is_wet: Bool) {
+  claim if loose < tight {
+    strength(loose, thickness, is_wet) > strength(tight, thickness, is_wet)
+  }
+}
