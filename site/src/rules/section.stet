@@ -1,0 +1,195 @@
+// A cut across a cable, which shows how its strands share the pull there.
+//
+// The cords lie in a ring. Strands 0 to 2 are the first cord, 3 to 5 the second, and so on.
+import ./grass { Force }
+
+pub const strands_per_cord = 3
+
+// Shares of the pull are whole millionths, so that passing them on loses nothing to rounding.
+pub const whole_pull = 1_000_000
+
+pub fn cord_of(strand: Size) -> Size { strand / strands_per_cord }
+
+pub type Failure = snapped | slipped
+
+// A strand has a grip only where it's part of a join.
+pub data Strand { strength: Force, grip: Force? = none }
+
+// The most that the strand bears.
+pub fn Strand.limit(self) -> Force { min(@strength, @grip else @strength) }
+
+// How the strand goes when it's over its limit.
+pub fn Strand.failure(self) -> Failure {
+  claim (result == :slipped) == (@grip is some(grip) and grip < @strength)
+
+  if @limit() < @strength { :slipped } else { :snapped }
+}
+
+// A join gives a little, so it takes less of the pull than the unjoined cords beside it. This is
+// why staggering pays: joins that lie side by side have nothing to lean on.
+fn Strand.stiffness(self) -> Int {
+  if @grip is none { 5 } else { 3 }
+}
+
+pub type Section {
+  pub readonly strands: List<Strand>,
+  pub readonly holds: List<Bool>,
+  pub readonly shares: List<Int>,
+}
+  claim @holds.size == @strands.size and @shares.size == @strands.size
+  // A broken strand carries nothing, and the survivors carry everything. So there is no Section in
+  // which a break has happened and its load has yet to move.
+  claim every i in 0..@shares.size { @shares[i] >= 0 and (@holds[i] or @shares[i] == 0) }
+  claim if @holds.has(true) { @shares.sum() == whole_pull }
+
+pub fn Section.new(take strands: List<Strand>) -> Section {
+  require not strands.is_empty()
+  claim result.strands == old strands and not result.holds.has(false)
+
+  shares = divide(whole_pull, strands.map(strand => strand.stiffness()))
+  Section { holds: List.filled(strands.size, true), shares, strands }
+}
+
+// Divides an amount in proportion to some weights, and carries each remainder on to the next part.
+fn divide(amount: Int, weights: [Int]) -> List<Int> {
+  require amount >= 0 and weights.all(weight => weight >= 0) and weights.sum() > 0
+  claim result.size == weights.size and result.sum() == amount
+  claim every i in 0..result.size { is_fair(result[i], amount, weights[i], weights.sum()) }
+
+  total = weights.sum()
+  var parts = List<Int>(), carry = 0
+  for at, weight in weights {
+    invariant 0 <= carry < total and parts.sum() * total + carry == amount * weights[..at].sum()
+
+    due = amount * weight + carry
+    parts.push(due / total)
+    carry = due % total
+  }
+
+  parts
+}
+
+// A fair part is less than 1 away from its exact proportion.
+spec fn is_fair(part: Int, amount: Int, weight: Int, total: Int) -> Bool {
+  part >= 0 and (weight > 0 or part == 0) and -total < part * total - amount * weight < total
+}
+
+pub fn Section.is_parted(self) -> Bool { not @holds.has(true) }
+
+// What a strand carries when the cable is pulled this hard, rounded up to a gram.
+pub fn Section.load(self, strand: Size, pull: Force) -> Int {
+  (@shares[strand] * pull).ceil_div(whole_pull)
+}
+
+// Whether `other` survives, and is in the same cord as `strand` or in the nearest surviving cord on
+// either side of it.
+pub fn Section.is_neighbor(self, strand: Size, other: Size) -> Bool {
+  low = cord_of(min(strand, other))
+  high = cord_of(max(strand, other))
+  is_screened =
+    @has_survivor(low + 1, high) and (@has_survivor(0, low) or @has_survivor(high + 1, @holds.size))
+  other != strand and @holds[other] and not is_screened
+}
+
+fn Section.has_survivor(self, from_cord: Int, to_cord: Int) -> Bool {
+  @first_survivor(from_cord, to_cord) is not none
+}
+
+fn Section.first_survivor(self, from_cord: Int, to_cord: Int) -> Size? {
+  for strand, holds in @holds {
+    if holds and from_cord <= cord_of(strand) < to_cord { return strand }
+  }
+
+  none
+}
+
+// Load always has somewhere to go, since a survivor is either a neighbor or behind a nearer one.
+spec fn neighbor_toward(section: Section, strand: Size, survivor: Size) -> Size {
+  require strand < section.holds.size and survivor < section.holds.size
+  require survivor != strand and section.holds[survivor]
+  claim result < section.holds.size and section.is_neighbor(strand, result)
+  decreases max(strand, survivor) - min(strand, survivor)
+
+  low = cord_of(min(strand, survivor))
+  nearer = section.first_survivor(low + 1, cord_of(max(strand, survivor))) else return survivor
+  neighbor_toward(section, strand, nearer)
+}
+
+// Has a 1 for each of a strand's neighbors, and a 0 for every other strand.
+fn Section.takers(self, strand: Size) -> List<Int> {
+  List.filled_by(@holds.size, other => if @is_neighbor(strand, other) { 1 } else { 0 })
+}
+
+// The share that each strand would gain if this one broke.
+fn Section.gains(self, strand: Size) -> List<Int> {
+  require strand < @strands.size
+  claim result.size == @holds.size
+  claim every i in 0..result.size {
+    if @is_neighbor(strand, i) {
+      is_fair(result[i], @shares[strand], 1, @takers(strand).sum())
+    } else {
+      result[i] == 0
+    }
+  }
+
+  claim every i in 0..@holds.size {
+    if @holds[i] and i != strand { result.sum() == @shares[strand] }
+  }
+
+  takers = @takers(strand)
+  prove every i in 0..@holds.size {
+    if @holds[i] and i != strand { takers[neighbor_toward(self, strand, i)] == 1 }
+  }
+
+  if takers.sum() == 0 { takers } else { divide(@shares[strand], takers) }
+}
+
+// Breaks a strand, and passes its share to its surviving neighbors in equal parts.
+pub fn Section.release(edit self, strand: Size) {
+  require strand < @strands.size
+  claim @strands == old @strands
+  claim every i in 0..@holds.size { @holds[i] == ((old @holds)[i] and i != strand) }
+  claim every i in 0..@shares.size {
+    gain = @shares[i] - (old @shares)[i]
+    if (old self).is_neighbor(strand, i) {
+      is_fair(gain, (old @shares)[strand], 1, (old self).takers(strand).sum())
+    } else {
+      i == strand or gain == 0
+    }
+  }
+
+  var shares = added(@shares, @gains(strand))
+  shares[strand] = 0
+  @shares = shares
+  @holds[strand] = false
+}
+
+fn added(shares: [Int], gains: [Int]) -> List<Int> {
+  require shares.size == gains.size
+  claim result.size == shares.size and result.sum() == shares.sum() + gains.sum()
+  claim every i in 0..result.size { result[i] == shares[i] + gains[i] }
+
+  var sums = List<Int>()
+  for at, share in shares {
+    invariant sums.sum() == shares[..at].sum() + gains[..at].sum()
+
+    sums.push(share + gains[at])
+  }
+
+  sums
+}
+
+// How far a strand is over its limit. It gives way if this is more than 0.
+pub fn Section.excess(self, strand: Size, pull: Force) -> Int {
+  @load(strand, pull) - @strands[strand].limit()
+}
+
+// The hardest pull under which no strand gives way here. It's 0 if the cable has parted.
+pub fn Section.safe_pull(self) -> Int {
+  var pulls = List<Int>()
+  for strand, share in @shares {
+    if share > 0 { pulls.push(@strands[strand].limit() * whole_pull / share) }
+  }
+
+  pulls.min() else 0
+}
