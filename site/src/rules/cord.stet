@@ -1,0 +1,94 @@
+// A cord, which is made of short lengths that overlap at joins.
+//
+// Places are counted in marks, each of which is half a metre of the gorge.
+import json { Json }
+import ./grass { Overlap }
+
+// One person twists no more than this many marks of cord at a sitting.
+pub const longest_length = 16
+
+pub type Span = Int where 20 <= it <= 56
+pub type Mark = Int where 0 <= it <= 56
+
+pub data Join { from: Mark, overlap: Overlap }
+pub Join is Json
+
+pub fn Join.to(self) -> Int { @from + @overlap }
+
+pub fn Join.covers(self, mark: Int) -> Bool { @from <= mark < @to() }
+
+// The same join, as it's seen from the other bank.
+fn Join.mirrored(self, span: Span) -> Join { Join { ..self, from: span - @to() } }
+
+pub data Cord { span: Span, joins: List<Join> } where can_be_made(span, joins)
+pub Cord is Json
+
+// The joins are in order, clear of each other and of the ends, and no length is too long.
+fn can_be_made(span: Span, joins: [Join]) -> Bool {
+  var start = 0, clear_from = 0
+  for join in joins {
+    if join.from <= clear_from or join.to() - start > longest_length { return false }
+    start = join.from
+    clear_from = join.to()
+  }
+
+  clear_from < span and span - start <= longest_length
+}
+
+// How many marks long each short length is, from the first bank to the second.
+pub fn Cord.lengths(self) -> List<Int> {
+  claim result.size == @joins.size + 1
+
+  // Both lengths run through an overlap, so it counts twice.
+  claim result.sum() == @span + @overlaps()
+
+  var lengths = List<Int>(), start = 0
+  for join in @joins {
+    lengths.push(join.to() - start)
+    start = join.from
+  }
+
+  lengths.push(@span - start)
+  lengths
+}
+
+pub fn Cord.overlaps(self) -> Int { @joins.sum(join => join.overlap) }
+
+pub fn Cord.join_at(self, mark: Int) -> Join? { @joins.first_where(join => join.covers(mark)) }
+
+// The nearest join to this place that's clear of both ends.
+pub fn fitted_join(span: Span, from: Int, overlap: Overlap) -> Join {
+  Join { from: from.clamp(1, span - 1 - overlap), overlap }
+}
+
+// Makes a cord that has the `held` join. The others stay where they are if they can. One that's out
+// of reach is drawn nearer, one that isn't needed is left out, and more are added to reach the
+// ends.
+pub fn around(span: Span, held: Join, others: [Join]) -> Cord {
+  behind = onward(span, held.mirrored(span), mirror(span, others))
+  Cord { span, joins: mirror(span, behind) + [held] + onward(span, held, others) }
+}
+
+fn mirror(span: Span, joins: [Join]) -> List<Join> {
+  joins.reversed().map(join => join.mirrored(span))
+}
+
+// The joins between the held one and the second bank.
+fn onward(span: Span, held: Join, others: [Join]) -> List<Join> {
+  var joins = List<Join>(), last = held
+  var ahead = others.filter(join => join.from > held.to())
+  while last.from + longest_length < span {
+    reach = last.from + longest_length
+    added = Join { from: reach, overlap: last.overlap }
+    next = ahead.last_where(join => join.to() <= reach) else ahead.first() else added
+    last = Join { ..next, from: min(next.from, reach - next.overlap) }
+    ahead.retain(join => join.from > next.to())
+    joins.push(last)
+  }
+
+  joins
+}
+
+pub fn Cord.with_join_changed(self, before: Join, after: Join) -> Cord {
+  around(@span, after, @joins.filter(join => join != before))
+}

@@ -1,0 +1,47 @@
+fn at(from: Mark) -> Join { Join { from, overlap: 2 } }
+
+fn places(cord: Cord) -> List<Int> { cord.joins.map(join => join.from) }
+
+test "a cord is made of the longest lengths that reach the banks" {
+  cord = around(40, at(20), [])
+  expect places(cord) == [6, 20, 34]
+  expect cord.lengths() == [8, 16, 16, 6]
+}
+
+test "a join covers its overlap and no more" {
+  cord = around(20, at(9), [])
+  expect [8, 9, 10, 11].map(mark => cord.join_at(mark) is not none) == [false, true, true, false]
+}
+
+test "moving a join leaves the others alone while they're in reach" {
+  cord = Cord { span: 36, joins: [at(10), at(22)] }
+  expect places(cord.with_join_changed(at(10), at(8))) == [8, 22]
+}
+
+test "a join draws its neighbor along, and then needs another" {
+  cord = Cord { span: 36, joins: [at(10), at(22)] }
+  expect places(cord.with_join_changed(at(10), at(6))) == [6, 20]
+  expect places(cord.with_join_changed(at(10), at(5))) == [5, 19, 33]
+}
+
+test "a join that's no longer needed goes" {
+  cord = Cord { span: 36, joins: [at(8), at(19), at(33)] }
+  expect places(cord.with_join_changed(at(19), at(20))) == [8, 20]
+}
+
+test "a cord can't have a long length, joins that touch, or a join at its end" {
+  expect can_be_made(20, [at(14)]) and can_be_made(20, [at(4)])
+  expect not can_be_made(20, [at(15)]) and not can_be_made(20, [at(3)])
+  expect not can_be_made(20, [at(8), at(10)]) and not can_be_made(20, [at(12), at(8)])
+  expect not can_be_made(20, [at(0), at(8)]) and not can_be_made(20, [at(8), at(18)])
+}
+
+test "any moves leave a cord that can be made" (span: Span, moves: List<(u8, i8, Overlap)>) {
+  var cord = around(span, at(9), [])
+  for (pick, from, overlap) in moves {
+    held = fitted_join(span, from, overlap)
+    cord = cord.with_join_changed(cord.joins[pick % cord.joins.size], held)
+    expect cord.joins.has(held)
+    expect cord.lengths().all(length => 2 <= length <= 16)
+  }
+}
