@@ -1,0 +1,120 @@
+// All that the player chooses, and the lengths of cord that it takes.
+import json { Json }
+import ./cord { Cord, Span, longest_length }
+import ./grass { Overlap, Twist }
+
+pub const mark_cm = 50
+
+pub type CordCount = Int where 2 <= it <= 8
+
+// How many marks each cord's joins are shifted from those of the cord before.
+pub type Stagger = Int where 0 <= it <= 7
+
+// How far the middle of the bridge hangs below its ends, as a percentage of the span.
+pub type Sag = Int where 4 <= it <= 16
+
+pub table Role | label: Str {
+  floor        | "Floor"
+  handrail     | "Handrail"
+}
+
+// A regular way to lay out joins, which the player can then move one at a time.
+pub data Pattern { overlap: Overlap, stagger: Stagger }
+pub Pattern is Json
+
+fn Pattern.cord(self, span: Span, index: Size) -> Cord {
+  pitch = longest_length - @overlap
+  cord.around(span, cord.fitted_join(span, pitch - index * @stagger % pitch, @overlap), [])
+}
+
+pub data Rope { twist: Twist, pattern: Pattern, cords: List<Cord> } where 2 <= cords.size <= 8
+pub Rope is Json
+
+pub fn Rope.new(span: Span, count: CordCount, twist: Twist, pattern: Pattern) -> Rope {
+  Rope { twist, pattern, cords: List.filled_by(count, index => pattern.cord(span, index)) }
+}
+
+fn Rope.span(self) -> Span { @cords[0].span }
+
+pub fn Rope.with_pattern(self, pattern: Pattern) -> Rope {
+  Rope(@span(), @cords.size, @twist, pattern)
+}
+
+// The cords that stay keep their joins, and new ones follow the pattern.
+pub fn Rope.with_count(self, count: CordCount) -> Rope {
+  cords = List.filled_by(count, index => @cords.get(index) else @pattern.cord(@span(), index))
+  Rope { ..self, cords }
+}
+
+pub data Design { floor: Rope, handrail: Rope, sag: Sag }
+pub Design is Json
+
+pub fn Design.rope(self, role: Role) -> edit Rope {
+  match role {
+    :floor => @floor
+    :handrail => @handrail
+  }
+}
+
+pub fn Design.cords(self) -> List<Cord> { @floor.cords + @handrail.cords }
+
+pub fn Design.fits(self, span: Span) -> Bool { @cords().all(cord => cord.span == span) }
+
+// How much cord it takes to cross one mark. A shallow curve that sags by s of its span is longer
+// than the straight line by 8s²/3.
+pub fn mark_mm(sag: Sag) -> Size { mark_cm * 10 + (2 * sag * sag).ceil_div(15) }
+
+fn spans(cords: [Cord]) -> Int { cords.sum(cord => cord.span) }
+
+fn overlaps(cords: [Cord]) -> Int { cords.sum(cord => cord.overlaps()) }
+
+// Each cord crosses the whole gorge, and is double wherever it's joined.
+pub spec fn needed_mm(cords: [Cord], sag: Sag) -> Int {
+  doubled = cords.sum(cord => cord.joins.sum(join => join.overlap))
+  (cords.sum(cord => cord.span) + doubled) * mark_mm(sag)
+}
+
+// Every short length in the bridge.
+pub fn Design.lengths_mm(self) -> List<Size> {
+  claim result.sum() == needed_mm(@cords(), @sag)
+
+  cords = @cords()
+  var lengths_mm = List<Size>()
+  for at, cord in cords {
+    invariant lengths_mm.sum() == needed_mm(cords[..at], @sag)
+
+    lengths_mm.extend(scaled(cord.lengths(), mark_mm(@sag)))
+  }
+
+  lengths_mm
+}
+
+fn scaled(lengths: [Int], factor: Size) -> List<Size> {
+  claim result.sum() == lengths.sum() * factor
+
+  var products = List<Size>()
+  for at, length in lengths {
+    invariant products.sum() == lengths[..at].sum() * factor
+
+    products.push(length * factor)
+  }
+
+  products
+}
+
+// What the cord is spent on.
+pub data Bill { across_mm: Int, sag_mm: Int, overlaps_mm: Int }
+
+pub fn Bill.total_mm(self) -> Int { @across_mm + @sag_mm + @overlaps_mm }
+
+pub fn Design.bill(self) -> Bill {
+  claim result.across_mm + result.sag_mm + result.overlaps_mm == needed_mm(@cords(), @sag)
+
+  marks = spans(@cords())
+  across_mm = marks * mark_cm * 10
+  Bill {
+    across_mm,
+    sag_mm: marks * mark_mm(@sag) - across_mm,
+    overlaps_mm: overlaps(@cords()) * mark_mm(@sag),
+  }
+}

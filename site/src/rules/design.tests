@@ -1,0 +1,36 @@
+import ./cord { Join }
+
+const staggered = Pattern { overlap: 2, stagger: 6 }
+
+fn places(rope: Rope) -> List<List<Int>> {
+  rope.cords.map(cord => cord.joins.map(join => Int(join.from)))
+}
+
+test "stagger shifts each cord's joins, and wraps round" {
+  expect places(Rope(20, 4, 20, staggered)) == [[14], [8], [2, 16], [10]]
+  expect places(Rope(20, 2, 20, Pattern { overlap: 3, stagger: 0 })) == [[13], [13]]
+}
+
+test "changing the number of cords keeps a join that was moved by hand" {
+  var rope = Rope(20, 2, 20, staggered)
+  rope.cords[0] = cord.around(20, Join { from: 11, overlap: 4 }, [])
+  expect places(rope.with_count(3)) == [[11], [8], [2, 16]]
+  expect rope.with_count(3).with_count(2) == rope
+}
+
+test "the bill counts the span, the sag and each overlap" {
+  design = Design {
+    floor: Rope(20, 3, 20, staggered),
+    handrail: Rope(20, 2, 20, staggered),
+    sag: 15,
+  }
+
+  // A mark takes 530 mm. There are 5 cords of 20 marks, and 6 joins of 2.
+  expect design.bill() == Bill { across_mm: 50_000, sag_mm: 3000, overlaps_mm: 6360 }
+  expect design.lengths_mm()[..4] == [8480, 3180, 5300, 6360]
+}
+
+test "every pattern can be laid across every span" (span: Span, pattern: Pattern) {
+  rope = Rope(span, 8, 20, pattern)
+  expect rope.cords.all(cord => cord.joins.all(join => join.overlap == pattern.overlap))
+}
