@@ -1,0 +1,123 @@
+// The places to bridge, and who is waiting to cross at each.
+import ./cord { Span }
+import ./design { Design, Pattern, Rope, Sag }
+
+// People put some of their weight on the handrail. Nobody steps on a bridge that's too steep.
+pub table Traveler | noun: Str | floor_kg: Int | handrail_kg: Int | steepest_sag: Sag {
+  child            | "child"   | 20            | 10               | 16
+  walker           | "walker"  | 40            | 20               | 15
+  elder            | "elder"   | 20            | 35               | 10
+  porter           | "porter"  | 65            | 30               | 13
+  llama            | "llama"   | 130           | 0                | 12
+}
+
+pub data Gorge {
+  name: Text,
+  story: Text,
+  span: Span,
+  // How far below the banks the river's spray reaches.
+  spray_cm: Int,
+  party: List<Traveler>,
+  bundles: Size,
+  // The most bundles that earn the second tassel, and the third.
+  thrifty: Int,
+  masterly: Int,
+  // The seed decides where this valley's grass is thin.
+  seed: Int,
+  thin_in_1000: Int,
+}
+
+pub const all: List<Gorge> = [
+  Gorge {
+    name: "Little Brook",
+    story: "Three neighbors want to get home. Last year's builder put every join in the same place.",
+    span: 20,
+    spray_cm: 220,
+    party: [:walker, :child, :porter],
+    bundles: 45,
+    thrifty: 0,
+    masterly: 0,
+    seed: 1,
+    thin_in_1000: 0,
+  },
+  Gorge {
+    name: "Llama Ford",
+    story: "A llama has no hands for the rail, and won't set foot on a steep bridge.",
+    span: 26,
+    spray_cm: 260,
+    party: [:child, :llama, :llama, :walker],
+    bundles: 80,
+    thrifty: 0,
+    masterly: 0,
+    seed: 2,
+    thin_in_1000: 6,
+  },
+  Gorge {
+    name: "The Falls",
+    story: "Hang it low and it dips into the spray, where joins lose their grip. Hang it high and it pulls harder.",
+    span: 32,
+    spray_cm: 135,
+    party: [:walker, :porter, :child, :walker, :porter],
+    bundles: 110,
+    thrifty: 0,
+    masterly: 0,
+    seed: 3,
+    thin_in_1000: 6,
+  },
+  Gorge {
+    name: "Dry Year",
+    story: "The grass grew thin, and the elders lean hard on the rail. A join takes less of the pull, so it can shelter a thin spot.",
+    span: 38,
+    spray_cm: 380,
+    party: [:elder, :elder, :child, :llama, :elder, :walker, :elder],
+    bundles: 130,
+    thrifty: 0,
+    masterly: 0,
+    seed: 4,
+    thin_in_1000: 28,
+  },
+  Gorge {
+    name: "Salt Road",
+    story: "The caravan crosses nose to tail, and it won't wait.",
+    span: 46,
+    spray_cm: 265,
+    party: [:porter, :llama, :llama, :llama, :llama, :child],
+    bundles: 170,
+    thrifty: 0,
+    masterly: 0,
+    seed: 5,
+    thin_in_1000: 10,
+  },
+  Gorge {
+    name: "Great River",
+    story: "Twenty-eight metres, on the day of the feast. The whole village is coming.",
+    span: 56,
+    spray_cm: 270,
+    party: [:elder, :walker, :child, :llama, :porter, :child, :walker, :llama, :elder, :walker],
+    bundles: 240,
+    thrifty: 0,
+    masterly: 0,
+    seed: 6,
+    thin_in_1000: 12,
+  },
+]
+
+// The first in the party who won't cross a bridge with this much sag.
+pub fn Gorge.balker(self, sag: Sag) -> Traveler? {
+  @party.first_where(traveler => sag > traveler.steepest_sag)
+}
+
+// The tassels earned by a bridge that held.
+pub fn Gorge.tassels(self, bundles: Int) -> Int {
+  if bundles <= @masterly { 3 } else if bundles <= @thrifty { 2 } else { 1 }
+}
+
+// What the player finds on the bench: too few cords, with all their joins in line.
+pub fn Gorge.first_design(self) -> Design {
+  pattern = Pattern { overlap: 2, stagger: 0 }
+  Design {
+    floor: Rope(@span, 4, 26, pattern),
+    handrail: Rope(@span, 3, 26, Pattern { overlap: 3, stagger: 4 }),
+    sag: 10,
+  }
+}
