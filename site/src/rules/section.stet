@@ -8,12 +8,15 @@ pub const strands_per_cord = 3
 // Shares of the pull are whole millionths, so that passing them on loses nothing to rounding.
 pub const whole_pull = 1_000_000
 
+// A strand gives way under any more strain than this.
+pub const full_strain = 1000
+
 pub fn cord_of(strand: Size) -> Size { strand / strands_per_cord }
 
 pub type Failure = snapped | slipped
 
 // A strand has a grip only where it's part of a join.
-pub data Strand { strength: Force, grip: Force? = none }
+pub data Strand { strength: Force, grip: Force? = none } where strength > 0 and grip != 0
 
 // The most that the strand bears.
 pub fn Strand.limit(self) -> Force { min(@strength, @grip else @strength) }
@@ -179,9 +182,24 @@ fn added(shares: [Int], gains: [Int]) -> List<Int> {
   sums
 }
 
-// How far a strand is over its limit. It gives way if this is more than 0.
-pub fn Section.excess(self, strand: Size, pull: Force) -> Int {
-  @load(strand, pull) - @strands[strand].limit()
+// A strand's load in thousandths of its limit.
+pub fn Section.strain(self, strand: Size, pull: Force) -> Int {
+  claim (result > full_strain) == (@load(strand, pull) > @strands[strand].limit())
+
+  (@load(strand, pull) * full_strain).ceil_div(@strands[strand].limit())
+}
+
+pub fn Section.most_strained(self, pull: Force) -> Size {
+  require not @strands.is_empty()
+  claim result < @strands.size
+  claim every strand in 0..@strands.size { @strain(strand, pull) <= @strain(result, pull) }
+
+  var worst = 0
+  for strand in 1..@strands.size {
+    if @strain(strand, pull) > @strain(worst, pull) { worst = strand }
+  }
+
+  worst
 }
 
 // The hardest pull under which no strand gives way here. It's 0 if the cable has parted.

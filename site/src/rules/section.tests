@@ -43,6 +43,6 @@ test "the safe pull is the very last that overloads nothing" (broken: List<u8>) 
   var section = of_cords([joined, plain, plain, plain])
   for strand in broken { section.release(strand % 11) }
   safe = section.safe_pull()
-  expect List.filled_by(12, strand => section.excess(strand, safe)).all(excess => excess <= 0)
-  expect List.filled_by(12, strand => section.excess(strand, safe + 1)).any(excess => excess > 0)
+  expect List.filled_by(12, strand => section.strain(strand, safe)).all(strain => strain <= 1000)
+  expect List.filled_by(12, strand => section.strain(strand, safe + 1)).any(strain => strain > 1000)
 }

@@ -1,0 +1,85 @@
+// A hung cable, in which breaks spread from strand to strand.
+import ./grass { Force }
+import ./section { Failure, Section, full_strain }
+
+// A broken strand is slack for this many marks each way. Past that, the twist has gripped it again.
+pub const slack_reach = 4
+
+pub data Spot { mark: Size, strand: Size }
+
+pub data Break { spot: Spot, failure: Failure, load: Int, limit: Int }
+
+// It has a section for each mark.
+pub data Cable { sections: List<Section> }
+
+pub fn Cable.strand_count(self) -> Size { @sections[0].strands.size }
+
+pub fn Cable.is_parted(self) -> Bool { @sections.any(section => section.is_parted()) }
+
+pub fn Cable.strain(self, spot: Spot, pulls: [Force]) -> Int {
+  @sections[spot.mark].strain(spot.strand, pulls[spot.mark])
+}
+
+// No strand in any of these sections is under more strain than this.
+spec fn is_within(sections: [Section], pulls: [Force], strain: Int) -> Bool {
+  every mark in 0..sections.size {
+    every strand in 0..sections[mark].strands.size {
+      sections[mark].strain(strand, pulls[mark]) <= strain
+    }
+  }
+}
+
+// Where the strain is greatest. A tie goes to the spot that's nearest the first bank.
+pub fn Cable.most_strained(self, pulls: [Force]) -> Spot {
+  require pulls.size == @sections.size
+  claim is_within(@sections, pulls, @strain(result, pulls))
+
+  var worst = Spot { mark: 0, strand: 0 }
+  var most = @strain(worst, pulls)
+  for mark, section in @sections {
+    invariant worst.mark < @sections.size and worst.strand < @sections[worst.mark].strands.size
+    invariant most == @strain(worst, pulls) and is_within(@sections[..mark], pulls, most)
+
+    spot = Spot { mark, strand: section.most_strained(pulls[mark]) }
+    if @strain(spot, pulls) > most {
+      worst = spot
+      most = @strain(spot, pulls)
+    }
+  }
+
+  worst
+}
+
+// Breaks a strand, and passes on its load in every section where it goes slack.
+pub fn Cable.release(edit self, spot: Spot) {
+  claim @sections.size == old @sections.size
+
+  for mark in max(spot.mark - slack_reach, 0)..min(spot.mark + slack_reach + 1, @sections.size) {
+    @sections[mark].release(spot.strand)
+  }
+}
+
+// Breaks overloaded strands one at a time, worst first, until the rest hold or the cable parts.
+pub fn Cable.settle(edit self, pulls: [Force]) -> List<Break> {
+  require pulls.size == @sections.size
+  claim @is_parted() or is_within(@sections, pulls, full_strain)
+  claim every broken in result { broken.load > broken.limit }
+  claim if result.is_empty() { self == old self }
+
+  var breaks = List<Break>()
+  while not @is_parted() {
+    spot = @most_strained(pulls)
+    if @strain(spot, pulls) <= full_strain { break }
+    breaks.push(@break_at(spot, pulls[spot.mark]))
+    @release(spot)
+  }
+
+  breaks
+}
+
+fn Cable.break_at(self, spot: Spot, pull: Force) -> Break {
+  section = @sections[spot.mark]
+  strand = section.strands[spot.strand]
+  load = section.load(spot.strand, pull)
+  Break { spot, failure: strand.failure(), load, limit: strand.limit() }
+}
