@@ -5,7 +5,7 @@ import ./grass { Overlap, Twist }
 
 pub const mark_cm = 50
 
-pub type CordCount = Int where 2 <= it <= 8
+pub type CordCount = Int where 2 <= it <= 10
 
 // How many marks each cord's joins are shifted from those of the cord before.
 pub type Stagger = Int where 0 <= it <= 7
@@ -27,7 +27,7 @@ fn Pattern.cord(self, span: Span, index: Size) -> Cord {
   cord.around(span, cord.fitted_join(span, pitch - index * @stagger % pitch, @overlap), [])
 }
 
-pub data Rope { twist: Twist, pattern: Pattern, cords: List<Cord> } where 2 <= cords.size <= 8
+pub data Rope { twist: Twist, pattern: Pattern, cords: List<Cord> } where 2 <= cords.size <= 10
 pub Rope is Json
 
 pub fn Rope.new(span: Span, count: CordCount, twist: Twist, pattern: Pattern) -> Rope {

@@ -31,6 +31,6 @@ test "the bill counts the span, the sag and each overlap" {
 }
 
 test "every pattern can be laid across every span" (span: Span, pattern: Pattern) {
-  rope = Rope(span, 8, 20, pattern)
+  rope = Rope(span, 10, 20, pattern)
   expect rope.cords.all(cord => cord.joins.all(join => join.overlap == pattern.overlap))
 }

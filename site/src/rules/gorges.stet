@@ -8,7 +8,7 @@ pub table Traveler | noun: Str | floor_kg: Int | handrail_kg: Int | steepest_sag
   walker           | "walker"  | 40            | 20               | 15
   elder            | "elder"   | 20            | 35               | 10
   porter           | "porter"  | 65            | 30               | 13
-  llama            | "llama"   | 130           | 0                | 12
+  llama            | "llama"   | 90            | 0                | 12
 }
 
 pub data Gorge {
@@ -30,13 +30,13 @@ pub data Gorge {
 pub const all: List<Gorge> = [
   Gorge {
     name: "Little Brook",
-    story: "Three neighbors want to get home. Last year's builder put every join in the same place.",
+    story: "Four neighbors want to get home. Last year's builder put every join in the same place.",
     span: 20,
     spray_cm: 220,
-    party: [:walker, :child, :porter],
-    bundles: 45,
-    thrifty: 0,
-    masterly: 0,
+    party: [:walker, :child, :porter, :walker],
+    bundles: 48,
+    thrifty: 35,
+    masterly: 30,
     seed: 1,
     thin_in_1000: 0,
   },
@@ -46,9 +46,9 @@ pub const all: List<Gorge> = [
     span: 26,
     spray_cm: 260,
     party: [:child, :llama, :llama, :walker],
-    bundles: 80,
-    thrifty: 0,
-    masterly: 0,
+    bundles: 70,
+    thrifty: 53,
+    masterly: 46,
     seed: 2,
     thin_in_1000: 6,
   },
@@ -56,11 +56,11 @@ pub const all: List<Gorge> = [
     name: "The Falls",
     story: "Hang it low and it dips into the spray, where joins lose their grip. Hang it high and it pulls harder.",
     span: 32,
-    spray_cm: 135,
+    spray_cm: 165,
     party: [:walker, :porter, :child, :walker, :porter],
-    bundles: 110,
-    thrifty: 0,
-    masterly: 0,
+    bundles: 100,
+    thrifty: 75,
+    masterly: 64,
     seed: 3,
     thin_in_1000: 6,
   },
@@ -70,9 +70,9 @@ pub const all: List<Gorge> = [
     span: 38,
     spray_cm: 380,
     party: [:elder, :elder, :child, :llama, :elder, :walker, :elder],
-    bundles: 130,
-    thrifty: 0,
-    masterly: 0,
+    bundles: 145,
+    thrifty: 115,
+    masterly: 100,
     seed: 4,
     thin_in_1000: 28,
   },
@@ -80,11 +80,11 @@ pub const all: List<Gorge> = [
     name: "Salt Road",
     story: "The caravan crosses nose to tail, and it won't wait.",
     span: 46,
-    spray_cm: 265,
-    party: [:porter, :llama, :llama, :llama, :llama, :child],
-    bundles: 170,
-    thrifty: 0,
-    masterly: 0,
+    spray_cm: 340,
+    party: [:child, :llama, :llama, :llama, :llama],
+    bundles: 185,
+    thrifty: 155,
+    masterly: 140,
     seed: 5,
     thin_in_1000: 10,
   },
@@ -92,11 +92,11 @@ pub const all: List<Gorge> = [
     name: "Great River",
     story: "Twenty-eight metres, on the day of the feast. The whole village is coming.",
     span: 56,
-    spray_cm: 270,
-    party: [:elder, :walker, :child, :llama, :porter, :child, :walker, :llama, :elder, :walker],
-    bundles: 240,
-    thrifty: 0,
-    masterly: 0,
+    spray_cm: 315,
+    party: [:walker, :walker, :child, :llama, :porter, :child, :walker, :child, :child, :walker],
+    bundles: 260,
+    thrifty: 210,
+    masterly: 185,
     seed: 6,
     thin_in_1000: 12,
   },
@@ -112,11 +112,10 @@ pub fn Gorge.tassels(self, bundles: Int) -> Int {
   if bundles <= @masterly { 3 } else if bundles <= @thrifty { 2 } else { 1 }
 }
 
-// What the player finds on the bench: too few cords, with all their joins in line.
+// What the player finds on the bench: a floor with all its joins in line.
 pub fn Gorge.first_design(self) -> Design {
-  pattern = Pattern { overlap: 2, stagger: 0 }
   Design {
-    floor: Rope(@span, 4, 26, pattern),
+    floor: Rope(@span, 4, 26, Pattern { overlap: 3, stagger: 0 }),
     handrail: Rope(@span, 3, 26, Pattern { overlap: 3, stagger: 4 }),
     sag: 10,
   }

@@ -16,7 +16,7 @@ pub fn strength(twist: Twist, thickness: Thickness, is_wet: Bool) -> Force {
   claim result > 0
 
   dry = (600 - 18 * twist * twist / 100) * thickness
-  if is_wet { dry * 9 / 10 } else { dry }
+  if is_wet { dry * 4 / 5 } else { dry }
 }
 
 // The most that a strand in a join bears without slipping. Twist squeezes the two ends together.

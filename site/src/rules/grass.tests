@@ -2,7 +2,7 @@ test "a strand's strength follows its twist, its thickness and the wet" {
   expect strength(10, 100, false) == 58_200
   expect strength(40, 100, false) == 31_200
   expect strength(40, 50, false) == 15_600
-  expect strength(40, 100, true) == 28_080
+  expect strength(40, 100, true) == 24_960
 }
 
 test "a join's grip follows its overlap, its twist and the wet" {

@@ -1,0 +1,87 @@
+// One try at a gorge: the bridge is paid for and hung, and the party walks over it.
+import ./bridge
+import ./cable { Break, Cable }
+import ./design { Design, Role, needed_mm }
+import ./gorges { Gorge, Traveler }
+import ./grass { Force }
+import ./stock { Stock, bundle_mm }
+
+pub type Outcome = crossed | parted(Role) | refused(Traveler)
+
+pub data Event { steps: Int, role: Role, broken: Break }
+
+pub type Crossing {
+  pub readonly gorge: Gorge,
+  pub readonly design: Design,
+  pub readonly stock: Stock,
+  pub readonly steps: Int = 0,
+  pub readonly events: List<Event> = [],
+  pub readonly outcome: Outcome? = none,
+  floor: Cable,
+  handrail: Cable,
+}
+  // No bridge is hung until all of its cord has been charged to this village's stock.
+  claim @stock.bundles == @gorge.bundles
+  claim @stock.twisted_mm.sum() == needed_mm(@design.cords(), @design.sag)
+
+pub fn Crossing.new(gorge: Gorge, design: Design) -> Crossing {
+  require design.fits(gorge.span)
+  claim fails == (needed_mm(design.cords(), design.sag) > gorge.bundles * bundle_mm)
+
+  Crossing {
+    gorge,
+    design,
+    stock: stock.charge(gorge.bundles, design.lengths_mm()),
+    floor: bridge.make_cable(gorge, design, :floor),
+    handrail: bridge.make_cable(gorge, design, :handrail),
+  }
+}
+
+// The number of bundles used.
+pub fn Crossing.score(self) -> Int {
+  // The village is never charged for a bundle that it didn't need, and never gets cord for nothing.
+  claim (result - 1) * bundle_mm < needed_mm(@design.cords(), @design.sag) <= result * bundle_mm
+  claim result <= @gorge.bundles
+
+  @stock.opened
+}
+
+pub fn Crossing.cable(self, role: Role) -> read Cable {
+  if role == :floor { @floor } else { @handrail }
+}
+
+pub fn Crossing.pulls(self, role: Role, steps: Int) -> List<Force> {
+  bridge.hang(@gorge, @design, role, F64(steps)).pulls
+}
+
+// Moves the party on by one step, unless the crossing is over.
+pub fn Crossing.step(edit self) {
+  claim @stock == old @stock
+
+  if @outcome is not none { return }
+  if @gorge.balker(@design.sag) is some(balker) {
+    @outcome = :refused(balker)
+    return
+  }
+
+  @steps += 1
+  for role in Role.all {
+    @settle(role)
+    if @cable(role).is_parted() {
+      @outcome = :parted(role)
+      return
+    }
+  }
+
+  if @steps >= bridge.steps_to_cross(@gorge) { @outcome = :crossed }
+}
+
+fn Crossing.settle(edit self, role: Role) {
+  pulls = @pulls(role, @steps)
+  breaks = if role == :floor { @floor.settle(pulls) } else { @handrail.settle(pulls) }
+  for broken in breaks { @events.push(Event { steps: @steps, role, broken }) }
+}
+
+pub fn Crossing.finish(edit self) {
+  while @outcome is none { @step() }
+}
