@@ -1,0 +1,84 @@
+// The bridge as it's seen from the bank, with its stone anchors and the grass that's left over.
+import browser
+import ../rules/design { Design }
+import ../rules/hanging { Hang }
+import ./ink { Pen, Point, between, dark_straw, line, straw }
+import ./stage { Stage, bank_y }
+
+// Each cable has a point at each end of each mark.
+pub data Outline { floor: List<Point>, handrail: List<Point> }
+
+// The sides are laced together, so the handrail is drawn in the floor's shape.
+pub fn Outline.new(stage: Stage, floor: Hang) -> Outline {
+  points = List.filled_by(stage.span + 1, at => stage.point(F64(at), floor.depths[at]))
+  Outline { handrail: points.map(((x, y)) => (x, y - stage.metre())), floor: points }
+}
+
+pub fn draw(pen: Pen, stage: Stage, design: Design, outline: Outline) {
+  var lacing = List<Point>()
+  for at in 1..outline.floor.size {
+    for part in [0.0, 0.5] {
+      lacing.push(between(outline.floor[at - 1], outline.floor[at], part))
+      lacing.push(between(outline.handrail[at - 1], outline.handrail[at], part + 0.25))
+    }
+  }
+
+  line(pen, "#dcb866b0", 0.4 + stage.mark / 36.0, lacing)
+  cable(pen, stage, design.floor.cords.size + 2, outline.floor)
+  cable(pen, stage, design.handrail.cords.size, outline.handrail)
+}
+
+fn cable(pen: Pen, stage: Stage, cords: Int, points: [Point]) {
+  width = F64(cords).sqrt() * (1.1 + stage.mark / 14.0)
+  line(pen, dark_straw, width + 1.5, points)
+  line(pen, straw, width - 0.5, points)
+
+  // Slanting strokes suggest the twist.
+  pen.begin_path()
+  for at in 1..points.size {
+    for part in [0.17, 0.5, 0.83] {
+      (x, y) = between(points[at - 1], points[at], part)
+      pen.move_to(x - width * 0.3, y + width * 0.4)
+      pen.line_to(x + width * 0.3, y - width * 0.4)
+    }
+  }
+
+  pen.stroke_style = dark_straw
+  pen.line_width = 0.9
+  pen.stroke()
+}
+
+pub fn anchors(pen: Pen, stage: Stage) {
+  for (x, inland) in [(stage.left, -1.0), (stage.right, 1.0)] {
+    ink.placed(pen, (x, bank_y), stage.metre(), 0.0, () => anchor(pen, inland))
+  }
+}
+
+fn anchor(pen: Pen, inland: F64) {
+  line(pen, straw, 0.08, [(0.3 * inland, -1.0), (1.3 * inland, 0.02)])
+  left = min(0.0, 0.56 * inland)
+  ink.box(pen, "#4f4643", (left, -1.21), 0.56, 1.82)
+  for course in 0..6 {
+    y = -1.19 + 0.3 * F64(course)
+    joint = if course % 2 == 0 { 0.2 } else { 0.34 }
+    ink.box(pen, "#a39a90", (left + 0.02, y), joint - 0.03, 0.27)
+    ink.box(pen, "#8a817a", (left + joint + 0.01, y), 0.53 - joint, 0.27)
+  }
+
+  for y in [-1.04, -0.95, -0.04] { line(pen, straw, 0.07, [(0.0, y), (0.56 * inland, y)]) }
+}
+
+// The bundles that the village still has, stacked end-on in a hollow of the first bank.
+pub fn spare_bundles(pen: Pen, count: Int) {
+  ink.label(pen, ink.cream, spare_caption(count), (16.0, 340.0), align: :left)
+  for bundle in 0..count {
+    row = bundle / 16
+    at = (20.0 + 7.4 * F64(bundle % 16) + 3.7 * F64(row % 2), 323.0 - 6.5 * F64(row))
+    ink.disc(pen, dark_straw, at, 4.0)
+    ink.disc(pen, straw, at, 2.9)
+  }
+}
+
+fn spare_caption(count: Int) -> Text {
+  if count < 0 { "Not enough grass" } else { "{count.with_noun("bundle", "bundles")} to spare" }
+}
