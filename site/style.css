@@ -17,3 +17,49 @@
 
 body { background: var(--earth); color: var(--cream) }
 canvas { display: block; width: 100%; height: auto }
+
+.game { min-height: 100dvh; background: var(--earth); color: var(--cream) }
+
+/* A woven band runs along the top of the page. */
+.game::before {
+  content: "";
+  display: block;
+  height: 5px;
+  background: repeating-linear-gradient(
+    90deg, #c8372d 0 28px, #f2b134 0 36px, #1f8a8a 0 52px, #f6ead2 0 56px, #b03a7a 0 76px, #f2b134 0 84px);
+}
+
+.game > header, main { max-width: 1480px; margin: 0 auto; padding: 0 16px }
+.game > header { display: flex; flex-wrap: wrap; align-items: center; gap: 4px 16px; min-height: 58px }
+h1 { margin: 0 auto 0 0; font-size: 1.6rem; color: var(--straw) }
+p { margin: 0 }
+
+nav { display: flex; gap: 2px; max-width: 100%; overflow-x: auto }
+nav button { flex: none; width: auto; padding: 4px 11px; border-radius: 8px; font-size: 0.85rem; text-align: center; color: var(--faint) }
+nav button:hover { color: var(--cream) }
+nav button[aria-pressed=true] { background: var(--edge); color: var(--cream) }
+
+main { display: grid; grid-template-columns: minmax(0, 1fr) 336px; gap: 12px; padding-bottom: 12px }
+.pictures, .tools { display: flex; flex-direction: column; gap: 10px }
+.panel, .valley { background: var(--panel); border-radius: 12px }
+.panel { padding: 12px 14px }
+
+.valley { position: relative; overflow: hidden }
+.story { padding: 7px 14px; font-size: 0.82rem; color: var(--faint) }
+.story b { color: var(--cream); font-weight: 500 }
+
+.controls { padding-top: 4px }
+.controls [role=tabpanel] { margin: 0; padding: 0 0 8px; border-bottom: 1px solid var(--edge) }
+.slider { display: grid; grid-template-columns: 1fr auto; gap: 2px 6px; margin-top: 10px; font-size: 0.9rem }
+.slider small { margin-left: 4px; font-size: 0.72rem; color: var(--faint) }
+.slider b { color: var(--straw); font-variant-numeric: tabular-nums }
+.slider input { grid-column: 1 / -1; width: 100%; height: 22px; min-height: 0; accent-color: var(--straw) }
+
+.ledger { display: grid; gap: 7px; font-size: 0.82rem; color: var(--faint); --fill: var(--straw) }
+.ledger.short { --fill: var(--alarm) }
+.cost b { font: 700 2rem/1 var(--font-heading); color: var(--fill) }
+.gauge { height: 8px; border-radius: 4px; background: var(--earth); overflow: hidden }
+.gauge div { height: 100%; background: var(--fill); transition: width 0.2s }
+.ledger details, .ledger summary { padding: 0; border: 0; font-weight: 400; min-height: 0 }
+.ledger dl { display: grid; grid-template-columns: 1fr auto; gap: 2px; margin: 6px 0 0 }
+.ledger dd { margin: 0; text-align: right; color: var(--cream); font-variant-numeric: tabular-nums }

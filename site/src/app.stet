@@ -1,25 +1,29 @@
-import browser
-import ./paint/ink
-import ./paint/scene
+// A game about twisting grass into a bridge that holds, with as few bundles as it can take.
 import ./rules/gorges
+import ./views/controls { Controls }
+import ./views/ledger { Ledger }
+import ./views/valley { Valley }
+import ./workshop
 
 view Page() {
-  gorge = gorges.all[0]
+  <div class="game dark">
+    <header>
+      <h1>"A Bridge Made of Grass"</h1>
+      <Gorges/>
+    </header>
+    <main>
+      <div class="pictures"><Valley/></div>
+      <div class="tools"><Controls/><Ledger/></div>
+    </main>
+  </div>
+}
 
-  <main class="game dark">
-    <h1>"A Bridge Made of Grass"</h1>
-    <canvas
-      class="scene"
-      width="2000"
-      height="800"
-      role="img"
-      aria-label="The bridge at {gorge.name}"
-      on.mount={
-        await ink.animate(
-          element,
-          (pen, time) => scene.draw(pen, gorge, gorge.first_design(), time),
-        )
-      }
-    ></canvas>
-  </main>
+view Gorges() {
+  <nav aria-label="Gorges">
+    for gorge in gorges.all key gorge.name {
+      <button class="plain" aria-pressed={gorge == workshop.gorge} on.click={workshop.visit(gorge)}>
+        {gorge.name}
+      </button>
+    }
+  </nav>
 }

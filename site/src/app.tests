@@ -1,9 +1,55 @@
-import test_tabs { css, open_tab, wait }
+import test_tabs { css }
+import ./helpers { cost, open_game, slide }
 
 with test_tabs
 
-test "the page opens on the first gorge" {
-  tab = open_tab("/")
-  wait(100ms)
-  expect tab.attribute(css("canvas.scene"), "aria-label") == "The bridge at Little Brook"
+test "the ledger accounts for all of the first design" {
+  tab = open_game()
+
+  // There are 7 cords of 20 marks and 7 joins of 3, at 514 mm a mark.
+  expect tab.texts(css(".cost")) == ["42 of the village's 48 bundles"]
+  tab.click("82.754 m of cord, at 2 m a bundle")
+  expect tab.texts(css(".ledger dd")) == ["70.000 m", "1.960 m", "10.794 m", "1.246 m"]
+}
+
+test "the sliders change the chosen cable alone, and the cost follows" {
+  tab = open_game()
+  tab.click("Handrail")
+  slide(tab, "Cords", 2)
+  slide(tab, "Twist", 33)
+  slide(tab, "Overlap", 1)
+  slide(tab, "Sag", 15)
+  expect tab.texts(css(".slider b")) == ["2", "33°", "0.5 m", "2.0 m", "15%"]
+
+  // That's 134 marks at 530 mm, or 71.02 m.
+  expect cost(tab) == "36"
+  tab.click("Floor")
+  expect tab.texts(css(".slider b")) == ["4", "26°", "1.5 m", "0.0 m", "15%"]
+}
+
+test "each gorge keeps its own design, through a reload" {
+  tab = open_game()
+  slide(tab, "Twist", 12)
+  tab.click("Llama Ford")
+  expect tab.texts(css(".story b")) == ["13.0 m across. 2 people and 2 llamas, 270 kg."]
+  expect tab.value("Twist") == "26"
+  slide(tab, "Twist", 39)
+  tab.reload()
+  tab.click("Little Brook")
+  expect tab.value("Twist") == "12"
+  tab.click("Llama Ford")
+  expect tab.value("Twist") == "39"
+}
+
+test "a saved design that's impossible, or is for another span, is set aside" {
+  tab = open_game()
+  slide(tab, "Twist", 12)
+  saved = tab.stored(:local, "grass-bridge") else panic("nothing was saved")
+  tab.store(:local, "grass-bridge", saved.replace(`"from":13`, `"from":1`))
+  tab.reload()
+  expect tab.value("Twist") == "26"
+
+  tab.store(:local, "grass-bridge", saved.replace("Little Brook", "Llama Ford"))
+  tab.click("Llama Ford")
+  expect tab.value("Twist") == "26"
 }

@@ -1,0 +1,87 @@
+// The sliders that shape the cables.
+import widgets/tabs
+import ../rules/design { Pattern, Role, Rope }
+import ../words
+import ../workshop
+
+pub view Controls() {
+  live pattern = workshop.rope.pattern
+
+  <section class="panel controls" aria-label="Rope">
+    <tabs.Tabs
+      id="cables"
+      aria-label="Cable"
+      items={Role.all}
+      selected={workshop.role}
+      on.select={workshop.choose(value)}
+    >
+      view label(role) { {role.label} }
+    </tabs.Tabs>
+    <tabs.Panel id="cables">
+      <Slider
+        name="Cords"
+        low={2}
+        high={10}
+        amount={workshop.rope.cords.size}
+        shown="{workshop.rope.cords.size}"
+        hint="three strands in each"
+        on.slide={workshop.try_rope(rope => rope.with_count(value))}
+      />
+      <Slider
+        name="Twist"
+        low={10}
+        high={40}
+        amount={workshop.rope.twist}
+        shown="{workshop.rope.twist}°"
+        hint="grips joins, weakens strands"
+        on.slide={workshop.try_rope(rope => Rope { ..rope, twist: value })}
+      />
+      <Slider
+        name="Overlap"
+        low={1}
+        high={5}
+        amount={@pattern.overlap}
+        shown={words.metres(@pattern.overlap)}
+        hint="grips joins, costs grass"
+        on.slide={lay(Pattern { ..@pattern, overlap: value })}
+      />
+      <Slider
+        name="Stagger"
+        low={0}
+        high={7}
+        amount={@pattern.stagger}
+        shown={words.metres(@pattern.stagger)}
+        hint="keeps joins apart"
+        on.slide={lay(Pattern { ..@pattern, stagger: value })}
+      />
+    </tabs.Panel>
+    <Slider
+      name="Sag"
+      low={4}
+      high={16}
+      amount={workshop.design.sag}
+      shown="{workshop.design.sag}%"
+      hint="eases the pull on both cables"
+      on.slide={workshop.try_sag(value)}
+    />
+  </section>
+}
+
+fn lay(pattern: Pattern) { workshop.try_rope(rope => rope.with_pattern(pattern)) }
+
+view Slider(name: Str, low: Int, high: Int, amount: Int, shown: Str, hint: Str, on.slide: Int) {
+  <label class="slider">
+    <span>"{name} " <small>{hint}</small></span>
+    <b>{shown}</b>
+    <input
+      type="range"
+      aria-label={name}
+      aria-valuetext={shown}
+      min={low}
+      max={high}
+      value={amount}
+      on.input={on.slide(value)}
+      on.change={workshop.settle()}
+    />
+  </label>
+}

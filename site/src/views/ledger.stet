@@ -1,0 +1,23 @@
+// What the design costs.
+import ../rules/stock { bundle_mm }
+import ../words { exact_metres }
+import ../workshop
+
+pub view Ledger() {
+  live stock = workshop.gorge.bundles
+
+  <section class="panel ledger" class.short={workshop.bundles > @stock} aria-label="Grass">
+    <p class="cost"><b>"{workshop.bundles}"</b>" of the village's {@stock} bundles"</p>
+    <div class="gauge"><div style.width="{min(100, workshop.bundles * 100 / @stock)}%"></div></div>
+    <details>
+      <summary>"{exact_metres(workshop.bill.total_mm())} of cord, at 2 m a bundle"</summary>
+      <dl>
+        <dt>"Across the gorge"</dt><dd>{exact_metres(workshop.bill.across_mm)}</dd>
+        <dt>"For the sag"</dt><dd>{exact_metres(workshop.bill.sag_mm)}</dd>
+        <dt>"In overlaps"</dt><dd>{exact_metres(workshop.bill.overlaps_mm)}</dd>
+        <dt>"Left in the last bundle"</dt>
+        <dd>{exact_metres(workshop.bundles * bundle_mm - workshop.bill.total_mm())}</dd>
+      </dl>
+    </details>
+  </section>
+}

@@ -1,0 +1,25 @@
+// The picture of the gorge.
+import browser
+import ../paint/ink { Pen }
+import ../paint/scene
+import ../words
+import ../workshop
+
+fn paint(pen: Pen, time: F64) { scene.draw(pen, workshop.gorge, workshop.design, time) }
+
+pub view Valley() {
+  <section class="valley" aria-label="The gorge">
+    <canvas
+      class="scene"
+      width="2000"
+      height="800"
+      role="img"
+      aria-label="The bridge at {workshop.gorge.name}"
+      on.mount={await ink.animate(element, (pen, time) => paint(pen, time))}
+    ></canvas>
+    <p class="story">
+      <b>"{words.metres(workshop.gorge.span)} across. {words.party(workshop.gorge)}. "</b>
+      {workshop.gorge.story}
+    </p>
+  </section>
+}

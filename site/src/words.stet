@@ -1,0 +1,16 @@
+// How the page puts things.
+import ./rules/design { mark_cm }
+import ./rules/gorges { Gorge, Traveler }
+
+pub fn metres(marks: Int) -> Text { "{(F64(marks * mark_cm) / 100.0).to_fixed(1)} m" }
+
+// To the millimetre, so that the ledger adds up as it's shown.
+pub fn exact_metres(mm: Int) -> Text { "{mm / 1000}.{(mm % 1000).zero_pad(3)} m" }
+
+pub fn party(gorge: Gorge) -> Text {
+  llamas = gorge.party.count(traveler => traveler == :llama)
+  people = (gorge.party.size - llamas).with_noun("person", "people")
+  kg = gorge.party.sum(traveler => traveler.floor_kg + traveler.handrail_kg)
+  who = if llamas == 0 { people } else { "{people} and {llamas.with_noun("llama", "llamas")}" }
+  "{who}, {kg} kg"
+}

@@ -1,0 +1,64 @@
+// The design that's being worked on.
+import extra/undo
+import ./rules/design { Design, Role, Rope, Sag }
+import ./rules/gorges { Gorge }
+import ./rules/stock
+import ./saves
+
+pub var gorge = gorges.all[0]
+pub var role = Role.floor
+pub var design = saves.design_for(gorges.all[0])
+
+// The design as it was before the gesture that's under way. Each moment of a drag starts again from
+// this, so dragging back loses nothing, and the whole drag is one step to undo.
+var settled = @design
+var history = undo.History<Design>.new()
+
+pub live rope = @design.rope(@role)
+pub live bill = @design.bill()
+pub live bundles = stock.bundles_for(@bill.total_mm())
+pub live can_undo = @history.can_undo()
+pub live can_redo = @history.can_redo()
+
+pub fn visit(gorge: Gorge) {
+  settle()
+  if gorge == @gorge { return }
+  @gorge = gorge
+  @role = :floor
+  @design = saves.design_for(gorge)
+  @settled = @design
+  @history.clear()
+}
+
+pub fn choose(role: Role) { @role = role }
+
+pub fn try_rope(change: fn(Rope) -> Rope) {
+  var changed = @settled
+  edit slot = changed.rope(@role)
+  slot = change(slot)
+  @design = changed
+}
+
+pub fn try_sag(sag: Sag) { @design = Design { ..@settled, sag } }
+
+// Ends a gesture, and keeps what it tried.
+pub fn settle() {
+  if @design == @settled { return }
+  @history.record(@settled)
+  keep()
+}
+
+pub fn go_back() {
+  settle()
+  if @history.undo(edit @design) { keep() }
+}
+
+pub fn go_forward() {
+  settle()
+  if @history.redo(edit @design) { keep() }
+}
+
+fn keep() {
+  @settled = @design
+  saves.keep_design(@gorge, @design)
+}
