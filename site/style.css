@@ -52,7 +52,8 @@ main { display: grid; grid-template-columns: minmax(0, 1fr) 336px; gap: 12px; pa
 .controls [role=tabpanel] { margin: 0; padding: 0 0 8px; border-bottom: 1px solid var(--edge) }
 .slider { display: grid; grid-template-columns: 1fr auto; gap: 2px 6px; margin-top: 10px; font-size: 0.9rem }
 .slider small { margin-left: 4px; font-size: 0.72rem; color: var(--faint) }
-.slider b { color: var(--straw); font-variant-numeric: tabular-nums }
+.slider span { grid-area: 1 / 1 }
+.slider b { grid-area: 1 / 2; color: var(--straw); font-variant-numeric: tabular-nums }
 .slider input { grid-column: 1 / -1; width: 100%; height: 22px; min-height: 0; accent-color: var(--straw) }
 
 .ledger { display: grid; gap: 7px; font-size: 0.82rem; color: var(--faint); --fill: var(--straw) }
@@ -63,3 +64,20 @@ main { display: grid; grid-template-columns: minmax(0, 1fr) 336px; gap: 12px; pa
 .ledger details, .ledger summary { padding: 0; border: 0; font-weight: 400; min-height: 0 }
 .ledger dl { display: grid; grid-template-columns: 1fr auto; gap: 2px; margin: 6px 0 0 }
 .ledger dd { margin: 0; text-align: right; color: var(--cream); font-variant-numeric: tabular-nums }
+
+.workbench { background: var(--panel); border-radius: 12px; overflow: hidden }
+.workbench header { display: flex; flex-wrap: wrap; align-items: center; gap: 4px 8px; min-height: 42px; padding: 4px 10px 4px 14px; font-size: 0.82rem; color: var(--faint) }
+h2 { margin: 0 auto 0 0; font: 700 1.15rem/1.3 var(--font-heading); color: var(--cream) }
+.scroller { overflow-x: auto }
+.bench { position: relative; min-width: 760px; user-select: none }
+
+.legend, .forecast { margin: 0; padding: 0; list-style: none }
+.legend { display: flex; flex-wrap: wrap; gap: 0 16px; padding: 0 14px 8px; font-size: 0.75rem; color: var(--faint) }
+.legend li, .forecast li { margin: 0 }
+.legend li::before, .forecast li::before { content: ""; display: inline-block; width: 10px; height: 10px; margin-right: 6px; background: #5c7f4a }
+.legend .pull::before { height: 2px; vertical-align: middle; background: var(--cream) }
+.legend .thin::before { border: 1.5px solid white; border-radius: 50%; background: none }
+.legend .wet::before { background: #3f7483 }
+.legend .over::before, .forecast .over::before { background: #ff5a47 }
+.forecast { font-size: 0.82rem }
+.forecast .over { color: var(--alarm) }

@@ -3,6 +3,7 @@ import ./rules/gorges
 import ./views/controls { Controls }
 import ./views/ledger { Ledger }
 import ./views/valley { Valley }
+import ./views/workbench { Forecast, Workbench }
 import ./workshop
 
 view Page() {
@@ -12,8 +13,8 @@ view Page() {
       <Gorges/>
     </header>
     <main>
-      <div class="pictures"><Valley/></div>
-      <div class="tools"><Controls/><Ledger/></div>
+      <div class="pictures"><Valley/><Workbench/></div>
+      <div class="tools"><Controls/><Ledger/><div class="panel"><Forecast/></div></div>
     </main>
   </div>
 }

@@ -13,3 +13,10 @@ pub fn slide(tab: BrowserTab, name: Str, amount: Int) {
 }
 
 pub fn cost(tab: BrowserTab) -> Text { tab.texts(css(".cost b"))[0] }
+
+// The color of a canvas at a point of its picture, which is 1000 units wide.
+pub fn color(tab: BrowserTab, canvas: Str, x: F64, y: F64) -> Text {
+  scale = tab.bounding_box(css(canvas)).width / 1000.0
+  found = tab.color_at(css(canvas), x * scale, y * scale)
+  "#{found.r.hex(2)}{found.g.hex(2)}{found.b.hex(2)}"
+}

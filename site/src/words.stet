@@ -1,5 +1,6 @@
 // How the page puts things.
-import ./rules/design { mark_cm }
+import ./rules/design { Role, mark_cm }
+import ./rules/forecast { Margin }
 import ./rules/gorges { Gorge, Traveler }
 
 pub fn metres(marks: Int) -> Text { "{(F64(marks * mark_cm) / 100.0).to_fixed(1)} m" }
@@ -13,4 +14,15 @@ pub fn party(gorge: Gorge) -> Text {
   kg = gorge.party.sum(traveler => traveler.floor_kg + traveler.handrail_kg)
   who = if llamas == 0 { people } else { "{people} and {llamas.with_noun("llama", "llamas")}" }
   "{who}, {kg} kg"
+}
+
+pub fn kilograms(grams: Int) -> Text { "{(grams + 500) / 1000} kg" }
+
+pub fn margin(role: Role, margin: Margin) -> Text {
+  link = if margin.is_short() { "but" } else { "and" }
+  "{role.label}: bears {kilograms(margin.bears)}, {link} meets {kilograms(margin.pull)}"
+}
+
+pub fn too_steep(balker: Traveler) -> Text {
+  "No {balker.noun} will cross a sag of over {balker.steepest_sag}%."
 }

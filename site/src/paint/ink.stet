@@ -15,7 +15,7 @@ pub const alarm = "#ff5a47"
 pub const water = "#6cc4d8"
 
 // A canvas has this many pixels to each unit of its picture, which keeps it sharp.
-pub const sharpness = 2.0
+const sharpness = 2.0
 
 fn trace_path(pen: Pen, points: [Point]) {
   pen.begin_path()
@@ -93,10 +93,16 @@ pub fn placed(pen: Pen, origin: Point, scale: F64, turn: F64, draw: fn()) {
   pen.restore()
 }
 
+pub fn paint(canvas: HTMLCanvasElement, draw: fn(Pen)) {
+  pen = canvas.get_context("2d") else return
+  pen.line_cap = :round
+  pen.line_join = :round
+  placed(pen, (0.0, 0.0), sharpness, 0.0, () => draw(pen))
+}
+
 // Paints a canvas at every frame. `draw` is given the time in seconds, for drifting clouds and the
 // like, and that stands still for someone who has asked for less motion.
 pub fn animate(canvas: HTMLCanvasElement, draw: fn(Pen, F64)) {
-  pen = canvas.get_context("2d") else return
   loop {
     now = await Window.next_frame()
     seconds = if Window.matches_media("(prefers-reduced-motion: reduce)") {
@@ -105,9 +111,7 @@ pub fn animate(canvas: HTMLCanvasElement, draw: fn(Pen, F64)) {
       now / 1000.0
     }
 
-    pen.line_cap = :round
-    pen.line_join = :round
-    placed(pen, (0.0, 0.0), sharpness, 0.0, () => draw(pen, seconds))
+    paint(canvas, pen => draw(pen, seconds))
   }
 }
 

@@ -1,0 +1,115 @@
+// One cable with its cords laid side by side, over a chart of its strength and its pull.
+import ../rules/bridge
+import ../rules/cable { Cable, Spot }
+import ../rules/cord { Span }
+import ../rules/design { Design, Role }
+import ../rules/forecast { Margin }
+import ../rules/gorges { Gorge }
+import ../rules/grass { Force }
+import ../rules/section { strands_per_cord }
+import ./ink { Pen, Point, alarm, cream, faint, label, line }
+import ./twine { Lane }
+
+pub const width = 1000.0
+pub const height = 280.0
+
+const left = 62.0
+const right = 984.0
+const cords_top = 4.0
+const cords_height = 180.0
+const chart_top = 194.0
+const chart_bottom = 258.0
+
+const straws: List<Text> = ["#f0d083", "#dcb25a", "#c59a48"]
+
+pub data Bench { gorge: Gorge, design: Design, role: Role, cable: Cable, pulls: List<Force> }
+
+// A new cable, with the worst pull that it will meet.
+pub fn Bench.new(gorge: Gorge, design: Design, role: Role) -> Bench {
+  cable = bridge.make_cable(gorge, design, role)
+  Bench { gorge, design, role, cable, pulls: bridge.peak_pulls(gorge, design, role) }
+}
+
+pub fn mark_width(span: Span) -> F64 { (right - left) / F64(span) }
+
+pub fn x_of(span: Span, mark: Int) -> F64 { left + F64(mark) * mark_width(span) }
+
+pub fn lane_height(cords: Int) -> F64 { min(cords_height / F64(cords), 56.0) }
+
+pub fn lane_y(cords: Int, cord: Int) -> F64 {
+  cords_top + cords_height / 2.0 + (F64(cord) - F64(cords - 1) / 2.0) * lane_height(cords)
+}
+
+pub fn Bench.draw(self, pen: Pen) {
+  ink.box(pen, "#2a201a", (0.0, 0.0), width, height)
+  @draw_spray(pen)
+  draw_ruler(pen, @gorge.span)
+  for index in 0..@design.rope(@role).cords.size { @draw_cord(pen, index) }
+  draw_chart(pen, @gorge.span, forecast.margins(@cable, @pulls))
+}
+
+fn Bench.draw_spray(self, pen: Pen) {
+  marks = List.filled_by(@gorge.span, mark => mark)
+  wet = marks.filter(mark => bridge.is_wet(@gorge, @design.sag, @role, mark))
+  first = wet.first() else return
+  wet_width = F64(wet.size) * mark_width(@gorge.span)
+  ink.box(pen, "#28434b", (x_of(@gorge.span, first), 0.0), wet_width, chart_bottom)
+}
+
+fn draw_ruler(pen: Pen, span: Span) {
+  for mark in 0..=span by 2 {
+    x = x_of(span, mark)
+    line(pen, "#ffffff10", 1.0, [(x, 0.0), (x, chart_bottom + 3.0)])
+    if mark % 4 == 0 and mark < span { label(pen, faint, "{mark / 2} m", (x, 270.0), size: 12) }
+  }
+}
+
+fn Bench.draw_cord(self, pen: Pen, index: Size) {
+  rope = @design.rope(@role)
+  y = lane_y(rope.cords.size, index)
+  thickness = lane_height(rope.cords.size) * 0.28 + 3.0
+  lane = Lane { left, mark: mark_width(@gorge.span), y, thickness }
+  label(pen, faint, "Cord {index + 1}", (left - 7.0, y), size: 12, align: :right)
+  twine.draw(pen, rope.cords[index], rope.twist, lane, 0, @gorge.span, (strand, mark) => {
+    @color(Spot { mark, strand: index * strands_per_cord + strand })
+  })
+
+  for mark in 0..@gorge.span {
+    if not @has_thin_spot(index, mark) { continue }
+    ink.ring(pen, "#ffffff", 1.5, (left + (F64(mark) + 0.5) * lane.mark, y), thickness * 0.72)
+  }
+}
+
+fn Bench.has_thin_spot(self, cord: Size, mark: Size) -> Bool {
+  spots = List.filled_by(strands_per_cord, i => Spot { mark, strand: cord * strands_per_cord + i })
+  spots.any(spot => bridge.is_thin(bridge.thickness(@gorge, @role, spot)))
+}
+
+fn Bench.color(self, spot: Spot) -> Text? { straws[spot.strand % strands_per_cord] }
+
+fn draw_chart(pen: Pen, span: Span, margins: [Margin]) {
+  highest = margins.map(margin => max(margin.bears, margin.pull)).max() else return
+  top_kg = highest.ceil_div(100_000) * 100
+  var pull_line = List<Point>()
+  for margin in margins {
+    x = x_of(span, margin.mark)
+    bar = mark_width(span) - 2.0
+    (bears_y, pull_y) = (chart_y(margin.bears, top_kg), chart_y(margin.pull, top_kg))
+    ink.box(
+      pen,
+      if margin.is_short() { alarm } else { "#5c7f4a" },
+      (x + 1.0, bears_y),
+      bar,
+      chart_bottom - bears_y,
+    )
+    pull_line.extend([(x, pull_y), (x + mark_width(span), pull_y)])
+  }
+
+  line(pen, cream, 2.0, pull_line)
+  label(pen, faint, "{top_kg} kg", (left - 7.0, chart_top + 2.0), size: 12, align: :right)
+  label(pen, faint, "0", (left - 7.0, chart_bottom - 3.0), size: 12, align: :right)
+}
+
+fn chart_y(grams: Int, top_kg: Int) -> F64 {
+  ink.mix(chart_bottom, chart_top, F64(grams) / F64(top_kg * 1000))
+}

@@ -1,0 +1,54 @@
+// The chosen cable, opened out.
+import browser
+import ../paint/bench { Bench }
+import ../paint/ink
+import ../rules/design { Role }
+import ../rules/forecast
+import ../words
+import ../workshop
+
+pub view Workbench() {
+  live shown = Bench(workshop.gorge, workshop.design, workshop.role)
+
+  task repaint {
+    restart on @shown
+
+    await next_draw()
+    canvas = document.element("canvas#bench")
+    ink.paint(canvas, pen => @shown.draw(pen))
+  }
+
+  <section class="workbench" aria-label="Workbench">
+    <header><h2>"The {workshop.role.name} cable, opened out"</h2></header>
+    <div class="scroller">
+      <div class="bench">
+        <canvas
+          id="bench"
+          width="2000"
+          height="560"
+          role="img"
+          aria-label="The cords, over a chart of their strength"
+        ></canvas>
+      </div>
+    </div>
+    <ul class="legend">
+      <li class="bears">"Bears before a strand gives"</li>
+      <li class="pull">"Pull"</li>
+      <li class="over">"Overloaded"</li>
+      <li class="thin">"Thin grass"</li>
+      <li class="wet">"In the spray"</li>
+    </ul>
+  </section>
+}
+
+pub view Forecast() {
+  <ul class="forecast" aria-label="Forecast">
+    for role in Role.all {
+      margin = forecast.tightest(workshop.gorge, workshop.design, role)
+      <li class.over={margin.is_short()}>{words.margin(role, margin)}</li>
+    }
+    if workshop.gorge.balker(workshop.design.sag) is some(balker) {
+      <li class="over">{words.too_steep(balker)}</li>
+    }
+  </ul>
+}

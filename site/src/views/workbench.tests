@@ -1,0 +1,41 @@
+import test_tabs { css }
+import ../helpers { color, open_game, slide }
+
+with test_tabs
+
+const red = "#ff5a47"
+const green = "#5c7f4a"
+const bare = "#2a201a"
+
+test "the chart is red just under the joins that are in line, until they're staggered" {
+  tab = open_game()
+
+  // These are the middles of marks 13 to 16. The joins start at 13, but the pull there is only
+  // 317.9 kg.
+  columns = [688.0, 734.0, 781.0, 828.0]
+  expect columns.map(x => color(tab, "#bench", x, 250.0)) == [green, red, red, green]
+
+  // On a scale of 600 kg, a bar of 318 kg is 34 units high.
+  expect [226.0, 220.0].map(y => color(tab, "#bench", 734.0, y)) == [red, bare]
+  slide(tab, "Stagger", 3)
+  expect columns.all(x => color(tab, "#bench", x, 250.0) == green)
+}
+
+test "the forecast gives each cable's tightest spot, and warns of a steep bridge" {
+  tab = open_game()
+
+  // Twelve strands each grip 26.52 kg. The pull is from a separate, much finer integration.
+  expect tab.texts(css(".forecast .over")) == ["Floor: bears 318 kg, but meets 326 kg"]
+  slide(tab, "Stagger", 3)
+  expect tab.count(css(".forecast .over")) == 0
+  slide(tab, "Sag", 14)
+  expect tab.texts(css(".forecast .over")) == ["No porter will cross a sag of over 13%."]
+}
+
+test "the bench shows where the cable hangs in the spray" {
+  tab = open_game()
+  tab.click("The Falls")
+  expect color(tab, "#bench", 510.0, 188.0) == bare
+  slide(tab, "Sag", 11)
+  expect [395.0, 420.0].map(x => color(tab, "#bench", x, 188.0)) == [bare, "#28434b"]
+}
