@@ -1,4 +1,5 @@
 // How the page puts things.
+import ./rules/cord { Join }
 import ./rules/design { Role, mark_cm }
 import ./rules/forecast { Margin }
 import ./rules/gorges { Gorge, Traveler }
@@ -25,4 +26,8 @@ pub fn margin(role: Role, margin: Margin) -> Text {
 
 pub fn too_steep(balker: Traveler) -> Text {
   "No {balker.noun} will cross a sag of over {balker.steepest_sag}%."
+}
+
+pub fn join(cord: Size, join: Join) -> Text {
+  "Cord {cord + 1}: {metres(join.overlap)} of overlap at {metres(join.from)}"
 }

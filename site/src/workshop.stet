@@ -1,5 +1,6 @@
 // The design that's being worked on.
 import extra/undo
+import ./rules/cord { Join }
 import ./rules/design { Design, Role, Rope, Sag }
 import ./rules/gorges { Gorge }
 import ./rules/stock
@@ -46,6 +47,13 @@ pub fn settle() {
   if @design == @settled { return }
   @history.record(@settled)
   keep()
+}
+
+// Ends a gesture, and forgets what it tried.
+pub fn abandon() { @design = @settled }
+
+pub fn has_settled(index: Size, join: Join) -> Bool {
+  @settled.rope(@role).cords.get(index) is some(cord) and cord.joins.has(join)
 }
 
 pub fn go_back() {

@@ -1,6 +1,6 @@
 // All that the player chooses, and the lengths of cord that it takes.
 import json { Json }
-import ./cord { Cord, Span, longest_length }
+import ./cord { Cord, Join, Span, longest_length }
 import ./grass { Overlap, Twist }
 
 pub const mark_cm = 50
@@ -43,6 +43,13 @@ pub fn Rope.with_pattern(self, pattern: Pattern) -> Rope {
 // The cords that stay keep their joins, and new ones follow the pattern.
 pub fn Rope.with_count(self, count: CordCount) -> Rope {
   cords = List.filled_by(count, index => @cords.get(index) else @pattern.cord(@span(), index))
+  Rope { ..self, cords }
+}
+
+pub fn Rope.with_join_changed(self, index: Size, before: Join, after: Join) -> Rope {
+  if before == after { return self }
+  var cords = @cords
+  cords[index] = cords[index].with_join_changed(before, after)
   Rope { ..self, cords }
 }
 

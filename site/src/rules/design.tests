@@ -1,5 +1,3 @@
-import ./cord { Join }
-
 const staggered = Pattern { overlap: 2, stagger: 6 }
 
 fn places(rope: Rope) -> List<List<Int>> {

@@ -6,6 +6,7 @@ import ../rules/design { Role }
 import ../rules/forecast
 import ../words
 import ../workshop
+import ./joins { Handles, JoinTools }
 
 pub view Workbench() {
   live shown = Bench(workshop.gorge, workshop.design, workshop.role)
@@ -19,7 +20,7 @@ pub view Workbench() {
   }
 
   <section class="workbench" aria-label="Workbench">
-    <header><h2>"The {workshop.role.name} cable, opened out"</h2></header>
+    <header><h2>"The {workshop.role.name} cable, opened out"</h2><JoinTools/></header>
     <div class="scroller">
       <div class="bench">
         <canvas
@@ -29,6 +30,7 @@ pub view Workbench() {
           role="img"
           aria-label="The cords, over a chart of their strength"
         ></canvas>
+        <Handles/>
       </div>
     </div>
     <ul class="legend">

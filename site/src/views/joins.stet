@@ -1,0 +1,100 @@
+// The handles that lie over the bench's joins, and the buttons that go with them.
+import icons { Icon }
+import ../hands
+import ../paint/bench
+import ../rules/cord { Join }
+import ../words
+import ../workshop
+
+fn mark_under(event: PointerEvent) -> F64 {
+  event.x * bench.width / event.width / bench.mark_width(workshop.gorge.span)
+}
+
+// The layer follows the pointer, and not the handle, since handles come and go during a drag.
+pub view Handles() {
+  <div
+    class="handles"
+    on.pointerdown={
+      if event.button == 0 and not event.target_is_self { hands.grab(event.id, mark_under(event)) }
+    }
+    on.pointermove={hands.move(event.id, mark_under(event))}
+    on.pointerup={
+      hands.let_go()
+      focus_picked()
+    }
+    on.pointercancel={hands.cancel()}
+    on.keydown={press(event)}
+  >
+    for index, cord in workshop.rope.cords key index {
+      for place, join in cord.joins key place { <Handle cord={index} join={join}/> }
+    }
+  </div>
+}
+
+fn press(event: KeyEvent) {
+  match event.key {
+    "ArrowLeft" => hands.nudge(-1, 0)
+    "ArrowRight" => hands.nudge(1, 0)
+    "ArrowUp" => hands.nudge(0, 1)
+    "ArrowDown" => hands.nudge(0, -1)
+    "Escape" => hands.cancel()
+    else => return
+  }
+
+  event.prevent_default()
+  focus_picked()
+}
+
+fn focus_picked() {
+  if hands.picked is some(pick) { Window.focus("join-{pick.cord}-{pick.join.from}") }
+}
+
+view Handle(cord: Size, join: Join) {
+  span = workshop.gorge.span
+  count = workshop.rope.cords.size
+
+  <button
+    id="join-{cord}-{join.from}"
+    class="plain handle"
+    class.picked={hands.picked is some(pick) and pick.cord == cord and pick.join == join}
+    aria-label={words.join(cord, join)}
+    style.left="{100.0 * bench.x_of(span, join.from) / bench.width}%"
+    style.width="{100.0 * F64(join.overlap) * bench.mark_width(span) / bench.width}%"
+    style.top="{100.0 * bench.lane_y(count, cord) / bench.height}%"
+    style.height="{92.0 * bench.lane_height(count) / bench.height}%"
+    on.focus={hands.pick(cord, join)}
+    on.pointerdown={hands.pick(cord, join)}
+  ></button>
+}
+
+pub view JoinTools() {
+  if hands.picked is some(pick) {
+    <span class="picked-join">{words.join(pick.cord, pick.join)}</span>
+    <button class="small" disabled={pick.join.overlap == 1} on.click={hands.nudge(0, -1)}>
+      "Shorter"
+    </button>
+    <button class="small" disabled={pick.join.overlap == 5} on.click={hands.nudge(0, 1)}>
+      "Longer"
+    </button>
+  } else {
+    <span>"Drag a join along its cord, or pick one and use the arrow keys."</span>
+  }
+  <button
+    class="ghost icon small"
+    aria-label="Undo"
+    title="Undo"
+    disabled={not workshop.can_undo}
+    on.click={workshop.go_back()}
+  >
+    <Icon name={icons.undo_2}/>
+  </button>
+  <button
+    class="ghost icon small"
+    aria-label="Redo"
+    title="Redo"
+    disabled={not workshop.can_redo}
+    on.click={workshop.go_forward()}
+  >
+    <Icon name={icons.redo_2}/>
+  </button>
+}

@@ -1,0 +1,76 @@
+import test_tabs { BrowserTab, css }
+import ../helpers { cost, open_game, slide }
+
+with test_tabs
+
+// Where the middle of a mark is, on the first of Little Brook's four cords.
+fn spot(tab: BrowserTab, mark: Int) -> (F64, F64) {
+  scale = tab.bounding_box(css(".handles")).width / 1000.0
+  ((62.0 + 46.1 * (F64(mark) + 0.5)) * scale, 26.0 * scale)
+}
+
+fn point(tab: BrowserTab, mark: Int) {
+  (x, y) = spot(tab, mark)
+  tab.point_at(css(".handles"), x, y)
+}
+
+fn start_drag(tab: BrowserTab, from: Int, to: Int) {
+  point(tab, from)
+  tab.pointer_down()
+  point(tab, to)
+}
+
+fn picked(tab: BrowserTab) -> Text { tab.texts(css(".picked-join")).join("") }
+
+test "a drag moves a join, adds one where it has to, and is one step to undo" {
+  tab = open_game()
+  start_drag(tab, 14, 8)
+  expect picked(tab) == "Cord 1: 1.5 m of overlap at 3.5 m" and cost(tab) == "42"
+  point(tab, 0)
+  tab.pointer_up()
+  point(tab, 9)
+  expect picked(tab) == "Cord 1: 1.5 m of overlap at 0.5 m"
+  expect tab.count(css(".handle")) == 5 and cost(tab) == "43"
+  tab.click("Undo")
+  expect tab.is_visible(css("#join-0-13")) and cost(tab) == "42" and tab.is_disabled("Undo")
+  tab.click("Redo")
+  tab.reload()
+  expect tab.is_visible(css("#join-0-1"))
+}
+
+test "Escape puts a dragged join back" {
+  tab = open_game()
+  start_drag(tab, 14, 0)
+  tab.press("escape")
+  point(tab, 5)
+  tab.pointer_up()
+  expect picked(tab) == "Cord 1: 1.5 m of overlap at 6.5 m" and tab.is_disabled("Undo")
+}
+
+test "a finger drags a join" {
+  tab = open_game()
+  (x, y) = spot(tab, 14)
+  tab.finger_down(css(".handles"), x, y)
+  tab.finger_move(css(".handles"), spot(tab, 10).0, y)
+  tab.finger_up()
+  expect picked(tab) == "Cord 1: 1.5 m of overlap at 4.5 m"
+}
+
+test "the keys stay with a join, even when another appears before it" {
+  tab = open_game()
+  tab.focus(css("#join-1-13"))
+  for key in ["right", "right", "down"] { tab.press(key) }
+  expect picked(tab) == "Cord 2: 1.0 m of overlap at 7.5 m" and tab.is_focused(css("#join-1-15"))
+  tab.click("Shorter")
+  expect tab.is_disabled("Shorter")
+  tab.click("Longer")
+  expect picked(tab) == "Cord 2: 1.0 m of overlap at 7.5 m"
+}
+
+test "a pick lapses when its cord is taken away" {
+  tab = open_game()
+  tab.click(css("#join-3-13"))
+  expect tab.is_visible("Longer")
+  slide(tab, "Cords", 2)
+  expect not tab.is_visible("Longer")
+}
