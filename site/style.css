@@ -80,9 +80,14 @@ h2 { margin: 0 auto 0 0; font: 700 1.15rem/1.3 var(--font-heading); color: var(-
 .legend .wet::before { background: #3f7483 }
 .legend .over::before, .forecast .over::before { background: #ff5a47 }
 .forecast { font-size: 0.82rem }
-.forecast .over { color: var(--alarm) }
+.verdict .over { color: var(--alarm) }
 
 .handles { position: absolute; inset: 0 }
 .handle { position: absolute; min-width: 0; min-height: 0; padding: 0; translate: 0 -50%; border: 1.5px solid #4fc1b4; border-radius: 6px; background: #4fc1b418; cursor: ew-resize; touch-action: none }
 .handle:hover, .handle.picked { border-color: white; background: #ffffff22 }
 .picked-join { color: var(--cream) }
+
+.legend .heat::before { width: 34px; background: linear-gradient(90deg, #b9c27a, #e6c069, #f78b3d, #ff5a47) }
+.verdict { display: flex; flex: 1; flex-direction: column; gap: 8px }
+.verdict p { margin-top: 4px; font-size: 0.85rem; line-height: 1.4 }
+.verdict > .primary { margin-top: auto; min-height: 44px; font-size: 1rem; font-weight: 600 }

@@ -3,7 +3,8 @@ import ./rules/gorges
 import ./views/controls { Controls }
 import ./views/ledger { Ledger }
 import ./views/valley { Valley }
-import ./views/workbench { Forecast, Workbench }
+import ./views/verdict { Verdict }
+import ./views/workbench { Workbench }
 import ./workshop
 
 view Page() {
@@ -14,7 +15,7 @@ view Page() {
     </header>
     <main>
       <div class="pictures"><Valley/><Workbench/></div>
-      <div class="tools"><Controls/><Ledger/><div class="panel"><Forecast/></div></div>
+      <div class="tools"><Controls/><Ledger/><Verdict/></div>
     </main>
   </div>
 }

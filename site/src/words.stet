@@ -1,8 +1,10 @@
 // How the page puts things.
 import ./rules/cord { Join }
+import ./rules/crossing { Crossing }
 import ./rules/design { Role, mark_cm }
 import ./rules/forecast { Margin }
 import ./rules/gorges { Gorge, Traveler }
+import ./rules/section { cord_of, strands_per_cord }
 
 pub fn metres(marks: Int) -> Text { "{(F64(marks * mark_cm) / 100.0).to_fixed(1)} m" }
 
@@ -30,4 +32,26 @@ pub fn too_steep(balker: Traveler) -> Text {
 
 pub fn join(cord: Size, join: Join) -> Text {
   "Cord {cord + 1}: {metres(join.overlap)} of overlap at {metres(join.from)}"
+}
+
+// Strands are named by their cord and a letter, as in 2b.
+pub fn strand(index: Size) -> Text {
+  "{cord_of(index) + 1}{["a", "b", "c"][index % strands_per_cord]}"
+}
+
+pub fn headline(crossing: Crossing) -> Text {
+  match crossing.outcome {
+    none => "They're crossing…"
+    some(:crossed) => "It held, on {crossing.score()} bundles"
+    some(:parted(role)) => "The {role.name} cable parted"
+    some(:refused(balker)) => "The {balker.noun} won't go"
+  }
+}
+
+pub fn report(crossing: Crossing) -> Text {
+  if crossing.outcome is some(:refused(balker)) { return too_steep(balker) }
+  first = crossing.events.first() else return "No strand has given way."
+  spot = first.broken.spot
+  count = crossing.events.size.with_noun("break", "breaks")
+  "{first.role.label} strand {strand(spot.strand)} {first.broken.failure.name} first, at {metres(spot.mark)}. {count} in all."
 }

@@ -1,5 +1,6 @@
 // The design that's being worked on.
 import extra/undo
+import ./outing
 import ./rules/cord { Join }
 import ./rules/design { Design, Role, Rope, Sag }
 import ./rules/gorges { Gorge }
@@ -26,7 +27,7 @@ pub fn visit(gorge: Gorge) {
   if gorge == @gorge { return }
   @gorge = gorge
   @role = :floor
-  @design = saves.design_for(gorge)
+  show(saves.design_for(gorge))
   @settled = @design
   @history.clear()
 }
@@ -34,13 +35,19 @@ pub fn visit(gorge: Gorge) {
 pub fn choose(role: Role) { @role = role }
 
 pub fn try_rope(change: fn(Rope) -> Rope) {
-  var changed = @settled
+  var changed = copy @settled
   edit slot = changed.rope(@role)
   slot = change(slot)
-  @design = changed
+  show(changed)
 }
 
-pub fn try_sag(sag: Sag) { @design = Design { ..@settled, sag } }
+pub fn try_sag(sag: Sag) { show(Design { ..@settled, sag }) }
+
+// Any change to the design calls the party back, since their bridge is no longer the one shown.
+fn show(design: Design) {
+  if design != @design { outing.dismiss() }
+  @design = design
+}
 
 // Ends a gesture, and keeps what it tried.
 pub fn settle() {
@@ -50,7 +57,7 @@ pub fn settle() {
 }
 
 // Ends a gesture, and forgets what it tried.
-pub fn abandon() { @design = @settled }
+pub fn abandon() { show(@settled) }
 
 pub fn has_settled(index: Size, join: Join) -> Bool {
   @settled.rope(@role).cords.get(index) is some(cord) and cord.joins.has(join)
@@ -67,6 +74,7 @@ pub fn go_forward() {
 }
 
 fn keep() {
+  outing.dismiss()
   @settled = @design
   saves.keep_design(@gorge, @design)
 }

@@ -2,6 +2,7 @@
 import ../rules/bridge
 import ../rules/cable { Cable, Spot }
 import ../rules/cord { Span }
+import ../rules/crossing { Crossing }
 import ../rules/design { Design, Role }
 import ../rules/forecast { Margin }
 import ../rules/gorges { Gorge }
@@ -22,12 +23,33 @@ const chart_bottom = 258.0
 
 const straws: List<Text> = ["#f0d083", "#dcb25a", "#c59a48"]
 
-pub data Bench { gorge: Gorge, design: Design, role: Role, cable: Cable, pulls: List<Force> }
+pub data Bench {
+  gorge: Gorge,
+  design: Design,
+  role: Role,
+  cable: Cable,
+  pulls: List<Force>,
+  is_loaded: Bool = false,
+  gaps: List<Spot> = [],
+}
 
 // A new cable, with the worst pull that it will meet.
 pub fn Bench.new(gorge: Gorge, design: Design, role: Role) -> Bench {
   cable = bridge.make_cable(gorge, design, role)
   Bench { gorge, design, role, cable, pulls: bridge.peak_pulls(gorge, design, role) }
+}
+
+// A cable as it is at this moment of a crossing.
+pub fn Bench.loaded(crossing: Crossing, role: Role) -> Bench {
+  Bench {
+    gorge: crossing.gorge,
+    design: crossing.design,
+    role,
+    cable: crossing.cable(role),
+    pulls: crossing.pulls(role, crossing.steps),
+    is_loaded: true,
+    gaps: crossing.events.filter(event => event.role == role).map(event => event.broken.spot),
+  }
 }
 
 pub fn mark_width(span: Span) -> F64 { (right - left) / F64(span) }
@@ -85,7 +107,12 @@ fn Bench.has_thin_spot(self, cord: Size, mark: Size) -> Bool {
   spots.any(spot => bridge.is_thin(bridge.thickness(@gorge, @role, spot)))
 }
 
-fn Bench.color(self, spot: Spot) -> Text? { straws[spot.strand % strands_per_cord] }
+fn Bench.color(self, spot: Spot) -> Text? {
+  if @gaps.has(spot) { return none }
+  if not @cable.sections[spot.mark].holds[spot.strand] { return twine.slack }
+  if @is_loaded { return twine.heat(@cable.strain(spot, @pulls)) }
+  straws[spot.strand % strands_per_cord]
+}
 
 fn draw_chart(pen: Pen, span: Span, margins: [Margin]) {
   highest = margins.map(margin => max(margin.bears, margin.pull)).max() else return

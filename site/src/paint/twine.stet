@@ -9,6 +9,9 @@ import ./ink { Pen, Point }
 // Where a cord lies. Its first mark starts at `left`, and each is `mark` wide.
 pub data Lane { left: F64, mark: F64, y: F64, thickness: F64 }
 
+// The color of a strand that carries nothing.
+pub const slack = "#6b5f55"
+
 // A strand's color, by its load in thousandths of its limit.
 pub table heat(strain: Int) -> Str {
   0..=399    => "#b9c27a"

@@ -1,14 +1,17 @@
 // The picture of the gorge.
 import browser
+import ../outing
 import ../paint/ink { Pen }
-import ../paint/scene
+import ../paint/scene { Scene }
 import ../words
 import ../workshop
 
-fn paint(pen: Pen, time: F64) { scene.draw(pen, workshop.gorge, workshop.design, time) }
+fn paint(pen: Pen, time: F64) {
+  Scene { gorge: workshop.gorge, design: workshop.design, steps: outing.steps }.draw(pen, time)
+}
 
 pub view Valley() {
-  <section class="valley" aria-label="The gorge">
+  <section id="valley" class="valley" aria-label="The gorge">
     <canvas
       class="scene"
       width="2000"

@@ -1,15 +1,16 @@
 // The chosen cable, opened out.
 import browser
+import ../outing
 import ../paint/bench { Bench }
 import ../paint/ink
-import ../rules/design { Role }
-import ../rules/forecast
-import ../words
 import ../workshop
 import ./joins { Handles, JoinTools }
 
 pub view Workbench() {
-  live shown = Bench(workshop.gorge, workshop.design, workshop.role)
+  live shown = match outing.crossing {
+    some(crossing) => Bench.loaded(crossing, workshop.role)
+    none => Bench(workshop.gorge, workshop.design, workshop.role)
+  }
 
   task repaint {
     restart on @shown
@@ -39,18 +40,7 @@ pub view Workbench() {
       <li class="over">"Overloaded"</li>
       <li class="thin">"Thin grass"</li>
       <li class="wet">"In the spray"</li>
+      if @shown.is_loaded { <li class="heat">"Strand: easy to near its limit"</li> }
     </ul>
   </section>
-}
-
-pub view Forecast() {
-  <ul class="forecast" aria-label="Forecast">
-    for role in Role.all {
-      margin = forecast.tightest(workshop.gorge, workshop.design, role)
-      <li class.over={margin.is_short()}>{words.margin(role, margin)}</li>
-    }
-    if workshop.gorge.balker(workshop.design.sag) is some(balker) {
-      <li class="over">{words.too_steep(balker)}</li>
-    }
-  </ul>
 }

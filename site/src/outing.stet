@@ -1,0 +1,54 @@
+// The crossing that's being watched, played out in time.
+import ./rules/bridge
+import ./rules/crossing { Crossing, Outcome }
+import ./workshop
+
+pub var crossing: Crossing? = none
+
+// How far the party is drawn to have walked. The rules follow this a whole step at a time.
+pub var steps = 0.0
+
+pub live outcome: Outcome? = if @crossing is some(crossing) { crossing.outcome } else { none }
+pub live is_walking = @crossing is not none and @outcome is none
+
+// Once they're over, the party walks on this many steps to gather on the bank.
+const steps_to_gather = 6
+
+live last_step = F64(bridge.steps_to_cross(workshop.gorge) + steps_to_gather)
+
+pub fn send() {
+  workshop.settle()
+  dismiss()
+  @crossing = Crossing(workshop.gorge, workshop.design) catch _ { return }
+}
+
+pub fn dismiss() {
+  @crossing = none
+  @steps = 0.0
+}
+
+pub fn skip() { walk_to(@last_step) }
+
+task play {
+  run while @crossing is not none
+
+  var last_frame = await Window.next_frame()
+  loop {
+    now = await Window.next_frame()
+
+    // A hidden tab gets no frames, so a long gap counts as a short one.
+    seconds = min(now - last_frame, 250.0) / 1000.0
+    last_frame = now
+    steps_a_second = 5.0 + F64(workshop.gorge.span) / 7.0
+    walk_to(min(@steps + steps_a_second * seconds, @last_step))
+  }
+}
+
+fn walk_to(goal: F64) {
+  if @outcome == :crossed { @steps = goal }
+  if not @is_walking { return }
+  edit current = @crossing else return
+  while current.outcome is none and F64(current.steps + 1) <= goal { current.step() }
+  @steps = if current.outcome is none | some(:crossed) { goal } else { F64(current.steps) }
+  if current.outcome is some(:parted(role)) { workshop.choose(role) }
+}

@@ -1,0 +1,56 @@
+// The button that sends the party over, and what came of it.
+import ../outing
+import ../rules/design { Role }
+import ../rules/forecast
+import ../words
+import ../workshop
+
+pub view Verdict() {
+  live shortfall = workshop.bundles - workshop.gorge.bundles
+
+  <section class="panel verdict" aria-label="Crossing">
+    <div role="status">
+      if outing.crossing is some(crossing) {
+        <h2>{words.headline(crossing)}</h2>
+        <p>{words.report(crossing)}</p>
+      } else if @shortfall > 0 {
+        <p class="over">"The village is {@shortfall.with_noun("bundle", "bundles")} short."</p>
+      }
+    </div>
+    if outing.crossing is none { <Forecast/> }
+
+    // This is one button throughout, so that it keeps the focus.
+    <button class="primary" disabled={@shortfall > 0} on.click={go_on()}>
+      if outing.crossing is none {
+        "Send them across"
+      } else if outing.is_walking {
+        "Skip to the end"
+      } else {
+        "Back to the rope"
+      }
+    </button>
+  </section>
+}
+
+fn go_on() {
+  if outing.crossing is none {
+    outing.send()
+    Window.scroll_into_view("valley")
+  } else if outing.is_walking {
+    outing.skip()
+  } else {
+    outing.dismiss()
+  }
+}
+
+view Forecast() {
+  <ul class="forecast" aria-label="Forecast">
+    for role in Role.all {
+      margin = forecast.tightest(workshop.gorge, workshop.design, role)
+      <li class.over={margin.is_short()}>{words.margin(role, margin)}</li>
+    }
+    if workshop.gorge.balker(workshop.design.sag) is some(balker) {
+      <li class="over">{words.too_steep(balker)}</li>
+    }
+  </ul>
+}

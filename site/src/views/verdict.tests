@@ -1,0 +1,78 @@
+import test_tabs { BrowserTab, css, wait }
+import ../helpers { cost, cross, is_straw, open_game, slide }
+
+with test_tabs
+
+fn verdict(tab: BrowserTab) -> List<Text> { tab.texts(css(".verdict :is(h2, p)")) }
+
+test "the first bridge parts at its joins, and holds once they're staggered" {
+  set_time_limit(120s)
+  tab = open_game()
+  tab.click("Send them across")
+  wait(1s)
+  expect verdict(tab) == ["They're crossing…", "No strand has given way."]
+  wait(6s)
+  watched = verdict(tab)
+  expect watched[0] == "The floor cable parted"
+
+  // Marks 14 and 15 are within a thousandth of each other, and a tie goes to the first bank.
+  expect watched[1] == "Floor strand 1a slipped first, at 7.0 m. 12 breaks in all."
+
+  tab.click("Back to the rope")
+  cross(tab)
+  expect verdict(tab) == watched
+
+  slide(tab, "Stagger", 3)
+  cross(tab)
+  expect verdict(tab)[..2] == ["It held, on 42 bundles", "No strand has given way."]
+}
+
+test "a handrail that parts is put on the bench" {
+  tab = open_game()
+  tab.click("Handrail")
+  slide(tab, "Overlap", 1)
+  slide(tab, "Stagger", 0)
+  tab.click("Floor")
+  cross(tab)
+  expect verdict(tab)[0] == "The handrail cable parted"
+  expect tab.is_visible("The handrail cable, opened out")
+}
+
+test "the village's last bundle can be used, but no more" {
+  tab = open_game()
+  slide(tab, "Cords", 5)
+  expect cost(tab) == "48" and not tab.is_disabled("Send them across")
+  slide(tab, "Sag", 13)
+  expect verdict(tab) == ["The village is 1 bundle short."] and tab.is_disabled("Send them across")
+}
+
+test "nobody crosses a bridge that's too steep" {
+  tab = open_game()
+  slide(tab, "Sag", 14)
+  cross(tab)
+  expect verdict(tab) == ["The porter won't go", "No porter will cross a sag of over 13%."]
+}
+
+test "changing the rope or the gorge calls the party back" {
+  tab = open_game()
+  tab.click("Send them across")
+  wait(1s)
+  slide(tab, "Twist", 30)
+  tab.click("Send them across")
+  wait(1s)
+  tab.click("Great River")
+  wait(500ms)
+  expect verdict(tab).is_empty() and tab.is_visible("Send them across")
+}
+
+test "the bridge is drawn with the sag that was chosen" {
+  tab = open_game()
+
+  // The gap is 520 units wide, and the banks are 196 down.
+  for (sag, y) in [(5, 222.0), (15, 274.0)] {
+    expect not is_straw(tab, ".scene", 500.0, y)
+    slide(tab, "Sag", sag)
+    wait(300ms)
+    expect is_straw(tab, ".scene", 500.0, y)
+  }
+}
