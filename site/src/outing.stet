@@ -1,6 +1,9 @@
 // The crossing that's being watched, played out in time.
+import ./paint/ropework
+import ./paint/stage { Stage }
+import ./paint/wreck { Wreck }
 import ./rules/bridge
-import ./rules/crossing { Crossing, Outcome }
+import ./rules/crossing { Crossing, Event, Outcome }
 import ./workshop
 
 pub var crossing: Crossing? = none
@@ -8,6 +11,9 @@ pub var crossing: Crossing? = none
 // How far the party is drawn to have walked. The rules follow this a whole step at a time.
 pub var steps = 0.0
 
+pub var wreck: Wreck? = none
+
+pub live events: List<Event> = @crossing?.events else []
 pub live outcome: Outcome? = if @crossing is some(crossing) { crossing.outcome } else { none }
 pub live is_walking = @crossing is not none and @outcome is none
 
@@ -24,6 +30,7 @@ pub fn send() {
 
 pub fn dismiss() {
   @crossing = none
+  @wreck = none
   @steps = 0.0
 }
 
@@ -39,6 +46,7 @@ task play {
     // A hidden tab gets no frames, so a long gap counts as a short one.
     seconds = min(now - last_frame, 250.0) / 1000.0
     last_frame = now
+    if edit @wreck is some(falling) { falling.advance(seconds) }
     steps_a_second = 5.0 + F64(workshop.gorge.span) / 7.0
     walk_to(min(@steps + steps_a_second * seconds, @last_step))
   }
@@ -50,5 +58,13 @@ fn walk_to(goal: F64) {
   edit current = @crossing else return
   while current.outcome is none and F64(current.steps + 1) <= goal { current.step() }
   @steps = if current.outcome is none | some(:crossed) { goal } else { F64(current.steps) }
-  if current.outcome is some(:parted(role)) { workshop.choose(role) }
+  if current.outcome is some(:parted(_)) { collapse() }
+}
+
+fn collapse() {
+  last = @events.last() else return
+  stage = Stage(workshop.gorge.span)
+  floor = bridge.hang(workshop.gorge, workshop.design, :floor, @steps)
+  @wreck = Wreck(stage, ropework.path(stage, floor, last.role), last.broken.spot.mark)
+  workshop.choose(last.role)
 }

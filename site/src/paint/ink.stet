@@ -105,15 +105,12 @@ pub fn paint(canvas: HTMLCanvasElement, draw: fn(Pen)) {
 pub fn animate(canvas: HTMLCanvasElement, draw: fn(Pen, F64)) {
   loop {
     now = await Window.next_frame()
-    seconds = if Window.matches_media("(prefers-reduced-motion: reduce)") {
-      0.0
-    } else {
-      now / 1000.0
-    }
-
+    seconds = if wants_less_motion() { 0.0 } else { now / 1000.0 }
     paint(canvas, pen => draw(pen, seconds))
   }
 }
+
+pub fn wants_less_motion() -> Bool { Window.matches_media("(prefers-reduced-motion: reduce)") }
 
 // A number from 0 to 1 that looks random, and is the same at every frame.
 pub fn scatter(index: Int, salt: Int) -> F64 {
@@ -127,5 +124,28 @@ pub fn between(from: Point, to: Point, part: F64) -> Point {
   (mix(from.0, to.0, part), mix(from.1, to.1, part))
 }
 
+// Goes from 0 to 1 with a gentle start and end, and stays there.
+pub fn ease(amount: F64) -> F64 {
+  part = amount.clamp(0.0, 1.0)
+  part * part * (3.0 - 2.0 * part)
+}
+
 // Counts up from 0 to 1, over and over.
 pub fn cycle(amount: F64) -> F64 { amount - amount.floor() }
+
+// Specks that fly out from a point, fall and fade, as `age` goes from 0 to 1.
+pub fn burst(pen: Pen, color: Str, center: Point, reach: F64, age: F64) {
+  if not (0.0 <= age < 1.0) { return }
+  pen.global_alpha = 1.0 - age
+  for speck in 0..18 {
+    angle = tau * scatter(speck, 1)
+    distance = reach * age.sqrt() * (0.3 + 0.7 * scatter(speck, 2))
+    tip = (
+      center.0 + distance * angle.cos(),
+      center.1 + distance * angle.sin() + reach * age * age / 3.0,
+    )
+    line(pen, color, 1.8, [between(center, tip, 0.82), tip])
+  }
+
+  pen.global_alpha = 1
+}

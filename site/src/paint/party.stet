@@ -4,7 +4,8 @@ import ../rules/gorges { Gorge }
 import ../rules/hanging { Hang }
 import ./figures { Pose }
 import ./ink { Pen }
-import ./stage { Stage }
+import ./stage { Stage, river_y }
+import ./wreck { gravity }
 
 pub fn draw_member(pen: Pen, gorge: Gorge, floor: Hang, place: Size, steps: F64, time: F64) {
   stage = Stage(gorge.span)
@@ -26,4 +27,28 @@ pub fn draw_member(pen: Pen, gorge: Gorge, floor: Hang, place: Size, steps: F64,
 fn resting_place(stage: Stage, count: Size, place: Size) -> F64 {
   room = stage.left / stage.mark - 2.5
   F64(stage.span) + 2.2 + F64(count - 1 - place) * min(2.5, room / F64(count))
+}
+
+// Someone who was on the bridge when it went drops into the river, and swims back.
+pub fn draw_fallen(pen: Pen, gorge: Gorge, floor: Hang, place: Size, along: F64, seconds: F64) {
+  stage = Stage(gorge.span)
+  (x, top) = stage.point(along, floor.depth_at(along))
+  afloat = river_y + stage.metre() * (if gorge.party[place] == :child { 0.6 } else { 0.95 })
+  falling = min(seconds, (2.0 * (afloat - top) / gravity).sqrt())
+  swimming = seconds - falling
+  shore = min(x, stage.left + 40.0 + stage.metre() * F64(gorge.party.size - place))
+  at = (
+    max(x - 14.0 * swimming, shore),
+    top + gravity * falling * falling / 2.0 + 2.5 * (swimming * 3.0).sin(),
+  )
+  tumble = (ink.scatter(place, 1) - 0.5) * 2.4 * falling * (-4.0 * swimming).exp()
+  ink.placed(pen, at, stage.metre(), tumble, () => {
+    figures.draw(pen, gorge.party[place], Pose {
+      place,
+      swing: (falling * 24.0).sin(),
+      has_arms_up: true,
+    })
+  })
+
+  if swimming > 0.0 { ink.burst(pen, "#ffffff", (x, river_y), 70.0, swimming) }
 }

@@ -1,35 +1,40 @@
 // The bridge as it's seen from the bank, with its stone anchors and the grass that's left over.
 import browser
-import ../rules/design { Design }
+import ../rules/bridge
+import ../rules/design { Design, Role }
 import ../rules/hanging { Hang }
 import ./ink { Pen, Point, between, dark_straw, line, straw }
 import ./stage { Stage, bank_y }
 
-// Each cable has a point at each end of each mark.
-pub data Outline { floor: List<Point>, handrail: List<Point> }
+const lace = "#dcb86690"
 
-// The sides are laced together, so the handrail is drawn in the floor's shape.
-pub fn Outline.new(stage: Stage, floor: Hang) -> Outline {
-  points = List.filled_by(stage.span + 1, at => stage.point(F64(at), floor.depths[at]))
-  Outline { handrail: points.map(((x, y)) => (x, y - stage.metre())), floor: points }
+// A point for each end of each mark. The sides are laced together, so the handrail is drawn in the
+// floor's shape.
+pub fn path(stage: Stage, floor: Hang, role: Role) -> List<Point> {
+  rise = if role == :handrail { F64(bridge.handrail_cm / design.mark_cm) } else { 0.0 }
+  List.filled_by(stage.span + 1, at => stage.point(F64(at), floor.depths[at] - rise))
 }
 
-pub fn draw(pen: Pen, stage: Stage, design: Design, outline: Outline) {
-  var lacing = List<Point>()
-  for at in 1..outline.floor.size {
-    for part in [0.0, 0.5] {
-      lacing.push(between(outline.floor[at - 1], outline.floor[at], part))
-      lacing.push(between(outline.handrail[at - 1], outline.handrail[at], part + 0.25))
-    }
+pub fn lacing(pen: Pen, floor: [Point], handrail: [Point]) {
+  var zigzag = List<Point>()
+  for at in 1..floor.size {
+    zigzag.extend([floor[at - 1], between(handrail[at - 1], handrail[at], 0.5), floor[at]])
   }
 
-  line(pen, "#dcb866b0", 0.4 + stage.mark / 36.0, lacing)
-  cable(pen, stage, design.floor.cords.size + 2, outline.floor)
-  cable(pen, stage, design.handrail.cords.size, outline.handrail)
+  line(pen, lace, 1.1, zigzag)
 }
 
-fn cable(pen: Pen, stage: Stage, cords: Int, points: [Point]) {
-  width = F64(cords).sqrt() * (1.1 + stage.mark / 14.0)
+pub fn fringe(pen: Pen, stage: Stage, points: [Point], sway: F64) {
+  for at in 1..points.size - 1 {
+    (x, y) = points[at]
+    length = stage.metre() * (0.3 + 0.5 * ink.scatter(at, 1))
+    line(pen, lace, 1.1, [(x, y), (x + length * sway * 0.5, y + length)])
+  }
+}
+
+pub fn cable(pen: Pen, stage: Stage, design: Design, role: Role, points: [Point]) {
+  cords = design.rope(role).cords.size
+  width = F64(cords).sqrt() * (1.0 + stage.mark / 11.0)
   line(pen, dark_straw, width + 1.5, points)
   line(pen, straw, width - 0.5, points)
 

@@ -4,7 +4,7 @@ import math { tau }
 import ../rules/cord { Cord }
 import ../rules/grass { Twist }
 import ../rules/section { strands_per_cord }
-import ./ink { Pen, Point }
+import ./ink { Pen, Point, ease }
 
 // Where a cord lies. Its first mark starts at `left`, and each is `mark` wide.
 pub data Lane { left: F64, mark: F64, y: F64, thickness: F64 }
@@ -55,11 +55,6 @@ fn swerve(cord: Cord, length: Size, along: F64) -> F64 {
   down = if length == 0 { 0.0 } else { ease(F64(cord.joins[length - 1].to()) + 1.0 - along) }
   up = if cord.joins.get(length) is some(join) { ease(along + 1.0 - F64(join.from)) } else { 0.0 }
   down - up
-}
-
-fn ease(amount: F64) -> F64 {
-  part = amount.clamp(0.0, 1.0)
-  part * part * (3.0 - 2.0 * part)
 }
 
 // Adds one mark of one strand, and carries on the last run if it can.

@@ -7,7 +7,13 @@ import ../words
 import ../workshop
 
 fn paint(pen: Pen, time: F64) {
-  Scene { gorge: workshop.gorge, design: workshop.design, steps: outing.steps }.draw(pen, time)
+  Scene {
+    gorge: workshop.gorge,
+    design: workshop.design,
+    steps: outing.steps,
+    events: outing.events,
+    wreck: outing.wreck,
+  }.draw(pen, time)
 }
 
 pub view Valley() {

@@ -76,3 +76,14 @@ test "the bridge is drawn with the sag that was chosen" {
     expect is_straw(tab, ".scene", 500.0, y)
   }
 }
+
+test "a floor that parts falls away, and is hung again for the next try" {
+  set_time_limit(120s)
+  tab = open_game()
+  cross(tab)
+  wait(3s)
+  expect not is_straw(tab, ".scene", 500.0, 248.0) and is_straw(tab, ".scene", 500.0, 196.0)
+  tab.click("Back to the rope")
+  wait(300ms)
+  expect is_straw(tab, ".scene", 500.0, 248.0)
+}
