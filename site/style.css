@@ -91,3 +91,17 @@ h2 { margin: 0 auto 0 0; font: 700 1.15rem/1.3 var(--font-heading); color: var(-
 .verdict { display: flex; flex: 1; flex-direction: column; gap: 8px }
 .verdict p { margin-top: 4px; font-size: 0.85rem; line-height: 1.4 }
 .verdict > .primary { margin-top: auto; min-height: 44px; font-size: 1rem; font-weight: 600 }
+.magnify { border-color: #4fc1b4; background: #4fc1b422; color: #b8f3ea }
+
+dialog { background: var(--panel); color: var(--cream) }
+dialog header { display: flex; align-items: center; gap: 8px; margin: 0 0 8px }
+.magnifier { width: min(1080px, 96vw); max-width: none; padding: 16px 20px }
+.lenses { display: grid; grid-template-columns: 3fr 2fr; gap: 10px }
+.lenses figure { margin: 0 }
+.lenses canvas { border-radius: 12px }
+.lenses figcaption { margin-top: 4px; font-size: 0.78rem; color: var(--faint) }
+.caption { min-height: 3.7em; color: var(--cream) }
+.caption span { display: block; color: #8fe8dc }
+.transport { display: flex; flex-wrap: wrap; align-items: center; gap: 8px }
+.transport button { min-width: 5.5em }
+.transport input { flex: 1 1 200px }

@@ -1,4 +1,5 @@
 // The crossing that's being watched, played out in time.
+import ./paint/ink
 import ./paint/ropework
 import ./paint/stage { Stage }
 import ./paint/wreck { Wreck }
@@ -39,17 +40,13 @@ pub fn skip() { walk_to(@last_step) }
 task play {
   run while @crossing is not none
 
-  var last_frame = await Window.next_frame()
-  loop {
-    now = await Window.next_frame()
+  await ink.each_frame(seconds => advance(seconds))
+}
 
-    // A hidden tab gets no frames, so a long gap counts as a short one.
-    seconds = min(now - last_frame, 250.0) / 1000.0
-    last_frame = now
-    if edit @wreck is some(falling) { falling.advance(seconds) }
-    steps_a_second = 5.0 + F64(workshop.gorge.span) / 7.0
-    walk_to(min(@steps + steps_a_second * seconds, @last_step))
-  }
+fn advance(seconds: F64) {
+  if edit @wreck is some(falling) { falling.advance(seconds) }
+  steps_a_second = 5.0 + F64(workshop.gorge.span) / 7.0
+  walk_to(min(@steps + steps_a_second * seconds, @last_step))
 }
 
 fn walk_to(goal: F64) {

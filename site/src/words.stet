@@ -1,9 +1,11 @@
 // How the page puts things.
+import ./rules/cable { Break }
 import ./rules/cord { Join }
 import ./rules/crossing { Crossing }
 import ./rules/design { Role, mark_cm }
 import ./rules/forecast { Margin }
 import ./rules/gorges { Gorge, Traveler }
+import ./rules/replay { Frame }
 import ./rules/section { cord_of, strands_per_cord }
 
 pub fn metres(marks: Int) -> Text { "{(F64(marks * mark_cm) / 100.0).to_fixed(1)} m" }
@@ -54,4 +56,22 @@ pub fn report(crossing: Crossing) -> Text {
   spot = first.broken.spot
   count = crossing.events.size.with_noun("break", "breaks")
   "{first.role.label} strand {strand(spot.strand)} {first.broken.failure.name} first, at {metres(spot.mark)}. {count} in all."
+}
+
+// To the gram, since a strand may be over its limit by very little.
+fn exact_kilograms(grams: Int) -> Text { "{grams / 1000}.{(grams % 1000).zero_pad(3)} kg" }
+
+pub fn cause(broken: Break) -> Text {
+  (load, limit) = (exact_kilograms(broken.load), exact_kilograms(broken.limit))
+  name = "Strand {strand(broken.spot.strand)}"
+  match broken.failure {
+    :slipped => "{name} slipped out of its join under {load}. It could grip {limit}."
+    :snapped => "{name} snapped under {load}. It could bear {limit}."
+  }
+}
+
+pub fn effect(frame: Frame) -> Text {
+  names = frame.takers().map(taker => strand(taker))
+  if names.is_empty() { return "No strand was left to take its load." }
+  "Its load passed to {names.join(", ")}."
 }

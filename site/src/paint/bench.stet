@@ -109,8 +109,7 @@ fn Bench.has_thin_spot(self, cord: Size, mark: Size) -> Bool {
 
 fn Bench.color(self, spot: Spot) -> Text? {
   if @gaps.has(spot) { return none }
-  if not @cable.sections[spot.mark].holds[spot.strand] { return twine.slack }
-  if @is_loaded { return twine.heat(@cable.strain(spot, @pulls)) }
+  if @is_loaded { return twine.load_color(@cable, spot, @pulls) }
   straws[spot.strand % strands_per_cord]
 }
 

@@ -110,6 +110,18 @@ pub fn animate(canvas: HTMLCanvasElement, draw: fn(Pen, F64)) {
   }
 }
 
+// Calls `advance` at every frame, with the seconds since the last.
+pub fn each_frame(advance: fn(F64)) {
+  var last_frame = await Window.next_frame()
+  loop {
+    now = await Window.next_frame()
+
+    // A hidden tab gets no frames, so a long gap counts as a short one.
+    advance(min(now - last_frame, 250.0) / 1000.0)
+    last_frame = now
+  }
+}
+
 pub fn wants_less_motion() -> Bool { Window.matches_media("(prefers-reduced-motion: reduce)") }
 
 // A number from 0 to 1 that looks random, and is the same at every frame.

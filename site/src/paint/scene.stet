@@ -19,7 +19,7 @@ pub fn Scene.draw(self, pen: Pen, time: F64) {
   stage = Stage(@gorge.span)
   zoom = if ink.wants_less_motion() { 1.0 } else { @zoom() }
   middle = stage.point(bridge.position(@gorge.party.size / 2, @steps), 0.0).0.clamp(0.0, width)
-  ink.placed(pen, (middle * (1.0 - zoom), (bank_y + 50.0) * (1.0 - zoom)), zoom, 0.0, () => {
+  ink.placed(pen, (middle * (1.0 - zoom), (bank_y - 30.0) * (1.0 - zoom)), zoom, 0.0, () => {
     landscape.backdrop(pen, @gorge, time)
     landscape.spray(pen, stage, @gorge, time)
     landscape.cliffs(pen, stage)

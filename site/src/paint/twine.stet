@@ -1,19 +1,26 @@
 // Draws a cord as three strands that wind round each other.
 import browser
 import math { tau }
+import ../rules/cable { Cable, Spot }
 import ../rules/cord { Cord }
-import ../rules/grass { Twist }
+import ../rules/grass { Force, Twist }
 import ../rules/section { strands_per_cord }
 import ./ink { Pen, Point, ease }
 
 // Where a cord lies. Its first mark starts at `left`, and each is `mark` wide.
 pub data Lane { left: F64, mark: F64, y: F64, thickness: F64 }
 
-// The color of a strand that carries nothing.
-pub const slack = "#6b5f55"
+// A strand is gray where it's slack.
+pub fn load_color(cable: Cable, spot: Spot, pulls: [Force]) -> Text {
+  if cable.sections[spot.mark].holds[spot.strand] {
+    heat(cable.strain(spot, pulls))
+  } else {
+    "#6b5f55"
+  }
+}
 
 // A strand's color, by its load in thousandths of its limit.
-pub table heat(strain: Int) -> Str {
+table heat(strain: Int) -> Str {
   0..=399    => "#b9c27a"
   400..=599  => "#e6c069"
   600..=749  => "#f0aa4e"
@@ -37,7 +44,7 @@ pub fn draw(
   color: fn(Int, Int) -> Text?,
 ) {
   for index, length in cord.lengths() {
-    start = if index == 0 { 0 } else { cord.joins[index - 1].from }
+    start = cord.start_of(index)
     var runs = List<Run>()
     for strand in 0..strands_per_cord {
       for mark in max(start, from)..min(start + length, to) {
@@ -51,7 +58,7 @@ pub fn draw(
 }
 
 // At a join, the length that ends moves up and the one that starts moves down, so that both show.
-fn swerve(cord: Cord, length: Size, along: F64) -> F64 {
+pub fn swerve(cord: Cord, length: Size, along: F64) -> F64 {
   down = if length == 0 { 0.0 } else { ease(F64(cord.joins[length - 1].to()) + 1.0 - along) }
   up = if cord.joins.get(length) is some(join) { ease(along + 1.0 - F64(join.from)) } else { 0.0 }
   down - up

@@ -52,6 +52,10 @@ pub fn Cord.lengths(self) -> List<Int> {
   lengths
 }
 
+pub fn Cord.start_of(self, length: Size) -> Mark {
+  if length == 0 { 0 } else { @joins[length - 1].from }
+}
+
 pub fn Cord.overlaps(self) -> Int { @joins.sum(join => join.overlap) }
 
 pub fn Cord.join_at(self, mark: Int) -> Join? { @joins.first_where(join => join.covers(mark)) }

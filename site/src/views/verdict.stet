@@ -1,11 +1,15 @@
 // The button that sends the party over, and what came of it.
+import icons { Icon }
 import ../outing
+import ../rules/crossing { Crossing }
 import ../rules/design { Role }
 import ../rules/forecast
 import ../words
 import ../workshop
+import ./magnifier { Magnifier }
 
 pub view Verdict() {
+  var magnified: Crossing? = none
   live shortfall = workshop.bundles - workshop.gorge.bundles
 
   <section class="panel verdict" aria-label="Crossing">
@@ -18,6 +22,11 @@ pub view Verdict() {
       }
     </div>
     if outing.crossing is none { <Forecast/> }
+    if not outing.is_walking and not outing.events.is_empty() {
+      <button class="magnify" on.click={@magnified = outing.crossing}>
+        <Icon name={icons.zoom_in}/>"Magnify the break"
+      </button>
+    }
 
     // This is one button throughout, so that it keeps the focus.
     <button class="primary" disabled={@shortfall > 0} on.click={go_on()}>
@@ -30,6 +39,9 @@ pub view Verdict() {
       }
     </button>
   </section>
+  if @magnified is some(crossing) {
+    <Magnifier crossing={crossing} on.close={@magnified = none}/>
+  }
 }
 
 fn go_on() {

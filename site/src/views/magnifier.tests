@@ -1,0 +1,67 @@
+import test_tabs { BrowserTab, css, wait }
+import ../helpers { color, cross, open_game, slide }
+
+with test_tabs
+
+fn open_replay() -> BrowserTab {
+  tab = open_game()
+  cross(tab)
+  tab.click("Magnify the break")
+  tab
+}
+
+fn title(tab: BrowserTab) -> Text { tab.texts(css("dialog h2"))[0] }
+
+test "the replay names the first strand to go, and shows who took its load" {
+  set_time_limit(120s)
+  tab = open_replay()
+  tab.click("Pause")
+  caption = tab.texts(css(".caption"))[0]
+  expect caption.starts_with("Strand 1a slipped out of its join under 26.")
+  expect caption.ends_with(
+    "It could grip 26.520 kg. Its load passed to 1b, 1c, 2a, 2b, 2c, 4a, 4b, 4c."
+  )
+
+  // This is inside strand 1a, end-on. It's overloaded, and then it's slack.
+  wait(300ms)
+  expect color(tab, "#cut", 412.0, 315.0) == "#ffe9e0"
+  wait(3s)
+  expect color(tab, "#cut", 412.0, 315.0) == "#6b5f55"
+
+  // The outer strand of cord 2 is ringed as a taker, and that of cord 3 isn't.
+  expect color(tab, "#cut", 964.0, 500.0) == "#8fe8dc"
+  expect color(tab, "#cut", 500.0, 964.0) == "#33271f"
+  expect title(tab) == "Break 1 of 12, in the floor cable"
+
+  // Along the cable, there's a gap in the middle of strand 1a, and none in 1b.
+  is_gap = [24.0, 50.0].map(
+    y => [-7.0, -5.0, -3.0, 3.0, 5.0, 7.0].all(
+      off => color(tab, "#fibers", 500.0, (y + off) / 0.6) == "#17110e"
+    )
+  )
+  expect is_gap == [true, false]
+}
+
+test "the replay plays on, steps, stops at its end and starts over" {
+  set_time_limit(120s)
+  tab = open_replay()
+  expect tab.is_disabled("Previous")
+  wait(4s)
+  expect title(tab) == "Break 2 of 12, in the floor cable"
+  slide(tab, "Break", 12)
+  expect tab.is_visible("No strand was left to take its load.") and tab.is_disabled("Next")
+  tab.click("Previous")
+  tab.click("Play")
+  wait(3s)
+  expect title(tab) == "Break 12 of 12, in the floor cable"
+  tab.click("Play")
+  expect title(tab) == "Break 1 of 12, in the floor cable"
+}
+
+test "there's nothing to magnify if nothing broke" {
+  tab = open_replay()
+  tab.press("escape")
+  slide(tab, "Stagger", 3)
+  cross(tab)
+  expect not tab.is_visible("Magnify the break") and tab.count(css("dialog")) == 0
+}
