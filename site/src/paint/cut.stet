@@ -6,7 +6,7 @@ import ../rules/section { cord_of, strands_per_cord }
 import ./ink { Pen, Point, between, disc, label }
 import ./twine
 
-const size = 400.0
+pub const size = 400.0
 const center = (200.0, 200.0)
 
 // The cords lie round a circle, as large as they can be without touching.

@@ -14,9 +14,6 @@ pub const faint = "#b9a58a"
 pub const alarm = "#ff5a47"
 pub const water = "#6cc4d8"
 
-// A canvas has this many pixels to each unit of its picture, which keeps it sharp.
-const sharpness = 2.0
-
 fn trace_path(pen: Pen, points: [Point]) {
   pen.begin_path()
   for (x, y) in points { pen.line_to(x, y) }
@@ -93,7 +90,15 @@ pub fn placed(pen: Pen, origin: Point, scale: F64, turn: F64, draw: fn()) {
   pen.restore()
 }
 
-pub fn paint(canvas: HTMLCanvasElement, draw: fn(Pen)) {
+// Paints a picture of this size, in just as many pixels as the screen gives the canvas.
+pub fn paint(canvas: HTMLCanvasElement, size: Point, draw: fn(Pen)) {
+  across = (F64(canvas.client_width) * window.device_pixel_ratio).to_int_clamped(1, 2400)
+  sharpness = F64(across) / size.0
+  if canvas.width != across {
+    canvas.width = across
+    canvas.height = (size.1 * sharpness).round().to_int_clamped(1, 2400)
+  }
+
   pen = canvas.get_context("2d") else return
   pen.line_cap = :round
   pen.line_join = :round
@@ -102,11 +107,11 @@ pub fn paint(canvas: HTMLCanvasElement, draw: fn(Pen)) {
 
 // Paints a canvas at every frame. `draw` is given the time in seconds, for drifting clouds and the
 // like, and that stands still for someone who has asked for less motion.
-pub fn animate(canvas: HTMLCanvasElement, draw: fn(Pen, F64)) {
+pub fn animate(canvas: HTMLCanvasElement, size: Point, draw: fn(Pen, F64)) {
   loop {
     now = await Window.next_frame()
     seconds = if wants_less_motion() { 0.0 } else { now / 1000.0 }
-    paint(canvas, pen => draw(pen, seconds))
+    paint(canvas, size, pen => draw(pen, seconds))
   }
 }
 

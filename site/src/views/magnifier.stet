@@ -27,8 +27,16 @@ pub view Magnifier(crossing: Crossing, on.close) {
     restart on @index, @phase
 
     await next_draw()
-    ink.paint(document.element("canvas#fibers"), pen => paint_fibers(pen))
-    ink.paint(document.element("canvas#cut"), pen => cut.draw(pen, @frame, @cable, @flow))
+    ink.paint(
+      document.element("canvas#fibers"),
+      (fibers.width, fibers.height),
+      pen => paint_fibers(pen),
+    )
+    ink.paint(
+      document.element("canvas#cut"),
+      (cut.size, cut.size),
+      pen => cut.draw(pen, @frame, @cable, @flow),
+    )
   }
 
   // The first breaks are the ones to learn from, so the rest go by faster.
@@ -68,8 +76,8 @@ pub view Magnifier(crossing: Crossing, on.close) {
       <figure>
         <canvas
           id="fibers"
-          width="1200"
-          height="800"
+          width="600"
+          height="400"
           role="img"
           aria-label="The strands, teased apart"
         ></canvas>
@@ -78,8 +86,8 @@ pub view Magnifier(crossing: Crossing, on.close) {
       <figure>
         <canvas
           id="cut"
-          width="800"
-          height="800"
+          width="400"
+          height="400"
           role="img"
           aria-label="The cable, end-on"
         ></canvas>

@@ -3,6 +3,7 @@ import browser
 import ../outing
 import ../paint/ink { Pen }
 import ../paint/scene { Scene }
+import ../paint/stage
 import ../words
 import ../workshop
 
@@ -20,11 +21,13 @@ pub view Valley() {
   <section id="valley" class="valley" aria-label="The gorge">
     <canvas
       class="scene"
-      width="2000"
-      height="800"
+      width="1000"
+      height="400"
       role="img"
       aria-label="The bridge at {workshop.gorge.name}"
-      on.mount={await ink.animate(element, (pen, time) => paint(pen, time))}
+      on.mount={
+        await ink.animate(element, (stage.width, stage.height), (pen, time) => paint(pen, time))
+      }
     ></canvas>
     <p class="story">
       <b>"{words.metres(workshop.gorge.span)} across. {words.party(workshop.gorge)}. "</b>

@@ -17,7 +17,10 @@ pub view Workbench() {
 
     await next_draw()
     canvas = document.element("canvas#bench")
-    ink.paint(canvas, pen => @shown.draw(pen))
+    loop {
+      ink.paint(canvas, (bench.width, bench.height), pen => @shown.draw(pen))
+      await Window.wait_for(["resize"])
+    }
   }
 
   <section class="workbench" aria-label="Workbench">
@@ -26,8 +29,8 @@ pub view Workbench() {
       <div class="bench">
         <canvas
           id="bench"
-          width="2000"
-          height="560"
+          width="1000"
+          height="280"
           role="img"
           aria-label="The cords, over a chart of their strength"
         ></canvas>
