@@ -105,3 +105,14 @@ dialog header { display: flex; align-items: center; gap: 8px; margin: 0 0 8px }
 .transport { display: flex; flex-wrap: wrap; align-items: center; gap: 8px }
 .transport button { min-width: 5.5em }
 .transport input { flex: 1 1 200px }
+
+.tassels { display: inline-block; width: 36px; height: 14px; fill: #ffffff22 }
+.tassels .earned:nth-child(1) { fill: #ff6b5a }
+.tassels .earned:nth-child(2) { fill: #f2b134 }
+.tassels .earned:nth-child(3) { fill: #4fc1b4 }
+nav .tassels { display: block; margin: 0 auto }
+h2 .tassels { float: right; width: 60px; height: 24px }
+.targets { display: flex; gap: 10px; margin: 0; padding: 0; list-style: none; white-space: nowrap }
+.targets li { display: flex; align-items: center; gap: 3px; margin: 0 }
+.targets .best { margin-left: auto; color: var(--cream) }
+.advice { color: var(--straw) }

@@ -1,7 +1,9 @@
 // A game about twisting grass into a bridge that holds, with as few bundles as it can take.
 import ./rules/gorges
+import ./saves
 import ./views/controls { Controls }
 import ./views/ledger { Ledger }
+import ./views/tassels { Tassels }
 import ./views/valley { Valley }
 import ./views/verdict { Verdict }
 import ./views/workbench { Workbench }
@@ -23,8 +25,14 @@ view Page() {
 view Gorges() {
   <nav aria-label="Gorges">
     for gorge in gorges.all key gorge.name {
-      <button class="plain" aria-pressed={gorge == workshop.gorge} on.click={workshop.visit(gorge)}>
+      <button
+        class="plain"
+        aria-label={gorge.name}
+        aria-pressed={gorge == workshop.gorge}
+        on.click={workshop.visit(gorge)}
+      >
         {gorge.name}
+        <Tassels count={saves.best_score(gorge).map(score => gorge.tassels(score)) else 0}/>
       </button>
     }
   </nav>

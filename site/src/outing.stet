@@ -5,6 +5,7 @@ import ./paint/stage { Stage }
 import ./paint/wreck { Wreck }
 import ./rules/bridge
 import ./rules/crossing { Crossing, Event, Outcome }
+import ./saves
 import ./workshop
 
 pub var crossing: Crossing? = none
@@ -55,7 +56,13 @@ fn walk_to(goal: F64) {
   edit current = @crossing else return
   while current.outcome is none and F64(current.steps + 1) <= goal { current.step() }
   @steps = if current.outcome is none | some(:crossed) { goal } else { F64(current.steps) }
-  if current.outcome is some(:parted(_)) { collapse() }
+  if current.outcome is not none { conclude() }
+}
+
+fn conclude() {
+  ended = @crossing else return
+  if ended.outcome == :crossed { saves.keep_score(ended.gorge, ended.score()) }
+  if ended.outcome is some(:parted(_)) { collapse() }
 }
 
 fn collapse() {

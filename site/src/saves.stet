@@ -4,7 +4,12 @@ import storage
 import ./rules/design { Design }
 import ./rules/gorges { Gorge }
 
-data Saved { designs: Map<Text, Design> = Map() }
+data Saved {
+  designs: Map<Text, Design> = Map(),
+  scores: Map<Text, Int> = Map(),
+  last_visited: Text = "",
+}
+
 Saved is Json
 
 live saved = storage.slot("grass-bridge", Saved {})
@@ -20,3 +25,15 @@ pub fn design_for(gorge: Gorge) -> Design {
 pub fn keep_design(gorge: Gorge, design: Design) {
   @saved.change(it => it.designs[gorge.name] = design)
 }
+
+pub fn best_score(gorge: Gorge) -> Int? { @saved.value.scores.get(gorge.name) }
+
+pub fn keep_score(gorge: Gorge, score: Int) {
+  @saved.change(it => it.scores[gorge.name] = min(score, it.scores.get(gorge.name) else score))
+}
+
+pub fn last_visited() -> Gorge {
+  gorges.all.first_where(gorge => gorge.name == @saved.value.last_visited) else gorges.all[0]
+}
+
+pub fn keep_visit(gorge: Gorge) { @saved.change(it => it.last_visited = gorge.name) }

@@ -7,9 +7,9 @@ import ./rules/gorges { Gorge }
 import ./rules/stock
 import ./saves
 
-pub var gorge = gorges.all[0]
+pub var gorge = saves.last_visited()
 pub var role = Role.floor
-pub var design = saves.design_for(gorges.all[0])
+pub var design = saves.design_for(@gorge)
 
 // The design as it was before the gesture that's under way. Each moment of a drag starts again from
 // this, so dragging back loses nothing, and the whole drag is one step to undo.
@@ -30,6 +30,7 @@ pub fn visit(gorge: Gorge) {
   show(saves.design_for(gorge))
   @settled = @design
   @history.clear()
+  saves.keep_visit(gorge)
 }
 
 pub fn choose(role: Role) { @role = role }

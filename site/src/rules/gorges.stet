@@ -102,6 +102,8 @@ pub const all: List<Gorge> = [
   },
 ]
 
+pub fn Gorge.next(self) -> Gorge? { all.get((try all.find(self)) + 1) }
+
 // The first in the party who won't cross a bridge with this much sag.
 pub fn Gorge.balker(self, sag: Sag) -> Traveler? {
   @party.first_where(traveler => sag > traveler.steepest_sag)

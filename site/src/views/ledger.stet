@@ -1,7 +1,9 @@
 // What the design costs.
 import ../rules/stock { bundle_mm }
+import ../saves
 import ../words { exact_metres }
 import ../workshop
+import ./tassels { Tassels }
 
 pub view Ledger() {
   live stock = workshop.gorge.bundles
@@ -9,6 +11,14 @@ pub view Ledger() {
   <section class="panel ledger" class.short={workshop.bundles > @stock} aria-label="Grass">
     <p class="cost"><b>"{workshop.bundles}"</b>" of the village's {@stock} bundles"</p>
     <div class="gauge"><div style.width="{min(100, workshop.bundles * 100 / @stock)}%"></div></div>
+    <ul class="targets" aria-label="The most bundles that earn each tassel">
+      for place, target in [@stock, workshop.gorge.thrifty, workshop.gorge.masterly] key place {
+        <li title="Hold on {target} bundles or fewer"><Tassels count={place + 1}/>"{target}"</li>
+      }
+      if saves.best_score(workshop.gorge) is some(best) {
+        <li class="best">"Your best: {best}"</li>
+      }
+    </ul>
     <details>
       <summary>"{exact_metres(workshop.bill.total_mm())} of cord, at 2 m a bundle"</summary>
       <dl>

@@ -1,5 +1,6 @@
 // The button that sends the party over, and what came of it.
 import icons { Icon }
+import ../advice
 import ../outing
 import ../rules/crossing { Crossing }
 import ../rules/design { Role }
@@ -7,6 +8,7 @@ import ../rules/forecast
 import ../words
 import ../workshop
 import ./magnifier { Magnifier }
+import ./tassels { Tassels }
 
 pub view Verdict() {
   var magnified: Crossing? = none
@@ -15,8 +17,14 @@ pub view Verdict() {
   <section class="panel verdict" aria-label="Crossing">
     <div role="status">
       if outing.crossing is some(crossing) {
-        <h2>{words.headline(crossing)}</h2>
+        <h2>
+          {words.headline(crossing)}
+          if crossing.outcome == :crossed {
+            <Tassels count={crossing.gorge.tassels(crossing.score())}/>
+          }
+        </h2>
         <p>{words.report(crossing)}</p>
+        if advice.after(crossing) is some(tip) { <p class="advice">{tip}</p> }
       } else if @shortfall > 0 {
         <p class="over">"The village is {@shortfall.with_noun("bundle", "bundles")} short."</p>
       }
@@ -26,6 +34,9 @@ pub view Verdict() {
       <button class="magnify" on.click={@magnified = outing.crossing}>
         <Icon name={icons.zoom_in}/>"Magnify the break"
       </button>
+    }
+    if outing.outcome == :crossed and workshop.gorge.next() is some(next) {
+      <button on.click={workshop.visit(next)}>"On to {next.name}"</button>
     }
 
     // This is one button throughout, so that it keeps the focus.

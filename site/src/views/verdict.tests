@@ -87,3 +87,48 @@ test "a floor that parts falls away, and is hung again for the next try" {
   wait(300ms)
   expect is_straw(tab, ".scene", 500.0, 248.0)
 }
+
+fn earned(tab: BrowserTab) -> Int { tab.count(css("nav .earned")) }
+
+test "the best score is the fewest bundles in a bridge that held" {
+  set_time_limit(120s)
+  tab = open_game()
+  cross(tab)
+  expect earned(tab) == 0
+
+  slide(tab, "Stagger", 3)
+  cross(tab)
+  expect earned(tab) == 1 and tab.is_visible("Do it on 35 for a second tassel.")
+
+  // Five cords of 23 marks, at 514 mm a mark, are 59.11 m.
+  slide(tab, "Cords", 3)
+  tab.click("Handrail")
+  slide(tab, "Cords", 2)
+  cross(tab)
+  expect verdict(tab)[0] == "It held, on 30 bundles" and earned(tab) == 3
+
+  slide(tab, "Cords", 4)
+  cross(tab)
+  tab.reload()
+  expect earned(tab) == 3 and tab.texts(css(".targets li")) == ["48", "35", "30", "Your best: 30"]
+}
+
+test "a bridge that held leads on to the next gorge, where the next visit starts" {
+  tab = open_game()
+  slide(tab, "Stagger", 3)
+  cross(tab)
+  tab.click("On to Llama Ford")
+  tab.reload()
+  expect tab.texts(css("nav [aria-pressed=true]")) == ["Llama Ford"]
+}
+
+test "a second tab's work doesn't erase the first's score" {
+  set_time_limit(120s)
+  (first, second) = (open_game(), open_game())
+  second.click("Dry Year")
+  slide(first, "Stagger", 3)
+  cross(first)
+  slide(second, "Twist", 30)
+  first.reload()
+  expect earned(first) == 1 and earned(second) == 1
+}
