@@ -8,8 +8,6 @@
   --cream: #f6ead2;
   --faint: #b9a58a;
   --alarm: #ff8573;
-  --water: #6cc4d8;
-  --leaf: #9fd48a;
   --earth: #1b1411;
   --panel: #2a201a;
   --edge: #46372c;
@@ -29,7 +27,8 @@ canvas { display: block; width: 100%; height: auto }
     90deg, #c8372d 0 28px, #f2b134 0 36px, #1f8a8a 0 52px, #f6ead2 0 56px, #b03a7a 0 76px, #f2b134 0 84px);
 }
 
-.game > header, main { max-width: 1480px; margin: 0 auto; padding: 0 16px }
+/* The width is limited so that the gorge and the bench fit the window together. */
+.game > header, main { max-width: clamp(1160px, 147dvh + 110px, 1700px); margin: 0 auto; padding: 0 16px }
 .game > header { display: flex; flex-wrap: wrap; align-items: center; gap: 4px 16px; min-height: 58px }
 h1 { margin: 0 auto 0 0; font-size: 1.6rem; color: var(--straw) }
 p { margin: 0 }
@@ -75,6 +74,7 @@ h2 { margin: 0 auto 0 0; font: 700 1.15rem/1.3 var(--font-heading); color: var(-
 .legend { display: flex; flex-wrap: wrap; gap: 0 16px; padding: 0 14px 8px; font-size: 0.75rem; color: var(--faint) }
 .legend li, .forecast li { margin: 0 }
 .legend li::before, .forecast li::before { content: ""; display: inline-block; width: 10px; height: 10px; margin-right: 6px; background: #5c7f4a }
+.legend .swipe, .legend .swipe::before { display: none }
 .legend .pull::before { height: 2px; vertical-align: middle; background: var(--cream) }
 .legend .thin::before { border: 1.5px solid white; border-radius: 50%; background: none }
 .legend .wet::before { background: #3f7483 }
@@ -90,7 +90,8 @@ h2 { margin: 0 auto 0 0; font: 700 1.15rem/1.3 var(--font-heading); color: var(-
 .legend .heat::before { width: 34px; background: linear-gradient(90deg, #b9c27a, #e6c069, #f78b3d, #ff5a47) }
 .verdict { display: flex; flex: 1; flex-direction: column; gap: 8px }
 .verdict p { margin-top: 4px; font-size: 0.85rem; line-height: 1.4 }
-.verdict > .primary { margin-top: auto; min-height: 44px; font-size: 1rem; font-weight: 600 }
+.verdict [role=status]:not(:has(*)) { position: absolute }
+.verdict > .primary { position: sticky; bottom: 8px; margin-top: auto; min-height: 44px; font-size: 1rem; font-weight: 600 }
 .magnify { border-color: #4fc1b4; background: #4fc1b422; color: #b8f3ea }
 
 dialog { background: var(--panel); color: var(--cream) }
@@ -100,7 +101,7 @@ dialog header { display: flex; align-items: center; gap: 8px; margin: 0 0 8px }
 .lenses figure { margin: 0 }
 .lenses canvas { border-radius: 12px }
 .lenses figcaption { margin-top: 4px; font-size: 0.78rem; color: var(--faint) }
-.caption { min-height: 3.7em; color: var(--cream) }
+.caption { min-height: 3em; margin-bottom: 10px; color: var(--cream) }
 .caption span { display: block; color: #8fe8dc }
 .transport { display: flex; flex-wrap: wrap; align-items: center; gap: 8px }
 .transport button { min-width: 5.5em }
@@ -116,3 +117,33 @@ h2 .tassels { float: right; width: 60px; height: 24px }
 .targets li { display: flex; align-items: center; gap: 3px; margin: 0 }
 .targets .best { margin-left: auto; color: var(--cream) }
 .advice { color: var(--straw) }
+
+.help { width: min(620px, 94vw); max-width: none }
+.help dl { display: block; margin: 0 0 14px }
+.help dt { margin-top: 12px; font-weight: 600; color: var(--straw) }
+.help dd { margin: 0 }
+.credit { font-size: 0.82rem; color: var(--faint) }
+
+@media (max-width: 1150px) {
+  main { grid-template-columns: minmax(0, 1fr) }
+  .tools { display: grid; grid-template-columns: 1fr 1fr }
+  .controls { grid-row: span 2 }
+  nav { order: 1; width: 100%; margin-bottom: 8px }
+  h1 { padding: 10px 0 4px }
+}
+
+@media (max-width: 700px) {
+  html { scroll-padding-bottom: 140px }
+  .game > header, main { padding-inline: 8px }
+  h1 { font-size: 1.25rem }
+  .tools { display: contents }
+  .controls { grid-row: auto }
+  .verdict { position: sticky; bottom: 0; box-shadow: 0 -4px 16px #000a }
+  .goal { display: none }
+  .legend .swipe { display: block; width: 100%; color: var(--straw) }
+  .lenses { grid-template-columns: minmax(0, 1fr) }
+  .workbench h2 { width: 100% }
+  .workbench header span { flex: 1 }
+  .magnifier { padding: 10px }
+  #cut { max-width: 260px; margin: 0 auto }
+}

@@ -2,6 +2,7 @@
 import ./rules/gorges
 import ./saves
 import ./views/controls { Controls }
+import ./views/help { Help }
 import ./views/ledger { Ledger }
 import ./views/tassels { Tassels }
 import ./views/valley { Valley }
@@ -14,6 +15,7 @@ view Page() {
     <header>
       <h1>"A Bridge Made of Grass"</h1>
       <Gorges/>
+      <Help/>
     </header>
     <main>
       <div class="pictures"><Valley/><Workbench/></div>

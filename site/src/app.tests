@@ -53,3 +53,23 @@ test "a saved design that's impossible, or is for another span, is set aside" {
   tab.click("Llama Ford")
   expect tab.value("Twist") == "26"
 }
+
+test "the help opens and closes" {
+  tab = open_game()
+  tab.click("How to play")
+  expect tab.is_visible("Strands, cords and cables")
+  tab.click("Close")
+  expect not tab.is_visible("Strands, cords and cables")
+}
+
+test "the page fits a phone" {
+  tab = open_game()
+  tab.resize(360, 740)
+  tab.click("Great River")
+  expect not tab.overflows_horizontally(css("html"))
+}
+
+test "nothing that a person clicks makes the page panic" {
+  set_time_limit(180s)
+  open_game().run_random_steps(60)
+}

@@ -40,7 +40,7 @@ fn person(pen: Pen, pose: Pose, hair_color: Str) {
   shape(pen, pose.dye(0), [(-0.13, -1.2), (0.13, -1.2), (0.3, -0.62), (0.0, -0.48), (-0.3, -0.62)])
   line(pen, ink.cream, 0.04, [(-0.25, -0.72), (0.0, -0.6), (0.25, -0.72)])
   line(pen, pose.dye(3), 0.06, [(-0.2, -0.85), (0.0, -0.74), (0.2, -0.85)])
-  oval(pen, hair_color, (-0.03, -1.3), 0.14, 0.15)
+  oval(pen, hair_color, (-0.04, -1.35), 0.12, 0.11)
   disc(pen, skin, (0.04, -1.31), 0.12)
   disc(pen, hair, (0.1, -1.33), 0.017)
   oval(pen, "#efe3c8", (0.0, -1.48), 0.13, 0.1)

@@ -12,7 +12,6 @@ pub const dark_straw = "#8a6428"
 pub const cream = "#f6ead2"
 pub const faint = "#b9a58a"
 pub const alarm = "#ff5a47"
-pub const water = "#6cc4d8"
 
 fn trace_path(pen: Pen, points: [Point]) {
   pen.begin_path()

@@ -67,6 +67,10 @@ fn go_on() {
 }
 
 view Forecast() {
+  <div class="goal">
+    <h2>"Will it hold?"</h2>
+    <p>"Get everyone over on as few bundles as you can. At each cable's tightest spot:"</p>
+  </div>
   <ul class="forecast" aria-label="Forecast">
     for role in Role.all {
       margin = forecast.tightest(workshop.gorge, workshop.design, role)

@@ -3,7 +3,7 @@ import ../helpers { cost, cross, is_straw, open_game, slide }
 
 with test_tabs
 
-fn verdict(tab: BrowserTab) -> List<Text> { tab.texts(css(".verdict :is(h2, p)")) }
+fn verdict(tab: BrowserTab) -> List<Text> { tab.texts(css("[role=status] :is(h2, p)")) }
 
 test "the first bridge parts at its joins, and holds once they're staggered" {
   set_time_limit(120s)

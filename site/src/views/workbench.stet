@@ -38,6 +38,7 @@ pub view Workbench() {
       </div>
     </div>
     <ul class="legend">
+      <li class="swipe">"Swipe sideways for the rest of the cable →"</li>
       <li class="bears">"Bears before a strand gives"</li>
       <li class="pull">"Pull"</li>
       <li class="over">"Overloaded"</li>

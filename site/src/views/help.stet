@@ -1,0 +1,48 @@
+// How to play.
+import widgets/dialog
+
+pub view Help() {
+  var is_open = false
+
+  <button class="small" on.click={@is_open = true}>"How to play"</button>
+  if @is_open {
+    <dialog.Dialog class="help" aria-label="How rope holds" on.close={@is_open = false}>
+      <header>
+        <h2>"How rope holds"</h2>
+        <button class="ghost" on.click={@is_open = false}>"Close"</button>
+      </header>
+      <p>
+        "Get everyone across on as few bundles of grass as you can. Both cables have to hold, and "
+        "each try starts with the village's whole stock."
+      </p>
+      <dl>
+        <dt>"Strands, cords and cables"</dt>
+        <dd>
+          "Three strands twist into a cord, and cords lie in a ring to make a cable. A length of "
+          "cord is about 8 m at most, so it has to be joined."
+        </dd>
+        <dt>"Joins"</dt>
+        <dd>
+          "A join grips by its overlap and its twist. It's weaker than plain cord, but it leans on "
+          "the unjoined cords beside it, so stagger them. The Overlap and Stagger sliders lay all "
+          "of a cable's joins afresh. After that, drag any that you like."
+        </dd>
+        <dt>"Sag"</dt>
+        <dd>
+          "A slack cable is pulled less hard. But it takes more cord, it may be too steep to walk, "
+          "and where it dips into the spray it's weak and slippery."
+        </dd>
+        <dt>"Breaks"</dt>
+        <dd>
+          "A broken strand's load passes to its own cord and the nearest surviving cord on each "
+          "side. If they can take it, the bridge holds, so a little red on the chart may be worth "
+          "the risk."
+        </dd>
+      </dl>
+      <p class="credit">
+        "Inspired by the Quechua communities of Peru who gather each year to renew the Q'eswachaka "
+        "bridge. The places and numbers here are made up."
+      </p>
+    </dialog.Dialog>
+  }
+}
