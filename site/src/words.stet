@@ -25,7 +25,10 @@ pub fn kilograms(grams: Int) -> Text { "{(grams + 500) / 1000} kg" }
 
 pub fn margin(role: Role, margin: Margin) -> Text {
   link = if margin.is_short() { "but" } else { "and" }
-  "{role.label}: bears {kilograms(margin.bears)}, {link} meets {kilograms(margin.pull)}"
+  is_close = kilograms(margin.bears) == kilograms(margin.pull)
+  bears = if is_close { exact_kilograms(margin.bears) } else { kilograms(margin.bears) }
+  pull = if is_close { exact_kilograms(margin.pull) } else { kilograms(margin.pull) }
+  "{role.label}: bears {bears}, {link} meets {pull}"
 }
 
 pub fn too_steep(balker: Traveler) -> Text {

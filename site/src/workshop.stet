@@ -33,7 +33,10 @@ pub fn visit(gorge: Gorge) {
   saves.keep_visit(gorge)
 }
 
-pub fn choose(role: Role) { @role = role }
+pub fn choose(role: Role) {
+  settle()
+  @role = role
+}
 
 pub fn try_rope(change: fn(Rope) -> Rope) {
   var changed = copy @settled

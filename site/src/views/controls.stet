@@ -67,7 +67,10 @@ pub view Controls() {
   </section>
 }
 
-fn lay(pattern: Pattern) { workshop.try_rope(rope => rope.with_pattern(pattern)) }
+// A slider that comes back to where it started leaves the joins as they were.
+fn lay(pattern: Pattern) {
+  workshop.try_rope(rope => if pattern == rope.pattern { rope } else { rope.with_pattern(pattern) })
+}
 
 view Slider(name: Str, low: Int, high: Int, amount: Int, shown: Str, hint: Str, on.slide: Int) {
   <label class="slider">

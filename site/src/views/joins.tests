@@ -74,3 +74,18 @@ test "a pick lapses when its cord is taken away" {
   slide(tab, "Cords", 2)
   expect not tab.is_visible("Longer")
 }
+
+test "sliding the overlap away and back again keeps joins that were moved by hand" {
+  tab = open_game()
+  start_drag(tab, 14, 8)
+  tab.pointer_up()
+  slider = css("input[aria-label=Overlap]")
+  width = tab.bounding_box(slider).width
+  tab.point_at(slider, width / 2.0, 11.0)
+  tab.pointer_down()
+  tab.point_at(slider, width - 5.0, 11.0)
+  expect not tab.is_visible(css("#join-0-7"))
+  tab.point_at(slider, width / 2.0, 11.0)
+  tab.pointer_up()
+  expect tab.is_visible(css("#join-0-7"))
+}

@@ -39,8 +39,12 @@ pub view Verdict() {
       <button on.click={workshop.visit(next)}>"On to {next.name}"</button>
     }
 
-    // This is one button throughout, so that it keeps the focus.
-    <button class="primary" disabled={@shortfall > 0} on.click={go_on()}>
+    // This is one button throughout, so that it keeps the focus. A double click counts once.
+    <button
+      class="primary"
+      disabled={@shortfall > 0}
+      on.click={if event.click_count < 2 { go_on() }}
+    >
       if outing.crossing is none {
         "Send them across"
       } else if outing.is_walking {

@@ -132,3 +132,9 @@ test "a second tab's work doesn't erase the first's score" {
   first.reload()
   expect earned(first) == 1 and earned(second) == 1
 }
+
+test "a double click sends the party, and doesn't skip their crossing" {
+  tab = open_game()
+  tab.double_click(css(".verdict .primary"))
+  expect verdict(tab)[0] == "They're crossing…"
+}
