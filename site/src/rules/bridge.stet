@@ -49,6 +49,10 @@ pub fn make_cable(gorge: Gorge, design: Design, role: Role) -> Cable {
 }
 
 fn make_strand(gorge: Gorge, design: Design, role: Role, spot: Spot) -> Strand {
+  spec joins = design.rope(role).cords[spot.strand / strands_per_cord].joins
+  claim (result.grip is not none)
+    == (any it in joins { it.from <= spot.mark < it.from + it.overlap })
+
   rope = design.rope(role)
   is_in_spray = is_wet(gorge, design.sag, role, spot.mark)
   join = rope.cords[cord_of(spot.strand)].join_at(spot.mark)

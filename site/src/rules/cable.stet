@@ -53,6 +53,13 @@ pub fn Cable.most_strained(self, pulls: [Force]) -> Spot {
 // Breaks a strand, and passes on its load in every section where it goes slack.
 pub fn Cable.release(edit self, spot: Spot) {
   claim @sections.size == old @sections.size
+  claim every mark in 0..@sections.size {
+    if spot.mark - slack_reach <= mark <= spot.mark + slack_reach {
+      @sections[mark].holds.get(spot.strand) == false
+    } else {
+      @sections[mark] == (old @sections)[mark]
+    }
+  }
 
   for mark in max(spot.mark - slack_reach, 0)..min(spot.mark + slack_reach + 1, @sections.size) {
     @sections[mark].release(spot.strand)

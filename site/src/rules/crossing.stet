@@ -58,6 +58,11 @@ pub fn Crossing.pulls(self, role: Role, steps: Int) -> List<Force> {
 pub fn Crossing.step(edit self) {
   claim @stock == old @stock
 
+  // Nobody gets over on a cable that has parted.
+  claim if (old @outcome) is none and @outcome == :crossed {
+    not @floor.is_parted() and not @handrail.is_parted()
+  }
+
   if @outcome is not none { return }
   if @gorge.balker(@design.sag) is some(balker) {
     @outcome = :refused(balker)
