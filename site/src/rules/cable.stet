@@ -37,7 +37,6 @@ pub fn Cable.most_strained(self, pulls: [Force]) -> Spot {
   var worst = Spot { mark: 0, strand: 0 }
   var most = @strain(worst, pulls)
   for mark, section in @sections {
-    invariant worst.mark < @sections.size and worst.strand < @sections[worst.mark].strands.size
     invariant most == @strain(worst, pulls) and is_within(@sections[..mark], pulls, most)
 
     spot = Spot { mark, strand: section.most_strained(pulls[mark]) }

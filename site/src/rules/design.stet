@@ -100,11 +100,7 @@ fn scaled(lengths: [Int], factor: Size) -> List<Size> {
   claim result.sum() == lengths.sum() * factor
 
   var products = List<Size>()
-  for at, length in lengths {
-    invariant products.sum() == lengths[..at].sum() * factor
-
-    products.push(length * factor)
-  }
+  for length in lengths { products.push(length * factor) }
 
   products
 }

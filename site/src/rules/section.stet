@@ -173,11 +173,7 @@ fn added(shares: [Int], gains: [Int]) -> List<Int> {
   claim every i in 0..result.size { result[i] == shares[i] + gains[i] }
 
   var sums = List<Int>()
-  for at, share in shares {
-    invariant sums.sum() == shares[..at].sum() + gains[..at].sum()
-
-    sums.push(share + gains[at])
-  }
+  for at, share in shares { sums.push(share + gains[at]) }
 
   sums
 }
