@@ -138,3 +138,9 @@ test "a double click sends the party, and doesn't skip their crossing" {
   tab.double_click(css(".verdict .primary"))
   expect verdict(tab)[0] == "They're crossing…"
 }
+
+test "the six spare bundles are stacked on the cliff" {
+  tab = open_game()
+  wait(300ms)
+  expect [57.0, 64.4].map(x => is_straw(tab, ".scene", x, 323.0)) == [true, false]
+}

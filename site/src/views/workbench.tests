@@ -1,5 +1,5 @@
 import test_tabs { css }
-import ../helpers { color, open_game, slide }
+import ../helpers { color, open_game, pixel, slide }
 
 with test_tabs
 
@@ -38,4 +38,33 @@ test "the bench shows where the cable hangs in the spray" {
   expect color(tab, "#bench", 510.0, 188.0) == bare
   slide(tab, "Sag", 11)
   expect [395.0, 420.0].map(x => color(tab, "#bench", x, 188.0)) == [bare, "#28434b"]
+}
+
+test "the chart's line is at the height of the pull" {
+  tab = open_game()
+
+  // On a scale of 600 kg, the 324 kg at mark 14 is 34.6 units up from 258.
+  expect pixel(tab, "#bench", 734.0, 223.4).b > 150
+  slide(tab, "Stagger", 3)
+  expect pixel(tab, "#bench", 734.0, 223.4).b > 150
+}
+
+test "thin grass is ringed, on the cable that has it" {
+  tab = open_game()
+  tab.click("Great River")
+
+  // This is the top of a ring round the first mark of the first cord.
+  expect pixel(tab, "#bench", 70.2, 15.3).b > 150
+  tab.click("Handrail")
+  slide(tab, "Cords", 4)
+  expect color(tab, "#bench", 70.2, 15.3) == bare
+}
+
+test "strands turn from green to gold as they take the load" {
+  tab = open_game()
+  tab.click("Send them across")
+  empty = pixel(tab, "#bench", 320.0, 71.5)
+  tab.click("Skip to the end")
+  loaded = pixel(tab, "#bench", 320.0, 71.5)
+  expect empty.g > empty.r and loaded.r > loaded.g
 }
