@@ -1,4 +1,5 @@
 import ./rules/design { Design, Pattern, Rope }
+import ./words
 
 const brook = gorges.all[0]
 
@@ -17,4 +18,65 @@ test "the advice fits what went wrong" {
     .starts_with("It gave in the spray.")
   expect advice_for(Gorge { ..brook, thin_in_1000: 200 }, 3, 26, 3, 3)
     .starts_with("It began in thin")
+}
+
+// A gorge's first design with another floor and sag, played to its end.
+fn played(name: Str, cords: Int, stagger: Int, overlap: Int = 3, sag: Int = 10) -> Crossing {
+  gorge = gorges.all.first_where(it => it.name == name) else panic("no such gorge")
+  floor = Rope(gorge.span, cords, 26, Pattern { overlap, stagger })
+  var crossing = Crossing(gorge, Design { ..gorge.first_design(), floor, sag })
+  crossing.finish()
+  crossing
+}
+
+fn verdict(crossing: Crossing) -> List<Text> {
+  [words.headline(crossing), words.report(crossing), after(crossing) else ""]
+}
+
+const mend_thin_grass = "It gave in thin grass. Cover that spot with a join, or add a cord."
+
+test "a break in the cable that held isn't blamed" {
+  expect verdict(played("Dry Year", 5, 2)) == [
+    "The handrail cable parted at 6.0 m",
+    "Floor strand 1a snapped first, at 12.0 m, but didn't cause the collapse. 11 breaks in all.",
+    "The collapse began with break 2, when handrail strand 3c snapped at 5.0 m. {mend_thin_grass}",
+  ]
+}
+
+test "a distant break isn't blamed, though it came at the same step" {
+  crossing = played("Dry Year", 4, 5)
+  expect crossing.events.all(event => event.steps == crossing.steps)
+  expect verdict(crossing) == [
+    "The floor cable parted at 10.0 m",
+    "Floor strand 3a snapped first, at 18.0 m, but didn't cause the collapse. 14 breaks in all.",
+    "The collapse began with break 2, when floor strand 1a snapped at 12.0 m. {mend_thin_grass}",
+  ]
+}
+
+test "a nearby break is blamed, though the cable held for a while after it" {
+  crossing = played("Great River", 8, 2)
+  expect crossing.events[..6].map(event => event.broken.spot.mark) == [26, 38, 10, 15, 49, 34]
+  expect crossing.events[1].steps < crossing.steps
+  expect verdict(crossing) == [
+    "The floor cable parted at 18.5 m",
+    "Floor strand 5a snapped first, at 13.0 m, but didn't cause the collapse. 30 breaks in all.",
+    "The collapse began with break 2, when floor strand 4c snapped at 19.0 m. {mend_thin_grass}",
+  ]
+}
+
+test "the cause is that of the break that began the collapse, and not of a later one" {
+  said = verdict(played("Salt Road", 6, 3))
+  expect said[2].starts_with(
+    "The collapse began with the first break, when floor strand 6a snapped at 0.0 m. It gave in thin grass."
+  )
+  expect said[..2] == ["The floor cable parted at 0.5 m", "18 breaks in all."]
+}
+
+test "a first break that began the collapse is named once" {
+  expect verdict(played("Little Brook", 4, 0)) == [
+    "The floor cable parted at 7.5 m",
+    "12 breaks in all.",
+    "The collapse began with the first break, when floor strand 1a slipped at 7.0 m. "
+      + "Joins side by side have nothing to lean on. Stagger them.",
+  ]
 }
