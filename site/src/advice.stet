@@ -1,5 +1,6 @@
 // What an old builder would say after a crossing.
 import ./rules/bridge
+import ./rules/collapse
 import ./rules/crossing { Crossing, Event }
 import ./rules/gorges { Gorge }
 import ./rules/section { cord_of }
@@ -8,11 +9,7 @@ pub fn after(crossing: Crossing) -> Text? {
   match try crossing.outcome {
     :crossed => next_target(crossing.gorge, crossing.score())
     :refused(_) => none
-    :parted(role) => {
-      // Strands may have gone earlier without harm, so look at the start of the last run of breaks.
-      fatal = try crossing.events.first_where(it => it.steps == crossing.steps and it.role == role)
-      remedy(crossing, fatal)
-    }
+    :parted(_) => remedy(crossing, crossing.events[try collapse.origin(crossing)])
   }
 }
 

@@ -23,6 +23,9 @@ pub type Crossing {
   // No bridge is hung until all of its cord has been charged to this village's stock.
   claim @stock.bundles == @gorge.bundles
   claim @stock.twisted_mm.sum() == needed_mm(@design.cords(), @design.sag)
+  // A crossing ends as soon as a cable parts, so its last break is in that cable.
+  claim if @outcome is none { not @floor.is_parted() and not @handrail.is_parted() }
+  claim if @outcome is some(:parted(role)) { @events.last()?.role == role }
 
 pub fn Crossing.new(gorge: Gorge, design: Design) -> Crossing {
   require design.fits(gorge.span)
@@ -72,19 +75,19 @@ pub fn Crossing.step(edit self) {
   @steps += 1
   for role in Role.all {
     @settle(role)
-    if @cable(role).is_parted() {
-      @outcome = :parted(role)
-      return
-    }
+    if @outcome is not none { return }
   }
 
   if @steps >= bridge.steps_to_cross(@gorge) { @outcome = :crossed }
 }
 
 fn Crossing.settle(edit self, role: Role) {
+  require @outcome is none
+
   pulls = @pulls(role, @steps)
-  breaks = if role == :floor { @floor.settle(pulls) } else { @handrail.settle(pulls) }
-  for broken in breaks { @events.push(Event { steps: @steps, role, broken }) }
+  edit pulled = if role == :floor { @floor } else { @handrail }
+  for broken in pulled.settle(pulls) { @events.push(Event { steps: @steps, role, broken }) }
+  if pulled.is_parted() { @outcome = :parted(role) }
 }
 
 pub fn Crossing.finish(edit self) {
