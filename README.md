@@ -56,6 +56,15 @@ and what's left of one goes into the next length. Lacing and mats are free.
 - Only tested: the size of the allowance for sag.
 - Checked whenever a cord is made or loaded: its joins don't touch, and no length is too long.
 
+**The advice after a collapse is about the break that began it.** A cable parts at the place of its
+last break. That break belongs to the collapse, and so does any earlier one in that cable that's two
+metres or less from a later one that belongs. The earliest of them began it. The advice opens by
+naming that break. If the crossing's first break was another, the verdict says that it wasn't the cause.
+
+- Proved: a break is blamed just when a cable has parted. It's in that cable, and is the earliest
+  that belongs.
+- Only tested: that the verdict's words are about that break, and which cause they give.
+
 All that the page shows is only tested, by reading back its words, its figures and some of its pixels.
 A test also plays a three-tassel design for each gorge.
 

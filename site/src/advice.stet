@@ -4,12 +4,17 @@ import ./rules/collapse
 import ./rules/crossing { Crossing, Event }
 import ./rules/gorges { Gorge }
 import ./rules/section { cord_of }
+import ./words
 
 pub fn after(crossing: Crossing) -> Text? {
   match try crossing.outcome {
     :crossed => next_target(crossing.gorge, crossing.score())
     :refused(_) => none
-    :parted(_) => remedy(crossing, crossing.events[try collapse.origin(crossing)])
+    :parted(_) => {
+      index = try collapse.origin(crossing)
+      event = crossing.events[index]
+      "{words.origin(index, event)} {remedy(crossing, event)}"
+    }
   }
 }
 
@@ -33,7 +38,7 @@ fn remedy(crossing: Crossing, event: Event) -> Text {
   } else if event.broken.failure == :slipped {
     "A join let go. Give it more overlap or more twist."
   } else if not is_in_join and bridge.is_thin(bridge.thickness(crossing.gorge, event.role, spot)) {
-    "It began in thin grass. Cover that spot with a join, or add a cord."
+    "It gave in thin grass. Cover that spot with a join, or add a cord."
   } else {
     "The grass itself gave. Try less twist, more sag or another cord."
   }

@@ -1,5 +1,4 @@
 import ./rules/design { Design, Pattern, Rope }
-import ./words
 
 const brook = gorges.all[0]
 
@@ -7,7 +6,13 @@ fn advice_for(gorge: Gorge, cords: Int, twist: Int, overlap: Int, stagger: Int) 
   floor = Rope(20, cords, twist, Pattern { overlap, stagger })
   var crossing = Crossing(gorge, Design { ..gorge.first_design(), floor })
   crossing.finish()
-  after(crossing) else ""
+  cause_and_remedies(crossing)
+}
+
+// All of the advice but its first sentence, which names the break.
+fn cause_and_remedies(crossing: Crossing) -> Text {
+  said = after(crossing) else panic("there's no advice")
+  said.cut_text(" m. ").1 else panic("the advice names no place")
 }
 
 test "the advice fits what went wrong" {
@@ -17,7 +22,7 @@ test "the advice fits what went wrong" {
   expect advice_for(Gorge { ..brook, spray_cm: 0 }, 4, 26, 2, 3)
     .starts_with("It gave in the spray.")
   expect advice_for(Gorge { ..brook, thin_in_1000: 200 }, 3, 26, 3, 3)
-    .starts_with("It began in thin")
+    .starts_with("It gave in thin")
 }
 
 // A gorge's first design with another floor and sag, played to its end.
@@ -78,5 +83,13 @@ test "a first break that began the collapse is named once" {
     "12 breaks in all.",
     "The collapse began with the first break, when floor strand 1a slipped at 7.0 m. "
       + "Joins side by side have nothing to lean on. Stagger them.",
+  ]
+}
+
+test "nothing is blamed on a bridge that held" {
+  expect verdict(played("The Falls", 5, 3)) == [
+    "It held, on 79 bundles",
+    "Floor strand 3b snapped first, at 8.0 m. 1 break in all.",
+    "Do it on 75 for a second tassel.",
   ]
 }

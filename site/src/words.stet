@@ -1,7 +1,8 @@
 // How the page puts things.
 import ./rules/cable { Break }
+import ./rules/collapse
 import ./rules/cord { Join }
-import ./rules/crossing { Crossing }
+import ./rules/crossing { Crossing, Event }
 import ./rules/design { Role, mark_cm }
 import ./rules/forecast { Margin }
 import ./rules/gorges { Gorge, Traveler }
@@ -48,7 +49,10 @@ pub fn headline(crossing: Crossing) -> Text {
   match crossing.outcome {
     none => "They're crossing…"
     some(:crossed) => "It held, on {crossing.score()} bundles"
-    some(:parted(role)) => "The {role.name} cable parted"
+    some(:parted(role)) => {
+      last = crossing.events[crossing.events.size - 1]
+      "The {role.name} cable parted at {metres(last.broken.spot.mark)}"
+    }
     some(:refused(balker)) => "The {balker.noun} won't go"
   }
 }
@@ -56,10 +60,24 @@ pub fn headline(crossing: Crossing) -> Text {
 pub fn report(crossing: Crossing) -> Text {
   if crossing.outcome is some(:refused(balker)) { return too_steep(balker) }
   first = crossing.events.first() else return "No strand has given way."
-  spot = first.broken.spot
-  count = crossing.events.size.with_noun("break", "breaks")
-  "{first.role.label} strand {strand(spot.strand)} {first.broken.failure.name} first, at {metres(spot.mark)}. {count} in all."
+  count = "{crossing.events.size.with_noun("break", "breaks")} in all."
+  aside = match collapse.origin(crossing) {
+    none => ""
+    some(0) => return count  // The advice names this break.
+    some(_) => ", but didn't cause the collapse"
+  }
+
+  place = metres(first.broken.spot.mark)
+  "{first.role.label} {gave_way(first.broken)} first, at {place}{aside}. {count}"
 }
+
+pub fn origin(index: Size, event: Event) -> Text {
+  which = if index == 0 { "the first break" } else { "break {index + 1}" }
+  place = metres(event.broken.spot.mark)
+  "The collapse began with {which}, when {event.role.name} {gave_way(event.broken)} at {place}."
+}
+
+fn gave_way(broken: Break) -> Text { "strand {strand(broken.spot.strand)} {broken.failure.name}" }
 
 // To the gram, since a strand may be over its limit by very little.
 fn exact_kilograms(grams: Int) -> Text { "{grams / 1000}.{(grams % 1000).zero_pad(3)} kg" }

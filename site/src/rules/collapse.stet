@@ -1,4 +1,5 @@
 // Traces a collapse back from the parting to the break that began it.
+import ./cable { slack_reach }
 import ./crossing { Crossing, Event }
 import ./design { mark_cm }
 
@@ -10,9 +11,8 @@ pub fn origin(crossing: Crossing) -> Size? {
   // Nobody is sent to mend the cable that held.
   claim if result is some(index) { crossing.outcome == :parted(crossing.events[index].role) }
 
-  // Strands may have gone earlier without harm, so look at the start of the last run of breaks.
-  some(:parted(role)) = crossing.outcome else return none
-  crossing.events.find_where(it => it.steps == crossing.steps and it.role == role)
+  if crossing.outcome is not some(:parted(_)) { return none }
+  trace_back(crossing.events)
 }
 
 // The last break belongs to the collapse, and so does one that's near a later one that belongs.
@@ -34,4 +34,34 @@ spec fn is_earliest_to_belong(events: [Event], index: Int) -> Bool {
   0 <= index < events.size
     and belongs(events, index)
     and (every earlier in 0..index { not belongs(events, earlier) })
+}
+
+fn trace_back(events: [Event]) -> Size {
+  require not events.is_empty()
+  claim is_earliest_to_belong(events, result)
+  claim events[result].role == events[events.size - 1].role
+
+  var earliest = events.size - 1
+  var chain: List<Size> = [earliest]
+  for index in reverse 0..events.size - 1 {
+    invariant chain.has(earliest)
+    invariant every link in chain {
+      index <= earliest <= link < events.size and events[link].role == events[events.size - 1].role
+    }
+
+    invariant every later in index..events.size { chain.has(later) == belongs(events, later) }
+
+    if chain.any(later => leads_to(events[index], events[later])) {
+      chain.push(index)
+      earliest = index
+    }
+  }
+
+  earliest
+}
+
+// A break adds to the load on its cable's other strands as far as it goes slack.
+fn leads_to(earlier: Event, later: Event) -> Bool {
+  distance = (earlier.broken.spot.mark - later.broken.spot.mark).abs()
+  earlier.role == later.role and distance <= slack_reach
 }

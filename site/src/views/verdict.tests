@@ -13,10 +13,10 @@ test "the first bridge parts at its joins, and holds once they're staggered" {
   expect verdict(tab) == ["They're crossing…", "No strand has given way."]
   wait(6s)
   watched = verdict(tab)
-  expect watched[0] == "The floor cable parted"
+  expect watched[0] == "The floor cable parted at 7.5 m" and watched[1] == "12 breaks in all."
 
   // Marks 14 and 15 are within a thousandth of each other, and a tie goes to the first bank.
-  expect watched[1] == "Floor strand 1a slipped first, at 7.0 m. 12 breaks in all."
+  expect watched[2].contains("the first break, when floor strand 1a slipped at 7.0 m.")
 
   tab.click("Back to the rope")
   cross(tab)
@@ -34,8 +34,23 @@ test "a handrail that parts is put on the bench" {
   slide(tab, "Stagger", 0)
   tab.click("Floor")
   cross(tab)
-  expect verdict(tab)[0] == "The handrail cable parted"
+  expect verdict(tab)[0] == "The handrail cable parted at 7.5 m"
   expect tab.is_visible("The handrail cable, opened out")
+}
+
+test "the verdict sets a harmless first break apart from the one that the advice is about" {
+  set_time_limit(120s)
+  tab = open_game()
+  tab.click("Dry Year")
+  slide(tab, "Cords", 5)
+  slide(tab, "Stagger", 2)
+  cross(tab)
+  expect verdict(tab) == [
+    "The handrail cable parted at 6.0 m",
+    "Floor strand 1a snapped first, at 12.0 m, but didn't cause the collapse. 11 breaks in all.",
+    "The collapse began with break 2, when handrail strand 3c snapped at 5.0 m. "
+      + "It gave in thin grass. Cover that spot with a join, or add a cord.",
+  ]
 }
 
 test "the village's last bundle can be used, but no more" {

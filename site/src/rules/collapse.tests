@@ -1,0 +1,25 @@
+import ./cable { Break, Spot }
+import ./design { Role }
+
+fn snap(role: Role, mark: Size) -> Event {
+  spot = Spot { mark, strand: 0 }
+  Event { steps: 1, role, broken: Break { spot, failure: :snapped, load: 2, limit: 1 } }
+}
+
+fn traced(marks: [Size]) -> Size { trace_back(marks.map(mark => snap(:floor, mark))) }
+
+test "a break two metres off belongs, on either side, and one further off doesn't" {
+  expect [5, 6, 14, 15].map(mark => traced([mark, 10])) == [1, 0, 0, 1]
+}
+
+test "a collapse is followed back through any later break that belongs, past those that don't" {
+  expect traced([40, 2, 18, 30, 6, 14, 10]) == 1
+}
+
+test "a break that's only near an earlier one doesn't carry the collapse further" {
+  expect traced([22, 14, 18, 10]) == 1
+}
+
+test "the other cable's breaks neither begin a collapse nor link it up" {
+  expect trace_back([snap(:floor, 2), snap(:handrail, 6), snap(:floor, 10)]) == 2
+}
