@@ -63,7 +63,8 @@ naming that break. If the crossing's first break was another, the verdict says t
 
 - Proved: a break is blamed just when a cable has parted. It's in that cable, and is the earliest
   that belongs.
-- Only tested: that the verdict's words are about that break, and which cause they give.
+- Only tested: that the verdict's words are about that break, which cause they give, and that the
+  replay marks it.
 
 All that the page shows is only tested, by reading back its words, its figures and some of its pixels.
 A test also plays a three-tassel design for each gorge.

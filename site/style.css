@@ -102,6 +102,7 @@ dialog header { display: flex; align-items: center; gap: 8px; margin: 0 0 8px }
 .lenses canvas { border-radius: 12px }
 .lenses figcaption { margin-top: 4px; font-size: 0.78rem; color: var(--faint) }
 .caption { min-height: 3em; margin-bottom: 10px; color: var(--cream) }
+.caption strong { color: var(--straw) }
 .caption span { display: block; color: #8fe8dc }
 .transport { display: flex; flex-wrap: wrap; align-items: center; gap: 8px }
 .transport button { min-width: 5.5em }

@@ -4,6 +4,7 @@ import widgets/dialog
 import ../paint/cut
 import ../paint/fibers { Closeup }
 import ../paint/ink { Pen, ease }
+import ../rules/collapse
 import ../rules/crossing { Crossing }
 import ../rules/replay
 import ../words
@@ -16,6 +17,7 @@ pub view Magnifier(crossing: Crossing, on.close) {
   var phase = 0.0
 
   live last = crossing.events.size - 1
+  live origin = collapse.origin(crossing)
   live frame = replay.frame(crossing, @index)
   live flow = ease((@phase - 0.35) / 0.35)
   live has_moved = @flow == 1.0
@@ -94,7 +96,11 @@ pub view Magnifier(crossing: Crossing, on.close) {
         <figcaption>"End-on at the break. A strand gives above 100%."</figcaption>
       </figure>
     </div>
-    <p class="caption">"{words.cause(@frame.event.broken)} " <span>{words.effect(@frame)}</span></p>
+    <p class="caption">
+      if @origin == @index { <strong>"This break began the collapse. "</strong> }
+      "{words.cause(@frame.event.broken)} "
+      <span>{words.effect(@frame)}</span>
+    </p>
     <div class="transport">
       <button disabled={@index == 0} on.click={step_to(@index - 1)}>"Previous"</button>
       <button class="primary" autofocus on.click={toggle()}>

@@ -17,7 +17,9 @@ test "the replay names the first strand to go, and shows who took its load" {
   tab = open_replay()
   tab.click("Pause")
   caption = tab.texts(css(".caption"))[0]
-  expect caption.starts_with("Strand 1a slipped out of its join under 26.")
+  expect caption.starts_with(
+    "This break began the collapse. Strand 1a slipped out of its join under 26."
+  )
   expect caption.ends_with(
     "It could grip 26.520 kg. Its load passed to 1b, 1c, 2a, 2b, 2c, 4a, 4b, 4c."
   )
@@ -56,6 +58,37 @@ test "the replay plays on, steps, stops at its end and starts over" {
   expect title(tab) == "Break 12 of 12, in the floor cable"
   tab.click("Play")
   expect title(tab) == "Break 1 of 12, in the floor cable"
+}
+
+// Steps through a replay, and gives the numbers of the breaks that it says began the collapse.
+fn blamed_in_replay(tab: BrowserTab, count: Int) -> List<Int> {
+  tab.click("Magnify the break")
+  var blamed = List<Int>()
+  for number in 1..=count {
+    expect title(tab).starts_with("Break {number} of {count},")
+    if tab.has_text(css(".caption"), "This break began the collapse.") { blamed.push(number) }
+    if number < count { tab.click("Next") }
+  }
+
+  tab.click("Close")
+  blamed
+}
+
+test "the replay says which break began the collapse, if there was one" {
+  set_time_limit(120s)
+  tab = open_game()
+  tab.click("Dry Year")
+  slide(tab, "Cords", 5)
+  slide(tab, "Stagger", 2)
+  cross(tab)
+  expect blamed_in_replay(tab, 11) == [2]
+
+  // This bridge loses a strand, and holds.
+  tab.click("The Falls")
+  slide(tab, "Cords", 5)
+  slide(tab, "Stagger", 3)
+  cross(tab)
+  expect blamed_in_replay(tab, 1).is_empty()
 }
 
 test "there's nothing to magnify if nothing broke" {
