@@ -26,9 +26,16 @@ test "the advice fits what went wrong" {
 }
 
 // A gorge's first design with another floor and sag, played to its end.
-fn played(name: Str, cords: Int, stagger: Int, overlap: Int = 3, sag: Int = 10) -> Crossing {
+fn played(
+  name: Str,
+  cords: Int,
+  stagger: Int,
+  twist: Int = 26,
+  overlap: Int = 3,
+  sag: Int = 10,
+) -> Crossing {
   gorge = gorges.all.first_where(it => it.name == name) else panic("no such gorge")
-  floor = Rope(gorge.span, cords, 26, Pattern { overlap, stagger })
+  floor = Rope(gorge.span, cords, twist, Pattern { overlap, stagger })
   var crossing = Crossing(gorge, Design { ..gorge.first_design(), floor, sag })
   crossing.finish()
   crossing
@@ -92,4 +99,37 @@ test "nothing is blamed on a bridge that held" {
     "Floor strand 3b snapped first, at 8.0 m. 1 break in all.",
     "Do it on 75 for a second tassel.",
   ]
+}
+
+test "a cable of ten cords isn't offered another" {
+  said = verdict(played("Great River", 10, 3, sag: 6))
+  expect said[0] == "The floor cable parted at 7.5 m" and said[1].ends_with(" 37 breaks in all.")
+  expect said[2]
+    == "The collapse began with break 3, when floor strand 8a snapped at 5.0 m. "
+      + "It gave in thin grass. Cover that spot with a join."
+}
+
+test "more sag is offered only while the party would walk it" {
+  said = verdict(played("Little Brook", 2, 4, overlap: 4, sag: 13))
+  expect said[..2] == ["The floor cable parted at 5.5 m", "6 breaks in all."]
+  expect said[2]
+    == "The collapse began with the first break, when floor strand 2a snapped at 7.0 m. "
+      + "The grass itself gave. Try less twist or another cord."
+  expect cause_and_remedies(played("Little Brook", 2, 4, overlap: 4, sag: 12))
+    == "The grass itself gave. Try less twist, more sag or another cord."
+}
+
+test "a join isn't offered at the end of a cord" {
+  expect cause_and_remedies(played("Salt Road", 6, 3)) == "It gave in thin grass. Add a cord."
+}
+
+test "a slider that's at its end isn't pushed further" {
+  expect advice_for(brook, 2, 40, 1, 2) == "A join let go. Give it more overlap."
+  expect advice_for(brook, 2, 10, 5, 7) == "A join let go. Give it more twist."
+  expect advice_for(brook, 3, 10, 3, 7).ends_with("to lean on. Drag them apart.")
+}
+
+test "the cause stands alone if no remedy is left" {
+  crossing = played("Salt Road", 10, 3, twist: 40, overlap: 1)
+  expect cause_and_remedies(crossing) == "It gave in thin grass."
 }
