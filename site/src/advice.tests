@@ -1,4 +1,9 @@
-import ./rules/design { Design, Pattern, Rope }
+import ./rules/cable { Break, Spot }
+import ./rules/cord { Span, fitted_join }
+import ./rules/design { CordCount, Design, Pattern, Role, Rope, Sag }
+import ./rules/gorges { Traveler }
+import ./rules/grass { Twist }
+import ./rules/section { Failure }
 
 const brook = gorges.all[0]
 
@@ -132,4 +137,94 @@ test "a slider that's at its end isn't pushed further" {
 test "the cause stands alone if no remedy is left" {
   crossing = played("Salt Road", 10, 3, twist: 40, overlap: 1)
   expect cause_and_remedies(crossing) == "It gave in thin grass."
+}
+
+// The remedies that the advice has for each cause, where they can be followed.
+table remedies_for(cause: Str) -> List<Text> {
+  "Joins side by side have nothing to lean on" => ["stagger them", "drag them apart"]
+  "It gave in the spray"                       => ["hang it higher", "build it stronger there"]
+  "A join let go"                              => ["more overlap", "more twist"]
+  "It gave in thin grass"                      => ["cover that spot with a join", "add a cord"]
+  "The grass itself gave"                      => ["less twist", "more sag", "another cord"]
+  else                                         => panic("an unknown cause")
+}
+
+// Whether a player could do as they're told, with the page's controls and this party.
+fn can_follow(told: Str, crossing: Crossing, event: Event) -> Bool {
+  (rope, sag, spot) = (crossing.design.rope(event.role), crossing.design.sag, event.broken.spot)
+  match told {
+    "add a cord" | "another cord" => rope.cords.size < 10
+    "less twist" => rope.twist > 10
+    "more twist" => rope.twist < 40
+    "more overlap" =>
+      rope.cords[spot.strand / 3].joins.any(it => it.covers(spot.mark) and it.overlap < 5)
+    "stagger them" => rope.pattern.stagger < 7
+    "drag them apart" => rope.pattern.stagger == 7  // This stands in for the slider.
+    "hang it higher" => sag > 4
+    "more sag" => sag < 16 and crossing.gorge.party.all(it => sag < it.steepest_sag)
+    "cover that spot with a join" => 0 < spot.mark < crossing.gorge.span - 1
+    "build it stronger there" => {
+      ways: List<Text> = if event.broken.failure == :slipped {
+        ["more overlap", "more twist"]
+      } else {
+        ["less twist"]
+      }
+
+      (ways + ["another cord"]).any(way => can_follow(way, crossing, event))
+    }
+    else => panic("an unknown remedy")
+  }
+}
+
+// Takes some advice apart, into its cause and its remedies.
+fn read_advice(said: Str) -> (Text, List<Text>) {
+  (cause, rest) = said.cut('.')
+  listed =
+    (rest else panic("no full stop")).replace("Give it ", "").replace("Try ", "").lower_ascii()
+  parts = listed.replace(" or ", ",").replace(".", ",").split(',').list().map(it => "{it.trim()}")
+  (cause, parts.filter(it => not it.is_empty()))
+}
+
+fn check_advice(crossing: Crossing, role: Role, spot: Spot, failure: Failure) {
+  event = Event { steps: 1, role, broken: Break { spot, failure, load: 2, limit: 1 } }
+  (cause, offered) = read_advice(remedy(crossing, event))
+  expect offered == remedies_for(cause).filter(told => can_follow(told, crossing, event))
+}
+
+test "wherever a break is, the remedies offered are just those that can be followed" (
+  role: Role,
+  count: CordCount,
+  twist: Twist,
+  laid: Pattern,
+  sliders: Pattern,
+  sag: Sag,
+  party: (Traveler, Traveler),
+) {
+  set_time_limit(120s)
+
+  // Joins that were moved by hand needn't be where the sliders would lay them.
+  var built = Design { ..brook.first_design(), sag }
+  edit rope = built.rope(role)
+  rope = Rope { ..Rope(20, count, twist, laid), pattern: sliders }
+  plain = Gorge { ..brook, bundles: 999, party: [party.0, party.1] }
+  for gorge in [plain, Gorge { ..plain, spray_cm: 0 }, Gorge { ..plain, thin_in_1000: 1000 }] {
+    crossing = Crossing(gorge, built)
+    for mark in 0..20 {
+      for strand in [0, 3 * count - 1] {
+        check_advice(crossing, role, Spot { mark, strand }, :snapped)
+        if crossing.cable(role).sections[mark].strands[strand].grip is not none {
+          check_advice(crossing, role, Spot { mark, strand }, :slipped)
+        }
+      }
+    }
+  }
+}
+
+test "a join can be dragged over any mark but the first and the last" (span: Span, laid: Pattern) {
+  rope = Rope(span, 2, 26, laid)
+  held = rope.cords[1].joins[0]
+  for mark in 0..span {
+    dragged = rope.with_join_changed(1, held, fitted_join(span, mark, held.overlap))
+    expect (dragged.cords[1].join_at(mark) is not none) == (0 < mark < span - 1)
+  }
 }
