@@ -66,6 +66,16 @@ naming that break. If the crossing's first break was another, the verdict says t
 - Only tested: that the verdict's words are about that break, which cause they give, and that the
   replay marks it.
 
+**Any change that's advised can be made, and the party won't refuse it.** A remedy is left out if it
+would take a control past its end, take the sag past what the party will walk, or put a join on the
+first or last half metre. If none is left, the cause stands alone. Overlap goes by the join that
+slipped, and not by the slider. Once Stagger is at its end, the advice is to drag the joins apart.
+Building stronger is offered while a cord can be added, or the twist or the overlap could help.
+
+- Only tested: all of this, on drawn designs with a break at every mark.
+- An open question: the advice doesn't look at the stock, since grass can often be saved elsewhere.
+  So following it may leave the village short. Should such a remedy be left out too?
+
 All that the page shows is only tested, by reading back its words, its figures and some of its pixels.
 A test also plays a three-tassel design for each gorge.
 

@@ -1,9 +1,7 @@
 import ./rules/cable { Break, Spot }
-import ./rules/cord { Span, fitted_join }
-import ./rules/design { CordCount, Design, Pattern, Role, Rope, Sag }
+import ./rules/cord { Span }
+import ./rules/design { Design, Pattern, Role, Rope }
 import ./rules/gorges { Traveler }
-import ./rules/grass { Twist }
-import ./rules/section { Failure }
 
 const brook = gorges.all[0]
 
@@ -187,7 +185,7 @@ fn read_advice(said: Str) -> (Text, List<Text>) {
 
 fn check_advice(crossing: Crossing, role: Role, spot: Spot, failure: Failure) {
   event = Event { steps: 1, role, broken: Break { spot, failure, load: 2, limit: 1 } }
-  (cause, offered) = read_advice(remedy(crossing, event))
+  (cause, offered) = read_advice(diagnosis(crossing, event))
   expect offered == remedies_for(cause).filter(told => can_follow(told, crossing, event))
 }
 
