@@ -68,6 +68,15 @@ test "nobody crosses a bridge that's too steep" {
   expect verdict(tab) == ["The porter won't go", "No porter will cross a sag of over 13%."]
 }
 
+test "the warning and the refusal give a sag that the whole party will walk" {
+  tab = open_game()
+  tab.click("Great River")
+  slide(tab, "Sag", 16)
+  expect tab.texts(css(".forecast li")).last() == "No llama will cross a sag of over 12%."
+  cross(tab)
+  expect verdict(tab) == ["The llama won't go", "No llama will cross a sag of over 12%."]
+}
+
 test "changing the rope or the gorge calls the party back" {
   tab = open_game()
   tab.click("Send them across")
