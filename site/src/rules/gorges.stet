@@ -106,6 +106,14 @@ pub fn Gorge.next(self) -> Gorge? { all.get((try all.find(self)) + 1) }
 
 // The first in the party who won't cross a bridge with this much sag.
 pub fn Gorge.balker(self, sag: Sag) -> Traveler? {
+  claim (result is none) == (every traveler in @party { sag <= traveler.steepest_sag })
+  claim if result is some(named) { @party.has(named) and sag > named.steepest_sag }
+
+  // A player who comes down to this traveler's limit isn't then refused by another.
+  claim if result is some(named) {
+    every traveler in @party { named.steepest_sag <= traveler.steepest_sag }
+  }
+
   @party.first_where(traveler => sag > traveler.steepest_sag)
 }
 
