@@ -72,7 +72,10 @@ first or last half metre. If none is left, the cause stands alone. Overlap goes 
 slipped, and not by the slider. Once Stagger is at its end, the advice is to drag the joins apart.
 Building stronger is offered while a cord can be added, or the twist or the overlap could help.
 
-- Only tested: all of this, on drawn designs with a break at every mark.
+- Proved: a sag is found too steep just when someone in the party won't walk it, and the traveler
+  who's picked has the party's lowest limit.
+- Only tested: that the warning and the refusal name that traveler, and which remedies are offered,
+  on drawn designs with a break at every mark.
 - An open question: the advice doesn't look at the stock, since grass can often be saved elsewhere.
   So following it may leave the village short. Should such a remedy be left out too?
 

@@ -104,7 +104,7 @@ pub const all: List<Gorge> = [
 
 pub fn Gorge.next(self) -> Gorge? { all.get((try all.find(self)) + 1) }
 
-// The first in the party who won't cross a bridge with this much sag.
+// Of those in the party who won't cross a bridge with this much sag, the one with the lowest limit.
 pub fn Gorge.balker(self, sag: Sag) -> Traveler? {
   claim (result is none) == (every traveler in @party { sag <= traveler.steepest_sag })
   claim if result is some(named) { @party.has(named) and sag > named.steepest_sag }
@@ -114,7 +114,8 @@ pub fn Gorge.balker(self, sag: Sag) -> Traveler? {
     every traveler in @party { named.steepest_sag <= traveler.steepest_sag }
   }
 
-  @party.first_where(traveler => sag > traveler.steepest_sag)
+  wariest = try @party.min_by(traveler => traveler.steepest_sag)
+  if sag > wariest.steepest_sag { wariest } else { none }
 }
 
 // The tassels earned by a bridge that held.
