@@ -1,0 +1,33 @@
+import test_tabs { BrowserTab, wait }
+import ../helpers { cross, open_game, pixel }
+
+with test_tabs
+
+fn is_inked(tab: BrowserTab, at: Point) -> Bool {
+  pixel(tab, "#cut", at.0 * 1000.0 / size, at.1 * 1000.0 / size).g < 60
+}
+
+// Points along the middle of a strand's percentage.
+fn across_percentage(ring: Ring, strand: Size) -> List<Point> {
+  (x, y) = ring.strand_center(strand)
+  List.filled_by(21, step => (x + ring.strand_radius() * 0.07 * F64(step - 10), y))
+}
+
+// Watches the first break's load move, and expects these strands' figures to stay inked.
+fn watch_percentages(tab: BrowserTab, ring: Ring, strands: [Size]) {
+  cross(tab)
+  tab.click("Magnify the break")
+  wait(750ms)
+  inked =
+    strands.flat_map(strand => across_percentage(ring, strand)).filter(at => is_inked(tab, at))
+  expect inked.size >= strands.size
+  for _ in 0..5 {
+    wait(250ms)
+    expect inked.filter(at => not is_inked(tab, at)).is_empty()
+  }
+}
+
+test "the dot that goes from strand 1a to 1c doesn't cover their percentages" {
+  set_time_limit(120s)
+  watch_percentages(open_game(), Ring(4), [0, 2])
+}
