@@ -1,10 +1,11 @@
 import test_tabs { BrowserTab, wait }
-import ../helpers { cross, open_game, pixel }
+import ../helpers { cross, open_game, pixel, slide }
 
 with test_tabs
 
-fn is_inked(tab: BrowserTab, at: Point) -> Bool {
-  pixel(tab, "#cut", at.0 * 1000.0 / size, at.1 * 1000.0 / size).g < 60
+// The figures' ink gives 20 and a dot gives 232. A pixel at a figure's edge is a blend.
+fn lightness(tab: BrowserTab, at: Point) -> Int {
+  pixel(tab, "#cut", at.0 * 1000.0 / size, at.1 * 1000.0 / size).g
 }
 
 // Points along the middle of a strand's percentage.
@@ -18,16 +19,26 @@ fn watch_percentages(tab: BrowserTab, ring: Ring, strands: [Size]) {
   cross(tab)
   tab.click("Magnify the break")
   wait(750ms)
-  inked =
-    strands.flat_map(strand => across_percentage(ring, strand)).filter(at => is_inked(tab, at))
+  inked = strands
+    .flat_map(strand => across_percentage(ring, strand))
+    .filter(at => lightness(tab, at) < 60)
   expect inked.size >= strands.size
   for _ in 0..5 {
     wait(250ms)
-    expect inked.filter(at => not is_inked(tab, at)).is_empty()
+    expect inked.filter(at => lightness(tab, at) > 130).is_empty()
   }
 }
 
 test "the dot that goes from strand 1a to 1c doesn't cover their percentages" {
   set_time_limit(120s)
   watch_percentages(open_game(), Ring(4), [0, 2])
+}
+
+test "nothing that moves covers any strand's percentage, in a thin cable or a thick one" {
+  set_time_limit(120s)
+  (gorge, cords) = each(("Little Brook", 2), ("Great River", 10))
+  tab = open_game()
+  tab.click(gorge)
+  slide(tab, "Cords", cords)
+  watch_percentages(tab, Ring(cords), List.filled_by(cords * strands_per_cord, strand => strand))
 }
