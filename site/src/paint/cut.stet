@@ -59,12 +59,20 @@ pub fn draw(pen: Pen, frame: Frame, cable: Cable, flow: F64) {
       disc(pen, "#8fe8dc", between(source, target, flow), 5.5)
     }
   }
+
+  // The percentages go on last, so that nothing covers them.
+  for strand in 0..cable.strand_count() { draw_percentage(pen, ring, frame, cable, strand) }
 }
 
 fn draw_strand(pen: Pen, ring: Ring, frame: Frame, cable: Cable, strand: Size) {
   spot = Spot { mark: frame.mark(), strand }
   at = ring.strand_center(strand)
   disc(pen, twine.load_color(cable, spot, frame.pulls), at, ring.strand_radius())
+}
+
+fn draw_percentage(pen: Pen, ring: Ring, frame: Frame, cable: Cable, strand: Size) {
+  spot = Spot { mark: frame.mark(), strand }
+  at = ring.strand_center(strand)
   percent = cable.strain(spot, frame.pulls).ceil_div(10)
   text = if cable.sections[spot.mark].holds[strand] { "{percent}%" } else { "×" }
   label(pen, "#1b1411", text, at, size: (ring.strand_radius() * 0.54).to_int_clamped(10, 18))

@@ -16,6 +16,8 @@ fn across_percentage(ring: Ring, strand: Size) -> List<Point> {
 
 // Watches the first break's load move, and expects these strands' figures to stay inked.
 fn watch_percentages(tab: BrowserTab, ring: Ring, strands: [Size]) {
+  // On a dense screen, even the smallest figures have pixels of solid ink.
+  tab.resize(1280, 800, pixel_ratio: 2.0)
   cross(tab)
   tab.click("Magnify the break")
   wait(750ms)
