@@ -1,5 +1,5 @@
 import test_tabs { css }
-import ../helpers { color, open_game, pixel, slide }
+import ../helpers { color, cross, open_game, pixel, slide }
 
 with test_tabs
 
@@ -67,4 +67,14 @@ test "strands turn from green to gold as they take the load" {
   tab.click("Skip to the end")
   loaded = pixel(tab, "#bench", 320.0, 71.5)
   expect empty.g > empty.r and loaded.r > loaded.g
+}
+
+test "the legend explains the white and the gray strands that a collapse leaves" {
+  tab = open_game()
+  expect tab.texts(css(".legend li")).last() == "In the spray"
+  cross(tab)
+
+  // Both of these are in the first cord, which has one strand left at its far end.
+  expect [978.0, 830.0].map(x => color(tab, "#bench", x, 22.5)) == ["#ffe9e0", "#6b5f55"]
+  expect tab.texts(css(".legend :is(.past-limit, .slack)")) == ["Past its limit", "Slack"]
 }
