@@ -87,7 +87,9 @@ h2 { margin: 0 auto 0 0; font: 700 1.15rem/1.3 var(--font-heading); color: var(-
 .handle:hover, .handle.picked { border-color: white; background: #ffffff22 }
 .picked-join { color: var(--cream) }
 
-.legend .heat::before { width: 34px; background: linear-gradient(90deg, #b9c27a, #e6c069, #f78b3d, #ff5a47) }
+.legend .heat::before { width: 34px; background: linear-gradient(90deg, #b9c27a, #e6c069, #f0aa4e, #f78b3d, #ff5a47) }
+.legend .past-limit::before { background: #ffe9e0 }
+.legend .slack::before { background: #6b5f55 }
 .verdict { display: flex; flex: 1; flex-direction: column; gap: 8px }
 .verdict p { margin-top: 4px; font-size: 0.85rem; line-height: 1.4 }
 .verdict [role=status]:not(:has(*)) { position: absolute }

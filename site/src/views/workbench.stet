@@ -44,7 +44,11 @@ pub view Workbench() {
       <li class="over">"Overloaded"</li>
       <li class="thin">"Thin grass"</li>
       <li class="wet">"In the spray"</li>
-      if @shown.is_loaded { <li class="heat">"Strand: easy to near its limit"</li> }
+      if @shown.is_loaded {
+        <li class="heat">"Strand: easy to near its limit"</li>
+        <li class="past-limit">"Past its limit"</li>
+        <li class="slack">"Slack"</li>
+      }
     </ul>
   </section>
 }
