@@ -11,6 +11,12 @@ It's written in Stet, whose pages are experimental. It has only been tried in Ch
     stet prove          # proves the claims
     stet test           # runs the tests, which need Chromium
 
+## An open question
+
+Should the advice leave out a remedy that the village can't afford? Today it's still offered, since
+the control allows it and the grass can often be saved elsewhere. So a player who adds a cord may be
+told that the village is short, and have to trim something else before sending anyone across.
+
 ## How to play
 
 1. Set the **cords**, **twist**, **overlap** and **stagger** of the floor and the handrail, and the
@@ -71,13 +77,12 @@ would take a control past its end, take the sag past what the party will walk, o
 first or last half metre. If none is left, the cause stands alone. Overlap goes by the join that
 slipped, and not by the slider. Once Stagger is at its end, the advice is to drag the joins apart.
 Building stronger is offered while a cord can be added, or the twist or the overlap could help.
+The stock isn't considered, as the open question above says.
 
 - Proved: a sag is found too steep just when someone in the party won't walk it, and the traveler
   who's picked has the party's lowest limit.
 - Only tested: that the warning and the refusal name that traveler, and which remedies are offered,
   on drawn designs with a break at every mark.
-- An open question: the advice doesn't look at the stock, since grass can often be saved elsewhere.
-  So following it may leave the village short. Should such a remedy be left out too?
 
 All that the page shows is only tested, by reading back its words, its figures and some of its pixels.
 A test also plays a three-tassel design for each gorge.
