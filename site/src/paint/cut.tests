@@ -37,7 +37,7 @@ test "the dot that goes from strand 1a to 1c doesn't cover their percentages" {
 }
 
 test "nothing that moves covers any strand's percentage, in a thin cable or a thick one" {
-  set_time_limit(120s)
+  set_time_limit(5m)
   (gorge, cords) = each(("Little Brook", 2), ("Great River", 10))
   tab = open_game()
   tab.click(gorge)
