@@ -37,6 +37,15 @@ pub fn is_wet(gorge: Gorge, sag: Sag, role: Role, mark: Int) -> Bool {
 }
 
 pub fn make_cable(gorge: Gorge, design: Design, role: Role) -> Cable {
+  claim result.sections.size == gorge.span
+  claim every mark, section in result.sections {
+    section.strands.size == 3 * design.rope(role).cords.size
+      and not section.holds.has(false)
+      and (every strand, made in section.strands {
+        is_as_designed(made, gorge, design, role, Spot { mark, strand })
+      })
+  }
+
   count = design.rope(role).cords.size * strands_per_cord
   sections = List.filled_by(gorge.span, mark => {
     Section(List.filled_by(count, strand => make_strand(gorge, design, role, Spot {
@@ -48,10 +57,25 @@ pub fn make_cable(gorge: Gorge, design: Design, role: Role) -> Cable {
   Cable { sections }
 }
 
+// A strand's figures come from its own cable's twist, its own cord's join, and the grass and the
+// spray at its own mark.
+spec fn is_as_designed(made: Strand, gorge: Gorge, design: Design, role: Role, spot: Spot) -> Bool {
+  rope = if role == :floor { design.floor } else { design.handrail }
+  cord = rope.cords.get(spot.strand / 3) else return false
+  wet = is_wet(gorge, design.sag, role, spot.mark)
+  match cord.joins.first_where(it => it.from <= spot.mark < it.from + it.overlap) {
+    some(join) => made.grip == grass.grip(join.overlap, rope.twist, wet)
+      and made.strength == grass.strength(rope.twist, joined_thickness, wet)
+    none => made.grip is none
+      and made.strength == grass.strength(rope.twist, thickness(gorge, role, spot), wet)
+  }
+}
+
 fn make_strand(gorge: Gorge, design: Design, role: Role, spot: Spot) -> Strand {
   spec joins = design.rope(role).cords[spot.strand / strands_per_cord].joins
   claim (result.grip is not none)
     == (any it in joins { it.from <= spot.mark < it.from + it.overlap })
+  claim is_as_designed(result, gorge, design, role, spot)
 
   rope = design.rope(role)
   is_in_spray = is_wet(gorge, design.sag, role, spot.mark)

@@ -39,3 +39,12 @@ pub proof fn more_twist_is_weaker(loose: Twist, tight: Twist, thickness: Thickne
     strength(loose, thickness, is_wet) > strength(tight, thickness, is_wet)
   }
 }
+
+pub proof fn grip_is_in_proportion(overlap: Overlap, twist: Twist, is_wet: Bool) {
+  claim grip(overlap, twist, is_wet) * 10 == grip(1, 10, is_wet) * overlap * twist
+}
+
+pub proof fn spray_never_helps(overlap: Overlap, twist: Twist, thickness: Thickness) {
+  claim grip(overlap, twist, true) < grip(overlap, twist, false)
+  claim strength(twist, thickness, true) < strength(twist, thickness, false)
+}
