@@ -19,7 +19,11 @@ pub type Failure = snapped | slipped
 pub data Strand { strength: Force, grip: Force? = none } where strength > 0 and grip != 0
 
 // The most that the strand bears.
-pub fn Strand.limit(self) -> Force { min(@strength, @grip else @strength) }
+pub fn Strand.limit(self) -> Force {
+  claim result == (if @grip is some(grip) and grip < @strength { grip } else { @strength })
+
+  min(@strength, @grip else @strength)
+}
 
 // How the strand goes when it's over its limit.
 pub fn Strand.failure(self) -> Failure {
@@ -81,12 +85,17 @@ pub fn Section.is_parted(self) -> Bool { not @holds.has(true) }
 
 // What a strand carries when the cable is pulled this hard, rounded up to a gram.
 pub fn Section.load(self, strand: Size, pull: Force) -> Int {
+  claim (result - 1) * whole_pull < @shares[strand] * pull <= result * whole_pull
+
   (@shares[strand] * pull).ceil_div(whole_pull)
 }
 
 // Whether `other` survives, and is in the same cord as `strand` or in the nearest surviving cord on
 // either side of it.
 pub fn Section.is_neighbor(self, strand: Size, other: Size) -> Bool {
+  spec is_adjacent = @is_clear(strand / 3, other / 3) or @is_clear(other / 3, strand / 3)
+  claim result == (other != strand and @holds[other] and is_adjacent)
+
   low = cord_of(min(strand, other))
   high = cord_of(max(strand, other))
   is_screened =
@@ -94,11 +103,25 @@ pub fn Section.is_neighbor(self, strand: Size, other: Size) -> Bool {
   other != strand and @holds[other] and not is_screened
 }
 
+// Going up round the ring from one cord to another passes no survivor.
+spec fn Section.is_clear(self, from: Int, to: Int) -> Bool {
+  every strand in 0..@holds.size {
+    cord = strand / 3
+    is_passed = if from <= to { from < cord < to } else { from < cord or cord < to }
+    not (is_passed and @holds[strand])
+  }
+}
+
 fn Section.has_survivor(self, from_cord: Int, to_cord: Int) -> Bool {
   @first_survivor(from_cord, to_cord) is not none
 }
 
 fn Section.first_survivor(self, from_cord: Int, to_cord: Int) -> Size? {
+  claim match result {
+    some(found) => found < @holds.size and @holds[found] and from_cord <= found / 3 < to_cord
+    none => every i in 0..@holds.size { not (@holds[i] and from_cord <= i / 3 < to_cord) }
+  }
+
   for strand, holds in @holds {
     if holds and from_cord <= cord_of(strand) < to_cord { return strand }
   }
@@ -200,10 +223,34 @@ pub fn Section.most_strained(self, pull: Force) -> Size {
 
 // The hardest pull under which no strand gives way here. It's 0 if the cable has parted.
 pub fn Section.safe_pull(self) -> Int {
-  var pulls = List<Int>()
+  claim if @is_parted() { result == 0 } else { @bears(result) and not @bears(result + 1) }
+
+  var weakest: Size? = none
   for strand, share in @shares {
-    if share > 0 { pulls.push(@strands[strand].limit() * whole_pull / share) }
+    invariant if weakest is some(found) { found < strand and @shares[found] > 0 }
+    invariant every i in 0..strand {
+      @shares[i] == 0 or (weakest is some(found) and @pull_borne_by(found) <= @pull_borne_by(i))
+    }
+
+    if share == 0 { continue }
+    if weakest is some(found) and @pull_borne_by(found) <= @pull_borne_by(strand) { continue }
+    weakest = strand
   }
 
-  pulls.min() else 0
+  found = weakest else return 0
+  @pull_borne_by(found)
+}
+
+// The hardest pull of which one strand bears its share.
+fn Section.pull_borne_by(self, strand: Size) -> Int {
+  require strand < @shares.size and @shares[strand] > 0
+  spec most = @strands[strand].limit() * whole_pull
+  claim @shares[strand] * result <= most < @shares[strand] * (result + 1)
+
+  @strands[strand].limit() * whole_pull / @shares[strand]
+}
+
+// No strand's share of this pull is more than its limit.
+pub spec fn Section.bears(self, pull: Int) -> Bool {
+  every strand, share in @shares { share * pull <= @strands[strand].limit() * whole_pull }
 }
