@@ -55,6 +55,7 @@ pub fn Cable.release(edit self, spot: Spot) {
   claim every mark in 0..@sections.size {
     if spot.mark - slack_reach <= mark <= spot.mark + slack_reach {
       @sections[mark].holds.get(spot.strand) == false
+        and (old @sections)[mark].without(spot.strand) == @sections[mark]
     } else {
       @sections[mark] == (old @sections)[mark]
     }
@@ -65,6 +66,34 @@ pub fn Cable.release(edit self, spot: Spot) {
   }
 }
 
+// The cable as `release` would leave it, for claims to name. To a proof, it's none if that panics.
+pub fn Cable.without(self, spot: Spot) -> Cable? {
+  var after = copy self
+  after.release(spot)
+  after
+}
+
+// The cable with just these breaks, made in this order.
+pub spec fn after_breaks(start: Cable, breaks: [Break]) -> Cable? {
+  last = breaks.last() else return start
+  before = after_breaks(start, breaks[..breaks.size - 1]) else return none
+  before.without(last.spot)
+}
+
+// This is the worst overload in a cable that hasn't parted, and its figures are that strand's.
+pub spec fn is_due(broken: Break, cable: Cable, pulls: [Force]) -> Bool {
+  section = cable.sections.get(broken.spot.mark) else return false
+  pull = pulls.get(broken.spot.mark) else return false
+  strand = section.strands.get(broken.spot.strand) else return false
+  pulls.size == cable.sections.size
+    and not cable.is_parted()
+    and is_within(cable.sections, pulls, section.strain(broken.spot.strand, pull))
+    and broken.load == section.load(broken.spot.strand, pull)
+    and broken.limit == strand.limit()
+    and broken.failure == strand.failure()
+    and broken.load > broken.limit
+}
+
 // Breaks overloaded strands one at a time, worst first, until the rest hold or the cable parts.
 pub fn Cable.settle(edit self, pulls: [Force]) -> List<Break> {
   require pulls.size == @sections.size
@@ -72,8 +101,22 @@ pub fn Cable.settle(edit self, pulls: [Force]) -> List<Break> {
   claim every broken in result { broken.load > broken.limit }
   claim if result.is_empty() { self == old self }
 
+  // Nothing happens to the cable but the breaks that are recorded.
+  claim after_breaks(old self, result) == self
+
+  // Each of them was decided on the cable that all the earlier ones left.
+  claim every index in 0..result.size {
+    after_breaks(old self, result[..index]) is some(before) and is_due(result[index], before, pulls)
+  }
+
   var breaks = List<Break>()
   while not @is_parted() {
+    invariant after_breaks(old self, breaks) == self
+    invariant every index in 0..breaks.size {
+      after_breaks(old self, breaks[..index]) is some(before)
+        and is_due(breaks[index], before, pulls)
+    }
+
     spot = @most_strained(pulls)
     if @strain(spot, pulls) <= full_strain { break }
     breaks.push(@break_at(spot, pulls[spot.mark]))

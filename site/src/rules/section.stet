@@ -190,6 +190,13 @@ pub fn Section.release(edit self, strand: Size) {
   @holds[strand] = false
 }
 
+// The section as `release` would leave it, for claims to name.
+pub fn Section.without(self, strand: Size) -> Section? {
+  var after = copy self
+  after.release(strand)
+  after
+}
+
 fn added(shares: [Int], gains: [Int]) -> List<Int> {
   require shares.size == gains.size
   claim result.size == shares.size and result.sum() == shares.sum() + gains.sum()
