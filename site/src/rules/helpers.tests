@@ -1,0 +1,66 @@
+import random
+import ./bridge
+import ./cord { Span, fitted_join }
+import ./crossing { Crossing, Event }
+import ./design { Design, Pattern, Rope }
+import ./gorges { Gorge }
+
+// Any rope that the sliders can lay, with up to twelve of its joins then changed by hand.
+fn drawn_rope(span: Span, seed: Int, is_careful: Bool) -> Rope {
+  var rng = random.new(seed)
+  count = if is_careful { 6 + rng.below(5) } else { 2 + rng.below(9) }
+  twist = if is_careful { 20 + rng.below(9) } else { 10 + rng.below(31) }
+  overlap = if is_careful { 3 + rng.below(3) } else { 1 + rng.below(5) }
+  var rope = Rope(span, count, twist, Pattern { overlap, stagger: rng.below(8) })
+  for _ in 0..rng.below(13) {
+    index = rng.below(rope.cords.size)
+    joins = rope.cords[index].joins
+    moved = fitted_join(span, rng.below(span), 1 + rng.below(5))
+    rope = rope.with_join_changed(index, joins[rng.below(joins.size)], moved)
+  }
+
+  rope
+}
+
+// Any design that this gorge's party will walk on. It comes from a seed since generated values lean
+// to the ends of their ranges, where nearly every bridge falls at the first step.
+pub fn drawn_design(gorge: Gorge, seed: Int) -> Design {
+  var rng = random.new(seed * 10 + gorge.seed)
+  steepest = gorge.party.map(it => it.steepest_sag).min() else panic("nobody is crossing")
+
+  // Half are a careful player's, since a wide gorge is hardly ever crossed by luck.
+  is_careful = rng.below(2) == 0
+  Design {
+    floor: drawn_rope(gorge.span, rng.below(1_000_000_000), is_careful),
+    handrail: drawn_rope(gorge.span, rng.below(1_000_000_000), is_careful and rng.below(2) == 0),
+    sag: steepest - rng.below(if is_careful { 3 } else { steepest - 3 }),
+  }
+}
+
+// A drawn design that has been played to its end, in a village that can afford anything.
+pub fn drawn_crossing(gorge: Gorge, seed: Int) -> Crossing {
+  var crossing = Crossing(Gorge { ..gorge, bundles: 999 }, drawn_design(gorge, seed))
+  crossing.finish()
+  crossing
+}
+
+test "the drawn crossings end in every way, and break in every kind of place" {
+  set_time_limit(120s)
+  var crossings = List<Crossing>()
+  for gorge in gorges.all {
+    here = List.filled_by(60, seed => drawn_crossing(gorge, seed))
+    expect here.any(it => it.outcome == :crossed) and here.any(it => it.outcome == :parted(:floor))
+    crossings.extend(here)
+  }
+
+  // These are rare at some gorges. Llamas, for one, put nothing on the handrail.
+  expect crossings.any(it => it.outcome == :parted(:handrail))
+  expect crossings.any(it => it.outcome == :crossed and not it.events.is_empty())
+  expect crossings.any(it => it.events.any(event => event.role != it.events[0].role))
+  expect crossings.any(it => it.events.size > 30)
+  expect crossings.any(it => it.events.any(event => is_in_spray(it, event)))
+}
+
+fn is_in_spray(crossing: Crossing, event: Event) -> Bool {
+  bridge.is_wet(crossing.gorge, crossing.design.sag, event.role, event.broken.spot.mark)
+}
