@@ -80,6 +80,13 @@ pub spec fn after_breaks(start: Cable, breaks: [Break]) -> Cable? {
   before.without(last.spot)
 }
 
+pub proof fn breaks_follow_on(start: Cable, earlier: [Break], midway: Cable, later: [Break]) {
+  require after_breaks(start, earlier) == midway
+  claim after_breaks(start, earlier + later) == after_breaks(midway, later)
+
+  if later.size > 0 { breaks_follow_on(start, earlier, midway, later[..later.size - 1]) }
+}
+
 // This is the worst overload in a cable that hasn't parted, and its figures are that strand's.
 pub spec fn is_due(broken: Break, cable: Cable, pulls: [Force]) -> Bool {
   section = cable.sections.get(broken.spot.mark) else return false

@@ -1,6 +1,6 @@
 // One try at a gorge: the bridge is paid for and hung, and the party walks over it.
 import ./bridge
-import ./cable { Break, Cable }
+import ./cable { Break, Cable, after_breaks, breaks_follow_on }
 import ./design { Design, Role, needed_mm }
 import ./gorges { Gorge, Traveler }
 import ./grass { Force }
@@ -26,6 +26,23 @@ pub type Crossing {
   // A crossing ends as soon as a cable parts, so its last break is in that cable.
   claim if @outcome is none { not @floor.is_parted() and not @handrail.is_parted() }
   claim if @outcome is some(:parted(role)) { @events.last()?.role == role }
+  // Each cable is the one that was designed, with just the breaks that are on record for it.
+  claim as_recorded(@gorge, @design, :floor, @events) == @floor
+  claim as_recorded(@gorge, @design, :handrail, @events) == @handrail
+
+pub spec fn as_recorded(gorge: Gorge, design: Design, role: Role, events: [Event]) -> Cable? {
+  made = as_designed(gorge, design, role) else return none
+  after_breaks(made, breaks_in(events, role))
+}
+
+// To a proof, this is none if the cable can't be made.
+fn as_designed(gorge: Gorge, design: Design, role: Role) -> Cable? {
+  bridge.make_cable(gorge, design, role)
+}
+
+spec fn breaks_in(events: [Event], role: Role) -> [Break] {
+  events.filter(it => it.role == role).map(it => it.broken)
+}
 
 pub fn Crossing.new(gorge: Gorge, design: Design) -> Crossing {
   require design.fits(gorge.span)
@@ -86,7 +103,21 @@ fn Crossing.settle(edit self, role: Role) {
 
   pulls = @pulls(role, @steps)
   edit pulled = if role == :floor { @floor } else { @handrail }
-  for broken in pulled.settle(pulls) { @events.push(Event { steps: @steps, role, broken }) }
+  spec midway = pulled
+  breaks = pulled.settle(pulls)
+  for at, broken in breaks {
+    invariant breaks_in(@events, :floor) == breaks_in(old @events, :floor) + (if role == :floor { breaks[..at] } else { [] })
+    invariant breaks_in(@events, :handrail) == breaks_in(old @events, :handrail) + (if role == :handrail { breaks[..at] } else { [] })
+
+    @events.push(Event { steps: @steps, role, broken })
+  }
+
+  prove as_recorded(@gorge, @design, role, @events) == pulled by {
+    if as_designed(@gorge, @design, role) is some(made) {
+      breaks_follow_on(made, breaks_in(old @events, role), midway, breaks)
+    }
+  }
+
   if pulled.is_parted() { @outcome = :parted(role) }
 }
 

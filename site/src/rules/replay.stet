@@ -1,7 +1,7 @@
 // Goes back over a crossing's breaks, one at a time.
 import ./bridge
-import ./cable { Break, Cable }
-import ./crossing { Crossing, Event }
+import ./cable { Break, Cable, after_breaks }
+import ./crossing { Crossing, Event, as_recorded }
 import ./design { Rope }
 import ./grass { Force }
 
@@ -16,10 +16,23 @@ pub data Frame {
 }
 
 pub fn frame(crossing: Crossing, index: Size) -> Frame {
+  require index < crossing.events.size
+  spec role = crossing.events[index].role
+  claim result.event == crossing.events[index]
+  claim as_recorded(crossing.gorge, crossing.design, role, crossing.events[..index])
+    == result.before
+  claim as_recorded(crossing.gorge, crossing.design, role, crossing.events[..index + 1])
+    == result.after
+
   event = crossing.events[index]
   earlier = crossing.events[..index].filter(it => it.role == event.role).map(it => it.broken)
   var before = bridge.make_cable(crossing.gorge, crossing.design, event.role)
-  for broken in earlier { before.release(broken.spot) }
+  spec made = before
+  for at, broken in earlier {
+    invariant after_breaks(made, earlier[..at]) == before
+
+    before.release(broken.spot)
+  }
 
   var after = before
   after.release(event.broken.spot)
