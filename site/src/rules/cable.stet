@@ -21,7 +21,7 @@ pub fn Cable.strain(self, spot: Spot, pulls: [Force]) -> Int {
 }
 
 // No strand in any of these sections is under more strain than this.
-spec fn is_within(sections: [Section], pulls: [Force], strain: Int) -> Bool {
+pub spec fn is_within(sections: [Section], pulls: [Force], strain: Int) -> Bool {
   every mark in 0..sections.size {
     every strand in 0..sections[mark].strands.size {
       sections[mark].strain(strand, pulls[mark]) <= strain

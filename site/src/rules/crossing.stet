@@ -1,9 +1,10 @@
 // One try at a gorge: the bridge is paid for and hung, and the party walks over it.
 import ./bridge
-import ./cable { Break, Cable, after_breaks, breaks_follow_on }
+import ./cable { Break, Cable, after_breaks, breaks_follow_on, is_within }
 import ./design { Design, Role, needed_mm }
 import ./gorges { Gorge, Traveler }
 import ./grass { Force }
+import ./section { full_strain }
 import ./stock { Stock, bundle_mm }
 
 pub type Outcome = crossed | parted(Role) | refused(Traveler)
@@ -26,6 +27,11 @@ pub type Crossing {
   // A crossing ends as soon as a cable parts, so its last break is in that cable.
   claim if @outcome is none { not @floor.is_parted() and not @handrail.is_parted() }
   claim if @outcome is some(:parted(role)) { @events.last()?.role == role }
+  // A success takes the whole walk, by a party that's willing.
+  claim if @outcome == :crossed {
+    @steps >= 2 * @gorge.span + 6 * @gorge.party.size
+      and (every traveler in @gorge.party { @design.sag <= traveler.steepest_sag })
+  }
   // Each cable is the one that was designed, with just the breaks that are on record for it.
   claim as_recorded(@gorge, @design, :floor, @events) == @floor
   claim as_recorded(@gorge, @design, :handrail, @events) == @handrail
@@ -47,6 +53,10 @@ spec fn breaks_in(events: [Event], role: Role) -> [Break] {
 pub fn Crossing.new(gorge: Gorge, design: Design) -> Crossing {
   require design.fits(gorge.span)
   claim fails == (needed_mm(design.cords(), design.sag) > gorge.bundles * bundle_mm)
+  claim if succeeds { result.gorge == gorge and result.design == design }
+  claim if succeeds {
+    result.steps == 0 and result.events.is_empty() and result.outcome is none
+  }
 
   Crossing {
     gorge,
@@ -77,6 +87,15 @@ pub fn Crossing.pulls(self, role: Role, steps: Int) -> List<Force> {
 // Moves the party on by one step, unless the crossing is over.
 pub fn Crossing.step(edit self) {
   claim @stock == old @stock
+  claim @gorge == old @gorge and @design == old @design
+  claim if (old @outcome) is not none { self == old self }
+
+  // No step is skipped, and the party only goes on if both cables bear it there.
+  claim if (old @outcome) is none and @outcome is none | some(:crossed) {
+    @steps == old @steps + 1
+      and bears(@floor, @gorge, @design, :floor, @steps)
+      and bears(@handrail, @gorge, @design, :handrail, @steps)
+  }
 
   // Nobody gets over on a cable that has parted.
   claim if (old @outcome) is none and @outcome == :crossed {
@@ -98,16 +117,28 @@ pub fn Crossing.step(edit self) {
   if @steps >= bridge.steps_to_cross(@gorge) { @outcome = :crossed }
 }
 
+// No strand of the cable is overloaded with the party this far along.
+spec fn bears(cable: Cable, gorge: Gorge, design: Design, role: Role, steps: Int) -> Bool {
+  pulls = bridge.hang(gorge, design, role, F64(steps)).pulls
+  pulls.size == cable.sections.size and is_within(cable.sections, pulls, full_strain)
+}
+
 fn Crossing.settle(edit self, role: Role) {
   require @outcome is none
+  claim @gorge == old @gorge and @design == old @design and @steps == old @steps
+  claim if role == :floor { @handrail == old @handrail } else { @floor == old @floor }
+  claim @outcome == :parted(role)
+    or (@outcome is none and bears(@cable(role), @gorge, @design, role, @steps))
 
   pulls = @pulls(role, @steps)
   edit pulled = if role == :floor { @floor } else { @handrail }
   spec midway = pulled
   breaks = pulled.settle(pulls)
   for at, broken in breaks {
-    invariant breaks_in(@events, :floor) == breaks_in(old @events, :floor) + (if role == :floor { breaks[..at] } else { [] })
-    invariant breaks_in(@events, :handrail) == breaks_in(old @events, :handrail) + (if role == :handrail { breaks[..at] } else { [] })
+    invariant breaks_in(@events, :floor)
+      == breaks_in(old @events, :floor) + (if role == :floor { breaks[..at] } else { [] })
+    invariant breaks_in(@events, :handrail)
+      == breaks_in(old @events, :handrail) + (if role == :handrail { breaks[..at] } else { [] })
 
     @events.push(Event { steps: @steps, role, broken })
   }
