@@ -25,14 +25,33 @@ pub Cord is Json
 
 // The joins are in order, clear of each other and of the ends, and no length is too long.
 fn can_be_made(span: Span, joins: [Join]) -> Bool {
+  claim result == (every length in 0..=joins.size { is_sound(span, joins, length) })
+
   var start = 0, clear_from = 0
-  for join in joins {
+  for at, join in joins {
+    invariant start == (if at == 0 { 0 } else { joins[at - 1].from })
+    invariant clear_from == (if at == 0 { 0 } else { start + joins[at - 1].overlap })
+    invariant every length in 0..at { is_sound(span, joins, length) }
+
+    prove is_sound(span, joins, at) == (clear_from < join.from and join.to() - start <= 16)
     if join.from <= clear_from or join.to() - start > longest_length { return false }
     start = join.from
     clear_from = join.to()
   }
 
+  prove is_sound(span, joins, joins.size) == (clear_from < span and span - start <= 16)
   clear_from < span and span - start <= longest_length
+}
+
+// This length runs alone for at least a mark, and crosses no more than eight metres.
+spec fn is_sound(span: Span, joins: [Join], length: Int) -> Bool {
+  require 0 <= length <= joins.size
+
+  start = if length == 0 { 0 } else { joins[length - 1].from }
+  alone_from = if length == 0 { 0 } else { start + joins[length - 1].overlap }
+  alone_to = if length == joins.size { Int(span) } else { Int(joins[length].from) }
+  end = if length == joins.size { Int(span) } else { alone_to + joins[length].overlap }
+  alone_from < alone_to and end - start <= 16
 }
 
 // How many marks long each short length is, from the first bank to the second.

@@ -63,13 +63,23 @@ pub fn Design.rope(self, role: Role) -> edit Rope {
   }
 }
 
-pub fn Design.cords(self) -> List<Cord> { @floor.cords + @handrail.cords }
+pub fn Design.cords(self) -> List<Cord> {
+  // The claims about the charge count these, so a cord that was left out here would be free.
+  claim result == @floor.cords + @handrail.cords
+
+  @floor.cords + @handrail.cords
+}
 
 pub fn Design.fits(self, span: Span) -> Bool { @cords().all(cord => cord.span == span) }
 
 // How much cord it takes to cross one mark. A shallow curve that sags by s of its span is longer
 // than the straight line by 8s²/3.
-pub fn mark_mm(sag: Sag) -> Size { mark_cm * 10 + (2 * sag * sag).ceil_div(15) }
+pub fn mark_mm(sag: Sag) -> Size {
+  // That's 500 mm × (1 + 8s²/3), rounded up.
+  claim (result - 1) * 30_000 < 500 * (30_000 + 8 * sag * sag) <= result * 30_000
+
+  mark_cm * 10 + (2 * sag * sag).ceil_div(15)
+}
 
 fn spans(cords: [Cord]) -> Int { cords.sum(cord => cord.span) }
 
@@ -112,6 +122,9 @@ pub fn Bill.total_mm(self) -> Int { @across_mm + @sag_mm + @overlaps_mm }
 
 pub fn Design.bill(self) -> Bill {
   claim result.across_mm + result.sag_mm + result.overlaps_mm == needed_mm(@cords(), @sag)
+  claim result.total_mm() == needed_mm(@cords(), @sag)
+  claim result.across_mm == 500 * @cords().sum(cord => cord.span)
+  claim result.sag_mm == (mark_mm(@sag) - 500) * @cords().sum(cord => cord.span)
 
   marks = spans(@cords())
   across_mm = marks * mark_cm * 10
