@@ -2,6 +2,7 @@ import ./rules/cable { Break, Spot }
 import ./rules/cord { Span }
 import ./rules/design { Design, Pattern, Role, Rope }
 import ./rules/gorges { Traveler }
+import ./rules/helpers { drawn_crossing }
 
 const brook = gorges.all[0]
 
@@ -224,5 +225,49 @@ test "a join can be dragged over any mark but the first and the last" (span: Spa
   for mark in 0..span {
     dragged = rope.with_join_changed(1, held, fitted_join(span, mark, held.overlap))
     expect (dragged.cords[1].join_at(mark) is not none) == (0 < mark < span - 1)
+  }
+}
+
+fn place(event: Event) -> Text {
+  mark = event.broken.spot.mark
+  "{mark / 2}.{mark % 2 * 5} m"
+}
+
+// The first of the causes that's true of a break. It reads the joins off the cable's strands.
+fn true_cause(crossing: Crossing, event: Event) -> Text {
+  spot = event.broken.spot
+  strands = crossing.cable(event.role).sections[spot.mark].strands
+  is_joined = strands[spot.strand].grip is not none
+  if is_joined and strands.count(it => it.grip is not none) > strands.count(it => it.grip is none) {
+    return "Joins side by side have nothing to lean on"
+  }
+
+  is_wet = bridge.is_wet(crossing.gorge, crossing.design.sag, event.role, spot.mark)
+  if is_wet { return "It gave in the spray" }
+  if event.broken.failure == :slipped { return "A join let go" }
+  is_thin = not is_joined and bridge.thickness(crossing.gorge, event.role, spot) < 95
+  if is_thin { "It gave in thin grass" } else { "The grass itself gave" }
+}
+
+test "at any gorge, the verdict's words are about the break that began the collapse" (seed: u32) {
+  set_time_limit(120s)
+  for gorge in gorges.all {
+    crossing = drawn_crossing(gorge, seed)
+    index = collapse.origin(crossing) else continue
+    (began, last) = (crossing.events[index], crossing.events[crossing.events.size - 1])
+    said = verdict(crossing)
+    expect said[0] == "The {last.role.name} cable parted at {place(last)}"
+    expect said[1].contains("didn't cause the collapse") == (index > 0)
+
+    strand = began.broken.spot.strand
+    which = if index == 0 { "the first break" } else { "break {index + 1}" }
+    name = "{began.role.name} strand {strand / 3 + 1}{["a", "b", "c"][strand % 3]}"
+    expect said[2].starts_with(
+      "The collapse began with {which}, when {name} {began.broken.failure.name} at {place(began)}. "
+    )
+
+    (cause, offered) = read_advice(cause_and_remedies(crossing))
+    expect cause == true_cause(crossing, began)
+    expect offered == remedies_for(cause).filter(told => can_follow(told, crossing, began))
   }
 }
