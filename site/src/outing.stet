@@ -19,6 +19,12 @@ pub live events: List<Event> = @crossing?.events else []
 pub live outcome: Outcome? = if @crossing is some(crossing) { crossing.outcome } else { none }
 pub live is_walking = @crossing is not none and @outcome is none
 
+// The verdict is never about another bridge than the one on the bench and in the ledger.
+tested claim if @crossing is some(watched) {
+  watched.gorge == workshop.gorge and watched.design == workshop.design
+    and watched.score() == workshop.bundles
+}
+
 // Once they're over, the party walks on this many steps to gather on the bank.
 const steps_to_gather = 6
 

@@ -91,6 +91,24 @@ test "the replay says which break began the collapse, if there was one" {
   expect blamed_in_replay(tab, 1).is_empty()
 }
 
+test "the replay goes from one cable to the other" {
+  set_time_limit(120s)
+  tab = open_game()
+  tab.click("Dry Year")
+  slide(tab, "Cords", 5)
+  slide(tab, "Stagger", 2)
+  cross(tab)
+  tab.click("Magnify the break")
+  expect title(tab) == "Break 1 of 11, in the floor cable"
+  expect tab.is_visible("Its load passed to 1b, 1c, 2a, 2b, 2c, 5a, 5b, 5c.")
+
+  // It was the floor that lost strand 1a, so the handrail's takes its part.
+  tab.click("Next")
+  expect title(tab) == "Break 2 of 11, in the handrail cable"
+  expect tab.has_text(css(".caption"), "Strand 3c snapped under ")
+  expect tab.is_visible("Its load passed to 1a, 1b, 1c, 2a, 2b, 2c, 3a, 3b.")
+}
+
 test "there's nothing to magnify if nothing broke" {
   tab = open_replay()
   tab.press("escape")

@@ -89,6 +89,20 @@ test "changing the rope or the gorge calls the party back" {
   expect verdict(tab).is_empty() and tab.is_visible("Send them across")
 }
 
+test "Undo and Redo call the party back too, and a crossing that's cut short scores nothing" {
+  set_time_limit(120s)
+  tab = open_game()
+  slide(tab, "Stagger", 3)
+  for button in ["Undo", "Redo"] {
+    tab.click("Send them across")
+    wait(1s)
+    tab.click(button)
+    expect verdict(tab).is_empty() and tab.is_visible("Send them across")
+  }
+
+  expect earned(tab) == 0
+}
+
 test "the bridge is drawn with the sag that was chosen" {
   tab = open_game()
 
