@@ -97,6 +97,13 @@ test "a first break that began the collapse is named once" {
   ]
 }
 
+test "the parting is put at the last break, even where that mark has a strand left" {
+  crossing = played("Little Brook", 2, 7, twist: 10, overlap: 2)
+  sections = crossing.cable(:floor).sections
+  expect sections.find_where(section => section.is_parted()) == 11
+  expect verdict(crossing)[0] == "The floor cable parted at 3.5 m"
+}
+
 test "nothing is blamed on a bridge that held" {
   expect verdict(played("The Falls", 5, 3)) == [
     "It held, on 79 bundles",

@@ -101,6 +101,12 @@ pub spec fn is_due(broken: Break, cable: Cable, pulls: [Force]) -> Bool {
     and broken.load > broken.limit
 }
 
+// Any mark that has no strand left is two metres or less from the last break.
+spec fn parts_only_near_last(sections: [Section], breaks: [Break]) -> Bool {
+  last = breaks.last() else return true
+  every mark, section in sections { section.holds.has(true) or -4 <= mark - last.spot.mark <= 4 }
+}
+
 // Breaks overloaded strands one at a time, worst first, until the rest hold or the cable parts.
 pub fn Cable.settle(edit self, pulls: [Force]) -> List<Break> {
   require pulls.size == @sections.size
@@ -116,8 +122,12 @@ pub fn Cable.settle(edit self, pulls: [Force]) -> List<Break> {
     after_breaks(old self, result[..index]) is some(before) and is_due(result[index], before, pulls)
   }
 
+  // The verdict gives the last break's place, so a cable mustn't part far from there.
+  claim parts_only_near_last(@sections, result)
+
   var breaks = List<Break>()
   while not @is_parted() {
+    invariant parts_only_near_last(@sections, breaks)
     invariant after_breaks(old self, breaks) == self
     invariant every index in 0..breaks.size {
       after_breaks(old self, breaks[..index]) is some(before)

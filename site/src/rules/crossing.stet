@@ -27,6 +27,10 @@ pub type Crossing {
   // A crossing ends as soon as a cable parts, so its last break is in that cable.
   claim if @outcome is none { not @floor.is_parted() and not @handrail.is_parted() }
   claim if @outcome is some(:parted(role)) { @events.last()?.role == role }
+  // No bridge is failed without cause.
+  claim if @outcome == :parted(:floor) { @floor.is_parted() }
+  claim if @outcome == :parted(:handrail) { @handrail.is_parted() }
+  claim if @outcome is some(:refused(balker)) { @gorge.balker(@design.sag) == balker }
   // A success takes the whole walk, by a party that's willing.
   claim if @outcome == :crossed {
     @steps >= 2 * @gorge.span + 6 * @gorge.party.size
