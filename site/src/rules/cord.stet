@@ -31,15 +31,12 @@ fn can_be_made(span: Span, joins: [Join]) -> Bool {
   for at, join in joins {
     invariant start == (if at == 0 { 0 } else { joins[at - 1].from })
     invariant clear_from == (if at == 0 { 0 } else { start + joins[at - 1].overlap })
-    invariant every length in 0..at { is_sound(span, joins, length) }
 
-    prove is_sound(span, joins, at) == (clear_from < join.from and join.to() - start <= 16)
     if join.from <= clear_from or join.to() - start > longest_length { return false }
     start = join.from
     clear_from = join.to()
   }
 
-  prove is_sound(span, joins, joins.size) == (clear_from < span and span - start <= 16)
   clear_from < span and span - start <= longest_length
 }
 

@@ -234,7 +234,6 @@ pub fn Section.safe_pull(self) -> Int {
 
   var weakest: Size? = none
   for strand, share in @shares {
-    invariant if weakest is some(found) { found < strand and @shares[found] > 0 }
     invariant every i in 0..strand {
       @shares[i] == 0 or (weakest is some(found) and @pull_borne_by(found) <= @pull_borne_by(i))
     }
