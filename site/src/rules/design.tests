@@ -16,6 +16,21 @@ test "changing the number of cords keeps a join that was moved by hand" {
   expect rope.with_count(3).with_count(2) == rope
 }
 
+test "moving a join changes that join alone, on whichever cord" {
+  // Each cord's first join is in a place of its own.
+  cords = List.filled_by(10, index => Cord {
+    span: 30,
+    joins: [Join { from: 3 + index, overlap: 2 }, Join { from: 16, overlap: 1 }],
+  })
+
+  rope = Rope { twist: 20, pattern: staggered, cords }
+  index = each(0..10)
+  moved = Join { from: 17, overlap: 2 }
+  var expected = copy rope
+  expected.cords[index] = Cord { span: 30, joins: [Join { from: 3 + index, overlap: 2 }, moved] }
+  expect rope.with_join_changed(index, Join { from: 16, overlap: 1 }, moved) == expected
+}
+
 test "the bill counts the span, the sag and each overlap" {
   design = Design {
     floor: Rope(20, 3, 20, staggered),
