@@ -11,11 +11,17 @@ It's written in Stet, whose pages are experimental. It has only been tried in Ch
     stet prove          # proves the claims
     stet test           # runs the tests, which need Chromium
 
-## An open question
+## Open questions
 
 Should the advice leave out a remedy that the village can't afford? Today it's still offered, since
 the control allows it and the grass can often be saved elsewhere. So a player who adds a cord may be
 told that the village is short, and have to trim something else before sending anyone across.
+
+Should the verdict give the place where no strand is left? Today it gives the place of the last
+break, as its rule below says. But a strand goes slack for two metres each way, so in about one
+drawn collapse in seventy, that place still has a strand, and the bare one is up to two metres off.
+At Little Brook, a floor of 2 cords, 10° of twist, 1.0 m of overlap and 3.5 m of stagger is said to
+part at 3.5 m, and is bare at 5.5 m.
 
 ## How to play
 
@@ -32,6 +38,8 @@ same grass, so the same design always ends the same way. The browser keeps your 
 
 The rules are in site/src/rules, the drawing in site/src/paint, and the controls in site/src/views.
 Most of the proofs are about calls that return. That nothing panics or runs forever is only tested.
+A *drawn design* is one that a test makes up, for each of the six gorges. It has any sag that the
+party will walk, and two different cables of 2 to 10 cords, with some joins moved by hand.
 
 **A broken strand's load passes to its surviving neighbors before the next break is decided.** Its
 neighbors are the rest of its cord, and the nearest surviving cord on each side of the ring. It's
@@ -40,27 +48,45 @@ slack for two metres each way.
 - Proved: at every point of a cable, a broken strand carries nothing and the survivors' shares add up
   to the whole pull. A break gives each neighbor an equal part, to a millionth of the pull, and
   changes no other strand's share. So a cable can't be in a state where the load has yet to move.
-- Proved: each recorded break was over its limit, breaks stop only when no strand is overloaded or
-  the cable has parted, and a crossing with a parted cable never counts as a success.
-- Only tested: which strands count as neighbors, the order of the breaks, the pull that the party
-  and the sag put on a cable, and that the replay matches the crossing.
+- Proved: the neighbors are just those above, and a break changes the cable for two metres each way
+  and no further.
+- Proved: when a cable settles under a pull, it ends as it began but for the recorded breaks. Each
+  was the worst overload, to a thousandth, in the cable that the earlier ones left, and is recorded
+  with that strand's load and limit. Breaks stop only when no strand is overloaded or the cable parts.
+- Proved: all through a crossing, each cable is the designed one with just its recorded breaks. So
+  are the cables in the replay, before and after each break.
+- Proved: a success takes every step of the walk, and each step leaves both cables unparted, with no
+  strand overloaded. A crossing only fails if the cable that's named has parted, or someone won't
+  walk it.
+- Only tested: the pull that the party and the sag put on a cable, which is compared with a beam's
+  statics. Also how a new cable shares that pull, how ties go, and that a crossing's breaks come from
+  that step's pull and no harder one. For these, drawn designs are compared break for break with a
+  slow model, in site/src/rules/model.tests.
+- Only tested, on drawn designs: the pull and the takers in the replay, and that the forecast finds
+  each cable's tightest spot, and warns just when that cable would lose a strand.
 
 **A join slips according to its overlap and twist.** Its grip is in proportion to both, and is less
 in the river's spray. If the grip is more than the grass itself bears, the strand snaps instead.
 
-- Proved: more overlap or more twist always grips better, and more twist always weakens a strand. A
-  strand has a grip just where its cord is joined, and its failure is a slip just when that grip is
-  less than its strength.
-- Only tested: the figures themselves, and that a strand is given the grip of its own join.
+- Proved: grip is in proportion to overlap and twist, more twist always weakens a strand, and the
+  spray always lessens both grip and strength. A failure is a slip just when the grip is less than
+  the strength.
+- Proved: a strand has a grip just where its cord is joined. Its grip and its strength come from its
+  own join, its own cable's twist, and the grass and the spray at its own place.
+- Only tested: the figures themselves, and which places are in the spray or have thin grass.
 
 **Every length of cord is charged exactly against the village's stock.** A bundle makes two metres,
 and what's left of one goes into the next length. Lacing and mats are free.
 
-- Proved: the lengths that are charged add up, to the millimetre, to every cord's span plus its
-  overlaps, with the allowance for sag. The ledger's three parts add up to the same. A bridge is
-  refused just when that's more than the stock, and its score is the fewest bundles that cover it.
-- Only tested: the size of the allowance for sag.
-- Checked whenever a cord is made or loaded: its joins don't touch, and no length is too long.
+- Proved: the lengths that are charged add up, to the millimetre, to the span plus the overlaps of
+  every cord in both cables, with the allowance for sag. For a sag of s, that's 8s²/3, rounded up to
+  a millimetre in each half metre. The ledger's three parts are each right, and add up to the same.
+  A bridge is refused just when that's more than the stock, and its score is the fewest bundles that
+  cover it.
+- Only tested: the size of a bundle, and the best score that's kept. After every event in a page
+  test, the crossing has to be of the bridge on the bench, and its score has to be the ledger's.
+- Checked whenever a cord is made or loaded: its joins touch neither each other nor its ends, and no
+  length crosses more than eight metres. The check is proved to accept just those cords.
 
 **The advice after a collapse is about the break that began it.** A cable parts at the place of its
 last break. That break belongs to the collapse, and so does any earlier one in that cable that's two
@@ -68,21 +94,22 @@ metres or less from a later one that belongs. The earliest of them began it. The
 naming that break. If the crossing's first break was another, the verdict says that it wasn't the cause.
 
 - Proved: a break is blamed just when a cable has parted. It's in that cable, and is the earliest
-  that belongs.
-- Only tested: that the verdict's words are about that break, which cause they give, and that the
-  replay marks it.
+  that belongs. When a cable parts, any place with no strand left is within two metres of its last
+  break.
+- Only tested: that the verdict's words are about that break, and which cause they give, on drawn
+  designs. Also that the replay marks it.
 
 **Any change that's advised can be made, and the party won't refuse it.** A remedy is left out if it
 would take a control past its end, take the sag past what the party will walk, or put a join on the
 first or last half metre. If none is left, the cause stands alone. Overlap goes by the join that
 slipped, and not by the slider. Once Stagger is at its end, the advice is to drag the joins apart.
 Building stronger is offered while a cord can be added, or the twist or the overlap could help.
-The stock isn't considered, as the open question above says.
+The stock isn't considered, as the first open question says.
 
 - Proved: a sag is found too steep just when someone in the party won't walk it, and the traveler
   who's picked has the party's lowest limit.
 - Only tested: that the warning and the refusal name that traveler, and which remedies are offered,
-  on drawn designs with a break at every mark.
+  on drawn designs, and on made-up ropes at Little Brook with a break at every mark.
 
 All that the page shows is only tested, by reading back its words, its figures and some of its pixels.
 A test also plays a three-tassel design for each gorge.
