@@ -1,5 +1,6 @@
+import ./cord { Join }
 import ./design { Design, Pattern, Role }
-import ./gorges { Gorge }
+import ./gorges { Gorge, Traveler }
 import ./grass { Twist }
 import ./helpers { drawn_crossing }
 
@@ -21,20 +22,33 @@ test "a replay shows the very breaks that happened" (twist: Twist, pattern: Patt
 
 test "at any gorge, the frames lead from each new cable to the one that was left" (seed: u32) {
   set_time_limit(120s)
-  for gorge in gorges.all {
-    crossing = drawn_crossing(gorge, seed)
-    var cables = Role.all.map(role => bridge.make_cable(gorge, crossing.design, role))
-    for index, event in crossing.events {
-      shown = frame(crossing, index)
-      expect shown.event == event and shown.rope == crossing.design.rope(event.role)
-      expect shown.before == cables[Int(event.role)]
-      expect shown.earlier.size == crossing.events[..index].count(it => it.role == event.role)
-      check_break(shown)
-      cables[Int(event.role)] = shown.after
-    }
+  for gorge in gorges.all { check_frames(drawn_crossing(gorge, seed)) }
+}
 
-    for role in Role.all { expect cables[Int(role)] == crossing.cable(role) }
+test "a frame still has a break that came long before" {
+  // One short join slips under the children, and the llamas finish the floor off.
+  party = List.filled(20, Traveler.child) + List.filled(8, Traveler.llama)
+  gorge = Gorge { ..gorges.all[5], party, bundles: 999, spray_cm: 999, thin_in_1000: 0 }
+  floor = Rope(56, 10, 26, Pattern { overlap: 3, stagger: 2 })
+  short = floor.with_join_changed(0, floor.cords[0].joins[0], Join { from: 13, overlap: 1 })
+  var crossing = Crossing(gorge, Design { floor: short, handrail: floor, sag: 12 })
+  crossing.finish()
+  expect crossing.outcome == :parted(:floor) and crossing.events[0].steps + 60 < crossing.steps
+  check_frames(crossing)
+}
+
+fn check_frames(crossing: Crossing) {
+  var cables = Role.all.map(role => bridge.make_cable(crossing.gorge, crossing.design, role))
+  for index, event in crossing.events {
+    shown = frame(crossing, index)
+    expect shown.event == event and shown.rope == crossing.design.rope(event.role)
+    expect shown.before == cables[Int(event.role)]
+    expect shown.earlier.size == crossing.events[..index].count(it => it.role == event.role)
+    check_break(shown)
+    cables[Int(event.role)] = shown.after
   }
+
+  for role in Role.all { expect cables[Int(role)] == crossing.cable(role) }
 }
 
 fn check_break(shown: Frame) {
