@@ -21,7 +21,8 @@ pub live is_walking = @crossing is not none and @outcome is none
 
 // The verdict is never about another bridge than the one on the bench and in the ledger.
 tested claim if @crossing is some(watched) {
-  watched.gorge == workshop.gorge and watched.design == workshop.design
+  watched.gorge == workshop.gorge
+    and watched.design == workshop.design
     and watched.score() == workshop.bundles
 }
 

@@ -84,7 +84,9 @@ pub proof fn breaks_follow_on(start: Cable, earlier: [Break], midway: Cable, lat
   require after_breaks(start, earlier) == midway
   claim after_breaks(start, earlier + later) == after_breaks(midway, later)
 
-  if later.size > 0 { breaks_follow_on(start, earlier, midway, later[..later.size - 1]) }
+  if later.size > 0 {
+    breaks_follow_on(start, earlier, midway, later[..later.size - 1])
+  }
 }
 
 // This is the worst overload in a cable that hasn't parted, and its figures are that strand's.
