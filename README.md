@@ -72,7 +72,7 @@ in the river's spray. If the grip is more than the grass itself bears, the stran
   spray always lessens both grip and strength. A failure is a slip just when the grip is less than
   the strength.
 - Proved: a strand has a grip just where its cord is joined. Its grip and its strength come from its
-  own join, its own cable's twist, and the grass and the spray at its own place.
+  own join, its own cable's twist, the spray at its own place, and outside a join, the grass there.
 - Only tested: the figures themselves, and which places are in the spray or have thin grass.
 
 **Every length of cord is charged exactly against the village's stock.** A bundle makes two metres,
