@@ -1,5 +1,6 @@
+import random
 import test_tabs { css }
-import ./helpers { open_game, slide }
+import ./helpers { cross, open_game, slide }
 
 with test_tabs
 
@@ -11,4 +12,55 @@ test "a tab that was left open doesn't erase the work done in another" {
   slide(left_open, "Sag", 11)
   other.reload()
   expect other.is_visible(css("#join-0-12")) and other.value("Sag") == "11"
+}
+
+test "Undo doesn't take back another tab's work" {
+  set_time_limit(120s)
+  (first, second) = (open_game(), open_game())
+  slide(first, "Twist", 30)
+  slide(second, "Sag", 11)
+  expect first.is_disabled("Undo") and not second.is_disabled("Undo")
+}
+
+test "another tab calls the party back only if it changes their bridge" {
+  set_time_limit(120s)
+  (watching, other) = (open_game(), open_game())
+  slide(watching, "Twist", 30)
+  cross(watching)
+  other.click("Dry Year")
+  slide(other, "Twist", 12)
+  expect watching.is_visible("Back to the rope") and not watching.is_disabled("Undo")
+  other.click("Little Brook")
+  slide(other, "Twist", 12)
+  expect watching.is_visible("Send them across") and watching.value("Twist") == "12"
+}
+
+test "whatever two tabs do in turn, both show each gorge's latest twist and sag" {
+  set_time_limit(180s)
+  tabs = [open_game(), open_game()]
+  names = ["Little Brook", "Llama Ford"]
+  var rng = random.new(1), places = [0, 0], latest = [(26, 10), (26, 10)]
+  for _ in 0..30 {
+    acting = rng.below(2)
+    edit built = latest[places[acting]]
+    match rng.below(3) {
+      0 => {
+        built.0 = 10 + rng.below(31)
+        slide(tabs[acting], "Twist", built.0)
+      }
+      1 => {
+        built.1 = 4 + rng.below(13)
+        slide(tabs[acting], "Sag", built.1)
+      }
+      else => {
+        places[acting] = rng.below(2)
+        tabs[acting].click(names[places[acting]])
+      }
+    }
+
+    for index, tab in tabs {
+      (twist, sag) = latest[places[index]]
+      expect tab.value("Twist") == "{twist}" and tab.value("Sag") == "{sag}"
+    }
+  }
 }

@@ -16,6 +16,9 @@ pub var design = saves.design_for(@gorge)
 var settled = @design
 var history = undo.History<Design>.new()
 
+// Every change starts from the design that's saved, so that keeping it erases nobody's work.
+tested claim @settled == saves.design_for(@gorge)
+
 pub live rope = @design.rope(@role)
 pub live bill = @design.bill()
 pub live bundles = stock.bundles_for(@bill.total_mm())
