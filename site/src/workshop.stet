@@ -16,6 +16,8 @@ pub var design = saves.design_for(@gorge)
 var settled = @design
 var history = undo.History<Design>.new()
 
+live kept = saves.design_for(@gorge)
+
 // Every change starts from the design that's saved, so that keeping it erases nobody's work.
 tested claim @settled == saves.design_for(@gorge)
 
@@ -30,10 +32,21 @@ pub fn visit(gorge: Gorge) {
   if gorge == @gorge { return }
   @gorge = gorge
   @role = :floor
-  show(saves.design_for(gorge))
+  load()
+  saves.keep_visit(gorge)
+}
+
+task follow_other_tabs {
+  restart on @kept
+
+  if @kept != @settled { load() }
+}
+
+// The history goes too, since it's of another gorge, or would undo another tab's work.
+fn load() {
+  show(@kept)
   @settled = @design
   @history.clear()
-  saves.keep_visit(gorge)
 }
 
 pub fn choose(role: Role) {
