@@ -64,3 +64,16 @@ test "whatever two tabs do in turn, both show each gorge's latest twist and sag"
     }
   }
 }
+
+test "a design that can't be read doesn't take the scores with it" {
+  set_time_limit(120s)
+  tab = open_game()
+  slide(tab, "Stagger", 3)
+  cross(tab)
+  tab.click("Llama Ford")
+  slide(tab, "Twist", 12)
+  text = tab.stored(:local, "grass-bridge") else panic("nothing was saved")
+  tab.store(:local, "grass-bridge", text.replace(`"twist":12`, `"twist":9`))
+  tab.reload()
+  expect tab.value("Twist") == "26" and tab.count(css("nav .earned")) == 1
+}
