@@ -77,3 +77,36 @@ test "a design that can't be read doesn't take the scores with it" {
   tab.reload()
   expect tab.value("Twist") == "26" and tab.count(css("nav .earned")) == 1
 }
+
+// The first gorge's twist is 11, the second's is 12, and so on.
+fn marked_design(index: Size) -> Design {
+  var design = gorges.all[index].first_design()
+  design.floor.twist = 11 + index
+  design
+}
+
+test "however a design is damaged, all the rest is kept, and so is the damaged text" {
+  set_time_limit(180s)
+  (damaged, from, to) =
+    each((0, `"from":13`, `"from":1`), (2, `"sag":10`, `"sag":"low"`), (5, `"handrail"`, `"rail"`))
+
+  var played = Saved { last_visited: "Dry Year" }
+  for index, gorge in gorges.all {
+    played.designs[gorge.name] = marked_design(index)
+    played.scores[gorge.name] = 40 + index
+  }
+
+  sound = json.encode(marked_design(damaged))
+  text = json.encode(played).replace(sound, sound.replace(from, to))
+  tab = open_game()
+  tab.store(:local, "grass-bridge", text)
+  tab.reload()
+  expect tab.texts(css("nav [aria-pressed=true]")) == ["Dry Year"]
+  tab.click("Llama Ford")
+  expect tab.stored_keys(:local).any(key => tab.stored(:local, key) == text)
+  for index, gorge in gorges.all {
+    tab.click(gorge.name)
+    expect tab.value("Twist") == (if index == damaged { "26" } else { "{11 + index}" })
+    expect tab.texts(css(".best")) == ["Your best: {40 + index}"]
+  }
+}
