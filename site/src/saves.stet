@@ -10,9 +10,22 @@ data Saved {
   last_visited: Text = "",
 }
 
-Saved is Json
+Saved is Json { is_saved = true }
 
-live saved = storage.slot("grass-bridge", Saved {})
+// Leaves out a design that can't be read, so that it doesn't cost the player all the rest.
+fn read_saved(text: Str) -> Saved? {
+  var tree = try json.Tree.read_json(text)
+  for gorge in gorges.all {
+    design = tree.get("designs")?.get(gorge.name) else continue
+    if json.try_decode<Design>(design.json()) is none {
+      _ = tree.remove_at(["designs", gorge.name])
+    }
+  }
+
+  json.try_decode<Saved>(tree.json())
+}
+
+live saved = storage.slot("grass-bridge", Saved {}, from_text: read_saved)
 
 pub fn design_for(gorge: Gorge) -> Design {
   if @saved.value.designs.get(gorge.name) is some(design) and design.fits(gorge.span) {
