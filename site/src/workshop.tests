@@ -1,5 +1,5 @@
 import test_tabs { BrowserTab, css }
-import ./helpers { open_game }
+import ./helpers { open_game, slide }
 
 with test_tabs
 
@@ -19,4 +19,35 @@ test "a slider keeps its place when the browser takes the touch away" {
   expect tab.value("Twist") == "40"
   tab.reload()
   expect tab.value("Twist") == "40"
+}
+
+const tops: List<(Text, Int)> = [
+  ("Cords", 10), ("Twist", 40), ("Overlap", 5), ("Stagger", 7), ("Sag", 16),
+]
+
+test "no slider takes back what another is still doing" {
+  set_time_limit(180s)
+  (held, top) = tops[each(0..tops.size)]
+  tab = open_game()
+  push_up(tab, held)
+  figure = tab.attribute(held, "aria-valuetext")
+  for (other, other_top) in tops {
+    if other != held { slide(tab, other, other_top) }
+    expect tab.value(held) == "{top}" and tab.attribute(held, "aria-valuetext") == figure
+  }
+
+  tab.finger_up()
+  tab.reload()
+  expect tops.all(((name, amount)) => tab.value(name) == "{amount}")
+}
+
+test "a slider doesn't take back a join that's still being dragged" {
+  set_time_limit(120s)
+  tab = open_game()
+  scale = tab.bounding_box(css(".handles")).width / 1000.0
+  tab.finger_down(css(".handles"), 730.0 * scale, 26.0 * scale)
+  tab.finger_move(css(".handles"), 546.0 * scale, 26.0 * scale)
+  slide(tab, each("Twist", "Sag"), 12)
+  tab.finger_up()
+  expect tab.is_visible(css("#join-0-9"))
 }
