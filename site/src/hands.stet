@@ -27,7 +27,7 @@ pub fn pick(cord: Size, join: Join) {
 
 fn try_join(original: Pick, from: Int, overlap: Overlap) {
   join = cord.fitted_join(workshop.gorge.span, from, overlap)
-  workshop.try_rope(rope => rope.with_join_changed(original.cord, original.join, join))
+  workshop.try_rope(:join, rope => rope.with_join_changed(original.cord, original.join, join))
   @latest = Pick { ..original, join }
 }
 
@@ -70,5 +70,5 @@ pub fn cancel() {
   held = @drag else return
   @latest = held.original
   @drag = none
-  workshop.abandon()
+  workshop.abandon(:join)
 }

@@ -7,6 +7,8 @@ import ./rules/gorges { Gorge }
 import ./rules/stock
 import ./saves
 
+pub type Control = cords | twist | overlap | stagger | sag | join
+
 pub var gorge = saves.last_visited()
 pub var role = Role.floor
 pub var design = saves.design_for(@gorge)
@@ -14,6 +16,7 @@ pub var design = saves.design_for(@gorge)
 // The design as it was before the gesture that's under way. Each moment of a drag starts again from
 // this, so dragging back loses nothing, and the whole drag is one step to undo.
 var settled = @design
+var in_hand: Control? = none
 var history = undo.History<Design>.new()
 
 live kept = saves.design_for(@gorge)
@@ -54,14 +57,24 @@ pub fn choose(role: Role) {
   @role = role
 }
 
-pub fn try_rope(change: fn(Rope) -> Rope) {
+// A gesture belongs to one control, so using another ends it.
+fn take_up(control: Control) {
+  if @in_hand != control { settle() }
+  @in_hand = control
+}
+
+pub fn try_rope(control: Control, change: fn(Rope) -> Rope) {
+  take_up(control)
   var changed = copy @settled
   edit slot = changed.rope(@role)
   slot = change(slot)
   show(changed)
 }
 
-pub fn try_sag(sag: Sag) { show(Design { ..@settled, sag }) }
+pub fn try_sag(sag: Sag) {
+  take_up(:sag)
+  show(Design { ..@settled, sag })
+}
 
 // Any change to the design calls the party back, since their bridge is no longer the one shown.
 fn show(design: Design) {
@@ -77,7 +90,10 @@ pub fn settle() {
 }
 
 // Ends a gesture, and forgets what it tried.
-pub fn abandon() { show(@settled) }
+pub fn abandon(control: Control) {
+  take_up(control)
+  show(@settled)
+}
 
 pub fn has_settled(index: Size, join: Join) -> Bool {
   @settled.rope(@role).cords.get(index) is some(cord) and cord.joins.has(join)

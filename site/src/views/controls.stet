@@ -2,7 +2,7 @@
 import widgets/tabs
 import ../rules/design { Pattern, Role, Rope }
 import ../words
-import ../workshop
+import ../workshop { Control }
 
 pub view Controls() {
   live pattern = workshop.rope.pattern
@@ -25,7 +25,7 @@ pub view Controls() {
         amount={workshop.rope.cords.size}
         shown="{workshop.rope.cords.size}"
         hint="three strands in each"
-        on.slide={workshop.try_rope(rope => rope.with_count(value))}
+        on.slide={workshop.try_rope(:cords, rope => rope.with_count(value))}
       />
       <Slider
         name="Twist"
@@ -34,7 +34,7 @@ pub view Controls() {
         amount={workshop.rope.twist}
         shown="{workshop.rope.twist}°"
         hint="grips joins, weakens strands"
-        on.slide={workshop.try_rope(rope => Rope { ..rope, twist: value })}
+        on.slide={workshop.try_rope(:twist, rope => Rope { ..rope, twist: value })}
       />
       <Slider
         name="Overlap"
@@ -43,7 +43,7 @@ pub view Controls() {
         amount={@pattern.overlap}
         shown={words.metres(@pattern.overlap)}
         hint="grips joins, costs grass"
-        on.slide={lay(Pattern { ..@pattern, overlap: value })}
+        on.slide={lay(:overlap, Pattern { ..@pattern, overlap: value })}
       />
       <Slider
         name="Stagger"
@@ -52,7 +52,7 @@ pub view Controls() {
         amount={@pattern.stagger}
         shown={words.metres(@pattern.stagger)}
         hint="keeps joins apart"
-        on.slide={lay(Pattern { ..@pattern, stagger: value })}
+        on.slide={lay(:stagger, Pattern { ..@pattern, stagger: value })}
       />
     </tabs.Panel>
     <Slider
@@ -68,8 +68,10 @@ pub view Controls() {
 }
 
 // A slider that comes back to where it started leaves the joins as they were.
-fn lay(pattern: Pattern) {
-  workshop.try_rope(rope => if pattern == rope.pattern { rope } else { rope.with_pattern(pattern) })
+fn lay(control: Control, pattern: Pattern) {
+  workshop.try_rope(control, rope => {
+    if pattern == rope.pattern { rope } else { rope.with_pattern(pattern) }
+  })
 }
 
 view Slider(name: Str, low: Int, high: Int, amount: Int, shown: Str, hint: Str, on.slide: Int) {
@@ -85,6 +87,7 @@ view Slider(name: Str, low: Int, high: Int, amount: Int, shown: Str, hint: Str, 
       value={amount}
       on.input={on.slide(value)}
       on.change={workshop.settle()}
+      on.pointercancel={workshop.settle()}
     />
   </label>
 }
