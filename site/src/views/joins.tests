@@ -89,3 +89,16 @@ test "sliding the overlap away and back again keeps joins that were moved by han
   tab.pointer_up()
   expect tab.is_visible(css("#join-0-7"))
 }
+
+test "a second finger that brushes the bench doesn't end the first's drag" {
+  set_time_limit(120s)
+  tab = open_game()
+  (x, y) = spot(tab, 14)
+  tab.finger_down(css(".handles"), x, y)
+  tab.finger_move(css(".handles"), spot(tab, 12).0, y)
+  tab.finger_down(css(".handles"), 100.0, 200.0, finger: 2)
+  tab.finger_up(finger: 2)
+  tab.finger_move(css(".handles"), spot(tab, 10).0, y)
+  tab.finger_up()
+  expect picked(tab) == "Cord 1: 1.5 m of overlap at 4.5 m"
+}
