@@ -102,3 +102,23 @@ test "a second finger that brushes the bench doesn't end the first's drag" {
   tab.finger_up()
   expect picked(tab) == "Cord 1: 1.5 m of overlap at 4.5 m"
 }
+
+test "only the pointer that holds a join can move it, drop it or put it back" {
+  set_time_limit(120s)
+  tab = open_game()
+  start_drag(tab, 14, 12)
+
+  // The finger lands on the chart, on the held join or on another cord's.
+  (mark, down) = each((2, 8.0), (12, 1.0), (14, 2.7))
+  (x, y) = spot(tab, mark)
+  tab.finger_down(css(".handles"), x, y * down)
+  tab.finger_move(css(".handles"), x + 5.0, y * down)
+  if each(true, false) { tab.finger_up() } else { tab.cancel_touch() }
+  expect picked(tab) == "Cord 1: 1.5 m of overlap at 5.5 m"
+
+  point(tab, 10)
+  tab.pointer_up()
+  expect picked(tab) == "Cord 1: 1.5 m of overlap at 4.5 m"
+  tab.click("Undo")
+  expect tab.is_visible(css("#join-0-13")) and tab.is_disabled("Undo")
+}
