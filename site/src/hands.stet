@@ -60,6 +60,8 @@ pub fn move(pointer: Int, at: F64) {
   try_join(held.original, held.original.join.from + moved, held.original.join.overlap)
 }
 
+pub fn is_held_by(pointer: Int) -> Bool { @drag?.pointer == pointer }
+
 pub fn let_go() {
   @drag = none
   workshop.settle()

@@ -19,10 +19,11 @@ pub view Handles() {
     }
     on.pointermove={hands.move(event.id, mark_under(event))}
     on.pointerup={
+      if not hands.is_held_by(event.id) { return }
       hands.let_go()
       focus_picked()
     }
-    on.pointercancel={hands.cancel()}
+    on.pointercancel={if hands.is_held_by(event.id) { hands.cancel() }}
     on.keydown={press(event)}
   >
     for index, cord in workshop.rope.cords key index {

@@ -122,3 +122,18 @@ test "only the pointer that holds a join can move it, drop it or put it back" {
   tab.click("Undo")
   expect tab.is_visible(css("#join-0-13")) and tab.is_disabled("Undo")
 }
+
+test "a finger lets go of a join whose handle went during the drag" {
+  set_time_limit(120s)
+  tab = open_game()
+  y = spot(tab, 0).1
+
+  // The first drag makes a second join, and the next leaves only that one.
+  for (from, to) in [(14, 2), (15, 10), (10, 8)] {
+    tab.finger_down(css(".handles"), spot(tab, from).0, y)
+    tab.finger_move(css(".handles"), spot(tab, to).0, y)
+    tab.finger_up()
+  }
+
+  expect picked(tab) == "Cord 1: 1.5 m of overlap at 3.5 m" and tab.count(css(".handle")) == 4
+}
