@@ -137,3 +137,20 @@ test "a finger lets go of a join whose handle went during the drag" {
 
   expect picked(tab) == "Cord 1: 1.5 m of overlap at 3.5 m" and tab.count(css(".handle")) == 4
 }
+
+fn joins_shown(tab: BrowserTab) -> List<Text> {
+  List.filled_by(
+    tab.count(css(".handle")),
+    index => tab.name_of(css(".handle:nth-of-type({index + 1})")),
+  )
+}
+
+test "the keys can take a join past another, and leave that one where it was" {
+  set_time_limit(120s)
+  tab = open_game()
+  tab.click("The Falls")
+  tab.focus(css("#join-0-26"))
+  for _ in 0..22 { tab.press("left") }
+  expect joins_shown(tab)[..3]
+    == ["2.0", "6.5", "13.0"].map(it => "Cord 1: 1.5 m of overlap at {it} m")
+}
