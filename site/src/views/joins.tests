@@ -1,3 +1,4 @@
+import random
 import test_tabs { BrowserTab, css }
 import ../helpers { cost, open_game, slide }
 
@@ -153,4 +154,38 @@ test "the keys can take a join past another, and leave that one where it was" {
   for _ in 0..22 { tab.press("left") }
   expect joins_shown(tab)[..3]
     == ["2.0", "6.5", "13.0"].map(it => "Cord 1: 1.5 m of overlap at {it} m")
+}
+
+// Drags a join by some marks, and walks it as far by the keys, and then back.
+fn compare_keys_with_drag(tab: BrowserTab, span: Int, handle: Str, marks: Int) {
+  before = joins_shown(tab)
+  (layer, box) = (tab.bounding_box(css(".handles")), tab.bounding_box(css(handle)))
+  (x, y) = (box.x - layer.x + box.width / 2.0, box.y - layer.y + box.height / 2.0)
+  tab.point_at(css(".handles"), x, y)
+  tab.pointer_down()
+  tab.point_at(css(".handles"), x + F64(marks) * 0.922 * layer.width / F64(span), y)
+  tab.pointer_up()
+  dragged = joins_shown(tab)
+  tab.click("Undo")
+
+  (there, back) = if marks > 0 { ("right", "left") } else { ("left", "right") }
+  tab.focus(css(handle))
+  for _ in 0..marks.abs() { tab.press(there) }
+  expect dragged != before and joins_shown(tab) == dragged
+  for _ in 0..marks.abs() { tab.press(back) }
+  expect joins_shown(tab) == before
+}
+
+test "the keys make just what a drag does, and going back by them loses nothing" {
+  set_time_limit(180s)
+  (gorge, span) = each(("Llama Ford", 26), ("The Falls", 32), ("Dry Year", 38))
+  tab = open_game()
+  tab.click(gorge)
+  var rng = random.new(span)
+  for cord in 0..3 {
+    // No join is taken to where it began, or past an end.
+    from = if span == 26 { 13 } else { 13 + 13 * rng.below(2) }
+    to = 1 + rng.below(span - 5)
+    compare_keys_with_drag(tab, span, "#join-{cord}-{from}", to - from + Int(to >= from))
+  }
 }
