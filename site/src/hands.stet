@@ -1,6 +1,6 @@
 // Moving one join at a time, by the pointer or the keys.
 import ./rules/cord { Join }
-import ./rules/design { Role }
+import ./rules/design { Role, Rope }
 import ./rules/grass { Overlap }
 import ./workshop
 
@@ -9,8 +9,12 @@ pub data Pick { role: Role, cord: Size, join: Join }
 // The pointer's place is in marks.
 data Drag { pointer: Int, start: F64, original: Pick }
 
+// Some nudges in a row, which have moved the `original` join, and turned one rope into another.
+data Nudges { original: Join, before: Rope, after: Rope }
+
 var latest: Pick? = none
 var drag: Drag? = none
+var nudges: Nudges? = none
 
 // A pick lapses if its join has gone, as after a slider or Undo.
 pub live picked: Pick? = if @latest is some(pick) and is_on_bench(pick) { pick } else { none }
@@ -22,27 +26,35 @@ fn is_on_bench(pick: Pick) -> Bool {
 }
 
 pub fn pick(cord: Size, join: Join) {
-  if @drag is none { @latest = Pick { role: workshop.role, cord, join } }
+  chosen = Pick { role: workshop.role, cord, join }
+  if @drag is not none or @latest == chosen { return }
+  @latest = chosen
+  @nudges = none
 }
 
-fn try_join(original: Pick, from: Int, overlap: Overlap) {
-  join = cord.fitted_join(workshop.gorge.span, from, overlap)
-  workshop.try_rope(:join, rope => rope.with_join_changed(original.cord, original.join, join))
-  @latest = Pick { ..original, join }
-}
-
-// Moves the picked join by some marks, and lengthens it by some.
+// Moves the picked join by some marks, and lengthens it by some. As in a drag, each move starts
+// again from the rope as it was, so the joins that this one passes aren't lost.
 pub fn nudge(along: Int, longer: Int) {
   let_go()
-  original = @picked else return
-  overlap = Overlap.of(original.join.overlap + longer) else return
-  try_join(original, original.join.from + along, overlap)
+  current = @picked else return
+  overlap = Overlap.of(current.join.overlap + longer) else return
+  join = cord.fitted_join(workshop.gorge.span, current.join.from + along, overlap)
+  (original, before) = match @nudges {
+    some(so_far) if so_far.after == workshop.rope => (so_far.original, so_far.before)
+    else => (current.join, workshop.rope)
+  }
+
+  after = before.with_join_changed(current.cord, original, join)
+  workshop.try_rope(:join, _ => after)
   workshop.settle()
+  @latest = Pick { ..current, join }
+  @nudges = Nudges { original, before, after }
 }
 
 pub fn grab(pointer: Int, at: F64) {
   if @drag is not none { return }
   workshop.settle()
+  @nudges = none
   @drag = @picked.map(original => Drag { pointer, start: at, original })
 }
 
@@ -57,7 +69,10 @@ pub fn move(pointer: Int, at: F64) {
   }
 
   moved = (at - held.start).round().to_int_clamped(-99, 99)
-  try_join(held.original, held.original.join.from + moved, held.original.join.overlap)
+  original = held.original
+  join = cord.fitted_join(workshop.gorge.span, original.join.from + moved, original.join.overlap)
+  workshop.try_rope(:join, rope => rope.with_join_changed(original.cord, original.join, join))
+  @latest = Pick { ..original, join }
 }
 
 pub fn is_held_by(pointer: Int) -> Bool { @drag?.pointer == pointer }
