@@ -1,4 +1,4 @@
-import test_tabs { css }
+import test_tabs { BrowserTab, css, wait }
 import ../helpers { color, cross, open_game, pixel, slide }
 
 with test_tabs
@@ -77,4 +77,20 @@ test "the legend explains the white and the gray strands that a collapse leaves"
   // Both of these are in the first cord, which has one strand left at its far end.
   expect [978.0, 830.0].map(x => color(tab, "#bench", x, 22.5)) == ["#ffe9e0", "#6b5f55"]
   expect tab.texts(css(".legend :is(.past-limit, .slack)")) == ["Past its limit", "Slack"]
+}
+
+// Goes back from the first join to the stop before it, and holds an arrow key there.
+fn scroll_by_keys(tab: BrowserTab, key: Str) {
+  tab.focus(css(".handle:first-of-type"))
+  tab.press("shift+tab")
+  for _ in 0..12 { tab.press(key) }
+  wait(1s)
+}
+
+test "in a narrow window, the keys scroll the bench back to its start" {
+  set_time_limit(120s)
+  tab = open_game()
+  tab.resize(400, 800)
+  scroll_by_keys(tab, "left")
+  expect tab.bounding_box(css("#bench")).x >= 0.0
 }
