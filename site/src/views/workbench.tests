@@ -94,3 +94,17 @@ test "in a narrow window, the keys scroll the bench back to its start" {
   scroll_by_keys(tab, "left")
   expect tab.bounding_box(css("#bench")).x >= 0.0
 }
+
+test "at any width, the keys reach both ends of the bench without changing the rope" {
+  set_time_limit(180s)
+  tab = open_game()
+  for (gorge, width) in [("Llama Ford", 360), ("Dry Year", 520), ("Great River", 720)] {
+    tab.resize(width, 800)
+    tab.click(gorge)
+    scroll_by_keys(tab, "right")
+    chart = tab.bounding_box(css("#bench"))
+    expect chart.x < 0.0 and chart.x + chart.width <= F64(width)
+    scroll_by_keys(tab, "left")
+    expect tab.bounding_box(css("#bench")).x >= 0.0 and tab.is_disabled("Undo")
+  }
+}
