@@ -68,6 +68,8 @@ main { display: grid; grid-template-columns: minmax(0, 1fr) 336px; gap: 12px; pa
 .workbench header { display: flex; flex-wrap: wrap; align-items: center; gap: 4px 8px; min-height: 42px; padding: 4px 10px 4px 14px; font-size: 0.82rem; color: var(--faint) }
 h2 { margin: 0 auto 0 0; font: 700 1.15rem/1.3 var(--font-heading); color: var(--cream) }
 .scroller { overflow-x: auto }
+.scroller:focus-visible { outline: none }
+.workbench:has(.scroller:focus-visible) { outline: 2px solid var(--straw) }
 .bench { position: relative; min-width: 760px; user-select: none }
 
 .legend, .forecast { margin: 0; padding: 0; list-style: none }

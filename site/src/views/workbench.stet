@@ -25,7 +25,7 @@ pub view Workbench() {
 
   <section class="workbench" aria-label="Workbench">
     <header><h2>"The {workshop.role.name} cable, opened out"</h2><JoinTools/></header>
-    <div class="scroller">
+    <div class="scroller" tabindex="0" role="group" aria-label="The cords and their chart">
       <div class="bench">
         <canvas
           id="bench"
