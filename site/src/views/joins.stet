@@ -19,8 +19,7 @@ pub view Handles() {
     }
     on.pointermove={hands.move(event.id, mark_under(event))}
     on.pointerup={
-      if not hands.is_held_by(event.id) { return }
-      hands.let_go()
+      if hands.is_held_by(event.id) { hands.let_go() }
       focus_picked()
     }
     on.pointercancel={if hands.is_held_by(event.id) { hands.cancel() }}

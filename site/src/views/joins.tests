@@ -189,3 +189,13 @@ test "the keys make just what a drag does, and going back by them loses nothing"
     compare_keys_with_drag(tab, span, "#join-{cord}-{from}", to - from + Int(to >= from))
   }
 }
+
+test "the keys still move the picked join after a click on the bare bench" {
+  tab = open_game()
+  tab.click(css("#join-0-13"))
+  point(tab, 3)
+  tab.pointer_down()
+  tab.pointer_up()
+  tab.press("left")
+  expect picked(tab) == "Cord 1: 1.5 m of overlap at 6.0 m"
+}
