@@ -1,4 +1,4 @@
-import test_tabs { css }
+import test_tabs { css, role, wait }
 import ./helpers { cost, open_game, slide }
 
 with test_tabs
@@ -60,6 +60,17 @@ test "the help opens and closes" {
   expect tab.is_visible("Strands, cords and cables")
   tab.click("Close")
   expect not tab.is_visible("Strands, cords and cables")
+}
+
+test "nothing is explained only to a pointer" {
+  tab = open_game()
+  slide(tab, "Twist", 30)
+  tab.focus(css(".scroller"))
+  tab.press("shift+tab")
+  wait(1s)
+  expect tab.texts(role(:tooltip)) == ["Undo"] and tab.count(css("[title]")) == 0
+  tab.click("How to play")
+  expect tab.has_text(css("dialog"), "the most that earn one, two and three tassels")
 }
 
 test "the page fits a phone" {
