@@ -1,4 +1,5 @@
 // A game about twisting grass into a bridge that holds, with as few bundles as it can take.
+import widgets/tooltips
 import ./rules/gorges
 import ./saves
 import ./views/controls { Controls }
@@ -21,6 +22,7 @@ view Page() {
       <div class="pictures"><Valley/><Workbench/></div>
       <div class="tools"><Controls/><Ledger/><Verdict/></div>
     </main>
+    <tooltips.Tooltips/>
   </div>
 }
 

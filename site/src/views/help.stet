@@ -38,6 +38,11 @@ pub view Help() {
           "side. If they can take it, the bridge holds, so a little red on the chart may be worth "
           "the risk."
         </dd>
+        <dt>"Tassels"</dt>
+        <dd>
+          "The figures under your count of bundles are the most that earn one, two and three "
+          "tassels, if the bridge holds."
+        </dd>
       </dl>
       <p class="credit">
         "Inspired by the Quechua communities of Peru who gather each year to renew the Q'eswachaka "

@@ -82,7 +82,7 @@ pub view JoinTools() {
   <button
     class="ghost icon small"
     aria-label="Undo"
-    title="Undo"
+    data-tip="Undo"
     disabled={not workshop.can_undo}
     on.click={workshop.go_back()}
   >
@@ -91,7 +91,7 @@ pub view JoinTools() {
   <button
     class="ghost icon small"
     aria-label="Redo"
-    title="Redo"
+    data-tip="Redo"
     disabled={not workshop.can_redo}
     on.click={workshop.go_forward()}
   >

@@ -13,7 +13,7 @@ pub view Ledger() {
     <div class="gauge"><div style.width="{min(100, workshop.bundles * 100 / @stock)}%"></div></div>
     <ul class="targets" aria-label="The most bundles that earn each tassel">
       for place, target in [@stock, workshop.gorge.thrifty, workshop.gorge.masterly] key place {
-        <li title="Hold on {target} bundles or fewer"><Tassels count={place + 1}/>"{target}"</li>
+        <li data-tip="Hold on {target} bundles or fewer"><Tassels count={place + 1}/>"{target}"</li>
       }
       if saves.best_score(workshop.gorge) is some(best) {
         <li class="best">"Your best: {best}"</li>
