@@ -58,6 +58,13 @@ pub fn Cord.lengths(self) -> List<Int> {
   // Both lengths run through an overlap, so it counts twice.
   claim result.sum() == @span + @overlaps()
 
+  // Each runs from a bank or the start of one join, to the end of the next or the other bank.
+  claim every at, length in result {
+    from = if at == 0 { 0 } else { Int(@joins[at - 1].from) }
+    from + length
+      == (if @joins.get(at) is some(next) { next.from + next.overlap } else { Int(@span) })
+  }
+
   var lengths = List<Int>(), start = 0
   for join in @joins {
     lengths.push(join.to() - start)

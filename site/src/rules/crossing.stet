@@ -24,6 +24,8 @@ pub type Crossing {
   // No bridge is hung until all of its cord has been charged to this village's stock.
   claim @stock.bundles == @gorge.bundles
   claim @stock.twisted_mm.sum() == needed_mm(@design.cords(), @design.sag)
+  // A cord is charged by its own span, so one from a narrower gorge would be too cheap.
+  claim every cord in @design.cords() { cord.span == @gorge.span }
   // A crossing ends as soon as a cable parts, so its last break is in that cable.
   claim if @outcome is none { not @floor.is_parted() and not @handrail.is_parted() }
   claim if @outcome is some(:parted(role)) { @events.last()?.role == role }

@@ -47,3 +47,16 @@ test "every pattern can be laid across every span" (span: Span, pattern: Pattern
   rope = Rope(span, 10, 20, pattern)
   expect rope.cords.all(cord => cord.joins.all(join => join.overlap == pattern.overlap))
 }
+
+test "a design doesn't fit if any one cord is for another span" {
+  var design = Design {
+    floor: Rope(26, 2, 20, staggered),
+    handrail: Rope(26, 2, 20, staggered),
+    sag: 9,
+  }
+
+  expect design.fits(26)
+  edit rope = design.rope(each(Role.floor, Role.handrail))
+  rope.cords[each(0, 1)] = staggered.cord(20, 0)
+  expect not design.fits(26) and not design.fits(20)
+}
