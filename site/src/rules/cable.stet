@@ -14,7 +14,14 @@ pub data Cable { sections: List<Section> }
 
 pub fn Cable.strand_count(self) -> Size { @sections[0].strands.size }
 
-pub fn Cable.is_parted(self) -> Bool { @sections.any(section => section.is_parted()) }
+pub fn Cable.is_parted(self) -> Bool {
+  // The claims about how a crossing ends go by this, so one strand at each mark has to be enough.
+  claim result != (every section in @sections {
+    any holds in section.holds { holds }
+  })
+
+  @sections.any(section => section.is_parted())
+}
 
 pub fn Cable.strain(self, spot: Spot, pulls: [Force]) -> Int {
   @sections[spot.mark].strain(spot.strand, pulls[spot.mark])

@@ -53,6 +53,10 @@ pub fn Section.new(take strands: List<Strand>) -> Section {
   require not strands.is_empty()
   claim result.strands == old strands and not result.holds.has(false)
 
+  // A strand in a join takes three parts of the pull, to five for one that isn't.
+  spec parts = (old strands).map(it => if it.grip is none { 5 } else { 3 })
+  claim every i in 0..parts.size { is_fair(result.shares[i], whole_pull, parts[i], parts.sum()) }
+
   shares = divide(whole_pull, strands.map(strand => strand.stiffness()))
   Section { holds: List.filled(strands.size, true), shares, strands }
 }
@@ -210,7 +214,11 @@ fn added(shares: [Int], gains: [Int]) -> List<Int> {
 
 // A strand's load in thousandths of its limit.
 pub fn Section.strain(self, strand: Size, pull: Force) -> Int {
+  spec limit = @strands[strand].limit()
   claim (result > full_strain) == (@load(strand, pull) > @strands[strand].limit())
+
+  // The claims about the worst overload go by this, so it has to rank the strands truly.
+  claim (result - 1) * limit < 1000 * @load(strand, pull) <= result * limit
 
   (@load(strand, pull) * full_strain).ceil_div(@strands[strand].limit())
 }
