@@ -1,6 +1,6 @@
 // One try at a gorge: the bridge is paid for and hung, and the party walks over it.
 import ./bridge
-import ./cable { Break, Cable, after_breaks, breaks_follow_on, is_within }
+import ./cable { Break, Cable, after_breaks, breaks_follow_on, is_due, is_within }
 import ./design { Design, Role, needed_mm }
 import ./gorges { Gorge, Traveler }
 import ./grass { Force }
@@ -41,6 +41,15 @@ pub type Crossing {
   // Each cable is the one that was designed, with just the breaks that are on record for it.
   claim as_recorded(@gorge, @design, :floor, @events) == @floor
   claim as_recorded(@gorge, @design, :handrail, @events) == @handrail
+  // Each break was the worst overload under the pull of a step that the party has taken.
+  claim every index, event in @events {
+    event.steps <= @steps and was_due(@gorge, @design, @events[..index], event)
+  }
+
+spec fn was_due(gorge: Gorge, design: Design, earlier: [Event], event: Event) -> Bool {
+  before = as_recorded(gorge, design, event.role, earlier) else return false
+  is_due(event.broken, before, bridge.hang(gorge, design, event.role, F64(event.steps)).pulls)
+}
 
 pub spec fn as_recorded(gorge: Gorge, design: Design, role: Role, events: [Event]) -> Cable? {
   made = as_designed(gorge, design, role) else return none
@@ -103,6 +112,9 @@ pub fn Crossing.step(edit self) {
       and bears(@handrail, @gorge, @design, :handrail, @steps)
   }
 
+  // No break is put down to another step than this one.
+  claim every index in (old @events).size..@events.size { @events[index].steps == @steps }
+
   // Nobody gets over on a cable that has parted.
   claim if (old @outcome) is none and @outcome == :crossed {
     not @floor.is_parted() and not @handrail.is_parted()
@@ -135,6 +147,8 @@ fn Crossing.settle(edit self, role: Role) {
   claim if role == :floor { @handrail == old @handrail } else { @floor == old @floor }
   claim @outcome == :parted(role)
     or (@outcome is none and bears(@cable(role), @gorge, @design, role, @steps))
+  claim @events.starts_with(old @events)
+  claim every index in (old @events).size..@events.size { @events[index].steps == @steps }
 
   pulls = @pulls(role, @steps)
   edit pulled = if role == :floor { @floor } else { @handrail }
@@ -145,6 +159,15 @@ fn Crossing.settle(edit self, role: Role) {
       == breaks_in(old @events, :floor) + (if role == :floor { breaks[..at] } else { [] })
     invariant breaks_in(@events, :handrail)
       == breaks_in(old @events, :handrail) + (if role == :handrail { breaks[..at] } else { [] })
+    invariant @events.starts_with(old @events)
+    invariant every index in (old @events).size..@events.size { @events[index].steps == @steps }
+    invariant every index, event in @events { was_due(@gorge, @design, @events[..index], event) }
+
+    prove was_due(@gorge, @design, @events, Event { steps: @steps, role, broken }) by {
+      if as_designed(@gorge, @design, role) is some(made) {
+        breaks_follow_on(made, breaks_in(old @events, role), midway, breaks[..at])
+      }
+    }
 
     @events.push(Event { steps: @steps, role, broken })
   }
