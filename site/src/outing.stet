@@ -34,7 +34,9 @@ live last_step = F64(bridge.steps_to_cross(workshop.gorge) + steps_to_gather)
 pub fn send() {
   workshop.settle()
   dismiss()
-  @crossing = Crossing(workshop.gorge, workshop.design) catch _ { return }
+  @crossing = Crossing(workshop.gorge, workshop.design) catch _ {
+    panic("nobody can be sent while the village is short")
+  }
 }
 
 pub fn dismiss() {
@@ -67,13 +69,13 @@ fn walk_to(goal: F64) {
 }
 
 fn conclude() {
-  ended = @crossing else return
+  ended = @crossing else panic("a crossing has just ended")
   if ended.outcome == :crossed { saves.keep_score(ended.gorge, ended.score()) }
   if ended.outcome is some(:parted(_)) { collapse() }
 }
 
 fn collapse() {
-  last = @events.last() else return
+  last = @events.last() else panic("a cable parts at a break")
   stage = Stage(workshop.gorge.span)
   floor = bridge.hang(workshop.gorge, workshop.design, :floor, @steps)
   @wreck = Wreck(stage, ropework.path(stage, floor, last.role), last.broken.spot.mark)
