@@ -15,24 +15,40 @@ It's written in Stet, whose pages are experimental. It has only been tried in Ch
 
 Should the advice leave out a remedy that the village can't afford? Today it's still offered, since
 the control allows it and the grass can often be saved elsewhere. So a player who adds a cord may be
-told that the village is short, and have to trim something else before sending anyone across.
+told that the village is short, and have to trim something else before sending anyone across. That's
+so about one time in six that a cord is advised. No case has been found where trimming can't pay.
 
 Should the verdict give the place where no strand is left? Today it gives the place of the last
 break, as its rule below says. But a strand goes slack for two metres each way, so in about one
 drawn collapse in seventy, that place still has a strand, and the bare one is up to two metres off.
 At Little Brook, a floor of 2 cords, 10° of twist, 1.0 m of overlap and 3.5 m of stagger is said to
-part at 3.5 m, and is bare at 5.5 m.
+part at 3.5 m, and is bare at 5.5 m. The collapse is traced back from the same place. So in about one
+in three hundred, the verdict says that the first break wasn't the cause, though its strand is one
+of those that the bare place lacks.
+
+Should a spare join stay until the player takes it away? Today it goes as soon as another join on its
+cord is moved, even if it was put there to cover thin grass. At The Falls, with joins at 2.0, 6.5 and
+13.0 m, moving the last removes the first. Undo brings it back. To keep it, the page would need a
+control that removes a join.
+
+Should more of a player's earlier work be kept? Today only each gorge's latest design is. Undo forgets
+its steps on a reload or a visit to another gorge, so the design behind a best score can be lost. The
+page could keep each gorge's steps, or its best design.
 
 ## How to play
 
 1. Set the **cords**, **twist**, **overlap** and **stagger** of the floor and the handrail, and the
    bridge's **sag**. The chart under the cords shows what the cable bears, and how hard it's pulled.
 2. Drag any join along its cord. With a join picked, Left and Right move it, and Up and Down change
-   its overlap. The Overlap and Stagger sliders lay all the joins afresh, and Undo brings yours back.
+   its overlap. Its cord's other joins are drawn along, added or left out as the lengths require.
+   Within one drag or one run of key presses, moving it back restores them. The Overlap and Stagger
+   sliders lay all the joins afresh, and Undo brings yours back.
 3. **Send them across.** If a strand goes, **Magnify the break** replays each break in turn.
 
 Both cables have to hold, though they may lose strands. Each try starts with the whole stock and the
 same grass, so the same design always ends the same way. The browser keeps your designs and scores.
+Two tabs at one gorge show the same design, and a change in one empties the other's Undo. A saved
+design that can't be read gives way to the gorge's first design, and the rest are kept.
 
 ## The rules, and how they're checked
 
@@ -53,15 +69,16 @@ slack for two metres each way.
 - Proved: when a cable settles under a pull, it ends as it began but for the recorded breaks. Each
   was the worst overload, to a thousandth, in the cable that the earlier ones left, and is recorded
   with that strand's load and limit. Breaks stop only when no strand is overloaded or the cable parts.
+- Proved: in a new cable, a strand in a join takes three parts of the pull to any other's five.
 - Proved: all through a crossing, each cable is the designed one with just its recorded breaks. So
-  are the cables in the replay, before and after each break.
+  are the cables in the replay, before and after each break. Each break was its cable's worst
+  overload, to a thousandth, under the pull of the step at which it came.
 - Proved: a success takes every step of the walk, and each step leaves both cables unparted, with no
-  strand overloaded. A crossing only fails if the cable that's named has parted, or someone won't
-  walk it.
+  strand overloaded. A crossing only fails if the cable that's named has no strand left at some
+  place, or someone won't walk it.
 - Only tested: the pull that the party and the sag put on a cable, which is compared with a beam's
-  statics. Also how a new cable shares that pull, how ties go, and that a crossing's breaks come from
-  that step's pull and no harder one. For these, drawn designs are compared break for break with a
-  slow model, in site/src/rules/model.tests.
+  statics. Also where the party stands at each step, and how ties go. For these, drawn designs are
+  compared break for break with a slow model, in site/src/rules/model.tests.
 - Only tested, on drawn designs: the pull and the takers in the replay, and that the forecast finds
   each cable's tightest spot, and warns just when that cable would lose a strand.
 
@@ -78,11 +95,11 @@ in the river's spray. If the grip is more than the grass itself bears, the stran
 **Every length of cord is charged exactly against the village's stock.** A bundle makes two metres,
 and what's left of one goes into the next length. Lacing and mats are free.
 
-- Proved: the lengths that are charged add up, to the millimetre, to the span plus the overlaps of
-  every cord in both cables, with the allowance for sag. For a sag of s, that's 8s²/3, rounded up to
-  a millimetre in each half metre. The ledger's three parts are each right, and add up to the same.
-  A bridge is refused just when that's more than the stock, and its score is the fewest bundles that
-  cover it.
+- Proved: the lengths that are charged add up, to the millimetre, to the gorge's span plus the
+  overlaps of every cord in both cables, with the allowance for sag. For a sag of s, that's 8s²/3,
+  rounded up to a millimetre in each half metre. The ledger's three parts are each right, and add up
+  to the same. A bridge is refused just when that's more than the stock, and its score is the fewest
+  bundles that cover it.
 - Only tested: the size of a bundle, and the best score that's kept. After every event in a page
   test, the crossing has to be of the bridge on the bench, and its score has to be the ledger's.
 - Checked whenever a cord is made or loaded: its joins touch neither each other nor its ends, and no
@@ -112,11 +129,13 @@ The stock isn't considered, as the first open question says.
   on drawn designs, and on made-up ropes at Little Brook with a break at every mark.
 
 All that the page shows is only tested, by reading back its words, its figures and some of its pixels.
-A test also plays a three-tassel design for each gorge.
+A test also plays a three-tassel design for each gorge. Saving and the controls are only tested too.
+After every event in a page test, the design that the next change would start from has to be the one
+that's saved. Drawn moves of a join by the keys are compared with the same moves by a drag.
 
 ## Stet's parts
 
-The page uses the starter's look, tabs, dialog, icons and extra/undo. It leaves two that might fit.
-extra/data_table is for rows to sort and filter, and the ledger is four fixed figures.
+The page uses the starter's look, tabs, dialog, tooltips, icons and extra/undo. It leaves two that
+might fit. extra/data_table is for rows to sort and filter, and the ledger is four fixed figures.
 extra/zoomable enlarges a finished picture, and the magnifier draws one of its own that follows the
 break.
