@@ -97,11 +97,42 @@ test "a first break that began the collapse is named once" {
   ]
 }
 
-test "the parting is put at the last break, even where that mark has a strand left" {
-  crossing = played("Little Brook", 2, 7, twist: 10, overlap: 2)
+fn bare_floor(crossing: Crossing) -> List<Int> {
   sections = crossing.cable(:floor).sections
-  expect sections.find_where(section => section.is_parted()) == 11
-  expect verdict(crossing)[0] == "The floor cable parted at 3.5 m"
+  List
+    .filled_by(sections.size, mark => Int(mark))
+    .filter(mark => not sections[mark].holds.has(true))
+}
+
+test "the parting is put where no strand is left, though the last break was elsewhere" {
+  crossing = played("Little Brook", 2, 7, twist: 10, overlap: 2)
+  expect bare_floor(crossing) == [11] and crossing.events[5].broken.spot.mark == 7
+  expect verdict(crossing) == [
+    "The floor cable parted at 5.5 m",
+    "6 breaks in all.",
+    "The collapse began with the first break, when floor strand 1a slipped at 7.5 m. "
+      + "A join let go. Give it more overlap or more twist.",
+  ]
+}
+
+test "of several bare places, the parting is the one that's nearest the last break" {
+  crossing = played("Llama Ford", 2, 7, twist: 10, overlap: 1)
+  expect bare_floor(crossing) == [11, 12, 19] and crossing.events[8].broken.spot.mark == 15
+  said = verdict(crossing)
+  expect said[..2] == ["The floor cable parted at 6.0 m", "9 breaks in all."]
+  expect said[2].starts_with(
+    "The collapse began with the first break, when floor strand 2a slipped at 11.5 m."
+  )
+}
+
+test "a break is blamed for a bare place that the verdict doesn't name" {
+  crossing = played("The Falls", 5, 6, twist: 10, overlap: 4)
+  expect bare_floor(crossing).has(23)
+  said = verdict(crossing)
+  expect said[..2] == ["The floor cable parted at 9.5 m", "24 breaks in all."]
+  expect said[2].starts_with(
+    "The collapse began with the first break, when floor strand 1a slipped at 13.5 m."
+  )
 }
 
 test "nothing is blamed on a bridge that held" {

@@ -126,6 +126,25 @@ test "a floor that parts falls away, and is hung again for the next try" {
   expect is_straw(tab, ".scene", 500.0, 248.0)
 }
 
+test "the picture tears at the place that the verdict gives" {
+  set_time_limit(120s)
+  tab = open_game()
+  for (name, amount) in [("Cords", 2), ("Twist", 10), ("Overlap", 2), ("Stagger", 7)] {
+    slide(tab, name, amount)
+  }
+
+  tab.set_frame_rate(60)
+  cross(tab)
+  wait(20ms)
+
+  // Nothing has fallen yet. These are in the marks at 3.5 m, where the last break was, and at 5.5
+  // m.
+  has_rope = [441.0, 545.0].map(
+    x => [222.0, 225.0, 228.0, 231.0, 234.0, 237.0].any(y => is_straw(tab, ".scene", x, y))
+  )
+  expect has_rope == [true, false] and verdict(tab)[0] == "The floor cable parted at 5.5 m"
+}
+
 fn earned(tab: BrowserTab) -> Int { tab.count(css("nav .earned")) }
 
 test "the best score is the fewest bundles in a bridge that held" {
