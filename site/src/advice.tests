@@ -266,10 +266,7 @@ test "a join can be dragged over any mark but the first and the last" (span: Spa
   }
 }
 
-fn place(event: Event) -> Text {
-  mark = event.broken.spot.mark
-  "{mark / 2}.{mark % 2 * 5} m"
-}
+fn place(mark: Int) -> Text { "{mark / 2}.{mark % 2 * 5} m" }
 
 // The first of the causes that's true of a break. It reads the joins off the cable's strands.
 fn true_cause(crossing: Crossing, event: Event) -> Text {
@@ -294,18 +291,41 @@ test "at any gorge, the verdict's words are about the break that began the colla
     index = collapse.origin(crossing) else continue
     (began, last) = (crossing.events[index], crossing.events[crossing.events.size - 1])
     said = verdict(crossing)
-    expect said[0] == "The {last.role.name} cable parted at {place(last)}"
+    expect said[0] == "The {last.role.name} cable parted at {place(last.broken.spot.mark)}"
     expect said[1].contains("didn't cause the collapse") == (index > 0)
 
-    strand = began.broken.spot.strand
+    (strand, began_at) = (began.broken.spot.strand, place(began.broken.spot.mark))
     which = if index == 0 { "the first break" } else { "break {index + 1}" }
     name = "{began.role.name} strand {strand / 3 + 1}{["a", "b", "c"][strand % 3]}"
     expect said[2].starts_with(
-      "The collapse began with {which}, when {name} {began.broken.failure.name} at {place(began)}. "
+      "The collapse began with {which}, when {name} {began.broken.failure.name} at {began_at}. "
     )
 
     (cause, offered) = read_advice(cause_and_remedies(crossing))
     expect cause == true_cause(crossing, began)
     expect offered == remedies_for(cause).filter(told => can_follow(told, crossing, began))
+  }
+}
+
+// Bare places are far from the last break mostly in thin, loose ropes, which are seldom drawn.
+test "whatever the floor, the place that's named is bare, and no cause of it is called harmless" (
+  twist: Twist,
+  count: CordCount,
+) {
+  set_time_limit(120s)
+  for gorge in gorges.all[..3] {
+    for layout in 0..40 {
+      floor =
+        Rope(gorge.span, count, twist, Pattern { overlap: 1 + layout / 8, stagger: layout % 8 })
+      var crossing =
+        Crossing(Gorge { ..gorge, bundles: 999 }, Design { ..gorge.first_design(), floor })
+      crossing.finish()
+      if crossing.outcome != :parted(:floor) { continue }
+      (said, bare, first) = (verdict(crossing), bare_floor(crossing), crossing.events[0])
+      expect bare.any(mark => said[0].ends_with(" at {place(mark)}"))
+      if first.role == :floor and bare.any(mark => (mark - first.broken.spot.mark).abs() <= 4) {
+        expect not said[1].contains("didn't cause")
+      }
+    }
   }
 }

@@ -11,6 +11,15 @@ pub fn origin(crossing: Crossing) -> Size? {
   // Nobody is sent to mend the cable that held.
   claim if result is some(index) { crossing.outcome == :parted(crossing.events[index].role) }
 
+  // No break that comes before this one has left its strand slack at a bare place.
+  claim if result is some(index) {
+    every event in crossing.events[..index] {
+      every mark, section in crossing.cable(event.role).sections {
+        section.holds.has(true) or not (-4 <= mark - event.broken.spot.mark <= 4)
+      }
+    }
+  }
+
   if crossing.outcome is not some(:parted(_)) { return none }
   trace_back(crossing.events)
 }
