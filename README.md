@@ -18,14 +18,6 @@ the control allows it and the grass can often be saved elsewhere. So a player wh
 told that the village is short, and have to trim something else before sending anyone across. That's
 so about one time in six that a cord is advised. No case has been found where trimming can't pay.
 
-Should the verdict give the place where no strand is left? Today it gives the place of the last
-break, as its rule below says. But a strand goes slack for two metres each way, so in about one
-drawn collapse in seventy, that place still has a strand, and the bare one is up to two metres off.
-At Little Brook, a floor of 2 cords, 10° of twist, 1.0 m of overlap and 3.5 m of stagger is said to
-part at 3.5 m, and is bare at 5.5 m. The collapse is traced back from the same place. So in about one
-in three hundred, the verdict says that the first break wasn't the cause, though its strand is one
-of those that the bare place lacks.
-
 Should a spare join stay until the player takes it away? Today it goes as soon as another join on its
 cord is moved, even if it was put there to cover thin grass. At The Falls, with joins at 2.0, 6.5 and
 13.0 m, moving the last removes the first. Undo brings it back. To keep it, the page would need a
@@ -105,16 +97,19 @@ and what's left of one goes into the next length. Lacing and mats are free.
 - Checked whenever a cord is made or loaded: its joins touch neither each other nor its ends, and no
   length crosses more than eight metres. The check is proved to accept just those cords.
 
-**The advice after a collapse is about the break that began it.** A cable parts at the place of its
-last break. That break belongs to the collapse, and so does any earlier one in that cable that's two
-metres or less from a later one that belongs. The earliest of them began it. The advice opens by
-naming that break. If the crossing's first break was another, the verdict says that it wasn't the cause.
+**The verdict gives a place where no strand is left, and its advice is about the break that began
+the collapse.** Such a place is *bare*. A cable parts, and the picture tears, at the bare place that's
+nearest its last break, or of two as near, the one nearer 0 m. A break in that cable belongs to the
+collapse if it's two metres or less from any bare place, or from a later break that belongs. The
+earliest of them began it. The advice opens by naming that break. If the crossing's first break was
+another, the verdict says that it wasn't the cause.
 
-- Proved: a break is blamed just when a cable has parted. It's in that cable, and is the earliest
-  that belongs. When a cable parts, any place with no strand left is within two metres of its last
-  break.
-- Only tested: that the verdict's words are about that break, and which cause they give, on drawn
-  designs. Also that the replay marks it.
+- Proved: a place is picked, and a break is blamed, just when a cable has parted. The place is bare,
+  and is the one above. The break is in that cable, and is the earliest that belongs. No break before
+  it is within two metres of a bare place in its own cable. When a cable parts, every bare place is
+  within two metres of its last break.
+- Only tested: that the verdict's words are about that place and that break, and which cause they
+  give, on drawn designs. Also that the picture tears there, and that the replay marks the break.
 
 **Any change that's advised can be made, and the party won't refuse it.** A remedy is left out if it
 would take a control past its end, take the sag past what the party will walk, or put a join on the

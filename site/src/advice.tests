@@ -291,7 +291,13 @@ test "at any gorge, the verdict's words are about the break that began the colla
     index = collapse.origin(crossing) else continue
     (began, last) = (crossing.events[index], crossing.events[crossing.events.size - 1])
     said = verdict(crossing)
-    expect said[0] == "The {last.role.name} cable parted at {place(last.broken.spot.mark)}"
+
+    // Look outward from the last break, and toward the first bank first.
+    sections = crossing.cable(last.role).sections
+    parted = [0, -1, 1, -2, 2, -3, 3, -4, 4]
+      .map(off => last.broken.spot.mark + off)
+      .first_where(mark => sections.get(mark) is some(cut) and not cut.holds.has(true))
+    expect parted is some(mark) and said[0] == "The {last.role.name} cable parted at {place(mark)}"
     expect said[1].contains("didn't cause the collapse") == (index > 0)
 
     (strand, began_at) = (began.broken.spot.strand, place(began.broken.spot.mark))
@@ -311,21 +317,18 @@ test "at any gorge, the verdict's words are about the break that began the colla
 test "whatever the floor, the place that's named is bare, and no cause of it is called harmless" (
   twist: Twist,
   count: CordCount,
+  pattern: Pattern,
 ) {
   set_time_limit(120s)
   for gorge in gorges.all[..3] {
-    for layout in 0..40 {
-      floor =
-        Rope(gorge.span, count, twist, Pattern { overlap: 1 + layout / 8, stagger: layout % 8 })
-      var crossing =
-        Crossing(Gorge { ..gorge, bundles: 999 }, Design { ..gorge.first_design(), floor })
-      crossing.finish()
-      if crossing.outcome != :parted(:floor) { continue }
-      (said, bare, first) = (verdict(crossing), bare_floor(crossing), crossing.events[0])
-      expect bare.any(mark => said[0].ends_with(" at {place(mark)}"))
-      if first.role == :floor and bare.any(mark => (mark - first.broken.spot.mark).abs() <= 4) {
-        expect not said[1].contains("didn't cause")
-      }
+    built = Design { ..gorge.first_design(), floor: Rope(gorge.span, count, twist, pattern) }
+    var crossing = Crossing(Gorge { ..gorge, bundles: 999 }, built)
+    crossing.finish()
+    if crossing.outcome != :parted(:floor) { continue }
+    (said, bare, first) = (verdict(crossing), bare_floor(crossing), crossing.events[0])
+    expect bare.any(mark => said[0].ends_with(" at {place(mark)}"))
+    if first.role == :floor and bare.any(mark => (mark - first.broken.spot.mark).abs() <= 4) {
+      expect not said[1].contains("didn't cause")
     }
   }
 }

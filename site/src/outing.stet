@@ -4,7 +4,9 @@ import ./paint/ropework
 import ./paint/stage { Stage }
 import ./paint/wreck { Wreck }
 import ./rules/bridge
+import ./rules/collapse
 import ./rules/crossing { Crossing, Event, Outcome }
+import ./rules/design { Role }
 import ./saves
 import ./workshop
 
@@ -71,13 +73,14 @@ fn walk_to(goal: F64) {
 fn conclude() {
   ended = @crossing else panic("a crossing has just ended")
   if ended.outcome == :crossed { saves.keep_score(ended.gorge, ended.score()) }
-  if ended.outcome is some(:parted(_)) { collapse() }
+  if ended.outcome is some(:parted(role)) {
+    tear(role, collapse.parting(ended) else panic("a cable has parted"))
+  }
 }
 
-fn collapse() {
-  last = @events.last() else panic("a cable parts at a break")
+fn tear(role: Role, mark: Size) {
   stage = Stage(workshop.gorge.span)
   floor = bridge.hang(workshop.gorge, workshop.design, :floor, @steps)
-  @wreck = Wreck(stage, ropework.path(stage, floor, last.role), last.broken.spot.mark)
-  workshop.choose(last.role)
+  @wreck = Wreck(stage, ropework.path(stage, floor, role), mark)
+  workshop.choose(role)
 }

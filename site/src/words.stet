@@ -50,8 +50,8 @@ pub fn headline(crossing: Crossing) -> Text {
     none => "They're crossing…"
     some(:crossed) => "It held, on {crossing.score()} bundles"
     some(:parted(role)) => {
-      last = crossing.events[crossing.events.size - 1]
-      "The {role.name} cable parted at {metres(last.broken.spot.mark)}"
+      mark = collapse.parting(crossing) else panic("a cable has parted")
+      "The {role.name} cable parted at {metres(mark)}"
     }
     some(:refused(balker)) => "The {balker.noun} won't go"
   }

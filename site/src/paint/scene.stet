@@ -63,7 +63,7 @@ fn Scene.draw_fall(self, pen: Pen, wreck: Wreck) {
   }
 
   ropework.anchors(pen, wreck.stage)
-  gap = ropework.path(wreck.stage, floor, last.role)[last.broken.spot.mark]
+  gap = ropework.path(wreck.stage, floor, last.role)[wreck.mark]
   ink.burst(pen, ink.straw, gap, 80.0, wreck.seconds)
   for place in 0..@gorge.party.size {
     along = bridge.position(place, @steps)

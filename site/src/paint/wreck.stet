@@ -11,11 +11,12 @@ const tick = 1.0 / 90.0
 // A half hangs from its first point. Each point's speed is how far it moved in the last tick.
 pub data Half { points: List<Point>, before: List<Point>, link: F64 }
 
-pub data Wreck { stage: Stage, halves: List<Half>, seconds: F64 = 0.0, ticks: Int = 0 }
+// `mark` is where the cable tore.
+pub data Wreck { stage: Stage, mark: Size, halves: List<Half>, seconds: F64 = 0.0, ticks: Int = 0 }
 
 pub fn Wreck.new(stage: Stage, cable: [Point], mark: Size) -> Wreck {
   sides: List<List<Point>> = [cable[..mark + 1], cable[mark + 1..].reversed()]
-  Wreck { stage, halves: sides.map(points => Half { points, before: points, link: stage.mark }) }
+  Wreck { stage, mark, halves: sides.map(points => Half { points, before: points, link: stage.mark }) }
 }
 
 pub fn Wreck.advance(edit self, seconds: F64) {

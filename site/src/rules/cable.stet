@@ -131,7 +131,7 @@ pub fn Cable.settle(edit self, pulls: [Force]) -> List<Break> {
     after_breaks(old self, result[..index]) is some(before) and is_due(result[index], before, pulls)
   }
 
-  // The verdict gives the last break's place, so a cable mustn't part far from there.
+  // So the last break always belongs to the collapse, and there's a break to blame.
   claim parts_only_near_last(@sections, result)
 
   var breaks = List<Break>()

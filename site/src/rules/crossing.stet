@@ -29,9 +29,9 @@ pub type Crossing {
   // A crossing ends as soon as a cable parts, so its last break is in that cable.
   claim if @outcome is none { not @floor.is_parted() and not @handrail.is_parted() }
   claim if @outcome is some(:parted(role)) { @events.last()?.role == role }
-  // No bridge is failed without cause.
-  claim if @outcome == :parted(:floor) { @floor.is_parted() }
-  claim if @outcome == :parted(:handrail) { @handrail.is_parted() }
+  // No bridge is failed without cause, and only the cable that's named has parted.
+  claim if @outcome == :parted(:floor) { @floor.is_parted() and not @handrail.is_parted() }
+  claim if @outcome == :parted(:handrail) { @handrail.is_parted() and not @floor.is_parted() }
   claim if @outcome is some(:refused(balker)) { @gorge.balker(@design.sag) == balker }
   // A success takes the whole walk, by a party that's willing.
   claim if @outcome == :crossed {
