@@ -24,9 +24,9 @@ test "a join draws its neighbor along, and then needs another" {
   expect places(cord.with_join_changed(at(10), at(5))) == [5, 19, 33]
 }
 
-test "a join that's no longer needed goes" {
+test "a join that's no longer needed stays" {
   cord = Cord { span: 36, joins: [at(8), at(19), at(33)] }
-  expect places(cord.with_join_changed(at(19), at(20))) == [8, 20]
+  expect places(cord.with_join_changed(at(19), at(20))) == [8, 20, 33]
 }
 
 test "a cord can't have a long length, joins that touch, or a join at its end" {

@@ -159,12 +159,7 @@ test "the keys can take a join past another, and leave that one where it was" {
 // Drags a join by some marks, and walks it as far by the keys, and then back.
 fn compare_keys_with_drag(tab: BrowserTab, span: Int, handle: Str, marks: Int) {
   before = joins_shown(tab)
-  (layer, box) = (tab.bounding_box(css(".handles")), tab.bounding_box(css(handle)))
-  (x, y) = (box.x - layer.x + box.width / 2.0, box.y - layer.y + box.height / 2.0)
-  tab.point_at(css(".handles"), x, y)
-  tab.pointer_down()
-  tab.point_at(css(".handles"), x + F64(marks) * 0.922 * layer.width / F64(span), y)
-  tab.pointer_up()
+  drag_by(tab, span, handle, marks)
   dragged = joins_shown(tab)
   tab.click("Undo")
 
@@ -198,4 +193,51 @@ test "the keys still move the picked join after a click on the bare bench" {
   tab.pointer_up()
   tab.press("left")
   expect picked(tab) == "Cord 1: 1.5 m of overlap at 6.0 m"
+}
+
+// Drags a join by some marks, at a gorge of this span.
+fn drag_by(tab: BrowserTab, span: Int, handle: Str, marks: Int) {
+  (layer, box) = (tab.bounding_box(css(".handles")), tab.bounding_box(css(handle)))
+  (x, y) = (box.x - layer.x + box.width / 2.0, box.y - layer.y + box.height / 2.0)
+  tab.point_at(css(".handles"), x, y)
+  tab.pointer_down()
+  tab.point_at(css(".handles"), x + F64(marks) * 0.922 * layer.width / F64(span), y)
+  tab.pointer_up()
+}
+
+// Where the first cord's joins are, in metres.
+fn first_cord(tab: BrowserTab) -> List<Text> {
+  joins_shown(tab)
+    .filter_map(it => it.strip_prefix("Cord 1: 1.5 m of overlap at ").map(at => "{at}"))
+}
+
+fn spare_join_at_the_falls() -> BrowserTab {
+  tab = open_game()
+  tab.click("The Falls")
+  drag_by(tab, 32, "#join-0-26", -22)
+  expect first_cord(tab) == ["2.0 m", "6.5 m", "13.0 m"] and cost(tab) == "70"
+  drag_by(tab, 32, "#join-0-26", -1)
+  tab
+}
+
+test "a spare join stays when another on its cord is moved" {
+  set_time_limit(120s)
+  tab = spare_join_at_the_falls()
+  expect first_cord(tab) == ["2.0 m", "6.5 m", "12.5 m"] and cost(tab) == "70"
+}
+
+fn spare_join_at_little_brook() -> BrowserTab {
+  tab = open_game()
+  drag_by(tab, 20, "#join-0-13", -12)
+  expect first_cord(tab) == ["0.5 m", "7.0 m"]
+  drag_by(tab, 20, "#join-0-14", -4)
+  tab
+}
+
+test "a join that the other has made spare stays, through a reload" {
+  set_time_limit(120s)
+  tab = spare_join_at_little_brook()
+  expect first_cord(tab) == ["0.5 m", "5.0 m"] and cost(tab) == "43"
+  tab.reload()
+  expect first_cord(tab) == ["0.5 m", "5.0 m"] and cost(tab) == "43"
 }
