@@ -117,5 +117,33 @@ fn onward(span: Span, held: Join, others: [Join]) -> List<Join> {
 }
 
 pub fn Cord.with_join_changed(self, before: Join, after: Join) -> Cord {
+  // A move takes away no join that it doesn't touch or cover.
+  claim any at in 0..result.joins.size {
+    result.joins[at] == after and keeps(result.joins, at, @joins.filter(join => join != before))
+  }
+
   around(@span, after, @joins.filter(join => join != before))
+}
+
+// Going out each way from `joins[at]`, the next joins are all those others that are clear of it.
+spec fn keeps(joins: [Join], at: Int, others: [Join]) -> Bool {
+  require 0 <= at < joins.size
+
+  behind = others.filter(join => join.to() < joins[at].from)
+  ahead = others.filter(join => join.from > joins[at].to())
+  behind.size <= at < joins.size - ahead.size
+    and (every i in 0..behind.size {
+      is_kept(behind[behind.size - 1 - i], joins[at - 1 - i], joins[at - i])
+    })
+    and (every i in 0..ahead.size { is_kept(ahead[i], joins[at + 1 + i], joins[at + i]) })
+}
+
+// A join is as it was, unless it's been drawn to just eight metres from one that was too far off.
+spec fn is_kept(was: Join, now: Join, inner: Join) -> Bool {
+  now == was
+    or (now.overlap == was.overlap and across(inner, was) > 16 and across(inner, now) == 16)
+}
+
+spec fn across(a: Join, b: Join) -> Int {
+  max(a.from + a.overlap, b.from + b.overlap) - min(a.from, b.from)
 }

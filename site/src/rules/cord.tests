@@ -1,3 +1,5 @@
+import random
+
 fn at(from: Mark) -> Join { Join { from, overlap: 2 } }
 
 fn places(cord: Cord) -> List<Int> { cord.joins.map(join => join.from) }
@@ -43,5 +45,37 @@ test "any moves leave a cord that can be made" (span: Span, moves: List<(u8, i8,
     cord = cord.with_join_changed(cord.joins[pick % cord.joins.size], held)
     expect cord.joins.has(held)
     expect cord.lengths().all(length => 2 <= length <= 16)
+  }
+}
+
+// Any cord at all. Some are crowded with joins, and some have hardly one to spare.
+fn drawn_cord(span: Span, seed: Int) -> Cord {
+  var rng = random.new(seed)
+  loop {
+    widest_gap = 1 + rng.below(14)
+    var joins = List<Join>(), from = 1 + rng.below(widest_gap), overlap = 1 + rng.below(5)
+    while from + overlap < span {
+      joins.push(Join { from, overlap })
+      from += overlap + 1 + rng.below(widest_gap)
+      overlap = 1 + rng.below(5)
+    }
+
+    if can_be_made(span, joins) { return Cord { span, joins } }
+  }
+}
+
+test "a move changes only the joins that it touches, unless a length would be too long" (
+  span: Span,
+  seed: u32,
+  overlap: Overlap,
+) {
+  cord = drawn_cord(span, seed)
+  before = cord.joins[seed % cord.joins.size]
+  for from in 1..span - overlap {
+    after = Join { from, overlap }
+    clear = cord.joins.filter(it => it != before and (it.to() < from or it.from > after.to()))
+    wanted = (clear + [after]).sorted_by(it => it.from)
+    made = cord.with_join_changed(before, after).joins
+    if can_be_made(span, wanted) { expect made == wanted } else { expect made.size >= wanted.size }
   }
 }
