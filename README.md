@@ -18,11 +18,6 @@ the control allows it and the grass can often be saved elsewhere. So a player wh
 told that the village is short, and have to trim something else before sending anyone across. That's
 so about one time in six that a cord is advised. No case has been found where trimming can't pay.
 
-Should a spare join stay until the player takes it away? Today it goes as soon as another join on its
-cord is moved, even if it was put there to cover thin grass. At The Falls, with joins at 2.0, 6.5 and
-13.0 m, moving the last removes the first. Undo brings it back. To keep it, the page would need a
-control that removes a join.
-
 Should more of a player's earlier work be kept? Today only each gorge's latest design is. Undo forgets
 its steps on a reload or a visit to another gorge, so the design behind a best score can be lost. The
 page could keep each gorge's steps, or its best design.
@@ -32,9 +27,7 @@ page could keep each gorge's steps, or its best design.
 1. Set the **cords**, **twist**, **overlap** and **stagger** of the floor and the handrail, and the
    bridge's **sag**. The chart under the cords shows what the cable bears, and how hard it's pulled.
 2. Drag any join along its cord. With a join picked, Left and Right move it, and Up and Down change
-   its overlap. Its cord's other joins are drawn along, added or left out as the lengths require.
-   Within one drag or one run of key presses, moving it back restores them. The Overlap and Stagger
-   sliders lay all the joins afresh, and Undo brings yours back.
+   its overlap. The Overlap and Stagger sliders lay all the joins afresh, and Undo brings yours back.
 3. **Send them across.** If a strand goes, **Magnify the break** replays each break in turn.
 
 Both cables have to hold, though they may lose strands. Each try starts with the whole stock and the
@@ -96,6 +89,16 @@ and what's left of one goes into the next length. Lacing and mats are free.
   test, the crossing has to be of the bridge on the bench, and its score has to be the ledger's.
 - Checked whenever a cord is made or loaded: its joins touch neither each other nor its ends, and no
   length crosses more than eight metres. The check is proved to accept just those cords.
+
+**Moving a join, or changing its overlap, never takes away another that it doesn't touch or cover.**
+Where a length would pass eight metres, the next join is drawn just near enough, or one is added if
+there's none. Within one drag or one run of key presses, going back restores everything.
+
+- Proved: after a move, the cord has the moved join, and on each side, in order, every other that's
+  clear of it. Each has its old overlap. It's in its old place too, unless that would make a length
+  of over eight metres, and then the length is just eight.
+- Only tested: that a join is added only where one is needed, that the other cords don't change, and
+  going back.
 
 **The verdict gives a place where no strand is left, and its advice is about the break that began
 the collapse.** Such a place is *bare*. A cable parts, and the picture tears, at the bare place that's

@@ -88,12 +88,15 @@ pub fn fitted_join(span: Span, from: Int, overlap: Overlap) -> Join {
   Join { from: from.clamp(1, span - 1 - overlap), overlap }
 }
 
-// Makes a cord that has the `held` join. The others stay where they are if they can. One that's out
-// of reach is drawn nearer, one that isn't needed is left out, and more are added to reach the
-// ends.
+// Makes a cord that has the `held` join. Of the others, one that it touches or covers is left out,
+// one that's out of reach is drawn nearer, and the rest stay. More are added to reach the ends.
 pub fn around(span: Span, held: Join, others: [Join]) -> Cord {
-  behind = onward(span, held.mirrored(span), mirror(span, others))
-  Cord { span, joins: mirror(span, behind) + [held] + onward(span, held, others) }
+  claim any at in 0..result.joins.size { result.joins[at] == held and keeps(result.joins, at, others) }
+
+  behind = mirror(span, others.filter(join => join.to() < held.from))
+  back = mirror(span, onward(span, held.mirrored(span), behind))
+  ahead = others.filter(join => join.from > held.to())
+  Cord { span, joins: back + [held] + onward(span, held, ahead) }
 }
 
 fn mirror(span: Span, joins: [Join]) -> List<Join> {
@@ -101,15 +104,18 @@ fn mirror(span: Span, joins: [Join]) -> List<Join> {
 }
 
 // The joins between the held one and the second bank.
-fn onward(span: Span, held: Join, others: [Join]) -> List<Join> {
+fn onward(span: Span, held: Join, ahead: [Join]) -> List<Join> {
+  claim result.size >= ahead.size
+  claim every i in 0..ahead.size { is_kept(ahead[i], result[i], if i == 0 { held } else { result[i - 1] }) }
+
   var joins = List<Join>(), last = held
-  var ahead = others.filter(join => join.from > held.to())
+  for next in ahead {
+    last = Join { ..next, from: min(next.from, last.from + longest_length - next.overlap) }
+    joins.push(last)
+  }
+
   while last.from + longest_length < span {
-    reach = last.from + longest_length
-    added = Join { from: reach, overlap: last.overlap }
-    next = ahead.last_where(join => join.to() <= reach) else ahead.first() else added
-    last = Join { ..next, from: min(next.from, reach - next.overlap) }
-    ahead.retain(join => join.from > next.to())
+    last.from += longest_length - last.overlap
     joins.push(last)
   }
 

@@ -48,7 +48,7 @@ test "the drawn crossings end in every way, and break in every kind of place" {
   set_time_limit(120s)
   var crossings = List<Crossing>()
   for gorge in gorges.all {
-    here = List.filled_by(60, seed => drawn_crossing(gorge, seed))
+    here = List.filled_by(80, seed => drawn_crossing(gorge, seed))
     expect here.any(it => it.outcome == :crossed) and here.any(it => it.outcome == :parted(:floor))
     crossings.extend(here)
   }

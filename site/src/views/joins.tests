@@ -129,8 +129,8 @@ test "a finger lets go of a join whose handle went during the drag" {
   tab = open_game()
   y = spot(tab, 0).1
 
-  // The first drag makes a second join, and the next leaves only that one.
-  for (from, to) in [(14, 2), (15, 10), (10, 8)] {
+  // The first drag makes a second join, and the next takes that up against the first, which goes.
+  for (from, to) in [(14, 2), (15, 5), (5, 8)] {
     tab.finger_down(css(".handles"), spot(tab, from).0, y)
     tab.finger_move(css(".handles"), spot(tab, to).0, y)
     tab.finger_up()
