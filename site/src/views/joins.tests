@@ -1,5 +1,5 @@
 import random
-import test_tabs { BrowserTab, css }
+import test_tabs { BrowserTab, becomes_true, css, wait }
 import ../helpers { cost, open_game, slide }
 
 with test_tabs
@@ -240,4 +240,34 @@ test "a join that the other has made spare stays, through a reload" {
   expect first_cord(tab) == ["0.5 m", "5.0 m"] and cost(tab) == "43"
   tab.reload()
   expect first_cord(tab) == ["0.5 m", "5.0 m"] and cost(tab) == "43"
+}
+
+// The floor's join has the focus when the handrail parts, and the bench turns to that.
+fn collapse_under_focus(handle: Str) -> BrowserTab {
+  tab = open_game()
+  tab.click("Dry Year")
+  slide(tab, "Cords", 5)
+  slide(tab, "Stagger", 2)
+  tab.click("Send them across")
+  tab.focus(css(handle))
+  expect becomes_true(20s, () => tab.is_visible("The handrail cable, opened out"))
+  tab
+}
+
+test "after a collapse turns the bench, Left moves the join that has the focus" {
+  set_time_limit(120s)
+  tab = collapse_under_focus("#join-0-13")
+  expect tab.is_visible("The handrail cable parted at 6.0 m") and tab.is_focused(css("#join-0-13"))
+  tab.press("left")
+  expect first_cord(tab)[0] == "6.0 m" and tab.is_focused(css("#join-0-12"))
+  tab.press("alt+left")
+  expect first_cord(tab)[0] == "6.0 m"
+  tab.click("Floor")
+  expect first_cord(tab)[0] == "6.5 m"
+}
+
+test "Alt+Left doesn't move a join" {
+  tab = open_game()
+  tab.press_in(css("#join-0-13"), "alt+left")
+  expect first_cord(tab) == ["6.5 m"]
 }
