@@ -271,3 +271,68 @@ test "Alt+Left doesn't move a join" {
   tab.press_in(css("#join-0-13"), "alt+left")
   expect first_cord(tab) == ["6.5 m"]
 }
+
+type Upset = collapse | slider | undo | other_tab
+
+// Gives a join the focus, and then has its handle stand for another join.
+fn upset_under_focus(upset: Upset) -> BrowserTab {
+  if upset == :collapse { return collapse_under_focus("#join-1-11") }
+  tab = open_game()
+  if upset != :other_tab { slide(tab, "Stagger", 3) }
+  tab.focus(css(if upset == :other_tab { "#join-0-13" } else { "#join-1-10" }))
+
+  // In some browsers, a tap leaves the focus where it was.
+  match upset {
+    :slider => tab.fire_event(css("input[aria-label=Stagger]"), "input", value: "1")
+    :undo => tab.fire_event(css("[aria-label=Undo]"), "click")
+
+    // The picked join stays, but another comes before it.
+    else => {
+      tab.press("left")
+      saved = tab.stored(:local, "grass-bridge") else panic("nothing was saved")
+      tab.store(
+        :local,
+        "grass-bridge",
+        saved.replace(`{"from":12`, `{"from":5,"overlap":3},{"from":12`),
+      )
+    }
+  }
+
+  tab
+}
+
+test "however the rope changes under the focus, the arrows move just the join that has it" {
+  set_time_limit(180s)
+  (upset, cord, from) = each(
+    (Upset.collapse, 1, 9),
+    (Upset.slider, 1, 12),
+    (Upset.undo, 1, 13),
+    (Upset.other_tab, 0, 5),
+  )
+
+  tab = upset_under_focus(upset)
+  expect tab.is_focused(css("#join-{cord}-{from}"))
+  (was, now) =
+    (words.join(cord, Join { from, overlap: 3 }), words.join(cord, Join { from, overlap: 4 }))
+  before = joins_shown(tab)
+  tab.press("up")
+  expect joins_shown(tab).filter(it => not before.has(it)).first() == now
+  expect not joins_shown(tab).has(was) and picked(tab) == now
+}
+
+test "no key that's pressed with Alt, Ctrl or Meta changes the bench" {
+  set_time_limit(180s)
+  tab = open_game()
+  for target in [css("#join-0-13"), "Floor"] {
+    tab.focus(target)
+    for held in ["alt", "ctrl", "meta"] {
+      for key in ["left", "right", "up", "down", "delete", "backspace"] {
+        tab.press("{held}+{key}")
+        expect tab.is_disabled("Undo") and tab.is_visible("The floor cable, opened out")
+      }
+    }
+  }
+
+  tab.press_in(css("#join-0-13"), "shift+left")
+  expect first_cord(tab) == ["6.0 m"]
+}
