@@ -26,8 +26,9 @@ page could keep each gorge's steps, or its best design.
 
 1. Set the **cords**, **twist**, **overlap** and **stagger** of the floor and the handrail, and the
    bridge's **sag**. The chart under the cords shows what the cable bears, and how hard it's pulled.
-2. Drag any join along its cord. With a join picked, Left and Right move it, and Up and Down change
-   its overlap. The Overlap and Stagger sliders lay all the joins afresh, and Undo brings yours back.
+2. Drag any join along its cord. Left and Right move the join that has the focus, or that's being
+   dragged, and Up and Down change its overlap. Keys pressed with Alt, Ctrl or Meta are left to the
+   browser. The Overlap and Stagger sliders lay all the joins afresh, and Undo brings yours back.
 3. **Send them across.** If a strand goes, **Magnify the break** replays each break in turn.
 
 Both cables have to hold, though they may lose strands. Each try starts with the whole stock and the

@@ -32,6 +32,7 @@ pub view Handles() {
 }
 
 fn press(event: KeyEvent) {
+  if event.alt or event.ctrl or event.meta { return }
   match event.key {
     "ArrowLeft" => hands.nudge(-1, 0)
     "ArrowRight" => hands.nudge(1, 0)
@@ -49,7 +50,17 @@ fn focus_picked() {
   if hands.picked is some(pick) { Window.focus("join-{pick.cord}-{pick.join.from}") }
 }
 
+// A handle can come to stand for another join while it has the focus, as when a collapse turns the
+// bench. So each key picks its join afresh, and so does a pick that has lapsed.
 view Handle(cord: Size, join: Join) {
+  var has_focus = false
+
+  task take_over_pick {
+    run while @has_focus and hands.picked is none
+
+    hands.pick(cord, join)
+  }
+
   span = workshop.gorge.span
   count = workshop.rope.cords.size
 
@@ -62,7 +73,12 @@ view Handle(cord: Size, join: Join) {
     style.width="{100.0 * F64(join.overlap) * bench.mark_width(span) / bench.width}%"
     style.top="{100.0 * bench.lane_y(count, cord) / bench.height}%"
     style.height="{92.0 * bench.lane_height(count) / bench.height}%"
-    on.focus={hands.pick(cord, join)}
+    on.focus={
+      @has_focus = true
+      hands.pick(cord, join)
+    }
+    on.blur={@has_focus = false}
+    on.keydown={hands.pick(cord, join)}
     on.pointerdown={hands.pick(cord, join)}
   ></button>
 }

@@ -258,6 +258,7 @@ test "after a collapse turns the bench, Left moves the join that has the focus" 
   set_time_limit(120s)
   tab = collapse_under_focus("#join-0-13")
   expect tab.is_visible("The handrail cable parted at 6.0 m") and tab.is_focused(css("#join-0-13"))
+  expect tab.is_visible(css("#join-0-13.picked"))
   tab.press("left")
   expect first_cord(tab)[0] == "6.0 m" and tab.is_focused(css("#join-0-12"))
   tab.press("alt+left")
@@ -278,23 +279,30 @@ type Upset = collapse | slider | undo | other_tab
 fn upset_under_focus(upset: Upset) -> BrowserTab {
   if upset == :collapse { return collapse_under_focus("#join-1-11") }
   tab = open_game()
-  if upset != :other_tab { slide(tab, "Stagger", 3) }
-  tab.focus(css(if upset == :other_tab { "#join-0-13" } else { "#join-1-10" }))
-
-  // In some browsers, a tap leaves the focus where it was.
   match upset {
-    :slider => tab.fire_event(css("input[aria-label=Stagger]"), "input", value: "1")
-    :undo => tab.fire_event(css("[aria-label=Undo]"), "click")
+    // The stagger goes from none to 0.5 m.
+    :slider => {
+      slider = css("input[aria-label=Stagger]")
+      tab.point_at(slider, 8.0, 11.0)
+      tab.pointer_down()
+      tab.focus(css("#join-1-13"))
+      tab.point_at(slider, 50.0, 11.0)
+      tab.pointer_up()
+    }
+
+    // In some browsers, a tap on a button leaves the focus where it was.
+    :undo => {
+      slide(tab, "Stagger", 3)
+      tab.focus(css("#join-1-10"))
+      tab.fire_event(css("[aria-label=Undo]"), "click")
+    }
 
     // The picked join stays, but another comes before it.
     else => {
-      tab.press("left")
+      tab.press_in(css("#join-0-13"), "left")
       saved = tab.stored(:local, "grass-bridge") else panic("nothing was saved")
-      tab.store(
-        :local,
-        "grass-bridge",
-        saved.replace(`{"from":12`, `{"from":5,"overlap":3},{"from":12`),
-      )
+      added = saved.replace(`{"from":12`, `{"from":5,"overlap":3},{"from":12`)
+      tab.store(:local, "grass-bridge", added)
     }
   }
 
@@ -316,8 +324,8 @@ test "however the rope changes under the focus, the arrows move just the join th
     (words.join(cord, Join { from, overlap: 3 }), words.join(cord, Join { from, overlap: 4 }))
   before = joins_shown(tab)
   tab.press("up")
-  expect joins_shown(tab).filter(it => not before.has(it)).first() == now
-  expect not joins_shown(tab).has(was) and picked(tab) == now
+  after = joins_shown(tab)
+  expect before.filter(it => not after.has(it)) == [was] and after.has(now) and picked(tab) == now
 }
 
 test "no key that's pressed with Alt, Ctrl or Meta changes the bench" {
