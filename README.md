@@ -27,7 +27,8 @@ page could keep each gorge's steps, or its best design.
 1. Set the **cords**, **twist**, **overlap** and **stagger** of the floor and the handrail, and the
    bridge's **sag**. The chart under the cords shows what the cable bears, and how hard it's pulled.
 2. Drag any join along its cord. Left and Right move the join that has the focus, or that's being
-   dragged, and Up and Down change its overlap. Keys pressed with Alt, Ctrl or Meta are left to the
+   dragged, and Up and Down change its overlap. **Remove** takes away the picked join, and so does
+   Delete or Backspace anywhere on the bench. Keys pressed with Alt, Ctrl or Meta are left to the
    browser. The Overlap and Stagger sliders lay all the joins afresh, and Undo brings yours back.
 3. **Send them across.** If a strand goes, **Magnify the break** replays each break in turn.
 
@@ -101,6 +102,14 @@ there's none. Within one drag or one run of key presses, going back restores eve
 - Only tested: that a join is added only where one is needed, that the other cords don't change, and
   going back.
 
+**A spare join stays until it's removed, which changes no other.** That's saved, and is one step to
+undo. The nearest join on its cord is then picked, and has the focus. A double click or a held key
+removes just one. If a length would be over eight metres, nothing changes, and a notice says why.
+
+- Proved: a removal leaves the cord's other joins as they were, and is refused just when the two
+  lengths would make one of over eight metres.
+- Only tested: that it's the picked join that goes, and all the rest of the above.
+
 **The verdict gives a place where no strand is left, and its advice is about the break that began
 the collapse.** Such a place is *bare*. A cable parts, and the picture tears, at the bare place that's
 nearest its last break, or of two as near, the one nearer 0 m. A break in that cable belongs to the
@@ -134,7 +143,7 @@ that's saved. Drawn moves of a join by the keys are compared with the same moves
 
 ## Stet's parts
 
-The page uses the starter's look, tabs, dialog, tooltips, icons and extra/undo. It leaves two that
+The page uses the starter's look, tabs, dialog, toasts, tooltips, icons and extra/undo. It leaves two that
 might fit. extra/data_table is for rows to sort and filter, and the ledger is four fixed figures.
 extra/zoomable enlarges a finished picture, and the magnifier draws one of its own that follows the
 break.

@@ -66,6 +66,7 @@ main { display: grid; grid-template-columns: minmax(0, 1fr) 336px; gap: 12px; pa
 
 .workbench { background: var(--panel); border-radius: 12px; overflow: hidden }
 .workbench header { display: flex; flex-wrap: wrap; align-items: center; gap: 4px 8px; min-height: 42px; padding: 4px 10px 4px 14px; font-size: 0.82rem; color: var(--faint) }
+.workbench header span { flex: 1; line-height: 1.25; text-align: right }
 h2 { margin: 0 auto 0 0; font: 700 1.15rem/1.3 var(--font-heading); color: var(--cream) }
 .scroller { overflow-x: auto }
 .scroller:focus-visible { outline: none }
@@ -88,6 +89,9 @@ h2 { margin: 0 auto 0 0; font: 700 1.15rem/1.3 var(--font-heading); color: var(-
 .handle { position: absolute; min-width: 0; min-height: 0; padding: 0; translate: 0 -50%; border: 1.5px solid #4fc1b4; border-radius: 6px; background: #4fc1b418; cursor: ew-resize; touch-action: none }
 .handle:hover, .handle.picked { border-color: white; background: #ffffff22 }
 .picked-join { color: var(--cream) }
+
+/* A notice is near the bench, and clear of the verdict's buttons. */
+.toasts { --toasts-inset: auto auto 12px 12px }
 
 .legend .heat::before { width: 34px; background: linear-gradient(90deg, #b9c27a, #e6c069, #f0aa4e, #f78b3d, #ff5a47) }
 .legend .past-limit::before { background: #ffe9e0 }
@@ -144,11 +148,14 @@ h2 .tassels { float: right; width: 60px; height: 24px }
   .tools { display: contents }
   .controls { grid-row: auto }
   .verdict { position: sticky; bottom: 0; box-shadow: 0 -4px 16px #000a }
+  .toasts { --toasts-inset: 12px auto auto 12px }
   .goal { display: none }
   .legend .swipe { display: block; width: 100%; color: var(--straw) }
   .lenses { grid-template-columns: minmax(0, 1fr) }
   .workbench h2 { width: 100% }
-  .workbench header span { flex: 1 }
+  .workbench header { min-height: 84px; align-content: space-between; justify-content: end }
+  .workbench header span { text-align: left }
+  .workbench header .picked-join { flex-basis: 100% }
   .magnifier { padding: 10px }
   #cut { max-width: 260px; margin: 0 auto }
 }

@@ -1,4 +1,5 @@
 // A game about twisting grass into a bridge that holds, with as few bundles as it can take.
+import widgets/toasts
 import widgets/tooltips
 import ./rules/gorges
 import ./saves
@@ -22,6 +23,7 @@ view Page() {
       <div class="pictures"><Valley/><Workbench/></div>
       <div class="tools"><Controls/><Ledger/><Verdict/></div>
     </main>
+    <toasts.ToastList/>
     <tooltips.Tooltips/>
   </div>
 }

@@ -1,4 +1,4 @@
-// Moving one join at a time, by the pointer or the keys.
+// Moving or removing one join at a time, by the pointer or the keys.
 import ./rules/cord { Join }
 import ./rules/design { Role, Rope }
 import ./rules/grass { Overlap }
@@ -49,6 +49,20 @@ pub fn nudge(along: Int, longer: Int) {
   workshop.settle()
   @latest = Pick { ..current, join }
   @nudges = Nudges { original, before, after }
+}
+
+// Takes away the picked join, and picks the nearest on its cord. Returns false if it has to stay.
+pub fn remove() -> Bool {
+  let_go()
+  current = @picked else panic("no join is picked")
+  whole = workshop.rope.cords[current.cord]
+  place = whole.joins.find(current.join) else panic("a picked join is on the bench")
+  rest = whole.without(place) else return false
+  workshop.try_rope(:join, rope => rope.with_cord(current.cord, rest))
+  workshop.settle()
+  nearest = rest.joins.min_by(join => (join.from - current.join.from).abs())
+  pick(current.cord, nearest else panic("no gorge is crossed by a single length"))
+  true
 }
 
 pub fn grab(pointer: Int, at: F64) {

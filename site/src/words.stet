@@ -1,7 +1,7 @@
 // How the page puts things.
 import ./rules/cable { Break }
 import ./rules/collapse
-import ./rules/cord { Join }
+import ./rules/cord { Join, longest_length }
 import ./rules/crossing { Crossing, Event }
 import ./rules/design { Role, mark_cm }
 import ./rules/forecast { Margin }
@@ -38,6 +38,11 @@ pub fn too_steep(balker: Traveler) -> Text {
 
 pub fn join(cord: Size, join: Join) -> Text {
   "Cord {cord + 1}: {metres(join.overlap)} of overlap at {metres(join.from)}"
+}
+
+pub fn needed(cord: Size, join: Join) -> Text {
+  "Cord {cord + 1} needs its join at {metres(join.from)}. "
+    + "Without it, a length would be over {metres(longest_length)}."
 }
 
 // Strands are named by their cord and a letter, as in 2b.

@@ -153,3 +153,19 @@ spec fn is_kept(was: Join, now: Join, inner: Join) -> Bool {
 spec fn across(a: Join, b: Join) -> Int {
   max(a.from + a.overlap, b.from + b.overlap) - min(a.from, b.from)
 }
+
+// The cord with one join fewer, if it can do without that one.
+pub fn Cord.without(self, place: Size) -> Cord? {
+  require place < @joins.size
+  claim if result is some(rest) {
+    rest.span == @span and rest.joins == @joins[..place] + @joins[place + 1..]
+  }
+
+  // The page gives this as the reason, so there mustn't be another.
+  spec start = if place == 0 { 0 } else { Int(@joins[place - 1].from) }
+  spec end = if @joins.get(place + 1) is some(next) { next.from + next.overlap } else { Int(@span) }
+  claim (result is none) == (end - start > 16)
+
+  joins = @joins[..place] + @joins[place + 1..]
+  if can_be_made(@span, joins) { Cord { span: @span, joins } } else { none }
+}

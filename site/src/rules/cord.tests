@@ -79,3 +79,9 @@ test "a move changes only the joins that it touches, unless a length would be to
     if can_be_made(span, wanted) { expect made == wanted } else { expect made.size >= wanted.size }
   }
 }
+
+test "a join can be removed just when the two lengths that it joins make eight metres or less" {
+  cord = Cord { span: 32, joins: [at(3), at(14), at(18), at(29)] }
+  expect [0, 1, 2, 3].map(place => cord.without(place).map(it => places(it)))
+    == [some([14, 18, 29]), none, none, some([3, 14, 18])]
+}

@@ -48,8 +48,12 @@ pub fn Rope.with_count(self, count: CordCount) -> Rope {
 
 pub fn Rope.with_join_changed(self, index: Size, before: Join, after: Join) -> Rope {
   if before == after { return self }
+  @with_cord(index, @cords[index].with_join_changed(before, after))
+}
+
+pub fn Rope.with_cord(self, index: Size, cord: Cord) -> Rope {
   var cords = @cords
-  cords[index] = cords[index].with_join_changed(before, after)
+  cords[index] = cord
   Rope { ..self, cords }
 }
 

@@ -25,7 +25,8 @@ pub view Help() {
         <dd>
           "A join grips by its overlap and its twist. It's weaker than plain cord, but it leans on "
           "the unjoined cords beside it, so stagger them. The Overlap and Stagger sliders lay all "
-          "of a cable's joins afresh. After that, drag any that you like."
+          "of a cable's joins afresh. After that, drag any that you like. A spare one stays "
+          "until you pick it and press Remove or Delete."
         </dd>
         <dt>"Sag"</dt>
         <dd>

@@ -1,5 +1,6 @@
 // The handles that lie over the bench's joins, and the buttons that go with them.
 import icons { Icon }
+import widgets/toasts
 import ../hands
 import ../paint/bench
 import ../rules/cord { Join }
@@ -31,8 +32,10 @@ pub view Handles() {
   </div>
 }
 
+fn is_for_browser(event: KeyEvent) -> Bool { event.alt or event.ctrl or event.meta }
+
 fn press(event: KeyEvent) {
-  if event.alt or event.ctrl or event.meta { return }
+  if is_for_browser(event) { return }
   match event.key {
     "ArrowLeft" => hands.nudge(-1, 0)
     "ArrowRight" => hands.nudge(1, 0)
@@ -43,6 +46,22 @@ fn press(event: KeyEvent) {
   }
 
   event.prevent_default()
+  focus_picked()
+}
+
+// The pick passes to another join, so a key that's held down only counts once.
+pub fn hear_delete(event: KeyEvent) {
+  if is_for_browser(event) or event.key is not "Delete" | "Backspace" { return }
+  event.prevent_default()
+  if not event.repeat { remove_picked() }
+}
+
+fn remove_picked() {
+  pick = copy (hands.picked else return)
+  if not hands.remove() {
+    toasts.show(words.needed(pick.cord, pick.join), duration: 8s)
+  }
+
   focus_picked()
 }
 
@@ -91,6 +110,11 @@ pub view JoinTools() {
     </button>
     <button class="small" disabled={pick.join.overlap == 5} on.click={hands.nudge(0, 1)}>
       "Longer"
+    </button>
+
+    // It's never disabled, so that it can say why a join has to stay. A double click counts once.
+    <button class="small" on.click={if event.click_count < 2 { remove_picked() }}>
+      "Remove"
     </button>
   } else {
     <span>"Drag a join along its cord, or pick one and use the arrow keys."</span>

@@ -330,8 +330,9 @@ test "however the rope changes under the focus, the arrows move just the join th
 
 test "no key that's pressed with Alt, Ctrl or Meta changes the bench" {
   set_time_limit(180s)
-  tab = open_game()
-  for target in [css("#join-0-13"), "Floor"] {
+  tab = spare_join_at_little_brook()
+  tab.reload()
+  for target in [css("#join-0-1"), "Floor"] {
     tab.focus(target)
     for held in ["alt", "ctrl", "meta"] {
       for key in ["left", "right", "up", "down", "delete", "backspace"] {
@@ -341,6 +342,73 @@ test "no key that's pressed with Alt, Ctrl or Meta changes the bench" {
     }
   }
 
-  tab.press_in(css("#join-0-13"), "shift+left")
-  expect first_cord(tab) == ["6.0 m"]
+  tab.press_in(css("#join-0-1"), "shift+right")
+  expect first_cord(tab) == ["1.0 m", "5.0 m"]
+}
+
+fn is_told_to_keep(tab: BrowserTab, place: Str) -> Bool {
+  why = "Cord 1 needs its join at {place}. Without it, a length would be over 8.0 m."
+  tab.count(css(".toast"), showing: why) == 1
+}
+
+test "Remove takes away a spare join, as one step to undo, and says why the others stay" {
+  set_time_limit(120s)
+  tab = spare_join_at_the_falls()
+  before = joins_shown(tab)
+  for (handle, place) in [("#join-0-13", "6.5 m"), ("#join-0-25", "12.5 m")] {
+    tab.tap(css(handle))
+    tab.tap("Remove")
+    expect joins_shown(tab) == before and is_told_to_keep(tab, place)
+  }
+
+  tab.click(css("#join-0-4"))
+  tab.click("Remove")
+  expect joins_shown(tab) == before[1..] and cost(tab) == "69"
+  expect tab.is_focused(css("#join-0-13"))
+  tab.click("Undo")
+  expect joins_shown(tab) == before and cost(tab) == "70"
+}
+
+test "Delete and Backspace remove a join, which is saved, and the keys go on with its neighbor" {
+  set_time_limit(120s)
+  key = each("delete", "backspace")
+  tab = spare_join_at_little_brook()
+  tab.reload()
+  tab.press_in(css("#join-0-10"), key)
+  expect first_cord(tab) == ["0.5 m", "5.0 m"] and tab.is_disabled("Undo")
+  expect is_told_to_keep(tab, "5.0 m") and tab.is_focused(css("#join-0-10"))
+  tab.press_in(css("#join-0-1"), key)
+  expect first_cord(tab) == ["5.0 m"] and cost(tab) == "42" and tab.is_focused(css("#join-0-10"))
+  tab.reload()
+  expect first_cord(tab) == ["5.0 m"]
+}
+
+test "a join that has to stay doesn't call the party back" {
+  tab = open_game()
+  tab.click("Send them across")
+  tab.press_in(css("#join-0-13"), "delete")
+  expect is_told_to_keep(tab, "6.5 m") and tab.is_visible("Skip to the end")
+}
+
+test "a held key or a double click removes one join, though the next is spare too" {
+  set_time_limit(120s)
+  tab = open_game()
+  slide(tab, "Twist", 30)
+  saved = tab.stored(:local, "grass-bridge") else panic("nothing was saved")
+  spares = `{"from":1,"overlap":3},{"from":5,"overlap":3},{"from":13`
+  tab.store(:local, "grass-bridge", saved.replace(`{"from":13`, spares))
+  tab.click(css("#join-0-1"))
+  if each(true, false) {
+    tab.double_click("Remove")
+  } else {
+    // The focus needn't be on the join itself.
+    tab.focus("Longer")
+    tab.key_down("delete")
+    tab.key_repeat("delete")
+    tab.key_up("delete")
+  }
+
+  expect first_cord(tab) == ["2.5 m", "6.5 m"]
+  tab.press("delete")
+  expect first_cord(tab) == ["6.5 m"]
 }
