@@ -1,0 +1,47 @@
+import test_tabs { BrowserTab, css }
+import ../helpers { cost, cross, open_game, slide }
+
+with test_tabs
+
+const bring_back = "Bring back your best bridge"
+
+fn best(tab: BrowserTab) -> List<Text> { tab.texts(css(".best")) }
+
+fn floor(tab: BrowserTab) -> (Text, Text) { (tab.value("Cords"), tab.value("Stagger")) }
+
+fn hold(tab: BrowserTab, cords: Int, stagger: Int, bundles: Int) {
+  slide(tab, "Cords", cords)
+  slide(tab, "Stagger", stagger)
+  cross(tab)
+  expect tab.is_visible("It held, on {bundles} bundles")
+}
+
+test "the best bridge outlasts tinkering and a reload, until another is as good" {
+  set_time_limit(120s)
+  tab = open_game()
+  hold(tab, 3, 3, 36)
+  hold(tab, 4, 3, 42)
+  tab.reload()
+  tab.click(bring_back)
+  expect floor(tab) == ("3", "3") and cost(tab) == "36" and tab.is_disabled(bring_back)
+  tab.click("Undo")
+  expect floor(tab) == ("4", "3") and tab.is_disabled("Undo") and not tab.is_disabled(bring_back)
+
+  hold(tab, 3, 4, 36)
+  slide(tab, "Stagger", 0)
+  tab.reload()
+  tab.click(bring_back)
+  expect floor(tab) == ("3", "4") and best(tab) == ["Your best: 36"]
+}
+
+test "a score from an older save has no button until it's matched" {
+  set_time_limit(120s)
+  tab = open_game()
+  tab.store(:local, "grass-bridge", `{"designs":{},"scores":{"Little Brook":36},"last_visited":""}`)
+  tab.reload()
+  expect best(tab) == ["Your best: 36"] and not tab.is_visible(bring_back)
+  hold(tab, 4, 3, 42)
+  expect best(tab) == ["Your best: 36"] and not tab.is_visible(bring_back)
+  hold(tab, 3, 3, 36)
+  expect best(tab) == ["Your best: 36"] and tab.is_disabled(bring_back)
+}
