@@ -1,5 +1,7 @@
 import test_tabs { BrowserTab, TestColor, css, open_blank_tab }
 
+pub const bring_back = "Bring back your best bridge"
+
 // Opens the page with few frames, which makes a crossing quick to play.
 pub fn open_game() -> BrowserTab {
   tab = open_blank_tab()

@@ -1,6 +1,8 @@
 import random
-import test_tabs { css }
-import ./helpers { cross, open_game, slide }
+import test_tabs { BrowserTab, css }
+import ./helpers { bring_back, cross, open_game, slide }
+import ./rules/crossing { Crossing }
+import ./rules/design { Pattern, Rope }
 
 with test_tabs
 
@@ -108,5 +110,43 @@ test "however a design is damaged, all the rest is kept, and so is the damaged t
     tab.click(gorge.name)
     expect tab.value("Twist") == (if index == damaged { "26" } else { "{11 + index}" })
     expect tab.texts(css(".best")) == ["Your best: {40 + index}"]
+  }
+}
+
+fn stored(tab: BrowserTab) -> Saved {
+  text = tab.stored(:local, "grass-bridge") else return Saved {}
+  json.try_decode<Saved>(text) else panic("the save can't be read")
+}
+
+// A bridge that Little Brook can afford, played to its end. Most hold, and many cost the same.
+fn modest_crossing(seed: Int) -> Crossing {
+  var rng = random.new(seed)
+  floor = Rope(20, 2 + rng.below(3), 26, Pattern { overlap: 3, stagger: 3 + rng.below(2) })
+  handrail = Rope(20, 2 + rng.below(2), 24 + rng.below(4), Pattern { overlap: 3, stagger: 4 })
+  var crossing = Crossing(gorges.all[0], Design { floor, handrail, sag: 10 + rng.below(2) })
+  crossing.finish()
+  crossing
+}
+
+test "whatever two tabs send across, the best comes back whole, and holds on its score" {
+  set_time_limit(180s)
+  tabs = [open_game(), open_game()]
+  var best: Crossing? = none
+  for turn in reverse 0..12 {
+    (tab, other, played) = (tabs[turn % 2], tabs[1 - turn % 2], modest_crossing(turn))
+    var save = stored(tab)
+    save.designs["Little Brook"] = played.design
+    for open in tabs { open.store(:local, "grass-bridge", json.encode(save)) }
+    cross(tab)
+    if played.outcome == :crossed and played.score() <= (best?.score() else 48) { best = played }
+
+    kept = best else continue
+    expect other.is_disabled(bring_back) == (played.design == kept.design)
+    if played.design == kept.design { continue }
+    other.click(bring_back)
+    expect stored(other).designs.get("Little Brook") == kept.design
+    cross(other)
+    expect other.is_visible("It held, on {kept.score()} bundles")
+    expect other.is_visible("Your best: {kept.score()}")
   }
 }

@@ -1,9 +1,7 @@
 import test_tabs { BrowserTab, css }
-import ../helpers { cost, cross, open_game, slide }
+import ../helpers { bring_back, cost, cross, open_game, slide }
 
 with test_tabs
-
-const bring_back = "Bring back your best bridge"
 
 fn best(tab: BrowserTab) -> List<Text> { tab.texts(css(".best")) }
 
