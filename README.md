@@ -18,10 +18,6 @@ the control allows it and the grass can often be saved elsewhere. So a player wh
 told that the village is short, and have to trim something else before sending anyone across. That's
 so about one time in six that a cord is advised. No case has been found where trimming can't pay.
 
-Should more of a player's earlier work be kept? Today only each gorge's latest design is. Undo forgets
-its steps on a reload or a visit to another gorge, so the design behind a best score can be lost. The
-page could keep each gorge's steps, or its best design.
-
 ## How to play
 
 1. Set the **cords**, **twist**, **overlap** and **stagger** of the floor and the handrail, and the
@@ -34,8 +30,9 @@ page could keep each gorge's steps, or its best design.
 
 Both cables have to hold, though they may lose strands. Each try starts with the whole stock and the
 same grass, so the same design always ends the same way. The browser keeps your designs and scores.
-Two tabs at one gorge show the same design, and a change in one empties the other's Undo. A saved
-design that can't be read gives way to the gorge's first design, and the rest are kept.
+Two tabs at one gorge show the same design, and a change in one empties the other's Undo. So does a
+reload, or a visit to another gorge. A saved design that can't be read gives way to the gorge's first
+design, and the rest are kept.
 
 ## The rules, and how they're checked
 
@@ -87,10 +84,21 @@ and what's left of one goes into the next length. Lacing and mats are free.
   rounded up to a millimetre in each half metre. The ledger's three parts are each right, and add up
   to the same. A bridge is refused just when that's more than the stock, and its score is the fewest
   bundles that cover it.
-- Only tested: the size of a bundle, and the best score that's kept. After every event in a page
-  test, the crossing has to be of the bridge on the bench, and its score has to be the ledger's.
+- Only tested: the size of a bundle. After every event in a page test, the crossing has to be of the
+  bridge on the bench, and its score has to be the ledger's.
 - Checked whenever a cord is made or loaded: its joins touch neither each other nor its ends, and no
   length crosses more than eight metres. The check is proved to accept just those cords.
+
+**Your best design, brought back and sent across, holds on just the score that's shown.** Each
+gorge's is kept with its score, until a bridge holds on as few bundles or fewer. **Bring back** puts
+both its cables and its sag on the bench, as one step to undo, and is disabled while they're there.
+A score that has no design, or a damaged one, stays. It has no button until it's matched or beaten.
+
+- Proved: a bridge that's noted replaces its gorge's score and best design together, just when there
+  was no lower score. No other gorge's score or best design changes.
+- Checked whenever a best design is loaded or replaced: it's sent across unseen, and is only offered
+  if it holds on its score.
+- Only tested: that just the bridges that held are noted, reading old and damaged saves, and the button.
 
 **Moving a join, or changing its overlap, never takes away another that it doesn't touch or cover.**
 Where a length would pass eight metres, the next join is drawn just near enough, or one is added if

@@ -55,7 +55,9 @@ main { display: grid; grid-template-columns: minmax(0, 1fr) 336px; gap: 12px; pa
 .slider b { grid-area: 1 / 2; color: var(--straw); font-variant-numeric: tabular-nums }
 .slider input { grid-column: 1 / -1; width: 100%; height: 22px; min-height: 0; accent-color: var(--straw) }
 
-.ledger { display: grid; gap: 7px; font-size: 0.82rem; color: var(--faint); --fill: var(--straw) }
+.ledger { display: grid; grid-template-columns: 1fr auto; gap: 7px 0; font-size: 0.82rem; color: var(--faint); --fill: var(--straw) }
+.ledger :is(.cost, .gauge, .targets) { grid-column: 1 / -1 }
+.ledger button { grid-area: 4 / 2; align-self: start; margin: -4px 0 -4px 4px; padding-inline: 7px }
 .ledger.short { --fill: var(--alarm) }
 .cost b { font: 700 2rem/1 var(--font-heading); color: var(--fill) }
 .gauge { height: 8px; border-radius: 4px; background: var(--earth); overflow: hidden }

@@ -72,7 +72,7 @@ fn walk_to(goal: F64) {
 
 fn conclude() {
   ended = @crossing else panic("a crossing has just ended")
-  if ended.outcome == :crossed { saves.keep_score(ended.gorge, ended.score()) }
+  if ended.outcome == :crossed { saves.keep_if_best(ended) }
   if ended.outcome is some(:parted(role)) {
     tear(role, collapse.parting(ended) else panic("a cable has parted"))
   }

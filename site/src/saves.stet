@@ -1,12 +1,15 @@
 // What the browser keeps between visits, by each gorge's name.
 import json { Json }
 import storage
+import ./rules/crossing { Crossing }
 import ./rules/design { Design }
 import ./rules/gorges { Gorge }
 
 data Saved {
   designs: Map<Text, Design> = Map(),
   scores: Map<Text, Int> = Map(),
+  // A score from an older save has no design here.
+  best_designs: Map<Text, Design> = Map(),
   last_visited: Text = "",
 }
 
@@ -15,10 +18,14 @@ Saved is Json { is_saved = true }
 // Leaves out a design that can't be read, so that it doesn't cost the player all the rest.
 fn read_saved(text: Str) -> Saved? {
   var tree = try json.Tree.read_json(text)
-  for gorge in gorges.all {
-    design = tree.get("designs")?.get(gorge.name) else continue
-    if json.try_decode<Design>(design.json()) is none {
-      _ = tree.remove_at(["designs", gorge.name])
+  for shelf in ["designs", "best_designs"] {
+    for gorge in gorges.all {
+      design = tree.get(shelf)?.get(gorge.name) else continue
+      if json.try_decode<Design>(design.json()) is none { _ = tree.remove_at([shelf, gorge.name]) }
+    }
+
+    if tree.get(shelf) is some(rest) and json.try_decode<Map<Text, Design>>(rest.json()) is none {
+      _ = tree.remove(shelf)
     }
   }
 
@@ -41,8 +48,30 @@ pub fn keep_design(gorge: Gorge, design: Design) {
 
 pub fn best_score(gorge: Gorge) -> Int? { @saved.value.scores.get(gorge.name) }
 
-pub fn keep_score(gorge: Gorge, score: Int) {
-  @saved.change(it => it.scores[gorge.name] = min(score, it.scores.get(gorge.name) else score))
+// This is as it was saved, so nothing says that it fits the gorge or holds.
+pub fn best_design(gorge: Gorge) -> Design? { @saved.value.best_designs.get(gorge.name) }
+
+pub fn keep_if_best(held: Crossing) { @saved.change(it => it.note(held)) }
+
+fn Saved.note(edit self, held: Crossing) {
+  spec name = held.gorge.name
+  spec is_best = not ((old @scores).get(name) is some(best) and best < held.score())
+  claim if is_best {
+    @scores.get(name) == held.score() and @best_designs.get(name) == held.design
+  } else {
+    identical(self, old self)
+  }
+
+  // No other gorge loses its score or its bridge.
+  claim every other: Text {
+    other == name
+      or (@scores.get(other) == (old @scores).get(other)
+        and @best_designs.get(other) == (old @best_designs).get(other))
+  }
+
+  if @scores.get(held.gorge.name) is some(best) and best < held.score() { return }
+  @scores[held.gorge.name] = held.score()
+  @best_designs[held.gorge.name] = held.design
 }
 
 pub fn last_visited() -> Gorge {

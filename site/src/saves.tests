@@ -150,3 +150,35 @@ test "whatever two tabs send across, the best comes back whole, and holds on its
     expect other.is_visible("Your best: {kept.score()}")
   }
 }
+
+const damages: List<(Text, Text)> = [
+  // These can't be read.
+  (`"from":13`, `"from":1`),
+  (`{"Little Brook"`, `"lost","was":{"Little Brook"`),
+  // These can, but one costs more, one falls and one is for another gorge.
+  (`"sag":10`, `"sag":13`),
+  (`"twist":26`, `"twist":10`),
+  (json.encode(on_36()), json.encode(gorges.all[1].first_design())),
+]
+
+fn on_36() -> Design {
+  Design {
+    ..gorges.all[0].first_design(),
+    floor: Rope(20, 3, 26, Pattern { overlap: 3, stagger: 3 }),
+  }
+}
+
+test "a score stays if its design is damaged, and has no button until it's matched" {
+  set_time_limit(180s)
+  tab = open_game()
+  sound = json.encode(on_36())
+  rest = `"scores":{"Little Brook":36},"designs":{"Little Brook":` + sound + "}"
+  for (from, to) in damages {
+    shelf = (`{"Little Brook":` + sound + "}").replace(from, to)
+    tab.store(:local, "grass-bridge", `{"best_designs":` + shelf + "," + rest + "}")
+    tab.reload()
+    expect tab.is_visible("Your best: 36") and not tab.is_visible(bring_back)
+    cross(tab)
+    expect tab.is_visible("Your best: 36") and tab.is_disabled(bring_back)
+  }
+}

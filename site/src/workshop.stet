@@ -2,6 +2,7 @@
 import extra/undo
 import ./outing
 import ./rules/cord { Join }
+import ./rules/crossing
 import ./rules/design { Design, Role, Rope, Sag }
 import ./rules/gorges { Gorge }
 import ./rules/stock
@@ -29,6 +30,15 @@ pub live bill = @design.bill()
 pub live bundles = stock.bundles_for(@bill.total_mm())
 pub live can_undo = @history.can_undo()
 pub live can_redo = @history.can_redo()
+
+// A damaged save can still be readable, so the best design is only offered if it earns its score.
+live saved_best = saves.best_design(@gorge)
+live earned = @saved_best.map(design => crossing.score_of(@gorge, design)) else none
+pub live best: Design? = if @earned is some(score) and saves.best_score(@gorge) == score {
+  @saved_best
+} else {
+  none
+}
 
 pub fn visit(gorge: Gorge) {
   settle()
@@ -74,6 +84,12 @@ pub fn try_rope(control: Control, change: fn(Rope) -> Rope) {
 pub fn try_sag(sag: Sag) {
   take_up(:sag)
   show(Design { ..@settled, sag })
+}
+
+pub fn bring_back_best() {
+  settle()
+  show(@best else panic("the button is only there with a best design"))
+  settle()
 }
 
 // Any change to the design calls the party back, since their bridge is no longer the one shown.

@@ -184,3 +184,11 @@ fn Crossing.settle(edit self, role: Role) {
 pub fn Crossing.finish(edit self) {
   while @outcome is none { @step() }
 }
+
+// The score that a design would earn at a gorge, if it can be hung there and it holds.
+pub fn score_of(gorge: Gorge, design: Design) -> Int? {
+  if not design.fits(gorge.span) { return none }
+  var tried = Crossing(gorge, design) catch _ { return none }
+  tried.finish()
+  if tried.outcome == :crossed { tried.score() } else { none }
+}

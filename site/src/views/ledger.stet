@@ -19,6 +19,16 @@ pub view Ledger() {
         <li class="best">"Your best: {best}"</li>
       }
     </ul>
+    if workshop.best is some(design) {
+      <button
+        class="small"
+        aria-label="Bring back your best bridge"
+        disabled={design == workshop.design}
+        on.click={workshop.bring_back_best()}
+      >
+        "Bring back"
+      </button>
+    }
     <details>
       <summary>"{exact_metres(workshop.bill.total_mm())} of cord, at 2 m a bundle"</summary>
       <dl>

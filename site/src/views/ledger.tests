@@ -43,3 +43,16 @@ test "a score from an older save has no button until it's matched" {
   hold(tab, 3, 3, 36)
   expect best(tab) == ["Your best: 36"] and tab.is_disabled(bring_back)
 }
+
+test "each gorge has its own best, and bringing it back calls the party back" {
+  set_time_limit(120s)
+  tab = open_game()
+  hold(tab, 3, 3, 36)
+  slide(tab, "Cords", 2)
+  tab.click("Llama Ford")
+  expect best(tab).is_empty() and not tab.is_visible(bring_back)
+  tab.click("Little Brook")
+  tab.click("Send them across")
+  tab.click(bring_back)
+  expect floor(tab) == ("3", "3") and tab.is_visible("Send them across")
+}
