@@ -1,6 +1,6 @@
 import random
 import test_tabs { BrowserTab, becomes_true, css, wait }
-import ../helpers { cost, open_game, slide }
+import ../helpers { bring_back, cost, cross, open_game, slide }
 
 with test_tabs
 
@@ -411,4 +411,17 @@ test "a held key or a double click removes one join, though the next is spare to
   expect first_cord(tab) == ["2.5 m", "6.5 m"]
   tab.press("delete")
   expect first_cord(tab) == ["6.5 m"]
+}
+
+test "a join that a run of presses added stays, once anything else has changed the rope" {
+  set_time_limit(180s)
+  tab = open_game()
+  slide(tab, "Stagger", 3)
+  tab.press_in(css("#join-0-13"), "right")
+  expect first_cord(tab) == ["0.5 m", "7.0 m"]
+  cross(tab)
+  slide(tab, "Twist", 30)
+  tab.click(each(bring_back, "Undo"))
+  tab.press_in(css("#join-0-14"), "left")
+  expect first_cord(tab) == ["0.5 m", "6.5 m"]
 }
