@@ -102,7 +102,8 @@ A score that has no design, or a damaged one, stays. It has no button until it's
 
 **Moving a join, or changing its overlap, never takes away another that it doesn't touch or cover.**
 Where a length would pass eight metres, the next join is drawn just near enough, or one is added if
-there's none. Within one drag or one run of key presses, going back restores everything.
+there's none. Within one drag or one run of key presses, going back restores everything. A run ends
+when another join is picked, or anything else changes the rope on the bench.
 
 - Proved: after a move, the cord has the moved join, and on each side, in order, every other that's
   clear of it. Each has its old overlap. It's in its old place too, unless that would make a length

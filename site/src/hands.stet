@@ -19,6 +19,12 @@ var nudges: Nudges? = none
 // A run can take away the joins that it added, so it mustn't outlast any other change to the rope.
 tested claim if @nudges is some(so_far) { so_far.after == workshop.rope }
 
+task end_nudges {
+  restart on workshop.rope
+
+  if @nudges?.after != workshop.rope { @nudges = none }
+}
+
 // A pick lapses if its join has gone, as after a slider or Undo.
 pub live picked: Pick? = if @latest is some(pick) and is_on_bench(pick) { pick } else { none }
 
