@@ -1,5 +1,5 @@
 import test_tabs { BoundingBox, BrowserTab, css, wait }
-import ../helpers { open_game }
+import ../helpers { color, open_game, slide }
 
 with test_tabs
 
@@ -26,4 +26,52 @@ test "on a sideways phone, the bridge is in view as it's crossed and falls, and 
   wait(6s)
   expect tab.is_visible("The floor cable parted at 7.5 m") and is_gorge_in_view(tab, 667, 375)
   expect tab.bounding_boxes(css(".verdict :is(h2, p, button)")).all(it => is_within(it, 667, 375))
+}
+
+const screens: List<(Int, Int)> = [
+  (568, 260), (568, 320), (667, 375), (740, 360), (844, 390), (932, 330), (700, 520), (700, 620),
+  (320, 568), (390, 664), (768, 1024), (1024, 600), (1280, 800),
+]
+
+test "on any screen, and from either end of the page, the whole picture shows until the end" {
+  set_time_limit(300s)
+  tab = open_game()
+
+  // This has the longest story, and this bridge one of the longest verdicts.
+  tab.click("Dry Year")
+  slide(tab, "Cords", 5)
+  slide(tab, "Stagger", 2)
+  start = each("How to play", "Sag")
+  for (width, height) in screens {
+    tab.resize(width, height)
+    tab.focus(start)
+    tab.click("Send them across")
+    expect is_gorge_in_view(tab, width, height)
+
+    // The button has the focus, and a key doesn't scroll to it.
+    tab.press("enter")
+    expect tab.is_visible("The handrail cable parted at 6.0 m")
+    expect is_gorge_in_view(tab, width, height) and not tab.overflows_horizontally(css("html"))
+    tab.click("Magnify the break")
+    tab.click("Close")
+    tab.click("Back to the rope")
+  }
+}
+
+test "the view closes in on the party, but not on a sideways phone, where it keeps both banks" {
+  set_time_limit(120s)
+  (width, height, stays) = each((667, 375, true), (1280, 800, false))
+  tab = open_game()
+  tab.resize(width, height)
+  tab.click("Great River")
+  slide(tab, "Cords", 8)
+  slide(tab, "Stagger", 2)
+  wait(300ms)
+
+  // This is the foot of the far bank's pillar.
+  stone = color(tab, ".scene", 838.0, 206.0)
+  tab.click("Send them across")
+  wait(3s)
+  expect tab.is_visible("They're crossing…")
+  expect (color(tab, ".scene", 838.0, 206.0) == stone) == stays
 }
