@@ -28,6 +28,9 @@ so about one time in six that a cord is advised. No case has been found where tr
    browser. The Overlap and Stagger sliders lay all the joins afresh, and Undo brings yours back.
 3. **Send them across.** If a strand goes, **Magnify the break** replays each break in turn.
 
+On a sideways phone, the verdict stands beside the page, and the view doesn't close in on the party as
+it does in a wide gorge on other screens. So the whole bridge shows as it's crossed and as it falls.
+
 Both cables have to hold, though they may lose strands. Each try starts with the whole stock and the
 same grass, so the same design always ends the same way. The browser keeps your designs and scores.
 Two tabs at one gorge show the same design, and a change in one empties the other's Undo. So does a

@@ -143,21 +143,38 @@ h2 .tassels { float: right; width: 60px; height: 24px }
   h1 { padding: 10px 0 4px }
 }
 
-@media (max-width: 700px) {
-  html { scroll-padding-bottom: 140px }
+/* A phone, either way up. */
+@media (max-width: 700px), (max-width: 1000px) and (max-height: 480px) {
   .game > header, main { padding-inline: 8px }
   h1 { font-size: 1.25rem }
   .tools { display: contents }
   .controls { grid-row: auto }
-  .verdict { position: sticky; bottom: 0; box-shadow: 0 -4px 16px #000a }
-  .toasts { --toasts-inset: 12px auto auto 12px }
-  .goal { display: none }
   .legend .swipe { display: block; width: 100%; color: var(--straw) }
-  .lenses { grid-template-columns: minmax(0, 1fr) }
   .workbench h2 { width: 100% }
   .workbench header { min-height: 84px; align-content: space-between; justify-content: end }
   .workbench header span { text-align: left }
   .workbench header .picked-join { flex-basis: 100% }
+}
+
+@media (max-width: 700px) {
+  .lenses { grid-template-columns: minmax(0, 1fr) }
   .magnifier { padding: 10px }
   #cut { max-width: 260px; margin: 0 auto }
+}
+
+@media (max-width: 700px) and (orientation: portrait) {
+  html { scroll-padding-bottom: 140px }
+  .verdict { position: sticky; bottom: 0; box-shadow: 0 -4px 16px #000a }
+  .toasts { --toasts-inset: 12px auto auto 12px }
+  .goal { display: none }
+}
+
+/* There's no room for the verdict under the gorge, so it stands beside the rest of the page. */
+@media (max-width: 700px) and (orientation: landscape), (max-width: 1000px) and (max-height: 480px) and (orientation: landscape) {
+  .game > header, main { margin-right: 248px }
+  .verdict { position: fixed; inset: 13px 8px 8px auto; width: 240px; overflow-y: auto }
+  .verdict [role=status] { overflow-y: auto }
+  .verdict > button { flex: none }
+  .verdict > .primary { bottom: 0 }
+  .toasts { --toasts-inset: 13px 8px auto auto; max-width: 240px }
 }

@@ -17,7 +17,7 @@ pub data Scene { gorge: Gorge, design: Design, steps: F64, events: List<Event>, 
 
 pub fn Scene.draw(self, pen: Pen, time: F64) {
   stage = Stage(@gorge.span)
-  zoom = if ink.wants_less_motion() { 1.0 } else { @zoom() }
+  zoom = if ink.wants_less_motion() or is_sideways_phone() { 1.0 } else { @zoom() }
   middle = stage.point(bridge.position(@gorge.party.size / 2, @steps), 0.0).0.clamp(0.0, width)
   ink.placed(pen, (middle * (1.0 - zoom), (bank_y - 30.0) * (1.0 - zoom)), zoom, 0.0, () => {
     landscape.backdrop(pen, @gorge, time)
@@ -27,6 +27,11 @@ pub fn Scene.draw(self, pen: Pen, time: F64) {
     if @wreck is some(wreck) { @draw_fall(pen, wreck) } else { @draw_crossing(pen, time) }
     landscape.river(pen, time)
   })
+}
+
+// It keeps the whole bridge in view. The size is the one in style.css.
+fn is_sideways_phone() -> Bool {
+  Window.matches_media("(max-width: 1000px) and (max-height: 480px) and (orientation: landscape)")
 }
 
 // In a wide gorge, the view closes in on the party while it's on the bridge.
