@@ -151,7 +151,8 @@ h2 .tassels { float: right; width: 60px; height: 24px }
   .controls { grid-row: auto }
   .legend .swipe { display: block; width: 100%; color: var(--straw) }
   .workbench h2 { width: 100% }
-  .workbench header { min-height: 84px; align-content: space-between; justify-content: end }
+  .workbench header { min-height: 94px; column-gap: 4px; align-content: space-between; justify-content: end }
+  .workbench header button { padding-inline: 6px }
   .workbench header span { text-align: left }
   .workbench header .picked-join { flex-basis: 100% }
 }

@@ -1,4 +1,4 @@
-import test_tabs { BrowserTab, css, wait }
+import test_tabs { BrowserTab, css, open_blank_tab, wait }
 import ../helpers { color, cross, open_game, pixel, slide }
 
 with test_tabs
@@ -106,5 +106,23 @@ test "at any width, the keys reach both ends of the bench without changing the r
     expect chart.x < 0.0 and chart.x + chart.width <= F64(width)
     scroll_by_keys(tab, "left")
     expect tab.bounding_box(css("#bench")).x >= 0.0 and tab.is_disabled("Undo")
+  }
+}
+
+test "the buttons for a picked join don't push the bench out from under a finger" {
+  set_time_limit(120s)
+  tab = open_blank_tab()
+  tab.add_touch_screen()
+  tab.set_frame_rate(4)
+  tab.visit("/")
+  for (width, height) in [(320, 568), (568, 320), (667, 375), (744, 1133), (1160, 800)] {
+    tab.resize(width, height)
+    tab.click("Handrail")
+    tab.focus(css("#join-1-9"))
+    picked = tab.bounding_box(css(".workbench header")).height
+    expect tab.is_visible("Remove")
+    tab.click("Floor")
+    expect not tab.is_visible("Remove")
+    expect tab.bounding_box(css(".workbench header")).height == picked
   }
 }
