@@ -425,3 +425,18 @@ test "a join that a run of presses added stays, once anything else has changed t
   tab.press_in(css("#join-0-14"), "left")
   expect first_cord(tab) == ["0.5 m", "6.5 m"]
 }
+
+test "the arrows work after a collapse that came while the pointer held a join" {
+  set_time_limit(120s)
+  tab = open_game()
+  tab.click("Dry Year")
+  slide(tab, "Cords", 5)
+  slide(tab, "Stagger", 2)
+  tab.click("Send them across")
+  tab.hover(css("#join-0-13"))
+  tab.pointer_down()
+  expect becomes_true(20s, () => tab.is_visible("The handrail cable, opened out"))
+  tab.press("left")
+  tab.pointer_up()
+  expect picked(tab) == "Cord 1: 1.5 m of overlap at 6.0 m"
+}
