@@ -35,6 +35,8 @@ fn is_on_bench(pick: Pick) -> Bool {
 }
 
 pub fn pick(cord: Size, join: Join) {
+  // A drag lapses with its pick.
+  if @picked is none { @drag = none }
   chosen = Pick { role: workshop.role, cord, join }
   if @drag is not none or @latest == chosen { return }
   @latest = chosen
