@@ -11,13 +11,6 @@ It's written in Stet, whose pages are experimental. It has only been tried in Ch
     stet prove          # proves the claims
     stet test           # runs the tests, which need Chromium
 
-## Open questions
-
-Should the advice leave out a remedy that the village can't afford? Today it's still offered, since
-the control allows it and the grass can often be saved elsewhere. So a player who adds a cord may be
-told that the village is short, and have to trim something else before sending anyone across. That's
-so about one time in six that a cord is advised. No case has been found where trimming can't pay.
-
 ## How to play
 
 1. Set the **cords**, **twist**, **overlap** and **stagger** of the floor and the handrail, and the
@@ -141,7 +134,7 @@ would take a control past its end, take the sag past what the party will walk, o
 first or last half metre. If none is left, the cause stands alone. Overlap goes by the join that
 slipped, and not by the slider. Once Stagger is at its end, the advice is to drag the joins apart.
 Building stronger is offered while a cord can be added, or the twist or the overlap could help.
-The stock isn't considered, as the first open question says.
+A remedy that the village can't afford is still offered, since grass can be saved elsewhere.
 
 - Proved: a sag is found too steep just when someone in the party won't walk it, and the traveler
   who's picked has the party's lowest limit.
@@ -155,7 +148,8 @@ that's saved. Drawn moves of a join by the keys are compared with the same moves
 
 ## Stet's parts
 
-The page uses the starter's look, tabs, dialog, toasts, tooltips, icons and extra/undo. It leaves two that
-might fit. extra/data_table is for rows to sort and filter, and the ledger is four fixed figures.
+The page uses the starter's look, tabs, dialog, toasts, tooltips, icons and extra/undo. It leaves three
+that might fit. extra/data_table is for rows to sort and filter, and the ledger is four fixed figures.
 extra/zoomable enlarges a finished picture, and the magnifier draws one of its own that follows the
-break.
+break. widgets/shortcuts feeds a page's commands to a palette and a help sheet, and the only keys
+here are the bench's own.
