@@ -34,6 +34,7 @@ pub live can_redo = @history.can_redo()
 // A damaged save can still be readable, so the best design is only offered if it earns its score.
 live saved_best = saves.best_design(@gorge)
 live earned = @saved_best.map(design => crossing.score_of(@gorge, design)) else none
+
 pub live best: Design? = if @earned is some(score) and saves.best_score(@gorge) == score {
   @saved_best
 } else {

@@ -16,7 +16,11 @@ pub data Wreck { stage: Stage, mark: Size, halves: List<Half>, seconds: F64 = 0.
 
 pub fn Wreck.new(stage: Stage, cable: [Point], mark: Size) -> Wreck {
   sides: List<List<Point>> = [cable[..mark + 1], cable[mark + 1..].reversed()]
-  Wreck { stage, mark, halves: sides.map(points => Half { points, before: points, link: stage.mark }) }
+  Wreck {
+    stage,
+    mark,
+    halves: sides.map(points => Half { points, before: points, link: stage.mark }),
+  }
 }
 
 pub fn Wreck.advance(edit self, seconds: F64) {

@@ -91,7 +91,9 @@ pub fn fitted_join(span: Span, from: Int, overlap: Overlap) -> Join {
 // Makes a cord that has the `held` join. Of the others, one that it touches or covers is left out,
 // one that's out of reach is drawn nearer, and the rest stay. More are added to reach the ends.
 pub fn around(span: Span, held: Join, others: [Join]) -> Cord {
-  claim any at in 0..result.joins.size { result.joins[at] == held and keeps(result.joins, at, others) }
+  claim any at in 0..result.joins.size {
+    result.joins[at] == held and keeps(result.joins, at, others)
+  }
 
   behind = mirror(span, others.filter(join => join.to() < held.from))
   back = mirror(span, onward(span, held.mirrored(span), behind))
@@ -106,7 +108,9 @@ fn mirror(span: Span, joins: [Join]) -> List<Join> {
 // The joins between the held one and the second bank.
 fn onward(span: Span, held: Join, ahead: [Join]) -> List<Join> {
   claim result.size >= ahead.size
-  claim every i in 0..ahead.size { is_kept(ahead[i], result[i], if i == 0 { held } else { result[i - 1] }) }
+  claim every i in 0..ahead.size {
+    is_kept(ahead[i], result[i], if i == 0 { held } else { result[i - 1] })
+  }
 
   var joins = List<Join>(), last = held
   for next in ahead {
