@@ -30,6 +30,33 @@ Two tabs at one gorge show the same design, and a change in one empties the othe
 reload, or a visit to another gorge. A saved design that can't be read gives way to the gorge's first
 design, and the rest are kept.
 
+## Keeping it standing
+
+When a bridge holds, **Keep it standing** makes that crossing year 1 of seven. Each later year, you
+choose cords to renew, and send the same party across. The aim is the lowest total of bundles.
+
+- **Wear.** A cord's age is 0 in the year that it's made. Each year of age takes a tenth of its
+  strands' original strength and grip. Age changes neither weight nor shares of the pull.
+- **Old breaks.** A broken strand stays broken until its cord is renewed. Each year starts from the
+  cables as now laid, with the remaining breaks made again in their old order. The verdict counts
+  and blames only this year's.
+- **Renewing.** Each cord has a Renew switch, which is one step to undo, within that year. A renewed
+  cord is whole, of age 0 and from the same grass. It starts with the old cord's joins, which you can
+  then change. Switching off restores the old cord. Any other cord is *kept*, and trying to change its
+  joins says why you can't. The sliders and Bring back are disabled.
+- **Grass.** Each later year has a harvest, of 19, 28, 40, 58, 74 or 120 bundles in the gorges' order,
+  and nothing carries over. Renewed cords are charged in full, and rounded up to bundles together.
+- **Marks.** A cord is marked if the forecast finds one of its strands overloaded.
+- **A collapse** costs nothing. If it began in a kept cord, the advice gives that cord's age and says
+  to renew it. Otherwise it's the usual advice, without the remedies that need a slider.
+- **Next year** goes on from a year that held, and nothing is spent or worn until then. From year 3,
+  **Back a year** reopens the year before as you sent it, and forgets the later one.
+- **When year 7 holds,** the upkeep is finished, and each gorge's tab shows its lowest total. After
+  that or **Give up**, which asks first, the bench has year 1's design. No later year changes a best
+  score or a tassel.
+- **Each gorge's upkeep is saved,** with this year's choices, and two tabs share it. One that's
+  damaged is dropped, and costs nothing else.
+
 ## The rules, and how they're checked
 
 The rules are in site/src/rules, the drawing in site/src/paint, and the controls in site/src/views.
