@@ -1,11 +1,12 @@
 // Turns a design into cables, strand by strand, from the grass of one gorge.
 import random
 import ./cable { Cable, Spot }
-import ./design { Design, Role, Sag, mark_cm }
+import ./design { CordId, Design, Role, Sag, mark_cm }
 import ./gorges { Gorge, Traveler }
-import ./grass { Force, Thickness }
+import ./grass { Age, Force, Thickness }
 import ./hanging { Hang, Weight }
 import ./section { Section, Strand, cord_of, strands_per_cord }
+import ./wear { Wear }
 
 // The handrail hangs this far above the floor.
 pub const handrail_cm = 100
@@ -85,6 +86,20 @@ fn make_strand(gorge: Gorge, design: Design, role: Role, spot: Spot) -> Strand {
     strength: grass.strength(rope.twist, bearing, is_in_spray),
     grip: join.map(it => grass.grip(it.overlap, rope.twist, is_in_spray)),
   }
+}
+
+// A cable as a year finds it: as it's now laid, worn, and with its old breaks made again.
+pub fn standing_cable(gorge: Gorge, design: Design, wear: Wear, role: Role) -> Cable {
+  var cable = worn_cable(gorge, design, wear, role)
+  for broken in wear.breaks_in(role) { cable.release(broken.spot) }
+
+  cable
+}
+
+fn worn_cable(gorge: Gorge, design: Design, wear: Wear, role: Role) -> Cable {
+  count = design.rope(role).cords.size
+  ages: List<Age> = List.filled_by(count, index => wear.age(CordId { role, index }))
+  Cable { sections: make_cable(gorge, design, role).sections.map(section => section.worn(ages)) }
 }
 
 // Where a member of the party is after some steps, in marks from the first bank.

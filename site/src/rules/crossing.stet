@@ -1,15 +1,17 @@
 // One try at a gorge: the bridge is paid for and hung, and the party walks over it.
 import ./bridge
 import ./cable { Break, Cable, after_breaks, breaks_follow_on, is_due, is_within }
-import ./design { Design, Role, needed_mm }
+import ./design { CordId, Design, Role, needed_mm }
 import ./gorges { Gorge, Traveler }
 import ./grass { Force }
-import ./section { full_strain }
+import ./section { cord_of, full_strain }
 import ./stock { Stock, bundle_mm }
 
 pub type Outcome = crossed | parted(Role) | refused(Traveler)
 
 pub data Event { steps: Int, role: Role, broken: Break }
+
+pub fn Event.cord(self) -> CordId { CordId { role: @role, index: cord_of(@broken.spot.strand) } }
 
 pub type Crossing {
   pub readonly gorge: Gorge,

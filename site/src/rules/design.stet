@@ -18,6 +18,9 @@ pub table Role | label: Str {
   handrail     | "Handrail"
 }
 
+// One cord of a bridge.
+pub data CordId { role: Role, index: Size }
+
 // A regular way to lay out joins, which the player can then move one at a time.
 pub data Pattern { overlap: Overlap, stagger: Stagger }
 pub Pattern is Json

@@ -9,6 +9,9 @@ pub type Overlap = Int where 1 <= it <= 5
 // A strand's thickness, as a percentage of the usual.
 pub type Thickness = Int where 50 <= it <= 110
 
+// How many years ago a cord was made.
+pub type Age = Int where 0 <= it <= 6
+
 pub type Force = Int where 0 <= it <= 1_000_000_000
 
 // The most that a strand bears without snapping. Twist turns its fibers away from the pull.
@@ -24,6 +27,18 @@ pub fn grip(overlap: Overlap, twist: Twist, is_wet: Bool) -> Force {
   claim result > 0
 
   overlap * twist * (if is_wet { 220 } else { 340 })
+}
+
+// What's left of a strength or a grip. Each year takes a tenth of the original.
+pub fn worn(original: Force, age: Age) -> Force {
+  claim 10 * result <= original * (10 - age) < 10 * (result + 1)
+
+  original * (10 - age) / 10
+}
+
+pub proof fn age_never_helps(original: Force, younger: Age, older: Age) {
+  claim worn(original, 0) == original
+  claim if younger < older { worn(original, older) <= worn(original, younger) }
 }
 
 pub proof fn more_overlap_grips_better(short: Overlap, long: Overlap, twist: Twist, is_wet: Bool) {

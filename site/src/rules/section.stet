@@ -1,7 +1,7 @@
 // A cut across a cable, which shows how its strands share the pull there.
 //
 // The cords lie in a ring. Strands 0 to 2 are the first cord, 3 to 5 the second, and so on.
-import ./grass { Force }
+import ./grass { Age, Force }
 
 pub const strands_per_cord = 3
 
@@ -30,6 +30,10 @@ pub fn Strand.failure(self) -> Failure {
   claim (result == :slipped) == (@grip is some(grip) and grip < @strength)
 
   if @limit() < @strength { :slipped } else { :snapped }
+}
+
+pub fn Strand.worn(self, age: Age) -> Strand {
+  Strand { strength: grass.worn(@strength, age), grip: @grip.map(grip => grass.worn(grip, age)) }
 }
 
 // A join gives a little, so it takes less of the pull than the unjoined cords beside it. This is
@@ -83,6 +87,14 @@ fn divide(amount: Int, weights: [Int]) -> List<Int> {
 // A fair part is less than 1 away from its exact proportion.
 spec fn is_fair(part: Int, amount: Int, weight: Int, total: Int) -> Bool {
   part >= 0 and (weight > 0 or part == 0) and -total < part * total - amount * weight < total
+}
+
+// Weakens each cord's strands by its age.
+pub fn Section.worn(self, ages: [Age]) -> Section {
+  claim result.holds == @holds and result.shares == @shares
+  claim every i in 0..@strands.size { result.strands[i] == @strands[i].worn(ages[i / 3]) }
+
+  Section { ..self, strands: List.filled_by(@strands.size, i => @strands[i].worn(ages[cord_of(i)])) }
 }
 
 pub fn Section.is_parted(self) -> Bool { not @holds.has(true) }
