@@ -3,7 +3,7 @@ import extra/undo
 import ./outing
 import ./rules/cord { Join }
 import ./rules/crossing
-import ./rules/design { Design, Role, Rope, Sag }
+import ./rules/design { Bill, Design, Role, Rope, Sag }
 import ./rules/gorges { Gorge }
 import ./rules/stock
 import ./saves
@@ -26,14 +26,14 @@ live kept = saves.design_for(@gorge)
 tested claim @settled == saves.design_for(@gorge)
 
 pub live rope = @design.rope(@role)
-pub live bill = @design.bill()
+pub live bill = Bill(@design.cords(), @design.sag)
 pub live bundles = stock.bundles_for(@bill.total_mm())
 pub live can_undo = @history.can_undo()
 pub live can_redo = @history.can_redo()
 
 // A damaged save can still be readable, so the best design is only offered if it earns its score.
 live saved_best = saves.best_design(@gorge)
-live earned = @saved_best.map(design => crossing.score_of(@gorge, design)) else none
+live earned = @saved_best.map(design => crossing.if_it_holds(@gorge, design)?.score()) else none
 
 pub live best: Design? = if @earned is some(score) and saves.best_score(@gorge) == score {
   @saved_best

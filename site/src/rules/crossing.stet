@@ -1,11 +1,12 @@
 // One try at a gorge: the bridge is paid for and hung, and the party walks over it.
 import ./bridge
 import ./cable { Break, Cable, after_breaks, breaks_follow_on, is_due, is_within }
-import ./design { CordId, Design, Role, needed_mm }
+import ./design { CordId, Design, Role, needed_mm, short_lengths_mm }
 import ./gorges { Gorge, Traveler }
 import ./grass { Force }
 import ./section { cord_of, full_strain }
 import ./stock { Stock, bundle_mm }
+import ./wear { Wear }
 
 pub type Outcome = crossed | parted(Role) | refused(Traveler)
 
@@ -16,6 +17,7 @@ pub fn Event.cord(self) -> CordId { CordId { role: @role, index: cord_of(@broken
 pub type Crossing {
   pub readonly gorge: Gorge,
   pub readonly design: Design,
+  pub readonly wear: Wear,
   pub readonly stock: Stock,
   pub readonly steps: Int = 0,
   pub readonly events: List<Event> = [],
@@ -23,9 +25,9 @@ pub type Crossing {
   floor: Cable,
   handrail: Cable,
 }
-  // No bridge is hung until all of its cord has been charged to this village's stock.
-  claim @stock.bundles == @gorge.bundles
-  claim @stock.twisted_mm.sum() == needed_mm(@design.cords(), @design.sag)
+  // No bridge is hung until all of its new cord has been charged to this year's stock.
+  claim @stock.bundles == (if @wear.year == 1 { @gorge.bundles } else { @gorge.harvest })
+  claim @stock.twisted_mm.sum() == needed_mm(@wear.new_cords(@design), @design.sag)
   // A cord is charged by its own span, so one from a narrower gorge would be too cheap.
   claim every cord in @design.cords() { cord.span == @gorge.span }
   // A crossing ends as soon as a cable parts, so its last break is in that cable.
@@ -40,55 +42,69 @@ pub type Crossing {
     @steps >= 2 * @gorge.span + 6 * @gorge.party.size
       and (every traveler in @gorge.party { @design.sag <= traveler.steepest_sag })
   }
-  // Each cable is the one that was designed, with just the breaks that are on record for it.
-  claim as_recorded(@gorge, @design, :floor, @events) == @floor
-  claim as_recorded(@gorge, @design, :handrail, @events) == @handrail
+  // Each cable is the one that the year began with, with just the breaks that are on record for it.
+  claim as_recorded(@gorge, @design, @wear, :floor, @events) == @floor
+  claim as_recorded(@gorge, @design, @wear, :handrail, @events) == @handrail
   // Each break was the worst overload under the pull of a step that the party has taken.
   claim every index, event in @events {
-    event.steps <= @steps and was_due(@gorge, @design, @events[..index], event)
+    event.steps <= @steps and was_due(@gorge, @design, @wear, @events[..index], event)
   }
 
-spec fn was_due(gorge: Gorge, design: Design, earlier: [Event], event: Event) -> Bool {
-  before = as_recorded(gorge, design, event.role, earlier) else return false
+spec fn was_due(gorge: Gorge, design: Design, wear: Wear, earlier: [Event], event: Event) -> Bool {
+  before = as_recorded(gorge, design, wear, event.role, earlier) else return false
   is_due(event.broken, before, bridge.hang(gorge, design, event.role, F64(event.steps)).pulls)
 }
 
-pub spec fn as_recorded(gorge: Gorge, design: Design, role: Role, events: [Event]) -> Cable? {
-  made = as_designed(gorge, design, role) else return none
+pub spec fn as_recorded(
+  gorge: Gorge,
+  design: Design,
+  wear: Wear,
+  role: Role,
+  events: [Event],
+) -> Cable? {
+  made = as_found(gorge, design, wear, role) else return none
   after_breaks(made, breaks_in(events, role))
 }
 
 // To a proof, this is none if the cable can't be made.
-fn as_designed(gorge: Gorge, design: Design, role: Role) -> Cable? {
-  bridge.make_cable(gorge, design, role)
+fn as_found(gorge: Gorge, design: Design, wear: Wear, role: Role) -> Cable? {
+  bridge.standing_cable(gorge, design, wear, role)
 }
 
 spec fn breaks_in(events: [Event], role: Role) -> [Break] {
   events.filter(it => it.role == role).map(it => it.broken)
 }
 
-pub fn Crossing.new(gorge: Gorge, design: Design) -> Crossing {
+pub fn Crossing.new(gorge: Gorge, design: Design, wear: Wear = Wear()) -> Crossing {
   require design.fits(gorge.span)
-  claim fails == (needed_mm(design.cords(), design.sag) > gorge.bundles * bundle_mm)
-  claim if succeeds { result.gorge == gorge and result.design == design }
+  claim fails
+    == (needed_mm(wear.new_cords(design), design.sag) > gorge.stock_in(wear.year) * bundle_mm)
+  claim if succeeds {
+    result.gorge == gorge and result.design == design and result.wear == wear
+  }
+
   claim if succeeds {
     result.steps == 0 and result.events.is_empty() and result.outcome is none
   }
 
+  lengths_mm = short_lengths_mm(wear.new_cords(design), design.sag)
   Crossing {
     gorge,
     design,
-    stock: stock.charge(gorge.bundles, design.lengths_mm()),
-    floor: bridge.make_cable(gorge, design, :floor),
-    handrail: bridge.make_cable(gorge, design, :handrail),
+    wear,
+    stock: stock.charge(gorge.stock_in(wear.year), lengths_mm),
+    floor: bridge.standing_cable(gorge, design, wear, :floor),
+    handrail: bridge.standing_cable(gorge, design, wear, :handrail),
   }
 }
 
 // The number of bundles used.
 pub fn Crossing.score(self) -> Int {
   // The village is never charged for a bundle that it didn't need, and never gets cord for nothing.
-  claim (result - 1) * bundle_mm < needed_mm(@design.cords(), @design.sag) <= result * bundle_mm
-  claim result <= @gorge.bundles
+  claim (result - 1) * bundle_mm
+    < needed_mm(@wear.new_cords(@design), @design.sag)
+    <= result * bundle_mm
+  claim result <= @gorge.stock_in(@wear.year)
 
   @stock.opened
 }
@@ -104,7 +120,7 @@ pub fn Crossing.pulls(self, role: Role, steps: Int) -> List<Force> {
 // Moves the party on by one step, unless the crossing is over.
 pub fn Crossing.step(edit self) {
   claim @stock == old @stock
-  claim @gorge == old @gorge and @design == old @design
+  claim @gorge == old @gorge and @design == old @design and @wear == old @wear
   claim if (old @outcome) is not none { self == old self }
 
   // No step is skipped, and the party only goes on if both cables bear it there.
@@ -145,7 +161,10 @@ spec fn bears(cable: Cable, gorge: Gorge, design: Design, role: Role, steps: Int
 
 fn Crossing.settle(edit self, role: Role) {
   require @outcome is none
-  claim @gorge == old @gorge and @design == old @design and @steps == old @steps
+  claim @gorge == old @gorge
+    and @design == old @design
+    and @wear == old @wear
+    and @steps == old @steps
   claim if role == :floor { @handrail == old @handrail } else { @floor == old @floor }
   claim @outcome == :parted(role)
     or (@outcome is none and bears(@cable(role), @gorge, @design, role, @steps))
@@ -163,10 +182,12 @@ fn Crossing.settle(edit self, role: Role) {
       == breaks_in(old @events, :handrail) + (if role == :handrail { breaks[..at] } else { [] })
     invariant @events.starts_with(old @events)
     invariant every index in (old @events).size..@events.size { @events[index].steps == @steps }
-    invariant every index, event in @events { was_due(@gorge, @design, @events[..index], event) }
+    invariant every index, event in @events {
+      was_due(@gorge, @design, @wear, @events[..index], event)
+    }
 
-    prove was_due(@gorge, @design, @events, Event { steps: @steps, role, broken }) by {
-      if as_designed(@gorge, @design, role) is some(made) {
+    prove was_due(@gorge, @design, @wear, @events, Event { steps: @steps, role, broken }) by {
+      if as_found(@gorge, @design, @wear, role) is some(made) {
         breaks_follow_on(made, breaks_in(old @events, role), midway, breaks[..at])
       }
     }
@@ -174,8 +195,8 @@ fn Crossing.settle(edit self, role: Role) {
     @events.push(Event { steps: @steps, role, broken })
   }
 
-  prove as_recorded(@gorge, @design, role, @events) == pulled by {
-    if as_designed(@gorge, @design, role) is some(made) {
+  prove as_recorded(@gorge, @design, @wear, role, @events) == pulled by {
+    if as_found(@gorge, @design, @wear, role) is some(made) {
       breaks_follow_on(made, breaks_in(old @events, role), midway, breaks)
     }
   }
@@ -187,10 +208,10 @@ pub fn Crossing.finish(edit self) {
   while @outcome is none { @step() }
 }
 
-// The score that a design would earn at a gorge, if it can be hung there and it holds.
-pub fn score_of(gorge: Gorge, design: Design) -> Int? {
+// A bridge's whole crossing, if it can be hung at this gorge and it holds.
+pub fn if_it_holds(gorge: Gorge, design: Design, wear: Wear = Wear()) -> Crossing? {
   if not design.fits(gorge.span) { return none }
-  var tried = Crossing(gorge, design) catch _ { return none }
+  var tried = Crossing(gorge, design, wear: wear) catch _ { return none }
   tried.finish()
-  if tried.outcome == :crossed { tried.score() } else { none }
+  if tried.outcome == :crossed { tried } else { none }
 }

@@ -77,6 +77,14 @@ pub fn Design.cords(self) -> List<Cord> {
   @floor.cords + @handrail.cords
 }
 
+// The floor's cords, and then the handrail's.
+pub fn Design.ids(self) -> List<CordId> {
+  floor = List.filled_by(@floor.cords.size, index => CordId { role: :floor, index })
+  floor + List.filled_by(@handrail.cords.size, index => CordId { role: :handrail, index })
+}
+
+pub fn Design.cord(self, id: CordId) -> Cord { @rope(id.role).cords[id.index] }
+
 pub fn Design.fits(self, span: Span) -> Bool { @cords().all(cord => cord.span == span) }
 
 // How much cord it takes to cross one mark. A shallow curve that sags by s of its span is longer
@@ -98,16 +106,15 @@ pub spec fn needed_mm(cords: [Cord], sag: Sag) -> Int {
   (cords.sum(cord => cord.span) + doubled) * mark_mm(sag)
 }
 
-// Every short length in the bridge.
-pub fn Design.lengths_mm(self) -> List<Size> {
-  claim result.sum() == needed_mm(@cords(), @sag)
+// Every short length in these cords.
+pub fn short_lengths_mm(cords: [Cord], sag: Sag) -> List<Size> {
+  claim result.sum() == needed_mm(cords, sag)
 
-  cords = @cords()
   var lengths_mm = List<Size>()
   for at, cord in cords {
-    invariant lengths_mm.sum() == needed_mm(cords[..at], @sag)
+    invariant lengths_mm.sum() == needed_mm(cords[..at], sag)
 
-    lengths_mm.extend(scaled(cord.lengths(), mark_mm(@sag)))
+    lengths_mm.extend(scaled(cord.lengths(), mark_mm(sag)))
   }
 
   lengths_mm
@@ -127,17 +134,17 @@ pub data Bill { across_mm: Int, sag_mm: Int, overlaps_mm: Int }
 
 pub fn Bill.total_mm(self) -> Int { @across_mm + @sag_mm + @overlaps_mm }
 
-pub fn Design.bill(self) -> Bill {
-  claim result.across_mm + result.sag_mm + result.overlaps_mm == needed_mm(@cords(), @sag)
-  claim result.total_mm() == needed_mm(@cords(), @sag)
-  claim result.across_mm == 500 * @cords().sum(cord => cord.span)
-  claim result.sag_mm == (mark_mm(@sag) - 500) * @cords().sum(cord => cord.span)
+pub fn Bill.new(cords: [Cord], sag: Sag) -> Bill {
+  claim result.across_mm + result.sag_mm + result.overlaps_mm == needed_mm(cords, sag)
+  claim result.total_mm() == needed_mm(cords, sag)
+  claim result.across_mm == 500 * cords.sum(cord => cord.span)
+  claim result.sag_mm == (mark_mm(sag) - 500) * cords.sum(cord => cord.span)
 
-  marks = spans(@cords())
+  marks = spans(cords)
   across_mm = marks * mark_cm * 10
   Bill {
     across_mm,
-    sag_mm: marks * mark_mm(@sag) - across_mm,
-    overlaps_mm: overlaps(@cords()) * mark_mm(@sag),
+    sag_mm: marks * mark_mm(sag) - across_mm,
+    overlaps_mm: overlaps(cords) * mark_mm(sag),
   }
 }

@@ -39,8 +39,8 @@ test "the bill counts the span, the sag and each overlap" {
   }
 
   // A mark takes 530 mm. There are 5 cords of 20 marks, and 6 joins of 2.
-  expect design.bill() == Bill { across_mm: 50_000, sag_mm: 3000, overlaps_mm: 6360 }
-  expect design.lengths_mm()[..4] == [8480, 3180, 5300, 6360]
+  expect Bill(design.cords(), 15) == Bill { across_mm: 50_000, sag_mm: 3000, overlaps_mm: 6360 }
+  expect short_lengths_mm(design.cords(), 15)[..4] == [8480, 3180, 5300, 6360]
 }
 
 test "every pattern can be laid across every span" (span: Span, pattern: Pattern) {

@@ -1,6 +1,7 @@
 // The places to bridge, and who is waiting to cross at each.
 import ./cord { Span }
 import ./design { Design, Pattern, Rope, Sag }
+import ./wear { Year }
 
 // People put some of their weight on the handrail. Nobody steps on a bridge that's too steep.
 pub table Traveler | noun: Str | floor_kg: Int | handrail_kg: Int | steepest_sag: Sag {
@@ -18,7 +19,9 @@ pub data Gorge {
   // How far below the banks the river's spray reaches.
   spray_cm: Int,
   party: List<Traveler>,
+  // The grass for a new bridge, and for each later year of its upkeep.
   bundles: Size,
+  harvest: Size,
   // The most bundles that earn the second tassel, and the third.
   thrifty: Int,
   masterly: Int,
@@ -35,6 +38,7 @@ pub const all: List<Gorge> = [
     spray_cm: 220,
     party: [:walker, :child, :porter, :walker],
     bundles: 48,
+    harvest: 19,
     thrifty: 35,
     masterly: 30,
     seed: 1,
@@ -47,6 +51,7 @@ pub const all: List<Gorge> = [
     spray_cm: 260,
     party: [:child, :llama, :llama, :walker],
     bundles: 70,
+    harvest: 28,
     thrifty: 53,
     masterly: 46,
     seed: 2,
@@ -59,6 +64,7 @@ pub const all: List<Gorge> = [
     spray_cm: 165,
     party: [:walker, :porter, :child, :walker, :porter],
     bundles: 100,
+    harvest: 40,
     thrifty: 75,
     masterly: 64,
     seed: 3,
@@ -71,6 +77,7 @@ pub const all: List<Gorge> = [
     spray_cm: 380,
     party: [:elder, :elder, :child, :llama, :elder, :walker, :elder],
     bundles: 145,
+    harvest: 58,
     thrifty: 115,
     masterly: 100,
     seed: 4,
@@ -83,6 +90,7 @@ pub const all: List<Gorge> = [
     spray_cm: 340,
     party: [:child, :llama, :llama, :llama, :llama],
     bundles: 185,
+    harvest: 74,
     thrifty: 155,
     masterly: 140,
     seed: 5,
@@ -95,6 +103,7 @@ pub const all: List<Gorge> = [
     spray_cm: 315,
     party: [:walker, :walker, :child, :llama, :porter, :child, :walker, :child, :child, :walker],
     bundles: 260,
+    harvest: 120,
     thrifty: 210,
     masterly: 185,
     seed: 6,
@@ -103,6 +112,11 @@ pub const all: List<Gorge> = [
 ]
 
 pub fn Gorge.next(self) -> Gorge? { all.get((try all.find(self)) + 1) }
+
+// The bundles that can be spent in a year. Nothing carries over from another.
+pub fn Gorge.stock_in(self, year: Year) -> Size {
+  if year == 1 { @bundles } else { @harvest }
+}
 
 // Of those in the party who won't cross a bridge with this much sag, the one with the lowest limit.
 pub fn Gorge.balker(self, sag: Sag) -> Traveler? {

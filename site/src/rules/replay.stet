@@ -5,7 +5,8 @@ import ./crossing { Crossing, Event, as_recorded }
 import ./design { Rope }
 import ./grass { Force }
 
-// One break, with its cable just before it and just after its load has moved.
+// One break, with its cable just before it and just after its load has moved. The earlier
+// breaks include those of other years.
 pub data Frame {
   event: Event,
   rope: Rope,
@@ -19,14 +20,19 @@ pub fn frame(crossing: Crossing, index: Size) -> Frame {
   require index < crossing.events.size
   spec role = crossing.events[index].role
   claim result.event == crossing.events[index]
-  claim as_recorded(crossing.gorge, crossing.design, role, crossing.events[..index])
+  claim as_recorded(crossing.gorge, crossing.design, crossing.wear, role, crossing.events[..index])
     == result.before
-  claim as_recorded(crossing.gorge, crossing.design, role, crossing.events[..index + 1])
-    == result.after
+  claim as_recorded(
+    crossing.gorge,
+    crossing.design,
+    crossing.wear,
+    role,
+    crossing.events[..index + 1],
+  ) == result.after
 
   event = crossing.events[index]
   earlier = crossing.events[..index].filter(it => it.role == event.role).map(it => it.broken)
-  var before = bridge.make_cable(crossing.gorge, crossing.design, event.role)
+  var before = bridge.standing_cable(crossing.gorge, crossing.design, crossing.wear, event.role)
   spec made = before
   for at, broken in earlier {
     invariant after_breaks(made, earlier[..at]) == before
@@ -37,7 +43,15 @@ pub fn frame(crossing: Crossing, index: Size) -> Frame {
   var after = before
   after.release(event.broken.spot)
   pulls = crossing.pulls(event.role, event.steps)
-  Frame { event, rope: crossing.design.rope(event.role), earlier, before, after, pulls }
+  rope = crossing.design.rope(event.role)
+  Frame {
+    event,
+    rope,
+    earlier: crossing.wear.breaks_in(event.role) + earlier,
+    before,
+    after,
+    pulls,
+  }
 }
 
 pub fn Frame.mark(self) -> Size { @event.broken.spot.mark }

@@ -94,7 +94,10 @@ pub fn Section.worn(self, ages: [Age]) -> Section {
   claim result.holds == @holds and result.shares == @shares
   claim every i in 0..@strands.size { result.strands[i] == @strands[i].worn(ages[i / 3]) }
 
-  Section { ..self, strands: List.filled_by(@strands.size, i => @strands[i].worn(ages[cord_of(i)])) }
+  Section {
+    ..self,
+    strands: List.filled_by(@strands.size, i => @strands[i].worn(ages[cord_of(i)])),
+  }
 }
 
 pub fn Section.is_parted(self) -> Bool { not @holds.has(true) }

@@ -1,7 +1,8 @@
 // What the years have done to a bridge: how old each cord is, and which strands are still broken.
 import ./cable { Break }
+import ./cord { Cord }
 import ./crossing { Event }
-import ./design { CordId, Role }
+import ./design { Bill, CordId, Design, Role }
 import ./grass { Age }
 
 pub const last_year = 7
@@ -26,6 +27,13 @@ pub fn Wear.age(self, id: CordId) -> Age { @year - (@renewed_in.get(id) else 1) 
 
 // Whether a cord is left from an earlier year.
 pub fn Wear.is_kept(self, id: CordId) -> Bool { @age(id) > 0 }
+
+// The cords that are made this year, and so have to be paid for.
+pub fn Wear.new_cords(self, design: Design) -> List<Cord> {
+  design.ids().filter(id => not @is_kept(id)).map(id => design.cord(id))
+}
+
+pub fn Wear.bill(self, design: Design) -> Bill { Bill(@new_cords(design), design.sag) }
 
 pub fn Wear.breaks_in(self, role: Role) -> List<Break> {
   @breaks.filter(event => event.role == role).map(event => event.broken)
