@@ -18,8 +18,11 @@ pub table Role | label: Str {
   handrail     | "Handrail"
 }
 
+pub Role is Json
+
 // One cord of a bridge.
 pub data CordId { role: Role, index: Size }
+pub CordId is Json
 
 // A regular way to lay out joins, which the player can then move one at a time.
 pub data Pattern { overlap: Overlap, stagger: Stagger }

@@ -2,8 +2,9 @@ import random
 import ./bridge
 import ./cord { Span, fitted_join }
 import ./crossing { Crossing, Event }
-import ./design { Design, Pattern, Rope }
+import ./design { CordId, Design, Pattern, Rope }
 import ./gorges { Gorge }
+import ./upkeep { Laid, Past, Years }
 
 // Any rope that the sliders can lay, with up to twelve of its joins then changed by hand.
 fn drawn_rope(span: Span, seed: Int, is_careful: Bool) -> Rope {
@@ -63,4 +64,49 @@ test "the drawn crossings end in every way, and break in every kind of place" {
 
 fn is_in_spray(crossing: Crossing, event: Event) -> Bool {
   bridge.is_wet(crossing.gorge, crossing.design.sag, event.role, event.broken.spot.mark)
+}
+
+// A gorge's first design with another floor.
+pub fn with_floor(gorge: Gorge, cords: Int, stagger: Int, overlap: Int = 3) -> Design {
+  Design { ..gorge.first_design(), floor: Rope(gorge.span, cords, 26, Pattern { overlap, stagger }) }
+}
+
+// The year after `past`, with some cords renewed. They're numbered from 1, as on the page.
+pub fn renewing(gorge: Gorge, past: Past, floor: [Int], handrail: [Int] = []) -> Laid {
+  years = Years.of(gorge, past) else panic("a year didn't hold")
+  var laid = years.lay([])
+  for number in floor { laid = years.switch(laid, CordId { role: :floor, index: number - 1 }) }
+  for number in handrail { laid = years.switch(laid, CordId { role: :handrail, index: number - 1 }) }
+
+  laid
+}
+
+pub fn next_year(gorge: Gorge, past: Past, floor: [Int], handrail: [Int] = []) -> Past {
+  chosen = renewing(gorge, past, floor, handrail: handrail).renewals()
+  Past { ..past, renewals: past.renewals + [chosen] }
+}
+
+pub fn played_out(gorge: Gorge, laid: Laid) -> Crossing {
+  var crossing = Crossing(gorge, laid.design, wear: laid.wear)
+  crossing.finish()
+  crossing
+}
+
+pub fn sent(gorge: Gorge, past: Past, floor: [Int], handrail: [Int] = []) -> Crossing {
+  played_out(gorge, renewing(gorge, past, floor, handrail: handrail))
+}
+
+// Six years at Little Brook, for 66 bundles. The seventh needs a new handrail, for 18.
+pub fn six_years_at_the_brook() -> Past {
+  brook = gorges.all[0]
+  idle = Past { first: with_floor(brook, 4, 3), renewals: [[], []] }
+  next_year(brook, next_year(brook, next_year(brook, idle, [4]), [1, 2, 3]), [])
+}
+
+pub fn great_river_on_251() -> Design {
+  Design {
+    floor: Rope(56, 10, 22, Pattern { overlap: 3, stagger: 4 }),
+    handrail: Rope(56, 4, 18, Pattern { overlap: 4, stagger: 4 }),
+    sag: 11,
+  }
 }
