@@ -23,7 +23,10 @@ pub fn Scene.draw(self, pen: Pen, time: F64) {
     landscape.backdrop(pen, @gorge, time)
     landscape.spray(pen, stage, @gorge, time)
     landscape.cliffs(pen, stage)
-    ropework.spare_bundles(pen, @gorge.bundles - stock.bundles_for(Bill(@design.cords(), @design.sag).total_mm()))
+    ropework.spare_bundles(
+      pen,
+      @gorge.bundles - stock.bundles_for(Bill(@design.cords(), @design.sag).total_mm()),
+    )
     if @wreck is some(wreck) { @draw_fall(pen, wreck) } else { @draw_crossing(pen, time) }
     landscape.river(pen, time)
   })

@@ -2,9 +2,9 @@ import random
 import ./bridge
 import ./cord { Span, fitted_join }
 import ./crossing { Crossing, Event }
-import ./design { CordId, Design, Pattern, Rope }
+import ./design { CordId, Design, Pattern, Role, Rope }
 import ./gorges { Gorge }
-import ./upkeep { Laid, Past, Years }
+import ./upkeep { Laid, Past, Renewal, Years }
 
 // Any rope that the sliders can lay, with up to twelve of its joins then changed by hand.
 fn drawn_rope(span: Span, seed: Int, is_careful: Bool) -> Rope {
@@ -45,6 +45,55 @@ pub fn drawn_crossing(gorge: Gorge, seed: Int) -> Crossing {
   crossing
 }
 
+// A few cords, of which half have a join changed.
+fn drawn_renewals(design: Design, seed: Int) -> List<Renewal> {
+  var rng = random.new(seed), renewals = List<Renewal>()
+  in_ten = 1 + rng.below(8)
+  for id in design.ids() {
+    if rng.below(10) >= in_ten { continue }
+    var cord = design.cord(id)
+    join = cord.joins[rng.below(cord.joins.size)]
+    moved = fitted_join(cord.span, join.from + rng.below(5) - 2, 2 + rng.below(4))
+    if rng.below(2) == 0 { cord = cord.with_join_changed(join, moved) }
+    renewals.push(Renewal { id, cord })
+  }
+
+  renewals
+}
+
+// One try at a later year.
+pub data Attempt { renewals: List<Renewal>, played: Crossing }
+
+// A drawn design that holds, and up to ten tries at its later years, with grass for anything.
+pub fn drawn_upkeep(gorge: Gorge, seed: Int) -> (Design, List<Attempt>) {
+  rich = Gorge { ..gorge, bundles: 999, harvest: 999 }
+  var rng = random.new(seed), attempts = List<Attempt>()
+  var first = drawn_crossing(gorge, seed)
+  while first.outcome != :crossed { first = drawn_crossing(gorge, rng.below(1_000_000_000)) }
+
+  var past = Past { first: first.design }
+  for _ in 0..10 {
+    years = Years.of(rich, past) else break
+    renewals = drawn_renewals(years.lay([]).design, rng.below(1_000_000_000))
+    played = played_out(rich, years.lay(renewals))
+    attempts.push(Attempt { renewals, played })
+    if played.outcome == :crossed { past.renewals.push(renewals) }
+  }
+
+  (first.design, attempts)
+}
+
+test "the drawn upkeeps reach year 7, and both hold and fall on old breaks" {
+  set_time_limit(120s)
+  tries = List
+    .filled_by(12, seed => drawn_upkeep(gorges.all[3], seed).1)
+    .flat_map(it => it.map(each_try => each_try.played))
+  scarred = tries.filter(it => it.wear.breaks.size >= 2)
+  expect tries.any(it => it.wear.year == 7 and it.outcome == :crossed)
+  expect scarred.any(it => it.outcome == :crossed and not it.events.is_empty())
+  expect Role.all.all(role => scarred.any(it => it.outcome == :parted(role)))
+}
+
 test "the drawn crossings end in every way, and break in every kind of place" {
   set_time_limit(120s)
   var crossings = List<Crossing>()
@@ -68,15 +117,23 @@ fn is_in_spray(crossing: Crossing, event: Event) -> Bool {
 
 // A gorge's first design with another floor.
 pub fn with_floor(gorge: Gorge, cords: Int, stagger: Int, overlap: Int = 3) -> Design {
-  Design { ..gorge.first_design(), floor: Rope(gorge.span, cords, 26, Pattern { overlap, stagger }) }
+  Design {
+    ..gorge.first_design(),
+    floor: Rope(gorge.span, cords, 26, Pattern { overlap, stagger }),
+  }
 }
 
 // The year after `past`, with some cords renewed. They're numbered from 1, as on the page.
 pub fn renewing(gorge: Gorge, past: Past, floor: [Int], handrail: [Int] = []) -> Laid {
   years = Years.of(gorge, past) else panic("a year didn't hold")
   var laid = years.lay([])
-  for number in floor { laid = years.switch(laid, CordId { role: :floor, index: number - 1 }) }
-  for number in handrail { laid = years.switch(laid, CordId { role: :handrail, index: number - 1 }) }
+  for number in floor {
+    laid = years.switch(laid, CordId { role: :floor, index: number - 1 })
+  }
+
+  for number in handrail {
+    laid = years.switch(laid, CordId { role: :handrail, index: number - 1 })
+  }
 
   laid
 }

@@ -1,18 +1,19 @@
-// A slow, plain version of a whole crossing. It keeps its own figures and its own code on purpose,
-// and borrows only the grass's thickness and the statics, which have their own tests.
+// A slow, plain version of a whole crossing, and of the years. It keeps its own figures and its own
+// code on purpose, and borrows only the grass's thickness and the statics, which have their own
+// tests.
 import ./bridge
 import ./cable { Break, Spot }
 import ./crossing { Event, Outcome }
 import ./design { Design, Role }
 import ./gorges { Gorge, Traveler }
 import ./hanging { Weight }
-import ./helpers { drawn_crossing }
+import ./helpers { drawn_crossing, drawn_upkeep }
 import ./section { Failure }
 
 // One strand at one mark. Its share of the pull is in millionths.
 data Fiber { limit: Int, failure: Failure, stiffness: Int, share: Int = 0, holds: Bool = true }
 
-fn fiber_at(gorge: Gorge, design: Design, role: Role, spot: Spot) -> Fiber {
+fn fiber_at(gorge: Gorge, design: Design, role: Role, spot: Spot, age: Int) -> Fiber {
   rope = if role == :floor { design.floor } else { design.handrail }
 
   // A parabola is 4x(L - x)/L times its sag below the banks.
@@ -24,12 +25,13 @@ fn fiber_at(gorge: Gorge, design: Design, role: Role, spot: Spot) -> Fiber {
   overlap = joins.filter(it => 0 <= spot.mark - it.from < it.overlap).sum(it => it.overlap)
   percent = if overlap > 0 { 62 } else { bridge.thickness(gorge, role, spot) }
   dry = (600 - 18 * rope.twist * rope.twist / 100) * percent
-  strength = if is_wet { dry * 80 / 100 } else { dry }
+  left = 100 - 10 * age
+  strength = (if is_wet { dry * 80 / 100 } else { dry }) * left / 100
   if overlap == 0 {
     return Fiber { limit: strength, failure: :snapped, stiffness: 5 }
   }
 
-  grip = overlap * rope.twist * (if is_wet { 220 } else { 340 })
+  grip = overlap * rope.twist * (if is_wet { 220 } else { 340 }) * left / 100
   failure: Failure = if grip < strength { :slipped } else { :snapped }
   Fiber { limit: min(grip, strength), failure, stiffness: 3 }
 }
@@ -42,10 +44,13 @@ fn share_out(edit cut: List<Fiber>, amount: Int, weights: [Int]) {
   }
 }
 
-fn new_cuts(gorge: Gorge, design: Design, role: Role) -> List<List<Fiber>> {
+fn new_cuts(gorge: Gorge, design: Design, role: Role, ages: [Int]) -> List<List<Fiber>> {
   count = 3 * (if role == :floor { design.floor } else { design.handrail }).cords.size
   List.filled_by(gorge.span, mark => {
-    var cut = List.filled_by(count, strand => fiber_at(gorge, design, role, Spot { mark, strand }))
+    var cut = List.filled_by(
+      count,
+      strand => fiber_at(gorge, design, role, Spot { mark, strand }, ages[strand / 3]),
+    )
     weights = cut.map(fiber => fiber.stiffness)
     share_out(edit cut, 1_000_000, weights)
     cut
@@ -117,8 +122,25 @@ fn pulls_at(gorge: Gorge, design: Design, role: Role, steps: Int) -> List<Int> {
   hanging.hang(gorge.span, design.sag, own_grams, weights).pulls.map(pull => Int(pull))
 }
 
-fn play(gorge: Gorge, design: Design) -> (Outcome, Int, List<Event>) {
-  var cables = Role.all.map(role => new_cuts(gorge, design, role)), events = List<Event>()
+// A bridge, with the ages of each cable's cords and the breaks of earlier years.
+data Standing { design: Design, ages: List<List<Int>>, breaks: List<Event> = [] }
+
+fn as_new(design: Design) -> Standing {
+  Standing { design, ages: [List.filled(10, 0), List.filled(10, 0)] }
+}
+
+fn give_way(edit cuts: List<List<Fiber>>, spot: Spot) {
+  for mark in 0..cuts.size {
+    if (mark - spot.mark).abs() <= 4 { go_slack(edit cuts[mark], spot.strand) }
+  }
+}
+
+fn play(gorge: Gorge, standing: Standing) -> (Outcome, Int, List<Event>) {
+  design = standing.design
+  var cables = Role.all.map(role => new_cuts(gorge, design, role, standing.ages[Int(role)]))
+  for event in standing.breaks { give_way(edit cables[Int(event.role)], event.broken.spot) }
+
+  var events = List<Event>()
   last_step = 2 * gorge.span + 6 * gorge.party.size
   for steps in 1..=last_step {
     for role in [Role.floor, Role.handrail] {
@@ -126,10 +148,7 @@ fn play(gorge: Gorge, design: Design) -> (Outcome, Int, List<Event>) {
       pulls = pulls_at(gorge, design, role, steps)
       while next_break(cuts, pulls) is some(broken) {
         events.push(Event { steps, role, broken })
-        for mark in 0..gorge.span {
-          if (mark - broken.spot.mark).abs() <= 4 { go_slack(edit cuts[mark], broken.spot.strand) }
-        }
-
+        give_way(edit cuts, broken.spot)
         if cuts.any(cut => cut.all(it => not it.holds)) { return (:parted(role), steps, events) }
       }
     }
@@ -142,8 +161,37 @@ test "at any gorge, a crossing goes break for break as the plain model's does" (
   set_time_limit(120s)
   for gorge in gorges.all {
     played = drawn_crossing(gorge, seed)
-    (outcome, steps, events) = play(gorge, played.design)
+    (outcome, steps, events) = play(gorge, as_new(played.design))
     expect played.events == events
     expect played.outcome == outcome and played.steps == steps
+  }
+}
+
+test "each try at a later year goes and costs as the plain model's does" (seed: u32) {
+  set_time_limit(180s)
+
+  // Great River is left out, since hardly any drawn design holds there.
+  gorge = gorges.all[seed % 5]
+  (first, attempts) = drawn_upkeep(gorge, seed)
+  var last = as_new(first)
+  last.breaks = play(gorge, last).2
+  for attempt in attempts {
+    var year = copy last, marks = 0
+    year.ages = year.ages.map(ages => ages.map(age => age + 1))
+    for renewal in attempt.renewals {
+      (role, index) = (renewal.id.role, renewal.id.index)
+      year.design.rope(role).cords[index] = renewal.cord
+      year.ages[Int(role)][index] = 0
+      year.breaks.retain(it => it.role != role or it.broken.spot.strand / 3 != index)
+      marks += gorge.span + renewal.cord.joins.sum(join => join.overlap)
+    }
+
+    (outcome, steps, events) = play(gorge, year)
+    played = attempt.played
+    expect played.design == year.design and played.events == events
+    expect played.outcome == outcome and played.steps == steps
+    mark_mm = 500 + (500 * 8 * first.sag * first.sag).ceil_div(30_000)
+    expect played.score() == (marks * mark_mm).ceil_div(2000)
+    if outcome == :crossed { last = Standing { ..year, breaks: year.breaks + events } }
   }
 }

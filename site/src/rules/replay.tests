@@ -2,7 +2,7 @@ import ./cord { Join }
 import ./design { Design, Pattern, Role }
 import ./gorges { Gorge, Traveler }
 import ./grass { Twist }
-import ./helpers { drawn_crossing }
+import ./helpers { drawn_crossing, drawn_upkeep }
 
 test "a replay shows the very breaks that happened" (twist: Twist, pattern: Pattern) {
   set_time_limit(120s)
@@ -25,6 +25,11 @@ test "at any gorge, the frames lead from each new cable to the one that was left
   for gorge in gorges.all { check_frames(drawn_crossing(gorge, seed)) }
 }
 
+test "in a later year, the frames start from the worn cables and their old breaks" {
+  set_time_limit(120s)
+  for attempt in drawn_upkeep(gorges.all[3], each(0..4)).1 { check_frames(attempt.played) }
+}
+
 test "a frame still has a break that came long before" {
   // One short join slips under the children, and the llamas finish the floor off.
   party = List.filled(20, Traveler.child) + List.filled(8, Traveler.llama)
@@ -38,12 +43,15 @@ test "a frame still has a break that came long before" {
 }
 
 fn check_frames(crossing: Crossing) {
-  var cables = Role.all.map(role => bridge.make_cable(crossing.gorge, crossing.design, role))
+  var cables = Role.all.map(
+    role => bridge.standing_cable(crossing.gorge, crossing.design, crossing.wear, role)
+  )
   for index, event in crossing.events {
     shown = frame(crossing, index)
     expect shown.event == event and shown.rope == crossing.design.rope(event.role)
     expect shown.before == cables[Int(event.role)]
-    expect shown.earlier.size == crossing.events[..index].count(it => it.role == event.role)
+    so_far = crossing.wear.breaks + crossing.events[..index]
+    expect shown.earlier.size == so_far.count(it => it.role == event.role)
     check_break(shown)
     cables[Int(event.role)] = shown.after
   }
