@@ -4,6 +4,8 @@ import ./cable { Cable }
 import ./design { Design, Role }
 import ./gorges { Gorge }
 import ./grass { Force }
+import ./section { cord_of, full_strain }
+import ./wear { Wear }
 
 // How hard one mark is pulled, and the most that it bears before a strand there gives way.
 pub data Margin { mark: Size, bears: Int, pull: Force }
@@ -19,7 +21,20 @@ pub fn margins(cable: Cable, pulls: [Force]) -> List<Margin> {
 }
 
 // The mark that has the least to spare at its worst moment.
-pub fn tightest(gorge: Gorge, design: Design, role: Role) -> Margin {
-  all = margins(bridge.make_cable(gorge, design, role), bridge.peak_pulls(gorge, design, role))
+pub fn tightest(gorge: Gorge, design: Design, wear: Wear, role: Role) -> Margin {
+  cable = bridge.standing_cable(gorge, design, wear, role)
+  all = margins(cable, bridge.peak_pulls(gorge, design, role))
   all.min_by(margin => margin.bears - margin.pull) else panic("a cable has marks")
+}
+
+// The cords that have a strand which these pulls overload.
+pub fn overloaded_cords(cable: Cable, pulls: [Force]) -> Set<Size> {
+  var cords = Set<Size>()
+  for mark, section in cable.sections {
+    for strand in 0..section.strands.size {
+      if section.strain(strand, pulls[mark]) > full_strain { cords.add(cord_of(strand)) }
+    }
+  }
+
+  cords
 }

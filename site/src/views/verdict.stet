@@ -5,6 +5,7 @@ import ../outing
 import ../rules/crossing { Crossing }
 import ../rules/design { Role }
 import ../rules/forecast
+import ../rules/wear { Wear }
 import ../words
 import ../workshop
 import ./magnifier { Magnifier }
@@ -77,7 +78,7 @@ view Forecast() {
   </div>
   <ul class="forecast" aria-label="Forecast">
     for role in Role.all {
-      margin = forecast.tightest(workshop.gorge, workshop.design, role)
+      margin = forecast.tightest(workshop.gorge, workshop.design, Wear(), role)
       <li class.over={margin.is_short()}>{words.margin(role, margin)}</li>
     }
     if workshop.gorge.balker(workshop.design.sag) is some(balker) {
