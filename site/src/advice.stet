@@ -11,6 +11,7 @@ import ./words
 
 pub fn after(crossing: Crossing) -> Text? {
   match try crossing.outcome {
+    :crossed if crossing.wear.year > 1 => none
     :crossed => next_target(crossing.gorge, crossing.score())
     :refused(_) => none
     :parted(_) => {
@@ -31,6 +32,11 @@ fn next_target(gorge: Gorge, score: Int) -> Text {
 
 // The cause of a break, and what can be done about it.
 fn diagnosis(crossing: Crossing, event: Event) -> Text {
+  age = crossing.wear.age(event.cord())
+  if age > 0 {
+    return "Cord {event.cord().index + 1} is {words.age(age)}. Renew it."
+  }
+
   spot = event.broken.spot
   cords = crossing.design.rope(event.role).cords
   is_in_join = cords[cord_of(spot.strand)].join_at(spot.mark) is not none
@@ -79,15 +85,18 @@ data Leeway {
 fn Leeway.new(crossing: Crossing, event: Event) -> Leeway {
   (rope, sag, spot) = (crossing.design.rope(event.role), crossing.design.sag, event.broken.spot)
   join = rope.cords[cord_of(spot.strand)].join_at(spot.mark)
+  has_sliders = crossing.wear.year == 1
   Leeway {
-    add_cord: CordCount.of(rope.cords.size + 1) is not none,
-    tighten: Twist.of(rope.twist + 1) is not none,
-    loosen: Twist.of(rope.twist - 1) is not none,
+    add_cord: has_sliders and CordCount.of(rope.cords.size + 1) is not none,
+    tighten: has_sliders and Twist.of(rope.twist + 1) is not none,
+    loosen: has_sliders and Twist.of(rope.twist - 1) is not none,
     lengthen: join is some(it) and Overlap.of(it.overlap + 1) is not none,
-    stagger: Stagger.of(rope.pattern.stagger + 1) is not none,
+    stagger: has_sliders and Stagger.of(rope.pattern.stagger + 1) is not none,
     cover: fitted_join(crossing.gorge.span, spot.mark, 1).covers(spot.mark),
-    raise: Sag.of(sag - 1) is not none,
-    lower: Sag.of(sag + 1) is some(deeper) and crossing.gorge.balker(deeper) is none,
+    raise: has_sliders and Sag.of(sag - 1) is not none,
+    lower: has_sliders
+      and Sag.of(sag + 1) is some(deeper)
+      and crossing.gorge.balker(deeper) is none,
   }
 }
 

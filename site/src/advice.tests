@@ -1,8 +1,9 @@
 import ./rules/cable { Break, Spot }
-import ./rules/cord { Span }
+import ./rules/cord { Join, Span }
 import ./rules/design { Design, Pattern, Role, Rope }
 import ./rules/gorges { Traveler }
-import ./rules/helpers { drawn_crossing }
+import ./rules/helpers { drawn_crossing, drawn_upkeep, played_out, renewing, sent, with_floor }
+import ./rules/upkeep { Past }
 
 const brook = gorges.all[0]
 
@@ -189,6 +190,13 @@ table remedies_for(cause: Str) -> List<Text> {
 // Whether a player could do as they're told, with the page's controls and this party.
 fn can_follow(told: Str, crossing: Crossing, event: Event) -> Bool {
   (rope, sag, spot) = (crossing.design.rope(event.role), crossing.design.sag, event.broken.spot)
+  if crossing.wear.year > 1 {
+    if told == "drag them apart" { return true }
+    if told is not "more overlap" | "cover that spot with a join" | "build it stronger there" {
+      return false
+    }
+  }
+
   match told {
     "add a cord" | "another cord" => rope.cords.size < 10
     "less twist" => rope.twist > 10
@@ -329,6 +337,51 @@ test "whatever the floor, the place that's named is bare, and no cause of it is 
     expect bare.any(mark => said[0].ends_with(" at {place(mark)}"))
     if first.role == :floor and bare.any(mark => (mark - first.broken.spot.mark).abs() <= 4) {
       expect not said[1].contains("didn't cause")
+    }
+  }
+}
+
+test "a collapse that began in a kept cord is put down to its age" {
+  expect verdict(sent(brook, Past { first: with_floor(brook, 3, 3) }, [])) == [
+    "The floor cable parted at 7.0 m",
+    "9 breaks in all.",
+    "The collapse began with the first break, when floor strand 1a slipped at 7.0 m. "
+      + "Cord 1 is a year old. Renew it.",
+  ]
+
+  idle = Past { first: with_floor(brook, 4, 3), renewals: [[], [], []] }
+  expect cause_and_remedies(sent(brook, idle, [1, 2, 3])) == "Cord 4 is 4 years old. Renew it."
+}
+
+test "a renewed cord that slips is offered more overlap, and neither twist nor renewal" {
+  var laid = renewing(brook, Past { first: with_floor(brook, 3, 3) }, [1, 2, 3])
+  was = Join { from: 13, overlap: 3 }
+  laid.design.floor = laid.design.floor.with_join_changed(0, was, Join { ..was, overlap: 1 })
+  crossing = played_out(brook, laid)
+  said = verdict(crossing)
+  expect crossing.stock.twisted_mm.sum() == 34_438 and said[0] == "The floor cable parted at 4.5 m"
+  expect said[2].ends_with("floor strand 1a slipped at 6.5 m. A join let go. Give it more overlap.")
+}
+
+test "in a later year, a kept cord is to be renewed, and no remedy for another needs a slider" {
+  set_time_limit(120s)
+  gorge = gorges.all[each(0..5)]
+  for attempt in drawn_upkeep(gorge, each(0, 1)).1 {
+    crossing = attempt.played
+    for id in crossing.design.ids() {
+      is_renewed = attempt.renewals.any(it => it.id == id)
+      for mark in 0..gorge.span {
+        spot = Spot { mark, strand: 3 * id.index + mark % 3 }
+        failure = crossing.cable(id.role).sections[mark].strands[spot.strand].failure()
+        event = Event {
+          steps: 1,
+          role: id.role,
+          broken: Break { spot, failure, load: 2, limit: 1 },
+        }
+
+        expect diagnosis(crossing, event).ends_with(" old. Renew it.") != is_renewed
+        if is_renewed { check_advice(crossing, id.role, spot, failure) }
+      }
     }
   }
 }

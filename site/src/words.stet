@@ -6,6 +6,7 @@ import ./rules/crossing { Crossing, Event }
 import ./rules/design { Role, mark_cm }
 import ./rules/forecast { Margin }
 import ./rules/gorges { Gorge, Traveler }
+import ./rules/grass { Age }
 import ./rules/replay { Frame }
 import ./rules/section { cord_of, strands_per_cord }
 
@@ -43,6 +44,14 @@ pub fn join(cord: Size, join: Join) -> Text {
 pub fn needed(cord: Size, join: Join) -> Text {
   "Cord {cord + 1} needs its join at {metres(join.from)}. "
     + "Without it, a length would be over {metres(longest_length)}."
+}
+
+pub fn age(years: Age) -> Text {
+  match years {
+    0 => "new"
+    1 => "a year old"
+    else => "{years} years old"
+  }
 }
 
 // Strands are named by their cord and a letter, as in 2b.
