@@ -3,6 +3,7 @@ import test_tabs { BrowserTab, css }
 import ./helpers { bring_back, cross, open_game, slide }
 import ./rules/crossing { Crossing }
 import ./rules/design { Pattern, Rope }
+import ./rules/helpers as drawn
 
 with test_tabs
 
@@ -181,4 +182,29 @@ test "a score stays if its design is damaged, and has no button until it's match
     cross(tab)
     expect tab.is_visible("Your best: 36") and tab.is_disabled(bring_back)
   }
+}
+
+test "an upkeep or a total that can't be read is dropped, and nothing else is" {
+  var played = Saved { scores: Map.of(gorges.all, gorge => (gorge.name, 42)) }
+  played.designs["Little Brook"] = on_36()
+  played.upkeeps["Little Brook"] = Upkeep { past: drawn.six_years_at_the_brook() }
+  played.upkeeps["Dry Year"] = Upkeep { past: upkeep.Past { first: marked_design(3) } }
+  played.totals["Little Brook"] = 84
+  played.totals["Dry Year"] = 400
+  text = json.encode(played)
+  expect read_saved(text) == played
+
+  var less_upkeep = copy played, less_total = copy played
+  _ = less_upkeep.upkeeps.swap_remove("Little Brook")
+  _ = less_total.totals.swap_remove("Little Brook")
+  expect read_saved(text.replace(`"role":"floor"`, `"role":"roof"`)) == less_upkeep
+  expect read_saved(text.replace(`:84`, `:"few"`)) == less_total
+  expect read_saved(text.replace(`"upkeeps":`, `"upkeeps":7,"was":`))
+    == Saved { ..played, upkeeps: Map() }
+}
+
+test "a later year is never a best score" {
+  var save = Saved {}
+  save.note(drawn.sent(gorges.all[0], drawn.six_years_at_the_brook(), [], handrail: [1, 2, 3]))
+  expect save == Saved {}
 }
