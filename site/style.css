@@ -44,6 +44,7 @@ main { display: grid; grid-template-columns: minmax(0, 1fr) 336px; gap: 12px; pa
 .panel { padding: 12px 14px }
 
 .valley { position: relative; overflow: hidden }
+.year { position: absolute; top: 6px; left: 6px; padding: 1px 9px; border-radius: 8px; background: #1b1411c0; font: 700 0.95rem/1.4 var(--font-heading) }
 .story { padding: 7px 14px; font-size: 0.82rem; color: var(--faint) }
 .story b { color: var(--cream); font-weight: 500 }
 
@@ -54,6 +55,32 @@ main { display: grid; grid-template-columns: minmax(0, 1fr) 336px; gap: 12px; pa
 .slider span { grid-area: 1 / 1 }
 .slider b { grid-area: 1 / 2; color: var(--straw); font-variant-numeric: tabular-nums }
 .slider input { grid-column: 1 / -1; width: 100%; height: 22px; min-height: 0; accent-color: var(--straw) }
+
+/* In an upkeep the sliders only show what was built, so they make room for the switches. */
+.fixed .slider { grid-template-columns: 4.5em 1fr 3em; align-items: center; margin-top: 0; font-size: 0.8rem }
+.fixed .slider small { display: none }
+.fixed .slider input { grid-area: 1 / 2; height: 18px }
+.fixed .slider b { grid-area: 1 / 3; text-align: right; color: var(--faint) }
+.controls.fixed [role=tabpanel] { padding: 0; border: 0 }
+
+.renewals { display: grid; grid-template-columns: repeat(auto-fill, minmax(136px, 1fr)); gap: 4px; min-width: 0; margin: 6px 0 8px; padding: 0; border: 0 }
+.renewals legend { margin: 0 0 4px; padding: 0; font-size: 0.9rem }
+.renewals legend svg { display: inline-block; margin-left: 6px; vertical-align: -2px }
+.renewals label { display: flex; align-items: center; gap: 7px; min-height: 40px; margin: 0; padding: 0 6px; border: 1px solid var(--edge); border-radius: 8px; font-size: 0.85rem; line-height: 1.15; cursor: pointer }
+.renewals label > span { flex: 1 }
+.renewals input { flex: none; margin: 0 }
+.renewals label small { display: block }
+.renewals small { font-size: 0.72rem; white-space: nowrap; color: var(--faint) }
+.renewals .over { border-color: var(--alarm); color: var(--alarm) }
+
+.years { padding-block: 8px }
+.years header { display: flex; flex-wrap: wrap; align-items: center; gap: 4px }
+.years dl { display: grid; grid-template-columns: repeat(7, 1fr) auto; gap: 2px; margin: 6px 0 0; text-align: center; font-variant-numeric: tabular-nums }
+.years dl div { border-radius: 6px }
+.years dt { font-size: 0.72rem; color: var(--faint) }
+.years dd { margin: 0; font-size: 0.9rem }
+.years .now { background: var(--edge) }
+.years .total { padding-left: 6px; font-weight: 700; color: var(--straw) }
 
 .ledger { display: grid; grid-template-columns: 1fr auto; gap: 7px 0; font-size: 0.82rem; color: var(--faint); --fill: var(--straw) }
 .ledger :is(.cost, .gauge, .targets) { grid-column: 1 / -1 }
@@ -102,6 +129,9 @@ h2 { margin: 0 auto 0 0; font: 700 1.15rem/1.3 var(--font-heading); color: var(-
 .verdict p { margin-top: 4px; font-size: 0.85rem; line-height: 1.4 }
 .verdict [role=status]:not(:has(*)) { position: absolute }
 .verdict > .primary { position: sticky; bottom: 8px; margin-top: auto; min-height: 44px; font-size: 1rem; font-weight: 600 }
+.onward { display: flex; flex-wrap: wrap; gap: 8px }
+.onward button { flex: 1 0 auto; padding-inline: 8px }
+.next-year { border-color: var(--straw); background: #e6c06922; color: var(--straw) }
 .magnify { border-color: #4fc1b4; background: #4fc1b422; color: #b8f3ea }
 
 dialog { background: var(--panel); color: var(--cream) }
@@ -139,6 +169,7 @@ h2 .tassels { float: right; width: 60px; height: 24px }
   main { grid-template-columns: minmax(0, 1fr) }
   .tools { display: grid; grid-template-columns: 1fr 1fr }
   .controls { grid-row: span 2 }
+  .controls.fixed { grid-row: span 3 }
   nav { order: 1; width: 100%; margin-bottom: 8px }
   h1 { padding: 10px 0 4px }
 }
@@ -148,7 +179,7 @@ h2 .tassels { float: right; width: 60px; height: 24px }
   .game > header, main { padding-inline: 8px }
   h1 { font-size: 1.25rem }
   .tools { display: contents }
-  .controls { grid-row: auto }
+  .controls, .controls.fixed { grid-row: auto }
   .legend .swipe { display: block; width: 100%; color: var(--straw) }
   .workbench h2 { width: 100% }
   .workbench header { min-height: 94px; column-gap: 4px; align-content: space-between; justify-content: end }

@@ -10,6 +10,7 @@ import ./views/tassels { Tassels }
 import ./views/valley { Valley }
 import ./views/verdict { Verdict }
 import ./views/workbench { Workbench }
+import ./views/years { Years }
 import ./workshop
 
 view Page() {
@@ -21,7 +22,12 @@ view Page() {
     </header>
     <main>
       <div class="pictures"><Valley/><Workbench/></div>
-      <div class="tools"><Controls/><Ledger/><Verdict/></div>
+      <div class="tools">
+        <Controls/>
+        <Ledger/>
+        <Verdict/>
+        if workshop.is_in_upkeep { <Years/> }
+      </div>
     </main>
     <toasts.ToastList/>
     <tooltips.Tooltips/>

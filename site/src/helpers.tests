@@ -36,3 +36,26 @@ pub fn cross(tab: BrowserTab) {
   tab.click("Send them across")
   tab.click("Skip to the end")
 }
+
+// Builds Little Brook's floor of some cords, staggered by 1.5 m, and opens its year 2.
+pub fn keep_standing(tab: BrowserTab, cords: Int) {
+  slide(tab, "Cords", cords)
+  slide(tab, "Stagger", 3)
+  cross(tab)
+  tab.click("Keep it standing")
+}
+
+// Flips the switches of some cords of the cable that's on the bench.
+pub fn renew(tab: BrowserTab, cable: Str, numbers: [Int]) {
+  for number in numbers { tab.click("Renew {cable} cord {number}") }
+}
+
+pub fn pass_year(tab: BrowserTab) {
+  cross(tab)
+  tab.click("Next year")
+}
+
+// Each year's bundles, and then their total.
+pub fn years(tab: BrowserTab) -> Text { tab.texts(css(".years dd")).join(" ") }
+
+pub fn verdict(tab: BrowserTab) -> List<Text> { tab.texts(css("[role=status] :is(h2, p)")) }

@@ -25,6 +25,7 @@ pub live is_walking = @crossing is not none and @outcome is none
 tested claim if @crossing is some(watched) {
   watched.gorge == workshop.gorge
     and watched.design == workshop.design
+    and watched.wear == workshop.wear
     and watched.score() == workshop.bundles
 }
 
@@ -36,7 +37,7 @@ live last_step = F64(bridge.steps_to_cross(workshop.gorge) + steps_to_gather)
 pub fn send() {
   workshop.settle()
   dismiss()
-  @crossing = Crossing(workshop.gorge, workshop.design) catch _ {
+  @crossing = Crossing(workshop.gorge, workshop.design, wear: workshop.wear) catch _ {
     panic("nobody can be sent while the village is short")
   }
 }

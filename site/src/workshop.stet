@@ -3,31 +3,53 @@ import extra/undo
 import ./outing
 import ./rules/cord { Join }
 import ./rules/crossing
-import ./rules/design { Bill, Design, Role, Rope, Sag }
+import ./rules/design { CordId, Design, Role, Rope, Sag }
 import ./rules/gorges { Gorge }
 import ./rules/stock
+import ./rules/upkeep { Laid, Past, Upkeep, Years }
 import ./saves
 
 pub type Control = cords | twist | overlap | stagger | sag | join
 
 pub var gorge = saves.last_visited()
 pub var role = Role.floor
-pub var design = saves.design_for(@gorge)
 
-// The design as it was before the gesture that's under way. Each moment of a drag starts again from
+// Playing the earlier years again is slow, so it depends on nothing that changes within a year.
+live saved_upkeep = saves.upkeep_for(@gorge)
+live past = @saved_upkeep?.past
+live years = @past.map(past => Years.of(@gorge, past)) else none
+
+// An upkeep that's damaged has no open year, which leaves the gorge's own design.
+live open_year: Laid? = if @years is some(years) and @saved_upkeep is some(saved) {
+  years.checked_lay(saved.chosen)
+} else {
+  none
+}
+
+live kept = @open_year else Laid { design: saves.design_for(@gorge) }
+
+var laid = @kept
+
+// The bridge as it was before the gesture that's under way. Each moment of a drag starts again from
 // this, so dragging back loses nothing, and the whole drag is one step to undo.
-var settled = @design
+var settled = @laid
 var in_hand: Control? = none
-var history = undo.History<Design>.new()
+var history = undo.History<Laid>.new()
 
-live kept = saves.design_for(@gorge)
+// Every change starts from the bridge that's saved, so that keeping it erases nobody's work.
+tested claim @settled == @kept
 
-// Every change starts from the design that's saved, so that keeping it erases nobody's work.
-tested claim @settled == saves.design_for(@gorge)
-
+pub live design = @laid.design
+pub live wear = @laid.wear
+pub live is_in_upkeep = @wear.year > 1
 pub live rope = @design.rope(@role)
-pub live bill = Bill(@design.cords(), @design.sag)
+pub live bill = @wear.bill(@design)
 pub live bundles = stock.bundles_for(@bill.total_mm())
+pub live in_stock = @gorge.stock_in(@wear.year)
+
+// Each year's bundles, up to those that this one would take.
+pub live spent = (@years?.spent() else []) + [@bundles]
+
 pub live can_undo = @history.can_undo()
 pub live can_redo = @history.can_redo()
 
@@ -56,10 +78,10 @@ task follow_other_tabs {
   if @kept != @settled { load() }
 }
 
-// The history goes too, since it's of another gorge, or would undo another tab's work.
+// The history goes too, since it's of another gorge or year, or would undo another tab's work.
 fn load() {
   show(@kept)
-  @settled = @design
+  @settled = @laid
   @history.clear()
 }
 
@@ -76,32 +98,58 @@ fn take_up(control: Control) {
 
 pub fn try_rope(control: Control, change: fn(Rope) -> Rope) {
   take_up(control)
-  var changed = copy @settled
+  var changed = copy @settled.design
   edit slot = changed.rope(@role)
   slot = change(slot)
-  show(changed)
+  try_design(changed)
 }
 
 pub fn try_sag(sag: Sag) {
   take_up(:sag)
-  show(Design { ..@settled, sag })
+  try_design(Design { ..@settled.design, sag })
 }
 
 pub fn bring_back_best() {
   settle()
-  show(@best else panic("the button is only there with a best design"))
+  try_design(@best else panic("the button is only there with a best design"))
   settle()
 }
 
+// In an upkeep, only the renewed cords are taken from the design, so nothing else can change.
+fn try_design(design: Design) {
+  tried = Laid { ..@settled, design }
+  show(if @is_in_upkeep { earlier_years().lay(tried.renewals()) } else { tried })
+}
+
+fn earlier_years() -> Years { @years else panic("there's no upkeep") }
+
+fn open_upkeep() -> Upkeep { @saved_upkeep else panic("there's no upkeep") }
+
+pub fn switch_cord(id: CordId) {
+  settle()
+  show(earlier_years().switch(@laid, id))
+  settle()
+}
+
+// These two follow a crossing that held, whose bridge is still on the bench.
+pub fn begin_upkeep() { turn_to(Upkeep { past: Past { first: @design } }) }
+
+pub fn next_year() { turn_to(open_upkeep().a_year_on()) }
+
+fn turn_to(upkeep: Upkeep) {
+  saves.keep_upkeep(@gorge, upkeep)
+  load()
+}
+
 // Any change to the design calls the party back, since their bridge is no longer the one shown.
-fn show(design: Design) {
-  if design != @design { outing.dismiss() }
-  @design = design
+fn show(laid: Laid) {
+  if laid != @laid { outing.dismiss() }
+  @laid = laid
 }
 
 // Ends a gesture, and keeps what it tried.
 pub fn settle() {
-  if @design == @settled { return }
+  if @laid == @settled { return }
   @history.record(@settled)
   keep()
 }
@@ -113,21 +161,25 @@ pub fn abandon(control: Control) {
 }
 
 pub fn has_settled(index: Size, join: Join) -> Bool {
-  @settled.rope(@role).cords.get(index) is some(cord) and cord.joins.has(join)
+  @settled.design.rope(@role).cords.get(index) is some(cord) and cord.joins.has(join)
 }
 
 pub fn go_back() {
   settle()
-  if @history.undo(edit @design) { keep() }
+  if @history.undo(edit @laid) { keep() }
 }
 
 pub fn go_forward() {
   settle()
-  if @history.redo(edit @design) { keep() }
+  if @history.redo(edit @laid) { keep() }
 }
 
 fn keep() {
   outing.dismiss()
-  @settled = @design
-  saves.keep_design(@gorge, @design)
+  @settled = @laid
+  if @is_in_upkeep {
+    saves.keep_upkeep(@gorge, Upkeep { ..open_upkeep(), chosen: @laid.renewals() })
+  } else {
+    saves.keep_design(@gorge, @design)
+  }
 }

@@ -1,10 +1,9 @@
 // The whole picture of the gorge.
 import ../rules/bridge
 import ../rules/crossing { Event }
-import ../rules/design { Bill, Design, Role }
+import ../rules/design { Design, Role }
 import ../rules/gorges { Gorge }
 import ../rules/hanging { Hang }
-import ../rules/stock
 import ./ink { Pen, ease }
 import ./landscape
 import ./party
@@ -13,7 +12,14 @@ import ./stage { Stage, bank_y, width }
 import ./wreck { Wreck }
 
 // `steps` is how far the party has walked, and `events` are the breaks so far.
-pub data Scene { gorge: Gorge, design: Design, steps: F64, events: List<Event>, wreck: Wreck? }
+pub data Scene {
+  gorge: Gorge,
+  design: Design,
+  spare_bundles: Int,
+  steps: F64,
+  events: List<Event>,
+  wreck: Wreck?,
+}
 
 pub fn Scene.draw(self, pen: Pen, time: F64) {
   stage = Stage(@gorge.span)
@@ -23,10 +29,7 @@ pub fn Scene.draw(self, pen: Pen, time: F64) {
     landscape.backdrop(pen, @gorge, time)
     landscape.spray(pen, stage, @gorge, time)
     landscape.cliffs(pen, stage)
-    ropework.spare_bundles(
-      pen,
-      @gorge.bundles - stock.bundles_for(Bill(@design.cords(), @design.sag).total_mm()),
-    )
+    ropework.spare_bundles(pen, @spare_bundles)
     if @wreck is some(wreck) { @draw_fall(pen, wreck) } else { @draw_crossing(pen, time) }
     landscape.river(pen, time)
   })

@@ -3,11 +3,12 @@ import widgets/tabs
 import ../rules/design { Pattern, Role, Rope }
 import ../words
 import ../workshop { Control }
+import ./renewals { Renewals }
 
 pub view Controls() {
   live pattern = workshop.rope.pattern
 
-  <section class="panel controls" aria-label="Rope">
+  <section class="panel controls" class.fixed={workshop.is_in_upkeep} aria-label="Rope">
     <tabs.Tabs
       id="cables"
       aria-label="Cable"
@@ -18,6 +19,7 @@ pub view Controls() {
       view label(role) { {role.label} }
     </tabs.Tabs>
     <tabs.Panel id="cables">
+      if workshop.is_in_upkeep { <Renewals/> }
       <Slider
         name="Cords"
         low={2}
@@ -85,6 +87,7 @@ view Slider(name: Str, low: Int, high: Int, amount: Int, shown: Str, hint: Str, 
       min={low}
       max={high}
       value={amount}
+      disabled={workshop.is_in_upkeep}
       on.input={on.slide(value)}
       on.change={workshop.settle()}
       on.pointercancel={workshop.settle()}

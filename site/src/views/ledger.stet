@@ -6,13 +6,21 @@ import ../workshop
 import ./tassels { Tassels }
 
 pub view Ledger() {
-  live stock = workshop.gorge.bundles
+  live stock = workshop.in_stock
+  live whose = if workshop.is_in_upkeep { "this year's" } else { "the village's" }
+
+  // Only a new bridge earns tassels.
+  live targets: List<Int> = if workshop.is_in_upkeep {
+    []
+  } else {
+    [@stock, workshop.gorge.thrifty, workshop.gorge.masterly]
+  }
 
   <section class="panel ledger" class.short={workshop.bundles > @stock} aria-label="Grass">
-    <p class="cost"><b>"{workshop.bundles}"</b>" of the village's {@stock} bundles"</p>
+    <p class="cost"><b>"{workshop.bundles}"</b>" of {@whose} {@stock} bundles"</p>
     <div class="gauge"><div style.width="{min(100, workshop.bundles * 100 / @stock)}%"></div></div>
     <ul class="targets" aria-label="The most bundles that earn each tassel">
-      for place, target in [@stock, workshop.gorge.thrifty, workshop.gorge.masterly] key place {
+      for place, target in @targets key place {
         <li data-tip="Hold on {target} bundles or fewer"><Tassels count={place + 1}/>"{target}"</li>
       }
       if saves.best_score(workshop.gorge) is some(best) {
@@ -23,7 +31,7 @@ pub view Ledger() {
       <button
         class="small"
         aria-label="Bring back your best bridge"
-        disabled={design == workshop.design}
+        disabled={workshop.is_in_upkeep or design == workshop.design}
         on.click={workshop.bring_back_best()}
       >
         "Bring back"

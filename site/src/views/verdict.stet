@@ -5,7 +5,7 @@ import ../outing
 import ../rules/crossing { Crossing }
 import ../rules/design { Role }
 import ../rules/forecast
-import ../rules/wear { Wear }
+import ../rules/wear { last_year }
 import ../words
 import ../workshop
 import ./magnifier { Magnifier }
@@ -13,14 +13,14 @@ import ./tassels { Tassels }
 
 pub view Verdict() {
   var magnified: Crossing? = none
-  live shortfall = workshop.bundles - workshop.gorge.bundles
+  live shortfall = workshop.bundles - workshop.in_stock
 
-  <section class="panel verdict" aria-label="Crossing">
+  <section class="panel verdict" aria-label="Crossing" tabindex="-1">
     <div role="status">
       if outing.crossing is some(crossing) {
         <h2>
           {words.headline(crossing)}
-          if crossing.outcome == :crossed {
+          if crossing.outcome == :crossed and not workshop.is_in_upkeep {
             <Tassels count={crossing.gorge.tassels(crossing.score())}/>
           }
         </h2>
@@ -36,9 +36,7 @@ pub view Verdict() {
         <Icon name={icons.zoom_in}/>"Magnify the break"
       </button>
     }
-    if outing.outcome == :crossed and workshop.gorge.next() is some(next) {
-      <button on.click={workshop.visit(next)}>"On to {next.name}"</button>
-    }
+    if outing.outcome == :crossed { <Onward/> }
 
     // This is one button throughout, so that it keeps the focus. A double click counts once.
     <button
@@ -71,14 +69,35 @@ fn go_on() {
   }
 }
 
+// Where a bridge that held can lead.
+view Onward() {
+  if not workshop.is_in_upkeep {
+    <div class="onward">
+      <button on.click={workshop.begin_upkeep()}>"Keep it standing"</button>
+      if workshop.gorge.next() is some(next) {
+        <button on.click={workshop.visit(next)}>"On to {next.name}"</button>
+      }
+    </div>
+  } else if workshop.wear.year < last_year {
+    <button class="next-year" on.click={workshop.next_year()}>"Next year"</button>
+  }
+}
+
 view Forecast() {
   <div class="goal">
     <h2>"Will it hold?"</h2>
-    <p>"Get everyone over on as few bundles as you can. At each cable's tightest spot:"</p>
+    <p>
+      if workshop.is_in_upkeep {
+        "Renew what won't last the year. "
+      } else {
+        "Get everyone over on as few bundles as you can. "
+      }
+      "At each cable's tightest spot:"
+    </p>
   </div>
   <ul class="forecast" aria-label="Forecast">
     for role in Role.all {
-      margin = forecast.tightest(workshop.gorge, workshop.design, Wear(), role)
+      margin = forecast.tightest(workshop.gorge, workshop.design, workshop.wear, role)
       <li class.over={margin.is_short()}>{words.margin(role, margin)}</li>
     }
     if workshop.gorge.balker(workshop.design.sag) is some(balker) {

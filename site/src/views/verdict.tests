@@ -1,9 +1,7 @@
 import test_tabs { BrowserTab, css, wait }
-import ../helpers { cost, cross, is_straw, open_game, slide }
+import ../helpers { cost, cross, is_straw, open_game, slide, verdict }
 
 with test_tabs
-
-fn verdict(tab: BrowserTab) -> List<Text> { tab.texts(css("[role=status] :is(h2, p)")) }
 
 test "the first bridge parts at its joins, and holds once they're staggered" {
   set_time_limit(120s)

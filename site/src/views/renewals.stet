@@ -1,0 +1,45 @@
+// A switch for each cord of the chosen cable, in an upkeep.
+import icons { Icon }
+import ../rules/bridge
+import ../rules/design { CordId }
+import ../rules/forecast
+import ../words
+import ../workshop
+
+pub view Renewals() {
+  live overloaded = forecast.overloaded_cords(
+    bridge.standing_cable(workshop.gorge, workshop.design, workshop.wear, workshop.role),
+    bridge.peak_pulls(workshop.gorge, workshop.design, workshop.role),
+  )
+
+  <fieldset class="renewals">
+    <legend>
+      "Renew "
+      <small><Icon name={icons.triangle_alert}/>" marks a cord that's overloaded"</small>
+    </legend>
+    for index in 0..workshop.rope.cords.size {
+      <Switch id={CordId { role: workshop.role, index }} is_overloaded={@overloaded.has(index)}/>
+    }
+  </fieldset>
+}
+
+view Switch(id: CordId, is_overloaded: Bool) {
+  <label class.over={is_overloaded}>
+    <input
+      type="checkbox"
+      role="switch"
+      aria-label="Renew {id.role.name} cord {id.index + 1}"
+      aria-describedby="cord-{id.index}"
+      checked={not workshop.wear.is_kept(id)}
+      on.change={workshop.switch_cord(id)}
+    />
+    <span>
+      "Cord {id.index + 1} "
+      <small id="cord-{id.index}">
+        {words.age(workshop.wear.age(id))}
+        if is_overloaded { <span class="sr-only">"and overloaded"</span> }
+      </small>
+    </span>
+    if is_overloaded { <Icon name={icons.triangle_alert}/> }
+  </label>
+}
