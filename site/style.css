@@ -116,6 +116,7 @@ h2 { margin: 0 auto 0 0; font: 700 1.15rem/1.3 var(--font-heading); color: var(-
 
 .handles { position: absolute; inset: 0 }
 .handle { position: absolute; min-width: 0; min-height: 0; padding: 0; translate: 0 -50%; border: 1.5px solid #4fc1b4; border-radius: 6px; background: #4fc1b418; cursor: ew-resize; touch-action: none }
+.handle.kept { border-style: dashed; border-color: var(--faint); background: none; cursor: not-allowed }
 .handle:hover, .handle.picked { border-color: white; background: #ffffff22 }
 .picked-join { color: var(--cream) }
 

@@ -1,7 +1,10 @@
 // Moving or removing one join at a time, by the pointer or the keys.
+import widgets/toasts
 import ./rules/cord { Join }
-import ./rules/design { Role, Rope }
+import ./rules/design { CordId, Role, Rope }
 import ./rules/grass { Overlap }
+import ./rules/wear { Wear }
+import ./words
 import ./workshop
 
 pub data Pick { role: Role, cord: Size, join: Join }
@@ -10,19 +13,24 @@ pub data Pick { role: Role, cord: Size, join: Join }
 data Drag { pointer: Int, start: F64, original: Pick }
 
 // Some nudges in a row, which have moved the `original` join, and turned one rope into another.
-data Nudges { original: Join, before: Rope, after: Rope }
+data Nudges { original: Join, before: Rope, after: Rope, wear: Wear }
+
+// A new year or a Renew switch gives the bench another cord, even if its joins are the same.
+fn Nudges.is_current(self) -> Bool { @after == workshop.rope and @wear == workshop.wear }
 
 var latest: Pick? = none
 var drag: Drag? = none
 var nudges: Nudges? = none
 
 // A run can take away the joins that it added, so it mustn't outlast any other change to the rope.
-tested claim if @nudges is some(so_far) { so_far.after == workshop.rope }
+tested claim if @nudges is some(so_far) {
+  so_far.after == workshop.rope and so_far.wear == workshop.wear
+}
 
 task end_nudges {
-  restart on workshop.rope
+  restart on workshop.rope, workshop.wear
 
-  if @nudges?.after != workshop.rope { @nudges = none }
+  if @nudges is some(so_far) and not so_far.is_current() { @nudges = none }
 }
 
 // A pick lapses if its join has gone, as after a slider or Undo.
@@ -43,15 +51,23 @@ pub fn pick(cord: Size, join: Join) {
   @nudges = none
 }
 
+// Whether a join has to stay as it is this year. If so, a notice says why.
+pub fn refuses(pick: Pick) -> Bool {
+  if not workshop.wear.is_kept(CordId { role: pick.role, index: pick.cord }) { return false }
+  toasts.show(words.kept(pick.cord), duration: 8s)
+  true
+}
+
 // Moves the picked join by some marks, and lengthens it by some. As in a drag, each move starts
 // again from the rope as it was, so the joins that this one passes aren't lost.
 pub fn nudge(along: Int, longer: Int) {
   let_go()
   current = @picked else return
+  if refuses(current) { return }
   overlap = Overlap.of(current.join.overlap + longer) else return
   join = cord.fitted_join(workshop.gorge.span, current.join.from + along, overlap)
   (original, before) = match @nudges {
-    some(so_far) if so_far.after == workshop.rope => (so_far.original, so_far.before)
+    some(so_far) if so_far.is_current() => (so_far.original, so_far.before)
     else => (current.join, workshop.rope)
   }
 
@@ -59,7 +75,7 @@ pub fn nudge(along: Int, longer: Int) {
   workshop.try_rope(:join, _ => after)
   workshop.settle()
   @latest = Pick { ..current, join }
-  @nudges = Nudges { original, before, after }
+  @nudges = Nudges { original, before, after, wear: workshop.wear }
 }
 
 // Takes away the picked join, and picks the nearest on its cord. Returns false if it has to stay.
@@ -95,6 +111,11 @@ pub fn move(pointer: Int, at: F64) {
 
   moved = (at - held.start).round().to_int_clamped(-99, 99)
   original = held.original
+  if moved != 0 and refuses(original) {
+    let_go()
+    return
+  }
+
   join = cord.fitted_join(workshop.gorge.span, original.join.from + moved, original.join.overlap)
   workshop.try_rope(:join, rope => rope.with_join_changed(original.cord, original.join, join))
   @latest = Pick { ..original, join }

@@ -46,6 +46,10 @@ pub fn needed(cord: Size, join: Join) -> Text {
     + "Without it, a length would be over {metres(longest_length)}."
 }
 
+pub fn kept(cord: Size) -> Text {
+  "Cord {cord + 1} is kept from last year, so its joins can't change. Renew it first."
+}
+
 pub fn age(years: Age) -> Text {
   match years {
     0 => "new"

@@ -4,6 +4,7 @@ import widgets/toasts
 import ../hands
 import ../paint/bench
 import ../rules/cord { Join }
+import ../rules/design { CordId }
 import ../words
 import ../workshop
 
@@ -58,7 +59,7 @@ pub fn hear_delete(event: KeyEvent) {
 
 fn remove_picked() {
   pick = copy (hands.picked else return)
-  if not hands.remove() {
+  if not hands.refuses(pick) and not hands.remove() {
     toasts.show(words.needed(pick.cord, pick.join), duration: 8s)
   }
 
@@ -87,6 +88,7 @@ view Handle(cord: Size, join: Join) {
     id="join-{cord}-{join.from}"
     class="plain handle"
     class.picked={hands.picked is some(pick) and pick.cord == cord and pick.join == join}
+    class.kept={workshop.wear.is_kept(CordId { role: workshop.role, index: cord })}
     aria-label={words.join(cord, join)}
     style.left="{100.0 * bench.x_of(span, join.from) / bench.width}%"
     style.width="{100.0 * F64(join.overlap) * bench.mark_width(span) / bench.width}%"
@@ -116,6 +118,8 @@ pub view JoinTools() {
     <button class="small" on.click={if event.click_count < 2 { remove_picked() }}>
       "Remove"
     </button>
+  } else if workshop.is_in_upkeep {
+    <span>"Renew a cord, and then you can move its joins."</span>
   } else {
     <span>"Drag a join along its cord, or pick one and use the arrow keys."</span>
   }

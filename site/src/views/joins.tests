@@ -1,6 +1,8 @@
 import random
 import test_tabs { BrowserTab, becomes_true, css, wait }
-import ../helpers { bring_back, cost, cross, open_game, slide }
+import ../helpers {
+  bring_back, cost, cross, keep_standing, open_game, pass_year, renew, slide, verdict,
+}
 
 with test_tabs
 
@@ -439,4 +441,69 @@ test "the arrows work after a collapse that came while the pointer held a join" 
   tab.press("left")
   tab.pointer_up()
   expect picked(tab) == "Cord 1: 1.5 m of overlap at 6.0 m"
+}
+
+fn joins_of_cord_1(tab: BrowserTab) -> List<Int> {
+  List.filled_by(20, mark => Int(mark)).filter(mark => tab.count(css("#join-0-{mark}")) == 1)
+}
+
+// This is on the first of three cords.
+fn drag_first_join(tab: BrowserTab, from: Int, to: Int) {
+  y = spot(tab, 0).1 * 38.0 / 26.0
+  tab.point_at(css(".handles"), spot(tab, from).0, y)
+  tab.pointer_down()
+  for mark in [from - 1, to] { tab.point_at(css(".handles"), spot(tab, mark).0, y) }
+  tab.pointer_up()
+}
+
+test "a renewed cord's joins can be moved, and switching it off restores the old cord" {
+  set_time_limit(120s)
+  tab = open_game()
+  keep_standing(tab, 3)
+  renew(tab, "floor", [1, 2, 3])
+  drag_first_join(tab, 14, 2)
+  expect joins_of_cord_1(tab) == [1, 14] and tab.is_visible("37.008 m of cord, at 2 m a bundle")
+  cross(tab)
+  expect verdict(tab)[0] == "It held, on 19 bundles"
+
+  renew(tab, "floor", [1])
+  expect joins_of_cord_1(tab) == [13] and tab.texts(css("#cord-0"))[0].starts_with("a year old")
+  tab.click("Undo")
+  expect joins_of_cord_1(tab) == [1, 14] and cost(tab) == "19"
+  renew(tab, "floor", [1, 1])
+  expect joins_of_cord_1(tab) == [13] and cost(tab) == "18"
+}
+
+test "nothing changes a kept cord's join, and each try says why" {
+  set_time_limit(180s)
+  tab = open_game()
+  keep_standing(tab, 3)
+  for way in ["drag", "left", "up", "delete", "Shorter", "Longer", "Remove"] {
+    tab.click(css("#join-0-13"))
+    expect tab.count(css(".toast")) == 0
+    match way {
+      "drag" => drag_first_join(tab, 14, 2)
+      "left" | "up" | "delete" => tab.press(way)
+      else => tab.click(way)
+    }
+
+    expect picked(tab) == "Cord 1: 1.5 m of overlap at 6.5 m" and tab.is_disabled("Undo")
+    expect joins_of_cord_1(tab) == [13] and tab.count(css(".toast")) == 1
+    expect tab.has_text(css(".toast"), "Cord 1 is kept from last year, so its joins can't change.")
+    tab.click("Dismiss")
+  }
+}
+
+test "a run of presses ends with its year, and so keeps a join that it added then" {
+  set_time_limit(120s)
+  tab = open_game()
+  keep_standing(tab, 4)
+  renew(tab, "floor", [1])
+  tab.focus(css("#join-0-13"))
+  for _ in 0..10 { tab.press("left") }
+  expect joins_of_cord_1(tab) == [3, 16]
+  pass_year(tab)
+  renew(tab, "floor", [1])
+  tab.press_in(css("#join-0-3"), "right")
+  expect joins_of_cord_1(tab) == [4, 16]
 }
