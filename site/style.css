@@ -125,6 +125,7 @@ h2 { margin: 0 auto 0 0; font: 700 1.15rem/1.3 var(--font-heading); color: var(-
 
 .legend .heat::before { width: 34px; background: linear-gradient(90deg, #b9c27a, #e6c069, #f0aa4e, #f78b3d, #ff5a47) }
 .legend .past-limit::before { background: #ffe9e0 }
+.legend .weathered::before { width: 34px; background: linear-gradient(90deg, #dcb25a, #a0a89e) }
 .legend .slack::before { background: #6b5f55 }
 .verdict { display: flex; flex: 1; flex-direction: column; gap: 8px }
 .verdict p { margin-top: 4px; font-size: 0.85rem; line-height: 1.4 }

@@ -59,3 +59,22 @@ pub fn pass_year(tab: BrowserTab) {
 pub fn years(tab: BrowserTab) -> Text { tab.texts(css(".years dd")).join(" ") }
 
 pub fn verdict(tab: BrowserTab) -> List<Text> { tab.texts(css("[role=status] :is(h2, p)")) }
+
+// The Falls' six cords hold on 93. Nothing is renewed, and year 2 breaks floor strand 3b.
+pub fn open_year_3_at_the_falls(tab: BrowserTab) {
+  tab.click("The Falls")
+  for (name, amount) in [("Cords", 6), ("Overlap", 4), ("Stagger", 2)] { slide(tab, name, amount) }
+  cross(tab)
+  tab.click("Keep it standing")
+  pass_year(tab)
+}
+
+// The marks at which one of a cord's strands is drawn slack, on the bench at the Falls.
+pub fn slack_marks(tab: BrowserTab, lane_y: F64, marks: [Int]) -> List<Int> {
+  marks.filter(mark => {
+    x = 62.0 + 922.0 / 32.0 * F64(mark)
+    List.filled_by(10, i => F64(i)).any(i => [-3.0, 3.0, -8.0].any(down => {
+      color(tab, "#bench", x + 4.0 + 2.2 * i, lane_y + down) == "#6b5f55"
+    }))
+  })
+}

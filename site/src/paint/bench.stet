@@ -3,11 +3,12 @@ import ../rules/bridge
 import ../rules/cable { Cable, Spot }
 import ../rules/cord { Span }
 import ../rules/crossing { Crossing }
-import ../rules/design { Design, Role }
+import ../rules/design { CordId, Design, Role }
 import ../rules/forecast { Margin }
 import ../rules/gorges { Gorge }
-import ../rules/grass { Force }
-import ../rules/section { strands_per_cord }
+import ../rules/grass { Age, Force }
+import ../rules/section { cord_of, strands_per_cord }
+import ../rules/wear { Wear }
 import ./ink { Pen, Point, alarm, cream, faint, label, line }
 import ./twine { Lane }
 
@@ -21,34 +22,52 @@ const cords_height = 180.0
 const chart_top = 194.0
 const chart_bottom = 258.0
 
-const straws: List<Text> = ["#f0d083", "#dcb25a", "#c59a48"]
+// The red, green and blue of a cord's three strands, when it's new and when it's six years old.
+const straws = [[240, 208, 131], [220, 178, 90], [197, 154, 72]]
+const weathered = [[186, 192, 184], [160, 168, 158], [138, 148, 136]]
 
 pub data Bench {
   gorge: Gorge,
   design: Design,
+  wear: Wear,
   role: Role,
   cable: Cable,
   pulls: List<Force>,
   is_loaded: Bool = false,
-  gaps: List<Spot> = [],
+  gaps: List<Spot>,
+  // The cords that the forecast finds overloaded.
+  marked: Set<Size> = Set(),
 }
 
-// A new cable, with the worst pull that it will meet.
-pub fn Bench.new(gorge: Gorge, design: Design, role: Role) -> Bench {
-  cable = bridge.make_cable(gorge, design, role)
-  Bench { gorge, design, role, cable, pulls: bridge.peak_pulls(gorge, design, role) }
+// A cable as the year finds it, with the worst pull that it will meet.
+pub fn Bench.new(gorge: Gorge, design: Design, wear: Wear, role: Role) -> Bench {
+  cable = bridge.standing_cable(gorge, design, wear, role)
+  pulls = bridge.peak_pulls(gorge, design, role)
+  gaps = wear.breaks_in(role).map(broken => broken.spot)
+  Bench {
+    gorge,
+    design,
+    wear,
+    role,
+    cable,
+    pulls,
+    gaps,
+    marked: forecast.overloaded_cords(cable, pulls),
+  }
 }
 
 // A cable as it is at this moment of a crossing.
 pub fn Bench.loaded(crossing: Crossing, role: Role) -> Bench {
+  events = crossing.wear.breaks + crossing.events
   Bench {
     gorge: crossing.gorge,
     design: crossing.design,
+    wear: crossing.wear,
     role,
     cable: crossing.cable(role),
     pulls: crossing.pulls(role, crossing.steps),
     is_loaded: true,
-    gaps: crossing.events.filter(event => event.role == role).map(event => event.broken.spot),
+    gaps: events.filter(event => event.role == role).map(event => event.broken.spot),
   }
 }
 
@@ -91,7 +110,12 @@ fn Bench.draw_cord(self, pen: Pen, index: Size) {
   y = lane_y(rope.cords.size, index)
   thickness = lane_height(rope.cords.size) * 0.28 + 3.0
   lane = Lane { left, mark: mark_width(@gorge.span), y, thickness }
-  label(pen, faint, "Cord {index + 1}", (left - 7.0, y), size: 12, align: :right)
+  if @wear.year == 1 {
+    label(pen, faint, "Cord {index + 1}", (left - 7.0, y), size: 12, align: :right)
+  } else {
+    @draw_age(pen, index, y)
+  }
+
   twine.draw(pen, rope.cords[index], rope.twist, lane, 0, @gorge.span, (strand, mark) => {
     @color(Spot { mark, strand: index * strands_per_cord + strand })
   })
@@ -102,6 +126,28 @@ fn Bench.draw_cord(self, pen: Pen, index: Size) {
   }
 }
 
+fn Bench.age(self, index: Size) -> Age { @wear.age(CordId { role: @role, index }) }
+
+// A cord's name and age, on two lines if its lane has room.
+fn Bench.caption(self, index: Size) -> List<Text> {
+  age = if @age(index) == 0 { "new" } else { "{@age(index)} yr" }
+  has_room = lane_height(@design.rope(@role).cords.size) > 30.0
+  if has_room { ["Cord {index + 1}", age] } else { ["{index + 1}: {age}"] }
+}
+
+fn Bench.draw_age(self, pen: Pen, index: Size, y: F64) {
+  is_marked = @marked.has(index)
+  lines = @caption(index)
+  for row, text in lines {
+    at = (left - 5.0, y + 6.5 * F64(2 * row + 1 - lines.size))
+    label(pen, if is_marked { alarm } else { faint }, text, at, size: 11, align: :right)
+  }
+
+  if not is_marked { return }
+  ink.shape(pen, alarm, [(7.0, y - 7.0), (13.5, y + 5.0), (0.5, y + 5.0)])
+  label(pen, "#2a201a", "!", (7.0, y + 1.0), size: 9)
+}
+
 fn Bench.has_thin_spot(self, cord: Size, mark: Size) -> Bool {
   spots = List.filled_by(strands_per_cord, i => Spot { mark, strand: cord * strands_per_cord + i })
   spots.any(spot => bridge.is_thin(bridge.thickness(@gorge, @role, spot)))
@@ -109,8 +155,17 @@ fn Bench.has_thin_spot(self, cord: Size, mark: Size) -> Bool {
 
 fn Bench.color(self, spot: Spot) -> Text? {
   if @gaps.has(spot) { return none }
-  if @is_loaded { return twine.load_color(@cable, spot, @pulls) }
-  straws[spot.strand % strands_per_cord]
+  is_slack = not @cable.sections[spot.mark].holds[spot.strand]
+  if @is_loaded or is_slack { return twine.load_color(@cable, spot, @pulls) }
+  straw(spot.strand % strands_per_cord, @age(cord_of(spot.strand)))
+}
+
+// Grass fades fastest in its first year.
+fn straw(strand: Size, age: Age) -> Text {
+  faded = [0, 35, 55, 70, 82, 92, 100][age]
+  parts =
+    [0, 1, 2].map(i => (straws[strand][i] * (100 - faded) + weathered[strand][i] * faded) / 100)
+  "#{parts.map(part => part.hex(2)).join("")}"
 }
 
 fn draw_chart(pen: Pen, span: Span, margins: [Margin]) {

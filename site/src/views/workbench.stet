@@ -9,7 +9,7 @@ import ./joins { Handles, JoinTools, hear_delete }
 pub view Workbench() {
   live shown = match outing.crossing {
     some(crossing) => Bench.loaded(crossing, workshop.role)
-    none => Bench(workshop.gorge, workshop.design, workshop.role)
+    none => Bench(workshop.gorge, workshop.design, workshop.wear, workshop.role)
   }
 
   task repaint {
@@ -47,8 +47,10 @@ pub view Workbench() {
       if @shown.is_loaded {
         <li class="heat">"Strand: easy to near its limit"</li>
         <li class="past-limit">"Past its limit"</li>
-        <li class="slack">"Slack"</li>
+      } else if workshop.is_in_upkeep {
+        <li class="weathered">"Weathered"</li>
       }
+      if @shown.is_loaded or not @shown.gaps.is_empty() { <li class="slack">"Slack"</li> }
     </ul>
   </section>
 }

@@ -1,5 +1,8 @@
 import test_tabs { BrowserTab, css, open_blank_tab, wait }
-import ../helpers { color, cross, open_game, pixel, slide }
+import ../helpers {
+  color, cross, keep_standing, open_game, open_year_3_at_the_falls, pixel, renew, slack_marks,
+  slide,
+}
 
 with test_tabs
 
@@ -125,4 +128,38 @@ test "the buttons for a picked join don't push the bench out from under a finger
     expect not tab.is_visible("Remove")
     expect tab.bounding_box(css(".workbench header")).height == picked
   }
+}
+
+test "in a later year, the chart is of the worn cable, and an overloaded cord has a triangle" {
+  set_time_limit(120s)
+  tab = open_game()
+  keep_standing(tab, 3)
+  expect color(tab, "#bench", 734.0, 250.0) == red
+  renew(tab, "floor", [1])
+  expect [38.0, 94.0, 150.0].map(y => color(tab, "#bench", 3.8, y + 3.5)) == [bare, red, red]
+  renew(tab, "floor", [2, 3])
+  expect color(tab, "#bench", 734.0, 250.0) == green and color(tab, "#bench", 3.8, 97.5) == bare
+}
+
+test "an old break is slack on the bench and in the replay, and isn't counted again" {
+  set_time_limit(180s)
+  tab = open_game()
+  open_year_3_at_the_falls(tab)
+  expect slack_marks(tab, 79.0, [11, 12, 20, 21]) == [12, 20]
+  expect tab.texts(css(".legend li")).last() == "Slack"
+  cross(tab)
+  expect tab.is_visible("Handrail strand 1b snapped first, at 10.0 m. 1 break in all.")
+  tab.click("Next year")
+  renew(tab, "floor", [3])
+  expect slack_marks(tab, 79.0, [12, 20]).is_empty()
+
+  cross(tab)
+  expect tab.is_visible("The handrail cable parted at 11.0 m")
+    and tab.is_visible("8 breaks in all.")
+  tab.click("Magnify the break")
+  tab.click("Pause")
+  expect tab.has_text(css(".caption"), "This break began the collapse. Strand 2a ")
+
+  // This is inside strand 1b, end-on.
+  expect color(tab, "#cut", 500.0, 90.0) == "#6b5f55"
 }
