@@ -1,4 +1,5 @@
 // A game about twisting grass into a bridge that holds, with as few bundles as it can take.
+import widgets/dialog
 import widgets/toasts
 import widgets/tooltips
 import ./rules/gorges
@@ -13,6 +14,9 @@ import ./views/workbench { Workbench }
 import ./views/years { Years }
 import ./workshop
 
+// An upkeep is never thrown away unasked.
+claim before workshop.give_up() { dialog.confirm returned true }
+
 view Page() {
   <div class="game dark">
     <header>
@@ -22,13 +26,14 @@ view Page() {
     </header>
     <main>
       <div class="pictures"><Valley/><Workbench/></div>
-      <div class="tools">
+      <div class="tools" tabindex="-1">
         <Controls/>
         <Ledger/>
         <Verdict/>
         if workshop.is_in_upkeep { <Years/> }
       </div>
     </main>
+    <dialog.ConfirmDialog/>
     <toasts.ToastList/>
     <tooltips.Tooltips/>
   </div>

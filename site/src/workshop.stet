@@ -136,8 +136,20 @@ pub fn begin_upkeep() { turn_to(Upkeep { past: Past { first: @design } }) }
 
 pub fn next_year() { turn_to(open_upkeep().a_year_on()) }
 
+pub fn back_a_year() {
+  settle()
+  turn_to(open_upkeep().a_year_back() else panic("the button is disabled before year 3"))
+}
+
 fn turn_to(upkeep: Upkeep) {
   saves.keep_upkeep(@gorge, upkeep)
+  load()
+}
+
+pub fn give_up() {
+  // Another tab may have ended it while the question was open.
+  if not @is_in_upkeep { return }
+  saves.end_upkeep(@gorge, open_upkeep().past.first, none)
   load()
 }
 

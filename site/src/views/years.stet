@@ -1,11 +1,36 @@
 // What each year of an upkeep has cost.
+import widgets/dialog
 import ../rules/wear { last_year }
 import ../workshop
 
+action ask_to_give_up() {
+  skip if running
+
+  detail = "Its years will be forgotten, and you'll have year 1's design on the bench."
+  is_sure = await dialog.confirm(
+    "Give up this bridge?",
+    detail: detail,
+    accept: "Give it up",
+    decline: "Carry on",
+    is_destructive: true,
+  )
+  if is_sure { workshop.give_up() }
+}
+
 pub view Years() {
-  <section class="panel years" aria-label="Upkeep">
+  <section class="panel years" aria-label="Upkeep" tabindex="-1">
     <header>
       <h2>"Year {workshop.wear.year} of {last_year}"</h2>
+
+      // A double click counts once, since each year that's left is forgotten.
+      <button
+        class="small"
+        disabled={workshop.wear.year < 3}
+        on.click={if event.click_count < 2 { workshop.back_a_year() }}
+      >
+        "Back a year"
+      </button>
+      <button class="small" on.click={ask_to_give_up()}>"Give up"</button>
     </header>
     <dl aria-label="Bundles in each year">
       for index in 0..last_year {
