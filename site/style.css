@@ -154,7 +154,9 @@ dialog header { display: flex; align-items: center; gap: 8px; margin: 0 0 8px }
 .tassels .earned:nth-child(1) { fill: #ff6b5a }
 .tassels .earned:nth-child(2) { fill: #f2b134 }
 .tassels .earned:nth-child(3) { fill: #4fc1b4 }
-nav .tassels { display: block; margin: 0 auto }
+nav .name { display: block }
+nav .tassels { vertical-align: top }
+nav .total { display: inline-block; margin-inline: 2px; font-size: 0.72rem; line-height: 14px; vertical-align: top; white-space: nowrap; color: var(--straw) }
 h2 .tassels { float: right; width: 60px; height: 24px }
 .targets { display: flex; gap: 10px; margin: 0; padding: 0; list-style: none; white-space: nowrap }
 .targets li { display: flex; align-items: center; gap: 3px; margin: 0 }

@@ -42,14 +42,20 @@ view Page() {
 view Gorges() {
   <nav aria-label="Gorges">
     for gorge in gorges.all key gorge.name {
+      total = saves.lowest_total(gorge)
+
       <button
         class="plain"
         aria-label={gorge.name}
+        aria-description={total.map(
+          bundles => "Kept standing for seven years on {bundles} bundles"
+        )}
         aria-pressed={gorge == workshop.gorge}
         on.click={workshop.visit(gorge)}
       >
-        {gorge.name}
+        <span class="name">{gorge.name}</span>
         <Tassels count={saves.best_score(gorge).map(score => gorge.tassels(score)) else 0}/>
+        if total is some(bundles) { <span class="total">"7 yr: {bundles}"</span> }
       </button>
     }
   </nav>

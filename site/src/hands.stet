@@ -1,7 +1,7 @@
 // Moving or removing one join at a time, by the pointer or the keys.
 import widgets/toasts
 import ./rules/cord { Join }
-import ./rules/design { CordId, Role, Rope }
+import ./rules/design { Role, Rope }
 import ./rules/grass { Overlap }
 import ./rules/wear { Wear }
 import ./words
@@ -53,8 +53,11 @@ pub fn pick(cord: Size, join: Join) {
 
 // Whether a join has to stay as it is this year. If so, a notice says why.
 pub fn refuses(pick: Pick) -> Bool {
-  if not workshop.wear.is_kept(CordId { role: pick.role, index: pick.cord }) { return false }
-  toasts.show(words.kept(pick.cord), duration: 8s)
+  if not workshop.is_fixed(pick.role, pick.cord) { return false }
+  toasts.show(
+    if workshop.is_finished { words.finished } else { words.kept(pick.cord) },
+    duration: 8s,
+  )
   true
 }
 
@@ -111,8 +114,9 @@ pub fn move(pointer: Int, at: F64) {
 
   moved = (at - held.start).round().to_int_clamped(-99, 99)
   original = held.original
-  if moved != 0 and refuses(original) {
-    let_go()
+  if workshop.is_fixed(original.role, original.cord) {
+    // A press that goes nowhere only picks the join.
+    if moved != 0 and refuses(original) { let_go() }
     return
   }
 

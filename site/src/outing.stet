@@ -7,6 +7,7 @@ import ./rules/bridge
 import ./rules/collapse
 import ./rules/crossing { Crossing, Event, Outcome }
 import ./rules/design { Role }
+import ./rules/wear { last_year }
 import ./saves
 import ./workshop
 
@@ -74,6 +75,7 @@ fn walk_to(goal: F64) {
 fn conclude() {
   ended = @crossing else panic("a crossing has just ended")
   if ended.outcome == :crossed { saves.keep_if_best(ended) }
+  if ended.outcome == :crossed and ended.wear.year == last_year { workshop.finish_upkeep() }
   if ended.outcome is some(:parted(role)) {
     tear(role, collapse.parting(ended) else panic("a cable has parted"))
   }

@@ -50,6 +50,13 @@ pub fn kept(cord: Size) -> Text {
   "Cord {cord + 1} is kept from last year, so its joins can't change. Renew it first."
 }
 
+pub const finished = "The seven years are over. Go back to the rope to build again."
+
+pub fn total(bundles: Int, lowest: Int?) -> Text {
+  aside = if lowest is some(best) and best < bundles { " Your lowest is {best}." } else { "" }
+  "It has stood for seven years, on {bundles} bundles in all.{aside}"
+}
+
 pub fn age(years: Age) -> Text {
   match years {
     0 => "new"

@@ -36,8 +36,16 @@ var settled = @laid
 var in_hand: Control? = none
 var history = undo.History<Laid>.new()
 
+// A finished upkeep has left the save, but its last year stays on show for as long as its verdict.
+data Finish { first: Design, spent: List<Int> }
+var finish: Finish? = none
+
+pub live is_finished = @finish is not none
+live next_start = if @finish is some(finish) { Laid { design: finish.first } } else { @settled }
+
 // Every change starts from the bridge that's saved, so that keeping it erases nobody's work.
-tested claim @settled == @kept
+tested claim @next_start == @kept
+tested claim if @is_finished { outing.outcome == :crossed }
 
 pub live design = @laid.design
 pub live wear = @laid.wear
@@ -48,7 +56,7 @@ pub live bundles = stock.bundles_for(@bill.total_mm())
 pub live in_stock = @gorge.stock_in(@wear.year)
 
 // Each year's bundles, up to those that this one would take.
-pub live spent = (@years?.spent() else []) + [@bundles]
+pub live spent = @finish?.spent else ((@years?.spent() else []) + [@bundles])
 
 pub live can_undo = @history.can_undo()
 pub live can_redo = @history.can_redo()
@@ -75,11 +83,12 @@ pub fn visit(gorge: Gorge) {
 task follow_other_tabs {
   restart on @kept
 
-  if @kept != @settled { load() }
+  if @kept != @next_start { load() }
 }
 
 // The history goes too, since it's of another gorge or year, or would undo another tab's work.
 fn load() {
+  @finish = none
   show(@kept)
   @settled = @laid
   @history.clear()
@@ -125,6 +134,11 @@ fn earlier_years() -> Years { @years else panic("there's no upkeep") }
 
 fn open_upkeep() -> Upkeep { @saved_upkeep else panic("there's no upkeep") }
 
+// Whether a cord's joins have to stay as they are.
+pub fn is_fixed(role: Role, index: Size) -> Bool {
+  @is_finished or @wear.is_kept(CordId { role, index })
+}
+
 pub fn switch_cord(id: CordId) {
   settle()
   show(earlier_years().switch(@laid, id))
@@ -146,9 +160,21 @@ fn turn_to(upkeep: Upkeep) {
   load()
 }
 
+pub fn finish_upkeep() {
+  ended = Finish { first: open_upkeep().past.first, spent: @spent }
+  saves.end_upkeep(@gorge, ended.first, ended.spent.sum())
+  @finish = ended
+  @history.clear()
+}
+
+// Puts the verdict away, and a finished upkeep with it.
+pub fn back_to_the_rope() {
+  if @is_finished { load() } else { outing.dismiss() }
+}
+
 pub fn give_up() {
-  // Another tab may have ended it while the question was open.
-  if not @is_in_upkeep { return }
+  // It may have ended while the question was open.
+  if @open_year is none { return }
   saves.end_upkeep(@gorge, open_upkeep().past.first, none)
   load()
 }

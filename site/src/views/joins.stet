@@ -4,7 +4,6 @@ import widgets/toasts
 import ../hands
 import ../paint/bench
 import ../rules/cord { Join }
-import ../rules/design { CordId }
 import ../words
 import ../workshop
 
@@ -38,16 +37,25 @@ fn is_for_browser(event: KeyEvent) -> Bool { event.alt or event.ctrl or event.me
 fn press(event: KeyEvent) {
   if is_for_browser(event) { return }
   match event.key {
-    "ArrowLeft" => hands.nudge(-1, 0)
-    "ArrowRight" => hands.nudge(1, 0)
-    "ArrowUp" => hands.nudge(0, 1)
-    "ArrowDown" => hands.nudge(0, -1)
+    "ArrowLeft" => nudge(event, -1, 0)
+    "ArrowRight" => nudge(event, 1, 0)
+    "ArrowUp" => nudge(event, 0, 1)
+    "ArrowDown" => nudge(event, 0, -1)
     "Escape" => hands.cancel()
     else => return
   }
 
   event.prevent_default()
   focus_picked()
+}
+
+// A key that's held down is only told once that a join can't change.
+fn nudge(event: KeyEvent, along: Int, longer: Int) {
+  if event.repeat and hands.picked is some(pick) and workshop.is_fixed(pick.role, pick.cord) {
+    return
+  }
+
+  hands.nudge(along, longer)
 }
 
 // The pick passes to another join, so a key that's held down only counts once.
@@ -88,7 +96,7 @@ view Handle(cord: Size, join: Join) {
     id="join-{cord}-{join.from}"
     class="plain handle"
     class.picked={hands.picked is some(pick) and pick.cord == cord and pick.join == join}
-    class.kept={workshop.wear.is_kept(CordId { role: workshop.role, index: cord })}
+    class.kept={workshop.is_fixed(workshop.role, cord)}
     aria-label={words.join(cord, join)}
     style.left="{100.0 * bench.x_of(span, join.from) / bench.width}%"
     style.width="{100.0 * F64(join.overlap) * bench.mark_width(span) / bench.width}%"

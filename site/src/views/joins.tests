@@ -478,11 +478,16 @@ test "nothing changes a kept cord's join, and each try says why" {
   set_time_limit(180s)
   tab = open_game()
   keep_standing(tab, 3)
-  for way in ["drag", "left", "up", "delete", "Shorter", "Longer", "Remove"] {
+  for way in ["drag", "hold", "left", "up", "delete", "Shorter", "Longer", "Remove"] {
     tab.click(css("#join-0-13"))
     expect tab.count(css(".toast")) == 0
     match way {
       "drag" => drag_first_join(tab, 14, 2)
+      "hold" => {
+        tab.key_down("right")
+        tab.key_repeat("right")
+        tab.key_up("right")
+      }
       "left" | "up" | "delete" => tab.press(way)
       else => tab.click(way)
     }

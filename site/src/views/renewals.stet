@@ -12,7 +12,7 @@ pub view Renewals() {
     bridge.peak_pulls(workshop.gorge, workshop.design, workshop.role),
   )
 
-  <fieldset class="renewals">
+  <fieldset class="renewals" disabled={workshop.is_finished}>
     <legend>
       "Renew "
       <small><Icon name={icons.triangle_alert}/>" marks a cord that's overloaded"</small>

@@ -5,7 +5,7 @@ import ../outing
 import ../rules/crossing { Crossing }
 import ../rules/design { Role }
 import ../rules/forecast
-import ../rules/wear { last_year }
+import ../saves
 import ../words
 import ../workshop
 import ./magnifier { Magnifier }
@@ -26,6 +26,11 @@ pub view Verdict() {
         </h2>
         <p>{words.report(crossing)}</p>
         if advice.after(crossing) is some(tip) { <p class="advice">{tip}</p> }
+        if workshop.is_finished {
+          <p class="advice">
+            {words.total(workshop.spent.sum(), saves.lowest_total(workshop.gorge))}
+          </p>
+        }
       } else if @shortfall > 0 {
         <p class="over">"The village is {@shortfall.with_noun("bundle", "bundles")} short."</p>
       }
@@ -65,7 +70,7 @@ fn go_on() {
   } else if outing.is_walking {
     outing.skip()
   } else {
-    outing.dismiss()
+    workshop.back_to_the_rope()
   }
 }
 
@@ -78,7 +83,7 @@ view Onward() {
         <button on.click={workshop.visit(next)}>"On to {next.name}"</button>
       }
     </div>
-  } else if workshop.wear.year < last_year {
+  } else if not workshop.is_finished {
     <button class="next-year" on.click={workshop.next_year()}>"Next year"</button>
   }
 }

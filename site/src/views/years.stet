@@ -25,12 +25,14 @@ pub view Years() {
       // A double click counts once, since each year that's left is forgotten.
       <button
         class="small"
-        disabled={workshop.wear.year < 3}
+        disabled={workshop.wear.year < 3 or workshop.is_finished}
         on.click={if event.click_count < 2 { workshop.back_a_year() }}
       >
         "Back a year"
       </button>
-      <button class="small" on.click={ask_to_give_up()}>"Give up"</button>
+      <button class="small" disabled={workshop.is_finished} on.click={ask_to_give_up()}>
+        "Give up"
+      </button>
     </header>
     <dl aria-label="Bundles in each year">
       for index in 0..last_year {
