@@ -1,9 +1,11 @@
 import random
 import test_tabs { BrowserTab, css }
-import ./helpers { bring_back, cross, open_game, slide }
+import ./helpers { bring_back, cost, cross, open_game, renew, slide, verdict, years }
 import ./rules/crossing { Crossing }
 import ./rules/design { Pattern, Rope }
 import ./rules/helpers as drawn
+import ./rules/upkeep { Past }
+import ./words
 
 with test_tabs
 
@@ -188,7 +190,7 @@ test "an upkeep or a total that can't be read is dropped, and nothing else is" {
   var played = Saved { scores: Map.of(gorges.all, gorge => (gorge.name, 42)) }
   played.designs["Little Brook"] = on_36()
   played.upkeeps["Little Brook"] = Upkeep { past: drawn.six_years_at_the_brook() }
-  played.upkeeps["Dry Year"] = Upkeep { past: upkeep.Past { first: marked_design(3) } }
+  played.upkeeps["Dry Year"] = Upkeep { past: Past { first: marked_design(3) } }
   played.totals["Little Brook"] = 84
   played.totals["Dry Year"] = 400
   text = json.encode(played)
@@ -207,4 +209,124 @@ test "a later year is never a best score" {
   var save = Saved {}
   save.note(drawn.sent(gorges.all[0], drawn.six_years_at_the_brook(), [], handrail: [1, 2, 3]))
   expect save == Saved {}
+}
+
+// A save in which Little Brook's upkeep has got this far.
+fn kept_up(past: Past) -> Text {
+  var save = Saved {}
+  save.note(drawn.played_out(gorges.all[0], upkeep.Laid { design: past.first }))
+  save.totals["Little Brook"] = 90
+  save.designs["Little Brook"] = past.first
+  save.upkeeps["Little Brook"] = Upkeep { past }
+  json.encode(save)
+}
+
+fn open_upkeep(past: Past) -> BrowserTab {
+  tab = open_game()
+  tab.store(:local, "grass-bridge", kept_up(past))
+  tab
+}
+
+const upkeep_damages: List<(Text, Text)> = [
+  // These can't be read.
+  (`"past"`, `"last"`),
+  (`"index":3`, `"index":-3`),
+  // These can, but a year falls, has no such cord or is one too many.
+  (`"index":3`, `"index":0`),
+  (`"index":3`, `"index":9`),
+  (`"renewals":[`, `"renewals":[[],`),
+  // This year's cord is for another gorge.
+  (
+    `"chosen":[]`,
+    `"chosen":[{"id":{"role":"floor","index":0},"cord":{"span":21,"joins":[{"from":9,"overlap":3}]}}]`,
+  ),
+]
+
+test "a damaged upkeep is dropped, and the design, the score and the total are kept" {
+  set_time_limit(180s)
+  tab = open_upkeep(drawn.six_years_at_the_brook())
+  expect years(tab) == "42 0 0 6 18 0 0 66"
+  for (from, to) in upkeep_damages {
+    tab.store(:local, "grass-bridge", kept_up(drawn.six_years_at_the_brook()).replace(from, to))
+    tab.reload()
+    expect years(tab) == "" and cost(tab) == "42" and tab.value("Stagger") == "3"
+    expect tab.is_visible("Your best: 42") and tab.is_visible("7 yr: 90")
+  }
+
+  cross(tab)
+  tab.click("Keep it standing")
+  expect years(tab) == "42 0 – – – – – 42"
+}
+
+test "an upkeep that one tab finishes is over in another, even while it asks about giving up" {
+  set_time_limit(180s)
+  (finishing, asking) = (open_upkeep(drawn.six_years_at_the_brook()), open_game())
+  asking.click("Give up")
+  finishing.click("Handrail")
+  renew(finishing, "handrail", [1, 2, 3])
+  cross(finishing)
+  asking.click("Give it up")
+  expect years(asking) == "" and asking.is_visible("7 yr: 84")
+  expect years(finishing) == "42 0 0 6 18 0 18 84"
+  slide(asking, "Sag", 11)
+  expect years(finishing) == "" and finishing.value("Sag") == "11"
+}
+
+test "whatever two tabs try, undo or reload, the years are those of the renewals that stand" {
+  set_time_limit(400s)
+  brook = gorges.all[0]
+  first = drawn.with_floor(brook, 4, 3)
+  tabs = [open_upkeep(Past { first }), open_game()]
+
+  // These are the floor cords that are renewed in each year that's over, and in this one.
+  var rng = random.new(each(1, 2)), earlier = List<List<Int>>(), now = List<Int>()
+  for _ in 0..30 {
+    (tab, number) = (tabs[rng.below(2)], 1 + rng.below(4))
+    var past = Past { first }
+    for numbers in earlier { past = drawn.next_year(brook, past, numbers) }
+
+    match rng.below(8) {
+      0 | 1 if now.has(number) or now.size < 3 => {
+        renew(tab, "floor", [number])
+        if now.has(number) { now.retain(it => it != number) } else { now.push(number) }
+      }
+      2 => {
+        renew(tab, "floor", [number])
+        tab.press_in(css(".handle[id^=join-{number - 1}-]"), "down")
+        while tab.is_enabled("Undo") { tab.click("Undo") }
+        tab.reload()
+        for other in 1..=4 {
+          if tab.is_checked("Renew floor cord {other}") != now.has(other) {
+            renew(tab, "floor", [other])
+          }
+        }
+      }
+      3 if not earlier.is_empty() => {
+        tab.click("Back a year")
+        now = earlier.pop() else panic("there's an earlier year")
+      }
+      else => {
+        expected = drawn.sent(brook, past, now)
+        cross(tab)
+        expect verdict(tab)[..2] == [words.headline(expected), words.report(expected)]
+        if expected.outcome == :crossed {
+          tab.click("Next year")
+          earlier.push(replace(edit now, []))
+        } else {
+          tab.click("Back to the rope")
+          tab.click("Floor")
+        }
+      }
+    }
+
+    // A cord takes 11.822 m, so up to three of them take six bundles each.
+    spent = [42] + (earlier + [now]).map(numbers => 6 * numbers.size)
+    cells = spent.map(it => "{it}") + List.filled(7 - spent.size, "–") + ["{spent.sum()}"]
+    expect tabs.all(it => years(it) == cells.join(" "))
+  }
+}
+
+test "nothing that a person clicks in an upkeep makes the page panic" {
+  set_time_limit(240s)
+  open_upkeep(drawn.six_years_at_the_brook()).run_random_steps(60)
 }
