@@ -57,7 +57,7 @@ test "a saved design that's impossible, or is for another span, is set aside" {
 test "the help opens and closes" {
   tab = open_game()
   tab.click("How to play")
-  expect tab.is_visible("Strands, cords and cables")
+  expect tab.is_visible("Strands, cords and cables") and tab.is_visible("Seven years")
   tab.click("Close")
   expect not tab.is_visible("Strands, cords and cables")
 }

@@ -13,7 +13,7 @@ pub view Help() {
       </header>
       <p>
         "Get everyone across on as few bundles of grass as you can. Both cables have to hold, and "
-        "each try starts with the village's whole stock."
+        "each try at a new bridge starts with the village's whole stock."
       </p>
       <dl>
         <dt>"Strands, cords and cables"</dt>
@@ -43,6 +43,20 @@ pub view Help() {
         <dd>
           "The figures under your count of bundles are the most that earn one, two and three "
           "tassels, if the bridge holds."
+        </dd>
+        <dt>"Seven years"</dt>
+        <dd>
+          "When a bridge holds, Keep it standing makes that year 1, and the same party crosses "
+          "every year. Each year of age takes a tenth of a cord's first strength and grip, and a "
+          "broken strand stays broken. So spare strength isn't wasted."
+        </dd>
+        <dt>"Renewing"</dt>
+        <dd>
+          "Switch on the cords to renew, in either cable. They're made whole and new, and only "
+          "their joins can be changed. They come out of that year's harvest, and none of it "
+          "carries over, so don't let them all grow old together. A collapse costs nothing, and "
+          "Back a year lets you plan again. When year 7 holds, the gorge's tab keeps your lowest "
+          "total."
         </dd>
       </dl>
       <p class="credit">
