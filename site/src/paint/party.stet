@@ -9,10 +9,11 @@ import ./wreck { gravity }
 
 pub fn draw_member(pen: Pen, gorge: Gorge, floor: Hang, place: Size, steps: F64, time: F64) {
   stage = Stage(gorge.span)
-  goal = resting_place(stage, gorge.party.size, place)
-  along = min(bridge.position(place, steps), goal)
+  start = -from_the_edge(stage, gorge.party.size, place)
+  goal = F64(stage.span) + from_the_edge(stage, gorge.party.size, gorge.party.size - 1 - place)
+  along = bridge.position(place, steps).clamp(start, goal)
   is_home = along == goal
-  swing = if is_home { 0.0 } else { (steps * (0.95 + 0.04 * F64(place))).sin() }
+  swing = if is_home or along == start { 0.0 } else { (steps * (0.95 + 0.04 * F64(place))).sin() }
   hop = if is_home { 0.35 * (time * (5.0 + 0.3 * F64(place))).sin().abs() } else { 0.0 }
 
   // Four feet have to follow the slope, and two don't.
@@ -23,10 +24,11 @@ pub fn draw_member(pen: Pen, gorge: Gorge, floor: Hang, place: Size, steps: F64,
   })
 }
 
-// Those who have crossed gather on the far bank, closely enough for all of them to show.
-fn resting_place(stage: Stage, count: Size, place: Size) -> F64 {
+// The party waits on one bank and gathers on the other, closely enough for all of them to show.
+// `nearer` is how many stand nearer the gorge.
+fn from_the_edge(stage: Stage, count: Size, nearer: Size) -> F64 {
   room = stage.left / stage.mark - 2.5
-  F64(stage.span) + 2.2 + F64(count - 1 - place) * min(2.5, room / F64(count))
+  2.2 + F64(nearer) * min(2.5, room / F64(count))
 }
 
 // Someone who was on the bridge when it went drops into the river, and swims back.

@@ -75,3 +75,19 @@ test "the view closes in on the party, but not on a sideways phone, where it kee
   expect tab.is_visible("They're crossing…")
   expect (color(tab, ".scene", 838.0, 206.0) == stone) == stays
 }
+
+test "the whole party shows while it waits, down to the last in line" {
+  set_time_limit(120s)
+  tab = open_game()
+
+  // These are on the poncho or the pack of the last in line, whose dye goes by their place.
+  for (gorge, x, y, dye) in [
+    ("Little Brook", 51.0, 146.0, "#f2a229"),
+    ("The Falls", 43.0, 163.0, "#4a63c8"),
+    ("Great River", 17.0, 173.0, "#4a63c8"),
+  ] {
+    tab.click(gorge)
+    wait(300ms)
+    expect color(tab, ".scene", x, y) == dye
+  }
+}
