@@ -14,6 +14,7 @@ pub const width = 600.0
 pub const height = 400.0
 
 const mark_width = 80.0
+const label_reach = 19.5
 const fibers_per_strand = 4
 
 // An unbroken part of one strand, in marks. `length` is which of its cord's lengths it's in.
@@ -28,7 +29,11 @@ pub fn Closeup.draw(self, pen: Pen, frame: Frame, cable: Cable) {
   for mark in 0..=cable.sections.size {
     x = @x_of(F64(mark))
     ink.line(pen, "#ffffff12", 1.0, [(x, 0.0), (x, height - 22.0)])
-    ink.label(pen, ink.faint, words.metres(mark), (x, height - 11.0), size: 11)
+
+    // A label that's sliding off either side is left out, so that none is cut.
+    if label_reach <= x <= width - label_reach {
+      ink.label(pen, ink.faint, words.metres(mark), (x, height - 11.0), size: 11)
+    }
   }
 
   for strand in 0..cable.strand_count() {
@@ -39,7 +44,7 @@ pub fn Closeup.draw(self, pen: Pen, frame: Frame, cable: Cable) {
   broken = frame.event.broken.spot
   gap = (@x_of(F64(broken.mark) + 0.5), row_y(frame, broken.strand))
   if @opening > 0.0 { ink.burst(pen, ink.cream, gap, 60.0, @opening) }
-  ink.box(pen, "#17110e", (0.0, 0.0), 34.0, height)
+  ink.box(pen, "#17110e", (0.0, 0.0), 34.0, height - 22.0)
   for strand in 0..cable.strand_count() {
     color = if strand == broken.strand { "#ffffff" } else { ink.faint }
     ink.label(pen, color, words.strand(strand), (17.0, row_y(frame, strand)), size: 11)

@@ -116,3 +116,15 @@ test "there's nothing to magnify if nothing broke" {
   cross(tab)
   expect not tab.is_visible("Magnify the break") and tab.count(css("dialog")) == 0
 }
+
+test "the first label on the replay's axis is whole" {
+  set_time_limit(120s)
+  tab = open_replay()
+  tab.click("Pause")
+
+  // The label is centered 20 units in, of 600. Each of its halves has some ink.
+  for from in [6.0, 22.0] {
+    columns = List.filled_by(10, i => from + F64(i))
+    expect columns.any(x => color(tab, "#fibers", x / 0.6, 389.0 / 0.6) != "#17110e")
+  }
+}
