@@ -43,7 +43,10 @@ main { display: grid; grid-template-columns: minmax(0, 1fr) 336px; gap: 12px; pa
 .panel, .valley { background: var(--panel); border-radius: 12px }
 .panel { padding: 12px 14px }
 
-.valley { position: relative; overflow: hidden }
+.valley { position: relative; overflow: hidden; container-type: inline-size }
+
+/* This is under the pile in the picture, but doesn't shrink with it past a size that can be read. */
+.spare { position: absolute; top: 33.1cqw; left: 1.2cqw; padding: 0 4px; border-radius: 4px; background: #1b141180; font-size: max(0.75rem, 1.4cqw); line-height: 1.25 }
 .year { position: absolute; top: 6px; left: 6px; padding: 1px 9px; border-radius: 8px; background: #1b1411c0; font: 700 0.95rem/1.4 var(--font-heading) }
 .story { padding: 7px 14px; font-size: 0.82rem; color: var(--faint) }
 .story b { color: var(--cream); font-weight: 500 }

@@ -23,6 +23,10 @@ pub fn party(gorge: Gorge) -> Text {
   "{who}, {kg} kg"
 }
 
+pub fn spare(count: Int) -> Text {
+  if count < 0 { "Not enough grass" } else { "{count.with_noun("bundle", "bundles")} to spare" }
+}
+
 pub fn kilograms(grams: Int) -> Text { "{(grams + 500) / 1000} kg" }
 
 pub fn margin(role: Role, margin: Margin) -> Text {

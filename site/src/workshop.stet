@@ -54,6 +54,7 @@ pub live rope = @design.rope(@role)
 pub live bill = @wear.bill(@design)
 pub live bundles = stock.bundles_for(@bill.total_mm())
 pub live in_stock = @gorge.stock_in(@wear.year)
+pub live to_spare = @in_stock - @bundles
 
 // Each year's bundles, up to those that this one would take.
 pub live spent = @finish?.spent else ((@years?.spent() else []) + [@bundles])

@@ -75,15 +75,10 @@ fn anchor(pen: Pen, inland: F64) {
 
 // The bundles that the village still has, stacked end-on in a hollow of the first bank.
 pub fn spare_bundles(pen: Pen, count: Int) {
-  ink.label(pen, ink.cream, spare_caption(count), (16.0, 340.0), align: :left)
   for bundle in 0..count {
     row = bundle / 16
     at = (20.0 + 7.4 * F64(bundle % 16) + 3.7 * F64(row % 2), 323.0 - 6.5 * F64(row))
     ink.disc(pen, dark_straw, at, 4.0)
     ink.disc(pen, straw, at, 2.9)
   }
-}
-
-fn spare_caption(count: Int) -> Text {
-  if count < 0 { "Not enough grass" } else { "{count.with_noun("bundle", "bundles")} to spare" }
 }

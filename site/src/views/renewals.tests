@@ -41,6 +41,7 @@ test "renewed cords are charged to the harvest, and a year that holds is no best
   renew(tab, "floor", [1, 2, 3])
   wait(300ms)
   expect cost(tab) == "18" and tab.is_visible("35.466 m of cord, at 2 m a bundle")
+  expect tab.is_visible("1 bundle to spare")
   expect [20.0, 27.4].map(x => is_straw(tab, ".scene", x, 323.0)) == [true, false]
   cross(tab)
   expect verdict(tab) == ["It held, on 18 bundles", "No strand has given way."]

@@ -11,7 +11,7 @@ fn paint(pen: Pen, time: F64) {
   Scene {
     gorge: workshop.gorge,
     design: workshop.design,
-    spare_bundles: workshop.in_stock - workshop.bundles,
+    spare_bundles: workshop.to_spare,
     steps: outing.steps,
     events: outing.events,
     wreck: outing.wreck,
@@ -30,6 +30,7 @@ pub view Valley() {
         await ink.animate(element, (stage.width, stage.height), (pen, time) => paint(pen, time))
       }
     ></canvas>
+    <p class="spare">{words.spare(workshop.to_spare)}</p>
     if workshop.is_in_upkeep { <p class="year">"Year {workshop.wear.year}"</p> }
     <p class="story">
       <b>"{words.metres(workshop.gorge.span)} across. {words.party(workshop.gorge)}. "</b>

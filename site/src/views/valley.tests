@@ -91,3 +91,20 @@ test "the whole party shows while it waits, down to the last in line" {
     expect color(tab, ".scene", x, y) == dye
   }
 }
+
+test "on a phone, the bundles to spare are given at a size that can be read" {
+  set_time_limit(120s)
+  tab = open_game()
+  tab.click("Great River")
+  for (width, height) in [(320, 568), (390, 664), (568, 320)] {
+    tab.resize(width, height)
+    (caption, picture) = (tab.bounding_box(css(".spare")), tab.bounding_box(css(".scene")))
+    expect tab.texts(css(".spare")) == ["137 bundles to spare"] and caption.height >= 15.0
+    expect caption.y + caption.height <= picture.y + picture.height
+  }
+
+  slide(tab, "Cords", 10)
+  tab.click("Handrail")
+  slide(tab, "Cords", 10)
+  expect tab.texts(css(".spare")) == ["Not enough grass"]
+}

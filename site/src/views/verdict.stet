@@ -13,7 +13,7 @@ import ./tassels { Tassels }
 
 pub view Verdict() {
   var magnified: Crossing? = none
-  live shortfall = workshop.bundles - workshop.in_stock
+  live shortfall = -workshop.to_spare
 
   <section class="panel verdict" aria-label="Crossing" tabindex="-1">
     <div role="status">
