@@ -33,8 +33,8 @@ canvas { display: block; width: 100%; height: auto }
 h1 { margin: 0 auto 0 0; font-size: 1.6rem; color: var(--straw) }
 p { margin: 0 }
 
-nav { display: flex; gap: 2px; max-width: 100%; overflow-x: auto }
-nav button { flex: none; width: auto; padding: 4px 11px; border-radius: 8px; font-size: 0.85rem; text-align: center; color: var(--faint) }
+nav { display: flex; gap: 2px; max-width: 100% }
+nav button { width: auto; padding: 4px 11px; border-radius: 8px; font-size: 0.85rem; text-align: center; color: var(--faint) }
 nav button:hover { color: var(--cream) }
 nav button[aria-pressed=true] { background: var(--edge); color: var(--cream) }
 
@@ -185,6 +185,12 @@ h2 .tassels { float: right; width: 60px; height: 24px }
 @media (max-width: 700px), (max-width: 1000px) and (max-height: 480px) {
   .game > header, main { padding-inline: 8px }
   h1 { font-size: 1.25rem }
+
+  /* All six gorges fit, so the chosen one is never off the screen. */
+  nav { gap: 0 }
+  nav button { display: flex; flex: 1; flex-direction: column; align-items: center; justify-content: start; gap: 0; min-width: 0; padding-inline: 0; font-size: 0.78rem; line-height: 1.2 }
+  nav .name { width: min-content; margin: 0 auto 2px }
+  nav .total { margin: 0; font-size: 0.66rem }
   .tools { display: contents }
   .controls, .controls.fixed { grid-row: auto }
   .legend .swipe { display: block; width: 100%; color: var(--straw) }

@@ -84,3 +84,18 @@ test "nothing that a person clicks makes the page panic" {
   set_time_limit(180s)
   open_game().run_random_steps(60)
 }
+
+test "on any screen, every gorge's tab is in view, with its name and its total" {
+  set_time_limit(120s)
+  tab = open_game()
+  totals = gorges.all.map(gorge => `"` + gorge.name + `":713`).join(",")
+  tab.store(:local, "grass-bridge", `{"last_visited":"Great River","totals":{` + totals + "}}")
+  tab.reload()
+  for (width, height) in [(320, 568), (390, 664), (568, 320), (701, 900), (844, 390), (1160, 800)] {
+    tab.resize(width, height)
+    (tabs, bar) = (tab.bounding_boxes(css("nav button")), tab.bounding_box(css("nav")))
+    expect tabs.size == 6 and tab.count(css("nav .total")) == 6 and bar.x + bar.width <= F64(width)
+    expect tabs.all(it => it.x >= 0.0 and it.x + it.width < bar.x + bar.width + 1.0)
+    expect gorges.all.all(gorge => not tab.overflows_horizontally(gorge.name))
+  }
+}
