@@ -192,6 +192,7 @@ h2 .tassels { float: right; width: 60px; height: 24px }
   nav .name { width: min-content; margin: 0 auto 2px }
   nav .total { margin: 0; font-size: 0.66rem }
   .tools { display: contents }
+  .verdict { order: 1 }
   .controls, .controls.fixed { grid-row: auto }
   .legend .swipe { display: block; width: 100%; color: var(--straw) }
   .workbench h2 { width: 100% }

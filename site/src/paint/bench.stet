@@ -139,7 +139,7 @@ fn Bench.draw_age(self, pen: Pen, index: Size, y: F64) {
   is_marked = @marked.has(index)
   lines = @caption(index)
   for row, text in lines {
-    at = (left - 5.0, y + 6.5 * F64(2 * row + 1 - lines.size))
+    at = (left - 7.0, y + 6.5 * F64(2 * row + 1 - lines.size))
     label(pen, if is_marked { alarm } else { faint }, text, at, size: 11, align: :right)
   }
 

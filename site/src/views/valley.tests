@@ -1,5 +1,5 @@
 import test_tabs { BoundingBox, BrowserTab, css, wait }
-import ../helpers { color, open_game, slide }
+import ../helpers { color, open_game, open_year_3_at_the_falls, slide }
 
 with test_tabs
 
@@ -107,4 +107,21 @@ test "on a phone, the bundles to spare are given at a size that can be read" {
   tab.click("Handrail")
   slide(tab, "Cords", 10)
   expect tab.texts(css(".spare")) == ["Not enough grass"]
+}
+
+test "on any screen, a later year's crossing is in view, and its controls can be reached" {
+  set_time_limit(300s)
+  tab = open_game()
+  open_year_3_at_the_falls(tab)
+  for (width, height) in screens {
+    tab.resize(width, height)
+    tab.focus("Renew floor cord 6")
+    tab.click("Send them across")
+    tab.press("enter")
+    expect is_gorge_in_view(tab, width, height) and not tab.overflows_horizontally(css("html"))
+    expect tab.bounding_boxes(css(".renewals label")).all(it => it.height >= 40.0)
+    tab.click("Next year")
+    tab.click("Back a year")
+    expect tab.is_visible("Year 3")
+  }
 }
