@@ -1,11 +1,11 @@
 // Turns a design into cables, strand by strand, from the grass of one gorge.
 import random
-import ./cable { Cable, Spot }
+import ./cable { Break, Cable, Spot, after_breaks }
 import ./design { CordId, Design, Role, Sag, mark_cm }
 import ./gorges { Gorge, Traveler }
 import ./grass { Age, Force, Thickness }
 import ./hanging { Hang, Weight }
-import ./section { Section, Strand, cord_of, strands_per_cord }
+import ./section { Section, Strand, cord_of, is_worn, strands_per_cord }
 import ./wear { Wear }
 
 // The handrail hangs this far above the floor.
@@ -90,13 +90,45 @@ fn make_strand(gorge: Gorge, design: Design, role: Role, spot: Spot) -> Strand {
 
 // A cable as a year finds it: as it's now laid, worn, and with its old breaks made again.
 pub fn standing_cable(gorge: Gorge, design: Design, wear: Wear, role: Role) -> Cable {
+  claim after_breaks(worn_cable(gorge, design, wear, role), wear.breaks_in(role)) == result
+
+  // A strand is slack within two metres of its own old breaks, and nowhere else.
+  claim is_slack_just_at(result, wear.breaks_in(role))
+
   var cable = worn_cable(gorge, design, wear, role)
-  for broken in wear.breaks_in(role) { cable.release(broken.spot) }
+  spec unbroken = cable
+  breaks = wear.breaks_in(role)
+  for at, broken in breaks {
+    invariant after_breaks(unbroken, breaks[..at]) == cable
+    invariant is_slack_just_at(cable, breaks[..at])
+
+    cable.release(broken.spot)
+  }
 
   cable
 }
 
+spec fn is_slack_just_at(cable: Cable, breaks: [Break]) -> Bool {
+  every mark, section in cable.sections {
+    every strand, holds in section.holds {
+      holds != (any it in breaks { it.spot.strand == strand and -4 <= mark - it.spot.mark <= 4 })
+    }
+  }
+}
+
 fn worn_cable(gorge: Gorge, design: Design, wear: Wear, role: Role) -> Cable {
+  // Each strand is worn by its own cord's age, and takes the share that it would if it were new.
+  spec made = make_cable(gorge, design, role)
+  claim result.sections.size == gorge.span
+  claim every mark, section in result.sections {
+    section.shares == made.sections[mark].shares
+      and not section.holds.has(false)
+      and (every strand, now in section.strands {
+        age = wear.age(CordId { role, index: strand / 3 })
+        is_worn(now, made.sections[mark].strands[strand], age)
+      })
+  }
+
   count = design.rope(role).cords.size
   ages: List<Age> = List.filled_by(count, index => wear.age(CordId { role, index }))
   Cable { sections: make_cable(gorge, design, role).sections.map(section => section.worn(ages)) }

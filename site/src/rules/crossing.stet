@@ -88,13 +88,16 @@ pub fn Crossing.new(gorge: Gorge, design: Design, wear: Wear = Wear()) -> Crossi
   }
 
   lengths_mm = short_lengths_mm(wear.new_cords(design), design.sag)
+  floor = bridge.standing_cable(gorge, design, wear, :floor)
+  handrail = bridge.standing_cable(gorge, design, wear, :handrail)
+  if floor.is_parted() or handrail.is_parted() { panic("old breaks are from years that held") }
   Crossing {
     gorge,
     design,
     wear,
     stock: stock.charge(gorge.stock_in(wear.year), lengths_mm),
-    floor: bridge.standing_cable(gorge, design, wear, :floor),
-    handrail: bridge.standing_cable(gorge, design, wear, :handrail),
+    floor,
+    handrail,
   }
 }
 
@@ -205,11 +208,17 @@ fn Crossing.settle(edit self, role: Role) {
 }
 
 pub fn Crossing.finish(edit self) {
+  claim @gorge == old @gorge and @design == old @design and @wear == old @wear
+
   while @outcome is none { @step() }
 }
 
 // A bridge's whole crossing, if it can be hung at this gorge and it holds.
 pub fn if_it_holds(gorge: Gorge, design: Design, wear: Wear = Wear()) -> Crossing? {
+  claim if result is some(held) {
+    held.outcome == :crossed and held.gorge == gorge and held.design == design and held.wear == wear
+  }
+
   if not design.fits(gorge.span) { return none }
   var tried = Crossing(gorge, design, wear: wear) catch _ { return none }
   tried.finish()

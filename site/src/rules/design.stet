@@ -82,6 +82,16 @@ pub fn Design.cords(self) -> List<Cord> {
 
 // The floor's cords, and then the handrail's.
 pub fn Design.ids(self) -> List<CordId> {
+  // A cord that was left out here would be free, and one that came twice would be charged twice.
+  claim result.size == @floor.cords.size + @handrail.cords.size
+  claim every at, id in result {
+    if at < @floor.cords.size {
+      id.role == :floor and id.index == at
+    } else {
+      id.role == :handrail and id.index == at - @floor.cords.size
+    }
+  }
+
   floor = List.filled_by(@floor.cords.size, index => CordId { role: :floor, index })
   floor + List.filled_by(@handrail.cords.size, index => CordId { role: :handrail, index })
 }

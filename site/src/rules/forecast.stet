@@ -4,7 +4,7 @@ import ./cable { Cable }
 import ./design { Design, Role }
 import ./gorges { Gorge }
 import ./grass { Force }
-import ./section { cord_of, full_strain }
+import ./section { Section, cord_of, full_strain }
 import ./wear { Wear }
 
 // How hard one mark is pulled, and the most that it bears before a strand there gives way.
@@ -29,6 +29,12 @@ pub fn tightest(gorge: Gorge, design: Design, wear: Wear, role: Role) -> Margin 
 
 // The cords that have a strand which these pulls overload.
 pub fn overloaded_cords(cable: Cable, pulls: [Force]) -> Set<Size> {
+  require pulls.size == cable.sections.size
+  claim every cord: Size {
+    result.has(cord)
+      == (any mark, section in cable.sections { overloads(section, pulls[mark], cord) })
+  }
+
   var cords = Set<Size>()
   for mark, section in cable.sections {
     for strand in 0..section.strands.size {
@@ -37,4 +43,10 @@ pub fn overloaded_cords(cable: Cable, pulls: [Force]) -> Set<Size> {
   }
 
   cords
+}
+
+spec fn overloads(section: Section, pull: Force, cord: Size) -> Bool {
+  any index, strand in section.strands {
+    index / 3 == cord and section.load(index, pull) > strand.limit()
+  }
 }

@@ -30,11 +30,7 @@ pub fn grip(overlap: Overlap, twist: Twist, is_wet: Bool) -> Force {
 }
 
 // What's left of a strength or a grip. Each year takes a tenth of the original.
-pub fn worn(original: Force, age: Age) -> Force {
-  claim 10 * result <= original * (10 - age) < 10 * (result + 1)
-
-  original * (10 - age) / 10
-}
+pub fn worn(original: Force, age: Age) -> Force { original * (10 - age) / 10 }
 
 pub proof fn age_never_helps(original: Force, younger: Age, older: Age) {
   claim worn(original, 0) == original

@@ -33,7 +33,19 @@ pub fn Strand.failure(self) -> Failure {
 }
 
 pub fn Strand.worn(self, age: Age) -> Strand {
+  claim is_worn(result, self, age)
+
   Strand { strength: grass.worn(@strength, age), grip: @grip.map(grip => grass.worn(grip, age)) }
+}
+
+// Each year of age has taken a tenth of the figures, and what's left is rounded down to the gram.
+pub spec fn is_worn(now: Strand, made: Strand, age: Int) -> Bool {
+  now.strength == made.strength * (10 - age) / 10
+    and (if made.grip is some(grip) {
+      now.grip is some(left) and left == grip * (10 - age) / 10
+    } else {
+      now.grip is none
+    })
 }
 
 // A join gives a little, so it takes less of the pull than the unjoined cords beside it. This is
@@ -92,7 +104,7 @@ spec fn is_fair(part: Int, amount: Int, weight: Int, total: Int) -> Bool {
 // Weakens each cord's strands by its age.
 pub fn Section.worn(self, ages: [Age]) -> Section {
   claim result.holds == @holds and result.shares == @shares
-  claim every i in 0..@strands.size { result.strands[i] == @strands[i].worn(ages[i / 3]) }
+  claim every i in 0..@strands.size { is_worn(result.strands[i], @strands[i], ages[i / 3]) }
 
   Section {
     ..self,

@@ -30,6 +30,13 @@ pub fn Wear.is_kept(self, id: CordId) -> Bool { @age(id) > 0 }
 
 // The cords that are made this year, and so have to be paid for.
 pub fn Wear.new_cords(self, design: Design) -> List<Cord> {
+  spec made = design.ids().filter(id => @age(id) == 0)
+  claim result.size == made.size
+  claim every at, id in made { design.rope(id.role).cords.get(id.index) == result[at] }
+
+  // So a new bridge pays for every cord.
+  claim if @year == 1 { result == design.cords() }
+
   design.ids().filter(id => not @is_kept(id)).map(id => design.cord(id))
 }
 
@@ -51,7 +58,14 @@ pub fn Wear.next(self, events: [Event], renewed: [CordId]) -> Wear {
 
   year = @year + 1
   var renewed_in = @renewed_in
-  for id in renewed { renewed_in[id] = year }
+  for at, id in renewed {
+    invariant every other: CordId {
+      renewed_in.get(other)
+        == (if renewed[..at].has(other) { some(year) } else { @renewed_in.get(other) })
+    }
+
+    renewed_in[id] = year
+  }
 
   breaks = (@breaks + events).filter(event => not renewed.has(event.cord()))
   Wear { year, breaks, renewed_in }
