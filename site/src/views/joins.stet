@@ -126,6 +126,8 @@ pub view JoinTools() {
     <button class="small" on.click={if event.click_count < 2 { remove_picked() }}>
       "Remove"
     </button>
+  } else if workshop.is_finished {
+    <span>"The seven years are over."</span>
   } else if workshop.is_in_upkeep {
     <span>"Renew a cord, and then you can move its joins."</span>
   } else {
