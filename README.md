@@ -11,6 +11,13 @@ It's written in Stet, whose pages are experimental. It has only been tried in Ch
     stet prove          # proves the claims
     stet test           # runs the tests, which need Chromium
 
+## Open questions
+
+- Is wear rounded once, or each year? The game rounds what's left down to the gram, once, so a
+  strength of 29,698 g is 20,788 g at age 3. Taking off three rounded tenths would leave 20,791 g.
+- Should overloaded cords be marked on a new bridge too? They're only marked in an upkeep, since the
+  rest of the game was to stay as it is.
+
 ## How to play
 
 1. Set the **cords**, **twist**, **overlap** and **stagger** of the floor and the handrail, and the
@@ -24,8 +31,8 @@ It's written in Stet, whose pages are experimental. It has only been tried in Ch
 On a sideways phone, the verdict stands beside the page, and the view doesn't close in on the party as
 it does in a wide gorge on other screens. So the whole bridge shows as it's crossed and as it falls.
 
-Both cables have to hold, though they may lose strands. Each try starts with the whole stock and the
-same grass, so the same design always ends the same way. The browser keeps your designs and scores.
+Both cables have to hold, though they may lose strands. Each try starts with the year's whole stock and
+the same grass, so the same design always ends the same way. The browser keeps your designs and scores.
 Two tabs at one gorge show the same design, and a change in one empties the other's Undo. So does a
 reload, or a visit to another gorge. A saved design that can't be read gives way to the gorge's first
 design, and the rest are kept.
@@ -46,14 +53,15 @@ choose cords to renew, and send the same party across. The aim is the lowest tot
   joins says why you can't. The sliders and Bring back are disabled.
 - **Grass.** Each later year has a harvest, of 19, 28, 40, 58, 74 or 120 bundles in the gorges' order,
   and nothing carries over. Renewed cords are charged in full, and rounded up to bundles together.
-- **Marks.** A cord is marked if the forecast finds one of its strands overloaded.
+- **What's shown.** A cord has a warning triangle if the forecast finds one of its strands
+  overloaded. The total counts what this year's choices would take.
 - **A collapse** costs nothing. If it began in a kept cord, the advice gives that cord's age and says
   to renew it. Otherwise it's the usual advice, without the remedies that need a slider.
 - **Next year** goes on from a year that held, and nothing is spent or worn until then. From year 3,
   **Back a year** reopens the year before as you sent it, and forgets the later one.
-- **When year 7 holds,** the upkeep is finished, and each gorge's tab shows its lowest total. After
-  that or **Give up**, which asks first, the bench has year 1's design. No later year changes a best
-  score or a tassel.
+- **When year 7 holds,** the upkeep is finished, and each gorge's tab shows its lowest total. Year 7
+  stays on the bench, and can't be changed, until you leave its verdict. After that or **Give up**,
+  which asks first, the bench has year 1's design. No later year changes a best score or a tassel.
 - **Each gorge's upkeep is saved,** with this year's choices, and two tabs share it. One that's
   damaged is dropped, and costs nothing else.
 
@@ -62,7 +70,8 @@ choose cords to renew, and send the same party across. The aim is the lowest tot
 The rules are in site/src/rules, the drawing in site/src/paint, and the controls in site/src/views.
 Most of the proofs are about calls that return. That nothing panics or runs forever is only tested.
 A *drawn design* is one that a test makes up, for each of the six gorges. It has any sag that the
-party will walk, and two different cables of 2 to 10 cords, with some joins moved by hand.
+party will walk, and two different cables of 2 to 10 cords, with some joins moved by hand. A
+*drawn upkeep* starts from one that holds, at any gorge but Great River, and renews cords at random.
 
 **A broken strand's load passes to its surviving neighbors before the next break is decided.** Its
 neighbors are the rest of its cord, and the nearest surviving cord on each side of the ring. It's
@@ -77,9 +86,9 @@ slack for two metres each way.
   was the worst overload, to a thousandth, in the cable that the earlier ones left, and is recorded
   with that strand's load and limit. Breaks stop only when no strand is overloaded or the cable parts.
 - Proved: in a new cable, a strand in a join takes three parts of the pull to any other's five.
-- Proved: all through a crossing, each cable is the designed one with just its recorded breaks. So
-  are the cables in the replay, before and after each break. Each break was its cable's worst
-  overload, to a thousandth, under the pull of the step at which it came.
+- Proved: all through a crossing, each cable is the one that the year began with, but for just its
+  recorded breaks. So are the cables in the replay, before and after each break. Each break was its
+  cable's worst overload, to a thousandth, under the pull of the step at which it came.
 - Proved: a success takes every step of the walk, and each step leaves both cables unparted, with no
   strand overloaded. A crossing only fails if the cable that's named has no strand left at some
   place, or someone won't walk it.
@@ -95,18 +104,20 @@ in the river's spray. If the grip is more than the grass itself bears, the stran
 - Proved: grip is in proportion to overlap and twist, more twist always weakens a strand, and the
   spray always lessens both grip and strength. A failure is a slip just when the grip is less than
   the strength.
-- Proved: a strand has a grip just where its cord is joined. Its grip and its strength come from its
-  own join, its own cable's twist, the spray at its own place, and outside a join, the grass there.
+- Proved: in a new cord, a strand has a grip just where its cord is joined. Its grip and its strength
+  come from its own join, its own cable's twist, the spray at its own place, and outside a join, the
+  grass there.
 - Only tested: the figures themselves, and which places are in the spray or have thin grass.
 
 **Every length of cord is charged exactly against the village's stock.** A bundle makes two metres,
 and what's left of one goes into the next length. Lacing and mats are free.
 
 - Proved: the lengths that are charged add up, to the millimetre, to the gorge's span plus the
-  overlaps of every cord in both cables, with the allowance for sag. For a sag of s, that's 8s²/3,
-  rounded up to a millimetre in each half metre. The ledger's three parts are each right, and add up
-  to the same. A bridge is refused just when that's more than the stock, and its score is the fewest
-  bundles that cover it.
+  overlaps of every cord that's made that year, with the allowance for sag. For a new bridge, that's
+  every cord in both cables. For a sag of s, the allowance is 8s²/3, rounded up to a millimetre in
+  each half metre. The ledger's three parts are each right, and add up to the same. A bridge is
+  refused just when that's more than the year's stock, and its score is the fewest bundles that cover
+  it.
 - Only tested: the size of a bundle. After every event in a page test, the crossing has to be of the
   bridge on the bench, and its score has to be the ledger's.
 - Checked whenever a cord is made or loaded: its joins touch neither each other nor its ends, and no
@@ -117,8 +128,8 @@ gorge's is kept with its score, until a bridge holds on as few bundles or fewer.
 both its cables and its sag on the bench, as one step to undo, and is disabled while they're there.
 A score that has no design, or a damaged one, stays. It has no button until it's matched or beaten.
 
-- Proved: a bridge that's noted replaces its gorge's score and best design together, just when there
-  was no lower score. No other gorge's score or best design changes.
+- Proved: a bridge that's noted replaces its gorge's score and best design together, just when it's
+  of year 1 and there was no lower score. No other gorge's score or best design changes.
 - Checked whenever a best design is loaded or replaced: it's sent across unseen, and is only offered
   if it holds on its score.
 - Only tested: that just the bridges that held are noted, reading old and damaged saves, and the button.
@@ -126,7 +137,7 @@ A score that has no design, or a damaged one, stays. It has no button until it's
 **Moving a join, or changing its overlap, never takes away another that it doesn't touch or cover.**
 Where a length would pass eight metres, the next join is drawn just near enough, or one is added if
 there's none. Within one drag or one run of key presses, going back restores everything. A run ends
-when another join is picked, or anything else changes the rope on the bench.
+when another join is picked, or anything else changes the rope on the bench, or the year, or a switch.
 
 - Proved: after a move, the cord has the moved join, and on each side, in order, every other that's
   clear of it. Each has its old overlap. It's in its old place too, unless that would make a length
@@ -160,23 +171,54 @@ another, the verdict says that it wasn't the cause.
 would take a control past its end, take the sag past what the party will walk, or put a join on the
 first or last half metre. If none is left, the cause stands alone. Overlap goes by the join that
 slipped, and not by the slider. Once Stagger is at its end, the advice is to drag the joins apart.
+In a later year, no remedy needs a slider, and a kept cord's only remedy is to renew it.
 Building stronger is offered while a cord can be added, or the twist or the overlap could help.
 A remedy that the village can't afford is still offered, since grass can be saved elsewhere.
 
 - Proved: a sag is found too steep just when someone in the party won't walk it, and the traveler
   who's picked has the party's lowest limit.
 - Only tested: that the warning and the refusal name that traveler, and which remedies are offered,
-  on drawn designs, and on made-up ropes at Little Brook with a break at every mark.
+  on drawn designs and upkeeps, and on made-up ropes at Little Brook with a break at every mark.
+
+**From year to year, a cord only gets younger, whole or differently joined by being renewed, and is
+then charged exactly to that harvest.**
+
+- Proved: in each year of an upkeep, the renewed cords are of age 0 and have no old break. Every other
+  is a year older, with the same joins and all its old breaks, in their order. The sag, the twists and
+  the numbers of cords stay the same. The cords of age 0 are the ones that are charged, as above.
+- Proved: each strand's strength and grip are worn by its own cord's age, and its share of the pull is
+  as if it were new. The old breaks are then made again, by the usual rule, and a strand starts slack
+  just where it's within two metres of one of its own.
+- Proved: a cord is marked just when one of its strands would carry more than its limit, under the
+  pulls that the forecast is given. That those are the crossing's hardest is only tested.
+- Checked whenever a crossing starts: its old breaks don't part a cable.
+- Only tested: the harvests' sizes, that a renewed cord has the joins that you gave it, and that each
+  break is put down to the right cable and cord. Drawn upkeeps are compared with the slow model, break
+  for break and bundle for bundle.
+
+**The same first bridge and renewals always give the same years.** Only those are saved, and the
+earlier years are played again from them, unseen, whenever an upkeep is opened or its year changes.
+That takes about a quarter of a second in year 7 at Great River.
+
+- Proved: every year that's over held, and there are at most six. Going on a year and then back gives
+  the same first bridge and renewals, whatever was chosen in between.
+- Proved: ending an upkeep saves the design that it's given, and keeps the lower of the two totals. It
+  changes no best score or best design, and no other gorge's upkeep, total or design. Nothing is given
+  up until the question has been answered with a yes.
+- Checked whenever an upkeep is loaded: each earlier year can be paid for and holds, and each renewal
+  is of a cord that's there. If not, the gorge has its own design on the bench.
+- Only tested: that the design is year 1's and the total is the seven years' sum, and that tries,
+  Undo, reloads and a second tab leave no trace.
 
 All that the page shows is only tested, by reading back its words, its figures and some of its pixels.
 A test also plays a three-tassel design for each gorge. Saving and the controls are only tested too.
-After every event in a page test, the design that the next change would start from has to be the one
+After every event in a page test, the bridge that the next change would start from has to be the one
 that's saved. Drawn moves of a join by the keys are compared with the same moves by a drag.
 
 ## Stet's parts
 
-The page uses the starter's look, tabs, dialog, toasts, tooltips, icons and extra/undo. It leaves three
-that might fit. extra/data_table is for rows to sort and filter, and the ledger is four fixed figures.
-extra/zoomable enlarges a finished picture, and the magnifier draws one of its own that follows the
-break. widgets/shortcuts feeds a page's commands to a palette and a help sheet, and the only keys
-here are the bench's own.
+The page uses the starter's look, tabs, dialog, toasts, tooltips, icons and extra/undo. It leaves
+three that might fit. extra/data_table is for rows to sort and filter, and the ledger and the years
+are a few fixed figures. extra/zoomable enlarges a finished picture, and the magnifier draws one of
+its own that follows the break. widgets/shortcuts feeds a page's commands to a palette and a help
+sheet, and the only keys here are the bench's own.
