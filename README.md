@@ -11,13 +11,6 @@ It's written in Stet, whose pages are experimental. It has only been tried in Ch
     stet prove          # proves the claims
     stet test           # runs the tests, which need Chromium
 
-## Open questions
-
-- Is wear rounded once, or each year? The game rounds what's left down to the gram, once, so a
-  strength of 29,698 g is 20,788 g at age 3. Taking off three rounded tenths would leave 20,791 g.
-- Should overloaded cords be marked on a new bridge too? They're only marked in an upkeep, since the
-  rest of the game was to stay as it is.
-
 ## How to play
 
 1. Set the **cords**, **twist**, **overlap** and **stagger** of the floor and the handrail, and the
@@ -26,7 +19,9 @@ It's written in Stet, whose pages are experimental. It has only been tried in Ch
    dragged, and Up and Down change its overlap. **Remove** takes away the picked join, and so does
    Delete or Backspace anywhere on the bench. Keys pressed with Alt, Ctrl or Meta are left to the
    browser. The Overlap and Stagger sliders lay all the joins afresh, and Undo brings yours back.
-3. **Send them across.** If a strand goes, **Magnify the break** replays each break in turn.
+3. Double-click or double-tap a cord to add a join there. **Add a join** puts one in the longest
+   unjoined stretch of the picked join's cord, and so does the A key anywhere on the bench.
+4. **Send them across.** If a strand goes, **Magnify the break** replays each break in turn.
 
 On a sideways phone, the verdict stands beside the page, and the view doesn't close in on the party as
 it does in a wide gorge on other screens. So the whole bridge shows as it's crossed and as it falls.
@@ -43,18 +38,21 @@ When a bridge holds, **Keep it standing** makes that crossing year 1 of seven. E
 choose cords to renew, and send the same party across. The aim is the lowest total of bundles.
 
 - **Wear.** A cord's age is 0 in the year that it's made. Each year of age takes a tenth of its
-  strands' original strength and grip. Age changes neither weight nor shares of the pull.
+  strands' original strength and grip. What's left is rounded down to the gram once, so 29,698 g is
+  20,788 g at age 3. Age changes neither weight nor shares of the pull.
 - **Old breaks.** A broken strand stays broken until its cord is renewed. Each year starts from the
   cables as now laid, with the remaining breaks made again in their old order. The verdict counts
   and blames only this year's.
 - **Renewing.** Each cord has a Renew switch, which is one step to undo, within that year. A renewed
   cord is whole, of age 0 and from the same grass. It starts with the old cord's joins, which you can
-  then change. Switching off restores the old cord. Any other cord is *kept*, and trying to change its
-  joins says why you can't. The sliders and Bring back are disabled.
+  then change or add to. Switching off restores the old cord. Any other cord is *kept*, and trying to
+  change its joins, or to add one, says why you can't. The sliders and Bring back are disabled.
 - **Grass.** Each later year has a harvest, of 19, 28, 40, 58, 74 or 120 bundles in the gorges' order,
   and nothing carries over. Renewed cords are charged in full, and rounded up to bundles together.
 - **What's shown.** A cord has a warning triangle if the forecast finds one of its strands
-  overloaded. The total counts what this year's choices would take.
+  overloaded, which a new bridge never shows. With six cords or more, the bench gives each one's number
+  on a tag, beside its age. The total counts what this year's choices would take. Little Brook's story
+  leaves out last year's builder, who is now you.
 - **A collapse** costs nothing. If it began in a kept cord, the advice gives that cord's age and says
   to renew it. Otherwise it's the usual advice, without the remedies that need a slider.
 - **Next year** goes on from a year that held, and nothing is spent or worn until then. From year 3,
@@ -152,6 +150,16 @@ removes just one. If a length would be over eight metres, nothing changes, and a
 - Proved: a removal leaves the cord's other joins as they were, and is refused just when the two
   lengths would make one of over eight metres.
 - Only tested: that it's the picked join that goes, and all the rest of the above.
+
+**An added join covers the spot that you pointed at, and changes no other. Removing it gives back the
+same rope and cost.** A spot is half a metre of one cord. The join has the overlap of that cable's
+slider, and needs half a metre of unjoined cord on each side. Of the places that fit and cover the
+spot, it takes the most nearly centered. If none fits, nothing changes, and a notice says why. Pointing
+at a join only picks it, and the chart, the labels, a single tap, a swipe and a drag add nothing. Both
+taps have to be on one cord, and the first gives the spot. **Add a join** points at the middle of the
+longest unjoined stretch, once for a double click or a held key. Every tie goes to the nearer 0 m. The
+new join is picked and has the focus. It's saved, and is one step to undo, even if the village can't
+afford it.
 
 **The verdict gives a place where no strand is left, and its advice is about the break that began
 the collapse.** Such a place is *bare*. A cable parts, and the picture tears, at the bare place that's
