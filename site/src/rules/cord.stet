@@ -173,3 +173,64 @@ pub fn Cord.without(self, place: Size) -> Cord? {
   joins = @joins[..place] + @joins[place + 1..]
   if can_be_made(@span, joins) { Cord { span: @span, joins } } else { none }
 }
+
+// Where a new join would go, to cover a mark.
+pub fn Cord.room_for(self, mark: Mark, overlap: Overlap) -> Join? {
+  claim if result is some(join) {
+    join.overlap == overlap and is_place(self, mark, join.from, overlap)
+  }
+
+  // The page gives this as the reason, so there mustn't be another.
+  claim (result is none) == not (any from in 0..@span { is_place(self, mark, from, overlap) })
+
+  // Any other place is further off center, or as far and further from the first bank.
+  claim if result is some(join) {
+    every from in 0..@span {
+      (ours, theirs) = (off_center(mark, join.from, overlap), off_center(mark, from, overlap))
+      if is_place(self, mark, from, overlap) {
+        ours < theirs or (ours == theirs and join.from <= from)
+      }
+    }
+  }
+
+  // The places that fit are all in a row, so the best is the last up to the center, or else the
+  // first.
+  centered = mark - overlap / 2
+  var best: Join? = none
+  for from in max(mark + 1 - overlap, 0)..=mark {
+    join = Join { from, overlap }
+    if @is_clear_for(join) and (best is none or from <= centered) { best = join }
+  }
+
+  best
+}
+
+fn Cord.is_clear_for(self, join: Join) -> Bool {
+  0 < join.from
+    and join.to() < @span
+    and @joins.all(it => it.to() < join.from or join.to() < it.from)
+}
+
+// A join here would cover the mark, and have a mark of unjoined cord on each side.
+spec fn is_place(cord: Cord, mark: Int, from: Int, overlap: Int) -> Bool {
+  from <= mark < from + overlap and is_unjoined(cord, from - 1, from + overlap + 1)
+}
+
+spec fn is_unjoined(cord: Cord, from: Int, to: Int) -> Bool {
+  0 <= from < to <= cord.span
+    and (every join in cord.joins { join.from + join.overlap <= from or to <= join.from })
+}
+
+// From the middle of a mark to the middle of a join, in half marks.
+spec fn off_center(mark: Int, from: Int, overlap: Int) -> Int {
+  (2 * from + overlap - (2 * mark + 1)).abs()
+}
+
+pub fn Cord.with_join_added(self, join: Join) -> Cord {
+  require @is_clear_for(join)
+  claim result.span == @span
+  claim any at in 0..=@joins.size { result.joins == @joins[..at] + [join] + @joins[at..] }
+
+  at = @joins.find_where(it => it.from > join.from) else @joins.size
+  Cord { span: @span, joins: @joins[..at] + [join] + @joins[at..] }
+}

@@ -85,3 +85,39 @@ test "a join can be removed just when the two lengths that it joins make eight m
   expect [0, 1, 2, 3].map(place => cord.without(place).map(it => places(it)))
     == [some([14, 18, 29]), none, none, some([3, 14, 18])]
 }
+
+test "a new join is as nearly centered as fits, and of two places takes the nearer the first bank" {
+  cord = Cord { span: 20, joins: [Join { from: 13, overlap: 3 }] }
+  expect [6, 1, 11].map(mark => cord.room_for(mark, 3)?.from else 0) == [5, 1, 9]
+  expect [1, 2, 3, 4, 5].map(overlap => cord.room_for(6, overlap)?.from else 0) == [6, 5, 5, 4, 4]
+  expect [0, 12, 14, 16, 18, 19].all(mark => cord.room_for(mark, 3) is none)
+  expect cord.room_for(18, 2) == at(17)
+}
+
+// A cord as a line of text, with "=" where it's joined and "-" where it isn't.
+fn drawing(cord: Cord) -> Text {
+  List.filled_by(cord.span, mark => if cord.join_at(mark) is none { "-" } else { "=" }).join("")
+}
+
+test "on any cord, a new join goes where a search of its drawing puts it, and can be removed" (
+  span: Span,
+  seed: u32,
+  overlap: Overlap,
+) {
+  cord = drawn_cord(span, seed)
+  drawn = drawing(cord)
+  starts = List
+    .filled_by(span - overlap - 1, before => before + 1)
+    .filter(from => not drawn[from - 1..from + overlap + 1].has('='))
+  for mark in 0..span {
+    wanted = starts
+      .filter(from => from <= mark < from + overlap)
+      .min_by(from => (((mark - from) - (from + overlap - 1 - mark)).abs(), from))
+    expect cord.room_for(mark, overlap) == wanted.map(from => Join { from, overlap })
+
+    join = cord.room_for(mark, overlap) else continue
+    added = cord.with_join_added(join)
+    expect drawing(added) == drawn[..join.from] + "=".repeat(overlap) + drawn[join.to()..]
+    expect added.without(added.joins.find(join) else panic("it wasn't added")) == cord
+  }
+}

@@ -1,6 +1,6 @@
 // All that the player chooses, and the lengths of cord that it takes.
 import json { Json }
-import ./cord { Cord, Join, Span, longest_length }
+import ./cord { Cord, Join, Mark, Span, longest_length }
 import ./grass { Overlap, Twist }
 
 pub const mark_cm = 50
@@ -55,6 +55,33 @@ pub fn Rope.with_count(self, count: CordCount) -> Rope {
 pub fn Rope.with_join_changed(self, index: Size, before: Join, after: Join) -> Rope {
   if before == after { return self }
   @with_cord(index, @cords[index].with_join_changed(before, after))
+}
+
+// The rope with a new join over one mark of a cord, and that join, if there's room for it.
+pub fn Rope.with_join_over(self, index: Size, mark: Mark) -> (Rope, Join)? {
+  require index < @cords.size
+  spec room = @cords[index].room_for(mark, @pattern.overlap)
+  claim if result is some((_, join)) { room == join } else { room is none }
+  claim if result is some((rope, join)) {
+    rope.cords[index].joins.has(join) and join.from <= mark < join.from + join.overlap
+  }
+
+  // No other join changes, on this cord or another.
+  claim if result is some((rope, join)) {
+    rope.cords[index].joins.filter(it => it != join) == @cords[index].joins
+      and rope.cords.size == @cords.size
+      and (every other, cord in @cords { other == index or rope.cords[other] == cord })
+  }
+
+  // Removing it is never refused, and gives back the same rope, and so the same bill.
+  claim if result is some((rope, join)) {
+    rope.cords[index].joins.find(join) is some(place)
+      and rope.cords[index].without(place) is some(rest)
+      and rope.with_cord(index, rest) == self
+  }
+
+  join = try @cords[index].room_for(mark, @pattern.overlap)
+  (@with_cord(index, @cords[index].with_join_added(join)), join)
 }
 
 pub fn Rope.with_cord(self, index: Size, cord: Cord) -> Rope {

@@ -60,3 +60,11 @@ test "a design doesn't fit if any one cord is for another span" {
   rope.cords[each(0, 1)] = staggered.cord(20, 0)
   expect not design.fits(26) and not design.fits(20)
 }
+
+test "an added join has the slider's overlap, whatever the cord's other joins have" {
+  var rope = Rope(20, 3, 20, staggered)
+  rope.cords[1] = cord.around(20, Join { from: 11, overlap: 4 }, [])
+  (added, join) = rope.with_join_over(1, 5) else panic("there's room")
+  expect join == Join { from: 4, overlap: 2 } and places(added) == [[14], [4, 11], [2, 16]]
+  expect rope.with_join_over(2, 4) is none
+}
