@@ -96,9 +96,9 @@ main { display: grid; grid-template-columns: minmax(0, 1fr) 336px; gap: 12px; pa
 .ledger dl { display: grid; grid-template-columns: 1fr auto; gap: 2px; margin: 6px 0 0 }
 .ledger dd { margin: 0; text-align: right; color: var(--cream); font-variant-numeric: tabular-nums }
 
-.workbench { background: var(--panel); border-radius: 12px; overflow: hidden }
+.workbench { background: var(--panel); border-radius: 12px; overflow: hidden; container-type: inline-size }
 .workbench header { display: flex; flex-wrap: wrap; align-items: center; gap: 4px 8px; min-height: 42px; padding: 4px 10px 4px 14px; font-size: 0.82rem; color: var(--faint) }
-.workbench header span { flex: 1; line-height: 1.25; text-align: right }
+.workbench header span { flex: 1; line-height: 1.25; text-align: right; text-wrap: balance }
 h2 { margin: 0 auto 0 0; font: 700 1.15rem/1.3 var(--font-heading); color: var(--cream) }
 .scroller { overflow-x: auto }
 .scroller:focus-visible { outline: none }
@@ -195,11 +195,26 @@ h2 .tassels { float: right; width: 60px; height: 24px }
   .verdict { order: 1 }
   .controls, .controls.fixed { grid-row: auto }
   .legend .swipe { display: block; width: 100%; color: var(--straw) }
-  .workbench h2 { width: 100% }
-  .workbench header { min-height: 94px; column-gap: 4px; align-content: space-between; justify-content: end }
+}
+
+/* The bench's header is as tall with a join picked as without, so that a tap doesn't move the cords. */
+@container (max-width: 860px) {
+  .workbench header { column-gap: 4px }
   .workbench header button { padding-inline: 6px }
+}
+
+@container (max-width: 765px) {
+  .workbench h2 { width: 100% }
+  .workbench header { min-height: 94px; align-content: space-between; justify-content: end }
   .workbench header span { text-align: left }
   .workbench header .picked-join { flex-basis: 100% }
+}
+
+/* Six buttons don't fit in a row here, so Undo and Redo stand beside the words. */
+@container (max-width: 400px) {
+  .workbench header { min-height: 113px; column-gap: 2px }
+  .workbench header .picked-join { flex-basis: calc(100% - 80px) }
+  .workbench header button:not(.icon) { order: 1 }
 }
 
 @media (max-width: 700px) {

@@ -1,6 +1,6 @@
-// Moving or removing one join at a time, by the pointer or the keys.
+// Adding, moving or removing one join at a time, by the pointer or the keys.
 import widgets/toasts
-import ./rules/cord { Join }
+import ./rules/cord { Join, Mark }
 import ./rules/design { Role, Rope }
 import ./rules/grass { Overlap }
 import ./rules/wear { Wear }
@@ -51,13 +51,10 @@ pub fn pick(cord: Size, join: Join) {
   @nudges = none
 }
 
-// Whether a join has to stay as it is this year. If so, a notice says why.
-pub fn refuses(pick: Pick) -> Bool {
-  if not workshop.is_fixed(pick.role, pick.cord) { return false }
-  toasts.show(
-    if workshop.is_finished { words.finished } else { words.kept(pick.cord) },
-    duration: 8s,
-  )
+// Whether a cord's joins have to stay as they are this year. If so, a notice says why.
+pub fn refuses(cord: Size) -> Bool {
+  if not workshop.is_fixed(workshop.role, cord) { return false }
+  toasts.show(if workshop.is_finished { words.finished } else { words.kept(cord) }, duration: 8s)
   true
 }
 
@@ -66,7 +63,7 @@ pub fn refuses(pick: Pick) -> Bool {
 pub fn nudge(along: Int, longer: Int) {
   let_go()
   current = @picked else return
-  if refuses(current) { return }
+  if refuses(current.cord) { return }
   overlap = Overlap.of(current.join.overlap + longer) else return
   join = cord.fitted_join(workshop.gorge.span, current.join.from + along, overlap)
   (original, before) = match @nudges {
@@ -79,6 +76,25 @@ pub fn nudge(along: Int, longer: Int) {
   workshop.settle()
   @latest = Pick { ..current, join }
   @nudges = Nudges { original, before, after, wear: workshop.wear }
+}
+
+// Picks the join that's over a mark, or else adds one there. If it can't, a notice says why.
+pub fn add(cord: Size, mark: Mark) {
+  let_go()
+  if workshop.rope.cords[cord].join_at(mark) is some(there) {
+    pick(cord, there)
+    return
+  }
+
+  if refuses(cord) { return }
+  (after, join) = workshop.rope.with_join_over(cord, mark) else {
+    toasts.show(words.no_room(cord, mark, workshop.rope.pattern.overlap), duration: 8s)
+    return
+  }
+
+  workshop.try_rope(:join, _ => after)
+  workshop.settle()
+  pick(cord, join)
 }
 
 // Takes away the picked join, and picks the nearest on its cord. Returns false if it has to stay.
@@ -116,7 +132,7 @@ pub fn move(pointer: Int, at: F64) {
   original = held.original
   if workshop.is_fixed(original.role, original.cord) {
     // A press that goes nowhere only picks the join.
-    if moved != 0 and refuses(original) { let_go() }
+    if moved != 0 and refuses(original.cord) { let_go() }
     return
   }
 

@@ -1,12 +1,12 @@
 // How the page puts things.
 import ./rules/cable { Break }
 import ./rules/collapse
-import ./rules/cord { Join, longest_length }
+import ./rules/cord { Join, Mark, longest_length }
 import ./rules/crossing { Crossing, Event }
 import ./rules/design { Role, mark_cm }
 import ./rules/forecast { Margin }
 import ./rules/gorges { Gorge, Traveler }
-import ./rules/grass { Age }
+import ./rules/grass { Age, Overlap }
 import ./rules/replay { Frame }
 import ./rules/section { cord_of, strands_per_cord }
 
@@ -48,6 +48,11 @@ pub fn join(cord: Size, join: Join) -> Text {
 pub fn needed(cord: Size, join: Join) -> Text {
   "Cord {cord + 1} needs its join at {metres(join.from)}. "
     + "Without it, a length would be over {metres(longest_length)}."
+}
+
+pub fn no_room(cord: Size, mark: Mark, overlap: Overlap) -> Text {
+  "Cord {cord + 1} has no room for a join at {metres(mark)}. "
+    + "It needs {metres(overlap)} for its overlap, and {metres(1)} of unjoined cord on each side."
 }
 
 pub fn kept(cord: Size) -> Text {

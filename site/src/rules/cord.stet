@@ -234,3 +234,14 @@ pub fn Cord.with_join_added(self, join: Join) -> Cord {
   at = @joins.find_where(it => it.from > join.from) else @joins.size
   Cord { span: @span, joins: @joins[..at] + [join] + @joins[at..] }
 }
+
+// The middle of the longest unjoined stretch. Both ties go to the nearer the first bank.
+pub fn Cord.roomiest_mark(self) -> Mark {
+  stretches = List.filled_by(@joins.size + 1, at => {
+    from = if at == 0 { 0 } else { @joins[at - 1].to() }
+    (from, (@joins.get(at)?.from else @span) - from)
+  })
+
+  (start, size) = stretches.min_by(it => (-it.1, it.0)) else panic("every cord has a length")
+  start + (size - 1) / 2
+}

@@ -121,3 +121,23 @@ test "on any cord, a new join goes where a search of its drawing puts it, and ca
     expect added.without(added.joins.find(join) else panic("it wasn't added")) == cord
   }
 }
+
+test "the roomiest mark is the middle of the longest stretch, and ties go to the first bank" {
+  expect Cord { span: 20, joins: [at(13)] }.roomiest_mark() == 6
+  expect Cord { span: 20, joins: [at(4)] }.roomiest_mark() == 12
+  expect Cord { span: 20, joins: [at(2), at(11)] }.roomiest_mark() == 7
+}
+
+test "on any cord, the roomiest mark is where its drawing says, and has room if any mark has" (
+  span: Span,
+  seed: u32,
+  overlap: Overlap,
+) {
+  cord = drawn_cord(span, seed)
+  drawn = drawing(cord)
+  longest = drawn.split('=').list().map(it => it.size).max() else panic("nothing was drawn")
+  start = drawn.find_bytes("-".repeat(longest)) else panic("it's in the drawing")
+  mark = cord.roomiest_mark()
+  expect (start + longest - 1 - mark) - (mark - start) is 0 | 1
+  expect (cord.room_for(mark, overlap) is not none) == (longest >= overlap + 2)
+}

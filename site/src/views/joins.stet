@@ -58,16 +58,24 @@ fn nudge(event: KeyEvent, along: Int, longer: Int) {
   hands.nudge(along, longer)
 }
 
-// The pick passes to another join, so a key that's held down only counts once.
-pub fn hear_delete(event: KeyEvent) {
-  if is_for_browser(event) or event.key is not "Delete" | "Backspace" { return }
+// The pick passes to another join, so a key that's held down only counts once. Tab picks each join
+// that it passes, so without these keys most cords would be out of the buttons' reach.
+pub fn hear_add_or_delete(event: KeyEvent) {
+  if is_for_browser(event) or event.key is not "a" | "A" | "Delete" | "Backspace" { return }
   event.prevent_default()
-  if not event.repeat { remove_picked() }
+  if event.repeat { return }
+  if event.key is "a" | "A" { add_to_picked_cord() } else { remove_picked() }
+}
+
+fn add_to_picked_cord() {
+  index = hands.picked?.cord else return
+  hands.add(index, workshop.rope.cords[index].roomiest_mark())
+  focus_picked()
 }
 
 fn remove_picked() {
   pick = copy (hands.picked else return)
-  if not hands.refuses(pick) and not hands.remove() {
+  if not hands.refuses(pick.cord) and not hands.remove() {
     toasts.show(words.needed(pick.cord, pick.join), duration: 8s)
   }
 
@@ -125,6 +133,15 @@ pub view JoinTools() {
     // It's never disabled, so that it can say why a join has to stay. A double click counts once.
     <button class="small" on.click={if event.click_count < 2 { remove_picked() }}>
       "Remove"
+    </button>
+
+    // The second half of a double click takes the focus from the new join, and has to give it back.
+    <button
+      class="small"
+      aria-keyshortcuts="A"
+      on.click={if event.click_count < 2 { add_to_picked_cord() } else { focus_picked() }}
+    >
+      "Add a join"
     </button>
   } else if workshop.is_finished {
     <span>"The seven years are over."</span>

@@ -478,7 +478,9 @@ test "nothing changes a kept cord's join, and each try says why" {
   set_time_limit(180s)
   tab = open_game()
   keep_standing(tab, 3)
-  for way in ["drag", "hold", "left", "up", "delete", "Shorter", "Longer", "Remove"] {
+  for way in [
+    "drag", "hold", "left", "up", "delete", "a", "Shorter", "Longer", "Remove", "Add a join",
+  ] {
     tab.click(css("#join-0-13"))
     expect tab.count(css(".toast")) == 0
     match way {
@@ -488,7 +490,7 @@ test "nothing changes a kept cord's join, and each try says why" {
         tab.key_repeat("right")
         tab.key_up("right")
       }
-      "left" | "up" | "delete" => tab.press(way)
+      "left" | "up" | "delete" | "a" => tab.press(way)
       else => tab.click(way)
     }
 
@@ -511,4 +513,73 @@ test "a run of presses ends with its year, and so keeps a join that it added the
   renew(tab, "floor", [1])
   tab.press_in(css("#join-0-3"), "right")
   expect joins_of_cord_1(tab) == [4, 16]
+}
+
+// The cord that the ledger charges for.
+fn metres_used(tab: BrowserTab) -> Text { tab.texts(css(".ledger summary"))[0].cut(' ').0 }
+
+fn is_told_no_room(tab: BrowserTab, place: Str) -> Bool {
+  why = "Cord 1 has no room for a join at {place}. "
+    + "It needs 1.5 m for its overlap, and 0.5 m of unjoined cord on each side."
+  tab.count(css(".toast"), showing: why) == 1
+}
+
+fn go_back_to(tab: BrowserTab, target: Str) {
+  for _ in 0..10 {
+    if not tab.is_focused(target) { tab.press("shift+tab") }
+  }
+
+  expect tab.is_focused(target)
+}
+
+test "by the keys alone, Add a join fills the longest stretch each time, until none has room" {
+  set_time_limit(120s)
+  tab = open_game()
+  tab.press_in(css(".scroller"), "tab")
+  for from in [5, 1, 9] {
+    go_back_to(tab, "Add a join")
+    tab.press("enter")
+    expect tab.is_focused(css("#join-0-{from}.picked")) and tab.count(css(".toast")) == 0
+  }
+
+  expect metres_used(tab) == "87.380" and cost(tab) == "44"
+  go_back_to(tab, "Add a join")
+  tab.press("space")
+  expect is_told_no_room(tab, "8.5 m") and first_cord(tab) == ["0.5 m", "2.5 m", "4.5 m", "6.5 m"]
+  undo = css("[aria-label=Undo]")
+  go_back_to(tab, undo)
+  for _ in 0..3 { tab.press("enter") }
+  expect metres_used(tab) == "82.754" and tab.is_disabled(undo)
+}
+
+test "a double click or a held key adds one join, which keeps the focus" {
+  set_time_limit(180s)
+  tab = open_game()
+  for way in ["double click", "enter", "space", "a"] {
+    tab.click(css("#join-2-13"))
+    if way == "double click" {
+      tab.double_click("Add a join")
+    } else {
+      tab.focus("Add a join")
+      tab.key_down(way)
+      tab.key_repeat(way)
+      tab.key_up(way)
+    }
+
+    expect tab.count(css(".handle")) == 5 and tab.is_focused(css("#join-2-5.picked"))
+    tab.click("Undo")
+    expect tab.is_disabled("Undo")
+  }
+}
+
+test "the A key adds a join to a middle cord, which is saved, and is moved like any other" {
+  set_time_limit(120s)
+  tab = open_game()
+  tab.press_in(css(".scroller"), "a")
+  for key in ["tab", "tab", "ctrl+a", "alt+a", "meta+a"] { tab.press(key) }
+  expect tab.is_disabled("Undo")
+  for key in ["a", "right", "up"] { tab.press(key) }
+  tab.reload()
+  expect joins_shown(tab)[1..3]
+    == ["Cord 2: 2.0 m of overlap at 3.0 m", "Cord 2: 1.5 m of overlap at 6.5 m"]
 }

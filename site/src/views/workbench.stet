@@ -4,7 +4,7 @@ import ../outing
 import ../paint/bench { Bench }
 import ../paint/ink
 import ../workshop
-import ./joins { Handles, JoinTools, hear_delete }
+import ./joins { Handles, JoinTools, hear_add_or_delete }
 
 pub view Workbench() {
   live shown = match outing.crossing {
@@ -23,7 +23,7 @@ pub view Workbench() {
     }
   }
 
-  <section class="workbench" aria-label="Workbench" on.keydown={hear_delete(event)}>
+  <section class="workbench" aria-label="Workbench" on.keydown={hear_add_or_delete(event)}>
     <header><h2>"The {workshop.role.name} cable, opened out"</h2><JoinTools/></header>
     <div class="scroller" tabindex="0" role="group" aria-label="The cords and their chart">
       <div class="bench">

@@ -118,10 +118,17 @@ test "the buttons for a picked join don't push the bench out from under a finger
   tab.add_touch_screen()
   tab.set_frame_rate(4)
   tab.visit("/")
-  for (width, height) in [(320, 568), (568, 320), (667, 375), (744, 1133), (1160, 800)] {
+
+  // The last join of this handrail has the longest name.
+  for name in ["Great River", "Handrail"] { tab.click(name) }
+  slide(tab, "Cords", 10)
+  for (width, height) in [
+    (320, 568), (390, 664), (418, 800), (568, 320), (667, 375), (744, 1133), (800, 1280),
+    (1160, 800),
+  ] {
     tab.resize(width, height)
     tab.click("Handrail")
-    tab.focus(css("#join-1-9"))
+    tab.focus(css(".handle:last-of-type"))
     picked = tab.bounding_box(css(".workbench header")).height
     expect tab.is_visible("Remove")
     tab.click("Floor")
