@@ -58,6 +58,7 @@ test "the help opens and closes" {
   tab = open_game()
   tab.click("How to play")
   expect tab.is_visible("Strands, cords and cables") and tab.is_visible("Seven years")
+  expect tab.is_visible("Adding a join")
   tab.click("Close")
   expect not tab.is_visible("Strands, cords and cables")
 }

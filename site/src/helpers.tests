@@ -78,3 +78,19 @@ pub fn slack_marks(tab: BrowserTab, lane_y: F64, marks: [Int]) -> List<Int> {
     }))
   })
 }
+
+pub fn joins_shown(tab: BrowserTab) -> List<Text> {
+  List.filled_by(
+    tab.count(css(".handle")),
+    index => tab.name_of(css(".handle:nth-of-type({index + 1})")),
+  )
+}
+
+// The cord that the ledger charges for.
+pub fn metres_used(tab: BrowserTab) -> Text { tab.texts(css(".ledger summary"))[0].cut(' ').0 }
+
+pub fn is_told_no_room(tab: BrowserTab, place: Str) -> Bool {
+  why = "Cord 1 has no room for a join at {place}. "
+    + "It needs 1.5 m for its overlap, and 0.5 m of unjoined cord on each side."
+  tab.count(css(".toast"), showing: why) == 1
+}

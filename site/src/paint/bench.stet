@@ -1,7 +1,7 @@
 // One cable with its cords laid side by side, over a chart of its strength and its pull.
 import ../rules/bridge
 import ../rules/cable { Cable, Spot }
-import ../rules/cord { Span }
+import ../rules/cord { Mark, Span }
 import ../rules/crossing { Crossing }
 import ../rules/design { CordId, Design, Role }
 import ../rules/forecast { Margin }
@@ -79,6 +79,17 @@ pub fn lane_height(cords: Int) -> F64 { min(cords_height / F64(cords), 56.0) }
 
 pub fn lane_y(cords: Int, cord: Int) -> F64 {
   cords_top + cords_height / 2.0 + (F64(cord) - F64(cords - 1) / 2.0) * lane_height(cords)
+}
+
+// Half a metre of one cord.
+pub data Place { cord: Size, mark: Mark }
+
+// The place that's drawn at a point. There's none on the chart, the labels or the margins.
+pub fn place_at(span: Span, cords: Int, point: Point) -> Place? {
+  top = lane_y(cords, 0) - lane_height(cords) / 2.0
+  cord = try ((point.1 - top) / lane_height(cords)).floor().to_int()
+  mark = try ((point.0 - left) / mark_width(span)).floor().to_int()
+  if 0 <= cord < cords and 0 <= mark < span { Place { cord, mark } } else { none }
 }
 
 pub fn Bench.draw(self, pen: Pen) {

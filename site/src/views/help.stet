@@ -28,6 +28,13 @@ pub view Help() {
           "of a cable's joins afresh. After that, drag any that you like. A spare one stays "
           "until you pick it and press Remove or Delete."
         </dd>
+        <dt>"Adding a join"</dt>
+        <dd>
+          "Double-click or double-tap a cord to put a join over that spot, as where the grass is "
+          "thin. It has the Overlap slider's overlap, and needs half a metre of unjoined cord on "
+          "each side. Or pick a join and press Add a join, or the A key, to put one in the middle "
+          "of that cord's longest unjoined stretch."
+        </dd>
         <dt>"Sag"</dt>
         <dd>
           "A slack cable is pulled less hard. But it takes more cord, it may be too steep to walk, "
@@ -53,7 +60,7 @@ pub view Help() {
         <dt>"Renewing"</dt>
         <dd>
           "Switch on the cords to renew, in either cable. They're made whole and new, and only "
-          "their joins can be changed. They come out of that year's harvest, and none of it "
+          "their joins can be changed or added to. They come out of that year's harvest, and none of it "
           "carries over, so don't let them all grow old together. A collapse costs nothing, and "
           "Back a year lets you plan again. When year 7 holds, the gorge's tab keeps your lowest "
           "total."

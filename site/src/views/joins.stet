@@ -2,8 +2,9 @@
 import icons { Icon }
 import widgets/toasts
 import ../hands
-import ../paint/bench
+import ../paint/bench { Place }
 import ../rules/cord { Join }
+import ../taps
 import ../words
 import ../workshop
 
@@ -11,19 +12,37 @@ fn mark_under(event: PointerEvent) -> F64 {
   event.x * bench.width / event.width / bench.mark_width(workshop.gorge.span)
 }
 
+fn place_under(event: PointerEvent) -> Place? {
+  point = (event.x * bench.width / event.width, event.y * bench.height / event.height)
+  bench.place_at(workshop.gorge.span, workshop.rope.cords.size, point)
+}
+
 // The layer follows the pointer, and not the handle, since handles come and go during a drag.
 pub view Handles() {
   <div
     class="handles"
     on.pointerdown={
-      if event.button == 0 and not event.target_is_self { hands.grab(event.id, mark_under(event)) }
+      if event.button != 0 { return }
+      taps.press(event, place_under(event))
+      if not event.target_is_self { hands.grab(event.id, mark_under(event)) }
     }
-    on.pointermove={hands.move(event.id, mark_under(event))}
+    on.pointermove={
+      taps.move(event)
+      hands.move(event.id, mark_under(event))
+    }
     on.pointerup={
       if hands.is_held_by(event.id) { hands.let_go() }
       focus_picked()
     }
-    on.pointercancel={if hands.is_held_by(event.id) { hands.cancel() }}
+    on.pointercancel={
+      taps.forget()
+      if hands.is_held_by(event.id) { hands.cancel() }
+    }
+    on.click={
+      place = taps.double(event) else return
+      hands.add(place.cord, place.mark)
+      focus_picked()
+    }
     on.keydown={press(event)}
   >
     for index, cord in workshop.rope.cords key index {
@@ -146,9 +165,9 @@ pub view JoinTools() {
   } else if workshop.is_finished {
     <span>"The seven years are over."</span>
   } else if workshop.is_in_upkeep {
-    <span>"Renew a cord, and then you can move its joins."</span>
+    <span>"Renew a cord, and then you can move its joins, or double-click or double-tap it to add one."</span>
   } else {
-    <span>"Drag a join along its cord, or pick one and use the arrow keys."</span>
+    <span>"Drag a join, or pick one and use the arrow keys. Double-click or double-tap a cord to add one."</span>
   }
   <button
     class="ghost icon small"

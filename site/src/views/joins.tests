@@ -1,7 +1,7 @@
 import random
 import test_tabs { BrowserTab, becomes_true, css, wait }
 import ../helpers {
-  bring_back, cost, cross, keep_standing, open_game, pass_year, renew, slide, verdict,
+  bring_back, cost, cross, is_told_no_room, joins_shown, keep_standing, metres_used, open_game, pass_year, renew, slide, verdict,
 }
 
 with test_tabs
@@ -139,13 +139,6 @@ test "a finger lets go of a join whose handle went during the drag" {
   }
 
   expect picked(tab) == "Cord 1: 1.5 m of overlap at 3.5 m" and tab.count(css(".handle")) == 4
-}
-
-fn joins_shown(tab: BrowserTab) -> List<Text> {
-  List.filled_by(
-    tab.count(css(".handle")),
-    index => tab.name_of(css(".handle:nth-of-type({index + 1})")),
-  )
 }
 
 test "the keys can take a join past another, and leave that one where it was" {
@@ -513,15 +506,6 @@ test "a run of presses ends with its year, and so keeps a join that it added the
   renew(tab, "floor", [1])
   tab.press_in(css("#join-0-3"), "right")
   expect joins_of_cord_1(tab) == [4, 16]
-}
-
-// The cord that the ledger charges for.
-fn metres_used(tab: BrowserTab) -> Text { tab.texts(css(".ledger summary"))[0].cut(' ').0 }
-
-fn is_told_no_room(tab: BrowserTab, place: Str) -> Bool {
-  why = "Cord 1 has no room for a join at {place}. "
-    + "It needs 1.5 m for its overlap, and 0.5 m of unjoined cord on each side."
-  tab.count(css(".toast"), showing: why) == 1
 }
 
 fn go_back_to(tab: BrowserTab, target: Str) {

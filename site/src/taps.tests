@@ -1,0 +1,171 @@
+import test_tabs { BrowserTab, css }
+import ./helpers {
+  color, cost, cross, is_told_no_room, joins_shown, keep_standing, metres_used, open_game, renew,
+  slide, verdict,
+}
+
+with test_tabs
+
+// A cable on the bench. Its cords are counted from 1, as the page counts them.
+data Shown { span: Int, cords: Int }
+
+const brook = Shown { span: 20, cords: 4 }
+
+// The middle of the half metre that begins here, in pixels from the bench's corner.
+fn Shown.spot(self, tab: BrowserTab, cord: Int, metres: F64) -> (F64, F64) {
+  scale = tab.bounding_box(css(".handles")).width / 1000.0
+  lane = min(180.0 / F64(@cords), 56.0)
+  x = 62.0 + 922.0 * (2.0 * metres + 0.5) / F64(@span)
+  (x * scale, (94.0 + (F64(cord) - F64(@cords + 1) / 2.0) * lane) * scale)
+}
+
+fn double_click(tab: BrowserTab, at: (F64, F64)) {
+  tab.point_at(css(".handles"), at.0, at.1)
+  tab.double_click(css(".handles"))
+}
+
+// Where a cord's joins are, in metres.
+fn joins_of(tab: BrowserTab, cord: Int) -> Text {
+  names = joins_shown(tab).filter(it => it.starts_with("Cord {cord}:"))
+  names.map(it => "{it.words().list()[7]}").join(" ")
+}
+
+fn has_in_hand(tab: BrowserTab, name: Str) -> Bool {
+  tab.texts(css(".picked-join")) == [name] and tab.is_focused(name)
+}
+
+test "a join over the thin grass at Llama Ford makes the bridge hold, and frees another" {
+  set_time_limit(120s)
+  tab = open_game()
+  tab.click("Llama Ford")
+  slide(tab, "Cords", 5)
+  slide(tab, "Stagger", 3)
+  expect metres_used(tab) == "126.958" and cost(tab) == "64"
+  cross(tab)
+  expect verdict(tab)[2].contains("strand 5a snapped at 2.5 m. It gave in thin grass.")
+
+  double_click(tab, Shown { span: 26, cords: 5 }.spot(tab, 5, 2.5))
+  expect verdict(tab).is_empty() and has_in_hand(tab, "Cord 5: 1.5 m of overlap at 2.5 m")
+  expect joins_of(tab, 5) == "0.5 2.5 7.0" and metres_used(tab) == "128.500"
+  cross(tab)
+  expect verdict(tab)[..2] == ["It held, on 65 bundles", "No strand has given way."]
+
+  tab.click(css("#join-4-1"))
+  tab.click("Remove")
+  cross(tab)
+  expect verdict(tab)[0] == "It held, on 64 bundles"
+  tab.reload()
+  expect joins_of(tab, 5) == "2.5 7.0"
+}
+
+test "a double click adds a join where one fits, says why where none does, and picks a join" {
+  set_time_limit(120s)
+  tab = open_game()
+  for (metres, from) in [(3.0, "2.5"), (0.5, "0.5"), (5.5, "4.5")] {
+    double_click(tab, brook.spot(tab, 1, metres))
+    expect joins_of(tab, 1) == "{from} 6.5" and metres_used(tab) == "84.296" and cost(tab) == "43"
+    expect has_in_hand(tab, "Cord 1: 1.5 m of overlap at {from} m")
+    tab.click("Undo")
+    expect metres_used(tab) == "82.754" and tab.count(css(".toast")) == 0
+  }
+
+  for metres in [0.0, 6.0, 9.0] {
+    double_click(tab, brook.spot(tab, 1, metres))
+    expect is_told_no_room(tab, "{metres.to_fixed(1)} m") and tab.is_disabled("Undo")
+    tab.click("Dismiss")
+  }
+
+  // The second of these is just above the join's handle, but still on its cord.
+  (x, y) = brook.spot(tab, 1, 7.0)
+  for at in [(x, y), (x, y * 4.5 / 26.5)] {
+    tab.click(css("#join-2-13"))
+    double_click(tab, at)
+    expect has_in_hand(tab, "Cord 1: 1.5 m of overlap at 6.5 m")
+    expect tab.count(css(".toast")) == 0 and tab.is_disabled("Undo")
+  }
+}
+
+test "a new join has its own cable's overlap, and is one step to undo" {
+  set_time_limit(120s)
+  tab = open_game()
+  slide(tab, "Overlap", 4)
+  expect metres_used(tab) == "84.810"
+  double_click(tab, brook.spot(tab, 1, 3.0))
+  expect has_in_hand(tab, "Cord 1: 2.0 m of overlap at 2.0 m") and metres_used(tab) == "86.866"
+  tab.click("Handrail")
+  double_click(tab, Shown { span: 20, cords: 3 }.spot(tab, 2, 2.0))
+  expect has_in_hand(tab, "Cord 2: 1.5 m of overlap at 1.5 m") and metres_used(tab) == "88.408"
+  tab.click("Undo")
+  expect joins_of(tab, 2) == "4.5" and metres_used(tab) == "86.866"
+  tab.click("Redo")
+  expect joins_of(tab, 2) == "1.5 4.5" and metres_used(tab) == "88.408"
+}
+
+test "a join beside another's shows on the chart, and parts the floor until it's removed" {
+  set_time_limit(120s)
+  tab = open_game()
+  slide(tab, "Cords", 3)
+  slide(tab, "Stagger", 3)
+  (forecast, bar) = (tab.texts(css(".forecast li")), color(tab, "#bench", 500.0, 250.0))
+  cross(tab)
+  expect verdict(tab)[0] == "It held, on 36 bundles"
+
+  double_click(tab, Shown { span: 20, cords: 3 }.spot(tab, 1, 4.0))
+  expect joins_of(tab, 1) == "3.5 6.5" and joins_of(tab, 3) == "3.5" and cost(tab) == "37"
+  expect bar == "#5c7f4a" and color(tab, "#bench", 500.0, 250.0) == "#ff5a47"
+  expect tab.texts(css(".forecast li"))[0] != forecast[0]
+  cross(tab)
+  expect verdict(tab)[..2] == ["The floor cable parted at 4.5 m", "9 breaks in all."]
+
+  tab.click("Remove")
+  expect tab.texts(css(".forecast li")) == forecast
+  cross(tab)
+  expect verdict(tab)[0] == "It held, on 36 bundles"
+}
+
+test "a join is added even if the village can't afford it" {
+  set_time_limit(120s)
+  tab = open_game()
+  for (name, amount) in [("Cords", 5), ("Stagger", 3), ("Sag", 9)] { slide(tab, name, amount) }
+  expect metres_used(tab) == "95.557" and cost(tab) == "48"
+  double_click(tab, Shown { span: 20, cords: 5 }.spot(tab, 1, 3.0))
+  expect metres_used(tab) == "97.090" and verdict(tab) == ["The village is 1 bundle short."]
+}
+
+fn click(tab: BrowserTab, at: (F64, F64)) {
+  tab.point_at(css(".handles"), at.0, at.1)
+  tab.pointer_down()
+  tab.pointer_up()
+}
+
+test "the chart, the labels and a single click do nothing, and a refusal leaves the verdict" {
+  set_time_limit(120s)
+  tab = open_game()
+  cross(tab)
+  (x, y) = brook.spot(tab, 1, 3.0)
+  for at in [(x, y * 8.0), (x, y * 10.0), (20.0, y)] { double_click(tab, at) }
+  click(tab, (x, y))
+  expect tab.count(css(".toast")) == 0
+  double_click(tab, brook.spot(tab, 1, 0.0))
+  expect is_told_no_room(tab, "0.0 m") and tab.is_disabled("Undo")
+  expect verdict(tab)[0] == "The floor cable parted at 7.5 m"
+}
+
+test "in a later year, only a renewed cord takes a join, which is charged to the harvest" {
+  set_time_limit(120s)
+  tab = open_game()
+  keep_standing(tab, 4)
+  renew(tab, "floor", [1])
+  expect tab.has_text(css(".workbench header"), "double-tap it to add one")
+  double_click(tab, brook.spot(tab, 2, 5.5))
+  expect has_in_hand(tab, "Cord 2: 1.5 m of overlap at 5.0 m") and tab.count(css(".toast")) == 0
+  double_click(tab, brook.spot(tab, 2, 2.0))
+  expect tab.has_text(css(".toast"), "Cord 2 is kept from last year") and joins_of(tab, 2) == "5.0"
+
+  // That's 26 marks at 514 mm.
+  double_click(tab, brook.spot(tab, 1, 3.0))
+  tab.reload()
+  expect joins_of(tab, 1) == "2.5 6.5" and metres_used(tab) == "13.364"
+  renew(tab, "floor", [1])
+  expect joins_of(tab, 1) == "6.5" and cost(tab) == "0"
+}
