@@ -16,6 +16,9 @@ fn Press.distance_to(self, x: F64, y: F64) -> F64 { (x - @x).hypot(y - @y) }
 var earlier: Press? = none
 var latest: Press? = none
 
+// Whether the last press has stayed where it landed.
+pub live is_still = @latest is not none
+
 pub fn forget() {
   @earlier = none
   @latest = none

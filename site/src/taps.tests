@@ -1,4 +1,4 @@
-import test_tabs { BrowserTab, css }
+import test_tabs { BrowserTab, css, open_blank_tab, wait }
 import ./helpers {
   color, cost, cross, is_told_no_room, joins_shown, keep_standing, metres_used, open_game, renew,
   slide, verdict,
@@ -168,4 +168,114 @@ test "in a later year, only a renewed cord takes a join, which is charged to the
   expect joins_of(tab, 1) == "2.5 6.5" and metres_used(tab) == "13.364"
   renew(tab, "floor", [1])
   expect joins_of(tab, 1) == "6.5" and cost(tab) == "0"
+}
+
+fn tap(tab: BrowserTab, at: (F64, F64)) {
+  tab.finger_down(css(".handles"), at.0, at.1)
+  tab.finger_up()
+}
+
+fn double_tap(tab: BrowserTab, at: (F64, F64)) {
+  tap(tab, at)
+  wait(150ms)
+  tap(tab, at)
+}
+
+fn swipe(tab: BrowserTab, from: (F64, F64), pixels: F64) {
+  tab.finger_down(css(".handles"), from.0, from.1)
+  tab.finger_move(css(".handles"), from.0 + pixels, from.1)
+  tab.finger_up()
+}
+
+const river = Shown { span: 56, cords: 9 }
+
+fn great_river_on_a_phone() -> BrowserTab {
+  tab = open_blank_tab()
+  tab.add_touch_screen()
+  tab.set_frame_rate(4)
+  tab.resize(390, 844)
+  tab.visit("/")
+  tab.click("Great River")
+  for (name, amount) in [("Cords", 9), ("Twist", 22), ("Stagger", 2)] { slide(tab, name, amount) }
+  tab
+}
+
+// This starts well clear of any join, since the browser gives a join a finger that's close to it.
+fn swipe_along(tab: BrowserTab) { swipe(tab, river.spot(tab, 4, 7.5), -240.0) }
+
+test "on a phone, a swipe adds nothing, and a double tap adds a join without zooming" {
+  set_time_limit(180s)
+  tab = great_river_on_a_phone()
+  cross(tab)
+  expect cost(tab) == "210" and verdict(tab)[2].contains("strand 4c snapped at 19.0 m")
+  swipe_along(tab)
+  bench = tab.bounding_box(css("#bench"))
+  expect bench.x < -190.0 and joins_of(tab, 4) == "3.5 10.0 16.5 23.0"
+
+  double_tap(tab, river.spot(tab, 4, 19.0))
+  wait(1s)
+  expect tab.bounding_box(css("#bench")) == bench
+  expect has_in_hand(tab, "Cord 4: 1.5 m of overlap at 18.5 m")
+  expect joins_of(tab, 4) == "3.5 10.0 16.5 18.5 23.0"
+  cross(tab)
+  expect verdict(tab)[0] == "It held, on 211 bundles"
+  expect verdict(tab)[1].starts_with("Handrail strand")
+    and verdict(tab)[1].ends_with(" 1 break in all.")
+}
+
+test "the bench stays put under a double tap or click, though the picked join is out of sight" {
+  set_time_limit(180s)
+  (is_finger, metres) = each((true, 16.0), (false, 16.0), (false, 14.5))
+  tab = great_river_on_a_phone()
+  tab.click(css("#join-5-3"))
+  swipe_along(tab)
+  bench = tab.bounding_box(css("#bench"))
+  at = river.spot(tab, 1, metres)
+  if is_finger { double_tap(tab, at) } else { double_click(tab, at) }
+  expect tab.bounding_box(css("#bench")) == bench and bench.x < -190.0
+  if metres == 16.0 {
+    expect has_in_hand(tab, "Cord 1: 1.5 m of overlap at 15.5 m")
+  } else {
+    expect is_told_no_room(tab, "14.5 m") and has_in_hand(tab, "Cord 6: 1.5 m of overlap at 1.5 m")
+  }
+}
+
+test "two taps add nothing if they're slow, apart, on two cords, or either one slides" {
+  set_time_limit(180s)
+  tab = great_river_on_a_phone()
+  before = joins_shown(tab)
+  at = river.spot(tab, 1, 2.0)
+  for way in ["slow", "apart", "two cords", "swipe first", "swipe last", "two fingers"] {
+    match way {
+      "swipe first" => swipe(tab, at, 40.0)
+      "two fingers" => tab.finger_down(css(".handles"), at.0, at.1, finger: 2)
+      else => tap(tab, at)
+    }
+
+    wait(if way == "slow" { 700ms } else { 100ms })
+    match way {
+      "apart" => tap(tab, river.spot(tab, 1, 4.0))
+      "two cords" => tap(tab, river.spot(tab, 2, 2.0))
+      "swipe last" => swipe(tab, at, 40.0)
+      else => tap(tab, at)
+    }
+
+    if way == "two fingers" { tab.finger_up(finger: 2) }
+    expect tab.count(css(".handle")) == before.size and tab.count(css(".toast")) == 0
+    wait(1s)
+  }
+
+  // A finger needn't land twice on the same pixel, and a third tap adds no more.
+  for aside in [0.0, 9.0, 0.0] { tap(tab, (at.0 + aside, at.1)) }
+  expect joins_shown(tab) == ["Cord 1: 1.5 m of overlap at 1.5 m"] + before
+}
+
+test "a join that's clicked and at once dragged away leaves no new one behind" {
+  set_time_limit(120s)
+  tab = open_game()
+  (from, to) = (brook.spot(tab, 1, 7.0), brook.spot(tab, 1, 4.0))
+  tap(tab, from)
+  swipe(tab, from, to.0 - from.0)
+  tap(tab, to)
+  expect joins_of(tab, 1) == "3.5" and tab.count(css(".toast")) == 0
 }

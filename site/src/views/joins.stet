@@ -1,4 +1,5 @@
 // The handles that lie over the bench's joins, and the buttons that go with them.
+import browser
 import icons { Icon }
 import widgets/toasts
 import ../hands
@@ -21,6 +22,7 @@ fn place_under(event: PointerEvent) -> Place? {
 pub view Handles() {
   <div
     class="handles"
+    role="presentation"
     on.pointerdown={
       if event.button != 0 { return }
       taps.press(event, place_under(event))
@@ -32,7 +34,7 @@ pub view Handles() {
     }
     on.pointerup={
       if hands.is_held_by(event.id) { hands.let_go() }
-      focus_picked()
+      if taps.is_still { focus_in_place() } else { focus_picked() }
     }
     on.pointercancel={
       taps.forget()
@@ -41,7 +43,7 @@ pub view Handles() {
     on.click={
       place = taps.double(event) else return
       hands.add(place.cord, place.mark)
-      focus_picked()
+      focus_in_place()
     }
     on.keydown={press(event)}
   >
@@ -101,8 +103,20 @@ fn remove_picked() {
   focus_picked()
 }
 
+fn handle_id(cord: Size, join: Join) -> HtmlName { "join-{cord}-{join.from}" }
+
 fn focus_picked() {
-  if hands.picked is some(pick) { Window.focus("join-{pick.cord}-{pick.join.from}") }
+  if hands.picked is some(pick) { Window.focus(handle_id(pick.cord, pick.join)) }
+}
+
+// Scrolling to the picked join would take the bench out from under the second half of a double tap.
+action focus_in_place() {
+  restart if running
+
+  await next_draw()
+  pick = hands.picked else return
+  handle = document.get_element_by_id(handle_id(pick.cord, pick.join)) else return
+  handle.focus(prevent_scroll: true)
 }
 
 // A handle can come to stand for another join while it has the focus, as when a collapse turns the
@@ -120,7 +134,7 @@ view Handle(cord: Size, join: Join) {
   count = workshop.rope.cords.size
 
   <button
-    id="join-{cord}-{join.from}"
+    id={handle_id(cord, join)}
     class="plain handle"
     class.picked={hands.picked is some(pick) and pick.cord == cord and pick.join == join}
     class.kept={workshop.is_fixed(workshop.role, cord)}
@@ -165,9 +179,13 @@ pub view JoinTools() {
   } else if workshop.is_finished {
     <span>"The seven years are over."</span>
   } else if workshop.is_in_upkeep {
-    <span>"Renew a cord, and then you can move its joins, or double-click or double-tap it to add one."</span>
+    <span>
+      "Renew a cord, and then you can move its joins, or double-click or double-tap it to add one."
+    </span>
   } else {
-    <span>"Drag a join, or pick one and use the arrow keys. Double-click or double-tap a cord to add one."</span>
+    <span>
+      "Drag a join, or pick one and use the arrow keys. Double-click or double-tap a cord to add one."
+    </span>
   }
   <button
     class="ghost icon small"

@@ -1,7 +1,8 @@
 import random
 import test_tabs { BrowserTab, becomes_true, css, wait }
 import ../helpers {
-  bring_back, cost, cross, is_told_no_room, joins_shown, keep_standing, metres_used, open_game, pass_year, renew, slide, verdict,
+  bring_back, cost, cross, is_told_no_room, joins_shown, keep_standing, metres_used, open_game,
+  pass_year, renew, slide, verdict,
 }
 
 with test_tabs
