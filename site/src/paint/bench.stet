@@ -139,19 +139,27 @@ fn Bench.draw_cord(self, pen: Pen, index: Size) {
 
 fn Bench.age(self, index: Size) -> Age { @wear.age(CordId { role: @role, index }) }
 
-// A cord's name and age, on two lines if its lane has room.
+fn Bench.is_crowded(self) -> Bool { lane_height(@design.rope(@role).cords.size) <= 30.0 }
+
+// A cord's name over its age. A crowded lane only has room for one line, so its number goes on a
+// tag.
 fn Bench.caption(self, index: Size) -> List<Text> {
   age = if @age(index) == 0 { "new" } else { "{@age(index)} yr" }
-  has_room = lane_height(@design.rope(@role).cords.size) > 30.0
-  if has_room { ["Cord {index + 1}", age] } else { ["{index + 1}: {age}"] }
+  if @is_crowded() { [age] } else { ["Cord {index + 1}", age] }
 }
 
 fn Bench.draw_age(self, pen: Pen, index: Size, y: F64) {
   is_marked = @marked.has(index)
+  color = if is_marked { alarm } else { faint }
   lines = @caption(index)
   for row, text in lines {
     at = (left - 7.0, y + 6.5 * F64(2 * row + 1 - lines.size))
-    label(pen, if is_marked { alarm } else { faint }, text, at, size: 11, align: :right)
+    label(pen, color, text, at, size: 11, align: :right)
+  }
+
+  if @is_crowded() {
+    ink.disc(pen, color, (22.0, y), 8.0)
+    label(pen, "#2a201a", "{index + 1}", (22.0, y + 0.5), size: 11)
   }
 
   if not is_marked { return }

@@ -25,13 +25,13 @@ test "in a later year, the bench has each cord's age, and the gaps of earlier ye
   (floor, rail) =
     (Bench(falls, laid.design, laid.wear, :floor), Bench(falls, laid.design, laid.wear, :handrail))
   expect floor.gaps.is_empty() and rail.gaps == [Spot { mark: 20, strand: 1 }]
-  expect floor.caption(2) == ["3: new"] and rail.caption(1) == ["Cord 2", "3 yr"]
+  expect floor.caption(2) == ["new"] and rail.caption(1) == ["Cord 2", "3 yr"]
   expect [0, 6].map(strand => floor.color(Spot { mark: 0, strand }) else "")
     == ["#cac4a8", "#f0d083"]
   expect Bench.loaded(sent(falls, past, [3]), :handrail).gaps.size == 9
 
   crowded = Bench(falls, with_floor(falls, 10, 2), Wear().next([], []), :floor)
-  expect crowded.caption(9) == ["10: 1 yr"]
+  expect crowded.caption(9) == ["1 yr"]
 }
 
 test "each corner of a half metre of cord is that place, and nothing round the cords is any" {

@@ -170,3 +170,14 @@ test "an old break is slack on the bench and in the replay, and isn't counted ag
   // This is inside strand 1b, end-on.
   expect color(tab, "#cut", 500.0, 90.0) == "#6b5f55"
 }
+
+test "with six cords or more, a later year has each cord's number on a tag" {
+  set_time_limit(120s)
+  tab = open_game()
+  open_year_3_at_the_falls(tab)
+
+  // These are on each tag, beside its number, and then under the first.
+  lanes = [19.0, 49.0, 79.0, 109.0, 139.0, 169.0]
+  expect lanes.all(y => color(tab, "#bench", 16.5, y) is "#b9a58a" | "#ff5a47")
+  expect color(tab, "#bench", 22.0, 34.0) == bare
+}
