@@ -15,6 +15,8 @@ pub table Traveler | noun: Str | floor_kg: Int | handrail_kg: Int | steepest_sag
 pub data Gorge {
   name: Text,
   story: Text,
+  // The end of the story, which stops being true once the player keeps a bridge standing.
+  first_year_story: Text? = none,
   span: Span,
   // How far below the banks the river's spray reaches.
   spray_cm: Int,
@@ -33,7 +35,8 @@ pub data Gorge {
 pub const all: List<Gorge> = [
   Gorge {
     name: "Little Brook",
-    story: "Four neighbors want to get home. Last year's builder put every join in the same place.",
+    story: "Four neighbors want to get home.",
+    first_year_story: "Last year's builder put every join in the same place.",
     span: 20,
     spray_cm: 220,
     party: [:walker, :child, :porter, :walker],

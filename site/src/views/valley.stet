@@ -35,6 +35,7 @@ pub view Valley() {
     <p class="story">
       <b>"{words.metres(workshop.gorge.span)} across. {words.party(workshop.gorge)}. "</b>
       {workshop.gorge.story}
+      if not workshop.is_in_upkeep and workshop.gorge.first_year_story is some(rest) { " {rest}" }
     </p>
   </section>
 }

@@ -1,5 +1,5 @@
 import test_tabs { BoundingBox, BrowserTab, css, wait }
-import ../helpers { color, open_game, open_year_3_at_the_falls, slide }
+import ../helpers { color, keep_standing, open_game, open_year_3_at_the_falls, slide }
 
 with test_tabs
 
@@ -124,4 +124,14 @@ test "on any screen, a later year's crossing is in view, and its controls can be
     tab.click("Back a year")
     expect tab.is_visible("Year 3")
   }
+}
+
+test "Little Brook only blames last year's builder before the player has been that builder" {
+  set_time_limit(120s)
+  tab = open_game()
+  opening = "10.0 m across. 4 people, 245 kg. Four neighbors want to get home."
+  expect tab.texts(css(".story"))
+    == ["{opening} Last year's builder put every join in the same place."]
+  keep_standing(tab, 4)
+  expect tab.texts(css(".story")) == [opening]
 }
