@@ -279,3 +279,18 @@ test "a join that's clicked and at once dragged away leaves no new one behind" {
   tap(tab, to)
   expect joins_of(tab, 1) == "3.5" and tab.count(css(".toast")) == 0
 }
+
+test "a double tap while the mouse drags a join ends the drag, and each is a step to undo" {
+  set_time_limit(120s)
+  tab = open_game()
+  (from, to) = (brook.spot(tab, 1, 7.0), brook.spot(tab, 1, 6.0))
+  tab.point_at(css(".handles"), from.0, from.1)
+  tab.pointer_down()
+  tab.point_at(css(".handles"), to.0, to.1)
+  double_tap(tab, brook.spot(tab, 1, 2.0))
+  tab.point_at(css(".handles"), from.0, from.1)
+  tab.pointer_up()
+  expect joins_of(tab, 1) == "1.5 5.5"
+  tab.click("Undo")
+  expect joins_of(tab, 1) == "5.5"
+}

@@ -237,6 +237,15 @@ pub fn Cord.with_join_added(self, join: Join) -> Cord {
 
 // The middle of the longest unjoined stretch. Both ties go to the nearer the first bank.
 pub fn Cord.roomiest_mark(self) -> Mark {
+  claim any at in 0..=@joins.size {
+    (from, to) = stretch(self, at)
+    0 <= (to - 1 - result) - (result - from) <= 1
+      and (every other in 0..=@joins.size {
+        size = stretch(self, other).1 - stretch(self, other).0
+        size < to - from or (size == to - from and from <= stretch(self, other).0)
+      })
+  }
+
   stretches = List.filled_by(@joins.size + 1, at => {
     from = if at == 0 { 0 } else { @joins[at - 1].to() }
     (from, (@joins.get(at)?.from else @span) - from)
@@ -244,4 +253,12 @@ pub fn Cord.roomiest_mark(self) -> Mark {
 
   (start, size) = stretches.min_by(it => (-it.1, it.0)) else panic("every cord has a length")
   start + (size - 1) / 2
+}
+
+// Where one length runs alone, between joins or banks.
+spec fn stretch(cord: Cord, length: Int) -> (Int, Int) {
+  require 0 <= length <= cord.joins.size
+
+  from = if length == 0 { 0 } else { cord.joins[length - 1].from + cord.joins[length - 1].overlap }
+  (from, if length == cord.joins.size { Int(cord.span) } else { Int(cord.joins[length].from) })
 }

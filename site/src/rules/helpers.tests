@@ -6,7 +6,8 @@ import ./design { CordId, Design, Pattern, Role, Rope }
 import ./gorges { Gorge }
 import ./upkeep { Laid, Past, Renewal, Years }
 
-// Any rope that the sliders can lay, with up to twelve of its joins then changed by hand.
+// Any rope that the sliders can lay, with up to twelve of its joins then changed by hand, and up
+// to four added.
 fn drawn_rope(span: Span, seed: Int, is_careful: Bool) -> Rope {
   var rng = random.new(seed)
   count = if is_careful { 6 + rng.below(5) } else { 2 + rng.below(9) }
@@ -18,6 +19,11 @@ fn drawn_rope(span: Span, seed: Int, is_careful: Bool) -> Rope {
     joins = rope.cords[index].joins
     moved = fitted_join(span, rng.below(span), 1 + rng.below(5))
     rope = rope.with_join_changed(index, joins[rng.below(joins.size)], moved)
+  }
+
+  for _ in 0..rng.below(5) {
+    (added, _) = rope.with_join_over(rng.below(rope.cords.size), rng.below(span)) else continue
+    rope = added
   }
 
   rope

@@ -99,6 +99,8 @@ test "four cords stand for seven years on 84, with some foresight, and the best 
   tab.drag(css("#join-0-13"), css("#join-1-9"))
   expect tab.has_text(css(".toast"), "The seven years are over.")
     and not tab.is_visible("Next year")
+  tab.click("Add a join")
+  expect cost(tab) == "18" and tab.count(css("#join-0-5")) == 0
   tab.click("Back to the rope")
   expect years(tab) == "" and cost(tab) == "42" and tab.is_visible("Your best: 42")
   slide(tab, "Cords", 2)
