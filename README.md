@@ -68,8 +68,8 @@ choose cords to renew, and send the same party across. The aim is the lowest tot
 The rules are in site/src/rules, the drawing in site/src/paint, and the controls in site/src/views.
 Most of the proofs are about calls that return. That nothing panics or runs forever is only tested.
 A *drawn design* is one that a test makes up, for each of the six gorges. It has any sag that the
-party will walk, and two different cables of 2 to 10 cords, with some joins moved by hand. A
-*drawn upkeep* starts from one that holds, at any gorge but Great River, and renews cords at random.
+party will walk, and two different cables of 2 to 10 cords, with some joins moved or added by hand.
+A *drawn upkeep* starts from one that holds, at any gorge but Great River, and renews cords at random.
 
 **A broken strand's load passes to its surviving neighbors before the next break is decided.** Its
 neighbors are the rest of its cord, and the nearest surviving cord on each side of the ring. It's
@@ -156,10 +156,18 @@ same rope and cost.** A spot is half a metre of one cord. The join has the overl
 slider, and needs half a metre of unjoined cord on each side. Of the places that fit and cover the
 spot, it takes the most nearly centered. If none fits, nothing changes, and a notice says why. Pointing
 at a join only picks it, and the chart, the labels, a single tap, a swipe and a drag add nothing. Both
-taps have to be on one cord, and the first gives the spot. **Add a join** points at the middle of the
-longest unjoined stretch, once for a double click or a held key. Every tie goes to the nearer 0 m. The
-new join is picked and has the focus. It's saved, and is one step to undo, even if the village can't
-afford it.
+taps have to be on one cord within half a second, and the first gives the spot. **Add a join** points
+at the middle of the longest unjoined stretch, once for a double click or a held key. Every tie goes to
+the nearer 0 m. The new join is picked and has the focus. It's saved, and is one step to undo, even if
+the village can't afford it. A click or a tap on the cords doesn't scroll the bench.
+
+- Proved: an added join covers the spot that it's given, has the slider's overlap, and is in the place
+  above. It's refused for want of room just when no place fits. Every other join of that cable stays
+  as it was. Removing it straight away is never refused, and gives back the same rope, from which the
+  cost is worked out. The spot that Add a join points at is the one above.
+- Only tested: which cord and spot are under the pointer, what counts as a double click or tap, and
+  that the page puts that rope on the bench and leaves the other cable alone. Also the pick, the focus,
+  the notices, saving and Undo.
 
 **The verdict gives a place where no strand is left, and its advice is about the break that began
 the collapse.** Such a place is *bare*. A cable parts, and the picture tears, at the bare place that's
