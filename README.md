@@ -155,7 +155,7 @@ removes just one. If a length would be over eight metres, nothing changes, and a
 same rope and cost.** A spot is half a metre of one cord. The join has the overlap of that cable's
 slider, and needs half a metre of unjoined cord on each side. Of the places that fit and cover the
 spot, it takes the most nearly centered. If none fits, nothing changes, and a notice says why. Pointing
-at a join only picks it, and the chart, the labels, a single tap, a swipe and a drag add nothing. Both
+at a join only picks it, and the chart, the labels, a single tap and a swipe add nothing. Both
 taps have to be on one cord within half a second, and the first gives the spot. **Add a join** points
 at the middle of the longest unjoined stretch, once for a double click or a held key. Every tie goes to
 the nearer 0 m. The new join is picked and has the focus. It's saved, and is one step to undo, even if
