@@ -66,10 +66,14 @@ choose cords to renew, and send the same party across. The aim is the lowest tot
 ## The rules, and how they're checked
 
 The rules are in site/src/rules, the drawing in site/src/paint, and the controls in site/src/views.
-Most of the proofs are about calls that return. That nothing panics or runs forever is only tested.
-A *drawn design* is one that a test makes up, for each of the six gorges. It has any sag that the
-party will walk, and two different cables of 2 to 10 cords, with some joins moved or added by hand.
-A *drawn upkeep* starts from one that holds, at any gorge but Great River, and renews cords at random.
+
+The proofs are about the rules, and not about the page around them. **What the page shows, what each
+click, tap or key does, and what reaches the browser's storage are only tested.** Nor is it proved
+that nothing crashes or runs forever. REVIEWS.md lists the known cases that break a rule below.
+
+Some tests make up *random designs*, at all six gorges. Each has a sag that the party will walk, and
+two different cables of 2 to 10 cords, with some joins moved or added. A *random upkeep* starts from
+one that holds, at any gorge but Great River, and renews cords at random.
 
 **A broken strand's load passes to its surviving neighbors before the next break is decided.** Its
 neighbors are the rest of its cord, and the nearest surviving cord on each side of the ring. It's
@@ -80,21 +84,20 @@ slack for two metres each way.
   changes no other strand's share. So a cable can't be in a state where the load has yet to move.
 - Proved: the neighbors are just those above, and a break changes the cable for two metres each way
   and no further.
-- Proved: when a cable settles under a pull, it ends as it began but for the recorded breaks. Each
-  was the worst overload, to a thousandth, in the cable that the earlier ones left, and is recorded
-  with that strand's load and limit. Breaks stop only when no strand is overloaded or the cable parts.
+- Proved: strands break one at a time. Each is the most overloaded in its cable, to a thousandth, once
+  the earlier breaks have passed on their load. It's recorded with its load and limit at that step of
+  the walk. Breaks stop only when no strand is overloaded or the cable parts.
 - Proved: in a new cable, a strand in a join takes three parts of the pull to any other's five.
-- Proved: all through a crossing, each cable is the one that the year began with, but for just its
-  recorded breaks. So are the cables in the replay, before and after each break. Each break was its
-  cable's worst overload, to a thousandth, under the pull of the step at which it came.
+- Proved: during a crossing, nothing changes a cable but its recorded breaks. The replay has the same
+  cables, before and after each break.
 - Proved: a success takes every step of the walk, and each step leaves both cables unparted, with no
   strand overloaded. A crossing only fails if the cable that's named has no strand left at some
   place, or someone won't walk it.
 - Only tested: the pull that the party and the sag put on a cable, which is compared with a beam's
-  statics. Also where the party stands at each step, and how ties go. For these, drawn designs are
+  statics. Also where the party stands at each step, and how ties go. For these, random designs are
   compared break for break with a slow model, in site/src/rules/model.tests.
-- Only tested, on drawn designs: the pull and the takers in the replay, and that the forecast finds
-  each cable's tightest spot, and warns just when that cable would lose a strand.
+- Only tested, on random designs: the replay's pull, and which strands it says took the load. Also that
+  the forecast finds each cable's tightest spot, and warns just when that cable would lose a strand.
 
 **A join slips according to its overlap and twist.** Its grip is in proportion to both, and is less
 in the river's spray. If the grip is more than the grass itself bears, the strand snaps instead.
@@ -110,38 +113,38 @@ in the river's spray. If the grip is more than the grass itself bears, the stran
 **Every length of cord is charged exactly against the village's stock.** A bundle makes two metres,
 and what's left of one goes into the next length. Lacing and mats are free.
 
-- Proved: the lengths that are charged add up, to the millimetre, to the gorge's span plus the
-  overlaps of every cord that's made that year, with the allowance for sag. For a new bridge, that's
-  every cord in both cables. For a sag of s, the allowance is 8s²/3, rounded up to a millimetre in
-  each half metre. The ledger's three parts are each right, and add up to the same. A bridge is
-  refused just when that's more than the year's stock, and its score is the fewest bundles that cover
-  it.
-- Only tested: the size of a bundle. After every event in a page test, the crossing has to be of the
-  bridge on the bench, and its score has to be the ledger's.
+- Proved: each cord that's made that year is charged, to the millimetre, for the gorge's span, its own
+  overlaps and the sag. For a new bridge, that's every cord in both cables. A sag of s adds 8s²/3 of
+  the length, rounded up to a millimetre in each half metre. The ledger's three parts add up to that.
+- Proved: a bridge is refused for want of grass just when it needs more than the year's stock. Its
+  score is the fewest bundles that cover it.
+- Only tested: the size of a bundle, that the party crosses the bridge that's on the bench, and that
+  the ledger is of the same bridge.
 - Checked whenever a cord is made or loaded: its joins touch neither each other nor its ends, and no
   length crosses more than eight metres. The check is proved to accept just those cords.
 
 **Your best design, brought back and sent across, holds on just the score that's shown.** Each
 gorge's is kept with its score, until a bridge holds on as few bundles or fewer. **Bring back** puts
 both its cables and its sag on the bench, as one step to undo, and is disabled while they're there.
-A score that has no design, or a damaged one, stays. It has no button until it's matched or beaten.
+If the design is missing or damaged, its score stays, with no button until it's matched or beaten.
+If a saved score itself can't be read, the whole save is set aside, and every gorge starts over.
 
-- Proved: a bridge that's noted replaces its gorge's score and best design together, just when it's
-  of year 1 and there was no lower score. No other gorge's score or best design changes.
+- Proved: recording a crossing replaces its gorge's score and best design together, just when it's of
+  year 1 and there was no lower score. No other gorge's score or best design changes.
 - Checked whenever a best design is loaded or replaced: it's sent across unseen, and is only offered
   if it holds on its score.
-- Only tested: that just the bridges that held are noted, reading old and damaged saves, and the button.
+- Only tested: that a crossing is recorded just when it held, and reading old and damaged saves.
 
 **Moving a join, or changing its overlap, never takes away another that it doesn't touch or cover.**
 Where a length would pass eight metres, the next join is drawn just near enough, or one is added if
 there's none. Within one drag or one run of key presses, going back restores everything. A run ends
 when another join is picked, or anything else changes the rope on the bench, or the year, or a switch.
 
-- Proved: after a move, the cord has the moved join, and on each side, in order, every other that's
-  clear of it. Each has its old overlap. It's in its old place too, unless that would make a length
-  of over eight metres, and then the length is just eight.
+- Proved: a move keeps every other join on that cord that the moved one doesn't touch or cover, in
+  order and with its old overlap. Each stays in its place, unless that would make a length of over
+  eight metres. Then it's drawn in until the length is just eight.
 - Only tested: that a join is added only where one is needed, that the other cords don't change, and
-  going back.
+  going back along the cord.
 
 **A spare join stays until it's removed, which changes no other.** That's saved, and is one step to
 undo. The nearest join on its cord is then picked, and has the focus. A double click or a held key
@@ -161,13 +164,13 @@ at the middle of the longest unjoined stretch, once for a double click or a held
 the nearer 0 m. The new join is picked and has the focus. It's saved, and is one step to undo, even if
 the village can't afford it. A click or a tap on the cords doesn't scroll the bench.
 
-- Proved: an added join covers the spot that it's given, has the slider's overlap, and is in the place
-  above. It's refused for want of room just when no place fits. Every other join of that cable stays
-  as it was. Removing it straight away is never refused, and gives back the same rope, from which the
-  cost is worked out. The spot that Add a join points at is the one above.
-- Only tested: which cord and spot are under the pointer, what counts as a double click or tap, and
-  that the page puts that rope on the bench and leaves the other cable alone. Also the pick, the focus,
-  the notices, saving and Undo.
+- Proved: given a cord and a spot, the new join covers that spot, has the slider's overlap, and is the
+  most nearly centered that fits. It's refused for want of room just when no place fits.
+- Proved: every other join of that cable stays as it was. Removing the new one straight away is never
+  refused, and gives back the same rope, from which the cost is worked out.
+- Proved: finding the middle of a cord's longest unjoined stretch, for Add a join.
+- Only tested: which cord and spot you pointed at, telling a double click or tap from a drag or a
+  swipe, and that the page puts the new rope on the bench and leaves the other cable alone.
 
 **The verdict gives a place where no strand is left, and its advice is about the break that began
 the collapse.** Such a place is *bare*. A cable parts, and the picture tears, at the bare place that's
@@ -176,12 +179,12 @@ collapse if it's two metres or less from any bare place, or from a later break t
 earliest of them began it. The advice opens by naming that break. If the crossing's first break was
 another, the verdict says that it wasn't the cause.
 
-- Proved: a place is picked, and a break is blamed, just when a cable has parted. The place is bare,
-  and is the one above. The break is in that cable, and is the earliest that belongs. No break before
-  it is within two metres of a bare place in its own cable. When a cable parts, every bare place is
-  within two metres of its last break.
+- Proved: a place is named, and a break is blamed, just when a cable has parted. Both are in that
+  cable, and are the ones that this rule gives.
+- Proved: no break before the blamed one is within two metres of a bare place in its own cable. When a
+  cable parts, every bare place is within two metres of its last break.
 - Only tested: that the verdict's words are about that place and that break, and which cause they
-  give, on drawn designs. Also that the picture tears there, and that the replay marks the break.
+  give, on random designs. Also that the picture tears there, and that the replay marks the break.
 
 **Any change that's advised can be made, and the party won't refuse it.** A remedy is left out if it
 would take a control past its end, take the sag past what the party will walk, or put a join on the
@@ -191,10 +194,10 @@ In a later year, no remedy needs a slider, and a kept cord's only remedy is to r
 Building stronger is offered while a cord can be added, or the twist or the overlap could help.
 A remedy that the village can't afford is still offered, since grass can be saved elsewhere.
 
-- Proved: a sag is found too steep just when someone in the party won't walk it, and the traveler
-  who's picked has the party's lowest limit.
-- Only tested: that the warning and the refusal name that traveler, and which remedies are offered,
-  on drawn designs and upkeeps, and on made-up ropes at Little Brook with a break at every mark.
+- Proved: a sag is found too steep just when someone in the party won't walk it. The traveler who
+  refuses is the one with the lowest limit.
+- Only tested: the advice itself, on random designs and upkeeps, and with a break at every half metre
+  of Little Brook. Also that the warning and the refusal name that traveler.
 
 **From year to year, a cord only gets younger, whole or differently joined by being renewed, and is
 then charged exactly to that harvest.**
@@ -205,12 +208,13 @@ then charged exactly to that harvest.**
 - Proved: each strand's strength and grip are worn by its own cord's age, and its share of the pull is
   as if it were new. The old breaks are then made again, by the usual rule, and a strand starts slack
   just where it's within two metres of one of its own.
-- Proved: a cord is marked just when one of its strands would carry more than its limit, under the
-  pulls that the forecast is given. That those are the crossing's hardest is only tested.
+- Proved: a cord gets a warning triangle just when the forecast's pull would overload one of its
+  strands. That this is the crossing's hardest pull is only tested.
 - Checked whenever a crossing starts: its old breaks don't part a cable.
-- Only tested: the harvests' sizes, that a renewed cord has the joins that you gave it, and that each
-  break is put down to the right cable and cord. Drawn upkeeps are compared with the slow model, break
-  for break and bundle for bundle.
+- Only tested: that the cords renewed in each year are just the ones that you switched on, with the
+  joins that you gave them. Also the harvests' sizes, and that each break is put down to the right
+  cable and cord. Random upkeeps are compared with the slow model, break for break and bundle for
+  bundle.
 
 **The same first bridge and renewals always give the same years.** Only those are saved, and the
 earlier years are played again from them, unseen, whenever an upkeep is opened or its year changes.
@@ -218,18 +222,18 @@ That takes about a quarter of a second in year 7 at Great River.
 
 - Proved: every year that's over held, and there are at most six. Going on a year and then back gives
   the same first bridge and renewals, whatever was chosen in between.
-- Proved: ending an upkeep saves the design that it's given, and keeps the lower of the two totals. It
-  changes no best score or best design, and no other gorge's upkeep, total or design. Nothing is given
-  up until the question has been answered with a yes.
+- Proved: ending an upkeep never raises the gorge's lowest total, and records a lower one. It changes
+  no best score or best design, and no other gorge's upkeep, total or design.
+- Proved: Give up only acts after a yes. Nothing checks that it's still the same upkeep, so if another
+  tab starts a new one while the question is open, the yes ends that one.
 - Checked whenever an upkeep is loaded: each earlier year can be paid for and holds, and each renewal
   is of a cord that's there. If not, the gorge has its own design on the bench.
-- Only tested: that the design is year 1's and the total is the seven years' sum, and that tries,
-  Undo, reloads and a second tab leave no trace.
+- Only tested: that the years come out the same after other tries, Undo, reloads and a second tab. Also
+  that the total is the seven years' sum, and that year 1's design comes back at the end.
 
-All that the page shows is only tested, by reading back its words, its figures and some of its pixels.
-A test also plays a three-tassel design for each gorge. Saving and the controls are only tested too.
-After every event in a page test, the bridge that the next change would start from has to be the one
-that's saved. Drawn moves of a join by the keys are compared with the same moves by a drag.
+The page's tests read back its words, its figures and some of its pixels. After every event, they
+check that the next change would start from the bridge that's saved. They compare random moves of a
+join by the keys with the same moves by a drag. A test also plays a three-tassel design for each gorge.
 
 ## Stet's parts
 
