@@ -60,3 +60,63 @@ These all came out right:
   player, and the joins on the bench are staggered. README.md only promises years 2 to 7.
 - **A kept cord refuses a new join,** though the ticket says "any cord". README.md gives this rule, and
   the notice says to renew the cord first.
+
+## 2027-01-08, at 3f4697b
+
+A second review of the same code, so the bugs above still stand. I played the built page in Chromium,
+with a mouse, keys and emulated touch, but on no real phone. Sizes are of the page, in CSS pixels.
+These all came out right:
+
+- 38 replays of random designs, 8 of them in later years, with 676 breaks in all. Each caption's load
+  was over its limit, and the replay marked just the break that the verdict blames.
+- 833 random steps in two tabs, with keys, buttons or the other tab cutting into drags. After each, I
+  compared both tabs' joins, sliders, cost and year with the save. The one mismatch led to bug 3.
+- Saves made by three older builds, storage that fills up during an upkeep and is then freed, a burst
+  of arrow keys, and Enter held on Back a year, Next year, Give up and Send them across.
+
+### Bugs, worst first
+
+**1. A double click on the replay's Close changes the bridge.**
+
+- Input: Little Brook's first design, at 1536 by 730. Send them across, press Magnify the break, and
+  double-click the middle of Close.
+- Right: the replay closes, and the verdict and the design stay, as after one click. The player touched
+  no slider, and Send, Remove, Add a join and Back a year all count a double click once.
+- Seen: the floor goes from 4 cords to 8, and from 42 bundles to 66. The verdict and its advice are
+  gone, and the village is 18 bundles short. That's saved with no notice, and Undo only lasts until a
+  reload or another gorge. Cords also goes to 8 at 1280 by 720, and at 1920 by 950 Twist goes from 26°
+  to 17°. It didn't happen at 1400 by 900 or 1920 by 1080.
+
+**2. On a small or sideways phone, the replay plays with the breaking strand out of sight.**
+
+- Input: Little Brook's first design, at 667 by 375 or 360 by 640. Send them across, and tap Magnify
+  the break.
+- Right: the replay opens on strand 1a slipping, which began the collapse. SPEC.md says that it follows
+  the break from strand to strand.
+- Seen: it opens scrolled to its bottom, and starts playing. At 667 by 375, none of the strands' picture
+  shows, and strand 1a is cut off the end-on picture too. At 360 by 640, the strands' picture shows only
+  cord 4. The heading and Close are out of sight at both, and at 390 by 664 and 844 by 390. Scrolling up
+  finds them, but takes Pause and Next away. At 390 by 844, all of it fits.
+
+**3. A second finger can leave the bench showing one design while another is saved.**
+
+- Input: Little Brook's first design, on a touch screen of 820 by 1180. Drag Cords from 4 to 6, and keep
+  that finger down. Touch cord 1's join with another finger, and lift it. Drag Cords back to 4, let go,
+  and reload.
+- Right: 4 cords and 42 bundles, as the bench showed. README.md says that the browser keeps your designs.
+- Seen: 6 cords and 54 bundles. Without the second finger, it's 4 and 42.
+
+### For the owner to decide
+
+- **A slow double tap on Back a year forgets two years.** Taps 0.45 s apart took year 7 to year 5, and
+  there's no Undo for that. Taps 0.3 s apart count once. On a cord, a double tap can take half a second.
+- **Lowering Cords forgets the joins that were placed on those cords.** With a join added to cord 4,
+  Left and then Right on the slider gives that cord back without it. Undo is the only way back, and
+  README.md and How to play only warn of this for Overlap and Stagger.
+- **Undo can change the cable that isn't on the bench.** Change the floor's twist, choose Handrail and
+  press Undo. The floor's twist goes back, while the bench and the sliders stay on the handrail.
+- **In a small, wide window, the verdict takes most of the width.** At 412 by 380, as on a phone's split
+  screen, the game gets 148 pixels and the gorges' names overlap. At 341 by 162, which is a small laptop
+  zoomed to 400%, it gets 62.
+- **In a light high-contrast theme, the ledger's gauge and unearned tassels don't show,** nor do the
+  legend's colors. The joins' outlines are black on the dark bench.
