@@ -1,34 +1,10 @@
-import test_tabs { BrowserTab, css, open_blank_tab, wait }
+import test_tabs { BrowserTab, css, wait }
 import ./helpers {
-  color, cost, cross, is_told_no_room, joins_shown, keep_standing, metres_used, open_game, renew,
-  slide, verdict,
+  Shown, brook, color, cost, cross, double_click, double_tap, is_told_no_room, joins_of,
+  joins_shown, keep_standing, metres_used, open_game, open_phone, renew, slide, tap, verdict,
 }
 
 with test_tabs
-
-// A cable on the bench. Its cords are counted from 1, as the page counts them.
-data Shown { span: Int, cords: Int }
-
-const brook = Shown { span: 20, cords: 4 }
-
-// The middle of the half metre that begins here, in pixels from the bench's corner.
-fn Shown.spot(self, tab: BrowserTab, cord: Int, metres: F64) -> (F64, F64) {
-  scale = tab.bounding_box(css(".handles")).width / 1000.0
-  lane = min(180.0 / F64(@cords), 56.0)
-  x = 62.0 + 922.0 * (2.0 * metres + 0.5) / F64(@span)
-  (x * scale, (94.0 + (F64(cord) - F64(@cords + 1) / 2.0) * lane) * scale)
-}
-
-fn double_click(tab: BrowserTab, at: (F64, F64)) {
-  tab.point_at(css(".handles"), at.0, at.1)
-  tab.double_click(css(".handles"))
-}
-
-// Where a cord's joins are, in metres.
-fn joins_of(tab: BrowserTab, cord: Int) -> Text {
-  names = joins_shown(tab).filter(it => it.starts_with("Cord {cord}:"))
-  names.map(it => "{it.words().list()[7]}").join(" ")
-}
 
 fn has_in_hand(tab: BrowserTab, name: Str) -> Bool {
   tab.texts(css(".picked-join")) == [name] and tab.is_focused(name)
@@ -170,17 +146,6 @@ test "in a later year, only a renewed cord takes a join, which is charged to the
   expect joins_of(tab, 1) == "6.5" and cost(tab) == "0"
 }
 
-fn tap(tab: BrowserTab, at: (F64, F64)) {
-  tab.finger_down(css(".handles"), at.0, at.1)
-  tab.finger_up()
-}
-
-fn double_tap(tab: BrowserTab, at: (F64, F64)) {
-  tap(tab, at)
-  wait(150ms)
-  tap(tab, at)
-}
-
 fn swipe(tab: BrowserTab, from: (F64, F64), pixels: F64) {
   tab.finger_down(css(".handles"), from.0, from.1)
   tab.finger_move(css(".handles"), from.0 + pixels, from.1)
@@ -190,11 +155,7 @@ fn swipe(tab: BrowserTab, from: (F64, F64), pixels: F64) {
 const river = Shown { span: 56, cords: 9 }
 
 fn great_river_on_a_phone() -> BrowserTab {
-  tab = open_blank_tab()
-  tab.add_touch_screen()
-  tab.set_frame_rate(4)
-  tab.resize(390, 844)
-  tab.visit("/")
+  tab = open_phone(390, 844)
   tab.click("Great River")
   for (name, amount) in [("Cords", 9), ("Twist", 22), ("Stagger", 2)] { slide(tab, name, amount) }
   tab
