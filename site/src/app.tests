@@ -1,5 +1,8 @@
-import test_tabs { css, role, wait }
-import ./helpers { cost, open_game, slide }
+import random
+import test_tabs { BoundingBox, BrowserTab, css, role, wait }
+import ./helpers {
+  cost, everything, give_something_to_lose, keep_standing, open_game, open_phone, slide,
+}
 
 with test_tabs
 
@@ -98,5 +101,37 @@ test "on any screen, every gorge's tab is in view, with its name and its total" 
     expect tabs.size == 6 and tab.count(css("nav .total")) == 6 and bar.x + bar.width <= F64(width)
     expect tabs.all(it => it.x >= 0.0 and it.x + it.width < bar.x + bar.width + 1.0)
     expect gorges.all.all(gorge => not tab.overflows_horizontally(gorge.name))
+  }
+}
+
+// Swipes up or down from a point of a box, and as much as 45° to either side.
+fn scroll_from(tab: BrowserTab, box: BoundingBox, edit rng: random.Rng) {
+  (x, y) = ((box.x + box.width * rng.float()).floor(), (box.y + box.height * rng.float()).floor())
+  is_upward = y > 700.0 or (y > 140.0 and rng.below(2) == 0)
+  to_x = (x + 60.0 * F64(rng.below(5) - 2)).clamp(1.0, 389.0)
+  page = css(".game")
+  top = tab.bounding_box(page).y
+  tab.finger_down(page, x, y - top)
+  tab.finger_move(page, to_x, y - top + if is_upward { -120.0 } else { 120.0 })
+  tab.finger_up()
+}
+
+test "a scroll changes nothing, whichever control it starts on" {
+  set_time_limit(180s)
+  (scene, seed) = each(("verdict", 1), ("upkeep", 2), ("replay", 3))
+  var rng = random.new(seed)
+  tab = open_phone(390, 844)
+  if scene == "upkeep" { keep_standing(tab, 4) } else { give_something_to_lose(tab) }
+  if scene == "replay" {
+    for name in ["Magnify the break", "Pause"] { tab.click(name) }
+  }
+
+  before = everything(tab)
+  within = if scene == "replay" { "dialog" } else { ".game" }
+  controls = css("{within} :is(input, button:not(.handle), summary, label)")
+  for index in 0..tab.bounding_boxes(controls).size {
+    tab.scroll_by(css("html"), 0.0, tab.bounding_boxes(controls)[index].y - 300.0)
+    scroll_from(tab, tab.bounding_boxes(controls)[index], edit rng)
+    expect everything(tab) == before
   }
 }

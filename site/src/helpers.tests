@@ -138,3 +138,16 @@ pub fn double_tap(tab: BrowserTab, at: (F64, F64)) {
   wait(150ms)
   tap(tab, at)
 }
+
+// All that the page says, the state of each control, and what's saved.
+pub fn everything(tab: BrowserTab) -> (Text, Text?) {
+  (tab.screen(), tab.stored(:local, "grass-bridge"))
+}
+
+// A design with a verdict on it, and a step each for Undo and Redo.
+pub fn give_something_to_lose(tab: BrowserTab) {
+  slide(tab, "Twist", 25)
+  slide(tab, "Sag", 9)
+  tab.click("Undo")
+  cross(tab)
+}
