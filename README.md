@@ -26,6 +26,10 @@ It's written in Stet, whose pages are experimental. It has only been tried in Ch
 On a sideways phone, the verdict stands beside the page, and the view doesn't close in on the party as
 it does in a wide gorge on other screens. So the whole bridge shows as it's crossed and as it falls.
 
+Scrolling never changes your bridge or what's saved. A slider waits to see what a finger does. It moves
+for a tap, or for a drag that starts along it, and not for one that starts up or down or that only
+stops the page from gliding.
+
 Both cables have to hold, though they may lose strands. Each try starts with the year's whole stock and
 the same grass, so the same design always ends the same way. The browser keeps your designs and scores.
 Two tabs at one gorge show the same design, and a change in one empties the other's Undo. So does a

@@ -105,14 +105,13 @@ test "on any screen, every gorge's tab is in view, with its name and its total" 
 }
 
 // Swipes up or down from a point of a box, and as much as 45° to either side.
-fn scroll_from(tab: BrowserTab, box: BoundingBox, edit rng: random.Rng) {
+fn scroll_from(tab: BrowserTab, page: Str, box: BoundingBox, edit rng: random.Rng) {
   (x, y) = ((box.x + box.width * rng.float()).floor(), (box.y + box.height * rng.float()).floor())
   is_upward = y > 700.0 or (y > 140.0 and rng.below(2) == 0)
   to_x = (x + 60.0 * F64(rng.below(5) - 2)).clamp(1.0, 389.0)
-  page = css(".game")
-  top = tab.bounding_box(page).y
-  tab.finger_down(page, x, y - top)
-  tab.finger_move(page, to_x, y - top + if is_upward { -120.0 } else { 120.0 })
+  corner = tab.bounding_box(page)
+  tab.finger_down(page, x - corner.x, y - corner.y)
+  tab.finger_move(page, to_x - corner.x, y - corner.y + if is_upward { -120.0 } else { 120.0 })
   tab.finger_up()
 }
 
@@ -130,8 +129,11 @@ test "a scroll changes nothing, whichever control it starts on" {
   within = if scene == "replay" { "dialog" } else { ".game" }
   controls = css("{within} :is(input, button:not(.handle), summary, label)")
   for index in 0..tab.bounding_boxes(controls).size {
-    tab.scroll_by(css("html"), 0.0, tab.bounding_boxes(controls)[index].y - 300.0)
-    scroll_from(tab, tab.bounding_boxes(controls)[index], edit rng)
+    if scene != "replay" {
+      tab.scroll_by(css("html"), 0.0, tab.bounding_boxes(controls)[index].y - 300.0)
+    }
+
+    scroll_from(tab, css(within), tab.bounding_boxes(controls)[index], edit rng)
     expect everything(tab) == before
   }
 }

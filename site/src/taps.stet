@@ -3,7 +3,7 @@ import ./paint/bench { Place }
 import ./workshop
 
 // A press that slides further than this is a drag or a swipe.
-const slide_pixels = 10.0
+pub const slide_pixels = 10.0
 
 // A mouse's speed is a setting, so the browser counts its clicks. Not all of them count a finger's.
 const double_tap_ms = 500.0

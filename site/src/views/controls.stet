@@ -3,6 +3,7 @@ import widgets/tabs
 import ../rules/design { Pattern, Role, Rope }
 import ../words
 import ../workshop { Control }
+import ./range { Range }
 import ./renewals { Renewals }
 
 pub view Controls() {
@@ -80,17 +81,15 @@ view Slider(name: Str, low: Int, high: Int, amount: Int, shown: Str, hint: Str, 
   <label class="slider">
     <span>"{name} " <small>{hint}</small></span>
     <b>{shown}</b>
-    <input
-      type="range"
+    <Range
       aria-label={name}
       aria-valuetext={shown}
       min={low}
       max={high}
-      value={amount}
+      amount={amount}
       disabled={workshop.is_in_upkeep}
-      on.input={on.slide(value)}
-      on.change={workshop.settle()}
-      on.pointercancel={workshop.settle()}
+      on.slide={on.slide(value)}
+      on.settle={workshop.settle()}
     />
   </label>
 }

@@ -59,3 +59,13 @@ test "a scroll from a slider leaves the verdict, and a tap or a drag is still on
   tab.click("Undo")
   expect metres_used(tab) == "82.754" and tab.is_disabled("Undo")
 }
+
+test "a swipe that goes no further along a slider than across it isn't a tap or a drag" {
+  set_time_limit(120s)
+  tab = open_phone(390, 844)
+  tab.scroll_by(css("html"), 0.0, 2000.0)
+  tab.finger_down("Twist", 150.0, 11.0)
+  tab.finger_move("Twist", 270.0, 131.0)
+  tab.finger_up()
+  expect tab.value("Twist") == "26" and tab.is_disabled("Undo")
+}

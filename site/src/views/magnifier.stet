@@ -8,6 +8,7 @@ import ../rules/collapse
 import ../rules/crossing { Crossing }
 import ../rules/replay
 import ../words
+import ./range { Range }
 
 pub view Magnifier(crossing: Crossing, on.close) {
   var index = 0
@@ -107,13 +108,12 @@ pub view Magnifier(crossing: Crossing, on.close) {
         if @is_playing { "Pause" } else { "Play" }
       </button>
       <button disabled={@index == @last} on.click={step_to(@index + 1)}>"Next"</button>
-      <input
-        type="range"
+      <Range
         aria-label="Break"
         min="1"
         max={@last + 1}
-        value={@index + 1}
-        on.input={step_to(value - 1)}
+        amount={@index + 1}
+        on.slide={step_to(value - 1)}
       />
     </div>
   </dialog.Dialog>
