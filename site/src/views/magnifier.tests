@@ -1,5 +1,5 @@
-import test_tabs { BrowserTab, css, wait }
-import ../helpers { color, cross, open_game, slide }
+import test_tabs { BoundingBox, BrowserTab, css, wait }
+import ../helpers { color, cross, open_game, open_phone, slide }
 
 with test_tabs
 
@@ -126,5 +126,45 @@ test "the first label on the replay's axis is whole" {
   for from in [6.0, 22.0] {
     columns = List.filled_by(10, i => from + F64(i))
     expect columns.any(x => color(tab, "#fibers", x / 0.6, 389.0 / 0.6) != "#17110e")
+  }
+}
+
+fn is_within(inner: BoundingBox, outer: BoundingBox) -> Bool {
+  inner.x >= outer.x
+    and inner.y >= outer.y
+    and inner.x + inner.width <= outer.x + outer.width + 0.5
+    and inner.y + inner.height <= outer.y + outer.height + 0.5
+}
+
+// Whether all of something shows: it's on the page, and inside each box that could cut it off.
+fn is_in_sight(tab: BrowserTab, selector: Str, width: Int, height: Int) -> Bool {
+  page = BoundingBox { x: 0.0, y: 0.0, width: F64(width), height: F64(height) }
+  frames = tab.bounding_boxes(css(":is(dialog, dialog *):has({selector})")) + [page]
+  tab.bounding_boxes(css("dialog {selector}")).all(box => frames.all(it => is_within(box, it)))
+}
+
+fn out_of_sight(tab: BrowserTab, width: Int, height: Int) -> List<Text> {
+  needed: List<Text> = ["h2", "header button", "#fibers", ".transport button"]
+  needed.filter(selector => not is_in_sight(tab, selector, width, height))
+}
+
+test "on a phone, the replay plays in sight, and the rest of it can be reached" {
+  set_time_limit(180s)
+  (gorge, breaks) = each(("Little Brook", 12), ("Great River", 30))
+  tab = open_phone(390, 844)
+  tab.click(gorge)
+  if breaks == 30 { slide(tab, "Cords", 10) }
+  cross(tab)
+  for (width, height) in [(667, 375), (844, 390), (360, 640), (390, 664), (390, 844)] {
+    tab.resize(width, height)
+    tab.tap("Magnify the break")
+    expect title(tab).starts_with("Break 1 of {breaks},") and tab.is_focused("Pause")
+    expect out_of_sight(tab, width, height) == []
+    slide(tab, "Break", breaks)
+    expect out_of_sight(tab, width, height) == []
+    tab.scroll_by(css("#fibers"), 0.0, 2000.0)
+    expect is_in_sight(tab, ".caption", width, height)
+    tab.hover(css("#cut"))
+    tab.press("escape")
   }
 }
