@@ -1,3 +1,4 @@
+import random
 import test_tabs { BoundingBox, BrowserTab, css, wait }
 import ../helpers { color, cross, open_game, open_phone, slide }
 
@@ -166,5 +167,57 @@ test "on a phone, the replay plays in sight, and the rest of it can be reached" 
     expect is_in_sight(tab, ".caption", width, height)
     tab.hover(css("#cut"))
     tab.press("escape")
+  }
+}
+
+// Its replay has the longest heading, and captions of several lengths.
+fn collapse_at_dry_year(has_touch: Bool) -> BrowserTab {
+  tab = if has_touch { open_phone(390, 844) } else { open_game() }
+  tab.click("Dry Year")
+  slide(tab, "Cords", 5)
+  slide(tab, "Stagger", 2)
+  cross(tab)
+  tab
+}
+
+test "on any page of at least 667 by 375 or 360 by 640, the replay opens and stays in sight" {
+  set_time_limit(180s)
+  (has_touch, seed) = each((true, 1), (false, 2))
+  tab = collapse_at_dry_year(has_touch)
+  var rng = random.new(seed)
+
+  // The first are the corners, and each side of the places where the layout changes.
+  var sizes: List<(Int, Int)> = [
+    (667, 375), (360, 640), (700, 375), (701, 375), (2000, 375), (360, 1400), (640, 640),
+    (641, 640), (700, 700), (701, 701), (1200, 600), (1200, 601),
+  ]
+  for _ in 0..5 {
+    sizes.push((667 + rng.below(800), 375 + rng.below(400)))
+    sizes.push((360 + rng.below(400), 640 + rng.below(200)))
+  }
+
+  for (width, height) in sizes {
+    tab.resize(width, height)
+    tab.click("Magnify the break")
+    expect (width, height, out_of_sight(tab, width, height)) == (width, height, [])
+    picture = tab.bounding_box(css("#fibers"))
+    expect picture.width >= 320.0 and (picture.width - 1.5 * picture.height).abs() < 2.0
+    wait(3500ms)
+    expect title(tab) == "Break 2 of 11, in the handrail cable"
+    expect (width, height, out_of_sight(tab, width, height)) == (width, height, [])
+    tab.press("escape")
+  }
+}
+
+test "on a smaller page, the replay opens at its top, and its buttons can be reached" {
+  set_time_limit(120s)
+  tab = collapse_at_dry_year(true)
+  for (width, height) in [(320, 568), (568, 320), (412, 380), (600, 240), (341, 162)] {
+    tab.resize(width, height)
+    tab.press_in("Magnify the break", "enter")
+    expect is_in_sight(tab, "header", width, height) and tab.is_focused("Pause")
+    expect tab.bounding_box(css("#fibers")).y >= tab.bounding_box(css("dialog header")).y
+    tab.click("Next")
+    tab.click("Close")
   }
 }
