@@ -25,6 +25,8 @@ It's written in Stet, whose pages are experimental. It has only been tried in Ch
 
 On a sideways phone, the verdict stands beside the page, and the view doesn't close in on the party as
 it does in a wide gorge on other screens. So the whole bridge shows as it's crossed and as it falls.
+On a page of at least 667 by 375 or 360 by 640, the replay keeps its heading, its buttons and the whole
+picture of the strands in sight. The rest may need a scroll. On a smaller page, it opens at its top.
 
 Scrolling never changes your bridge or what's saved. A slider waits to see what a finger does. It moves
 for a tap, or for a drag that starts along it, and not for one that starts up or down or that only

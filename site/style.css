@@ -143,12 +143,15 @@ h2 { margin: 0 auto 0 0; font: 700 1.15rem/1.3 var(--font-heading); color: var(-
 
 dialog { background: var(--panel); color: var(--cream) }
 dialog header { display: flex; align-items: center; gap: 8px; margin: 0 0 8px }
-.magnifier { width: min(1080px, 96vw); max-width: none; padding: 16px 20px }
-.lenses { display: grid; grid-template-columns: 3fr 2fr; gap: 10px }
+.magnifier { width: min(1080px, 96vw); max-width: none; max-height: calc(100dvh - 16px); padding: 16px 20px }
+.exhibit { margin: 0 0 10px }
+
+/* The pictures are 2.5 times as wide as they're tall, and leave room for the heading and the buttons. */
+.lenses { display: grid; grid-template-columns: 3fr 2fr; gap: 10px; max-width: max(2.5 * (100dvh - 9.25rem) + 10px, 380px); margin: 0 auto 16px }
 .lenses figure { margin: 0 }
 .lenses canvas { border-radius: 12px }
 .lenses figcaption { margin-top: 4px; font-size: 0.78rem; color: var(--faint) }
-.caption { min-height: 3em; margin-bottom: 10px; color: var(--cream) }
+.caption { min-height: 3em; color: var(--cream) }
 .caption strong { color: var(--straw) }
 .caption span { display: block; color: #8fe8dc }
 .transport { display: flex; flex-wrap: wrap; align-items: center; gap: 8px }
@@ -219,9 +222,18 @@ h2 .tassels { float: right; width: 60px; height: 24px }
   .workbench header button:not(.icon) { order: 1 }
 }
 
-@media (max-width: 700px) {
-  .lenses { grid-template-columns: minmax(0, 1fr) }
+/* The replay's heading and buttons stay in sight, and what's between them scrolls if it has to. */
+@media (min-height: 300px) {
+  .magnifier[open] { display: flex; flex-direction: column }
+  .exhibit { overflow-y: auto }
+}
+
+@media (max-width: 700px), (max-height: 600px) {
   .magnifier { padding: 10px }
+}
+
+@media (max-width: 500px), (max-width: 700px) and (orientation: portrait) {
+  .lenses { grid-template-columns: minmax(0, 1fr); max-width: none }
   #cut { max-width: 260px; margin: 0 auto }
 }
 

@@ -26,6 +26,12 @@ pub view Magnifier(crossing: Crossing, on.close) {
 
   task play { await ink.each_frame(seconds => advance(seconds)) }
 
+  // On a page too small for the buttons to show, giving Pause the focus scrolls down to them.
+  task open_at_top {
+    await next_draw()
+    Window.scroll("magnifier", 0, 0)
+  }
+
   task repaint {
     restart on @index, @phase
 
@@ -70,38 +76,45 @@ pub view Magnifier(crossing: Crossing, on.close) {
     Closeup { middle, opening: ease((@phase - 0.25) / 0.4) }.draw(pen, @frame, @cable)
   }
 
-  <dialog.Dialog class="magnifier" aria-label="Magnified replay" on.close={on.close()}>
+  <dialog.Dialog
+    id="magnifier"
+    class="magnifier"
+    aria-label="Magnified replay"
+    on.close={on.close()}
+  >
     <header>
       <h2>"Break {@index + 1} of {@last + 1}, in the {@frame.event.role.name} cable"</h2>
       <button class="ghost" on.click={on.close()}>"Close"</button>
     </header>
-    <div class="lenses">
-      <figure>
-        <canvas
-          id="fibers"
-          width="600"
-          height="400"
-          role="img"
-          aria-label="The strands, teased apart"
-        ></canvas>
-        <figcaption>"Along the cable. A gray strand has gone slack."</figcaption>
-      </figure>
-      <figure>
-        <canvas
-          id="cut"
-          width="400"
-          height="400"
-          role="img"
-          aria-label="The cable, end-on"
-        ></canvas>
-        <figcaption>"End-on at the break. A strand gives above 100%."</figcaption>
-      </figure>
+    <div class="exhibit" tabindex="0" role="group" aria-label="The break">
+      <div class="lenses">
+        <figure>
+          <canvas
+            id="fibers"
+            width="600"
+            height="400"
+            role="img"
+            aria-label="The strands, teased apart"
+          ></canvas>
+          <figcaption>"Along the cable. A gray strand has gone slack."</figcaption>
+        </figure>
+        <figure>
+          <canvas
+            id="cut"
+            width="400"
+            height="400"
+            role="img"
+            aria-label="The cable, end-on"
+          ></canvas>
+          <figcaption>"End-on at the break. A strand gives above 100%."</figcaption>
+        </figure>
+      </div>
+      <p class="caption">
+        if @origin == @index { <strong>"This break began the collapse. "</strong> }
+        "{words.cause(@frame.event.broken)} "
+        <span>{words.effect(@frame)}</span>
+      </p>
     </div>
-    <p class="caption">
-      if @origin == @index { <strong>"This break began the collapse. "</strong> }
-      "{words.cause(@frame.event.broken)} "
-      <span>{words.effect(@frame)}</span>
-    </p>
     <div class="transport">
       <button disabled={@index == 0} on.click={step_to(@index - 1)}>"Previous"</button>
       <button class="primary" autofocus on.click={toggle()}>
