@@ -161,8 +161,24 @@ fn great_river_on_a_phone() -> BrowserTab {
   tab
 }
 
-// This starts well clear of any join, since the browser gives a join a finger that's close to it.
 fn swipe_along(tab: BrowserTab) { swipe(tab, river.spot(tab, 4, 7.5), -240.0) }
+
+test "a swipe from unjoined cord scrolls the bench, though it starts a few pixels from a join" {
+  set_time_limit(120s)
+  tab = great_river_on_a_phone()
+  swipe(tab, river.spot(tab, 4, 12.0), -240.0)
+  expect joins_of(tab, 3) == "4.5 11.0 17.5 24.0" and cost(tab) == "210"
+  expect tab.bounding_box(css("#bench")).x < -190.0
+}
+
+test "a swipe from the middle of a join drags it, and the bench stays still" {
+  set_time_limit(120s)
+  tab = great_river_on_a_phone()
+  tab.scroll_by(css("html"), 0.0, -2000.0)
+  bench = tab.bounding_box(css("#bench"))
+  swipe(tab, river.spot(tab, 4, 10.5), -26.0)
+  expect joins_of(tab, 4) == "3.5 9.0 15.5 22.0" and tab.bounding_box(css("#bench")) == bench
+}
 
 test "on a phone, a swipe adds nothing, and a double tap adds a join without zooming" {
   set_time_limit(180s)
