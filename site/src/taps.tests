@@ -1,6 +1,7 @@
+import random
 import test_tabs { BrowserTab, css, wait }
 import ./helpers {
-  Shown, brook, color, cost, cross, double_click, double_tap, is_told_no_room, joins_of,
+  Shown, brook, color, cost, cross, double_click, double_tap, everything, is_told_no_room, joins_of,
   joins_shown, keep_standing, metres_used, open_game, open_phone, renew, slide, tap, verdict,
 }
 
@@ -270,4 +271,47 @@ test "a double tap while the mouse drags a join ends the drag, and each is a ste
   expect joins_of(tab, 1) == "1.5 5.5"
   tab.click("Undo")
   expect joins_of(tab, 1) == "5.5"
+}
+
+// Swipes from a point of the screen. It has to drag the join that's there, or else only scroll.
+fn expect_one_rule(tab: BrowserTab, x: F64, y: F64, is_sideways: Bool) {
+  (bench, before) = (tab.bounding_box(css("#bench")), everything(tab))
+  under = tab.bounding_boxes(css(".handle"))
+    .find_where(it => it.x <= x < it.x + it.width and it.y <= y < it.y + it.height)
+  name = under.map(index => tab.name_of(css(".handle:nth-of-type({index + 1})")))
+  (across, down) = if is_sideways or under is not none { (-40.0, 0.0) } else { (0.0, -40.0) }
+  tab.finger_down(css(".handles"), x - bench.x, y - bench.y)
+  tab.finger_move(css(".handles"), x - bench.x + across, y - bench.y + down)
+  tab.finger_up()
+
+  after = tab.bounding_box(css("#bench"))
+  if name is some(dragged) {
+    expect after == bench and not tab.is_visible(dragged)
+    tab.click("Undo")
+  } else {
+    expect (x, y, everything(tab)) == (x, y, before) and after != bench
+    tab.scroll_by(css("#bench"), -2000.0, -2000.0)
+  }
+}
+
+test "a finger drags just the join that its middle lands on, and anywhere else only scrolls" {
+  set_time_limit(240s)
+  (gorge, cords, overlap) = each(("Great River", 10, 1), ("Dry Year", 6, 3))
+  tab = open_phone(390, 844)
+  tab.click(gorge)
+  for (name, amount) in [("Cords", cords), ("Overlap", overlap), ("Stagger", 2)] {
+    slide(tab, name, amount)
+  }
+
+  tab.scroll_by(css("html"), 0.0, -2000.0)
+  joins = tab.bounding_boxes(css(".handle")).filter(it => 130.0 < it.x < 330.0)
+  var rng = random.new(cords)
+
+  // Each point is just inside or outside a join's edge. Some are beside the top edge of the bench.
+  for turn in 0..24 {
+    join = joins[if turn % 3 == 0 { 0 } else { rng.below(joins.size) }]
+    x = join.x + [-7.0, -2.0, 2.0, join.width - 2.0, join.width + 2.0, join.width + 7.0][turn / 4]
+    y = join.y + [-2.0, 2.0, join.height / 2.0, join.height - 2.0][turn % 4]
+    expect_one_rule(tab, x.round(), y.round(), rng.below(3) > 0)
+  }
 }
