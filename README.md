@@ -30,7 +30,8 @@ picture of the strands in sight. The rest may need a scroll. On a smaller page, 
 
 Scrolling never changes your bridge or what's saved. A slider waits to see what a finger does. It moves
 for a tap, or for a drag that starts along it, and not for one that starts up or down or that only
-stops the page from gliding.
+stops the page from gliding. The bench has one rule: **if the middle of the touch lands on a join, it
+drags that join. Anywhere else, it scrolls and changes nothing.** A tap close to a join still picks it.
 
 Both cables have to hold, though they may lose strands. Each try starts with the year's whole stock and
 the same grass, so the same design always ends the same way. The browser keeps your designs and scores.

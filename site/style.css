@@ -120,7 +120,12 @@ h2 { margin: 0 auto 0 0; font: 700 1.15rem/1.3 var(--font-heading); color: var(-
 /* A double tap adds a join, so it mustn't zoom. A swipe and a pinch are still the browser's. */
 .handles, .workbench header { touch-action: manipulation }
 .handles { position: absolute; inset: 0; -webkit-tap-highlight-color: transparent }
+
+/* This reaches above the bench, so that it has the whole of a touch that lands beside the first cord. */
+.between { position: absolute; inset: -32px 0 0 }
 .handle { position: absolute; min-width: 0; min-height: 0; padding: 0; translate: 0 -50%; border: 1.5px solid #4fc1b4; border-radius: 6px; background: #4fc1b418; cursor: ew-resize; touch-action: none }
+/* A join's rounded corners are still part of it. */
+.handle::before { content: ""; position: absolute; inset: -1px }
 .handle.kept { border-style: dashed; border-color: var(--faint); background: none; cursor: not-allowed }
 .handle:hover, .handle.picked { border-color: white; background: #ffffff22 }
 .picked-join { color: var(--cream) }

@@ -129,10 +129,9 @@ test "a scroll changes nothing, whichever control it starts on" {
   within = if scene == "replay" { "dialog" } else { ".game" }
   controls = css("{within} :is(input, button:not(.handle), summary, label)")
   for index in 0..tab.bounding_boxes(controls).size {
-    if scene != "replay" {
-      tab.scroll_by(css("html"), 0.0, tab.bounding_boxes(controls)[index].y - 300.0)
-    }
-
+    box = tab.bounding_boxes(controls)[index]
+    if box.y < 0.0 { tab.hover(css("h1")) }
+    if box.y + box.height > 840.0 { tab.hover(css(".cost")) }
     scroll_from(tab, css(within), tab.bounding_boxes(controls)[index], edit rng)
     expect everything(tab) == before
   }

@@ -175,7 +175,7 @@ test "a swipe from unjoined cord scrolls the bench, though it starts a few pixel
 test "a swipe from the middle of a join drags it, and the bench stays still" {
   set_time_limit(120s)
   tab = great_river_on_a_phone()
-  tab.scroll_by(css("html"), 0.0, -2000.0)
+  tab.hover(css("h1"))
   bench = tab.bounding_box(css("#bench"))
   swipe(tab, river.spot(tab, 4, 10.5), -26.0)
   expect joins_of(tab, 4) == "3.5 9.0 15.5 22.0" and tab.bounding_box(css("#bench")) == bench
@@ -273,6 +273,12 @@ test "a double tap while the mouse drags a join ends the drag, and each is a ste
   expect joins_of(tab, 1) == "5.5"
 }
 
+fn swipe_the_chart(tab: BrowserTab, across: F64, down: F64) {
+  tab.finger_down(css(".handles"), 200.0, 180.0)
+  tab.finger_move(css(".handles"), 200.0 + across, 180.0 + down)
+  tab.finger_up()
+}
+
 // Swipes from a point of the screen. It has to drag the join that's there, or else only scroll.
 fn expect_one_rule(tab: BrowserTab, x: F64, y: F64, is_sideways: Bool) {
   (bench, before) = (tab.bounding_box(css("#bench")), everything(tab))
@@ -290,7 +296,8 @@ fn expect_one_rule(tab: BrowserTab, x: F64, y: F64, is_sideways: Bool) {
     tab.click("Undo")
   } else {
     expect (x, y, everything(tab)) == (x, y, before) and after != bench
-    tab.scroll_by(css("#bench"), -2000.0, -2000.0)
+    swipe_the_chart(tab, -2.0 * across, -2.0 * down)
+    expect tab.bounding_box(css("#bench")) == bench
   }
 }
 
@@ -303,7 +310,8 @@ test "a finger drags just the join that its middle lands on, and anywhere else o
     slide(tab, name, amount)
   }
 
-  tab.scroll_by(css("html"), 0.0, -2000.0)
+  tab.hover(css("h1"))
+  swipe_the_chart(tab, 0.0, 80.0)
   joins = tab.bounding_boxes(css(".handle")).filter(it => 130.0 < it.x < 330.0)
   var rng = random.new(cords)
 
@@ -314,4 +322,15 @@ test "a finger drags just the join that its middle lands on, and anywhere else o
     y = join.y + [-2.0, 2.0, join.height / 2.0, join.height - 2.0][turn % 4]
     expect_one_rule(tab, x.round(), y.round(), rng.below(3) > 0)
   }
+}
+
+test "a tap close to a join picks it, and a click there or a tap further off doesn't" {
+  set_time_limit(120s)
+  tab = great_river_on_a_phone()
+  (x, y) = river.spot(tab, 1, 6.0)
+  click(tab, (x, y))
+  tap(tab, river.spot(tab, 1, 2.0))
+  expect not tab.is_visible("Remove")
+  tap(tab, (x + 2.0, y - 2.0))
+  expect has_in_hand(tab, "Cord 1: 1.5 m of overlap at 6.5 m")
 }

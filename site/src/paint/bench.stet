@@ -1,9 +1,9 @@
 // One cable with its cords laid side by side, over a chart of its strength and its pull.
 import ../rules/bridge
 import ../rules/cable { Cable, Spot }
-import ../rules/cord { Mark, Span }
+import ../rules/cord { Join, Mark, Span }
 import ../rules/crossing { Crossing }
-import ../rules/design { CordId, Design, Role }
+import ../rules/design { CordId, Design, Role, Rope }
 import ../rules/forecast { Margin }
 import ../rules/gorges { Gorge }
 import ../rules/grass { Age, Force }
@@ -90,6 +90,24 @@ pub fn place_at(span: Span, cords: Int, point: Point) -> Place? {
   cord = try ((point.1 - top) / lane_height(cords)).floor().to_int()
   mark = try ((point.0 - left) / mark_width(span)).floor().to_int()
   if 0 <= cord < cords and 0 <= mark < span { Place { cord, mark } } else { none }
+}
+
+// The join that's drawn nearest to a point, and its cord, if that's within reach.
+pub fn join_near(rope: Rope, point: Point, reach: F64) -> (Size, Join)? {
+  count = rope.cords.size
+  var nearest: (Size, Join)? = none, least = reach
+  for index, cord in rope.cords {
+    down = max((point.1 - lane_y(count, index)).abs() - lane_height(count) / 2.0, 0.0)
+    for join in cord.joins {
+      across = point.0 - point.0.clamp(x_of(cord.span, join.from), x_of(cord.span, join.to()))
+      if across.hypot(down) < least {
+        least = across.hypot(down)
+        nearest = (index, join)
+      }
+    }
+  }
+
+  nearest
 }
 
 pub fn Bench.draw(self, pen: Pen) {

@@ -3,6 +3,9 @@ import ../helpers { brook, cost, cross, double_tap, joins_of, metres_used, open_
 
 with test_tabs
 
+// The wheel won't do, since its scroll can still be under way when a finger lands.
+fn show_sliders(tab: BrowserTab) { tab.hover(css(".cost")) }
+
 fn touch(tab: BrowserTab, slider: Str, part: F64) -> F64 {
   x = tab.bounding_box(slider).width * part
   tab.finger_down(slider, x, 11.0)
@@ -10,7 +13,7 @@ fn touch(tab: BrowserTab, slider: Str, part: F64) -> F64 {
 }
 
 fn scroll_from(tab: BrowserTab, slider: Str) {
-  tab.scroll_by(css("html"), 0.0, 2000.0)
+  show_sliders(tab)
   top = tab.bounding_box(slider).y
   x = touch(tab, slider, 0.8)
   tab.finger_move(slider, x, 161.0)
@@ -43,7 +46,7 @@ test "a scroll from a slider leaves the verdict, and a tap or a drag is still on
   scroll_from(tab, "Twist")
   expect tab.value("Twist") == "26" and verdict(tab).first() == "The floor cable parted at 7.5 m"
 
-  tab.scroll_by(css("html"), 0.0, 2000.0)
+  show_sliders(tab)
   _ = touch(tab, "Overlap", 0.75)
   tab.finger_up()
   expect tab.texts(css(".slider b"))[2] == "2.0 m" and metres_used(tab) == "84.810"
@@ -63,7 +66,7 @@ test "a scroll from a slider leaves the verdict, and a tap or a drag is still on
 test "a swipe that goes no further along a slider than across it isn't a tap or a drag" {
   set_time_limit(120s)
   tab = open_phone(390, 844)
-  tab.scroll_by(css("html"), 0.0, 2000.0)
+  show_sliders(tab)
   tab.finger_down("Twist", 150.0, 11.0)
   tab.finger_move("Twist", 270.0, 131.0)
   tab.finger_up()

@@ -4,6 +4,7 @@ import icons { Icon }
 import widgets/toasts
 import ../hands
 import ../paint/bench { Place }
+import ../paint/ink { Point }
 import ../rules/cord { Join }
 import ../taps
 import ../words
@@ -13,9 +14,27 @@ fn mark_under(event: PointerEvent) -> F64 {
   event.x * bench.width / event.width / bench.mark_width(workshop.gorge.span)
 }
 
+fn point_under(event: PointerEvent) -> Point {
+  (event.x * bench.width / event.width, event.y * bench.height / event.height)
+}
+
 fn place_under(event: PointerEvent) -> Place? {
-  point = (event.x * bench.width / event.width, event.y * bench.height / event.height)
-  bench.place_at(workshop.gorge.span, workshop.rope.cords.size, point)
+  bench.place_at(workshop.gorge.span, workshop.rope.cords.size, point_under(event))
+}
+
+// This goes by the middle of a touch, and not by the element that the browser gave it to.
+fn is_on_join(event: PointerEvent) -> Bool {
+  document.element_from_point(event.client_x, event.client_y)?.matches(".handle") else false
+}
+
+// A join can be much smaller than a finger, so a tap this close to one picks it.
+const near_pixels = 10.0
+
+fn pick_near(tap: PointerEvent) {
+  reach = near_pixels * bench.width / tap.width
+  (cord, join) = bench.join_near(workshop.rope, point_under(tap), reach) else return
+  hands.pick(cord, join)
+  focus_in_place()
 }
 
 // The layer follows the pointer, and not the handle, since handles come and go during a drag.
@@ -26,7 +45,7 @@ pub view Handles() {
     on.pointerdown={
       if event.button != 0 { return }
       taps.press(event, place_under(event))
-      if not event.target_is_self { hands.grab(event.id, mark_under(event)) }
+      if is_on_join(event) { hands.grab(event.id, mark_under(event)) }
     }
     on.pointermove={
       taps.move(event)
@@ -41,12 +60,16 @@ pub view Handles() {
       if hands.is_held_by(event.id) { hands.cancel() }
     }
     on.click={
+      if event.touch and not is_on_join(event) { pick_near(event) }
       place = taps.double(event) else return
       hands.add(place.cord, place.mark)
       focus_in_place()
     }
     on.keydown={press(event)}
   >
+    // The browser gives a touch to whatever clickable thing it covers best, and a join that gets
+    // one stops it from scrolling. So the bench between the joins is clickable too.
+    <div class="between" role="presentation" on.click={}></div>
     for index, cord in workshop.rope.cords key index {
       for place, join in cord.joins key place { <Handle cord={index} join={join}/> }
     }
