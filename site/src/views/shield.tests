@@ -1,5 +1,7 @@
-import test_tabs { BrowserTab, css, wait }
-import ../helpers { cost, cross, open_game, verdict }
+import test_tabs { BoundingBox, BrowserTab, css, wait }
+import ../helpers {
+  cost, cross, everything, give_something_to_lose, keep_standing, open_game, slide, verdict,
+}
 
 with test_tabs
 
@@ -27,4 +29,95 @@ test "a double click on the replay's Close only closes it, and a later click wor
   tab.pointer_down()
   tab.pointer_up()
   expect tab.value(slider) == amount
+}
+
+// Presses a point of the window, which is in the target or on its backdrop.
+fn press(tab: BrowserTab, target: Str, at: (F64, F64), is_finger: Bool) {
+  box = tab.bounding_box(target)
+  if is_finger {
+    tab.finger_down(target, at.0 - box.x, at.1 - box.y)
+    tab.finger_up()
+  } else {
+    tab.point_at(target, at.0 - box.x, at.1 - box.y)
+    tab.pointer_down()
+    tab.pointer_up()
+  }
+}
+
+// A finger's second tap is slower than a click, and a little off.
+fn press_twice(tab: BrowserTab, at: (F64, F64), is_finger: Bool) {
+  dialog = css("dialog")
+  if is_finger {
+    press(tab, dialog, at, true)
+    wait(400ms)
+    press(tab, css(".game"), (at.0 - 12.0, at.1 + 5.0), true)
+  } else {
+    box = tab.bounding_box(dialog)
+    tab.point_at(dialog, at.0 - box.x, at.1 - box.y)
+    tab.double_click(dialog)
+  }
+
+  wait(1s)
+}
+
+fn middle(box: BoundingBox) -> (F64, F64) { (box.x + box.width / 2.0, box.y + box.height / 2.0) }
+
+test "a double click or tap on any button that closes a dialog does just what one does" {
+  set_time_limit(180s)
+  (opener, button) = each(
+    ("Magnify the break", "Close"),
+    ("How to play", "Close"),
+    ("Give up", "Carry on"),
+    ("Give up", "Give it up"),
+  )
+
+  tab = open_game()
+  if opener == "Give up" { keep_standing(tab, 4) } else { give_something_to_lose(tab) }
+  saved = tab.stored(:local, "grass-bridge")
+  for (width, height, is_finger) in [
+    (1280, 720, false), (800, 900, false), (390, 844, true), (390, 664, true), (667, 375, true),
+  ] {
+    tab.resize(width, height)
+    [once, twice] = [false, true].map(is_double => {
+      if button == "Give it up" { tab.store(:local, "grass-bridge", saved) }
+      tab.click(opener)
+      wait(1s)
+      at = middle(tab.bounding_box(button))
+      if is_double {
+        press_twice(tab, at, is_finger)
+      } else {
+        press(tab, css("dialog"), at, is_finger)
+      }
+
+      wait(1s)
+      expect tab.count(css("dialog")) == 0
+      (everything(tab), tab.count(css("button:focus")))
+    }) else {
+      panic("there are two")
+    }
+
+    expect (width, height, twice) == (width, height, once)
+  }
+}
+
+// A click outside a dialog closes it too, and can be over any control.
+test "whatever lies under a double click or tap that closes a dialog is left alone" {
+  set_time_limit(180s)
+  is_finger = each(false, true)
+  tab = open_game()
+  tab.resize(1400, 900)
+  tab.click("Dry Year")
+  slide(tab, "Stagger", 3)
+  give_something_to_lose(tab)
+  before = everything(tab)
+  controls = tab.bounding_boxes(css("main :is(input, button, summary), nav button"))
+  tab.click("How to play")
+  help = tab.bounding_box(css("dialog"))
+  tab.press("escape")
+  for control in controls.filter(it => not it.overlaps(help)) {
+    tab.click("How to play")
+    wait(1s)
+    press_twice(tab, middle(control), is_finger)
+    expect (control, everything(tab)) == (control, before) and tab.is_focused("How to play")
+  }
 }
