@@ -33,6 +33,9 @@ for a tap, or for a drag that starts along it, and not for one that starts up or
 stops the page from gliding. The bench has one rule: **if the middle of the touch lands on a join, it
 drags that join. Anywhere else, it scrolls and changes nothing.** A tap close to a join still picks it.
 
+Nor does closing a dialog, unless you agree to something. A double click or double tap that closes one
+does just what one click does, since that spot of the page takes no press for half a second.
+
 Both cables have to hold, though they may lose strands. Each try starts with the year's whole stock and
 the same grass, so the same design always ends the same way. The browser keeps your designs and scores.
 Two tabs at one gorge show the same design, and a change in one empties the other's Undo. So does a

@@ -147,6 +147,7 @@ h2 { margin: 0 auto 0 0; font: 700 1.15rem/1.3 var(--font-heading); color: var(-
 .magnify { border-color: #4fc1b4; background: #4fc1b422; color: #b8f3ea }
 
 dialog { background: var(--panel); color: var(--cream) }
+.shield { position: fixed; z-index: 100; aspect-ratio: 1; touch-action: manipulation }
 dialog header { display: flex; align-items: center; gap: 8px; margin: 0 0 8px }
 .magnifier { width: min(1080px, 96vw); max-width: none; max-height: calc(100dvh - 16px); padding: 16px 20px }
 .exhibit { margin: 0 0 10px }

@@ -7,6 +7,7 @@ import ./saves
 import ./views/controls { Controls }
 import ./views/help { Help }
 import ./views/ledger { Ledger }
+import ./views/shield { Shield }
 import ./views/tassels { Tassels }
 import ./views/valley { Valley }
 import ./views/verdict { Verdict }
@@ -34,6 +35,7 @@ view Page() {
       </div>
     </main>
     <dialog.ConfirmDialog/>
+    <Shield/>
     <toasts.ToastList/>
     <tooltips.Tooltips/>
   </div>

@@ -6,8 +6,8 @@ import ./workshop
 pub const slide_pixels = 10.0
 
 // A mouse's speed is a setting, so the browser counts its clicks. Not all of them count a finger's.
-const double_tap_ms = 500.0
-const double_tap_pixels = 24.0
+pub const double_tap_ms = 500
+pub const double_tap_pixels = 24.0
 
 data Press { pointer: Int, x: F64, y: F64, time_ms: F64, is_mouse: Bool, place: Place? }
 
@@ -57,7 +57,7 @@ pub fn double(click: PointerEvent) -> Place? {
   is_double = if second.is_mouse {
     click.click_count >= 2
   } else {
-    second.time_ms - first.time_ms <= double_tap_ms
+    second.time_ms - first.time_ms <= F64(double_tap_ms)
       and first.distance_to(second.x, second.y) <= double_tap_pixels
   }
 
