@@ -1,8 +1,8 @@
 import random
 import test_tabs { BrowserTab, becomes_true, css, wait }
 import ../helpers {
-  bring_back, cost, cross, is_told_no_room, joins_shown, keep_standing, metres_used, open_game,
-  pass_year, renew, slide, verdict,
+  bring_back, brook, cost, cross, double_click, is_told_no_room, joins_of, joins_shown,
+  keep_standing, metres_used, open_game, pass_year, renew, slide, verdict,
 }
 
 with test_tabs
@@ -567,4 +567,39 @@ test "the A key adds a join to a middle cord, which is saved, and is moved like 
   tab.reload()
   expect joins_shown(tab)[1..3]
     == ["Cord 2: 2.0 m of overlap at 3.0 m", "Cord 2: 1.5 m of overlap at 6.5 m"]
+}
+
+test "at a cord's far end, Down takes back Up, and the join that it covered comes back" {
+  set_time_limit(120s)
+  tab = open_game()
+  tab.press_in(css("#join-0-13"), "left")
+  double_click(tab, brook.spot(tab, 1, 8.5))
+  expect first_cord(tab) == ["6.0 m", "8.0 m"] and metres_used(tab) == "84.296"
+  tab.press("up")
+  expect picked(tab) == "Cord 1: 2.0 m of overlap at 7.5 m"
+  tab.press("down")
+  expect first_cord(tab) == ["6.0 m", "8.0 m"] and metres_used(tab) == "84.296"
+  expect picked(tab) == "Cord 1: 1.5 m of overlap at 8.0 m"
+}
+
+test "at a cord's far end, each press is taken back in turn, by the buttons or the arrows" {
+  set_time_limit(120s)
+  tab = open_game()
+  double_click(tab, brook.spot(tab, 1, 3.0))
+  tab.click(css("#join-0-13"))
+  for _ in 0..3 { tab.press("right") }
+  expect joins_of(tab, 1) == "2.5 8.0"
+  for (button, overlap, from) in [
+    ("Longer", "2.0", "7.5"), ("Longer", "2.5", "7.0"), ("Shorter", "2.0", "7.5"),
+    ("Shorter", "1.5", "8.0"),
+  ] {
+    tab.click(button)
+    expect picked(tab) == "Cord 1: {overlap} m of overlap at {from} m"
+  }
+
+  tab.focus(css("#join-0-16"))
+  for (key, from) in [("up", "7.5"), ("left", "7.0"), ("right", "7.5"), ("down", "8.0")] {
+    tab.press(key)
+    expect joins_of(tab, 1) == "2.5 {from}"
+  }
 }
