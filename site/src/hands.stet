@@ -2,7 +2,7 @@
 import widgets/toasts
 import ./rules/cord { Join, Mark }
 import ./rules/design { Role, Rope }
-import ./rules/grass { Overlap }
+import ./rules/nudges { Nudge, Run }
 import ./rules/wear { Wear }
 import ./words
 import ./workshop
@@ -12,8 +12,8 @@ pub data Pick { role: Role, cord: Size, join: Join }
 // The pointer's place is in marks.
 data Drag { pointer: Int, start: F64, original: Pick }
 
-// Some nudges in a row, which have moved the `original` join, and turned one rope into another.
-data Nudges { original: Join, before: Rope, after: Rope, wear: Wear }
+// A run of presses, and the bench as it left it.
+data Nudges { run: Run, after: Rope, wear: Wear }
 
 // A new year or a Renew switch gives the bench another cord, even if its joins are the same.
 fn Nudges.is_current(self) -> Bool { @after == workshop.rope and @wear == workshop.wear }
@@ -58,24 +58,21 @@ pub fn refuses(cord: Size) -> Bool {
   true
 }
 
-// Moves the picked join by some marks, and lengthens it by some. As in a drag, each move starts
-// again from the rope as it was, so the joins that this one passes aren't lost.
-pub fn nudge(along: Int, longer: Int) {
+// Moves the picked join, or changes its overlap.
+pub fn nudge(way: Nudge) {
   let_go()
   current = @picked else return
   if refuses(current.cord) { return }
-  overlap = Overlap.of(current.join.overlap + longer) else return
-  join = cord.fitted_join(workshop.gorge.span, current.join.from + along, overlap)
-  (original, before) = match @nudges {
-    some(so_far) if so_far.is_current() => (so_far.original, so_far.before)
-    else => (current.join, workshop.rope)
+  run = match @nudges {
+    some(so_far) if so_far.is_current() => so_far.run.after(way)
+    else => Run(workshop.rope, current.cord, current.join).after(way)
   }
 
-  after = before.with_join_changed(current.cord, original, join)
+  after = run.rope()
   workshop.try_rope(:join, _ => after)
   workshop.settle()
-  @latest = Pick { ..current, join }
-  @nudges = Nudges { original, before, after, wear: workshop.wear }
+  @latest = Pick { ..current, join: run.join }
+  @nudges = Nudges { run, after, wear: workshop.wear }
 }
 
 // Picks the join that's over a mark, or else adds one there. If it can't, a notice says why.

@@ -6,6 +6,7 @@ import ../hands
 import ../paint/bench { Place }
 import ../paint/ink { Point }
 import ../rules/cord { Join }
+import ../rules/nudges { Nudge }
 import ../taps
 import ../words
 import ../workshop
@@ -81,10 +82,10 @@ fn is_for_browser(event: KeyEvent) -> Bool { event.alt or event.ctrl or event.me
 fn press(event: KeyEvent) {
   if is_for_browser(event) { return }
   match event.key {
-    "ArrowLeft" => nudge(event, -1, 0)
-    "ArrowRight" => nudge(event, 1, 0)
-    "ArrowUp" => nudge(event, 0, 1)
-    "ArrowDown" => nudge(event, 0, -1)
+    "ArrowLeft" => nudge(event, :left)
+    "ArrowRight" => nudge(event, :right)
+    "ArrowUp" => nudge(event, :longer)
+    "ArrowDown" => nudge(event, :shorter)
     "Escape" => hands.cancel()
     else => return
   }
@@ -94,12 +95,12 @@ fn press(event: KeyEvent) {
 }
 
 // A key that's held down is only told once that a join can't change.
-fn nudge(event: KeyEvent, along: Int, longer: Int) {
+fn nudge(event: KeyEvent, way: Nudge) {
   if event.repeat and hands.picked is some(pick) and workshop.is_fixed(pick.role, pick.cord) {
     return
   }
 
-  hands.nudge(along, longer)
+  hands.nudge(way)
 }
 
 // The pick passes to another join, so a key that's held down only counts once. Tab picks each join
@@ -179,10 +180,10 @@ view Handle(cord: Size, join: Join) {
 pub view JoinTools() {
   if hands.picked is some(pick) {
     <span class="picked-join">{words.join(pick.cord, pick.join)}</span>
-    <button class="small" disabled={pick.join.overlap == 1} on.click={hands.nudge(0, -1)}>
+    <button class="small" disabled={pick.join.overlap == 1} on.click={hands.nudge(:shorter)}>
       "Shorter"
     </button>
-    <button class="small" disabled={pick.join.overlap == 5} on.click={hands.nudge(0, 1)}>
+    <button class="small" disabled={pick.join.overlap == 5} on.click={hands.nudge(:longer)}>
       "Longer"
     </button>
 

@@ -603,3 +603,36 @@ test "at a cord's far end, each press is taken back in turn, by the buttons or t
     expect joins_of(tab, 1) == "2.5 {from}"
   }
 }
+
+// Presses an arrow, or the button that does the same. A click on the picked join doesn't end a run.
+fn press_somehow(tab: BrowserTab, key: Str, edit rng: random.Rng) {
+  button = if key == "up" { "Longer" } else { "Shorter" }
+  if key is "up" | "down" and tab.is_enabled(button) and rng.below(2) == 0 {
+    tab.click(button)
+    tab.click(css(".picked"))
+  } else {
+    tab.press(key)
+  }
+}
+
+test "random presses at either end of a cord are all taken back, a step at a time" {
+  set_time_limit(180s)
+  (metres, seed) = each((8.5, 1), (8.5, 2), (0.5, 3))
+  tab = open_game()
+  tab.press_in(css("#join-0-13"), "left")
+  double_click(tab, brook.spot(tab, 1, metres))
+  var rng = random.new(seed), done = List<(Text, Text, Text?)>()
+  for _ in 0..20 {
+    (key, back) =
+      [("left", "right"), ("right", "left"), ("up", "down"), ("down", "up")][rng.below(4)]
+    (pick, saved) = (picked(tab), tab.stored(:local, "grass-bridge"))
+    press_somehow(tab, key, edit rng)
+    if picked(tab) != pick { done.push((back, pick, saved)) }
+  }
+
+  expect done.size >= 10
+  for (back, pick, saved) in reverse done {
+    press_somehow(tab, back, edit rng)
+    expect (picked(tab), tab.stored(:local, "grass-bridge")) == (pick, saved)
+  }
+}
