@@ -147,14 +147,20 @@ If a saved score itself can't be read, the whole save is set aside, and every go
 
 **Moving a join, or changing its overlap, never takes away another that it doesn't touch or cover.**
 Where a length would pass eight metres, the next join is drawn just near enough, or one is added if
-there's none. Within one drag or one run of key presses, going back restores everything. A run ends
-when another join is picked, or anything else changes the rope on the bench, or the year, or a switch.
+there's none. Within one drag or one run of key presses, going back restores everything. The
+presses are the arrows, Longer and Shorter, and taking them back in reverse order restores the cord at
+each step. One that changed nothing needs no taking back. A join with no room at the far end grows
+toward 0 m. A run ends when another join is picked, or anything else changes the rope on the bench, or
+the year, or a switch.
 
 - Proved: a move keeps every other join on that cord that the moved one doesn't touch or cover, in
   order and with its old overlap. Each stays in its place, unless that would make a length of over
   eight metres. Then it's drawn in until the length is just eight.
-- Only tested: that a join is added only where one is needed, that the other cords don't change, and
-  going back along the cord.
+- Proved: in a run, a press either changes nothing or is wholly taken back by its opposite, and so on
+  back to the run's start. Left and Right move the join half a metre, and the others change its overlap
+  by as much, unless it's at its limit.
+- Only tested: that a join is added only where one is needed, and that the other cords don't change.
+  Also where a longer join goes, when a run ends, that the page shows the run's rope, and dragging back.
 
 **A spare join stays until it's removed, which changes no other.** That's saved, and is one step to
 undo. The nearest join on its cord is then picked, and has the focus. A double click or a held key

@@ -111,7 +111,6 @@ pub fn remove() -> Bool {
 pub fn grab(pointer: Int, at: F64) {
   if @drag is not none { return }
   workshop.settle()
-  @nudges = none
   @drag = @picked.map(original => Drag { pointer, start: at, original })
 }
 

@@ -24,9 +24,32 @@ fn moved(span: Span, join: Join, nudge: Nudge) -> Join {
   cord.fitted_join(span, join.from + nudge.along, overlap)
 }
 
+// A nudge that changed the join, and what the join was until then.
+data Step { nudge: Nudge, from: Join }
+
 // Some nudges in a row, which have turned the `original` join of one cord into `join`.
-pub type Run { before: Rope, cord: Size, span: Span, original: Join, pub readonly join: Join }
-  claim 0 < @join.from and @join.to() < @span
+pub type Run {
+  before: Rope,
+  cord: Size,
+  span: Span,
+  original: Join,
+  pub readonly join: Join,
+  // Those that haven't been taken back.
+  steps: List<Step> = [],
+}
+  claim is_clear_of_ends(@span, @join)
+  // Each step leads to the next, and none takes back the one before.
+  claim every at, step in @steps {
+    to = if @steps.get(at + 1) is some(next) { next.from } else { @join }
+    is_clear_of_ends(@span, step.from)
+      and moved(@span, step.from, step.nudge) == to
+      and to != step.from
+  }
+  claim every at in 1..@steps.size { @steps[at].nudge != opposite(@steps[at - 1].nudge) }
+
+spec fn is_clear_of_ends(span: Span, join: Join) -> Bool {
+  0 < join.from and join.from + join.overlap < span
+}
 
 pub fn Run.new(before: Rope, cord: Size, join: Join) -> Run {
   require cord < before.cords.size and before.cords[cord].joins.has(join)
@@ -34,11 +57,24 @@ pub fn Run.new(before: Rope, cord: Size, join: Join) -> Run {
   Run { before, cord, span: before.cords[cord].span, original: join, join }
 }
 
-// As in a drag, this starts again from the rope as it was, so the joins that were passed aren't
-// lost.
+// As in a drag, this starts again from the rope as it was, so no join that was passed is lost.
 pub fn Run.rope(self) -> Rope { @before.with_join_changed(@cord, @original, @join) }
 
-pub fn Run.after(self, nudge: Nudge) -> Run { Run { ..self, join: moved(@span, @join, nudge) } }
+pub fn Run.after(self, nudge: Nudge) -> Run {
+  // Each nudge does what it says, unless that would pass an end or a limit of the overlap.
+  claim result.join.overlap == (@join.overlap + nudge.growth).clamp(1, 5)
+  claim if nudge.growth == 0 {
+    result.join.from == (@join.from + nudge.along).clamp(1, @span - 1 - @join.overlap)
+  }
+
+  if @steps.last() is some(last) and nudge == opposite(last.nudge) {
+    return Run { ..self, join: last.from, steps: @steps[..@steps.size - 1] }
+  }
+
+  join = moved(@span, @join, nudge)
+  if join == @join { return self }
+  Run { ..self, join, steps: @steps + [Step { nudge, from: @join }] }
+}
 
 // A nudge either does nothing at all, or is wholly taken back by its opposite. Since that gives the
 // very same run, any number of them can be taken back in turn.
