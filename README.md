@@ -31,7 +31,8 @@ picture of the strands in sight. The rest may need a scroll. On a smaller page, 
 Scrolling never changes your bridge or what's saved. A slider waits to see what a finger does. It moves
 for a tap, or for a drag that starts along it, and not for one that starts up or down or that only
 stops the page from gliding. The bench has one rule: **if the middle of the touch lands on a join, it
-drags that join. Anywhere else, it scrolls and changes nothing.** A tap close to a join still picks it.
+drags that join. Anywhere else, it scrolls and changes nothing.** That's to within a pixel or so. A tap
+close to a join still picks it.
 
 Nor does closing a dialog, unless you agree to something. A double click or double tap that closes one
 does just what one click does, since that spot of the page takes no press for half a second.
@@ -73,13 +74,30 @@ choose cords to renew, and send the same party across. The aim is the lowest tot
 - **Each gorge's upkeep is saved,** with this year's choices, and two tabs share it. One that's
   damaged is dropped, and costs nothing else.
 
+## Known limits
+
+- Lowering Cords forgets the joins that you placed on the cords that go. Only Undo brings them back.
+- Undo and Redo cover both cables, so they can change the one that isn't on the bench.
+- If you put a second finger on a join while you drag a slider, its value at that moment can be
+  saved. Drag it back to where it began, and the save differs from the bench until your next change.
+- A slow double tap on Back a year can forget two years, and there's no Undo for that.
+- If another tab starts a new upkeep while Give up's question is open, a yes ends the new one.
+- One saved score that can't be read sets the whole save aside, with no notice.
+- The advice can say to cover a spot with a join where there's no room to add one. Drag a join there,
+  or change an overlap.
+- A kept cord takes no new join until it's renewed.
+- Once an upkeep is over, Little Brook's story blames last year's builder again.
+- In a small, wide window, such as 412 by 380, the verdict takes most of the width.
+- A light high-contrast theme hides the ledger's gauge, the unearned tassels and the legend's colors,
+  and the joins' outlines are hard to see.
+
 ## The rules, and how they're checked
 
 The rules are in site/src/rules, the drawing in site/src/paint, and the controls in site/src/views.
 
 The proofs are about the rules, and not about the page around them. **What the page shows, what each
 click, tap or key does, and what reaches the browser's storage are only tested.** Nor is it proved
-that nothing crashes or runs forever. REVIEWS.md lists the known cases that break a rule below.
+that nothing crashes or runs forever. The known limits above are exceptions to the rules below.
 
 Some tests make up *random designs*, at all six gorges. Each has a sag that the party will walk, and
 two different cables of 2 to 10 cords, with some joins moved or added. A *random upkeep* starts from
@@ -250,6 +268,9 @@ That takes about a quarter of a second in year 7 at Great River.
 The page's tests read back its words, its figures and some of its pixels. After every event, they
 check that the next change would start from the bridge that's saved. They compare random moves of a
 join by the keys with the same moves by a drag. A test also plays a three-tassel design for each gorge.
+Others scroll from every control and from the edges of joins, close each dialog with a double click and
+a double tap, and open the replay at many sizes. Touch is emulated, and no real phone has been tried.
+A touch that stops a glide, and a double click slower than half a second, were only tried by hand.
 
 ## Stet's parts
 

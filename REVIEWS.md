@@ -1,5 +1,9 @@
 # Reviews
 
+These describe the commits that they name. Their bugs have since been fixed, but for the second finger
+on a dragged slider, and the owner has settled their ten questions as built. README.md gives those as
+known limits.
+
 ## 2027-01-08, at 2130b07
 
 I played the built page in Chromium, with a mouse, keys and emulated touch, but on no real phone.
