@@ -62,9 +62,14 @@ pub fn Run.rope(self) -> Rope { @before.with_join_changed(@cord, @original, @joi
 
 pub fn Run.after(self, nudge: Nudge) -> Run {
   // Each nudge does what it says, unless that would pass an end or a limit of the overlap.
-  claim result.join.overlap == (@join.overlap + nudge.growth).clamp(1, 5)
-  claim if nudge.growth == 0 {
-    result.join.from == (@join.from + nudge.along).clamp(1, @span - 1 - @join.overlap)
+  spec from = Int(@join.from)
+  spec overlap = Int(@join.overlap)
+  claim match nudge {
+    :left => result.join.from == max(from - 1, 1) and result.join.overlap == overlap
+    :right =>
+      result.join.from == min(from + 1, @span - 1 - overlap) and result.join.overlap == overlap
+    :longer => result.join.overlap == min(overlap + 1, 5)
+    :shorter => result.join.overlap == max(overlap - 1, 1)
   }
 
   if @steps.last() is some(last) and nudge == opposite(last.nudge) {
