@@ -135,6 +135,7 @@ pub fn move(pointer: Int, at: F64) {
   join = cord.fitted_join(workshop.gorge.span, original.join.from + moved, original.join.overlap)
   workshop.try_rope(:join, rope => rope.with_join_changed(original.cord, original.join, join))
   @latest = Pick { ..original, join }
+  if join != original.join { @nudges = none }
 }
 
 pub fn is_held_by(pointer: Int) -> Bool { @drag?.pointer == pointer }

@@ -636,3 +636,18 @@ test "random presses at either end of a cord are all taken back, a step at a tim
     expect (picked(tab), tab.stored(:local, "grass-bridge")) == (pick, saved)
   }
 }
+
+test "a drag ends a run of presses, even if it leaves the same rope" {
+  set_time_limit(120s)
+  tab = open_game()
+  tab.focus(css("#join-0-13"))
+  for _ in 0..12 { tab.press("left") }
+
+  // The dragged join takes the other's place, and a new one takes its own.
+  drag_by(tab, 20, "#join-0-1", 13)
+  expect first_cord(tab) == ["0.5 m", "7.0 m"]
+    and picked(tab) == "Cord 1: 1.5 m of overlap at 7.0 m"
+  tab.press("left")
+  expect first_cord(tab) == ["0.5 m", "6.5 m"]
+    and picked(tab) == "Cord 1: 1.5 m of overlap at 6.5 m"
+}
