@@ -34,8 +34,8 @@ stops the page from gliding. The bench has one rule: **if the middle of the touc
 drags that join. Anywhere else, it scrolls and changes nothing.** That's to within a pixel or so. A tap
 close to a join still picks it.
 
-Nor does closing a dialog, unless you agree to something. A double click or double tap that closes one
-does just what one click does, since that spot of the page takes no press for half a second.
+Closing a dialog changes nothing either, unless you agree to something. A double click or double tap
+that closes one does just what one click does, since that spot takes no press for half a second.
 
 Both cables have to hold, though they may lose strands. Each try starts with the year's whole stock and
 the same grass, so the same design always ends the same way. The browser keeps your designs and scores.
@@ -168,8 +168,8 @@ Where a length would pass eight metres, the next join is drawn just near enough,
 there's none. Within one drag or one run of key presses, going back restores everything. The
 presses are the arrows, Longer and Shorter, and taking them back in reverse order restores the cord at
 each step. One that changed nothing needs no taking back. A join with no room at the far end grows
-toward 0 m. A run ends when another join is picked, or anything else changes the rope on the bench, or
-the year, or a switch.
+toward 0 m. A run ends when a join is dragged or another is picked, or anything else changes the rope
+on the bench, or the year, or a switch.
 
 - Proved: a move keeps every other join on that cord that the moved one doesn't touch or cover, in
   order and with its old overlap. Each stays in its place, unless that would make a length of over
@@ -270,7 +270,7 @@ check that the next change would start from the bridge that's saved. They compar
 join by the keys with the same moves by a drag. A test also plays a three-tassel design for each gorge.
 Others scroll from every control and from the edges of joins, close each dialog with a double click and
 a double tap, and open the replay at many sizes. Touch is emulated, and no real phone has been tried.
-A touch that stops a glide, and a double click slower than half a second, were only tried by hand.
+A touch that stops a glide, and a double click slower than half a second, have no test.
 
 ## Stet's parts
 
