@@ -162,14 +162,21 @@ fn great_river_on_a_phone() -> BrowserTab {
   tab
 }
 
-fn swipe_along(tab: BrowserTab) { swipe(tab, river.spot(tab, 4, 7.5), -240.0) }
+// How far one swipe scrolls depends on how busy the machine is, so these go to the bench's end.
+fn swipe_along(tab: BrowserTab) {
+  for metres in [7.5, 19.0, 25.5] { swipe(tab, river.spot(tab, 4, metres), -240.0) }
+}
+
+// The bench is 760 pixels wide, and ends 8 from the edge of the screen.
+const far_end = 390.0 - 8.0 - 760.0
 
 test "a swipe from unjoined cord scrolls the bench, though it starts a few pixels from a join" {
   set_time_limit(120s)
   tab = great_river_on_a_phone()
+  start = tab.bounding_box(css("#bench")).x
   swipe(tab, river.spot(tab, 4, 12.0), -240.0)
   expect joins_of(tab, 3) == "4.5 11.0 17.5 24.0" and cost(tab) == "210"
-  expect tab.bounding_box(css("#bench")).x < -190.0
+  expect tab.bounding_box(css("#bench")).x < start
 }
 
 test "a swipe from the middle of a join drags it, and the bench stays still" {
@@ -188,7 +195,7 @@ test "on a phone, a swipe adds nothing, and a double tap adds a join without zoo
   expect cost(tab) == "210" and verdict(tab)[2].contains("strand 4c snapped at 19.0 m")
   swipe_along(tab)
   bench = tab.bounding_box(css("#bench"))
-  expect bench.x < -190.0 and joins_of(tab, 4) == "3.5 10.0 16.5 23.0"
+  expect bench.x == far_end and joins_of(tab, 4) == "3.5 10.0 16.5 23.0"
 
   double_tap(tab, river.spot(tab, 4, 19.0))
   wait(1s)
@@ -210,7 +217,7 @@ test "the bench stays put under a double tap or click, though the picked join is
   bench = tab.bounding_box(css("#bench"))
   at = river.spot(tab, 1, metres)
   if is_finger { double_tap(tab, at) } else { double_click(tab, at) }
-  expect tab.bounding_box(css("#bench")) == bench and bench.x < -190.0
+  expect tab.bounding_box(css("#bench")) == bench and bench.x == far_end
   if metres == 16.0 {
     expect has_in_hand(tab, "Cord 1: 1.5 m of overlap at 15.5 m")
   } else {

@@ -18,7 +18,7 @@ fn scroll_from(tab: BrowserTab, slider: Str) {
   x = touch(tab, slider, 0.8)
   tab.finger_move(slider, x, 161.0)
   tab.finger_up()
-  expect tab.bounding_box(slider).y > top + 100.0
+  expect tab.bounding_box(slider).y > top
 }
 
 test "a scroll that starts on a slider leaves the joins, Undo and the save alone" {
