@@ -2,16 +2,30 @@ import ./rules/cable { Break, Spot }
 import ./rules/cord { Join, Span }
 import ./rules/design { Design, Pattern, Role, Rope }
 import ./rules/gorges { Traveler }
-import ./rules/helpers { drawn_crossing, drawn_upkeep, played_out, renewing, sent, with_floor }
+import ./rules/helpers { drawn_crossing, drawn_upkeep, played, renewing, sent, with_floor }
 import ./rules/upkeep { Past }
 
 const brook = gorges.all[0]
 
+// A gorge's first design with another floor and sag, played to its end.
+fn floor_tried(
+  gorge: Gorge,
+  cords: Int,
+  stagger: Int,
+  twist: Int = 26,
+  overlap: Int = 3,
+  sag: Int = 10,
+) -> Crossing {
+  floor = Rope(gorge.span, cords, twist, Pattern { overlap, stagger })
+  played(gorge, Design { ..gorge.first_design(), floor, sag })
+}
+
+fn named(name: Str) -> Gorge {
+  gorges.all.first_where(it => it.name == name) else panic("no such gorge")
+}
+
 fn advice_for(gorge: Gorge, cords: Int, twist: Int, overlap: Int, stagger: Int) -> Text {
-  floor = Rope(20, cords, twist, Pattern { overlap, stagger })
-  var crossing = Crossing(gorge, Design { ..gorge.first_design(), floor })
-  crossing.finish()
-  cause_and_remedies(crossing)
+  cause_and_remedies(floor_tried(gorge, cords, stagger, twist: twist, overlap: overlap))
 }
 
 // All of the advice but its first sentence, which names the break.
@@ -30,22 +44,6 @@ test "the advice fits what went wrong" {
     .starts_with("It gave in thin")
 }
 
-// A gorge's first design with another floor and sag, played to its end.
-fn played(
-  name: Str,
-  cords: Int,
-  stagger: Int,
-  twist: Int = 26,
-  overlap: Int = 3,
-  sag: Int = 10,
-) -> Crossing {
-  gorge = gorges.all.first_where(it => it.name == name) else panic("no such gorge")
-  floor = Rope(gorge.span, cords, twist, Pattern { overlap, stagger })
-  var crossing = Crossing(gorge, Design { ..gorge.first_design(), floor, sag })
-  crossing.finish()
-  crossing
-}
-
 fn verdict(crossing: Crossing) -> List<Text> {
   [words.headline(crossing), words.report(crossing), after(crossing) else ""]
 }
@@ -53,7 +51,7 @@ fn verdict(crossing: Crossing) -> List<Text> {
 const mend_thin_grass = "It gave in thin grass. Cover that spot with a join, or add a cord."
 
 test "a break in the cable that held isn't blamed" {
-  expect verdict(played("Dry Year", 5, 2)) == [
+  expect verdict(floor_tried(named("Dry Year"), 5, 2)) == [
     "The handrail cable parted at 6.0 m",
     "Floor strand 1a snapped first, at 12.0 m, but didn't cause the collapse. 11 breaks in all.",
     "The collapse began with break 2, when handrail strand 3c snapped at 5.0 m. {mend_thin_grass}",
@@ -61,7 +59,7 @@ test "a break in the cable that held isn't blamed" {
 }
 
 test "a distant break isn't blamed, though it came at the same step" {
-  crossing = played("Dry Year", 4, 5)
+  crossing = floor_tried(named("Dry Year"), 4, 5)
   expect crossing.events.all(event => event.steps == crossing.steps)
   expect verdict(crossing) == [
     "The floor cable parted at 10.0 m",
@@ -71,7 +69,7 @@ test "a distant break isn't blamed, though it came at the same step" {
 }
 
 test "a nearby break is blamed, though the cable held for a while after it" {
-  crossing = played("Great River", 8, 2)
+  crossing = floor_tried(named("Great River"), 8, 2)
   expect crossing.events[..6].map(event => event.broken.spot.mark) == [26, 38, 10, 15, 49, 34]
   expect crossing.events[1].steps < crossing.steps
   expect verdict(crossing) == [
@@ -82,7 +80,7 @@ test "a nearby break is blamed, though the cable held for a while after it" {
 }
 
 test "the cause is that of the break that began the collapse, and not of a later one" {
-  said = verdict(played("Salt Road", 6, 3))
+  said = verdict(floor_tried(named("Salt Road"), 6, 3))
   expect said[2].starts_with(
     "The collapse began with the first break, when floor strand 6a snapped at 0.0 m. It gave in thin grass."
   )
@@ -90,7 +88,7 @@ test "the cause is that of the break that began the collapse, and not of a later
 }
 
 test "a first break that began the collapse is named once" {
-  expect verdict(played("Little Brook", 4, 0)) == [
+  expect verdict(floor_tried(brook, 4, 0)) == [
     "The floor cable parted at 7.5 m",
     "12 breaks in all.",
     "The collapse began with the first break, when floor strand 1a slipped at 7.0 m. "
@@ -106,7 +104,7 @@ fn bare_floor(crossing: Crossing) -> List<Int> {
 }
 
 test "the parting is put where no strand is left, though the last break was elsewhere" {
-  crossing = played("Little Brook", 2, 7, twist: 10, overlap: 2)
+  crossing = floor_tried(brook, 2, 7, twist: 10, overlap: 2)
   expect bare_floor(crossing) == [11] and crossing.events[5].broken.spot.mark == 7
   expect verdict(crossing) == [
     "The floor cable parted at 5.5 m",
@@ -117,7 +115,7 @@ test "the parting is put where no strand is left, though the last break was else
 }
 
 test "of several bare places, the parting is the one that's nearest the last break" {
-  crossing = played("Llama Ford", 2, 7, twist: 10, overlap: 1)
+  crossing = floor_tried(named("Llama Ford"), 2, 7, twist: 10, overlap: 1)
   expect bare_floor(crossing) == [11, 12, 19] and crossing.events[8].broken.spot.mark == 15
   said = verdict(crossing)
   expect said[..2] == ["The floor cable parted at 6.0 m", "9 breaks in all."]
@@ -127,7 +125,7 @@ test "of several bare places, the parting is the one that's nearest the last bre
 }
 
 test "a break is blamed for a bare place that the verdict doesn't name" {
-  crossing = played("The Falls", 5, 6, twist: 10, overlap: 4)
+  crossing = floor_tried(named("The Falls"), 5, 6, twist: 10, overlap: 4)
   expect bare_floor(crossing).has(23)
   said = verdict(crossing)
   expect said[..2] == ["The floor cable parted at 9.5 m", "24 breaks in all."]
@@ -137,7 +135,7 @@ test "a break is blamed for a bare place that the verdict doesn't name" {
 }
 
 test "nothing is blamed on a bridge that held" {
-  expect verdict(played("The Falls", 5, 3)) == [
+  expect verdict(floor_tried(named("The Falls"), 5, 3)) == [
     "It held, on 79 bundles",
     "Floor strand 3b snapped first, at 8.0 m. 1 break in all.",
     "Do it on 75 for a second tassel.",
@@ -145,7 +143,7 @@ test "nothing is blamed on a bridge that held" {
 }
 
 test "a cable of ten cords isn't offered another" {
-  said = verdict(played("Great River", 10, 3, sag: 6))
+  said = verdict(floor_tried(named("Great River"), 10, 3, sag: 6))
   expect said[0] == "The floor cable parted at 7.5 m" and said[1].ends_with(" 37 breaks in all.")
   expect said[2]
     == "The collapse began with break 3, when floor strand 8a snapped at 5.0 m. "
@@ -153,17 +151,18 @@ test "a cable of ten cords isn't offered another" {
 }
 
 test "more sag is offered only while the party would walk it" {
-  said = verdict(played("Little Brook", 2, 4, overlap: 4, sag: 13))
+  said = verdict(floor_tried(brook, 2, 4, overlap: 4, sag: 13))
   expect said[..2] == ["The floor cable parted at 5.5 m", "6 breaks in all."]
   expect said[2]
     == "The collapse began with the first break, when floor strand 2a snapped at 7.0 m. "
       + "The grass itself gave. Try less twist or another cord."
-  expect cause_and_remedies(played("Little Brook", 2, 4, overlap: 4, sag: 12))
+  expect cause_and_remedies(floor_tried(brook, 2, 4, overlap: 4, sag: 12))
     == "The grass itself gave. Try less twist, more sag or another cord."
 }
 
 test "a join isn't offered at the end of a cord" {
-  expect cause_and_remedies(played("Salt Road", 6, 3)) == "It gave in thin grass. Add a cord."
+  expect cause_and_remedies(floor_tried(named("Salt Road"), 6, 3))
+    == "It gave in thin grass. Add a cord."
 }
 
 test "a slider that's at its end isn't pushed further" {
@@ -173,7 +172,7 @@ test "a slider that's at its end isn't pushed further" {
 }
 
 test "the cause stands alone if no remedy is left" {
-  crossing = played("Salt Road", 10, 3, twist: 40, overlap: 1)
+  crossing = floor_tried(named("Salt Road"), 10, 3, twist: 40, overlap: 1)
   expect cause_and_remedies(crossing) == "It gave in thin grass."
 }
 
@@ -330,8 +329,7 @@ test "whatever the floor, the place that's named is bare, and no cause of it is 
   set_time_limit(120s)
   for gorge in gorges.all[..3] {
     built = Design { ..gorge.first_design(), floor: Rope(gorge.span, count, twist, pattern) }
-    var crossing = Crossing(Gorge { ..gorge, bundles: 999 }, built)
-    crossing.finish()
+    crossing = played(Gorge { ..gorge, bundles: 999 }, built)
     if crossing.outcome != :parted(:floor) { continue }
     (said, bare, first) = (verdict(crossing), bare_floor(crossing), crossing.events[0])
     expect bare.any(mark => said[0].ends_with(" at {place(mark)}"))
@@ -357,7 +355,7 @@ test "a renewed cord that slips is offered more overlap, and neither twist nor r
   var laid = renewing(brook, Past { first: with_floor(brook, 3, 3) }, [1, 2, 3])
   was = Join { from: 13, overlap: 3 }
   laid.design.floor = laid.design.floor.with_join_changed(0, was, Join { ..was, overlap: 1 })
-  crossing = played_out(brook, laid)
+  crossing = played(brook, laid.design, wear: laid.wear)
   said = verdict(crossing)
   expect crossing.stock.twisted_mm.sum() == 34_438 and said[0] == "The floor cable parted at 4.5 m"
   expect said[2].ends_with("floor strand 1a slipped at 6.5 m. A join let go. Give it more overlap.")

@@ -126,9 +126,7 @@ fn modest_crossing(seed: Int) -> Crossing {
   var rng = random.new(seed)
   floor = Rope(20, 2 + rng.below(3), 26, Pattern { overlap: 3, stagger: 3 + rng.below(2) })
   handrail = Rope(20, 2 + rng.below(2), 24 + rng.below(4), Pattern { overlap: 3, stagger: 4 })
-  var crossing = Crossing(gorges.all[0], Design { floor, handrail, sag: 10 + rng.below(2) })
-  crossing.finish()
-  crossing
+  drawn.played(gorges.all[0], Design { floor, handrail, sag: 10 + rng.below(2) })
 }
 
 test "whatever two tabs send across, the best comes back whole, and holds on its score" {
@@ -161,20 +159,13 @@ const damages: List<(Text, Text)> = [
   // These can, but one costs more, one falls and one is for another gorge.
   (`"sag":10`, `"sag":13`),
   (`"twist":26`, `"twist":10`),
-  (json.encode(on_36()), json.encode(gorges.all[1].first_design())),
+  (json.encode(drawn.brook_on_36()), json.encode(gorges.all[1].first_design())),
 ]
-
-fn on_36() -> Design {
-  Design {
-    ..gorges.all[0].first_design(),
-    floor: Rope(20, 3, 26, Pattern { overlap: 3, stagger: 3 }),
-  }
-}
 
 test "a score stays if its design is damaged, and has no button until it's matched" {
   set_time_limit(180s)
   tab = open_game()
-  sound = json.encode(on_36())
+  sound = json.encode(drawn.brook_on_36())
   rest = `"scores":{"Little Brook":36},"designs":{"Little Brook":` + sound + "}"
   for (from, to) in damages {
     shelf = (`{"Little Brook":` + sound + "}").replace(from, to)
@@ -188,7 +179,7 @@ test "a score stays if its design is damaged, and has no button until it's match
 
 test "an upkeep or a total that can't be read is dropped, and nothing else is" {
   var played = Saved { scores: Map.of(gorges.all, gorge => (gorge.name, 42)) }
-  played.designs["Little Brook"] = on_36()
+  played.designs["Little Brook"] = drawn.brook_on_36()
   played.upkeeps["Little Brook"] = Upkeep { past: drawn.six_years_at_the_brook() }
   played.upkeeps["Dry Year"] = Upkeep { past: Past { first: marked_design(3) } }
   played.totals["Little Brook"] = 84
@@ -214,7 +205,7 @@ test "a later year is never a best score" {
 // A save in which Little Brook's upkeep has got this far.
 fn kept_up(past: Past) -> Text {
   var save = Saved {}
-  save.note(drawn.played_out(gorges.all[0], upkeep.Laid { design: past.first }))
+  save.note(drawn.played(gorges.all[0], past.first))
   save.totals["Little Brook"] = 90
   save.designs["Little Brook"] = past.first
   save.upkeeps["Little Brook"] = Upkeep { past }

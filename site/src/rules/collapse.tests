@@ -1,10 +1,4 @@
-import ./cable { Break, Spot }
-import ./design { Role }
-
-fn snap(role: Role, mark: Size) -> Event {
-  spot = Spot { mark, strand: 0 }
-  Event { steps: 1, role, broken: Break { spot, failure: :snapped, load: 2, limit: 1 } }
-}
+import ./helpers { snap }
 
 fn traced(marks: [Size], bare: [Size] = [10]) -> Size {
   trace_back(marks.map(mark => snap(:floor, mark)), bare)

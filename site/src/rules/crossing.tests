@@ -1,14 +1,9 @@
 import ./cord { Cord, Join, Span }
 import ./design { Pattern, Rope, Sag, CordCount }
 import ./grass { Twist }
+import ./helpers { brook_on_36, played }
 
 const brook = gorges.all[0]
-
-fn played(gorge: Gorge, design: Design) -> Crossing {
-  var crossing = Crossing(gorge, design)
-  crossing.finish()
-  crossing
-}
 
 test "joins in line slip, and the same joins staggered hold" {
   var design = brook.first_design()
@@ -117,31 +112,27 @@ test "every gorge needs work, and can earn all three tassels" {
   expect crossing.outcome == :crossed and gorge.tassels(crossing.score()) == 3
 }
 
-fn on_36() -> Design {
-  Design { ..brook.first_design(), floor: regular(20, 3, 26, 3, 3) }
-}
-
 fn year_2(renewed: [(Role, Size)]) -> Wear {
   Wear().next([], renewed.map(((role, index)) => CordId { role, index }))
 }
 
 test "a later year pays for just its renewed cords, together, and from the harvest" {
   floor: List<(Role, Size)> = [(:floor, 0), (:floor, 1), (:floor, 2)]
-  expect [0, 1, 3].map(count => Crossing(brook, on_36(), wear: year_2(floor[..count])).score())
-    == [0, 6, 18]
-  expect Crossing(brook, on_36(), wear: year_2(floor)).stock.twisted_mm.sum() == 35_466
+  expect [0, 1, 3].map(
+    count => Crossing(brook, brook_on_36(), wear: year_2(floor[..count])).score()
+  ) == [0, 6, 18]
+  expect Crossing(brook, brook_on_36(), wear: year_2(floor)).stock.twisted_mm.sum() == 35_466
   expect Crossing(
     brook,
-    on_36(),
+    brook_on_36(),
     wear: year_2(floor + [(:handrail, 0)]),
   ) fails stock.TooLittleGrass {}
   expect gorges.all.map(gorge => gorge.stock_in(7)) == [19, 28, 40, 58, 74, 120]
 }
 
 test "a bridge that held when new slips a year later, by its worn grip" {
-  expect played(brook, on_36()).outcome == :crossed
-  var crossing = Crossing(brook, on_36(), wear: year_2([]))
-  crossing.finish()
+  expect played(brook, brook_on_36()).outcome == :crossed
+  crossing = played(brook, brook_on_36(), wear: year_2([]))
   expect crossing.outcome == :parted(:floor) and crossing.events.size == 9
   first = crossing.events[0].broken
   expect first.failure == :slipped and (first.load, first.limit) == (23_991, 23_868)

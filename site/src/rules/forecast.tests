@@ -1,7 +1,6 @@
-import ./crossing { Crossing }
 import ./design { Pattern, Rope }
 import ./grass { Twist }
-import ./helpers { drawn_design, drawn_upkeep, renewing, with_floor }
+import ./helpers { drawn_design, drawn_upkeep, played, renewing, with_floor }
 import ./upkeep { Laid, Past }
 
 test "a strand gives way just when the forecast says that one will" (
@@ -11,8 +10,7 @@ test "a strand gives way just when the forecast says that one will" (
   set_time_limit(120s)
   gorge = Gorge { ..gorges.all[0], bundles: 999, thin_in_1000: 20 }
   design = Design { ..gorge.first_design(), floor: Rope(20, 4, twist, pattern) }
-  var crossing = Crossing(gorge, design)
-  crossing.finish()
+  crossing = played(gorge, design)
   expect tightest(gorge, design, Wear(), :floor).is_short() == not crossing.events.is_empty()
 }
 

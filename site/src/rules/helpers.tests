@@ -1,10 +1,25 @@
 import random
 import ./bridge
+import ./cable { Break, Spot }
 import ./cord { Span, fitted_join }
 import ./crossing { Crossing, Event }
 import ./design { CordId, Design, Pattern, Role, Rope }
 import ./gorges { Gorge }
 import ./upkeep { Laid, Past, Renewal, Years }
+import ./wear { Wear }
+
+// A crossing that has been played to its end.
+pub fn played(gorge: Gorge, design: Design, wear: Wear = Wear()) -> Crossing {
+  var crossing = Crossing(gorge, design, wear: wear)
+  crossing.finish()
+  crossing
+}
+
+// A break that's made up, for tests that only care where it is.
+pub fn snap(role: Role, mark: Size, strand: Size = 0) -> Event {
+  broken = Break { spot: Spot { mark, strand }, failure: :snapped, load: 2, limit: 1 }
+  Event { steps: 1, role, broken }
+}
 
 // Any rope that the sliders can lay, with up to twelve of its joins then changed by hand, and up
 // to four added.
@@ -46,9 +61,7 @@ pub fn drawn_design(gorge: Gorge, seed: Int) -> Design {
 
 // A drawn design that has been played to its end, in a village that can afford anything.
 pub fn drawn_crossing(gorge: Gorge, seed: Int) -> Crossing {
-  var crossing = Crossing(Gorge { ..gorge, bundles: 999 }, drawn_design(gorge, seed))
-  crossing.finish()
-  crossing
+  played(Gorge { ..gorge, bundles: 999 }, drawn_design(gorge, seed))
 }
 
 // A few cords, of which half have a join changed.
@@ -81,9 +94,10 @@ pub fn drawn_upkeep(gorge: Gorge, seed: Int) -> (Design, List<Attempt>) {
   for _ in 0..10 {
     years = Years.of(rich, past) else break
     renewals = drawn_renewals(years.lay([]).design, rng.below(1_000_000_000))
-    played = played_out(rich, years.lay(renewals))
-    attempts.push(Attempt { renewals, played })
-    if played.outcome == :crossed { past.renewals.push(renewals) }
+    laid = years.lay(renewals)
+    tried = played(rich, laid.design, wear: laid.wear)
+    attempts.push(Attempt { renewals, played: tried })
+    if tried.outcome == :crossed { past.renewals.push(renewals) }
   }
 
   (first.design, attempts)
@@ -129,6 +143,9 @@ pub fn with_floor(gorge: Gorge, cords: Int, stagger: Int, overlap: Int = 3) -> D
   }
 }
 
+// This holds at Little Brook when it's new, and falls a year later.
+pub fn brook_on_36() -> Design { with_floor(gorges.all[0], 3, 3) }
+
 // The year after `past`, with some cords renewed. They're numbered from 1, as on the page.
 pub fn renewing(gorge: Gorge, past: Past, floor: [Int], handrail: [Int] = []) -> Laid {
   years = Years.of(gorge, past) else panic("a year didn't hold")
@@ -149,14 +166,9 @@ pub fn next_year(gorge: Gorge, past: Past, floor: [Int], handrail: [Int] = []) -
   Past { ..past, renewals: past.renewals + [chosen] }
 }
 
-pub fn played_out(gorge: Gorge, laid: Laid) -> Crossing {
-  var crossing = Crossing(gorge, laid.design, wear: laid.wear)
-  crossing.finish()
-  crossing
-}
-
 pub fn sent(gorge: Gorge, past: Past, floor: [Int], handrail: [Int] = []) -> Crossing {
-  played_out(gorge, renewing(gorge, past, floor, handrail: handrail))
+  laid = renewing(gorge, past, floor, handrail: handrail)
+  played(gorge, laid.design, wear: laid.wear)
 }
 
 // Six years at Little Brook, for 66 bundles. The seventh needs a new handrail, for 18.

@@ -2,14 +2,13 @@ import ./cord { Join }
 import ./design { Design, Pattern, Role }
 import ./gorges { Gorge, Traveler }
 import ./grass { Twist }
-import ./helpers { drawn_crossing, drawn_upkeep }
+import ./helpers { drawn_crossing, drawn_upkeep, played }
 
 test "a replay shows the very breaks that happened" (twist: Twist, pattern: Pattern) {
   set_time_limit(120s)
   gorge = Gorge { ..gorges.all[0], bundles: 999, thin_in_1000: 60 }
   rope = Rope(20, 3, twist, pattern)
-  var crossing = Crossing(gorge, Design { floor: rope, handrail: rope.with_count(2), sag: 10 })
-  crossing.finish()
+  crossing = played(gorge, Design { floor: rope, handrail: rope.with_count(2), sag: 10 })
   for index, event in crossing.events {
     shown = frame(crossing, index)
     spot = event.broken.spot
@@ -36,8 +35,7 @@ test "a frame still has a break that came long before" {
   gorge = Gorge { ..gorges.all[5], party, bundles: 999, spray_cm: 999, thin_in_1000: 0 }
   floor = Rope(56, 10, 26, Pattern { overlap: 3, stagger: 2 })
   short = floor.with_join_changed(0, floor.cords[0].joins[0], Join { from: 13, overlap: 1 })
-  var crossing = Crossing(gorge, Design { floor: short, handrail: floor, sag: 12 })
-  crossing.finish()
+  crossing = played(gorge, Design { floor: short, handrail: floor, sag: 12 })
   expect crossing.outcome == :parted(:floor) and crossing.events[0].steps + 60 < crossing.steps
   check_frames(crossing)
 }

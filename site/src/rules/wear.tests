@@ -1,15 +1,10 @@
 import ./bridge
-import ./cable { Spot }
 import ./gorges
+import ./helpers { snap }
 
 const brook = gorges.all[0]
 
 fn floor_cord(index: Size) -> CordId { CordId { role: :floor, index } }
-
-fn snap(role: Role, mark: Size, strand: Size) -> Event {
-  broken = Break { spot: Spot { mark, strand }, failure: :snapped, load: 2, limit: 1 }
-  Event { steps: 1, role, broken }
-}
 
 test grass.worn {
   26_520, 1 => 23_868
@@ -36,7 +31,8 @@ fn slack_marks(wear: Wear, role: Role, strand: Size) -> List<Size> {
 }
 
 test "a strand stays broken until its own cord is renewed" {
-  broken = Wear().next([snap(:floor, 1, 4), snap(:handrail, 18, 4)], [floor_cord(0)])
+  broken =
+    Wear().next([snap(:floor, 1, strand: 4), snap(:handrail, 18, strand: 4)], [floor_cord(0)])
   expect slack_marks(broken.next([], []), :floor, 4) == [0, 1, 2, 3, 4, 5]
   mended = broken.next([], [floor_cord(1)])
   expect slack_marks(mended, :floor, 4).is_empty()
@@ -44,7 +40,7 @@ test "a strand stays broken until its own cord is renewed" {
 }
 
 test "old breaks pass on their load in their old order" {
-  (first, second) = (snap(:floor, 5, 0), snap(:floor, 5, 3))
+  (first, second) = (snap(:floor, 5, strand: 0), snap(:floor, 5, strand: 3))
   shares = [(first, second), (second, first)].map(((earlier, later)) => {
     wear = Wear().next([earlier], []).next([later], [])
     bridge.standing_cable(brook, brook.first_design(), wear, :floor).sections[5].shares[6]
