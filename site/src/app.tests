@@ -1,7 +1,8 @@
 import random
 import test_tabs { BoundingBox, BrowserTab, css, role, wait }
 import ./helpers {
-  cost, everything, give_something_to_lose, keep_standing, open_game, open_phone, slide,
+  cost, everything, give_something_to_lose, keep_standing, open_game, open_phone, save_text, slide,
+  write_save,
 }
 
 with test_tabs
@@ -47,12 +48,12 @@ test "each gorge keeps its own design, through a reload" {
 test "a saved design that's impossible, or is for another span, is set aside" {
   tab = open_game()
   slide(tab, "Twist", 12)
-  saved = tab.stored(:local, "grass-bridge") else panic("nothing was saved")
-  tab.store(:local, "grass-bridge", saved.replace(`"from":13`, `"from":1`))
+  saved = save_text(tab) else panic("nothing was saved")
+  write_save(tab, saved.replace(`"from":13`, `"from":1`))
   tab.reload()
   expect tab.value("Twist") == "26"
 
-  tab.store(:local, "grass-bridge", saved.replace("Little Brook", "Llama Ford"))
+  write_save(tab, saved.replace("Little Brook", "Llama Ford"))
   tab.click("Llama Ford")
   expect tab.value("Twist") == "26"
 }
@@ -93,7 +94,7 @@ test "on any screen, every gorge's tab is in view, with its name and its total" 
   set_time_limit(120s)
   tab = open_game()
   totals = gorges.all.map(gorge => `"` + gorge.name + `":713`).join(",")
-  tab.store(:local, "grass-bridge", `{"last_visited":"Great River","totals":{` + totals + "}}")
+  write_save(tab, `{"last_visited":"Great River","totals":{` + totals + "}}")
   tab.reload()
   for (width, height) in [(320, 568), (390, 664), (568, 320), (701, 900), (844, 390), (1160, 800)] {
     tab.resize(width, height)

@@ -19,6 +19,18 @@ pub fn open_phone(width: Int, height: Int) -> BrowserTab {
   tab
 }
 
+const save_key = "grass-bridge"
+
+pub fn save_text(tab: BrowserTab) -> Text? { tab.stored(:local, save_key) }
+
+// The page hears this as another tab's write.
+pub fn write_save(tab: BrowserTab, text: Str?) { tab.store(:local, save_key, text) }
+
+pub fn edit_save(tab: BrowserTab, from: Str, to: Str) {
+  saved = save_text(tab) else panic("nothing was saved")
+  write_save(tab, saved.replace(from, to))
+}
+
 pub fn slide(tab: BrowserTab, name: Str, amount: Int) {
   tab.type(css("input[aria-label='{name}']"), "{amount}")
 }
@@ -44,6 +56,13 @@ pub fn is_straw(tab: BrowserTab, canvas: Str, x: F64, y: F64) -> Bool {
 pub fn cross(tab: BrowserTab) {
   tab.click("Send them across")
   tab.click("Skip to the end")
+}
+
+// When this is crossed, the floor loses a strand and holds, and then the handrail parts.
+pub fn build_dry_year_collapse(tab: BrowserTab) {
+  tab.click("Dry Year")
+  slide(tab, "Cords", 5)
+  slide(tab, "Stagger", 2)
 }
 
 // Builds Little Brook's floor of some cords, staggered by 1.5 m, and opens its year 2.
@@ -140,9 +159,7 @@ pub fn double_tap(tab: BrowserTab, at: (F64, F64)) {
 }
 
 // All that the page says, the state of each control, and what's saved.
-pub fn everything(tab: BrowserTab) -> (Text, Text?) {
-  (tab.screen(), tab.stored(:local, "grass-bridge"))
-}
+pub fn everything(tab: BrowserTab) -> (Text, Text?) { (tab.screen(), save_text(tab)) }
 
 // A design with a verdict on it, and a step each for Undo and Redo.
 pub fn give_something_to_lose(tab: BrowserTab) {

@@ -1,6 +1,9 @@
 import random
 import test_tabs { BrowserTab, css }
-import ./helpers { bring_back, cost, cross, open_game, renew, slide, verdict, years }
+import ./helpers {
+  bring_back, cost, cross, edit_save, open_game, renew, save_text, slide, verdict, write_save,
+  years,
+}
 import ./rules/crossing { Crossing }
 import ./rules/design { Pattern, Rope }
 import ./rules/helpers as drawn
@@ -77,8 +80,7 @@ test "a design that can't be read doesn't take the scores with it" {
   cross(tab)
   tab.click("Llama Ford")
   slide(tab, "Twist", 12)
-  text = tab.stored(:local, "grass-bridge") else panic("nothing was saved")
-  tab.store(:local, "grass-bridge", text.replace(`"twist":12`, `"twist":9`))
+  edit_save(tab, `"twist":12`, `"twist":9`)
   tab.reload()
   expect tab.value("Twist") == "26" and tab.count(css("nav .earned")) == 1
 }
@@ -104,7 +106,7 @@ test "however a design is damaged, all the rest is kept, and so is the damaged t
   sound = json.encode(marked_design(damaged))
   text = json.encode(played).replace(sound, sound.replace(from, to))
   tab = open_game()
-  tab.store(:local, "grass-bridge", text)
+  write_save(tab, text)
   tab.reload()
   expect tab.texts(css("nav [aria-pressed=true]")) == ["Dry Year"]
   tab.click("Llama Ford")
@@ -117,7 +119,7 @@ test "however a design is damaged, all the rest is kept, and so is the damaged t
 }
 
 fn stored(tab: BrowserTab) -> Saved {
-  text = tab.stored(:local, "grass-bridge") else return Saved {}
+  text = save_text(tab) else return Saved {}
   json.try_decode<Saved>(text) else panic("the save can't be read")
 }
 
@@ -137,7 +139,7 @@ test "whatever two tabs send across, the best comes back whole, and holds on its
     (tab, other, played) = (tabs[turn % 2], tabs[1 - turn % 2], modest_crossing(turn))
     var save = stored(tab)
     save.designs["Little Brook"] = played.design
-    for open in tabs { open.store(:local, "grass-bridge", json.encode(save)) }
+    for open in tabs { write_save(open, json.encode(save)) }
     cross(tab)
     if played.outcome == :crossed and played.score() <= (best?.score() else 48) { best = played }
 
@@ -169,7 +171,7 @@ test "a score stays if its design is damaged, and has no button until it's match
   rest = `"scores":{"Little Brook":36},"designs":{"Little Brook":` + sound + "}"
   for (from, to) in damages {
     shelf = (`{"Little Brook":` + sound + "}").replace(from, to)
-    tab.store(:local, "grass-bridge", `{"best_designs":` + shelf + "," + rest + "}")
+    write_save(tab, `{"best_designs":` + shelf + "," + rest + "}")
     tab.reload()
     expect tab.is_visible("Your best: 36") and not tab.is_visible(bring_back)
     cross(tab)
@@ -214,7 +216,7 @@ fn kept_up(past: Past) -> Text {
 
 fn open_upkeep(past: Past) -> BrowserTab {
   tab = open_game()
-  tab.store(:local, "grass-bridge", kept_up(past))
+  write_save(tab, kept_up(past))
   tab
 }
 
@@ -238,7 +240,7 @@ test "a damaged upkeep is dropped, and the design, the score and the total are k
   tab = open_upkeep(drawn.six_years_at_the_brook())
   expect years(tab) == "42 0 0 6 18 0 0 66"
   for (from, to) in upkeep_damages {
-    tab.store(:local, "grass-bridge", kept_up(drawn.six_years_at_the_brook()).replace(from, to))
+    write_save(tab, kept_up(drawn.six_years_at_the_brook()).replace(from, to))
     tab.reload()
     expect years(tab) == "" and cost(tab) == "42" and tab.value("Stagger") == "3"
     expect tab.is_visible("Your best: 42") and tab.is_visible("7 yr: 90")

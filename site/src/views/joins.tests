@@ -1,8 +1,9 @@
 import random
-import test_tabs { BrowserTab, becomes_true, css, wait }
+import test_tabs { BrowserTab, becomes_true, css }
 import ../helpers {
-  bring_back, brook, cost, cross, double_click, is_told_no_room, joins_of, joins_shown,
-  keep_standing, metres_used, open_game, pass_year, renew, slide, verdict,
+  bring_back, brook, build_dry_year_collapse, cost, cross, double_click, edit_save, is_told_no_room,
+  joins_of, joins_shown, keep_standing, metres_used, open_game, pass_year, renew, save_text, slide,
+  verdict,
 }
 
 with test_tabs
@@ -241,9 +242,7 @@ test "a join that the other has made spare stays, through a reload" {
 // The floor's join has the focus when the handrail parts, and the bench turns to that.
 fn collapse_under_focus(handle: Str) -> BrowserTab {
   tab = open_game()
-  tab.click("Dry Year")
-  slide(tab, "Cords", 5)
-  slide(tab, "Stagger", 2)
+  build_dry_year_collapse(tab)
   tab.click("Send them across")
   tab.focus(css(handle))
   expect becomes_true(20s, () => tab.is_visible("The handrail cable, opened out"))
@@ -296,9 +295,7 @@ fn upset_under_focus(upset: Upset) -> BrowserTab {
     // The picked join stays, but another comes before it.
     else => {
       tab.press_in(css("#join-0-13"), "left")
-      saved = tab.stored(:local, "grass-bridge") else panic("nothing was saved")
-      added = saved.replace(`{"from":12`, `{"from":5,"overlap":3},{"from":12`)
-      tab.store(:local, "grass-bridge", added)
+      edit_save(tab, `{"from":12`, `{"from":5,"overlap":3},{"from":12`)
     }
   }
 
@@ -390,9 +387,8 @@ test "a held key or a double click removes one join, though the next is spare to
   set_time_limit(120s)
   tab = open_game()
   slide(tab, "Twist", 30)
-  saved = tab.stored(:local, "grass-bridge") else panic("nothing was saved")
   spares = `{"from":1,"overlap":3},{"from":5,"overlap":3},{"from":13`
-  tab.store(:local, "grass-bridge", saved.replace(`{"from":13`, spares))
+  edit_save(tab, `{"from":13`, spares)
   tab.click(css("#join-0-1"))
   if each(true, false) {
     tab.double_click("Remove")
@@ -425,9 +421,7 @@ test "a join that a run of presses added stays, once anything else has changed t
 test "the arrows work after a collapse that came while the pointer held a join" {
   set_time_limit(120s)
   tab = open_game()
-  tab.click("Dry Year")
-  slide(tab, "Cords", 5)
-  slide(tab, "Stagger", 2)
+  build_dry_year_collapse(tab)
   tab.click("Send them across")
   tab.hover(css("#join-0-13"))
   tab.pointer_down()
@@ -625,7 +619,7 @@ test "random presses at either end of a cord are all taken back, a step at a tim
   for _ in 0..20 {
     (key, back) =
       [("left", "right"), ("right", "left"), ("up", "down"), ("down", "up")][rng.below(4)]
-    (pick, saved) = (picked(tab), tab.stored(:local, "grass-bridge"))
+    (pick, saved) = (picked(tab), save_text(tab))
     press_somehow(tab, key, edit rng)
     if picked(tab) != pick { done.push((back, pick, saved)) }
   }
@@ -633,7 +627,7 @@ test "random presses at either end of a cord are all taken back, a step at a tim
   expect done.size >= 10
   for (back, pick, saved) in reverse done {
     press_somehow(tab, back, edit rng)
-    expect (picked(tab), tab.stored(:local, "grass-bridge")) == (pick, saved)
+    expect (picked(tab), save_text(tab)) == (pick, saved)
   }
 }
 

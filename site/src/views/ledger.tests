@@ -1,5 +1,5 @@
 import test_tabs { BrowserTab, css }
-import ../helpers { bring_back, cost, cross, open_game, slide }
+import ../helpers { bring_back, cost, cross, open_game, slide, write_save }
 
 with test_tabs
 
@@ -35,7 +35,7 @@ test "the best bridge outlasts tinkering and a reload, until another is as good"
 test "a score from an older save has no button until it's matched" {
   set_time_limit(120s)
   tab = open_game()
-  tab.store(:local, "grass-bridge", `{"designs":{},"scores":{"Little Brook":36},"last_visited":""}`)
+  write_save(tab, `{"designs":{},"scores":{"Little Brook":36},"last_visited":""}`)
   tab.reload()
   expect best(tab) == ["Your best: 36"] and not tab.is_visible(bring_back)
   hold(tab, 4, 3, 42)

@@ -1,6 +1,6 @@
 import random
 import test_tabs { BoundingBox, BrowserTab, css, wait }
-import ../helpers { color, cross, open_game, open_phone, slide }
+import ../helpers { build_dry_year_collapse, color, cross, open_game, open_phone, slide }
 
 with test_tabs
 
@@ -78,9 +78,7 @@ fn blamed_in_replay(tab: BrowserTab, count: Int) -> List<Int> {
 test "the replay says which break began the collapse, if there was one" {
   set_time_limit(120s)
   tab = open_game()
-  tab.click("Dry Year")
-  slide(tab, "Cords", 5)
-  slide(tab, "Stagger", 2)
+  build_dry_year_collapse(tab)
   cross(tab)
   expect blamed_in_replay(tab, 11) == [2]
 
@@ -95,9 +93,7 @@ test "the replay says which break began the collapse, if there was one" {
 test "the replay goes from one cable to the other" {
   set_time_limit(120s)
   tab = open_game()
-  tab.click("Dry Year")
-  slide(tab, "Cords", 5)
-  slide(tab, "Stagger", 2)
+  build_dry_year_collapse(tab)
   cross(tab)
   tab.click("Magnify the break")
   expect title(tab) == "Break 1 of 11, in the floor cable"
@@ -130,7 +126,7 @@ test "the first label on the replay's axis is whole" {
   }
 }
 
-fn is_within(inner: BoundingBox, outer: BoundingBox) -> Bool {
+fn is_inside(inner: BoundingBox, outer: BoundingBox) -> Bool {
   inner.x >= outer.x
     and inner.y >= outer.y
     and inner.x + inner.width <= outer.x + outer.width + 0.5
@@ -141,7 +137,7 @@ fn is_within(inner: BoundingBox, outer: BoundingBox) -> Bool {
 fn is_in_sight(tab: BrowserTab, selector: Str, width: Int, height: Int) -> Bool {
   page = BoundingBox { x: 0.0, y: 0.0, width: F64(width), height: F64(height) }
   frames = tab.bounding_boxes(css(":is(dialog, dialog *):has({selector})")) + [page]
-  tab.bounding_boxes(css("dialog {selector}")).all(box => frames.all(it => is_within(box, it)))
+  tab.bounding_boxes(css("dialog {selector}")).all(box => frames.all(it => is_inside(box, it)))
 }
 
 fn out_of_sight(tab: BrowserTab, width: Int, height: Int) -> List<Text> {
@@ -173,9 +169,7 @@ test "on a phone, the replay plays in sight, and the rest of it can be reached" 
 // Its replay has the longest heading, and captions of several lengths.
 fn collapse_at_dry_year(has_touch: Bool) -> BrowserTab {
   tab = if has_touch { open_phone(390, 844) } else { open_game() }
-  tab.click("Dry Year")
-  slide(tab, "Cords", 5)
-  slide(tab, "Stagger", 2)
+  build_dry_year_collapse(tab)
   cross(tab)
   tab
 }

@@ -1,6 +1,7 @@
 import test_tabs { BoundingBox, BrowserTab, css, wait }
 import ../helpers {
-  cost, cross, everything, give_something_to_lose, keep_standing, open_game, slide, verdict,
+  cost, cross, everything, give_something_to_lose, keep_standing, open_game, save_text, slide,
+  verdict, write_save,
 }
 
 with test_tabs
@@ -73,13 +74,13 @@ test "a double click or tap on any button that closes a dialog does just what on
 
   tab = open_game()
   if opener == "Give up" { keep_standing(tab, 4) } else { give_something_to_lose(tab) }
-  saved = tab.stored(:local, "grass-bridge")
+  saved = save_text(tab)
   for (width, height, is_finger) in [
     (1280, 720, false), (800, 900, false), (390, 844, true), (390, 664, true), (667, 375, true),
   ] {
     tab.resize(width, height)
     [once, twice] = [false, true].map(is_double => {
-      if button == "Give it up" { tab.store(:local, "grass-bridge", saved) }
+      if button == "Give it up" { write_save(tab, saved) }
       tab.click(opener)
       wait(1s)
       at = middle(tab.bounding_box(button))

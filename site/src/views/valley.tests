@@ -1,9 +1,11 @@
 import test_tabs { BoundingBox, BrowserTab, css, wait }
-import ../helpers { color, keep_standing, open_game, open_year_3_at_the_falls, slide }
+import ../helpers {
+  build_dry_year_collapse, color, keep_standing, open_game, open_year_3_at_the_falls, slide,
+}
 
 with test_tabs
 
-fn is_within(box: BoundingBox, width: Int, height: Int) -> Bool {
+fn is_on_screen(box: BoundingBox, width: Int, height: Int) -> Bool {
   // A scroll ends on a whole pixel, and a box needn't.
   box.x > -1.0
     and box.y > -1.0
@@ -13,7 +15,7 @@ fn is_within(box: BoundingBox, width: Int, height: Int) -> Bool {
 
 fn is_gorge_in_view(tab: BrowserTab, width: Int, height: Int) -> Bool {
   picture = tab.bounding_box(css(".scene"))
-  is_within(picture, width, height) and not picture.overlaps(tab.bounding_box(css(".verdict")))
+  is_on_screen(picture, width, height) and not picture.overlaps(tab.bounding_box(css(".verdict")))
 }
 
 test "on a sideways phone, the bridge is in view as it's crossed and falls, and so is the verdict" {
@@ -25,7 +27,8 @@ test "on a sideways phone, the bridge is in view as it's crossed and falls, and 
   expect is_gorge_in_view(tab, 667, 375)
   wait(6s)
   expect tab.is_visible("The floor cable parted at 7.5 m") and is_gorge_in_view(tab, 667, 375)
-  expect tab.bounding_boxes(css(".verdict :is(h2, p, button)")).all(it => is_within(it, 667, 375))
+  expect tab.bounding_boxes(css(".verdict :is(h2, p, button)"))
+    .all(it => is_on_screen(it, 667, 375))
 }
 
 const screens: List<(Int, Int)> = [
@@ -38,9 +41,7 @@ test "on any screen, and from either end of the page, the whole picture shows un
   tab = open_game()
 
   // This has the longest story, and this bridge one of the longest verdicts.
-  tab.click("Dry Year")
-  slide(tab, "Cords", 5)
-  slide(tab, "Stagger", 2)
+  build_dry_year_collapse(tab)
   start = each("How to play", "Sag")
   for (width, height) in screens {
     tab.resize(width, height)

@@ -1,5 +1,5 @@
 import test_tabs { BrowserTab, css, wait }
-import ../helpers { cost, cross, is_straw, open_game, slide, verdict }
+import ../helpers { build_dry_year_collapse, cost, cross, is_straw, open_game, slide, verdict }
 
 with test_tabs
 
@@ -39,9 +39,7 @@ test "a handrail that parts is put on the bench" {
 test "the verdict sets a harmless first break apart from the one that the advice is about" {
   set_time_limit(120s)
   tab = open_game()
-  tab.click("Dry Year")
-  slide(tab, "Cords", 5)
-  slide(tab, "Stagger", 2)
+  build_dry_year_collapse(tab)
   cross(tab)
   expect verdict(tab) == [
     "The handrail cable parted at 6.0 m",

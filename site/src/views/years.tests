@@ -1,7 +1,7 @@
 import test_tabs { BrowserTab, css }
 import ../helpers {
-  bring_back, cost, cross, slide, keep_standing, open_game, open_year_3_at_the_falls, pass_year,
-  renew, slack_marks, verdict, years,
+  bring_back, cost, cross, keep_standing, open_game, open_year_3_at_the_falls, pass_year, renew,
+  slack_marks, slide, verdict, write_save, years,
 }
 
 with test_tabs
@@ -112,7 +112,7 @@ test "four cords stand for seven years on 84, with some foresight, and the best 
 test "a gorge keeps its lowest total, which is saved as soon as year 7 holds" {
   set_time_limit(300s)
   tab = open_game()
-  tab.store(:local, "grass-bridge", `{"totals":{"Little Brook":84}}`)
+  write_save(tab, `{"totals":{"Little Brook":84}}`)
   slide(tab, "Sag", 13)
   keep_standing(tab, 3)
   for year in 2..=7 {
