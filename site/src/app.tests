@@ -4,6 +4,7 @@ import ./helpers {
   cost, everything, give_something_to_lose, keep_standing, open_game, open_phone, save_text, slide,
   write_save,
 }
+import ./bench_helpers { in_window, swipe }
 
 with test_tabs
 
@@ -106,14 +107,12 @@ test "on any screen, every gorge's tab is in view, with its name and its total" 
 }
 
 // Swipes up or down from a point of a box, and as much as 45° to either side.
-fn scroll_from(tab: BrowserTab, page: Str, box: BoundingBox, edit rng: random.Rng) {
+fn swipe_at_random(tab: BrowserTab, page: Str, box: BoundingBox, edit rng: random.Rng) {
   (x, y) = ((box.x + box.width * rng.float()).floor(), (box.y + box.height * rng.float()).floor())
   is_upward = y > 700.0 or (y > 140.0 and rng.below(2) == 0)
   to_x = (x + 60.0 * F64(rng.below(5) - 2)).clamp(1.0, 389.0)
-  corner = tab.bounding_box(page)
-  tab.finger_down(page, x - corner.x, y - corner.y)
-  tab.finger_move(page, to_x - corner.x, y - corner.y + if is_upward { -120.0 } else { 120.0 })
-  tab.finger_up()
+  from = in_window(tab, page, x, y)
+  swipe(tab, from, from.plus(to_x - x, if is_upward { -120.0 } else { 120.0 }))
 }
 
 test "a scroll changes nothing, whichever control it starts on" {
@@ -133,7 +132,7 @@ test "a scroll changes nothing, whichever control it starts on" {
     box = tab.bounding_boxes(controls)[index]
     if box.y < 0.0 { tab.hover(css("h1")) }
     if box.y + box.height > 840.0 { tab.hover(css(".cost")) }
-    scroll_from(tab, css(within), tab.bounding_boxes(controls)[index], edit rng)
+    swipe_at_random(tab, css(within), tab.bounding_boxes(controls)[index], edit rng)
     expect everything(tab) == before
   }
 }

@@ -1,4 +1,4 @@
-import test_tabs { BrowserTab, TestColor, css, open_blank_tab, wait }
+import test_tabs { BrowserTab, TestColor, css, open_blank_tab }
 
 pub const bring_back = "Bring back your best bridge"
 
@@ -97,66 +97,8 @@ pub fn open_year_3_at_the_falls(tab: BrowserTab) {
   pass_year(tab)
 }
 
-// The marks at which one of a cord's strands is drawn slack, on the bench at the Falls.
-pub fn slack_marks(tab: BrowserTab, lane_y: F64, marks: [Int]) -> List<Int> {
-  marks.filter(mark => {
-    x = 62.0 + 922.0 / 32.0 * F64(mark)
-    List.filled_by(10, i => F64(i)).any(i => [-3.0, 3.0, -8.0].any(down => {
-      color(tab, "#bench", x + 4.0 + 2.2 * i, lane_y + down) == "#6b5f55"
-    }))
-  })
-}
-
-pub fn joins_shown(tab: BrowserTab) -> List<Text> {
-  List.filled_by(
-    tab.count(css(".handle")),
-    index => tab.name_of(css(".handle:nth-of-type({index + 1})")),
-  )
-}
-
 // The cord that the ledger charges for.
 pub fn metres_used(tab: BrowserTab) -> Text { tab.texts(css(".ledger summary"))[0].cut(' ').0 }
-
-pub fn is_told_no_room(tab: BrowserTab, place: Str) -> Bool {
-  why = "Cord 1 has no room for a join at {place}. "
-    + "It needs 1.5 m for its overlap, and 0.5 m of unjoined cord on each side."
-  tab.count(css(".toast"), showing: why) == 1
-}
-
-// A cable on the bench. Its cords are counted from 1, as the page counts them.
-pub data Shown { span: Int, cords: Int }
-
-pub const brook = Shown { span: 20, cords: 4 }
-
-// The middle of the half metre that begins here, in pixels from the bench's corner.
-pub fn Shown.spot(self, tab: BrowserTab, cord: Int, metres: F64) -> (F64, F64) {
-  scale = tab.bounding_box(css(".handles")).width / 1000.0
-  lane = min(180.0 / F64(@cords), 56.0)
-  x = 62.0 + 922.0 * (2.0 * metres + 0.5) / F64(@span)
-  (x * scale, (94.0 + (F64(cord) - F64(@cords + 1) / 2.0) * lane) * scale)
-}
-
-pub fn double_click(tab: BrowserTab, at: (F64, F64)) {
-  tab.point_at(css(".handles"), at.0, at.1)
-  tab.double_click(css(".handles"))
-}
-
-// Where a cord's joins are, in metres.
-pub fn joins_of(tab: BrowserTab, cord: Int) -> Text {
-  names = joins_shown(tab).filter(it => it.starts_with("Cord {cord}:"))
-  names.map(it => "{it.words().list()[7]}").join(" ")
-}
-
-pub fn tap(tab: BrowserTab, at: (F64, F64)) {
-  tab.finger_down(css(".handles"), at.0, at.1)
-  tab.finger_up()
-}
-
-pub fn double_tap(tab: BrowserTab, at: (F64, F64)) {
-  tap(tab, at)
-  wait(150ms)
-  tap(tab, at)
-}
 
 // All that the page says, the state of each control, and what's saved.
 pub fn everything(tab: BrowserTab) -> (Text, Text?) { (tab.screen(), save_text(tab)) }

@@ -1,15 +1,15 @@
 import random
 import test_tabs { BrowserTab, css, wait }
 import ./helpers {
-  Shown, brook, color, cost, cross, double_click, double_tap, everything, is_told_no_room, joins_of,
-  joins_shown, keep_standing, metres_used, open_game, open_phone, renew, slide, tap, verdict,
+  color, cost, cross, everything, keep_standing, metres_used, open_game, open_phone, renew, slide,
+  verdict,
+}
+import ./bench_helpers {
+  Position, Shown, brook, brook_of_3, click, double_click, double_tap, has_in_hand, in_window,
+  is_told_no_room, joins_of, joins_shown, on_bench, point, start_drag, swipe, tap, touch,
 }
 
 with test_tabs
-
-fn has_in_hand(tab: BrowserTab, name: Str) -> Bool {
-  tab.texts(css(".picked-join")) == [name] and tab.is_focused(name)
-}
 
 test "a join over the thin grass at Llama Ford makes the bridge hold, and frees another" {
   set_time_limit(120s)
@@ -53,8 +53,8 @@ test "a double click adds a join where one fits, says why where none does, and p
   }
 
   // The second of these is just above the join's handle, but still on its cord.
-  (x, y) = brook.spot(tab, 1, 7.0)
-  for at in [(x, y), (x, y * 4.5 / 26.5)] {
+  middle = brook.spot(tab, 1, 7.0)
+  for at in [middle, Position { ..middle, y: on_bench(tab, 0.0, 4.5).y }] {
     tab.click(css("#join-2-13"))
     double_click(tab, at)
     expect has_in_hand(tab, "Cord 1: 1.5 m of overlap at 6.5 m")
@@ -70,7 +70,7 @@ test "a new join has its own cable's overlap, and is one step to undo" {
   double_click(tab, brook.spot(tab, 1, 3.0))
   expect has_in_hand(tab, "Cord 1: 2.0 m of overlap at 2.0 m") and metres_used(tab) == "86.866"
   tab.click("Handrail")
-  double_click(tab, Shown { span: 20, cords: 3 }.spot(tab, 2, 2.0))
+  double_click(tab, brook_of_3.spot(tab, 2, 2.0))
   expect has_in_hand(tab, "Cord 2: 1.5 m of overlap at 1.5 m") and metres_used(tab) == "88.408"
   tab.click("Undo")
   expect joins_of(tab, 2) == "4.5" and metres_used(tab) == "86.866"
@@ -87,7 +87,7 @@ test "a join beside another's shows on the chart, and parts the floor until it's
   cross(tab)
   expect verdict(tab)[0] == "It held, on 36 bundles"
 
-  double_click(tab, Shown { span: 20, cords: 3 }.spot(tab, 1, 4.0))
+  double_click(tab, brook_of_3.spot(tab, 1, 4.0))
   expect joins_of(tab, 1) == "3.5 6.5" and joins_of(tab, 3) == "3.5" and cost(tab) == "37"
   expect bar == "#5c7f4a" and color(tab, "#bench", 500.0, 250.0) == "#ff5a47"
   expect tab.texts(css(".forecast li"))[0] != forecast[0]
@@ -109,19 +109,16 @@ test "a join is added even if the village can't afford it" {
   expect metres_used(tab) == "97.090" and verdict(tab) == ["The village is 1 bundle short."]
 }
 
-fn click(tab: BrowserTab, at: (F64, F64)) {
-  tab.point_at(css(".handles"), at.0, at.1)
-  tab.pointer_down()
-  tab.pointer_up()
-}
-
 test "the chart, the labels and a single click do nothing, and a refusal leaves the verdict" {
   set_time_limit(120s)
   tab = open_game()
   cross(tab)
-  (x, y) = brook.spot(tab, 1, 3.0)
-  for at in [(x, y * 8.0), (x, y * 10.0), (20.0, y)] { double_click(tab, at) }
-  click(tab, (x, y))
+  (on_cord, ruler) = (brook.spot(tab, 1, 3.0), on_bench(tab, 360.0, 265.0))
+  for at in [brook.chart(tab, 3.0), ruler, Position { ..on_cord, x: 20.0 }] {
+    double_click(tab, at)
+  }
+
+  click(tab, on_cord)
   expect tab.count(css(".toast")) == 0
   double_click(tab, brook.spot(tab, 1, 0.0))
   expect is_told_no_room(tab, "0.0 m") and tab.is_disabled("Undo")
@@ -147,12 +144,6 @@ test "in a later year, only a renewed cord takes a join, which is charged to the
   expect joins_of(tab, 1) == "6.5" and cost(tab) == "0"
 }
 
-fn swipe(tab: BrowserTab, from: (F64, F64), pixels: F64) {
-  tab.finger_down(css(".handles"), from.0, from.1)
-  tab.finger_move(css(".handles"), from.0 + pixels, from.1)
-  tab.finger_up()
-}
-
 const river = Shown { span: 56, cords: 9 }
 
 fn great_river_on_a_phone() -> BrowserTab {
@@ -164,7 +155,10 @@ fn great_river_on_a_phone() -> BrowserTab {
 
 // How far one swipe scrolls depends on how busy the machine is, so these go to the bench's end.
 fn swipe_along(tab: BrowserTab) {
-  for metres in [7.5, 19.0, 25.5] { swipe(tab, river.spot(tab, 4, metres), -240.0) }
+  for metres in [7.5, 19.0, 25.5] {
+    at = river.spot(tab, 4, metres)
+    swipe(tab, at, at.plus(-240.0, 0.0))
+  }
 }
 
 // The bench is 760 pixels wide, and ends 8 from the edge of the screen.
@@ -174,7 +168,8 @@ test "a swipe from unjoined cord scrolls the bench, though it starts a few pixel
   set_time_limit(120s)
   tab = great_river_on_a_phone()
   start = tab.bounding_box(css("#bench")).x
-  swipe(tab, river.spot(tab, 4, 12.0), -240.0)
+  at = river.spot(tab, 4, 12.0)
+  swipe(tab, at, at.plus(-240.0, 0.0))
   expect joins_of(tab, 3) == "4.5 11.0 17.5 24.0" and cost(tab) == "210"
   expect tab.bounding_box(css("#bench")).x < start
 }
@@ -184,7 +179,8 @@ test "a swipe from the middle of a join drags it, and the bench stays still" {
   tab = great_river_on_a_phone()
   tab.hover(css("h1"))
   bench = tab.bounding_box(css("#bench"))
-  swipe(tab, river.spot(tab, 4, 10.5), -26.0)
+  at = river.spot(tab, 4, 10.5)
+  swipe(tab, at, at.plus(-26.0, 0.0))
   expect joins_of(tab, 4) == "3.5 9.0 15.5 22.0" and tab.bounding_box(css("#bench")) == bench
 }
 
@@ -232,8 +228,8 @@ test "two taps add nothing if they're slow, apart, on two cords, or either one s
   at = river.spot(tab, 1, 2.0)
   for way in ["slow", "apart", "two cords", "swipe first", "swipe last", "two fingers"] {
     match way {
-      "swipe first" => swipe(tab, at, 40.0)
-      "two fingers" => tab.finger_down(css(".handles"), at.0, at.1, finger: 2)
+      "swipe first" => swipe(tab, at, at.plus(40.0, 0.0))
+      "two fingers" => touch(tab, at, finger: 2)
       else => tap(tab, at)
     }
 
@@ -241,7 +237,7 @@ test "two taps add nothing if they're slow, apart, on two cords, or either one s
     match way {
       "apart" => tap(tab, river.spot(tab, 1, 4.0))
       "two cords" => tap(tab, river.spot(tab, 2, 2.0))
-      "swipe last" => swipe(tab, at, 40.0)
+      "swipe last" => swipe(tab, at, at.plus(40.0, 0.0))
       else => tap(tab, at)
     }
 
@@ -251,7 +247,7 @@ test "two taps add nothing if they're slow, apart, on two cords, or either one s
   }
 
   // A finger needn't land twice on the same pixel, and a third tap adds no more.
-  for aside in [0.0, 9.0, 0.0] { tap(tab, (at.0 + aside, at.1)) }
+  for aside in [0.0, 9.0, 0.0] { tap(tab, at.plus(aside, 0.0)) }
   expect joins_shown(tab) == ["Cord 1: 1.5 m of overlap at 1.5 m"] + before
 }
 
@@ -260,7 +256,7 @@ test "a join that's clicked and at once dragged away leaves no new one behind" {
   tab = open_game()
   (from, to) = (brook.spot(tab, 1, 7.0), brook.spot(tab, 1, 4.0))
   tap(tab, from)
-  swipe(tab, from, to.0 - from.0)
+  swipe(tab, from, to)
   tap(tab, to)
   expect joins_of(tab, 1) == "3.5" and tab.count(css(".toast")) == 0
 }
@@ -269,21 +265,13 @@ test "a double tap while the mouse drags a join ends the drag, and each is a ste
   set_time_limit(120s)
   tab = open_game()
   (from, to) = (brook.spot(tab, 1, 7.0), brook.spot(tab, 1, 6.0))
-  tab.point_at(css(".handles"), from.0, from.1)
-  tab.pointer_down()
-  tab.point_at(css(".handles"), to.0, to.1)
+  start_drag(tab, from, to)
   double_tap(tab, brook.spot(tab, 1, 2.0))
-  tab.point_at(css(".handles"), from.0, from.1)
+  point(tab, from)
   tab.pointer_up()
   expect joins_of(tab, 1) == "1.5 5.5"
   tab.click("Undo")
   expect joins_of(tab, 1) == "5.5"
-}
-
-fn swipe_the_chart(tab: BrowserTab, across: F64, down: F64) {
-  tab.finger_down(css(".handles"), 200.0, 180.0)
-  tab.finger_move(css(".handles"), 200.0 + across, 180.0 + down)
-  tab.finger_up()
 }
 
 // Swipes from a point of the screen. It has to drag the join that's there, or else only scroll.
@@ -293,9 +281,8 @@ fn expect_one_rule(tab: BrowserTab, x: F64, y: F64, is_sideways: Bool) {
     .find_where(it => it.x <= x < it.x + it.width and it.y <= y < it.y + it.height)
   name = under.map(index => tab.name_of(css(".handle:nth-of-type({index + 1})")))
   (across, down) = if is_sideways or under is not none { (-40.0, 0.0) } else { (0.0, -40.0) }
-  tab.finger_down(css(".handles"), x - bench.x, y - bench.y)
-  tab.finger_move(css(".handles"), x - bench.x + across, y - bench.y + down)
-  tab.finger_up()
+  at = in_window(tab, css(".handles"), x, y)
+  swipe(tab, at, at.plus(across, down))
 
   after = tab.bounding_box(css("#bench"))
   if name is some(dragged) {
@@ -303,7 +290,8 @@ fn expect_one_rule(tab: BrowserTab, x: F64, y: F64, is_sideways: Bool) {
     tab.click("Undo")
   } else {
     expect (x, y, everything(tab)) == (x, y, before) and after != bench
-    swipe_the_chart(tab, -2.0 * across, -2.0 * down)
+    chart = river.chart(tab, 6.0)
+    swipe(tab, chart, chart.plus(-2.0 * across, -2.0 * down))
     expect tab.bounding_box(css("#bench")) == bench
   }
 }
@@ -318,7 +306,8 @@ test "a finger drags just the join that its middle lands on, and anywhere else o
   }
 
   tab.hover(css("h1"))
-  swipe_the_chart(tab, 0.0, 80.0)
+  chart = river.chart(tab, 6.0)
+  swipe(tab, chart, chart.plus(0.0, 80.0))
   joins = tab.bounding_boxes(css(".handle")).filter(it => 130.0 < it.x < 330.0)
   var rng = random.new(cords)
 
@@ -334,10 +323,10 @@ test "a finger drags just the join that its middle lands on, and anywhere else o
 test "a tap close to a join picks it, and a click there or a tap further off doesn't" {
   set_time_limit(120s)
   tab = great_river_on_a_phone()
-  (x, y) = river.spot(tab, 1, 6.0)
-  click(tab, (x, y))
+  beside = river.spot(tab, 1, 6.0)
+  click(tab, beside)
   tap(tab, river.spot(tab, 1, 2.0))
   expect not tab.is_visible("Remove")
-  tap(tab, (x + 2.0, y - 2.0))
+  tap(tab, beside.plus(2.0, -2.0))
   expect has_in_hand(tab, "Cord 1: 1.5 m of overlap at 6.5 m")
 }

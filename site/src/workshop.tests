@@ -1,14 +1,13 @@
 import test_tabs { BrowserTab, css }
 import ./helpers { open_game, slide }
+import ./bench_helpers { brook, move_finger, on_slider, start_swipe }
 
 with test_tabs
 
 // Puts a finger on a slider and takes it to the top end, without lifting it.
 fn push_up(tab: BrowserTab, name: Str) {
-  slider = css("input[aria-label={name}]")
-  width = tab.bounding_box(slider).width
-  tab.finger_down(slider, width * 0.5, 11.0)
-  for part in [0.7, 0.99] { tab.finger_move(slider, width * part, 11.0) }
+  start_swipe(tab, on_slider(tab, name, 0.5), on_slider(tab, name, 0.7))
+  move_finger(tab, on_slider(tab, name, 0.99))
 }
 
 test "a slider keeps its place when the browser takes the touch away" {
@@ -44,9 +43,7 @@ test "no slider takes back what another is still doing" {
 test "a slider doesn't take back a join that's still being dragged" {
   set_time_limit(120s)
   tab = open_game()
-  scale = tab.bounding_box(css(".handles")).width / 1000.0
-  tab.finger_down(css(".handles"), 730.0 * scale, 26.0 * scale)
-  tab.finger_move(css(".handles"), 546.0 * scale, 26.0 * scale)
+  start_swipe(tab, brook.spot(tab, 1, 7.0), brook.spot(tab, 1, 5.0))
   slide(tab, each("Twist", "Sag"), 12)
   tab.finger_up()
   expect tab.is_visible(css("#join-0-9"))

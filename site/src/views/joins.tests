@@ -1,39 +1,23 @@
 import random
 import test_tabs { BrowserTab, becomes_true, css }
 import ../helpers {
-  bring_back, brook, build_dry_year_collapse, cost, cross, double_click, edit_save, is_told_no_room,
-  joins_of, joins_shown, keep_standing, metres_used, open_game, pass_year, renew, save_text, slide,
-  verdict,
+  bring_back, build_dry_year_collapse, cost, cross, edit_save, keep_standing, metres_used,
+  open_game, pass_year, renew, save_text, slide, verdict,
+}
+import ../bench_helpers {
+  Shown, brook, brook_of_3, click, double_click, drag, is_told_no_room, joins_of, joins_shown,
+  move_finger, on_slider, picked, point, start_drag, start_swipe, swipe, touch,
 }
 
 with test_tabs
 
-// Where the middle of a mark is, on the first of Little Brook's four cords.
-fn spot(tab: BrowserTab, mark: Int) -> (F64, F64) {
-  scale = tab.bounding_box(css(".handles")).width / 1000.0
-  ((62.0 + 46.1 * (F64(mark) + 0.5)) * scale, 26.0 * scale)
-}
-
-fn point(tab: BrowserTab, mark: Int) {
-  (x, y) = spot(tab, mark)
-  tab.point_at(css(".handles"), x, y)
-}
-
-fn start_drag(tab: BrowserTab, from: Int, to: Int) {
-  point(tab, from)
-  tab.pointer_down()
-  point(tab, to)
-}
-
-fn picked(tab: BrowserTab) -> Text { tab.texts(css(".picked-join")).join("") }
-
 test "a drag moves a join, adds one where it has to, and is one step to undo" {
   tab = open_game()
-  start_drag(tab, 14, 8)
+  start_drag(tab, brook.spot(tab, 1, 7.0), brook.spot(tab, 1, 4.0))
   expect picked(tab) == "Cord 1: 1.5 m of overlap at 3.5 m" and cost(tab) == "42"
-  point(tab, 0)
+  point(tab, brook.spot(tab, 1, 0.0))
   tab.pointer_up()
-  point(tab, 9)
+  point(tab, brook.spot(tab, 1, 4.5))
   expect picked(tab) == "Cord 1: 1.5 m of overlap at 0.5 m"
   expect tab.count(css(".handle")) == 5 and cost(tab) == "43"
   tab.click("Undo")
@@ -45,19 +29,16 @@ test "a drag moves a join, adds one where it has to, and is one step to undo" {
 
 test "Escape puts a dragged join back" {
   tab = open_game()
-  start_drag(tab, 14, 0)
+  start_drag(tab, brook.spot(tab, 1, 7.0), brook.spot(tab, 1, 0.0))
   tab.press("escape")
-  point(tab, 5)
+  point(tab, brook.spot(tab, 1, 2.5))
   tab.pointer_up()
   expect picked(tab) == "Cord 1: 1.5 m of overlap at 6.5 m" and tab.is_disabled("Undo")
 }
 
 test "a finger drags a join" {
   tab = open_game()
-  (x, y) = spot(tab, 14)
-  tab.finger_down(css(".handles"), x, y)
-  tab.finger_move(css(".handles"), spot(tab, 10).0, y)
-  tab.finger_up()
+  swipe(tab, brook.spot(tab, 1, 7.0), brook.spot(tab, 1, 5.0))
   expect picked(tab) == "Cord 1: 1.5 m of overlap at 4.5 m"
 }
 
@@ -82,15 +63,11 @@ test "a pick lapses when its cord is taken away" {
 
 test "sliding the overlap away and back again keeps joins that were moved by hand" {
   tab = open_game()
-  start_drag(tab, 14, 8)
-  tab.pointer_up()
-  slider = css("input[aria-label=Overlap]")
-  width = tab.bounding_box(slider).width
-  tab.point_at(slider, width / 2.0, 11.0)
-  tab.pointer_down()
-  tab.point_at(slider, width - 5.0, 11.0)
+  drag(tab, brook.spot(tab, 1, 7.0), brook.spot(tab, 1, 4.0))
+  middle = on_slider(tab, "Overlap", 0.5)
+  start_drag(tab, middle, on_slider(tab, "Overlap", 0.99))
   expect not tab.is_visible(css("#join-0-7"))
-  tab.point_at(slider, width / 2.0, 11.0)
+  point(tab, middle)
   tab.pointer_up()
   expect tab.is_visible(css("#join-0-7"))
 }
@@ -98,12 +75,10 @@ test "sliding the overlap away and back again keeps joins that were moved by han
 test "a second finger that brushes the bench doesn't end the first's drag" {
   set_time_limit(120s)
   tab = open_game()
-  (x, y) = spot(tab, 14)
-  tab.finger_down(css(".handles"), x, y)
-  tab.finger_move(css(".handles"), spot(tab, 12).0, y)
-  tab.finger_down(css(".handles"), 100.0, 200.0, finger: 2)
+  start_swipe(tab, brook.spot(tab, 1, 7.0), brook.spot(tab, 1, 6.0))
+  touch(tab, brook.chart(tab, 0.5), finger: 2)
   tab.finger_up(finger: 2)
-  tab.finger_move(css(".handles"), spot(tab, 10).0, y)
+  move_finger(tab, brook.spot(tab, 1, 5.0))
   tab.finger_up()
   expect picked(tab) == "Cord 1: 1.5 m of overlap at 4.5 m"
 }
@@ -111,17 +86,15 @@ test "a second finger that brushes the bench doesn't end the first's drag" {
 test "only the pointer that holds a join can move it, drop it or put it back" {
   set_time_limit(120s)
   tab = open_game()
-  start_drag(tab, 14, 12)
+  start_drag(tab, brook.spot(tab, 1, 7.0), brook.spot(tab, 1, 6.0))
 
   // The finger lands on the chart, on the held join or on another cord's.
-  (mark, down) = each((2, 8.0), (12, 1.0), (14, 2.7))
-  (x, y) = spot(tab, mark)
-  tab.finger_down(css(".handles"), x, y * down)
-  tab.finger_move(css(".handles"), x + 5.0, y * down)
+  at = [brook.chart(tab, 1.0), brook.spot(tab, 1, 6.0), brook.spot(tab, 2, 7.0)][each(0..3)]
+  start_swipe(tab, at, at.plus(5.0, 0.0))
   if each(true, false) { tab.finger_up() } else { tab.cancel_touch() }
   expect picked(tab) == "Cord 1: 1.5 m of overlap at 5.5 m"
 
-  point(tab, 10)
+  point(tab, brook.spot(tab, 1, 5.0))
   tab.pointer_up()
   expect picked(tab) == "Cord 1: 1.5 m of overlap at 4.5 m"
   tab.click("Undo")
@@ -131,13 +104,10 @@ test "only the pointer that holds a join can move it, drop it or put it back" {
 test "a finger lets go of a join whose handle went during the drag" {
   set_time_limit(120s)
   tab = open_game()
-  y = spot(tab, 0).1
 
   // The first drag makes a second join, and the next takes that up against the first, which goes.
-  for (from, to) in [(14, 2), (15, 5), (5, 8)] {
-    tab.finger_down(css(".handles"), spot(tab, from).0, y)
-    tab.finger_move(css(".handles"), spot(tab, to).0, y)
-    tab.finger_up()
+  for (from, to) in [(7.0, 1.0), (7.5, 2.5), (2.5, 4.0)] {
+    swipe(tab, brook.spot(tab, 1, from), brook.spot(tab, 1, to))
   }
 
   expect picked(tab) == "Cord 1: 1.5 m of overlap at 3.5 m" and tab.count(css(".handle")) == 4
@@ -153,15 +123,17 @@ test "the keys can take a join past another, and leave that one where it was" {
     == ["2.0", "6.5", "13.0"].map(it => "Cord 1: 1.5 m of overlap at {it} m")
 }
 
-// Drags a join by some marks, and walks it as far by the keys, and then back.
-fn compare_keys_with_drag(tab: BrowserTab, span: Int, handle: Str, marks: Int) {
+// Drags the join that starts at a mark by some marks, and walks it as far by the keys, and then
+// back.
+fn compare_keys_with_drag(tab: BrowserTab, floor: Shown, cord: Int, from: Int, marks: Int) {
   before = joins_shown(tab)
-  drag_by(tab, span, handle, marks)
+  middle = F64(from + 1) / 2.0
+  drag(tab, floor.spot(tab, cord, middle), floor.spot(tab, cord, middle + F64(marks) / 2.0))
   dragged = joins_shown(tab)
   tab.click("Undo")
 
   (there, back) = if marks > 0 { ("right", "left") } else { ("left", "right") }
-  tab.focus(css(handle))
+  tab.focus(css("#join-{cord - 1}-{from}"))
   for _ in 0..marks.abs() { tab.press(there) }
   expect dragged != before and joins_shown(tab) == dragged
   for _ in 0..marks.abs() { tab.press(back) }
@@ -174,69 +146,52 @@ test "the keys make just what a drag does, and going back by them loses nothing"
   tab = open_game()
   tab.click(gorge)
   var rng = random.new(span)
-  for cord in 0..3 {
+  for cord in 1..=3 {
     // No join is taken to where it began, or past an end.
     from = if span == 26 { 13 } else { 13 + 13 * rng.below(2) }
     to = 1 + rng.below(span - 5)
-    compare_keys_with_drag(tab, span, "#join-{cord}-{from}", to - from + Int(to >= from))
+    compare_keys_with_drag(tab, Shown { span, cords: 4 }, cord, from, to - from + Int(to >= from))
   }
 }
 
 test "the keys still move the picked join after a click on the bare bench" {
   tab = open_game()
   tab.click(css("#join-0-13"))
-  point(tab, 3)
-  tab.pointer_down()
-  tab.pointer_up()
+  click(tab, brook.spot(tab, 1, 1.5))
   tab.press("left")
   expect picked(tab) == "Cord 1: 1.5 m of overlap at 6.0 m"
-}
-
-// Drags a join by some marks, at a gorge of this span.
-fn drag_by(tab: BrowserTab, span: Int, handle: Str, marks: Int) {
-  (layer, box) = (tab.bounding_box(css(".handles")), tab.bounding_box(css(handle)))
-  (x, y) = (box.x - layer.x + box.width / 2.0, box.y - layer.y + box.height / 2.0)
-  tab.point_at(css(".handles"), x, y)
-  tab.pointer_down()
-  tab.point_at(css(".handles"), x + F64(marks) * 0.922 * layer.width / F64(span), y)
-  tab.pointer_up()
-}
-
-// Where the first cord's joins are, in metres.
-fn first_cord(tab: BrowserTab) -> List<Text> {
-  joins_shown(tab)
-    .filter_map(it => it.strip_prefix("Cord 1: 1.5 m of overlap at ").map(at => "{at}"))
 }
 
 fn spare_join_at_the_falls() -> BrowserTab {
   tab = open_game()
   tab.click("The Falls")
-  drag_by(tab, 32, "#join-0-26", -22)
-  expect first_cord(tab) == ["2.0 m", "6.5 m", "13.0 m"] and cost(tab) == "70"
-  drag_by(tab, 32, "#join-0-26", -1)
+  falls = Shown { span: 32, cords: 4 }
+  drag(tab, falls.spot(tab, 1, 13.5), falls.spot(tab, 1, 2.5))
+  expect joins_of(tab, 1) == "2.0 6.5 13.0" and cost(tab) == "70"
+  drag(tab, falls.spot(tab, 1, 13.5), falls.spot(tab, 1, 13.0))
   tab
 }
 
 test "a spare join stays when another on its cord is moved" {
   set_time_limit(120s)
   tab = spare_join_at_the_falls()
-  expect first_cord(tab) == ["2.0 m", "6.5 m", "12.5 m"] and cost(tab) == "70"
+  expect joins_of(tab, 1) == "2.0 6.5 12.5" and cost(tab) == "70"
 }
 
 fn spare_join_at_little_brook() -> BrowserTab {
   tab = open_game()
-  drag_by(tab, 20, "#join-0-13", -12)
-  expect first_cord(tab) == ["0.5 m", "7.0 m"]
-  drag_by(tab, 20, "#join-0-14", -4)
+  drag(tab, brook.spot(tab, 1, 7.0), brook.spot(tab, 1, 1.0))
+  expect joins_of(tab, 1) == "0.5 7.0"
+  drag(tab, brook.spot(tab, 1, 7.5), brook.spot(tab, 1, 5.5))
   tab
 }
 
 test "a join that the other has made spare stays, through a reload" {
   set_time_limit(120s)
   tab = spare_join_at_little_brook()
-  expect first_cord(tab) == ["0.5 m", "5.0 m"] and cost(tab) == "43"
+  expect joins_of(tab, 1) == "0.5 5.0" and cost(tab) == "43"
   tab.reload()
-  expect first_cord(tab) == ["0.5 m", "5.0 m"] and cost(tab) == "43"
+  expect joins_of(tab, 1) == "0.5 5.0" and cost(tab) == "43"
 }
 
 // The floor's join has the focus when the handrail parts, and the bench turns to that.
@@ -255,17 +210,17 @@ test "after a collapse turns the bench, Left moves the join that has the focus" 
   expect tab.is_visible("The handrail cable parted at 6.0 m") and tab.is_focused(css("#join-0-13"))
   expect tab.is_visible(css("#join-0-13.picked"))
   tab.press("left")
-  expect first_cord(tab)[0] == "6.0 m" and tab.is_focused(css("#join-0-12"))
+  expect joins_of(tab, 1).starts_with("6.0 ") and tab.is_focused(css("#join-0-12"))
   tab.press("alt+left")
-  expect first_cord(tab)[0] == "6.0 m"
+  expect joins_of(tab, 1).starts_with("6.0 ")
   tab.click("Floor")
-  expect first_cord(tab)[0] == "6.5 m"
+  expect joins_of(tab, 1).starts_with("6.5 ")
 }
 
 test "Alt+Left doesn't move a join" {
   tab = open_game()
   tab.press_in(css("#join-0-13"), "alt+left")
-  expect first_cord(tab) == ["6.5 m"]
+  expect joins_of(tab, 1) == "6.5"
 }
 
 type Upset = collapse | slider | undo | other_tab
@@ -277,11 +232,11 @@ fn upset_under_focus(upset: Upset) -> BrowserTab {
   match upset {
     // The stagger goes from none to 0.5 m.
     :slider => {
-      slider = css("input[aria-label=Stagger]")
-      tab.point_at(slider, 8.0, 11.0)
+      end = on_slider(tab, "Stagger", 0.0)
+      point(tab, end.plus(8.0, 0.0))
       tab.pointer_down()
       tab.focus(css("#join-1-13"))
-      tab.point_at(slider, 50.0, 11.0)
+      point(tab, end.plus(50.0, 0.0))
       tab.pointer_up()
     }
 
@@ -336,7 +291,7 @@ test "no key that's pressed with Alt, Ctrl or Meta changes the bench" {
   }
 
   tab.press_in(css("#join-0-1"), "shift+right")
-  expect first_cord(tab) == ["1.0 m", "5.0 m"]
+  expect joins_of(tab, 1) == "1.0 5.0"
 }
 
 fn is_told_to_keep(tab: BrowserTab, place: Str) -> Bool {
@@ -368,12 +323,12 @@ test "Delete and Backspace remove a join, which is saved, and the keys go on wit
   tab = spare_join_at_little_brook()
   tab.reload()
   tab.press_in(css("#join-0-10"), key)
-  expect first_cord(tab) == ["0.5 m", "5.0 m"] and tab.is_disabled("Undo")
+  expect joins_of(tab, 1) == "0.5 5.0" and tab.is_disabled("Undo")
   expect is_told_to_keep(tab, "5.0 m") and tab.is_focused(css("#join-0-10"))
   tab.press_in(css("#join-0-1"), key)
-  expect first_cord(tab) == ["5.0 m"] and cost(tab) == "42" and tab.is_focused(css("#join-0-10"))
+  expect joins_of(tab, 1) == "5.0" and cost(tab) == "42" and tab.is_focused(css("#join-0-10"))
   tab.reload()
-  expect first_cord(tab) == ["5.0 m"]
+  expect joins_of(tab, 1) == "5.0"
 }
 
 test "a join that has to stay doesn't call the party back" {
@@ -400,9 +355,9 @@ test "a held key or a double click removes one join, though the next is spare to
     tab.key_up("delete")
   }
 
-  expect first_cord(tab) == ["2.5 m", "6.5 m"]
+  expect joins_of(tab, 1) == "2.5 6.5"
   tab.press("delete")
-  expect first_cord(tab) == ["6.5 m"]
+  expect joins_of(tab, 1) == "6.5"
 }
 
 test "a join that a run of presses added stays, once anything else has changed the rope" {
@@ -410,12 +365,12 @@ test "a join that a run of presses added stays, once anything else has changed t
   tab = open_game()
   slide(tab, "Stagger", 3)
   tab.press_in(css("#join-0-13"), "right")
-  expect first_cord(tab) == ["0.5 m", "7.0 m"]
+  expect joins_of(tab, 1) == "0.5 7.0"
   cross(tab)
   slide(tab, "Twist", 30)
   tab.click(each(bring_back, "Undo"))
   tab.press_in(css("#join-0-14"), "left")
-  expect first_cord(tab) == ["0.5 m", "6.5 m"]
+  expect joins_of(tab, 1) == "0.5 6.5"
 }
 
 test "the arrows work after a collapse that came while the pointer held a join" {
@@ -431,35 +386,22 @@ test "the arrows work after a collapse that came while the pointer held a join" 
   expect picked(tab) == "Cord 1: 1.5 m of overlap at 6.0 m"
 }
 
-fn joins_of_cord_1(tab: BrowserTab) -> List<Int> {
-  List.filled_by(20, mark => Int(mark)).filter(mark => tab.count(css("#join-0-{mark}")) == 1)
-}
-
-// This is on the first of three cords.
-fn drag_first_join(tab: BrowserTab, from: Int, to: Int) {
-  y = spot(tab, 0).1 * 38.0 / 26.0
-  tab.point_at(css(".handles"), spot(tab, from).0, y)
-  tab.pointer_down()
-  for mark in [from - 1, to] { tab.point_at(css(".handles"), spot(tab, mark).0, y) }
-  tab.pointer_up()
-}
-
 test "a renewed cord's joins can be moved, and switching it off restores the old cord" {
   set_time_limit(120s)
   tab = open_game()
   keep_standing(tab, 3)
   renew(tab, "floor", [1, 2, 3])
-  drag_first_join(tab, 14, 2)
-  expect joins_of_cord_1(tab) == [1, 14] and tab.is_visible("37.008 m of cord, at 2 m a bundle")
+  drag(tab, brook_of_3.spot(tab, 1, 7.0), brook_of_3.spot(tab, 1, 1.0))
+  expect joins_of(tab, 1) == "0.5 7.0" and tab.is_visible("37.008 m of cord, at 2 m a bundle")
   cross(tab)
   expect verdict(tab)[0] == "It held, on 19 bundles"
 
   renew(tab, "floor", [1])
-  expect joins_of_cord_1(tab) == [13] and tab.texts(css("#cord-0"))[0].starts_with("a year old")
+  expect joins_of(tab, 1) == "6.5" and tab.texts(css("#cord-0"))[0].starts_with("a year old")
   tab.click("Undo")
-  expect joins_of_cord_1(tab) == [1, 14] and cost(tab) == "19"
+  expect joins_of(tab, 1) == "0.5 7.0" and cost(tab) == "19"
   renew(tab, "floor", [1, 1])
-  expect joins_of_cord_1(tab) == [13] and cost(tab) == "18"
+  expect joins_of(tab, 1) == "6.5" and cost(tab) == "18"
 }
 
 test "nothing changes a kept cord's join, and each try says why" {
@@ -472,7 +414,11 @@ test "nothing changes a kept cord's join, and each try says why" {
     tab.click(css("#join-0-13"))
     expect tab.count(css(".toast")) == 0
     match way {
-      "drag" => drag_first_join(tab, 14, 2)
+      "drag" => {
+        start_drag(tab, brook_of_3.spot(tab, 1, 7.0), brook_of_3.spot(tab, 1, 6.5))
+        point(tab, brook_of_3.spot(tab, 1, 1.0))
+        tab.pointer_up()
+      }
       "hold" => {
         tab.key_down("right")
         tab.key_repeat("right")
@@ -483,7 +429,7 @@ test "nothing changes a kept cord's join, and each try says why" {
     }
 
     expect picked(tab) == "Cord 1: 1.5 m of overlap at 6.5 m" and tab.is_disabled("Undo")
-    expect joins_of_cord_1(tab) == [13] and tab.count(css(".toast")) == 1
+    expect joins_of(tab, 1) == "6.5" and tab.count(css(".toast")) == 1
     expect tab.has_text(css(".toast"), "Cord 1 is kept from last year, so its joins can't change.")
     tab.click("Dismiss")
   }
@@ -496,11 +442,11 @@ test "a run of presses ends with its year, and so keeps a join that it added the
   renew(tab, "floor", [1])
   tab.focus(css("#join-0-13"))
   for _ in 0..10 { tab.press("left") }
-  expect joins_of_cord_1(tab) == [3, 16]
+  expect joins_of(tab, 1) == "1.5 8.0"
   pass_year(tab)
   renew(tab, "floor", [1])
   tab.press_in(css("#join-0-3"), "right")
-  expect joins_of_cord_1(tab) == [4, 16]
+  expect joins_of(tab, 1) == "2.0 8.0"
 }
 
 fn go_back_to(tab: BrowserTab, target: Str) {
@@ -524,7 +470,7 @@ test "by the keys alone, Add a join fills the longest stretch each time, until n
   expect metres_used(tab) == "87.380" and cost(tab) == "44"
   go_back_to(tab, "Add a join")
   tab.press("space")
-  expect is_told_no_room(tab, "8.5 m") and first_cord(tab) == ["0.5 m", "2.5 m", "4.5 m", "6.5 m"]
+  expect is_told_no_room(tab, "8.5 m") and joins_of(tab, 1) == "0.5 2.5 4.5 6.5"
   undo = css("[aria-label=Undo]")
   go_back_to(tab, undo)
   for _ in 0..3 { tab.press("enter") }
@@ -568,11 +514,11 @@ test "at a cord's far end, Down takes back Up, and the join that it covered come
   tab = open_game()
   tab.press_in(css("#join-0-13"), "left")
   double_click(tab, brook.spot(tab, 1, 8.5))
-  expect first_cord(tab) == ["6.0 m", "8.0 m"] and metres_used(tab) == "84.296"
+  expect joins_of(tab, 1) == "6.0 8.0" and metres_used(tab) == "84.296"
   tab.press("up")
   expect picked(tab) == "Cord 1: 2.0 m of overlap at 7.5 m"
   tab.press("down")
-  expect first_cord(tab) == ["6.0 m", "8.0 m"] and metres_used(tab) == "84.296"
+  expect joins_of(tab, 1) == "6.0 8.0" and metres_used(tab) == "84.296"
   expect picked(tab) == "Cord 1: 1.5 m of overlap at 8.0 m"
 }
 
@@ -592,9 +538,11 @@ test "at a cord's far end, each press is taken back in turn, by the buttons or t
   }
 
   tab.focus(css("#join-0-16"))
-  for (key, from) in [("up", "7.5"), ("left", "7.0"), ("right", "7.5"), ("down", "8.0")] {
+  for (key, last) in [
+    ("up", "7.5+2.0"), ("left", "7.0+2.0"), ("right", "7.5+2.0"), ("down", "8.0"),
+  ] {
     tab.press(key)
-    expect joins_of(tab, 1) == "2.5 {from}"
+    expect joins_of(tab, 1) == "2.5 {last}"
   }
 }
 
@@ -638,10 +586,8 @@ test "a drag ends a run of presses, even if it leaves the same rope" {
   for _ in 0..12 { tab.press("left") }
 
   // The dragged join takes the other's place, and a new one takes its own.
-  drag_by(tab, 20, "#join-0-1", 13)
-  expect first_cord(tab) == ["0.5 m", "7.0 m"]
-    and picked(tab) == "Cord 1: 1.5 m of overlap at 7.0 m"
+  drag(tab, brook.spot(tab, 1, 1.0), brook.spot(tab, 1, 7.5))
+  expect joins_of(tab, 1) == "0.5 7.0" and picked(tab) == "Cord 1: 1.5 m of overlap at 7.0 m"
   tab.press("left")
-  expect first_cord(tab) == ["0.5 m", "6.5 m"]
-    and picked(tab) == "Cord 1: 1.5 m of overlap at 6.5 m"
+  expect joins_of(tab, 1) == "0.5 6.5" and picked(tab) == "Cord 1: 1.5 m of overlap at 6.5 m"
 }

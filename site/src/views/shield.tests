@@ -3,6 +3,7 @@ import ../helpers {
   cost, cross, everything, give_something_to_lose, keep_standing, open_game, save_text, slide,
   verdict, write_save,
 }
+import ../bench_helpers { click, double_click, in_window, tap }
 
 with test_tabs
 
@@ -21,41 +22,26 @@ test "a double click on the replay's Close only closes it, and a later click wor
 
   // This is on the very same spot.
   wait(1s)
-  under = tab.bounding_box(slider)
-  tab.point_at(
-    slider,
-    close.x + close.width / 2.0 - under.x,
-    close.y + close.height / 2.0 - under.y,
-  )
-  tab.pointer_down()
-  tab.pointer_up()
+  (x, y) = middle(close)
+  click(tab, in_window(tab, slider, x, y))
   expect tab.value(slider) == amount
 }
 
-// Presses a point of the window, which is in the target or on its backdrop.
-fn press(tab: BrowserTab, target: Str, at: (F64, F64), is_finger: Bool) {
-  box = tab.bounding_box(target)
-  if is_finger {
-    tab.finger_down(target, at.0 - box.x, at.1 - box.y)
-    tab.finger_up()
-  } else {
-    tab.point_at(target, at.0 - box.x, at.1 - box.y)
-    tab.pointer_down()
-    tab.pointer_up()
-  }
+// These two are at a point of the window, which is in the dialog or on its backdrop.
+fn press_once(tab: BrowserTab, at: (F64, F64), is_finger: Bool) {
+  position = in_window(tab, css("dialog"), at.0, at.1)
+  if is_finger { tap(tab, position) } else { click(tab, position) }
 }
 
 // A finger's second tap is slower than a click, and a little off.
 fn press_twice(tab: BrowserTab, at: (F64, F64), is_finger: Bool) {
-  dialog = css("dialog")
+  position = in_window(tab, css("dialog"), at.0, at.1)
   if is_finger {
-    press(tab, dialog, at, true)
+    tap(tab, position)
     wait(400ms)
-    press(tab, css(".game"), (at.0 - 12.0, at.1 + 5.0), true)
+    tap(tab, in_window(tab, css(".game"), at.0 - 12.0, at.1 + 5.0))
   } else {
-    box = tab.bounding_box(dialog)
-    tab.point_at(dialog, at.0 - box.x, at.1 - box.y)
-    tab.double_click(dialog)
+    double_click(tab, position)
   }
 
   wait(1s)
@@ -84,11 +70,7 @@ test "a double click or tap on any button that closes a dialog does just what on
       tab.click(opener)
       wait(1s)
       at = middle(tab.bounding_box(button))
-      if is_double {
-        press_twice(tab, at, is_finger)
-      } else {
-        press(tab, css("dialog"), at, is_finger)
-      }
+      if is_double { press_twice(tab, at, is_finger) } else { press_once(tab, at, is_finger) }
 
       wait(1s)
       expect tab.count(css("dialog")) == 0

@@ -1,8 +1,8 @@
 import test_tabs { BrowserTab, css, open_blank_tab, wait }
 import ../helpers {
-  color, cross, keep_standing, open_game, open_year_3_at_the_falls, pixel, renew, slack_marks,
-  slide,
+  color, cross, keep_standing, open_game, open_year_3_at_the_falls, pixel, renew, slide,
 }
+import ../bench_helpers { drawn_slack }
 
 with test_tabs
 
@@ -152,13 +152,13 @@ test "an old break is slack on the bench and in the replay, and isn't counted ag
   set_time_limit(180s)
   tab = open_game()
   open_year_3_at_the_falls(tab)
-  expect slack_marks(tab, 79.0, [11, 12, 20, 21]) == [12, 20]
+  expect drawn_slack(tab, [11, 12, 20, 21]) == [12, 20]
   expect tab.texts(css(".legend li")).last() == "Slack"
   cross(tab)
   expect tab.is_visible("Handrail strand 1b snapped first, at 10.0 m. 1 break in all.")
   tab.click("Next year")
   renew(tab, "floor", [3])
-  expect slack_marks(tab, 79.0, [12, 20]).is_empty()
+  expect drawn_slack(tab, [12, 20]).is_empty()
 
   cross(tab)
   expect tab.is_visible("The handrail cable parted at 11.0 m")

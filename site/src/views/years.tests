@@ -1,8 +1,9 @@
 import test_tabs { BrowserTab, css }
 import ../helpers {
   bring_back, cost, cross, keep_standing, open_game, open_year_3_at_the_falls, pass_year, renew,
-  slack_marks, slide, verdict, write_save, years,
+  slide, verdict, write_save, years,
 }
+import ../bench_helpers { drawn_slack }
 
 with test_tabs
 
@@ -29,7 +30,7 @@ test "a year's choices outlast a visit, a reload and going on, and earlier years
   expect years(tab) == "93 0 0 21 – – – 114" and renewed(tab) == ["Cord 3 new"]
   expect tab.is_disabled("Undo")
   tab.click("Back a year")
-  expect years(tab) == "93 0 0 – – – – 93" and slack_marks(tab, 79.0, [12, 20]) == [12, 20]
+  expect years(tab) == "93 0 0 – – – – 93" and drawn_slack(tab, [12, 20]) == [12, 20]
   tab.click("Handrail")
   expect not tab.is_visible("Slack")
 
