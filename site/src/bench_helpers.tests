@@ -1,7 +1,7 @@
 // Places on the bench and the sliders, what a mouse or a finger does there, and what the bench
 // shows.
 import test_tabs { BrowserTab, css, wait }
-import ./helpers { color }
+import ./helpers { color, open_phone, slide }
 
 // A point of an element, in pixels from its corner.
 pub data Position { target: Text, x: F64, y: F64 }
@@ -148,3 +148,23 @@ pub fn drawn_slack(tab: BrowserTab, marks: [Int]) -> List<Int> {
     }))
   })
 }
+
+pub const river = Shown { span: 56, cords: 9 }
+
+pub fn great_river_on_a_phone() -> BrowserTab {
+  tab = open_phone(390, 844)
+  tab.click("Great River")
+  for (name, amount) in [("Cords", 9), ("Twist", 22), ("Stagger", 2)] { slide(tab, name, amount) }
+  tab
+}
+
+// How far one swipe scrolls depends on how busy the machine is, so these go to the bench's end.
+pub fn swipe_along(tab: BrowserTab) {
+  for metres in [7.5, 19.0, 25.5] {
+    at = river.spot(tab, 4, metres)
+    swipe(tab, at, at.plus(-240.0, 0.0))
+  }
+}
+
+// The bench is 760 pixels wide, and ends 8 from the edge of the screen.
+pub const far_end = 390.0 - 8.0 - 760.0

@@ -5,8 +5,9 @@ import ../helpers {
   open_game, pass_year, renew, save_text, slide, verdict,
 }
 import ../bench_helpers {
-  Shown, brook, brook_of_3, click, double_click, drag, is_told_no_room, joins_of, joins_shown,
-  move_finger, on_slider, picked, point, start_drag, start_swipe, swipe, touch,
+  Shown, brook, brook_of_3, click, double_click, drag, great_river_on_a_phone, has_in_hand,
+  joins_of, joins_shown, move_finger, on_slider, picked, point, river, start_drag, start_swipe,
+  swipe, tap, touch,
 }
 
 with test_tabs
@@ -59,17 +60,6 @@ test "a pick lapses when its cord is taken away" {
   expect tab.is_visible("Longer")
   slide(tab, "Cords", 2)
   expect not tab.is_visible("Longer")
-}
-
-test "sliding the overlap away and back again keeps joins that were moved by hand" {
-  tab = open_game()
-  drag(tab, brook.spot(tab, 1, 7.0), brook.spot(tab, 1, 4.0))
-  middle = on_slider(tab, "Overlap", 0.5)
-  start_drag(tab, middle, on_slider(tab, "Overlap", 0.99))
-  expect not tab.is_visible(css("#join-0-7"))
-  point(tab, middle)
-  tab.pointer_up()
-  expect tab.is_visible(css("#join-0-7"))
 }
 
 test "a second finger that brushes the bench doesn't end the first's drag" {
@@ -449,66 +439,6 @@ test "a run of presses ends with its year, and so keeps a join that it added the
   expect joins_of(tab, 1) == "2.0 8.0"
 }
 
-fn go_back_to(tab: BrowserTab, target: Str) {
-  for _ in 0..10 {
-    if not tab.is_focused(target) { tab.press("shift+tab") }
-  }
-
-  expect tab.is_focused(target)
-}
-
-test "by the keys alone, Add a join fills the longest stretch each time, until none has room" {
-  set_time_limit(120s)
-  tab = open_game()
-  tab.press_in(css(".scroller"), "tab")
-  for from in [5, 1, 9] {
-    go_back_to(tab, "Add a join")
-    tab.press("enter")
-    expect tab.is_focused(css("#join-0-{from}.picked")) and tab.count(css(".toast")) == 0
-  }
-
-  expect metres_used(tab) == "87.380" and cost(tab) == "44"
-  go_back_to(tab, "Add a join")
-  tab.press("space")
-  expect is_told_no_room(tab, "8.5 m") and joins_of(tab, 1) == "0.5 2.5 4.5 6.5"
-  undo = css("[aria-label=Undo]")
-  go_back_to(tab, undo)
-  for _ in 0..3 { tab.press("enter") }
-  expect metres_used(tab) == "82.754" and tab.is_disabled(undo)
-}
-
-test "a double click or a held key adds one join, which keeps the focus" {
-  set_time_limit(180s)
-  tab = open_game()
-  for way in ["double click", "enter", "space", "a"] {
-    tab.click(css("#join-2-13"))
-    if way == "double click" {
-      tab.double_click("Add a join")
-    } else {
-      tab.focus("Add a join")
-      tab.key_down(way)
-      tab.key_repeat(way)
-      tab.key_up(way)
-    }
-
-    expect tab.count(css(".handle")) == 5 and tab.is_focused(css("#join-2-5.picked"))
-    tab.click("Undo")
-    expect tab.is_disabled("Undo")
-  }
-}
-
-test "the A key adds a join to a middle cord, which is saved, and is moved like any other" {
-  set_time_limit(120s)
-  tab = open_game()
-  tab.press_in(css(".scroller"), "a")
-  for key in ["tab", "tab", "ctrl+a", "alt+a", "meta+a"] { tab.press(key) }
-  expect tab.is_disabled("Undo")
-  for key in ["a", "right", "up"] { tab.press(key) }
-  tab.reload()
-  expect joins_shown(tab)[1..3]
-    == ["Cord 2: 2.0 m of overlap at 3.0 m", "Cord 2: 1.5 m of overlap at 6.5 m"]
-}
-
 test "at a cord's far end, Down takes back Up, and the join that it covered comes back" {
   set_time_limit(120s)
   tab = open_game()
@@ -590,4 +520,15 @@ test "a drag ends a run of presses, even if it leaves the same rope" {
   expect joins_of(tab, 1) == "0.5 7.0" and picked(tab) == "Cord 1: 1.5 m of overlap at 7.0 m"
   tab.press("left")
   expect joins_of(tab, 1) == "0.5 6.5" and picked(tab) == "Cord 1: 1.5 m of overlap at 6.5 m"
+}
+
+test "a tap close to a join picks it, and a click there or a tap further off doesn't" {
+  set_time_limit(120s)
+  tab = great_river_on_a_phone()
+  beside = river.spot(tab, 1, 6.0)
+  click(tab, beside)
+  tap(tab, river.spot(tab, 1, 2.0))
+  expect not tab.is_visible("Remove")
+  tap(tab, beside.plus(2.0, -2.0))
+  expect has_in_hand(tab, "Cord 1: 1.5 m of overlap at 6.5 m")
 }

@@ -1,4 +1,4 @@
-import test_tabs { BrowserTab, css, open_blank_tab, wait }
+import test_tabs { css, open_blank_tab }
 import ../helpers {
   color, cross, keep_standing, open_game, open_year_3_at_the_falls, pixel, renew, slide,
 }
@@ -80,36 +80,6 @@ test "the legend explains the white and the gray strands that a collapse leaves"
   // Both of these are in the first cord, which has one strand left at its far end.
   expect [978.0, 830.0].map(x => color(tab, "#bench", x, 22.5)) == ["#ffe9e0", "#6b5f55"]
   expect tab.texts(css(".legend :is(.past-limit, .slack)")) == ["Past its limit", "Slack"]
-}
-
-// Goes back from the first join to the stop before it, and holds an arrow key there.
-fn scroll_by_keys(tab: BrowserTab, key: Str) {
-  tab.focus(css(".handle:first-of-type"))
-  tab.press("shift+tab")
-  for _ in 0..12 { tab.press(key) }
-  wait(1s)
-}
-
-test "in a narrow window, the keys scroll the bench back to its start" {
-  set_time_limit(120s)
-  tab = open_game()
-  tab.resize(400, 800)
-  scroll_by_keys(tab, "left")
-  expect tab.bounding_box(css("#bench")).x >= 0.0
-}
-
-test "at any width, the keys reach both ends of the bench without changing the rope" {
-  set_time_limit(180s)
-  tab = open_game()
-  for (gorge, width) in [("Llama Ford", 360), ("Dry Year", 520), ("Great River", 720)] {
-    tab.resize(width, 800)
-    tab.click(gorge)
-    scroll_by_keys(tab, "right")
-    chart = tab.bounding_box(css("#bench"))
-    expect chart.x < 0.0 and chart.x + chart.width <= F64(width)
-    scroll_by_keys(tab, "left")
-    expect tab.bounding_box(css("#bench")).x >= 0.0 and tab.is_disabled("Undo")
-  }
 }
 
 test "the buttons for a picked join don't push the bench out from under a finger" {

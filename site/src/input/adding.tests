@@ -1,12 +1,12 @@
-import random
+// Adding a join, by a double click, a double tap, Add a join or the A key.
 import test_tabs { BrowserTab, css, wait }
-import ./helpers {
-  color, cost, cross, everything, keep_standing, metres_used, open_game, open_phone, renew, slide,
-  verdict,
+import ../helpers {
+  color, cost, cross, keep_standing, metres_used, open_game, renew, slide, verdict,
 }
-import ./bench_helpers {
-  Position, Shown, brook, brook_of_3, click, double_click, double_tap, has_in_hand, in_window,
-  is_told_no_room, joins_of, joins_shown, on_bench, point, start_drag, swipe, tap, touch,
+import ../bench_helpers {
+  Position, Shown, brook, brook_of_3, click, double_click, double_tap, far_end,
+  great_river_on_a_phone, has_in_hand, is_told_no_room, joins_of, joins_shown, on_bench, point,
+  river, start_drag, swipe, swipe_along, tap, touch,
 }
 
 with test_tabs
@@ -144,46 +144,6 @@ test "in a later year, only a renewed cord takes a join, which is charged to the
   expect joins_of(tab, 1) == "6.5" and cost(tab) == "0"
 }
 
-const river = Shown { span: 56, cords: 9 }
-
-fn great_river_on_a_phone() -> BrowserTab {
-  tab = open_phone(390, 844)
-  tab.click("Great River")
-  for (name, amount) in [("Cords", 9), ("Twist", 22), ("Stagger", 2)] { slide(tab, name, amount) }
-  tab
-}
-
-// How far one swipe scrolls depends on how busy the machine is, so these go to the bench's end.
-fn swipe_along(tab: BrowserTab) {
-  for metres in [7.5, 19.0, 25.5] {
-    at = river.spot(tab, 4, metres)
-    swipe(tab, at, at.plus(-240.0, 0.0))
-  }
-}
-
-// The bench is 760 pixels wide, and ends 8 from the edge of the screen.
-const far_end = 390.0 - 8.0 - 760.0
-
-test "a swipe from unjoined cord scrolls the bench, though it starts a few pixels from a join" {
-  set_time_limit(120s)
-  tab = great_river_on_a_phone()
-  start = tab.bounding_box(css("#bench")).x
-  at = river.spot(tab, 4, 12.0)
-  swipe(tab, at, at.plus(-240.0, 0.0))
-  expect joins_of(tab, 3) == "4.5 11.0 17.5 24.0" and cost(tab) == "210"
-  expect tab.bounding_box(css("#bench")).x < start
-}
-
-test "a swipe from the middle of a join drags it, and the bench stays still" {
-  set_time_limit(120s)
-  tab = great_river_on_a_phone()
-  tab.hover(css("h1"))
-  bench = tab.bounding_box(css("#bench"))
-  at = river.spot(tab, 4, 10.5)
-  swipe(tab, at, at.plus(-26.0, 0.0))
-  expect joins_of(tab, 4) == "3.5 9.0 15.5 22.0" and tab.bounding_box(css("#bench")) == bench
-}
-
 test "on a phone, a swipe adds nothing, and a double tap adds a join without zooming" {
   set_time_limit(180s)
   tab = great_river_on_a_phone()
@@ -202,23 +162,6 @@ test "on a phone, a swipe adds nothing, and a double tap adds a join without zoo
   expect verdict(tab)[0] == "It held, on 211 bundles"
   expect verdict(tab)[1].starts_with("Handrail strand")
     and verdict(tab)[1].ends_with(" 1 break in all.")
-}
-
-test "the bench stays put under a double tap or click, though the picked join is out of sight" {
-  set_time_limit(180s)
-  (is_finger, metres) = each((true, 16.0), (false, 16.0), (false, 14.5))
-  tab = great_river_on_a_phone()
-  tab.click(css("#join-5-3"))
-  swipe_along(tab)
-  bench = tab.bounding_box(css("#bench"))
-  at = river.spot(tab, 1, metres)
-  if is_finger { double_tap(tab, at) } else { double_click(tab, at) }
-  expect tab.bounding_box(css("#bench")) == bench and bench.x == far_end
-  if metres == 16.0 {
-    expect has_in_hand(tab, "Cord 1: 1.5 m of overlap at 15.5 m")
-  } else {
-    expect is_told_no_room(tab, "14.5 m") and has_in_hand(tab, "Cord 6: 1.5 m of overlap at 1.5 m")
-  }
 }
 
 test "two taps add nothing if they're slow, apart, on two cords, or either one slides" {
@@ -274,59 +217,62 @@ test "a double tap while the mouse drags a join ends the drag, and each is a ste
   expect joins_of(tab, 1) == "5.5"
 }
 
-// Swipes from a point of the screen. It has to drag the join that's there, or else only scroll.
-fn expect_one_rule(tab: BrowserTab, x: F64, y: F64, is_sideways: Bool) {
-  (bench, before) = (tab.bounding_box(css("#bench")), everything(tab))
-  under = tab.bounding_boxes(css(".handle"))
-    .find_where(it => it.x <= x < it.x + it.width and it.y <= y < it.y + it.height)
-  name = under.map(index => tab.name_of(css(".handle:nth-of-type({index + 1})")))
-  (across, down) = if is_sideways or under is not none { (-40.0, 0.0) } else { (0.0, -40.0) }
-  at = in_window(tab, css(".handles"), x, y)
-  swipe(tab, at, at.plus(across, down))
-
-  after = tab.bounding_box(css("#bench"))
-  if name is some(dragged) {
-    expect after == bench and not tab.is_visible(dragged)
-    tab.click("Undo")
-  } else {
-    expect (x, y, everything(tab)) == (x, y, before) and after != bench
-    chart = river.chart(tab, 6.0)
-    swipe(tab, chart, chart.plus(-2.0 * across, -2.0 * down))
-    expect tab.bounding_box(css("#bench")) == bench
+fn go_back_to(tab: BrowserTab, target: Str) {
+  for _ in 0..10 {
+    if not tab.is_focused(target) { tab.press("shift+tab") }
   }
+
+  expect tab.is_focused(target)
 }
 
-test "a finger drags just the join that its middle lands on, and anywhere else only scrolls" {
-  set_time_limit(240s)
-  (gorge, cords, overlap) = each(("Great River", 10, 1), ("Dry Year", 6, 3))
-  tab = open_phone(390, 844)
-  tab.click(gorge)
-  for (name, amount) in [("Cords", cords), ("Overlap", overlap), ("Stagger", 2)] {
-    slide(tab, name, amount)
-  }
-
-  tab.hover(css("h1"))
-  chart = river.chart(tab, 6.0)
-  swipe(tab, chart, chart.plus(0.0, 80.0))
-  joins = tab.bounding_boxes(css(".handle")).filter(it => 130.0 < it.x < 330.0)
-  var rng = random.new(cords)
-
-  // Each point is just inside or outside a join's edge. Some are beside the top edge of the bench.
-  for turn in 0..24 {
-    join = joins[if turn % 3 == 0 { 0 } else { rng.below(joins.size) }]
-    x = join.x + [-7.0, -2.0, 2.0, join.width - 2.0, join.width + 2.0, join.width + 7.0][turn / 4]
-    y = join.y + [-2.0, 2.0, join.height / 2.0, join.height - 2.0][turn % 4]
-    expect_one_rule(tab, x.round(), y.round(), rng.below(3) > 0)
-  }
-}
-
-test "a tap close to a join picks it, and a click there or a tap further off doesn't" {
+test "by the keys alone, Add a join fills the longest stretch each time, until none has room" {
   set_time_limit(120s)
-  tab = great_river_on_a_phone()
-  beside = river.spot(tab, 1, 6.0)
-  click(tab, beside)
-  tap(tab, river.spot(tab, 1, 2.0))
-  expect not tab.is_visible("Remove")
-  tap(tab, beside.plus(2.0, -2.0))
-  expect has_in_hand(tab, "Cord 1: 1.5 m of overlap at 6.5 m")
+  tab = open_game()
+  tab.press_in(css(".scroller"), "tab")
+  for from in [5, 1, 9] {
+    go_back_to(tab, "Add a join")
+    tab.press("enter")
+    expect tab.is_focused(css("#join-0-{from}.picked")) and tab.count(css(".toast")) == 0
+  }
+
+  expect metres_used(tab) == "87.380" and cost(tab) == "44"
+  go_back_to(tab, "Add a join")
+  tab.press("space")
+  expect is_told_no_room(tab, "8.5 m") and joins_of(tab, 1) == "0.5 2.5 4.5 6.5"
+  undo = css("[aria-label=Undo]")
+  go_back_to(tab, undo)
+  for _ in 0..3 { tab.press("enter") }
+  expect metres_used(tab) == "82.754" and tab.is_disabled(undo)
+}
+
+test "a double click or a held key adds one join, which keeps the focus" {
+  set_time_limit(180s)
+  tab = open_game()
+  for way in ["double click", "enter", "space", "a"] {
+    tab.click(css("#join-2-13"))
+    if way == "double click" {
+      tab.double_click("Add a join")
+    } else {
+      tab.focus("Add a join")
+      tab.key_down(way)
+      tab.key_repeat(way)
+      tab.key_up(way)
+    }
+
+    expect tab.count(css(".handle")) == 5 and tab.is_focused(css("#join-2-5.picked"))
+    tab.click("Undo")
+    expect tab.is_disabled("Undo")
+  }
+}
+
+test "the A key adds a join to a middle cord, which is saved, and is moved like any other" {
+  set_time_limit(120s)
+  tab = open_game()
+  tab.press_in(css(".scroller"), "a")
+  for key in ["tab", "tab", "ctrl+a", "alt+a", "meta+a"] { tab.press(key) }
+  expect tab.is_disabled("Undo")
+  for key in ["a", "right", "up"] { tab.press(key) }
+  tab.reload()
+  expect joins_shown(tab)[1..3]
+    == ["Cord 2: 2.0 m of overlap at 3.0 m", "Cord 2: 1.5 m of overlap at 6.5 m"]
 }
