@@ -1,43 +1,7 @@
 import test_tabs { css, role, wait }
-import ./helpers { open_game, save_text, slide, write_save }
+import ./helpers { open_game, slide, write_save }
 
 with test_tabs
-
-test "the ledger accounts for all of the first design" {
-  tab = open_game()
-
-  // There are 7 cords of 20 marks and 7 joins of 3, at 514 mm a mark.
-  expect tab.texts(css(".cost")) == ["42 of the village's 48 bundles"]
-  tab.click("82.754 m of cord, at 2 m a bundle")
-  expect tab.texts(css(".ledger dd")) == ["70.000 m", "1.960 m", "10.794 m", "1.246 m"]
-}
-
-test "each gorge keeps its own design, through a reload" {
-  tab = open_game()
-  slide(tab, "Twist", 12)
-  tab.click("Llama Ford")
-  expect tab.texts(css(".story b")) == ["13.0 m across. 2 people and 2 llamas, 270 kg."]
-  expect tab.value("Twist") == "26"
-  slide(tab, "Twist", 39)
-  tab.reload()
-  tab.click("Little Brook")
-  expect tab.value("Twist") == "12"
-  tab.click("Llama Ford")
-  expect tab.value("Twist") == "39"
-}
-
-test "a saved design that's impossible, or is for another span, is set aside" {
-  tab = open_game()
-  slide(tab, "Twist", 12)
-  saved = save_text(tab) else panic("nothing was saved")
-  write_save(tab, saved.replace(`"from":13`, `"from":1`))
-  tab.reload()
-  expect tab.value("Twist") == "26"
-
-  write_save(tab, saved.replace("Little Brook", "Llama Ford"))
-  tab.click("Llama Ford")
-  expect tab.value("Twist") == "26"
-}
 
 test "the help opens and closes" {
   tab = open_game()

@@ -1,7 +1,7 @@
 // Places on the bench and the sliders, what a mouse or a finger does there, and what the bench
 // shows.
 import test_tabs { BrowserTab, css, wait }
-import ./helpers { color, open_phone, slide }
+import ./helpers { color, cost, open_game, open_phone, slide }
 
 // A point of an element, in pixels from its corner.
 pub data Position { target: Text, x: F64, y: F64 }
@@ -168,3 +168,21 @@ pub fn swipe_along(tab: BrowserTab) {
 
 // The bench is 760 pixels wide, and ends 8 from the edge of the screen.
 pub const far_end = 390.0 - 8.0 - 760.0
+
+pub fn spare_join_at_the_falls() -> BrowserTab {
+  tab = open_game()
+  tab.click("The Falls")
+  falls = Shown { span: 32, cords: 4 }
+  drag(tab, falls.spot(tab, 1, 13.5), falls.spot(tab, 1, 2.5))
+  expect joins_of(tab, 1) == "2.0 6.5 13.0" and cost(tab) == "70"
+  drag(tab, falls.spot(tab, 1, 13.5), falls.spot(tab, 1, 13.0))
+  tab
+}
+
+pub fn spare_join_at_little_brook() -> BrowserTab {
+  tab = open_game()
+  drag(tab, brook.spot(tab, 1, 7.0), brook.spot(tab, 1, 1.0))
+  expect joins_of(tab, 1) == "0.5 7.0"
+  drag(tab, brook.spot(tab, 1, 7.5), brook.spot(tab, 1, 5.5))
+  tab
+}

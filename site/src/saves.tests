@@ -323,3 +323,30 @@ test "nothing that a person clicks in an upkeep makes the page panic" {
   set_time_limit(240s)
   open_upkeep(drawn.six_years_at_the_brook()).run_random_steps(60)
 }
+
+test "each gorge keeps its own design, through a reload" {
+  tab = open_game()
+  slide(tab, "Twist", 12)
+  tab.click("Llama Ford")
+  expect tab.texts(css(".story b")) == ["13.0 m across. 2 people and 2 llamas, 270 kg."]
+  expect tab.value("Twist") == "26"
+  slide(tab, "Twist", 39)
+  tab.reload()
+  tab.click("Little Brook")
+  expect tab.value("Twist") == "12"
+  tab.click("Llama Ford")
+  expect tab.value("Twist") == "39"
+}
+
+test "a saved design that's impossible, or is for another span, is set aside" {
+  tab = open_game()
+  slide(tab, "Twist", 12)
+  text = save_text(tab) else panic("nothing was saved")
+  write_save(tab, text.replace(`"from":13`, `"from":1`))
+  tab.reload()
+  expect tab.value("Twist") == "26"
+
+  write_save(tab, text.replace("Little Brook", "Llama Ford"))
+  tab.click("Llama Ford")
+  expect tab.value("Twist") == "26"
+}

@@ -56,3 +56,12 @@ test "each gorge has its own best, and bringing it back calls the party back" {
   tab.click(bring_back)
   expect floor(tab) == ("3", "3") and tab.is_visible("Send them across")
 }
+
+test "the ledger accounts for all of the first design" {
+  tab = open_game()
+
+  // There are 7 cords of 20 marks and 7 joins of 3, at 514 mm a mark.
+  expect tab.texts(css(".cost")) == ["42 of the village's 48 bundles"]
+  tab.click("82.754 m of cord, at 2 m a bundle")
+  expect tab.texts(css(".ledger dd")) == ["70.000 m", "1.960 m", "10.794 m", "1.246 m"]
+}

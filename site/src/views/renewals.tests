@@ -2,6 +2,7 @@ import test_tabs { BrowserTab, css, wait }
 import ../helpers {
   bring_back, cost, cross, is_straw, keep_standing, open_game, pass_year, renew, verdict, years,
 }
+import ../bench_helpers { brook_of_3, drag, joins_of, picked, point, start_drag }
 
 with test_tabs
 
@@ -81,4 +82,53 @@ test "the sliders and Bring back are disabled in an upkeep, but not at another g
   expect tab.count(css(".slider input:disabled")) == 5 and tab.is_disabled(bring_back)
   tab.click("Llama Ford")
   expect tab.count(css(".slider input:enabled")) == 5 and years(tab) == "" and ages(tab).is_empty()
+}
+
+test "a renewed cord's joins can be moved, and switching it off restores the old cord" {
+  set_time_limit(120s)
+  tab = open_game()
+  keep_standing(tab, 3)
+  renew(tab, "floor", [1, 2, 3])
+  drag(tab, brook_of_3.spot(tab, 1, 7.0), brook_of_3.spot(tab, 1, 1.0))
+  expect joins_of(tab, 1) == "0.5 7.0" and tab.is_visible("37.008 m of cord, at 2 m a bundle")
+  cross(tab)
+  expect verdict(tab)[0] == "It held, on 19 bundles"
+
+  renew(tab, "floor", [1])
+  expect joins_of(tab, 1) == "6.5" and tab.texts(css("#cord-0"))[0].starts_with("a year old")
+  tab.click("Undo")
+  expect joins_of(tab, 1) == "0.5 7.0" and cost(tab) == "19"
+  renew(tab, "floor", [1, 1])
+  expect joins_of(tab, 1) == "6.5" and cost(tab) == "18"
+}
+
+test "nothing changes a kept cord's join, and each try says why" {
+  set_time_limit(180s)
+  tab = open_game()
+  keep_standing(tab, 3)
+  for way in [
+    "drag", "hold", "left", "up", "delete", "a", "Shorter", "Longer", "Remove", "Add a join",
+  ] {
+    tab.click(css("#join-0-13"))
+    expect tab.count(css(".toast")) == 0
+    match way {
+      "drag" => {
+        start_drag(tab, brook_of_3.spot(tab, 1, 7.0), brook_of_3.spot(tab, 1, 6.5))
+        point(tab, brook_of_3.spot(tab, 1, 1.0))
+        tab.pointer_up()
+      }
+      "hold" => {
+        tab.key_down("right")
+        tab.key_repeat("right")
+        tab.key_up("right")
+      }
+      "left" | "up" | "delete" | "a" => tab.press(way)
+      else => tab.click(way)
+    }
+
+    expect picked(tab) == "Cord 1: 1.5 m of overlap at 6.5 m" and tab.is_disabled("Undo")
+    expect joins_of(tab, 1) == "6.5" and tab.count(css(".toast")) == 1
+    expect tab.has_text(css(".toast"), "Cord 1 is kept from last year, so its joins can't change.")
+    tab.click("Dismiss")
+  }
 }
