@@ -1,5 +1,5 @@
 import test_tabs { BrowserTab, css }
-import ./helpers { open_game, slide }
+import ./helpers { cost, open_game, slide }
 import ./bench_helpers { brook, move_finger, on_slider, start_swipe }
 
 with test_tabs
@@ -47,4 +47,22 @@ test "a slider doesn't take back a join that's still being dragged" {
   slide(tab, each("Twist", "Sag"), 12)
   tab.finger_up()
   expect tab.is_visible(css("#join-0-9"))
+}
+
+test "a gorge's own tab leaves the cable and Undo, and a visit to another starts afresh" {
+  set_time_limit(120s)
+  tab = open_game()
+  slide(tab, "Cords", 3)
+  expect cost(tab) == "36"
+  tab.click("Handrail")
+  tab.click("Little Brook")
+  expect tab.is_visible("The handrail cable, opened out") and tab.is_enabled("Undo")
+  tab.click("Undo")
+  expect cost(tab) == "42" and tab.is_visible("The handrail cable, opened out")
+  expect tab.is_enabled("Redo")
+
+  tab.click("Llama Ford")
+  tab.click("Little Brook")
+  expect tab.is_visible("The floor cable, opened out") and tab.value("Cords") == "4"
+  expect tab.is_disabled("Undo") and tab.is_disabled("Redo")
 }

@@ -39,6 +39,18 @@ test "a finger drags a join" {
   expect picked(tab) == "Cord 1: 1.5 m of overlap at 4.5 m"
 }
 
+test "a touch that the browser cancels puts its join back, and saves nothing" {
+  set_time_limit(120s)
+  tab = open_game()
+  start_swipe(tab, brook.spot(tab, 1, 7.0), brook.spot(tab, 1, 0.5))
+  expect joins_of(tab, 1) == "0.5 7.0" and cost(tab) == "43"
+  tab.cancel_touch()
+  expect joins_of(tab, 1) == "6.5" and picked(tab) == "Cord 1: 1.5 m of overlap at 6.5 m"
+  expect cost(tab) == "42" and tab.is_disabled("Undo")
+  tab.reload()
+  expect joins_of(tab, 1) == "6.5"
+}
+
 test "a second finger that brushes the bench doesn't end the first's drag" {
   set_time_limit(120s)
   tab = open_game()

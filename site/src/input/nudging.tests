@@ -21,6 +21,27 @@ test "the keys stay with a join, even when another appears before it" {
   expect picked(tab) == "Cord 2: 1.0 m of overlap at 7.5 m"
 }
 
+test "Longer stops at 2.5 m, and each press that changed the join is one step to undo" {
+  set_time_limit(120s)
+  tab = open_game()
+  first = joins_shown(tab)
+  tab.click(css("#join-0-13"))
+  for _ in 0..2 { tab.click("Longer") }
+  expect joins_of(tab, 1) == "1.0+2.5 6.5+2.5" and metres_used(tab) == "86.352"
+  expect tab.is_disabled("Longer")
+  tab.press_in(css(".picked"), "up")
+  expect joins_of(tab, 1) == "1.0+2.5 6.5+2.5" and metres_used(tab) == "86.352"
+
+  tab.click("Undo")
+  expect joins_of(tab, 1) == "0.5+2.0 6.5+2.0"
+  tab.click("Undo")
+  expect joins_shown(tab) == first and tab.is_disabled("Undo")
+
+  tab.click(css("#join-1-13"))
+  tab.press("shift+a")
+  expect joins_of(tab, 2) == "2.5 6.5" and picked(tab) == "Cord 2: 1.5 m of overlap at 2.5 m"
+}
+
 test "the keys can take a join past another, and leave that one where it was" {
   set_time_limit(120s)
   tab = open_game()

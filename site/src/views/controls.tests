@@ -1,6 +1,6 @@
 import test_tabs { css }
-import ../helpers { cost, open_game, slide }
-import ../bench_helpers { brook, drag, on_slider, point, start_drag }
+import ../helpers { cost, metres_used, open_game, slide }
+import ../bench_helpers { brook, double_click, drag, joins_of, on_slider, point, start_drag }
 
 with test_tabs
 
@@ -28,4 +28,17 @@ test "sliding the overlap away and back again keeps joins that were moved by han
   point(tab, middle)
   tab.pointer_up()
   expect tab.is_visible(css("#join-0-7"))
+}
+
+test "lowering Cords forgets the joins of the cord that goes, and Undo brings them back" {
+  set_time_limit(120s)
+  tab = open_game()
+  double_click(tab, brook.spot(tab, 4, 3.0))
+  expect joins_of(tab, 4) == "2.5 6.5" and metres_used(tab) == "84.296"
+  slide(tab, "Cords", 3)
+  expect metres_used(tab) == "70.932"
+  slide(tab, "Cords", 4)
+  expect joins_of(tab, 4) == "6.5" and metres_used(tab) == "82.754"
+  for _ in 0..2 { tab.click("Undo") }
+  expect joins_of(tab, 4) == "2.5 6.5" and metres_used(tab) == "84.296"
 }

@@ -1,5 +1,5 @@
 import test_tabs { BrowserTab, css }
-import ../helpers { bring_back, cost, cross, open_game, slide, write_save }
+import ../helpers { bring_back, cost, cross, keep_standing, open_game, renew, slide, write_save }
 
 with test_tabs
 
@@ -64,4 +64,17 @@ test "the ledger accounts for all of the first design" {
   expect tab.texts(css(".cost")) == ["42 of the village's 48 bundles"]
   tab.click("82.754 m of cord, at 2 m a bundle")
   expect tab.texts(css(".ledger dd")) == ["70.000 m", "1.960 m", "10.794 m", "1.246 m"]
+}
+
+test "in a later year, the ledger accounts for just the renewed cords, and has no targets" {
+  set_time_limit(120s)
+  tab = open_game()
+  keep_standing(tab, 4)
+  renew(tab, "floor", [1, 2])
+  expect tab.texts(css(".cost")) == ["12 of this year's 19 bundles"]
+  tab.click("23.644 m of cord, at 2 m a bundle")
+  expect tab.texts(css(".ledger dt"))
+    == ["Across the gorge", "For the sag", "In overlaps", "Left in the last bundle"]
+  expect tab.texts(css(".ledger dd")) == ["20.000 m", "0.560 m", "3.084 m", "0.356 m"]
+  expect tab.texts(css(".targets li")) == ["Your best: 42"]
 }

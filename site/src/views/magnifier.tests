@@ -1,6 +1,7 @@
 import random
 import test_tabs { BoundingBox, BrowserTab, css, wait }
 import ../helpers { build_dry_year_collapse, color, cross, open_game, open_phone, slide }
+import ../bench_helpers { on_slider, swipe, tap }
 
 with test_tabs
 
@@ -59,6 +60,20 @@ test "the replay plays on, steps, stops at its end and starts over" {
   expect title(tab) == "Break 12 of 12, in the floor cable"
   tab.click("Play")
   expect title(tab) == "Break 1 of 12, in the floor cable"
+}
+
+test "a finger taps or drags the Break slider to any break, and pauses the replay" {
+  set_time_limit(120s)
+  tab = open_phone(390, 844)
+  cross(tab)
+  tab.tap("Magnify the break")
+  expect tab.texts(css(".transport .primary")) == ["Pause"]
+  tap(tab, on_slider(tab, "Break", 0.99))
+  expect title(tab) == "Break 12 of 12, in the floor cable"
+  expect tab.texts(css(".transport .primary")) == ["Play"]
+  swipe(tab, on_slider(tab, "Break", 0.98), on_slider(tab, "Break", 0.01))
+  expect title(tab) == "Break 1 of 12, in the floor cable"
+  expect tab.texts(css(".transport .primary")) == ["Play"]
 }
 
 // Steps through a replay, and gives the numbers of the breaks that it says began the collapse.

@@ -1,5 +1,7 @@
 import test_tabs { BrowserTab, css, wait }
-import ../helpers { build_dry_year_collapse, cost, cross, is_straw, open_game, slide, verdict }
+import ../helpers {
+  build_dry_year_collapse, cost, cross, is_straw, metres_used, open_game, slide, verdict,
+}
 
 with test_tabs
 
@@ -71,6 +73,17 @@ test "the warning and the refusal give a sag that the whole party will walk" {
   expect tab.texts(css(".forecast li")).last() == "No llama will cross a sag of over 12%."
   cross(tab)
   expect verdict(tab) == ["The llama won't go", "No llama will cross a sag of over 12%."]
+}
+
+test "a refusal leaves nothing to magnify, and nothing to keep standing" {
+  tab = open_game()
+  tab.click("Dry Year")
+  slide(tab, "Sag", 11)
+  why = "No elder will cross a sag of over 10%."
+  expect tab.texts(css(".forecast li")).last() == why
+  cross(tab)
+  expect verdict(tab) == ["The elder won't go", why]
+  expect tab.texts(css(".verdict button")) == ["Back to the rope"]
 }
 
 test "changing the rope or the gorge calls the party back" {
@@ -196,4 +209,22 @@ test "the six spare bundles are stacked on the cliff" {
   tab = open_game()
   wait(300ms)
   expect [57.0, 64.4].map(x => is_straw(tab, ".scene", x, 323.0)) == [true, false]
+}
+
+test "the advice gives this bridge's next target, whatever the best has earned" {
+  set_time_limit(120s)
+  tab = open_game()
+  slide(tab, "Cords", 3)
+  slide(tab, "Stagger", 3)
+  tab.click("Handrail")
+  slide(tab, "Cords", 2)
+  cross(tab)
+  expect verdict(tab)[0] == "It held, on 30 bundles"
+  expect verdict(tab)[2] == "That's the work of a master builder."
+
+  slide(tab, "Overlap", 4)
+  expect metres_used(tab) == "60.138"
+  cross(tab)
+  expect verdict(tab)[0] == "It held, on 31 bundles"
+  expect verdict(tab)[2] == "Do it on 30 for the third tassel." and tab.is_visible("Your best: 30")
 }
