@@ -1,26 +1,19 @@
 // One cable with its cords laid side by side, over a chart of its strength and its pull.
 import ../rules/bridge
 import ../rules/cable { Cable, Spot }
-import ../rules/cord { Join, Mark, Span }
+import ../rules/cord { Span }
 import ../rules/crossing { Crossing }
-import ../rules/design { CordId, Design, Role, Rope }
+import ../rules/design { CordId, Design, Role }
 import ../rules/forecast { Margin }
 import ../rules/gorges { Gorge }
 import ../rules/grass { Age, Force }
 import ../rules/section { cord_of, strands_per_cord }
 import ../rules/wear { Wear }
 import ./ink { Pen, Point, alarm, cream, faint, label, line }
+import ./layout {
+  chart_bottom, chart_top, height, lane_height, lane_y, left, mark_width, width, x_of,
+}
 import ./twine { Lane }
-
-pub const width = 1000.0
-pub const height = 280.0
-
-const left = 62.0
-const right = 984.0
-const cords_top = 4.0
-const cords_height = 180.0
-const chart_top = 194.0
-const chart_bottom = 258.0
 
 // The red, green and blue of a cord's three strands, when it's new and when it's six years old.
 const straws = [[240, 208, 131], [220, 178, 90], [197, 154, 72]]
@@ -69,45 +62,6 @@ pub fn Bench.loaded(crossing: Crossing, role: Role) -> Bench {
     is_loaded: true,
     gaps: events.filter(event => event.role == role).map(event => event.broken.spot),
   }
-}
-
-pub fn mark_width(span: Span) -> F64 { (right - left) / F64(span) }
-
-pub fn x_of(span: Span, mark: Int) -> F64 { left + F64(mark) * mark_width(span) }
-
-pub fn lane_height(cords: Int) -> F64 { min(cords_height / F64(cords), 56.0) }
-
-pub fn lane_y(cords: Int, cord: Int) -> F64 {
-  cords_top + cords_height / 2.0 + (F64(cord) - F64(cords - 1) / 2.0) * lane_height(cords)
-}
-
-// Half a metre of one cord.
-pub data Place { cord: Size, mark: Mark }
-
-// The place that's drawn at a point. There's none on the chart, the labels or the margins.
-pub fn place_at(span: Span, cords: Int, point: Point) -> Place? {
-  top = lane_y(cords, 0) - lane_height(cords) / 2.0
-  cord = try ((point.1 - top) / lane_height(cords)).floor().to_int()
-  mark = try ((point.0 - left) / mark_width(span)).floor().to_int()
-  if 0 <= cord < cords and 0 <= mark < span { Place { cord, mark } } else { none }
-}
-
-// The join that's drawn nearest to a point, and its cord, if that's within reach.
-pub fn join_near(rope: Rope, point: Point, reach: F64) -> (Size, Join)? {
-  count = rope.cords.size
-  var nearest: (Size, Join)? = none, least = reach
-  for index, cord in rope.cords {
-    down = max((point.1 - lane_y(count, index)).abs() - lane_height(count) / 2.0, 0.0)
-    for join in cord.joins {
-      across = point.0 - point.0.clamp(x_of(cord.span, join.from), x_of(cord.span, join.to()))
-      if across.hypot(down) < least {
-        least = across.hypot(down)
-        nearest = (index, join)
-      }
-    }
-  }
-
-  nearest
 }
 
 pub fn Bench.draw(self, pen: Pen) {

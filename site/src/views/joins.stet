@@ -2,38 +2,17 @@
 import browser
 import icons { Icon }
 import widgets/toasts
-import ../hands
-import ../paint/bench { Place }
-import ../paint/ink { Point }
+import ../input/aim
+import ../input/hands
+import ../input/taps
+import ../paint/layout
 import ../rules/cord { Join }
 import ../rules/nudges { Nudge }
-import ../taps
 import ../words
 import ../workshop
 
-fn mark_under(event: PointerEvent) -> F64 {
-  event.x * bench.width / event.width / bench.mark_width(workshop.gorge.span)
-}
-
-fn point_under(event: PointerEvent) -> Point {
-  (event.x * bench.width / event.width, event.y * bench.height / event.height)
-}
-
-fn place_under(event: PointerEvent) -> Place? {
-  bench.place_at(workshop.gorge.span, workshop.rope.cords.size, point_under(event))
-}
-
-// This goes by the middle of a touch, and not by the element that the browser gave it to.
-fn is_on_join(event: PointerEvent) -> Bool {
-  document.element_from_point(event.client_x, event.client_y)?.matches(".handle") else false
-}
-
-// A join can be much smaller than a finger, so a tap this close to one picks it.
-const near_pixels = 10.0
-
 fn pick_near(tap: PointerEvent) {
-  reach = near_pixels * bench.width / tap.width
-  (cord, join) = bench.join_near(workshop.rope, point_under(tap), reach) else return
+  (cord, join) = aim.join_beside(tap) else return
   hands.pick(cord, join)
   focus_in_place()
 }
@@ -45,12 +24,12 @@ pub view Handles() {
     role="presentation"
     on.pointerdown={
       if event.button != 0 { return }
-      taps.press(event, place_under(event))
-      if is_on_join(event) { hands.grab(event.id, mark_under(event)) }
+      taps.press(event, aim.place_under(event))
+      if aim.is_on_join(event) { hands.grab(event.id, aim.marks_across(event)) }
     }
     on.pointermove={
       taps.move(event)
-      hands.move(event.id, mark_under(event))
+      hands.move(event.id, aim.marks_across(event))
     }
     on.pointerup={
       if hands.is_held_by(event.id) { hands.let_go() }
@@ -61,7 +40,7 @@ pub view Handles() {
       if hands.is_held_by(event.id) { hands.cancel() }
     }
     on.click={
-      if event.touch and not is_on_join(event) { pick_near(event) }
+      if event.touch and not aim.is_on_join(event) { pick_near(event) }
       place = taps.double(event) else return
       hands.add(place.cord, place.mark)
       focus_in_place()
@@ -163,10 +142,10 @@ view Handle(cord: Size, join: Join) {
     class.picked={hands.picked is some(pick) and pick.cord == cord and pick.join == join}
     class.kept={workshop.is_fixed(workshop.role, cord)}
     aria-label={words.join(cord, join)}
-    style.left="{100.0 * bench.x_of(span, join.from) / bench.width}%"
-    style.width="{100.0 * F64(join.overlap) * bench.mark_width(span) / bench.width}%"
-    style.top="{100.0 * bench.lane_y(count, cord) / bench.height}%"
-    style.height="{92.0 * bench.lane_height(count) / bench.height}%"
+    style.left="{100.0 * layout.x_of(span, join.from) / layout.width}%"
+    style.width="{100.0 * F64(join.overlap) * layout.mark_width(span) / layout.width}%"
+    style.top="{100.0 * layout.lane_y(count, cord) / layout.height}%"
+    style.height="{92.0 * layout.lane_height(count) / layout.height}%"
     on.focus={
       @has_focus = true
       hands.pick(cord, join)

@@ -3,7 +3,7 @@
 // The browser moves a slider's knob as soon as it's touched, before it knows what the finger will
 // do. So that move is held back until the finger has gone sideways or been lifted.
 import browser
-import ../taps
+import ../input/taps
 
 type Intent = sliding | scrolling
 

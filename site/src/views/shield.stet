@@ -3,7 +3,7 @@
 // Stet drops the second click itself, but a slider or a join acts before there is one. So each
 // press in a dialog leaves a patch over that spot of the page, which takes the next press there.
 import browser
-import ../taps
+import ../input/taps
 
 // Its middle, and how far it reaches each way.
 data Patch { x: F64, y: F64, reach: F64 }

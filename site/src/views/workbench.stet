@@ -3,6 +3,7 @@ import browser
 import ../outing
 import ../paint/bench { Bench }
 import ../paint/ink
+import ../paint/layout
 import ../workshop
 import ./joins { Handles, JoinTools, hear_add_or_delete }
 
@@ -18,7 +19,7 @@ pub view Workbench() {
     await next_draw()
     canvas = document.element("canvas#bench")
     loop {
-      ink.paint(canvas, (bench.width, bench.height), pen => @shown.draw(pen))
+      ink.paint(canvas, (layout.width, layout.height), pen => @shown.draw(pen))
       await Window.wait_for(["resize"])
     }
   }

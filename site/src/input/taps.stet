@@ -1,6 +1,6 @@
 // Telling a double click or a double tap from whatever else a pointer does on the bench.
-import ./paint/bench { Place }
-import ./workshop
+import ../workshop
+import ./aim { Place }
 
 // A press that slides further than this is a drag or a swipe.
 pub const slide_pixels = 10.0

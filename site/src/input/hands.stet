@@ -1,11 +1,11 @@
 // Adding, moving or removing one join at a time, by the pointer or the keys.
 import widgets/toasts
-import ./rules/cord { Join, Mark }
-import ./rules/design { Role, Rope }
-import ./rules/nudges { Nudge, Run }
-import ./rules/wear { Wear }
-import ./words
-import ./workshop
+import ../rules/cord { Join, Mark }
+import ../rules/design { Role, Rope }
+import ../rules/nudges { Nudge, Run }
+import ../rules/wear { Wear }
+import ../words
+import ../workshop
 
 pub data Pick { role: Role, cord: Size, join: Join }
 
