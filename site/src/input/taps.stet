@@ -1,13 +1,7 @@
 // Telling a double click or a double tap from whatever else a pointer does on the bench.
 import ../workshop
 import ./aim { Place }
-
-// A press that slides further than this is a drag or a swipe.
-pub const slide_pixels = 10.0
-
-// A mouse's speed is a setting, so the browser counts its clicks. Not all of them count a finger's.
-pub const double_tap_ms = 500
-pub const double_tap_pixels = 24.0
+import ./thresholds { double_tap_ms, double_tap_pixels, slide_pixels }
 
 data Press { pointer: Int, x: F64, y: F64, time_ms: F64, is_mouse: Bool, place: Place? }
 

@@ -10,6 +10,7 @@ import ../rules/cord { Join }
 import ../rules/nudges { Nudge }
 import ../words
 import ../workshop
+import ./once_button { OnceButton }
 
 fn pick_near(tap: PointerEvent) {
   (cord, join) = aim.join_beside(tap) else return
@@ -166,19 +167,18 @@ pub view JoinTools() {
       "Longer"
     </button>
 
-    // It's never disabled, so that it can say why a join has to stay. A double click counts once.
-    <button class="small" on.click={if event.click_count < 2 { remove_picked() }}>
-      "Remove"
-    </button>
+    // It's never disabled, so that it can say why a join has to stay.
+    <OnceButton class="small" on.press={remove_picked()}>"Remove"</OnceButton>
 
     // The second half of a double click takes the focus from the new join, and has to give it back.
-    <button
+    <OnceButton
       class="small"
       aria-keyshortcuts="A"
-      on.click={if event.click_count < 2 { add_to_picked_cord() } else { focus_picked() }}
+      on.press={add_to_picked_cord()}
+      on.repeat={focus_picked()}
     >
       "Add a join"
-    </button>
+    </OnceButton>
   } else if workshop.is_finished {
     <span>"The seven years are over."</span>
   } else if workshop.is_in_upkeep {

@@ -3,7 +3,7 @@
 // The browser moves a slider's knob as soon as it's touched, before it knows what the finger will
 // do. So that move is held back until the finger has gone sideways or been lifted.
 import browser
-import ../input/taps
+import ../input/thresholds
 
 type Intent = sliding | scrolling
 
@@ -37,7 +37,7 @@ pub view Range(amount: Int, on.slide: Int, on.settle, ...input) {
   fn follow(event: TouchEvent) {
     (some(start), [now, ..]) = (@finger, event.target_touches) else return
     (across, down) = ((now.client_x - start.x).abs(), (now.client_y - start.y).abs())
-    if across.hypot(down) > taps.slide_pixels {
+    if across.hypot(down) > thresholds.slide_pixels {
       decide(if across > down { :sliding } else { :scrolling })
     }
   }

@@ -3,13 +3,13 @@
 // Stet drops the second click itself, but a slider or a join acts before there is one. So each
 // press in a dialog leaves a patch over that spot of the page, which takes the next press there.
 import browser
-import ../input/taps
+import ../input/thresholds
 
 // Its middle, and how far it reaches each way.
 data Patch { x: F64, y: F64, reach: F64 }
 
 // A finger's patch has to hold the whole of a second touch, and not just its middle.
-const finger_reach = taps.double_tap_pixels + 16.0
+const finger_reach = thresholds.double_tap_pixels + 16.0
 
 var patch: Patch? = none
 var follows_dialog = false
@@ -18,7 +18,7 @@ action cover(at: Patch) {
   restart if running
 
   @patch = at
-  await sleep(Duration.from_ms(taps.double_tap_ms))
+  await sleep(Duration.from_ms(thresholds.double_tap_ms))
   @patch = none
 }
 
@@ -28,7 +28,7 @@ fn is_on(event: Event, selector: Str) -> Bool {
 
 fn hear_pointer(event: browser.PointerEvent) {
   if not is_on(event, "dialog, .shield") { return }
-  reach = if event.pointer_type == "mouse" { taps.slide_pixels } else { finger_reach }
+  reach = if event.pointer_type == "mouse" { thresholds.slide_pixels } else { finger_reach }
   cover(Patch { x: event.client_x, y: event.client_y, reach })
 }
 

@@ -9,6 +9,7 @@ import ../saves
 import ../words
 import ../workshop
 import ./magnifier { Magnifier }
+import ./once_button { OnceButton }
 import ./tassels { Tassels }
 
 pub view Verdict() {
@@ -43,12 +44,8 @@ pub view Verdict() {
     }
     if outing.outcome == :crossed { <Onward/> }
 
-    // This is one button throughout, so that it keeps the focus. A double click counts once.
-    <button
-      class="primary"
-      disabled={@shortfall > 0}
-      on.click={if event.click_count < 2 { go_on() }}
-    >
+    // This is one button throughout, so that it keeps the focus.
+    <OnceButton class="primary" disabled={@shortfall > 0} on.press={go_on()}>
       if outing.crossing is none {
         "Send them across"
       } else if outing.is_walking {
@@ -56,7 +53,7 @@ pub view Verdict() {
       } else {
         "Back to the rope"
       }
-    </button>
+    </OnceButton>
   </section>
   if @magnified is some(crossing) {
     <Magnifier crossing={crossing} on.close={@magnified = none}/>

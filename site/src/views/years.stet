@@ -2,6 +2,7 @@
 import widgets/dialog
 import ../rules/wear { last_year }
 import ../workshop
+import ./once_button { OnceButton }
 
 action ask_to_give_up() {
   skip if running
@@ -22,14 +23,14 @@ pub view Years() {
     <header>
       <h2>"Year {workshop.wear.year} of {last_year}"</h2>
 
-      // A double click counts once, since each year that's left is forgotten.
-      <button
+      // Each year that's left is forgotten, so a double click mustn't leave two.
+      <OnceButton
         class="small"
         disabled={workshop.wear.year < 3 or workshop.is_finished}
-        on.click={if event.click_count < 2 { workshop.back_a_year() }}
+        on.press={workshop.back_a_year()}
       >
         "Back a year"
-      </button>
+      </OnceButton>
       <button class="small" disabled={workshop.is_finished} on.click={ask_to_give_up()}>
         "Give up"
       </button>
