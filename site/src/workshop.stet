@@ -135,11 +135,6 @@ fn earlier_years() -> Years { @years else panic("there's no upkeep") }
 
 fn open_upkeep() -> Upkeep { @saved_upkeep else panic("there's no upkeep") }
 
-// Whether a cord's joins have to stay as they are.
-pub fn is_fixed(role: Role, index: Size) -> Bool {
-  @is_finished or @wear.is_kept(CordId { role, index })
-}
-
 pub fn switch_cord(id: CordId) {
   settle()
   show(earlier_years().switch(@laid, id))

@@ -1,9 +1,9 @@
-// Adding, moving or removing one join at a time, by the pointer or the keys.
+// Picking one join at a time, and adding, moving or removing it. Each change that's refused shows a
+// notice that says why.
 import widgets/toasts
 import ../rules/cord { Join, Mark }
-import ../rules/design { Role, Rope }
+import ../rules/design { CordId, Role, Rope }
 import ../rules/nudges { Nudge, Run }
-import ../rules/wear { Wear }
 import ../words
 import ../workshop
 
@@ -12,25 +12,26 @@ pub data Pick { role: Role, cord: Size, join: Join }
 // The pointer's place is in marks.
 data Drag { pointer: Int, start: F64, original: Pick }
 
-// A run of presses, and the bench as it left it.
-data Nudges { run: Run, after: Rope, wear: Wear }
-
-// A new year or a Renew switch gives the bench another cord, even if its joins are the same.
-fn Nudges.is_current(self) -> Bool { @after == workshop.rope and @wear == workshop.wear }
-
 var latest: Pick? = none
 var drag: Drag? = none
-var nudges: Nudges? = none
+
+// The presses that have brought the latest pick to where it is.
+var run: Run? = none
 
 // A run can take away the joins that it added, so it mustn't outlast any other change to the rope.
-tested claim if @nudges is some(so_far) {
-  so_far.after == workshop.rope and so_far.wear == workshop.wear
-}
+tested claim if @run is some(run) { run.rope() == workshop.rope and run.wear == workshop.wear }
 
-task end_nudges {
+task end_run {
   restart on workshop.rope, workshop.wear
 
-  if @nudges is some(so_far) and not so_far.is_current() { @nudges = none }
+  if @run is some(run) and not run.has_left(workshop.rope, workshop.wear) { @run = none }
+}
+
+// A run belongs to its pick, so the two are only ever replaced together.
+fn replace_pick(pick: Pick, run: Run? = none) {
+  if pick == @latest { return }
+  @latest = pick
+  @run = run
 }
 
 // A pick lapses if its join has gone, as after a slider or Undo.
@@ -45,67 +46,66 @@ fn is_on_bench(pick: Pick) -> Bool {
 pub fn pick(cord: Size, join: Join) {
   // A drag lapses with its pick.
   if @picked is none { @drag = none }
-  chosen = Pick { role: workshop.role, cord, join }
-  if @drag is not none or @latest == chosen { return }
-  @latest = chosen
-  @nudges = none
+  if @drag is none { replace_pick(Pick { role: workshop.role, cord, join }) }
 }
 
-// Whether a cord's joins have to stay as they are this year. If so, a notice says why.
-pub fn refuses(cord: Size) -> Bool {
-  if not workshop.is_fixed(workshop.role, cord) { return false }
-  toasts.show(if workshop.is_finished { words.finished } else { words.kept(cord) }, duration: 8s)
-  true
+// Whether a cord's joins have to stay as they are this year.
+pub fn is_fixed(cord: Size) -> Bool {
+  workshop.is_finished or workshop.wear.is_kept(CordId { role: workshop.role, index: cord })
+}
+
+fn why_fixed(cord: Size) -> Text {
+  if workshop.is_finished { words.finished } else { words.kept(cord) }
+}
+
+fn tell(why: Str) { toasts.show(why, duration: 8s) }
+
+// Puts a rope on the bench, as one step to undo.
+fn lay(rope: Rope) {
+  workshop.try_rope(:join, _ => rope)
+  workshop.settle()
 }
 
 // Moves the picked join, or changes its overlap.
 pub fn nudge(way: Nudge) {
   let_go()
   current = @picked else return
-  if refuses(current.cord) { return }
-  run = match @nudges {
-    some(so_far) if so_far.is_current() => so_far.run.after(way)
-    else => Run(workshop.rope, current.cord, current.join).after(way)
-  }
-
-  after = run.rope()
-  workshop.try_rope(:join, _ => after)
-  workshop.settle()
-  @latest = Pick { ..current, join: run.join }
-  @nudges = Nudges { run, after, wear: workshop.wear }
+  if is_fixed(current.cord) { return tell(why_fixed(current.cord)) }
+  so_far = @run else Run(workshop.rope, workshop.wear, current.cord, current.join)
+  next = so_far.after(way)
+  lay(next.rope())
+  replace_pick(Pick { ..current, join: next.join }, run: next)
 }
 
-// Picks the join that's over a mark, or else adds one there. If it can't, a notice says why.
+// Picks the join that's over a mark, or else adds one there.
 pub fn add(cord: Size, mark: Mark) {
   let_go()
-  if workshop.rope.cords[cord].join_at(mark) is some(there) {
-    pick(cord, there)
-    return
-  }
+  if workshop.rope.cords[cord].join_at(mark) is some(there) { return pick(cord, there) }
+  if is_fixed(cord) { return tell(why_fixed(cord)) }
+  (after, join) = workshop.rope.with_join_over(cord, mark)
+    else return tell(words.no_room(cord, mark, workshop.rope.pattern.overlap))
 
-  if refuses(cord) { return }
-  (after, join) = workshop.rope.with_join_over(cord, mark) else {
-    toasts.show(words.no_room(cord, mark, workshop.rope.pattern.overlap), duration: 8s)
-    return
-  }
-
-  workshop.try_rope(:join, _ => after)
-  workshop.settle()
+  lay(after)
   pick(cord, join)
 }
 
-// Takes away the picked join, and picks the nearest on its cord. Returns false if it has to stay.
-pub fn remove() -> Bool {
+// Adds a join in the longest unjoined stretch of the picked join's cord.
+pub fn add_to_picked_cord() {
+  index = @picked?.cord else return
+  add(index, workshop.rope.cords[index].roomiest_mark())
+}
+
+// Takes away the picked join, and picks the nearest on its cord.
+pub fn remove() {
+  current = @picked else return
+  if is_fixed(current.cord) { return tell(why_fixed(current.cord)) }
   let_go()
-  current = @picked else panic("no join is picked")
   whole = workshop.rope.cords[current.cord]
   place = whole.joins.find(current.join) else panic("a picked join is on the bench")
-  rest = whole.without(place) else return false
-  workshop.try_rope(:join, rope => rope.with_cord(current.cord, rest))
-  workshop.settle()
+  rest = whole.without(place) else return tell(words.needed(current.cord, current.join))
+  lay(workshop.rope.with_cord(current.cord, rest))
   nearest = rest.joins.min_by(join => (join.from - current.join.from).abs())
   pick(current.cord, nearest else panic("no gorge is crossed by a single length"))
-  true
 }
 
 pub fn grab(pointer: Int, at: F64) {
@@ -117,25 +117,22 @@ pub fn grab(pointer: Int, at: F64) {
 pub fn move(pointer: Int, at: F64) {
   held = @drag else return
   if held.pointer != pointer { return }
+  original = held.original
 
   // A key or another finger may have changed the design since the drag began.
-  if @picked is none or not workshop.has_settled(held.original.cord, held.original.join) {
-    let_go()
-    return
-  }
+  if @picked is none or not workshop.has_settled(original.cord, original.join) { return let_go() }
 
   moved = (at - held.start).round().to_int_clamped(-99, 99)
-  original = held.original
-  if workshop.is_fixed(original.role, original.cord) {
+  if is_fixed(original.cord) {
     // A press that goes nowhere only picks the join.
-    if moved != 0 and refuses(original.cord) { let_go() }
-    return
+    if moved == 0 { return }
+    tell(why_fixed(original.cord))
+    return let_go()
   }
 
   join = cord.fitted_join(workshop.gorge.span, original.join.from + moved, original.join.overlap)
   workshop.try_rope(:join, rope => rope.with_join_changed(original.cord, original.join, join))
-  @latest = Pick { ..original, join }
-  if join != original.join { @nudges = none }
+  replace_pick(Pick { ..original, join })
 }
 
 pub fn is_held_by(pointer: Int) -> Bool { @drag?.pointer == pointer }
@@ -148,7 +145,7 @@ pub fn let_go() {
 // Puts the join back where the drag began.
 pub fn cancel() {
   held = @drag else return
-  @latest = held.original
+  replace_pick(held.original)
   @drag = none
   workshop.abandon(:join)
 }

@@ -2,6 +2,7 @@
 import ./cord { Join, Span }
 import ./design { Rope }
 import ./grass { Overlap }
+import ./wear { Wear }
 
 // Each moves a join along by some marks, and lengthens it by some.
 pub table Nudge | along: Int | growth: Int {
@@ -30,6 +31,7 @@ data Step { nudge: Nudge, from: Join }
 // Some nudges in a row, which have turned the `original` join of one cord into `join`.
 pub type Run {
   before: Rope,
+  pub readonly wear: Wear,
   cord: Size,
   span: Span,
   original: Join,
@@ -51,14 +53,18 @@ spec fn is_clear_of_ends(span: Span, join: Join) -> Bool {
   0 < join.from and join.from + join.overlap < span
 }
 
-pub fn Run.new(before: Rope, cord: Size, join: Join) -> Run {
+pub fn Run.new(before: Rope, wear: Wear, cord: Size, join: Join) -> Run {
   require cord < before.cords.size and before.cords[cord].joins.has(join)
 
-  Run { before, cord, span: before.cords[cord].span, original: join, join }
+  Run { before, wear, cord, span: before.cords[cord].span, original: join, join }
 }
 
 // As in a drag, this starts again from the rope as it was, so no join that was passed is lost.
 pub fn Run.rope(self) -> Rope { @before.with_join_changed(@cord, @original, @join) }
+
+// Whether a bench is as this run left it. A new year or a Renew switch gives the bench another
+// cord, even if its joins are the same.
+pub fn Run.has_left(self, rope: Rope, wear: Wear) -> Bool { rope == @rope() and wear == @wear }
 
 pub fn Run.after(self, nudge: Nudge) -> Run {
   // Each nudge does what it says, unless that would pass an end or a limit of the overlap.

@@ -1,7 +1,6 @@
 // The handles that lie over the bench's joins, and the buttons that go with them.
 import browser
 import icons { Icon }
-import widgets/toasts
 import ../input/aim
 import ../input/hands
 import ../input/taps
@@ -76,9 +75,7 @@ fn press(event: KeyEvent) {
 
 // A key that's held down is only told once that a join can't change.
 fn nudge(event: KeyEvent, way: Nudge) {
-  if event.repeat and hands.picked is some(pick) and workshop.is_fixed(pick.role, pick.cord) {
-    return
-  }
+  if event.repeat and hands.picked is some(pick) and hands.is_fixed(pick.cord) { return }
 
   hands.nudge(way)
 }
@@ -93,17 +90,12 @@ pub fn hear_add_or_delete(event: KeyEvent) {
 }
 
 fn add_to_picked_cord() {
-  index = hands.picked?.cord else return
-  hands.add(index, workshop.rope.cords[index].roomiest_mark())
+  hands.add_to_picked_cord()
   focus_picked()
 }
 
 fn remove_picked() {
-  pick = copy (hands.picked else return)
-  if not hands.refuses(pick.cord) and not hands.remove() {
-    toasts.show(words.needed(pick.cord, pick.join), duration: 8s)
-  }
-
+  hands.remove()
   focus_picked()
 }
 
@@ -141,7 +133,7 @@ view Handle(cord: Size, join: Join) {
     id={handle_id(cord, join)}
     class="plain handle"
     class.picked={hands.picked is some(pick) and pick.cord == cord and pick.join == join}
-    class.kept={workshop.is_fixed(workshop.role, cord)}
+    class.kept={hands.is_fixed(cord)}
     aria-label={words.join(cord, join)}
     style.left="{100.0 * layout.x_of(span, join.from) / layout.width}%"
     style.width="{100.0 * F64(join.overlap) * layout.mark_width(span) / layout.width}%"
