@@ -1,11 +1,13 @@
 // The chosen cable, opened out.
 import browser
+import ../input/keys
 import ../outing
 import ../paint/bench { Bench }
 import ../paint/ink
 import ../paint/layout
 import ../workshop
-import ./joins { Handles, JoinTools, hear_add_or_delete }
+import ./bench_tools { BenchTools }
+import ./handles { Handles }
 
 pub view Workbench() {
   live shown = match outing.crossing {
@@ -24,8 +26,8 @@ pub view Workbench() {
     }
   }
 
-  <section class="workbench" aria-label="Workbench" on.keydown={hear_add_or_delete(event)}>
-    <header><h2>"The {workshop.role.name} cable, opened out"</h2><JoinTools/></header>
+  <section class="workbench" aria-label="Workbench" on.keydown={keys.hear_on_bench(event)}>
+    <header><h2>"The {workshop.role.name} cable, opened out"</h2><BenchTools/></header>
     <div class="scroller" tabindex="0" role="group" aria-label="The cords and their chart">
       <div class="bench">
         <canvas
