@@ -36,7 +36,7 @@ const steps_to_gather = 6
 live last_step = F64(bridge.steps_to_cross(workshop.gorge) + steps_to_gather)
 
 pub fn send() {
-  workshop.settle()
+  workshop.end_gesture()
   dismiss()
   @crossing = Crossing(workshop.gorge, workshop.design, wear: workshop.wear) catch _ {
     panic("nobody can be sent while the village is short")
@@ -74,7 +74,7 @@ fn walk_to(goal: F64) {
 
 fn conclude() {
   ended = @crossing else panic("a crossing has just ended")
-  if ended.outcome == :crossed { saves.keep_if_best(ended) }
+  if ended.outcome == :crossed { saves.store_if_best(ended) }
   if ended.outcome == :crossed and ended.wear.year == last_year { workshop.finish_upkeep() }
   if ended.outcome is some(:parted(role)) {
     tear(role, collapse.parting(ended) else panic("a cable has parted"))

@@ -50,7 +50,7 @@ pub fn design_for(gorge: Gorge) -> Design {
   gorge.first_design()
 }
 
-pub fn keep_design(gorge: Gorge, design: Design) {
+pub fn store_design(gorge: Gorge, design: Design) {
   @saved.change(it => it.designs[gorge.name] = design)
 }
 
@@ -59,7 +59,7 @@ pub fn best_score(gorge: Gorge) -> Int? { @saved.value.scores.get(gorge.name) }
 // This is as it was saved, so nothing says that it fits the gorge or holds.
 pub fn best_design(gorge: Gorge) -> Design? { @saved.value.best_designs.get(gorge.name) }
 
-pub fn keep_if_best(held: Crossing) { @saved.change(it => it.note(held)) }
+pub fn store_if_best(held: Crossing) { @saved.change(it => it.note(held)) }
 
 fn Saved.note(edit self, held: Crossing) {
   spec name = held.gorge.name
@@ -88,7 +88,7 @@ fn Saved.note(edit self, held: Crossing) {
 // This is as it was saved, so nothing says that its years can be played.
 pub fn upkeep_for(gorge: Gorge) -> Upkeep? { @saved.value.upkeeps.get(gorge.name) }
 
-pub fn keep_upkeep(gorge: Gorge, upkeep: Upkeep) {
+pub fn store_upkeep(gorge: Gorge, upkeep: Upkeep) {
   @saved.change(it => it.upkeeps[gorge.name] = upkeep)
 }
 
@@ -125,4 +125,4 @@ pub fn last_visited() -> Gorge {
   gorges.all.first_where(gorge => gorge.name == @saved.value.last_visited) else gorges.all[0]
 }
 
-pub fn keep_visit(gorge: Gorge) { @saved.change(it => it.last_visited = gorge.name) }
+pub fn store_visit(gorge: Gorge) { @saved.change(it => it.last_visited = gorge.name) }

@@ -1,7 +1,6 @@
 // The design that's being worked on.
 import extra/undo
 import ./outing
-import ./rules/cord { Join }
 import ./rules/crossing
 import ./rules/design { CordId, Design, Role, Rope, Sag }
 import ./rules/gorges { Gorge }
@@ -26,13 +25,13 @@ live open_year: Laid? = if @years is some(years) and @saved_upkeep is some(saved
   none
 }
 
-live kept = @open_year else Laid { design: saves.design_for(@gorge) }
+live stored = @open_year else Laid { design: saves.design_for(@gorge) }
 
-var laid = @kept
+var laid = @stored
 
 // The bridge as it was before the gesture that's under way. Each moment of a drag starts again from
 // this, so dragging back loses nothing, and the whole drag is one step to undo.
-var settled = @laid
+pub var before_gesture = @laid
 var in_hand: Control? = none
 var history = undo.History<Laid>.new()
 
@@ -41,10 +40,15 @@ data Finish { first: Design, spent: List<Int> }
 var finish: Finish? = none
 
 pub live is_finished = @finish is not none
-live next_start = if @finish is some(finish) { Laid { design: finish.first } } else { @settled }
 
-// Every change starts from the bridge that's saved, so that keeping it erases nobody's work.
-tested claim @next_start == @kept
+live next_start = if @finish is some(finish) {
+  Laid { design: finish.first }
+} else {
+  @before_gesture
+}
+
+// Every change starts from the bridge that's saved, so that saving it erases nobody's work.
+tested claim @next_start == @stored
 tested claim if @is_finished { outing.outcome == :crossed }
 
 pub live design = @laid.design
@@ -73,42 +77,42 @@ pub live best: Design? = if @earned is some(score) and saves.best_score(@gorge) 
 }
 
 pub fn visit(gorge: Gorge) {
-  settle()
+  end_gesture()
   if gorge == @gorge { return }
   @gorge = gorge
   @role = :floor
   load()
-  saves.keep_visit(gorge)
+  saves.store_visit(gorge)
 }
 
 task follow_other_tabs {
-  restart on @kept
+  restart on @stored
 
-  if @kept != @next_start { load() }
+  if @stored != @next_start { load() }
 }
 
 // The history goes too, since it's of another gorge or year, or would undo another tab's work.
 fn load() {
   @finish = none
-  show(@kept)
-  @settled = @laid
+  show(@stored)
+  @before_gesture = @laid
   @history.clear()
 }
 
 pub fn choose(role: Role) {
-  settle()
+  end_gesture()
   @role = role
 }
 
 // A gesture belongs to one control, so using another ends it.
 fn take_up(control: Control) {
-  if @in_hand != control { settle() }
+  if @in_hand != control { end_gesture() }
   @in_hand = control
 }
 
 pub fn try_rope(control: Control, change: fn(Rope) -> Rope) {
   take_up(control)
-  var changed = copy @settled.design
+  var changed = copy @before_gesture.design
   edit slot = changed.rope(@role)
   slot = change(slot)
   try_design(changed)
@@ -116,18 +120,18 @@ pub fn try_rope(control: Control, change: fn(Rope) -> Rope) {
 
 pub fn try_sag(sag: Sag) {
   take_up(:sag)
-  try_design(Design { ..@settled.design, sag })
+  try_design(Design { ..@before_gesture.design, sag })
 }
 
 pub fn bring_back_best() {
-  settle()
+  end_gesture()
   try_design(@best else panic("the button is only there with a best design"))
-  settle()
+  end_gesture()
 }
 
 // In an upkeep, only the renewed cords are taken from the design, so nothing else can change.
 fn try_design(design: Design) {
-  tried = Laid { ..@settled, design }
+  tried = Laid { ..@before_gesture, design }
   show(if @is_in_upkeep { earlier_years().lay(tried.renewals()) } else { tried })
 }
 
@@ -136,9 +140,9 @@ fn earlier_years() -> Years { @years else panic("there's no upkeep") }
 fn open_upkeep() -> Upkeep { @saved_upkeep else panic("there's no upkeep") }
 
 pub fn switch_cord(id: CordId) {
-  settle()
+  end_gesture()
   show(earlier_years().switch(@laid, id))
-  settle()
+  end_gesture()
 }
 
 // These two follow a crossing that held, whose bridge is still on the bench.
@@ -147,12 +151,12 @@ pub fn begin_upkeep() { turn_to(Upkeep { past: Past { first: @design } }) }
 pub fn next_year() { turn_to(open_upkeep().a_year_on()) }
 
 pub fn back_a_year() {
-  settle()
+  end_gesture()
   turn_to(open_upkeep().a_year_back() else panic("the button is disabled before year 3"))
 }
 
 fn turn_to(upkeep: Upkeep) {
-  saves.keep_upkeep(@gorge, upkeep)
+  saves.store_upkeep(@gorge, upkeep)
   load()
 }
 
@@ -181,39 +185,35 @@ fn show(laid: Laid) {
   @laid = laid
 }
 
-// Ends a gesture, and keeps what it tried.
-pub fn settle() {
-  if @laid == @settled { return }
-  @history.record(@settled)
-  keep()
+// Ends a gesture, and saves what it tried.
+pub fn end_gesture() {
+  if @laid == @before_gesture { return }
+  @history.record(@before_gesture)
+  store()
 }
 
 // Ends a gesture, and forgets what it tried.
-pub fn abandon(control: Control) {
+pub fn cancel_gesture(control: Control) {
   take_up(control)
-  show(@settled)
-}
-
-pub fn has_settled(index: Size, join: Join) -> Bool {
-  @settled.design.rope(@role).cords.get(index) is some(cord) and cord.joins.has(join)
+  show(@before_gesture)
 }
 
 pub fn go_back() {
-  settle()
-  if @history.undo(edit @laid) { keep() }
+  end_gesture()
+  if @history.undo(edit @laid) { store() }
 }
 
 pub fn go_forward() {
-  settle()
-  if @history.redo(edit @laid) { keep() }
+  end_gesture()
+  if @history.redo(edit @laid) { store() }
 }
 
-fn keep() {
+fn store() {
   outing.dismiss()
-  @settled = @laid
+  @before_gesture = @laid
   if @is_in_upkeep {
-    saves.keep_upkeep(@gorge, Upkeep { ..open_upkeep(), chosen: @laid.renewals() })
+    saves.store_upkeep(@gorge, Upkeep { ..open_upkeep(), chosen: @laid.renewals() })
   } else {
-    saves.keep_design(@gorge, @design)
+    saves.store_design(@gorge, @design)
   }
 }

@@ -2,7 +2,7 @@
 // notice that says why.
 import widgets/toasts
 import ../rules/cord { Join, Mark }
-import ../rules/design { CordId, Role, Rope }
+import ../rules/design { CordId, Design, Role, Rope }
 import ../rules/nudges { Nudge, Run }
 import ../words
 import ../workshop
@@ -37,10 +37,10 @@ fn replace_pick(pick: Pick, run: Run? = none) {
 // A pick lapses if its join has gone, as after a slider or Undo.
 pub live picked: Pick? = if @latest is some(pick) and is_on_bench(pick) { pick } else { none }
 
-fn is_on_bench(pick: Pick) -> Bool {
-  pick.role == workshop.role
-    and workshop.rope.cords.get(pick.cord) is some(cord)
-    and cord.joins.has(pick.join)
+fn is_on_bench(pick: Pick) -> Bool { pick.role == workshop.role and is_in(workshop.design, pick) }
+
+fn is_in(design: Design, pick: Pick) -> Bool {
+  design.rope(pick.role).cords.get(pick.cord) is some(cord) and cord.joins.has(pick.join)
 }
 
 pub fn pick(cord: Size, join: Join) {
@@ -63,7 +63,7 @@ fn tell(why: Str) { toasts.show(why, duration: 8s) }
 // Puts a rope on the bench, as one step to undo.
 fn lay(rope: Rope) {
   workshop.try_rope(:join, _ => rope)
-  workshop.settle()
+  workshop.end_gesture()
 }
 
 // Moves the picked join, or changes its overlap.
@@ -110,7 +110,7 @@ pub fn remove() {
 
 pub fn grab(pointer: Int, at: F64) {
   if @drag is not none { return }
-  workshop.settle()
+  workshop.end_gesture()
   @drag = @picked.map(original => Drag { pointer, start: at, original })
 }
 
@@ -120,7 +120,7 @@ pub fn move(pointer: Int, at: F64) {
   original = held.original
 
   // A key or another finger may have changed the design since the drag began.
-  if @picked is none or not workshop.has_settled(original.cord, original.join) { return let_go() }
+  if @picked is none or not is_in(workshop.before_gesture.design, original) { return let_go() }
 
   moved = (at - held.start).round().to_int_clamped(-99, 99)
   if is_fixed(original.cord) {
@@ -139,7 +139,7 @@ pub fn is_held_by(pointer: Int) -> Bool { @drag?.pointer == pointer }
 
 pub fn let_go() {
   @drag = none
-  workshop.settle()
+  workshop.end_gesture()
 }
 
 // Puts the join back where the drag began.
@@ -147,5 +147,5 @@ pub fn cancel() {
   held = @drag else return
   replace_pick(held.original)
   @drag = none
-  workshop.abandon(:join)
+  workshop.cancel_gesture(:join)
 }

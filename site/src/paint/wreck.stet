@@ -34,9 +34,9 @@ pub fn Wreck.advance(edit self, seconds: F64) {
 fn Half.fall(edit self, banks: Stage) {
   for i in 1..@points.size {
     (x, y) = @points[i]
-    kept = if y > stage.river_y { 0.9 } else { 0.994 }
-    moved_x = x + (x - @before[i].0) * kept
-    moved_y = y + (y - @before[i].1) * kept + gravity * tick * tick
+    damping = if y > stage.river_y { 0.9 } else { 0.994 }
+    moved_x = x + (x - @before[i].0) * damping
+    moved_y = y + (y - @before[i].1) * damping + gravity * tick * tick
     @before[i] = (x, y)
     @points[i] = (moved_x.clamp(banks.left, banks.right), moved_y)
   }

@@ -92,7 +92,7 @@ pub fn fitted_join(span: Span, from: Int, overlap: Overlap) -> Join {
 // one that's out of reach is drawn nearer, and the rest stay. More are added to reach the ends.
 pub fn around(span: Span, held: Join, others: [Join]) -> Cord {
   claim any at in 0..result.joins.size {
-    result.joins[at] == held and keeps(result.joins, at, others)
+    result.joins[at] == held and spares(result.joins, at, others)
   }
 
   behind = mirror(span, others.filter(join => join.to() < held.from))
@@ -109,7 +109,7 @@ fn mirror(span: Span, joins: [Join]) -> List<Join> {
 fn onward(span: Span, held: Join, ahead: [Join]) -> List<Join> {
   claim result.size >= ahead.size
   claim every i in 0..ahead.size {
-    is_kept(ahead[i], result[i], if i == 0 { held } else { result[i - 1] })
+    stays_or_is_drawn_in(ahead[i], result[i], if i == 0 { held } else { result[i - 1] })
   }
 
   var joins = List<Join>(), last = held
@@ -129,27 +129,29 @@ fn onward(span: Span, held: Join, ahead: [Join]) -> List<Join> {
 pub fn Cord.with_join_changed(self, before: Join, after: Join) -> Cord {
   // A move takes away no join that it doesn't touch or cover.
   claim any at in 0..result.joins.size {
-    result.joins[at] == after and keeps(result.joins, at, @joins.filter(join => join != before))
+    result.joins[at] == after and spares(result.joins, at, @joins.filter(join => join != before))
   }
 
   around(@span, after, @joins.filter(join => join != before))
 }
 
 // Going out each way from `joins[at]`, the next joins are all those others that are clear of it.
-spec fn keeps(joins: [Join], at: Int, others: [Join]) -> Bool {
+spec fn spares(joins: [Join], at: Int, others: [Join]) -> Bool {
   require 0 <= at < joins.size
 
   behind = others.filter(join => join.to() < joins[at].from)
   ahead = others.filter(join => join.from > joins[at].to())
   behind.size <= at < joins.size - ahead.size
     and (every i in 0..behind.size {
-      is_kept(behind[behind.size - 1 - i], joins[at - 1 - i], joins[at - i])
+      stays_or_is_drawn_in(behind[behind.size - 1 - i], joins[at - 1 - i], joins[at - i])
     })
-    and (every i in 0..ahead.size { is_kept(ahead[i], joins[at + 1 + i], joins[at + i]) })
+    and (every i in 0..ahead.size {
+      stays_or_is_drawn_in(ahead[i], joins[at + 1 + i], joins[at + i])
+    })
 }
 
 // A join is as it was, unless it's been drawn to just eight metres from one that was too far off.
-spec fn is_kept(was: Join, now: Join, inner: Join) -> Bool {
+spec fn stays_or_is_drawn_in(was: Join, now: Join, inner: Join) -> Bool {
   now == was
     or (now.overlap == was.overlap and across(inner, was) > 16 and across(inner, now) == 16)
 }

@@ -89,7 +89,7 @@ view Slider(name: Str, low: Int, high: Int, amount: Int, shown: Str, hint: Str, 
       amount={amount}
       disabled={workshop.is_in_upkeep}
       on.slide={on.slide(value)}
-      on.settle={workshop.settle()}
+      on.release={workshop.end_gesture()}
     />
   </label>
 }

@@ -9,8 +9,8 @@ type Intent = sliding | scrolling
 
 data Finger { x: F64, y: F64, intent: Intent? = none, held_back: Int? = none }
 
-// `on.slide` is told each new amount, and `on.settle` that the gesture is over.
-pub view Range(amount: Int, on.slide: Int, on.settle, ...input) {
+// `on.slide` is told each new amount, and `on.release` that the gesture is over.
+pub view Range(amount: Int, on.slide: Int, on.release, ...input) {
   var finger: Finger? = none
 
   fn listen(slider: HTMLInputElement) {
@@ -22,7 +22,7 @@ pub view Range(amount: Int, on.slide: Int, on.settle, ...input) {
     // The browser has taken the touch. If a drag was under way, it keeps its place.
     slider.on_pointercancel(_ => {
       decide(:scrolling)
-      if @finger?.intent == :scrolling { put_back(slider) } else { on.settle() }
+      if @finger?.intent == :scrolling { put_back(slider) } else { on.release() }
     })
   }
 
@@ -72,7 +72,7 @@ pub view Range(amount: Int, on.slide: Int, on.settle, ...input) {
     value={amount}
     on.mount={listen(element)}
     on.input={hear(value)}
-    on.change={on.settle()}
+    on.change={on.release()}
     ...
   />
 }
