@@ -4,6 +4,7 @@ import widgets/toasts
 import widgets/tooltips
 import ./rules/gorges
 import ./saves
+import ./tending
 import ./views/controls { Controls }
 import ./views/help { Help }
 import ./views/ledger { Ledger }
@@ -16,7 +17,7 @@ import ./views/years { Years }
 import ./workshop
 
 // An upkeep is never thrown away unasked.
-claim before workshop.give_up() { dialog.confirm returned true }
+claim before tending.give_up() { dialog.confirm returned true }
 
 view Page() {
   <div class="game dark">

@@ -1,4 +1,5 @@
 // The crossing that's being watched, played out in time.
+import ./draft
 import ./paint/ink
 import ./paint/ropework
 import ./paint/stage { Stage }
@@ -9,6 +10,7 @@ import ./rules/crossing { Crossing, Event, Outcome }
 import ./rules/design { Role }
 import ./rules/wear { last_year }
 import ./saves
+import ./tending
 import ./workshop
 
 pub var crossing: Crossing? = none
@@ -36,7 +38,7 @@ const steps_to_gather = 6
 live last_step = F64(bridge.steps_to_cross(workshop.gorge) + steps_to_gather)
 
 pub fn send() {
-  workshop.end_gesture()
+  draft.end_gesture()
   dismiss()
   @crossing = Crossing(workshop.gorge, workshop.design, wear: workshop.wear) catch _ {
     panic("nobody can be sent while the village is short")
@@ -75,7 +77,7 @@ fn walk_to(goal: F64) {
 fn conclude() {
   ended = @crossing else panic("a crossing has just ended")
   if ended.outcome == :crossed { saves.store_if_best(ended) }
-  if ended.outcome == :crossed and ended.wear.year == last_year { workshop.finish_upkeep() }
+  if ended.outcome == :crossed and ended.wear.year == last_year { tending.complete() }
   if ended.outcome is some(:parted(role)) {
     tear(role, collapse.parting(ended) else panic("a cable has parted"))
   }

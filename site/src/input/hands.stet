@@ -1,9 +1,11 @@
 // Picking one join at a time, and adding, moving or removing it. Each change that's refused shows a
 // notice that says why.
 import widgets/toasts
+import ../draft
 import ../rules/cord { Join, Mark }
 import ../rules/design { CordId, Design, Role, Rope }
 import ../rules/nudges { Nudge, Run }
+import ../tending
 import ../words
 import ../workshop
 
@@ -51,19 +53,19 @@ pub fn pick(cord: Size, join: Join) {
 
 // Whether a cord's joins have to stay as they are this year.
 pub fn is_fixed(cord: Size) -> Bool {
-  workshop.is_finished or workshop.wear.is_kept(CordId { role: workshop.role, index: cord })
+  tending.is_finished or workshop.wear.is_kept(CordId { role: workshop.role, index: cord })
 }
 
 fn why_fixed(cord: Size) -> Text {
-  if workshop.is_finished { words.finished } else { words.kept(cord) }
+  if tending.is_finished { words.finished } else { words.kept(cord) }
 }
 
 fn tell(why: Str) { toasts.show(why, duration: 8s) }
 
 // Puts a rope on the bench, as one step to undo.
-fn lay(rope: Rope) {
-  workshop.try_rope(:join, _ => rope)
-  workshop.end_gesture()
+fn change_to(rope: Rope) {
+  draft.try_rope(:join, _ => rope)
+  draft.end_gesture()
 }
 
 // Moves the picked join, or changes its overlap.
@@ -73,7 +75,7 @@ pub fn nudge(way: Nudge) {
   if is_fixed(current.cord) { return tell(why_fixed(current.cord)) }
   so_far = @run else Run(workshop.rope, workshop.wear, current.cord, current.join)
   next = so_far.after(way)
-  lay(next.rope())
+  change_to(next.rope())
   replace_pick(Pick { ..current, join: next.join }, run: next)
 }
 
@@ -85,7 +87,7 @@ pub fn add(cord: Size, mark: Mark) {
   (after, join) = workshop.rope.with_join_over(cord, mark)
     else return tell(words.no_room(cord, mark, workshop.rope.pattern.overlap))
 
-  lay(after)
+  change_to(after)
   pick(cord, join)
 }
 
@@ -103,14 +105,14 @@ pub fn remove() {
   whole = workshop.rope.cords[current.cord]
   place = whole.joins.find(current.join) else panic("a picked join is on the bench")
   rest = whole.without(place) else return tell(words.needed(current.cord, current.join))
-  lay(workshop.rope.with_cord(current.cord, rest))
+  change_to(workshop.rope.with_cord(current.cord, rest))
   nearest = rest.joins.min_by(join => (join.from - current.join.from).abs())
   pick(current.cord, nearest else panic("no gorge is crossed by a single length"))
 }
 
 pub fn grab(pointer: Int, at: F64) {
   if @drag is not none { return }
-  workshop.end_gesture()
+  draft.end_gesture()
   @drag = @picked.map(original => Drag { pointer, start: at, original })
 }
 
@@ -120,7 +122,7 @@ pub fn move(pointer: Int, at: F64) {
   original = held.original
 
   // A key or another finger may have changed the design since the drag began.
-  if @picked is none or not is_in(workshop.before_gesture.design, original) { return let_go() }
+  if @picked is none or not is_in(draft.before_gesture.design, original) { return let_go() }
 
   moved = (at - held.start).round().to_int_clamped(-99, 99)
   if is_fixed(original.cord) {
@@ -131,7 +133,7 @@ pub fn move(pointer: Int, at: F64) {
   }
 
   join = cord.fitted_join(workshop.gorge.span, original.join.from + moved, original.join.overlap)
-  workshop.try_rope(:join, rope => rope.with_join_changed(original.cord, original.join, join))
+  draft.try_rope(:join, rope => rope.with_join_changed(original.cord, original.join, join))
   replace_pick(Pick { ..original, join })
 }
 
@@ -139,7 +141,7 @@ pub fn is_held_by(pointer: Int) -> Bool { @drag?.pointer == pointer }
 
 pub fn let_go() {
   @drag = none
-  workshop.end_gesture()
+  draft.end_gesture()
 }
 
 // Puts the join back where the drag began.
@@ -147,5 +149,5 @@ pub fn cancel() {
   held = @drag else return
   replace_pick(held.original)
   @drag = none
-  workshop.cancel_gesture(:join)
+  draft.cancel_gesture(:join)
 }

@@ -1,7 +1,9 @@
 // The words and buttons above the bench.
 import icons { Icon }
+import ../draft
 import ../input/focus
 import ../input/hands { Pick }
+import ../tending
 import ../words
 import ../workshop
 import ./once_button { OnceButton }
@@ -47,7 +49,7 @@ view JoinTools(pick: Pick) {
 
 view Hint() {
   <span>
-    if workshop.is_finished {
+    if tending.is_finished {
       "The seven years are over."
     } else if workshop.is_in_upkeep {
       "Renew a cord, and then you can move its joins, or double-click or double-tap it to add one."
@@ -62,8 +64,8 @@ view UndoAndRedo() {
     class="ghost icon small"
     aria-label="Undo"
     data-tip="Undo"
-    disabled={not workshop.can_undo}
-    on.click={workshop.go_back()}
+    disabled={not draft.can_undo}
+    on.click={draft.go_back()}
   >
     <Icon name={icons.undo_2}/>
   </button>
@@ -71,8 +73,8 @@ view UndoAndRedo() {
     class="ghost icon small"
     aria-label="Redo"
     data-tip="Redo"
-    disabled={not workshop.can_redo}
-    on.click={workshop.go_forward()}
+    disabled={not draft.can_redo}
+    on.click={draft.go_forward()}
   >
     <Icon name={icons.redo_2}/>
   </button>

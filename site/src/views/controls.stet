@@ -1,8 +1,9 @@
 // The sliders that shape the cables.
 import widgets/tabs
+import ../draft { Control }
 import ../rules/design { Pattern, Role, Rope }
 import ../words
-import ../workshop { Control }
+import ../workshop
 import ./range { Range }
 import ./renewals { Renewals }
 
@@ -28,7 +29,7 @@ pub view Controls() {
         amount={workshop.rope.cords.size}
         shown="{workshop.rope.cords.size}"
         hint="three strands in each"
-        on.slide={workshop.try_rope(:cords, rope => rope.with_count(value))}
+        on.slide={draft.try_rope(:cords, rope => rope.with_count(value))}
       />
       <Slider
         name="Twist"
@@ -37,7 +38,7 @@ pub view Controls() {
         amount={workshop.rope.twist}
         shown="{workshop.rope.twist}°"
         hint="grips joins, weakens strands"
-        on.slide={workshop.try_rope(:twist, rope => Rope { ..rope, twist: value })}
+        on.slide={draft.try_rope(:twist, rope => Rope { ..rope, twist: value })}
       />
       <Slider
         name="Overlap"
@@ -65,14 +66,14 @@ pub view Controls() {
       amount={workshop.design.sag}
       shown="{workshop.design.sag}%"
       hint="eases the pull on both cables"
-      on.slide={workshop.try_sag(value)}
+      on.slide={draft.try_sag(value)}
     />
   </section>
 }
 
 // A slider that comes back to where it started leaves the joins as they were.
 fn lay(control: Control, pattern: Pattern) {
-  workshop.try_rope(control, rope => {
+  draft.try_rope(control, rope => {
     if pattern == rope.pattern { rope } else { rope.with_pattern(pattern) }
   })
 }
@@ -89,7 +90,7 @@ view Slider(name: Str, low: Int, high: Int, amount: Int, shown: Str, hint: Str, 
       amount={amount}
       disabled={workshop.is_in_upkeep}
       on.slide={on.slide(value)}
-      on.release={workshop.end_gesture()}
+      on.release={draft.end_gesture()}
     />
   </label>
 }

@@ -1,4 +1,5 @@
 // What the design costs.
+import ../best
 import ../rules/stock { bundle_mm }
 import ../saves
 import ../words { exact_metres }
@@ -23,16 +24,16 @@ pub view Ledger() {
       for place, target in @targets key place {
         <li data-tip="Hold on {target} bundles or fewer"><Tassels count={place + 1}/>"{target}"</li>
       }
-      if saves.best_score(workshop.gorge) is some(best) {
-        <li class="best">"Your best: {best}"</li>
+      if saves.best_score(workshop.gorge) is some(score) {
+        <li class="best">"Your best: {score}"</li>
       }
     </ul>
-    if workshop.best is some(design) {
+    if best.offered is some(design) {
       <button
         class="small"
         aria-label="Bring back your best bridge"
         disabled={workshop.is_in_upkeep or design == workshop.design}
-        on.click={workshop.bring_back_best()}
+        on.click={best.bring_back()}
       >
         "Bring back"
       </button>

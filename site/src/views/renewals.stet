@@ -3,6 +3,7 @@ import icons { Icon }
 import ../rules/bridge
 import ../rules/design { CordId }
 import ../rules/forecast
+import ../tending
 import ../words
 import ../workshop
 
@@ -12,7 +13,7 @@ pub view Renewals() {
     bridge.peak_pulls(workshop.gorge, workshop.design, workshop.role),
   )
 
-  <fieldset class="renewals" disabled={workshop.is_finished}>
+  <fieldset class="renewals" disabled={tending.is_finished}>
     <legend>
       "Renew "
       <small><Icon name={icons.triangle_alert}/>" marks a cord that's overloaded"</small>
@@ -31,7 +32,7 @@ view Switch(id: CordId, is_overloaded: Bool) {
       aria-label="Renew {id.role.name} cord {id.index + 1}"
       aria-describedby="cord-{id.index}"
       checked={not workshop.wear.is_kept(id)}
-      on.change={workshop.switch_cord(id)}
+      on.change={tending.switch_cord(id)}
     />
     <span>
       "Cord {id.index + 1} "

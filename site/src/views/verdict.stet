@@ -6,6 +6,7 @@ import ../rules/crossing { Crossing }
 import ../rules/design { Role }
 import ../rules/forecast
 import ../saves
+import ../tending
 import ../words
 import ../workshop
 import ./magnifier { Magnifier }
@@ -27,9 +28,9 @@ pub view Verdict() {
         </h2>
         <p>{words.report(crossing)}</p>
         if advice.after(crossing) is some(tip) { <p class="advice">{tip}</p> }
-        if workshop.is_finished {
+        if tending.is_finished {
           <p class="advice">
-            {words.total(workshop.spent.sum(), saves.lowest_total(workshop.gorge))}
+            {words.total(tending.spent.sum(), saves.lowest_total(workshop.gorge))}
           </p>
         }
       } else if @shortfall > 0 {
@@ -75,13 +76,13 @@ fn go_on() {
 view Onward() {
   if not workshop.is_in_upkeep {
     <div class="onward">
-      <button on.click={workshop.begin_upkeep()}>"Keep it standing"</button>
+      <button on.click={tending.begin()}>"Keep it standing"</button>
       if workshop.gorge.next() is some(next) {
         <button on.click={workshop.visit(next)}>"On to {next.name}"</button>
       }
     </div>
-  } else if not workshop.is_finished {
-    <button class="next-year" on.click={workshop.next_year()}>"Next year"</button>
+  } else if not tending.is_finished {
+    <button class="next-year" on.click={tending.next_year()}>"Next year"</button>
   }
 }
 

@@ -1,6 +1,7 @@
 // What each year of an upkeep has cost.
 import widgets/dialog
 import ../rules/wear { last_year }
+import ../tending
 import ../workshop
 import ./once_button { OnceButton }
 
@@ -15,7 +16,7 @@ action ask_to_give_up() {
     decline: "Carry on",
     is_destructive: true,
   )
-  if is_sure { workshop.give_up() }
+  if is_sure { tending.give_up() }
 }
 
 pub view Years() {
@@ -26,12 +27,12 @@ pub view Years() {
       // Each year that's left is forgotten, so a double click mustn't leave two.
       <OnceButton
         class="small"
-        disabled={workshop.wear.year < 3 or workshop.is_finished}
-        on.press={workshop.back_a_year()}
+        disabled={workshop.wear.year < 3 or tending.is_finished}
+        on.press={tending.back_a_year()}
       >
         "Back a year"
       </OnceButton>
-      <button class="small" disabled={workshop.is_finished} on.click={ask_to_give_up()}>
+      <button class="small" disabled={tending.is_finished} on.click={ask_to_give_up()}>
         "Give up"
       </button>
     </header>
@@ -40,11 +41,11 @@ pub view Years() {
         <div class.now={index + 1 == workshop.wear.year}>
           <dt><span class="sr-only">"Year "</span>"{index + 1}"</dt>
           <dd>
-            if workshop.spent.get(index) is some(bundles) { "{bundles}" } else { "–" }
+            if tending.spent.get(index) is some(bundles) { "{bundles}" } else { "–" }
           </dd>
         </div>
       }
-      <div class="total"><dt>"Total"</dt><dd>"{workshop.spent.sum()}"</dd></div>
+      <div class="total"><dt>"Total"</dt><dd>"{tending.spent.sum()}"</dd></div>
     </dl>
   </section>
 }
