@@ -5,6 +5,7 @@
 import ./draft
 import ./outing
 import ./rules/design { Role }
+import ./rules/forecast { Forecast }
 import ./rules/gorges { Gorge }
 import ./rules/stock
 import ./rules/upkeep { Laid }
@@ -22,6 +23,9 @@ pub live bill = @wear.bill(@design)
 pub live bundles = stock.bundles_for(@bill.total_mm())
 pub live in_stock = @gorge.stock_in(@wear.year)
 pub live to_spare = @in_stock - @bundles
+
+pub live forecasts = Role.all.map(role => Forecast(@gorge, @design, @wear, role))
+pub live forecast = @forecasts[Int(@role)]
 
 pub fn choose(role: Role) {
   draft.end_gesture()

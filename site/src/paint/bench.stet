@@ -4,7 +4,7 @@ import ../rules/cable { Cable, Spot }
 import ../rules/cord { Span }
 import ../rules/crossing { Crossing }
 import ../rules/design { CordId, Design, Role }
-import ../rules/forecast { Margin }
+import ../rules/forecast { Forecast, Margin }
 import ../rules/gorges { Gorge }
 import ../rules/grass { Age, Force }
 import ../rules/section { cord_of, strands_per_cord }
@@ -33,19 +33,16 @@ pub data Bench {
 }
 
 // A cable as the year finds it, with the worst pull that it will meet.
-pub fn Bench.new(gorge: Gorge, design: Design, wear: Wear, role: Role) -> Bench {
-  cable = bridge.standing_cable(gorge, design, wear, role)
-  pulls = bridge.peak_pulls(gorge, design, role)
-  gaps = wear.breaks_in(role).map(broken => broken.spot)
+pub fn Bench.new(ahead: Forecast) -> Bench {
   Bench {
-    gorge,
-    design,
-    wear,
-    role,
-    cable,
-    pulls,
-    gaps,
-    marked: forecast.overloaded_cords(cable, pulls),
+    gorge: ahead.gorge,
+    design: ahead.design,
+    wear: ahead.wear,
+    role: ahead.role,
+    cable: ahead.cable,
+    pulls: ahead.pulls,
+    gaps: ahead.wear.breaks_in(ahead.role).map(broken => broken.spot),
+    marked: ahead.overloaded,
   }
 }
 

@@ -7,6 +7,31 @@ import ./grass { Force }
 import ./section { Section, cord_of, full_strain }
 import ./wear { Wear }
 
+// One cable as the year finds it, with the hardest pull that each of its marks will meet.
+pub type Forecast {
+  pub readonly gorge: Gorge,
+  pub readonly design: Design,
+  pub readonly wear: Wear,
+  pub readonly role: Role,
+  pub readonly cable: Cable,
+  pub readonly pulls: List<Force>,
+  // The cords that get a warning triangle.
+  pub readonly overloaded: Set<Size>,
+}
+
+pub fn Forecast.new(gorge: Gorge, design: Design, wear: Wear, role: Role) -> Forecast {
+  cable = bridge.standing_cable(gorge, design, wear, role)
+  pulls = bridge.peak_pulls(gorge, design, role)
+  overloaded = overloaded_cords(cable, pulls)
+  Forecast { gorge, design, wear, role, cable, pulls, overloaded }
+}
+
+// The mark that has the least to spare at its worst moment.
+pub fn Forecast.tightest(self) -> Margin {
+  all = margins(@cable, @pulls)
+  all.min_by(margin => margin.bears - margin.pull) else panic("a cable has marks")
+}
+
 // How hard one mark is pulled, and the most that it bears before a strand there gives way.
 pub data Margin { mark: Size, bears: Int, pull: Force }
 
@@ -20,15 +45,8 @@ pub fn margins(cable: Cable, pulls: [Force]) -> List<Margin> {
   })
 }
 
-// The mark that has the least to spare at its worst moment.
-pub fn tightest(gorge: Gorge, design: Design, wear: Wear, role: Role) -> Margin {
-  cable = bridge.standing_cable(gorge, design, wear, role)
-  all = margins(cable, bridge.peak_pulls(gorge, design, role))
-  all.min_by(margin => margin.bears - margin.pull) else panic("a cable has marks")
-}
-
 // The cords that have a strand which these pulls overload.
-pub fn overloaded_cords(cable: Cable, pulls: [Force]) -> Set<Size> {
+fn overloaded_cords(cable: Cable, pulls: [Force]) -> Set<Size> {
   require pulls.size == cable.sections.size
   claim every cord: Size {
     result.has(cord)

@@ -11,7 +11,8 @@ test "a strand gives way just when the forecast says that one will" (
   gorge = Gorge { ..gorges.all[0], bundles: 999, thin_in_1000: 20 }
   design = Design { ..gorge.first_design(), floor: Rope(20, 4, twist, pattern) }
   crossing = played(gorge, design)
-  expect tightest(gorge, design, Wear(), :floor).is_short() == not crossing.events.is_empty()
+  expect Forecast(gorge, design, Wear(), :floor).tightest().is_short()
+    == not crossing.events.is_empty()
 }
 
 // Walks the party over one cable alone, since a crossing stops short if the other one parts.
@@ -30,7 +31,7 @@ test "at any gorge, the forecast is right about both cables" (seed: u32) {
   for gorge in gorges.all {
     design = drawn_design(gorge, seed)
     for role in Role.all {
-      margin = tightest(gorge, design, Wear(), role)
+      margin = Forecast(gorge, design, Wear(), role).tightest()
       expect margin.is_short() == loses_a_strand(gorge, design, Wear(), role)
 
       sections = bridge.make_cable(gorge, design, role).sections
@@ -48,8 +49,7 @@ test "at any gorge, the forecast is right about both cables" (seed: u32) {
 }
 
 fn marked(gorge: Gorge, laid: Laid, role: Role) -> List<Int> {
-  cable = bridge.standing_cable(gorge, laid.design, laid.wear, role)
-  found = overloaded_cords(cable, bridge.peak_pulls(gorge, laid.design, role))
+  found = Forecast(gorge, laid.design, laid.wear, role).overloaded
   List.filled_by(10, index => index + 1).filter(number => found.has(number - 1))
 }
 
@@ -57,7 +57,7 @@ test "the forecast marks the worn cords that are overloaded, and not a renewed o
   brook = gorges.all[0]
   past = Past { first: with_floor(brook, 3, 3) }
   idle = renewing(brook, past, [])
-  margin = tightest(brook, idle.design, idle.wear, :floor)
+  margin = Forecast(brook, idle.design, idle.wear, :floor).tightest()
   expect [margin.bears, margin.pull].map(grams => (grams + 500) / 1000) == [310, 325]
   expect marked(brook, idle, :floor) == [1, 2, 3] and marked(brook, idle, :handrail).is_empty()
   expect marked(brook, renewing(brook, past, [1]), :floor) == [2, 3]
@@ -70,7 +70,7 @@ test "in any year, a cable is found short and has a marked cord just when it wou
     laid = Laid { design: attempt.played.design, wear: attempt.played.wear }
     for role in Role.all {
       loses = loses_a_strand(gorge, laid.design, laid.wear, role)
-      expect tightest(gorge, laid.design, laid.wear, role).is_short() == loses
+      expect Forecast(gorge, laid.design, laid.wear, role).tightest().is_short() == loses
       expect marked(gorge, laid, role).is_empty() != loses
     }
 

@@ -1,25 +1,21 @@
 // A switch for each cord of the chosen cable, in an upkeep.
 import icons { Icon }
-import ../rules/bridge
 import ../rules/design { CordId }
-import ../rules/forecast
 import ../tending
 import ../words
 import ../workshop
 
 pub view Renewals() {
-  live overloaded = forecast.overloaded_cords(
-    bridge.standing_cable(workshop.gorge, workshop.design, workshop.wear, workshop.role),
-    bridge.peak_pulls(workshop.gorge, workshop.design, workshop.role),
-  )
-
   <fieldset class="renewals" disabled={tending.is_finished}>
     <legend>
       "Renew "
       <small><Icon name={icons.triangle_alert}/>" marks a cord that's overloaded"</small>
     </legend>
     for index in 0..workshop.rope.cords.size {
-      <Switch id={CordId { role: workshop.role, index }} is_overloaded={@overloaded.has(index)}/>
+      <Switch
+        id={CordId { role: workshop.role, index }}
+        is_overloaded={workshop.forecast.overloaded.has(index)}
+      />
     }
   </fieldset>
 }

@@ -3,8 +3,6 @@ import icons { Icon }
 import ../advice
 import ../outing
 import ../rules/crossing { Crossing }
-import ../rules/design { Role }
-import ../rules/forecast
 import ../saves
 import ../tending
 import ../words
@@ -99,9 +97,9 @@ view Forecast() {
     </p>
   </div>
   <ul class="forecast" aria-label="Forecast">
-    for role in Role.all {
-      margin = forecast.tightest(workshop.gorge, workshop.design, workshop.wear, role)
-      <li class.over={margin.is_short()}>{words.margin(role, margin)}</li>
+    for ahead in workshop.forecasts key ahead.role {
+      margin = ahead.tightest()
+      <li class.over={margin.is_short()}>{words.margin(ahead.role, margin)}</li>
     }
     if workshop.gorge.balker(workshop.design.sag) is some(balker) {
       <li class="over">{words.too_steep(balker)}</li>

@@ -12,7 +12,7 @@ import ./handles { Handles }
 pub view Workbench() {
   live shown = match outing.crossing {
     some(crossing) => Bench.loaded(crossing, workshop.role)
-    none => Bench(workshop.gorge, workshop.design, workshop.wear, workshop.role)
+    none => Bench(workshop.forecast)
   }
 
   task repaint {
