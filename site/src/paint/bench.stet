@@ -2,7 +2,7 @@
 import ../rules/bridge
 import ../rules/cable { Cable, Spot }
 import ../rules/cord { Span }
-import ../rules/crossing { Crossing }
+import ../rules/crossing { Crossing, breaks_of }
 import ../rules/design { CordId, Design, Role }
 import ../rules/forecast { Forecast, Margin }
 import ../rules/gorges { Gorge }
@@ -57,7 +57,7 @@ pub fn Bench.loaded(crossing: Crossing, role: Role) -> Bench {
     cable: crossing.cable(role),
     pulls: crossing.pulls(role, crossing.steps),
     is_loaded: true,
-    gaps: events.filter(event => event.role == role).map(event => event.broken.spot),
+    gaps: breaks_of(role, events).map(broken => broken.spot),
   }
 }
 

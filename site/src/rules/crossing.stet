@@ -14,6 +14,13 @@ pub data Event { steps: Int, role: Role, broken: Break }
 
 pub fn Event.cord(self) -> CordId { CordId { role: @role, index: cord_of(@broken.spot.strand) } }
 
+// The breaks that one cable had, in their order.
+pub fn breaks_of(role: Role, events: [Event]) -> List<Break> {
+  claim result == breaks_in(events, role)
+
+  events.filter(event => event.role == role).map(event => event.broken)
+}
+
 pub type Crossing {
   pub readonly gorge: Gorge,
   pub readonly design: Design,

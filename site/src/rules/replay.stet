@@ -1,7 +1,7 @@
 // Goes back over a crossing's breaks, one at a time.
 import ./bridge
 import ./cable { Break, Cable, after_breaks }
-import ./crossing { Crossing, Event, as_recorded }
+import ./crossing { Crossing, Event, as_recorded, breaks_of }
 import ./design { Rope }
 import ./grass { Force }
 
@@ -31,7 +31,7 @@ pub fn frame(crossing: Crossing, index: Size) -> Frame {
   ) == result.after
 
   event = crossing.events[index]
-  earlier = crossing.events[..index].filter(it => it.role == event.role).map(it => it.broken)
+  earlier = breaks_of(event.role, crossing.events[..index])
   var before = bridge.standing_cable(crossing.gorge, crossing.design, crossing.wear, event.role)
   spec made = before
   for at, broken in earlier {

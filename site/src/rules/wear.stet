@@ -1,7 +1,7 @@
 // What the years have done to a bridge: how old each cord is, and which strands are still broken.
 import ./cable { Break }
 import ./cord { Cord }
-import ./crossing { Event }
+import ./crossing { Event, breaks_of }
 import ./design { Bill, CordId, Design, Role }
 import ./grass { Age }
 
@@ -42,9 +42,7 @@ pub fn Wear.new_cords(self, design: Design) -> List<Cord> {
 
 pub fn Wear.bill(self, design: Design) -> Bill { Bill(@new_cords(design), design.sag) }
 
-pub fn Wear.breaks_in(self, role: Role) -> List<Break> {
-  @breaks.filter(event => event.role == role).map(event => event.broken)
-}
+pub fn Wear.breaks_in(self, role: Role) -> List<Break> { breaks_of(role, @breaks) }
 
 // The wear a year later, given this year's breaks and the cords that are then renewed.
 pub fn Wear.next(self, events: [Event], renewed: [CordId]) -> Wear {
