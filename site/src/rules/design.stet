@@ -5,13 +5,19 @@ import ./grass { Overlap, Twist }
 
 pub const mark_cm = 50
 
-pub type CordCount = Int where 2 <= it <= 10
+pub type CordCount = Int where min_cords <= it <= max_cords
+pub const min_cords = 2
+pub const max_cords = 10
 
 // How many marks each cord's joins are shifted from those of the cord before.
-pub type Stagger = Int where 0 <= it <= 7
+pub type Stagger = Int where min_stagger <= it <= max_stagger
+pub const min_stagger = 0
+pub const max_stagger = 7
 
 // How far the middle of the bridge hangs below its ends, as a percentage of the span.
-pub type Sag = Int where 4 <= it <= 16
+pub type Sag = Int where min_sag <= it <= max_sag
+pub const min_sag = 4
+pub const max_sag = 16
 
 pub table Role | label: Str {
   floor        | "Floor"
@@ -33,7 +39,9 @@ fn Pattern.cord(self, span: Span, index: Size) -> Cord {
   cord.around(span, cord.fitted_join(span, pitch - index * @stagger % pitch, @overlap), [])
 }
 
-pub data Rope { twist: Twist, pattern: Pattern, cords: List<Cord> } where 2 <= cords.size <= 10
+pub data Rope { twist: Twist, pattern: Pattern, cords: List<Cord> }
+  where min_cords <= cords.size <= max_cords
+
 pub Rope is Json
 
 pub fn Rope.new(span: Span, count: CordCount, twist: Twist, pattern: Pattern) -> Rope {

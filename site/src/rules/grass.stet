@@ -1,10 +1,14 @@
 // What a strand of twisted grass can bear. Every force in the rules is in grams.
 
 // The angle at which strands wind round their cord, in degrees.
-pub type Twist = Int where 10 <= it <= 40
+pub type Twist = Int where min_twist <= it <= max_twist
+pub const min_twist = 10
+pub const max_twist = 40
 
 // How far one length of cord runs alongside the next, in marks.
-pub type Overlap = Int where 1 <= it <= 5
+pub type Overlap = Int where min_overlap <= it <= max_overlap
+pub const min_overlap = 1
+pub const max_overlap = 5
 
 // A strand's thickness, as a percentage of the usual.
 pub type Thickness = Int where 50 <= it <= 110

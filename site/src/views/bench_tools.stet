@@ -3,6 +3,7 @@ import icons { Icon }
 import ../draft
 import ../input/focus
 import ../input/hands { Pick }
+import ../rules/grass { max_overlap, min_overlap }
 import ../tending
 import ../words
 import ../workshop
@@ -15,10 +16,14 @@ pub view BenchTools() {
 
 view JoinTools(pick: Pick) {
   <span class="picked-join">{words.join(pick.cord, pick.join)}</span>
-  <button class="small" disabled={pick.join.overlap == 1} on.click={hands.nudge(:shorter)}>
+  <button
+    class="small"
+    disabled={pick.join.overlap == min_overlap}
+    on.click={hands.nudge(:shorter)}
+  >
     "Shorter"
   </button>
-  <button class="small" disabled={pick.join.overlap == 5} on.click={hands.nudge(:longer)}>
+  <button class="small" disabled={pick.join.overlap == max_overlap} on.click={hands.nudge(:longer)}>
     "Longer"
   </button>
 

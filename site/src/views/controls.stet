@@ -2,6 +2,7 @@
 import widgets/tabs
 import ../draft { Control }
 import ../rules/design { Pattern, Role, Rope }
+import ../rules/grass
 import ../words
 import ../workshop
 import ./range { Range }
@@ -24,8 +25,8 @@ pub view Controls() {
       if workshop.is_in_upkeep { <Renewals/> }
       <Slider
         name="Cords"
-        low={2}
-        high={10}
+        low={design.min_cords}
+        high={design.max_cords}
         amount={workshop.rope.cords.size}
         shown="{workshop.rope.cords.size}"
         hint="three strands in each"
@@ -33,8 +34,8 @@ pub view Controls() {
       />
       <Slider
         name="Twist"
-        low={10}
-        high={40}
+        low={grass.min_twist}
+        high={grass.max_twist}
         amount={workshop.rope.twist}
         shown="{workshop.rope.twist}°"
         hint="grips joins, weakens strands"
@@ -42,8 +43,8 @@ pub view Controls() {
       />
       <Slider
         name="Overlap"
-        low={1}
-        high={5}
+        low={grass.min_overlap}
+        high={grass.max_overlap}
         amount={@pattern.overlap}
         shown={words.metres(@pattern.overlap)}
         hint="grips joins, costs grass"
@@ -51,8 +52,8 @@ pub view Controls() {
       />
       <Slider
         name="Stagger"
-        low={0}
-        high={7}
+        low={design.min_stagger}
+        high={design.max_stagger}
         amount={@pattern.stagger}
         shown={words.metres(@pattern.stagger)}
         hint="keeps joins apart"
@@ -61,8 +62,8 @@ pub view Controls() {
     </tabs.Panel>
     <Slider
       name="Sag"
-      low={4}
-      high={16}
+      low={design.min_sag}
+      high={design.max_sag}
       amount={workshop.design.sag}
       shown="{workshop.design.sag}%"
       hint="eases the pull on both cables"
