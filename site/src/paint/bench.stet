@@ -62,7 +62,7 @@ pub fn Bench.loaded(crossing: Crossing, role: Role) -> Bench {
 }
 
 pub fn Bench.draw(self, pen: Pen) {
-  ink.box(pen, "#2a201a", (0.0, 0.0), width, height)
+  ink.box(pen, ink.panel, (0.0, 0.0), width, height)
   @draw_spray(pen)
   draw_ruler(pen, @gorge.span)
   for index in 0..@design.rope(@role).cords.size { @draw_cord(pen, index) }
@@ -102,7 +102,7 @@ fn Bench.draw_cord(self, pen: Pen, index: Size) {
 
   for mark in 0..@gorge.span {
     if not @has_thin_spot(index, mark) { continue }
-    ink.ring(pen, "#ffffff", 1.5, (left + (F64(mark) + 0.5) * lane.mark, y), thickness * 0.72)
+    ink.ring(pen, ink.white, 1.5, (left + (F64(mark) + 0.5) * lane.mark, y), thickness * 0.72)
   }
 }
 
@@ -128,12 +128,12 @@ fn Bench.draw_age(self, pen: Pen, index: Size, y: F64) {
 
   if @is_crowded() {
     ink.disc(pen, color, (22.0, y), 8.0)
-    label(pen, "#2a201a", "{index + 1}", (22.0, y + 0.5), size: 11)
+    label(pen, ink.panel, "{index + 1}", (22.0, y + 0.5), size: 11)
   }
 
   if not is_marked { return }
   ink.shape(pen, alarm, [(7.0, y - 7.0), (13.5, y + 5.0), (0.5, y + 5.0)])
-  label(pen, "#2a201a", "!", (7.0, y + 1.0), size: 9)
+  label(pen, ink.panel, "!", (7.0, y + 1.0), size: 9)
 }
 
 fn Bench.has_thin_spot(self, cord: Size, mark: Size) -> Bool {

@@ -9,6 +9,8 @@ import ./twine
 pub const size = 400.0
 const center = (200.0, 200.0)
 
+const passed_load = "#8fe8dc"
+
 // The cords lie round a circle, as large as they can be without touching.
 data Ring { cords: Size, radius: F64, cord_radius: F64 }
 
@@ -37,7 +39,7 @@ fn Ring.strand_center(self, strand: Size) -> Point {
 // `flow` is how far the load has got, from 0 to 1.
 pub fn draw(pen: Pen, frame: Frame, cable: Cable, flow: F64) {
   ring = Ring(frame.rope.cords.size)
-  ink.box(pen, "#17110e", (0.0, 0.0), size, size)
+  ink.box(pen, ink.darkness, (0.0, 0.0), size, size)
   for cord in 0..ring.cords {
     disc(pen, "#33271f", ring.cord_center(cord), ring.cord_radius)
     inward = toward(center, ring.turns(cord), ring.radius - ring.cord_radius * 0.76)
@@ -47,16 +49,16 @@ pub fn draw(pen: Pen, frame: Frame, cable: Cable, flow: F64) {
   source = ring.strand_center(frame.event.broken.spot.strand)
   targets = frame.takers().map(strand => ring.strand_center(strand))
   for target in targets {
-    ink.line(pen, "#8fe8dc90", 1.5, [source, between(source, target, flow)])
+    ink.line(pen, "{passed_load}90", 1.5, [source, between(source, target, flow)])
   }
 
   for strand in 0..cable.strand_count() { draw_strand(pen, ring, frame, cable, strand) }
-  ink.ring(pen, "#ffffff", 2.5, source, ring.strand_radius() + 1.5)
+  ink.ring(pen, ink.white, 2.5, source, ring.strand_radius() + 1.5)
   for target in targets {
     if flow == 1.0 {
-      ink.ring(pen, "#8fe8dc", 2.5, target, ring.strand_radius() + 1.5)
+      ink.ring(pen, passed_load, 2.5, target, ring.strand_radius() + 1.5)
     } else if flow > 0.0 {
-      disc(pen, "#8fe8dc", between(source, target, flow), 5.5)
+      disc(pen, passed_load, between(source, target, flow), 5.5)
     }
   }
 

@@ -25,7 +25,7 @@ data Piece { length: Size, from: F64, to: F64 }
 pub data Closeup { middle: F64, opening: F64 }
 
 pub fn Closeup.draw(self, pen: Pen, frame: Frame, cable: Cable) {
-  ink.box(pen, "#17110e", (0.0, 0.0), width, height)
+  ink.box(pen, ink.darkness, (0.0, 0.0), width, height)
   for mark in 0..=cable.sections.size {
     x = @x_of(F64(mark))
     ink.line(pen, "#ffffff12", 1.0, [(x, 0.0), (x, height - 22.0)])
@@ -44,9 +44,9 @@ pub fn Closeup.draw(self, pen: Pen, frame: Frame, cable: Cable) {
   broken = frame.event.broken.spot
   gap = (@x_of(F64(broken.mark) + 0.5), row_y(frame, broken.strand))
   if @opening > 0.0 { ink.burst(pen, ink.cream, gap, 60.0, @opening) }
-  ink.box(pen, "#17110e", (0.0, 0.0), 34.0, height - 22.0)
+  ink.box(pen, ink.darkness, (0.0, 0.0), 34.0, height - 22.0)
   for strand in 0..cable.strand_count() {
-    color = if strand == broken.strand { "#ffffff" } else { ink.faint }
+    color = if strand == broken.strand { ink.white } else { ink.faint }
     ink.label(pen, color, words.strand(strand), (17.0, row_y(frame, strand)), size: 11)
   }
 }

@@ -12,6 +12,11 @@ pub const dark_straw = "#8a6428"
 pub const cream = "#f6ead2"
 pub const faint = "#b9a58a"
 pub const alarm = "#ff5a47"
+pub const white = "#ffffff"
+
+// What the bench is painted on, and the replay.
+pub const panel = "#2a201a"
+pub const darkness = "#17110e"
 
 fn trace_path(pen: Pen, points: [Point]) {
   pen.begin_path()

@@ -4,6 +4,11 @@ import ../rules/gorges { Gorge }
 import ./ink { Pen, Point, cycle, disc, line, oval, scatter, shape, wash }
 import ./stage { Stage, bank_y, height, river_y, width }
 
+const haze = "#cfe6ff"
+const depths = "#1c4460"
+const vapor = "#d8f4ff"
+const cloud_white = "#ffffff38"
+
 // The six gorges run from dawn to dusk.
 table Light | zenith: Str | horizon: Str | far: Str  | near: Str | sun_y: F64 {
   dawn      | "#6fa8d6"   | "#ffe2b8"    | "#8e93b8" | "#6f8f68" | 78.0
@@ -23,11 +28,11 @@ pub fn backdrop(pen: Pen, gorge: Gorge, time: F64) {
   mountains(pen, light, gorge.seed)
   clouds(pen, time)
   condor(pen, time)
-  wash(pen, "#cfe6ff00", "#cfe6ff", (0.0, 110.0), width, 290.0)
+  wash(pen, "{haze}00", haze, (0.0, 110.0), width, 290.0)
   hillside(pen, light.near, width, 430.0, 128.0)
   wash(pen, "{light.horizon}00", "{light.horizon}90", (0.0, 100.0), width, 300.0)
   hillside(pen, light.near, 0.0, 560.0, 120.0)
-  wash(pen, "#1c446000", "#1c4460e0", (0.0, 140.0), width, 260.0)
+  wash(pen, "{depths}00", "{depths}e0", (0.0, 140.0), width, 260.0)
 }
 
 fn mountains(pen: Pen, light: Light, seed: Int) {
@@ -72,8 +77,8 @@ fn clouds(pen: Pen, time: F64) {
   for cloud in 0..5 {
     x = cycle(scatter(cloud, 1) + time / (260.0 + 50.0 * F64(cloud))) * 1300.0 - 150.0
     y = 28.0 + 24.0 * F64(cloud)
-    oval(pen, "#ffffff38", (x, y), 84.0, 7.0)
-    oval(pen, "#ffffff38", (x + 22.0, y - 6.0), 46.0, 8.0)
+    oval(pen, cloud_white, (x, y), 84.0, 7.0)
+    oval(pen, cloud_white, (x + 22.0, y - 6.0), 46.0, 8.0)
   }
 }
 
@@ -84,7 +89,7 @@ fn condor(pen: Pen, time: F64) {
       (-19.0, -5.0), (-8.0, -4.0), (0.0, -1.0), (8.0, -4.0), (19.0, -5.0), (10.0, 0.0), (0.0, 4.0),
       (-10.0, 0.0),
     ])
-    disc(pen, "#ffffff", (0.0, 0.0), 1.4)
+    disc(pen, ink.white, (0.0, 0.0), 1.4)
   })
 }
 
@@ -139,8 +144,8 @@ pub fn river(pen: Pen, time: F64) {
 
 pub fn spray(pen: Pen, stage: Stage, gorge: Gorge, time: F64) {
   top = bank_y + F64(gorge.spray_cm) / 100.0 * stage.metre()
-  wash(pen, "#d8f4ff00", "#d8f4ff48", (0.0, top - 6.0), width, 6.0)
-  wash(pen, "#d8f4ff48", "#d8f4ff20", (0.0, top), width, river_y - top)
+  wash(pen, "{vapor}00", "{vapor}48", (0.0, top - 6.0), width, 6.0)
+  wash(pen, "{vapor}48", "{vapor}20", (0.0, top), width, river_y - top)
   for drop in 0..70 {
     rise = cycle(scatter(drop, 2) + time / 5.0)
     x = ink.mix(stage.left, stage.right, scatter(drop, 3)) + 8.0 * (time + F64(drop)).sin()

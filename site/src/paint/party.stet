@@ -52,5 +52,5 @@ pub fn draw_fallen(pen: Pen, gorge: Gorge, floor: Hang, place: Size, along: F64,
     })
   })
 
-  if swimming > 0.0 { ink.burst(pen, "#ffffff", (x, river_y), 70.0, swimming) }
+  if swimming > 0.0 { ink.burst(pen, ink.white, (x, river_y), 70.0, swimming) }
 }

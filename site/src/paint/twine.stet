@@ -22,10 +22,10 @@ pub fn load_color(cable: Cable, spot: Spot, pulls: [Force]) -> Text {
 // A strand's color, by its load in thousandths of its limit.
 table heat(strain: Int) -> Str {
   0..=399    => "#b9c27a"
-  400..=599  => "#e6c069"
+  400..=599  => ink.straw
   600..=749  => "#f0aa4e"
   750..=899  => "#f78b3d"
-  900..=1000 => "#ff5a47"
+  900..=1000 => ink.alarm
   else       => "#ffe9e0"
 }
 
