@@ -92,6 +92,9 @@ main { display: grid; grid-template-columns: minmax(0, 1fr) 336px; gap: 12px; pa
 .cost b { font: 700 2rem/1 var(--font-heading); color: var(--fill) }
 .gauge { height: 8px; border-radius: 4px; background: var(--earth); overflow: hidden }
 .gauge div { height: 100%; background: var(--fill); transition: width 0.2s }
+.targets { display: flex; gap: 10px; margin: 0; padding: 0; list-style: none; white-space: nowrap }
+.targets li { display: flex; align-items: center; gap: 3px; margin: 0 }
+.targets .best { margin-left: auto; color: var(--cream) }
 .ledger details, .ledger summary { padding: 0; border: 0; font-weight: 400; min-height: 0 }
 .ledger dl { display: grid; grid-template-columns: 1fr auto; gap: 2px; margin: 6px 0 0 }
 .ledger dd { margin: 0; text-align: right; color: var(--cream); font-variant-numeric: tabular-nums }
@@ -105,6 +108,7 @@ h2 { margin: 0 auto 0 0; font: 700 1.15rem/1.3 var(--font-heading); color: var(-
 .workbench:has(.scroller:focus-visible) { outline: 2px solid var(--straw) }
 .bench { position: relative; min-width: 760px; user-select: none }
 
+/* The forecast's lines have swatches like the legend's. */
 .legend, .forecast { margin: 0; padding: 0; list-style: none }
 .legend { display: flex; flex-wrap: wrap; gap: 0 16px; padding: 0 14px 8px; font-size: 0.75rem; color: var(--faint) }
 .legend li, .forecast li { margin: 0 }
@@ -114,8 +118,10 @@ h2 { margin: 0 auto 0 0; font: 700 1.15rem/1.3 var(--font-heading); color: var(-
 .legend .thin::before { border: 1.5px solid white; border-radius: 50%; background: none }
 .legend .wet::before { background: #3f7483 }
 .legend .over::before, .forecast .over::before { background: #ff5a47 }
-.forecast { font-size: 0.82rem }
-.verdict .over { color: var(--alarm) }
+.legend .heat::before { width: 34px; background: linear-gradient(90deg, #b9c27a, #e6c069, #f0aa4e, #f78b3d, #ff5a47) }
+.legend .past-limit::before { background: #ffe9e0 }
+.legend .weathered::before { width: 34px; background: linear-gradient(90deg, #dcb25a, #a0a89e) }
+.legend .slack::before { background: #6b5f55 }
 
 /* A double tap adds a join, so it mustn't zoom. A swipe and a pinch are still the browser's. */
 .handles, .workbench header { touch-action: manipulation }
@@ -133,21 +139,19 @@ h2 { margin: 0 auto 0 0; font: 700 1.15rem/1.3 var(--font-heading); color: var(-
 /* A notice is near the bench, and clear of the verdict's buttons. */
 .toasts { --toasts-inset: auto auto 12px 12px }
 
-.legend .heat::before { width: 34px; background: linear-gradient(90deg, #b9c27a, #e6c069, #f0aa4e, #f78b3d, #ff5a47) }
-.legend .past-limit::before { background: #ffe9e0 }
-.legend .weathered::before { width: 34px; background: linear-gradient(90deg, #dcb25a, #a0a89e) }
-.legend .slack::before { background: #6b5f55 }
 .verdict { display: flex; flex: 1; flex-direction: column; gap: 8px }
 .verdict p { margin-top: 4px; font-size: 0.85rem; line-height: 1.4 }
 .verdict [role=status]:not(:has(*)) { position: absolute }
 .verdict > .primary { position: sticky; bottom: 8px; margin-top: auto; min-height: 44px; font-size: 1rem; font-weight: 600 }
+.verdict .over { color: var(--alarm) }
+.forecast { font-size: 0.82rem }
+.advice { color: var(--straw) }
 .onward { display: flex; flex-wrap: wrap; gap: 8px }
 .onward button { flex: 1 0 auto; padding-inline: 8px }
 .next-year { border-color: var(--straw); background: #e6c06922; color: var(--straw) }
 .magnify { border-color: #4fc1b4; background: #4fc1b422; color: #b8f3ea }
 
 dialog { background: var(--panel); color: var(--cream) }
-.shield { position: fixed; z-index: 100; aspect-ratio: 1; touch-action: manipulation }
 dialog header { display: flex; align-items: center; gap: 8px; margin: 0 0 8px }
 .magnifier { width: min(1080px, 96vw); max-width: none; max-height: calc(100dvh - 16px); padding: 16px 20px }
 .exhibit { margin: 0 0 10px }
@@ -172,16 +176,15 @@ nav .name { display: block }
 nav .tassels { vertical-align: top }
 nav .total { display: inline-block; margin-inline: 2px; font-size: 0.72rem; line-height: 14px; vertical-align: top; white-space: nowrap; color: var(--straw) }
 h2 .tassels { float: right; width: 60px; height: 24px }
-.targets { display: flex; gap: 10px; margin: 0; padding: 0; list-style: none; white-space: nowrap }
-.targets li { display: flex; align-items: center; gap: 3px; margin: 0 }
-.targets .best { margin-left: auto; color: var(--cream) }
-.advice { color: var(--straw) }
 
 .help { width: min(620px, 94vw); max-width: none }
 .help dl { display: block; margin: 0 0 14px }
 .help dt { margin-top: 12px; font-weight: 600; color: var(--straw) }
 .help dd { margin: 0 }
 .credit { font-size: 0.82rem; color: var(--faint) }
+
+/* This lies over the page where a dialog was pressed, as views/shield.stet says. */
+.shield { position: fixed; z-index: 100; aspect-ratio: 1; touch-action: manipulation }
 
 @media (max-width: 1150px) {
   main { grid-template-columns: minmax(0, 1fr) }
