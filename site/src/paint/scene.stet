@@ -35,7 +35,8 @@ pub fn Scene.draw(self, pen: Pen, time: F64) {
   })
 }
 
-// It keeps the whole bridge in view. The size is the one in style.css.
+// It keeps the whole bridge in view. This is half of the query that puts the verdict beside the
+// page in style.css. The other half, for a narrow window that's taller than this, still closes in.
 fn is_sideways_phone() -> Bool {
   Window.matches_media("(max-width: 1000px) and (max-height: 480px) and (orientation: landscape)")
 }

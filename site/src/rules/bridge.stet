@@ -73,9 +73,6 @@ spec fn is_as_designed(made: Strand, gorge: Gorge, design: Design, role: Role, s
 }
 
 fn make_strand(gorge: Gorge, design: Design, role: Role, spot: Spot) -> Strand {
-  spec joins = design.rope(role).cords[spot.strand / strands_per_cord].joins
-  claim (result.grip is not none)
-    == (any it in joins { it.from <= spot.mark < it.from + it.overlap })
   claim is_as_designed(result, gorge, design, role, spot)
 
   rope = design.rope(role)

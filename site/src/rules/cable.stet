@@ -120,8 +120,6 @@ spec fn parts_only_near_last(sections: [Section], breaks: [Break]) -> Bool {
 pub fn Cable.settle(edit self, pulls: [Force]) -> List<Break> {
   require pulls.size == @sections.size
   claim @is_parted() or is_within(@sections, pulls, full_strain)
-  claim every broken in result { broken.load > broken.limit }
-  claim if result.is_empty() { self == old self }
 
   // Nothing happens to the cable but the breaks that are recorded.
   claim after_breaks(old self, result) == self

@@ -109,7 +109,7 @@ pub fn Design.rope(self, role: Role) -> edit Rope {
 }
 
 pub fn Design.cords(self) -> List<Cord> {
-  // The claims about the charge count these, so a cord that was left out here would be free.
+  // The claims that a new bridge pays for every cord, and that each fits its gorge, go by this.
   claim result == @floor.cords + @handrail.cords
 
   @floor.cords + @handrail.cords

@@ -41,20 +41,13 @@ pub proof fn age_never_helps(original: Force, younger: Age, older: Age) {
   claim if younger < older { worn(original, older) <= worn(original, younger) }
 }
 
-pub proof fn more_overlap_grips_better(short: Overlap, long: Overlap, twist: Twist, is_wet: Bool) {
-  claim if short < long { grip(short, twist, is_wet) < grip(long, twist, is_wet) }
-}
-
-pub proof fn more_twist_grips_better(overlap: Overlap, loose: Twist, tight: Twist, is_wet: Bool) {
-  claim if loose < tight { grip(overlap, loose, is_wet) < grip(overlap, tight, is_wet) }
-}
-
 pub proof fn more_twist_is_weaker(loose: Twist, tight: Twist, thickness: Thickness, is_wet: Bool) {
   claim if loose < tight {
     strength(loose, thickness, is_wet) > strength(tight, thickness, is_wet)
   }
 }
 
+// No grip is 0, so more overlap or more twist always grips better.
 pub proof fn grip_is_in_proportion(overlap: Overlap, twist: Twist, is_wet: Bool) {
   claim grip(overlap, twist, is_wet) * 10 == grip(1, 10, is_wet) * overlap * twist
 }
