@@ -1,7 +1,30 @@
 import test_tabs { css, role, wait }
-import ./helpers { open_game, slide, write_save }
+import ./helpers { cross, open_game, slide, verdict, write_save }
 
 with test_tabs
+
+test "the first bridge goes as README.md says" {
+  set_time_limit(120s)
+  tab = open_game()
+  expect tab.texts(css(".cost")) == ["42 of the village's 48 bundles"]
+  expect tab.texts(css(".forecast li"))[0] == "Floor: bears 318 kg, but meets 326 kg"
+  cross(tab)
+  expect verdict(tab)[..2] == ["The floor cable parted at 7.5 m", "12 breaks in all."]
+  expect verdict(tab)[2].ends_with("Stagger them.") and tab.is_visible("Magnify the break")
+
+  slide(tab, "Stagger", 3)
+  expect tab.attribute("Stagger", "aria-valuetext") == "1.5 m"
+  expect tab.texts(css(".forecast li"))[0] == "Floor: bears 477 kg, and meets 326 kg"
+  cross(tab)
+  expect verdict(tab)[0] == "It held, on 42 bundles" and tab.count(css(".verdict .earned")) == 1
+
+  slide(tab, "Cords", 3)
+  tab.click("Handrail")
+  slide(tab, "Cords", 2)
+  cross(tab)
+  expect verdict(tab)[0] == "It held, on 30 bundles" and tab.count(css(".verdict .earned")) == 3
+  expect tab.is_visible("Keep it standing") and tab.is_visible("On to Llama Ford")
+}
 
 test "the help opens and closes" {
   tab = open_game()
