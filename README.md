@@ -46,8 +46,8 @@ Stet proves these things about the rules, for every design:
 - A join's grip is in proportion to its overlap and its twist.
 - Every length of new cord is charged exactly against the village's stock.
 - The place where a cable parted has no strand left, and the break that's blamed is in that cable.
-- Moving, adding or removing a join takes away no other join, unless a moved one touches or covers
-  it.
+- Moving, adding or removing a join takes away no other on its cord, unless a moved one touches or
+  covers it.
 - From year to year, a cord only gets younger, whole or differently joined by being renewed.
 
 **What the page shows, what each click, tap or key does, and what reaches the browser's storage are

@@ -26,7 +26,7 @@ tested claim if @run is some(run) { run.rope() == workshop.rope and run.wear == 
 task end_run {
   restart on workshop.rope, workshop.wear
 
-  if @run is some(run) and not run.has_left(workshop.rope, workshop.wear) { @run = none }
+  if @run is some(run) and not run.is_current(workshop.rope, workshop.wear) { @run = none }
 }
 
 // A run belongs to its pick, so the two are only ever replaced together.

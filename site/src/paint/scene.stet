@@ -36,7 +36,7 @@ pub fn Scene.draw(self, pen: Pen, time: F64) {
 }
 
 // It keeps the whole bridge in view. This is half of the query that puts the verdict beside the
-// page in style.css. The other half, for a narrow window that's taller than this, still closes in.
+// page in style.css. In a taller window that only the other half matches, the view still closes in.
 fn is_sideways_phone() -> Bool {
   Window.matches_media("(max-width: 1000px) and (max-height: 480px) and (orientation: landscape)")
 }

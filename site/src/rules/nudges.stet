@@ -64,7 +64,7 @@ pub fn Run.rope(self) -> Rope { @before.with_join_changed(@cord, @original, @joi
 
 // Whether a bench is as this run left it. A new year or a Renew switch gives the bench another
 // cord, even if its joins are the same.
-pub fn Run.has_left(self, rope: Rope, wear: Wear) -> Bool { rope == @rope() and wear == @wear }
+pub fn Run.is_current(self, rope: Rope, wear: Wear) -> Bool { rope == @rope() and wear == @wear }
 
 pub fn Run.after(self, nudge: Nudge) -> Run {
   // Each nudge does what it says, unless that would pass an end or a limit of the overlap.
